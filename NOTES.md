@@ -1,0 +1,20 @@
+# Notes
+
+## Open questions
+- **Should a reused group stay linked to its original?** SPEC.md only says "reusable". Here a reuse
+  is an independent copy with the same ports, so one student's edit never alters another's copy.
+- **What is drawn while wires compete?** Here the first wire to arrive holds the input, and later
+  ones wait for the tutor.
+- **Is it a loop if a wire leaves a group and another comes back into it?** Here it isn't, unless a
+  node would depend on its own output. Otherwise some nodes couldn't be grouped.
+- **Who is the tutor?** Here it's whoever created the patch, and any member may create one.
+
+## Rules that must always hold
+1. Grouping or ungrouping nodes never changes my drawing.
+2. An input never has two wires.
+3. Accepted wires never form a loop, and never join different types of value.
+4. My wire is never lost. It's either placed or kept with the reason it failed, until the tutor or I
+   remove it.
+5. My late edit reaches the node that I meant, however it has been grouped or ungrouped since.
+6. Only the tutor decides between competing wires.
+7. Only a patch's tutor and students can see it or change it.
