@@ -18,3 +18,7 @@
 5. My late edit reaches the node that I meant, however it has been grouped or ungrouped since.
 6. Only the tutor decides between competing wires.
 7. Only a patch's tutor and students can see it or change it.
+
+## Other rules
+- A tutor adds any member by name, without asking them. A student may leave, and the tutor may not.
+- Deleting an account deletes the patches that it tutored.

@@ -8,14 +8,21 @@ import server/auth
 import server/config
 import server/http
 import server/members
+import server/private_rows
 import server/saved_state
+import ./access
 import ./accounts
+import ./member_routes
 import ./patch_routes
 import ./state { database }
+
+// A saved patch can only be read through access.open, which looks for the reader's seat.
+claim never uses private_rows.read_as except [access.open]
 
 fn add_routes(edit router: http.Router<Text>) {
   accounts.add_routes(edit router)
   patch_routes.add_routes(edit router)
+  member_routes.add_routes(edit router)
   router.health("/healthz", () => true)
 }
 
@@ -29,10 +36,7 @@ fn main() {
   host = settings.host("HOST") else "127.0.0.1"
   port = settings.port("PORT") else 8080
 
-  http_config = http.Config {
-    max_body: 65_536,
-    logged_params: ["id"],  // The log shows each write's :id, so it mustn't be a secret.
-  }
+  http_config = http.Config { max_body: 65_536, logged_params: ["id", "member"] }
 
   // Check the settings first, since opening the data may upgrade it, and that can't be undone.
   http_config.validate(host)

@@ -1,7 +1,9 @@
 // These tests run the real server on a simulated network, disk and clock.
+import json
 import server/access_test { Customer }
 import server/request_search
 import server/scenarios { TestClient, anonymous, as_user, day, kill, start, wait }
+import server/two_worlds
 
 fn with_server(scenario: fn()) { scenarios.run(main, scenario) }
 
@@ -25,18 +27,87 @@ test "a patch is created once for each idempotency key, even across a crash" wit
   })
 }
 
+// A patch with its tutor, Tess, and two students.
+type Workshop { path: Text, tess: TestClient, ann: TestClient, bo: TestClient }
+
+fn open_workshop() -> Workshop {
+  (tess, ann, bo) = (sign_up("tess"), sign_up("ann"), sign_up("bo"))
+  id = tess.post("/patches", `{"title":"Rings"}`).text_at("id")
+  for name in ["ann", "bo"] { _ = add_student(tess, "/patches/{id}", name) }
+  Workshop { path: "/patches/{id}", tess, ann, bo }
+}
+
+// Returns the path of their seat.
+fn add_student(tutor: TestClient, path: Str, name: Str) -> Text {
+  id = tutor.post("{path}/members", json.object().put("name", name).finish()).text_at("id")
+  "{path}/members/{id}"
+}
+
+test "a student sees a patch from when the tutor adds them until they go" with scenarios {
+  with_server(() => {
+    Workshop { path, tess, ann, .. } = open_workshop()
+    eve = sign_up("eve")
+    expect eve.get(path).status() == 404
+    expect ann.post("{path}/members", `{"name":"eve"}`).status() == 403
+    expect tess.post("{path}/members", `{"name":"nobody"}`).status() == 404
+
+    seat = add_student(tess, path, "eve")
+    expect eve.get(path).text_at("title") == "Rings"
+    expect eve.get("/patches").text_at("patches.0.role") == "student"
+    expect eve.get("{path}/members").int_at("members.size") == 4
+    expect ann.delete(seat).status() == 403
+    expect eve.delete(seat).status() == 204
+    expect eve.get(path).status() == 404 and eve.get("/patches").int_at("patches.size") == 0
+  })
+}
+
+test "the tutor can't leave a patch, and only they can delete it" with scenarios {
+  with_server(() => {
+    Workshop { path, tess, ann, .. } = open_workshop()
+    expect tess.delete(add_student(tess, path, "tess")).status() == 409
+    expect ann.delete(path).status() == 403
+    expect tess.delete(path).status() == 204
+    expect ann.get(path).status() == 404 and ann.get("/patches").int_at("patches.size") == 0
+  })
+}
+
 fn set_up_workshop(name: Str) -> Customer {
   (tutor, spare) = (sign_up(name), log_in(name))
-  Customer { people: [tutor], leavers: [(spare, spare.new_request("POST", "/logout", ""))] }
+  (student, leaver) = (sign_up("{name}_student"), sign_up("{name}_leaver"))
+  id = tutor.post("/patches", json.object().put("title", name).finish()).text_at("id")
+  _ = add_student(tutor, "/patches/{id}", "{name}_student")
+  seat = add_student(tutor, "/patches/{id}", "{name}_leaver")
+  Customer {
+    people: [tutor, student],
+    leavers: [
+      (spare, spare.new_request("POST", "/logout", "")),
+      (leaver, tutor.new_request("DELETE", seat, "")),
+    ],
+  }
 }
 
 test "each route keeps workshops apart" with scenarios {
   set_time_limit(5m)
-  access_test.run(with_server, set_up_workshop)
+
+  // A tutor may add any member by name, including one who's in another workshop too.
+  access_test.run(with_server, set_up_workshop, [
+    :shared_input("POST /patches/:id/members", "name"),
+  ])
 }
 
 test "no sequence of requests breaks a rule" (seed: request_search.Seed) with scenarios {
   request_search.run(with_server, seed, set_up_workshop)
+}
+
+test "an outsider can't tell that a patch exists" with scenarios {
+  two_worlds.run(with_server, worlds => {
+    (tess, eve) = (set_up_workshop("tess").people[0], set_up_workshop("eve").people[0])
+    _ = worlds.secretly(
+      owner: tess,
+      outsiders: [eve, anonymous()],
+      () => tess.post("/patches", `{"title":"Rings"}`),
+    )
+  })
 }
 
 test "an old session needs the password to delete the account" with scenarios {

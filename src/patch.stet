@@ -3,6 +3,8 @@ import server/store
 
 pub type Title = Text where 1 <= it.size <= 200
 
+pub type Role = tutor | student
+
 pub type Patch { pub readonly title: Title }
 pub Patch is store.Row
 

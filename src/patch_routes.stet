@@ -3,18 +3,58 @@ import json { Json }
 import server/http { Created, Reply, Request, Response, SignedIn }
 import server/private_rows { Private }
 import server/verbs { Verbs }
-import ./patch { Patch, Title }
-import ./state { database }
+import ./access
+import ./patch { Patch, Role, Title }
+import ./state { database, Seat }
 
-pub fn add_routes(edit router: http.Router<Text>) { router.write("POST /patches", create) }
+pub fn add_routes(edit router: http.Router<Text>) {
+  router.write("POST /patches", create)
+  router.read("GET /patches", list)
+  router.read("GET /patches/:id", show)
+  router.write("DELETE /patches/:id", delete)
+}
 
 data NewPatch is Json { title: Title }
-data Summary is Json { id: Text, title: Text }
+data Summary is Json { id: Text, title: Text, role: Role }
 
 fn create(caller: SignedIn<Text>, request: Request, new: NewPatch) -> Response {
   database.write(request, caller, (state, tx) => {
     id = tx.new_id()
     state.patches.insert(id, Private(tx.user_id, Patch(new.title)))
-    Created(Summary { id, title: new.title }).respond()
+    state.seats.insert((id, tx.user_id), Seat {})
+    Created(Summary { id, title: new.title, role: :tutor }).respond()
+  })
+}
+
+data Page is http.Query { from: Text = "" }
+data Summaries { patches: List<Summary>, next: Text? }
+Summaries is Json { writes_null = true }
+
+const page_size = 50
+
+fn list(caller: SignedIn<Text>, request: Request, wanted: Page) -> Summaries {
+  database.read(request, state => {
+    seats = state.seats.all_with_key(it => it.member, caller.id)
+    page = seats.page(wanted.from, page_size, ((id, _), _) => {
+      opened = access.open(state, caller.id, id)
+      Summary { id, title: opened.patch.title, role: opened.role }
+    })
+
+    Summaries { patches: page.items, next: page.next }
+  })
+}
+
+fn show(caller: SignedIn<Text>, request: Request, id: Str) -> Summary {
+  database.read(request, state => {
+    opened = access.open(state, caller.id, id)
+    Summary { id, title: opened.patch.title, role: opened.role }
+  })
+}
+
+fn delete(caller: SignedIn<Text>, request: Request, id: Str) -> Response {
+  database.write(request, caller, (state, tx) => {
+    access.open(state, tx.user_id, id).require_tutor()
+    state.remove_patch(id)
+    http.empty(204)
   })
 }

@@ -5,6 +5,7 @@ import server/store
 import ./patch { Patch }
 
 const max_patches_per_tutor = 100
+const max_members_per_patch = 200
 
 pub data PatchIndexes { tutor: store.Index<Text> }
 
@@ -12,37 +13,75 @@ pub PatchIndexes is store.Indexes<Text, Private<Patch>> {
   fn add_keys(edit self, _id: Text, row: Private<Patch>) { @tutor.add(row.owner) }
 }
 
+// A member's place in a patch. The tutor has one too.
+pub data Seat {}
+pub data SeatIndexes { member: store.Index<Text> }
+
+pub SeatIndexes is store.Indexes<(Text, Text), Seat> {
+  fn add_keys(edit self, key: (Text, Text), _seat: Seat) { @member.add(key.1) }
+}
+
 pub type State {
   // By id. A row's owner is the patch's tutor.
   pub patches: store.Table<Text, Private<Patch>, store.InMemory, PatchIndexes> = store.Table(),
+  // By patch and member.
+  pub seats: store.Table<(Text, Text), Seat, store.InMemory, SeatIndexes> = store.Table(),
 }
 
 pub State is store.Tables
 
 pub const database = saved_state.Database<State>.new()
 
-// Deletes the patches that a removed member tutored. The library calls it as that member.
+pub fn State.remove_patch(edit self, id: Str) {
+  @patches.remove(id)
+  _ = @seats.remove_range(:under(id))
+}
+
+// Deletes a removed member's seats, and the patches that they tutored. The library calls it as that
+// member.
 pub fn State.remove_member(edit self, edit tx: Tx, _member_id: Str) {
-  State { patches: _ } = self  // A new table won't compile until it's listed here.
-  for id in @patches.all_with_key(it => it.tutor, tx.user_id).keys() { @patches.remove(id) }
+  State { patches: _, seats: _ } = self  // A new table won't compile until it's listed here.
+  for id in @patches.all_with_key(it => it.tutor, tx.user_id).keys() { @remove_patch(id) }
+  for key in @seats.all_with_key(it => it.member, tx.user_id).keys() { @seats.remove(key) }
+}
+
+fn State.is_tutor(self, patch_id: Str, member_id: Str) -> Bool {
+  @patches.read(patch_id, row => row.owner == member_id) == true
 }
 
 pub State is saved_state.Stored {
   keeps_members = true
 
   fn rules(before: State, after: State, edit tx: Tx) {
-    State { patches } = after  // A new table won't compile until it's listed here.
+    State { patches, seats } = after  // A new table won't compile until it's listed here.
 
-    only_tutor = patches.all_old_rows(before.patches, row => row.owner == tx.user_id)
-    tx.guard_rule("only its tutor changes a patch", only_tutor)
+    only_members = patches.all_changes(before.patches, (id, was, now) => match (was, now) {
+      (some(old_row), some(row)) =>
+        before.seats.has((id, tx.user_id)) and row.owner == old_row.owner
+      _ => (was?.owner else now?.owner) == tx.user_id
+    })
 
-    true_tutor = patches.all_new_values(before.patches, row => row.owner, id => id == tx.user_id)
-    tx.guard_rule("a patch's tutor is the member who created it", true_tutor)
+    tx.guard_rule("members edit a patch, and only its tutor creates or deletes it", only_members)
+
+    only_tutor = seats.all_changes(before.seats, ((id, member), _, now) => {
+      is_leaving = now is none and member == tx.user_id
+      is_leaving or before.is_tutor(id, tx.user_id) or after.is_tutor(id, tx.user_id)
+    })
+
+    tx.guard_rule("only the tutor seats or removes someone else", only_tutor)
 
     tx.guard_rule(
       "a tutor's patches are within the quota",
       patches.count_by(it => it.tutor, tx.user_id) <= max_patches_per_tutor,
       message: "You have too many patches.",
+    )
+
+    tx.guard_rule(
+      "a patch's members are within the quota",
+      seats.all_changes(before.seats, ((id, _), _, _) => {
+        seats.count_under(id) <= max_members_per_patch
+      }),
+      message: "The patch has too many members.",
     )
   }
 }

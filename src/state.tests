@@ -2,10 +2,11 @@
 // would notice if a rule were weakened or removed.
 
 // Returns whether the rules let `user_id` make this edit, starting from a State in which Tess
-// tutors the patch "p".
+// tutors the patch "p", and Ann and Bo are its students.
 fn is_allowed(user_id: Str, make_edit: fn(edit State)) -> Bool {
   var before = State {}
   put_patch(edit before, "p", "tess", "Rings")
+  for member in ["tess", "ann", "bo"] { before.seats.put(("p", member), Seat {}) }
   var after = copy before, tx = saved_state.fake_tx(user_id, Moment.epoch())
   make_edit(edit after)
   saved_state.run_rules(before, after, edit tx)
@@ -19,6 +20,26 @@ fn put_patch(edit state: State, id: Str, tutor: Str, title: patch.Title) {
 test "only its tutor deletes a patch" {
   expect is_allowed("tess", state => state.patches.remove("p"))
   expect not is_allowed("eve", state => state.patches.remove("p"))
+  expect not is_allowed("ann", state => state.patches.remove("p"))
+}
+
+test "only its members edit a patch, and its tutor stays the same" {
+  expect is_allowed("ann", state => put_patch(edit state, "p", "tess", "Edited"))
+  expect not is_allowed("eve", state => put_patch(edit state, "p", "tess", "Edited"))
+  expect not is_allowed("ann", state => put_patch(edit state, "p", "ann", "Rings"))
+}
+
+test "only the tutor seats or removes someone else" {
+  expect is_allowed("tess", state => state.seats.put(("p", "eve"), Seat {}))
+  expect is_allowed("tess", state => state.seats.remove(("p", "bo")))
+  expect is_allowed("bo", state => state.seats.remove(("p", "bo")))
+  expect not is_allowed("ann", state => state.seats.remove(("p", "bo")))
+  expect not is_allowed("eve", state => state.seats.put(("p", "eve"), Seat {}))
+}
+
+test "a patch has at most 200 members" {
+  expect is_allowed("tess", state => for i in 3..200 { state.seats.put(("p", "{i}"), Seat {}) })
+  expect not is_allowed("tess", state => for i in 3..201 { state.seats.put(("p", "{i}"), Seat {}) })
 }
 
 test "a patch's tutor is the member who created it" {
@@ -34,9 +55,14 @@ test "a tutor has at most 100 patches" {
   })
 }
 
-test "a removed member's patches are deleted, and nobody else's are" {
+test "a removed member's patches and seats are deleted, and nobody else's are" {
   var state = State {}, tx = saved_state.fake_tx("tess", Moment.epoch())
-  for tutor in ["tess", "eve"] { put_patch(edit state, tutor, tutor, "A") }
+  for tutor in ["tess", "eve"] {
+    put_patch(edit state, tutor, tutor, "A")
+    for member in ["tess", "eve"] { state.seats.put((tutor, member), Seat {}) }
+  }
+
   state.remove_member(edit tx, "tess")
   expect state.patches.all().keys() == ["eve"]
+  expect state.seats.all().keys() == [("eve", "eve")]
 }
