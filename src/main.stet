@@ -12,6 +12,7 @@ import server/private_rows
 import server/saved_state
 import ./access
 import ./accounts
+import ./kind_routes
 import ./member_routes
 import ./patch_routes
 import ./state { database }
@@ -21,6 +22,7 @@ claim never uses private_rows.read_as except [access.open]
 
 fn add_routes(edit router: http.Router<Text>) {
   accounts.add_routes(edit router)
+  kind_routes.add_routes(edit router)
   patch_routes.add_routes(edit router)
   member_routes.add_routes(edit router)
   router.health("/healthz", () => true)

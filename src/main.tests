@@ -27,6 +27,13 @@ test "a patch is created once for each idempotency key, even across a crash" wit
   })
 }
 
+test "anyone can read the catalog of nodes" with scenarios {
+  with_server(() => {
+    expect anonymous().get("/kinds").json_at("kinds.0")
+      == `{"kind":"number","inputs":[{"name":"value","type":"number","default":{"number":0}}],"output":"number"}`
+  })
+}
+
 // A patch with its tutor, Tess, and two students.
 type Workshop { path: Text, tess: TestClient, ann: TestClient, bo: TestClient }
 
@@ -91,6 +98,7 @@ test "each route keeps workshops apart" with scenarios {
 
   // A tutor may add any member by name, including one who's in another workshop too.
   access_test.run(with_server, set_up_workshop, [
+    :shared("GET /kinds"),
     :shared_input("POST /patches/:id/members", "name"),
   ])
 }
