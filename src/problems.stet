@@ -1,0 +1,17 @@
+// The reasons that a wire isn't placed.
+import json { Json }
+import ./ids { WireId }
+import ./values { ValueType }
+
+pub type Problem =
+  | no_such_node
+  | no_such_output
+  | no_such_input
+  | wrong_type(Mismatch)
+  | makes_loop
+  | duplicate(Rival)  // Another wire already joined the same output to the same input.
+  | competing(Rival)  // Another wire held the input.
+
+pub data Mismatch { gives: ValueType, takes: ValueType }
+pub data Rival { rival: WireId }
+pub Problem is Json { tag = :member("reason") }
