@@ -1,0 +1,184 @@
+// Computes a circuit's shapes. Every wire carries a list. A node runs once for each item of its
+// longest input, and shorter inputs start over, so a ring of points and two colors make a ring of
+// circles in alternating colors.
+import arrays
+import colors { Color }
+import json { Json }
+import random
+import ./circuit { Circuit, Node, Terminal }
+import ./ids { NodeId }
+import ./kinds { Kind }
+import ./values { Number, Point, Value }
+
+const max_list = 1_000
+const max_shapes = 10_000
+
+pub type Shape = circle(Circle) | square(Square) | line(Line)
+pub data Circle { node: NodeId, center: Point, radius: Number, color: Color }
+pub data Square { node: NodeId, center: Point, size: Number, angle: Number, color: Color }
+pub data Line { node: NodeId, from: Point, to: Point, width: Number, color: Color }
+pub Shape is Json { tag = :member("shape") }
+
+// Why a node gave nothing. The nodes that it feeds give nothing either, and the rest are drawn.
+pub type Fault = bad_count | list_too_long | overflow | negative_size | too_many_shapes
+pub data NodeFault is Json { node: NodeId, reason: Fault }
+
+pub data Drawing is Json { shapes: List<Shape> = [], faults: List<NodeFault> = [] }
+
+pub fn draw(circuit: Circuit) -> Drawing {
+  sources = Map.of(circuit.links.values(), link => (link.to, link.from.node))
+  var outputs = Map<NodeId, List<Value>>(), drawing = Drawing {}
+  for id in circuit.order() {
+    node = circuit.nodes[id]
+    if kinds.output_type(node.kind) is none { continue }
+    var output = List<Value>()
+    each_run(
+      gather(id, node, sources, outputs),
+      args => compute(node.kind, args, edit output),
+    ) catch Fault(reason) {
+      drawing.faults.push(NodeFault { node: id, reason })
+      output.clear()
+    }
+
+    outputs[id] = output
+  }
+
+  // Newer nodes are drawn on top, however they're wired.
+  for id in circuit.nodes.keys().sorted() {
+    node = circuit.nodes[id]
+    if kinds.output_type(node.kind) is not none { continue }
+    earlier = drawing.shapes.size
+    each_run(gather(id, node, sources, outputs), args => {
+      if drawing.shapes.size == max_shapes { fail Fault.too_many_shapes }
+      drawing.shapes.push(shape(id, node.kind, args))
+    }) catch Fault(reason) {
+      drawing.faults.push(NodeFault { node: id, reason })
+      drawing.shapes.truncate(earlier)
+    }
+  }
+
+  drawing.faults.sort_by(fault => fault.node)
+  drawing
+}
+
+// Returns the list on each of a node's inputs, in the order that kinds.stet gives them.
+fn gather(
+  id: NodeId,
+  node: Node,
+  sources: Map<Terminal, NodeId>,
+  outputs: Map<NodeId, List<Value>>,
+) -> List<List<Value>> {
+  kinds.inputs(node.kind).map(input => match sources.get(Terminal { node: id, port: input.name }) {
+    some(source) => copy outputs[source]
+    none => [node.values.get(input.name) else input.default]
+  })
+}
+
+fn each_run<E>(lists: [List<Value>], run: fn([Value]) fails E) {
+  if lists.any(list => list.is_empty()) { return }
+  longest = lists.map(list => list.size).max() else return
+  var args = lists.map(list => list[0])
+  for turn in 0..longest {
+    for at, list in lists { args[at] = list[turn % list.size] }
+    run(args)
+  }
+}
+
+// Adds what one run of a node gives to its output.
+fn compute(kind: Kind, args: [Value], edit output: List<Value>) {
+  match (kind, args) {
+    (:number, [value]) => give(edit output, value)
+    (:range, [:number(count), :number(start), :number(step)]) => for i in 0..count_of(count) {
+      give(edit output, number(start + F64(i) * step))
+    }
+    (:random, [:number(count), :number(seed)]) => {
+      var rng = random.new(seed.bits())
+      for _ in 0..count_of(count) { give(edit output, number(rng.float())) }
+    }
+    (:add, [:number(a), :number(b)]) => give(edit output, number(a + b))
+    (:multiply, [:number(a), :number(b)]) => give(edit output, number(a * b))
+    (:sine, [:number(angle)]) => give(edit output, number(radians(angle).sin()))
+    (:distance, [:point(a), :point(b)]) => give(edit output, number((a.x - b.x).hypot(a.y - b.y)))
+    (:point, [:number(x), :number(y)]) => give(edit output, point(x, y))
+    (:polar, [:point(center), :number(distance), :number(angle)]) =>
+      give(edit output, polar(center, distance, angle))
+    (:ring, [:point(center), :number(radius), :number(count)]) => for i in 0..count_of(count) {
+      give(edit output, polar(center, radius, 360 * F64(i) / count))
+    }
+    (:grid, [:point(center), :number(columns), :number(rows), :number(spacing)]) => {
+      across = count_of(columns)
+      for i in 0..across * count_of(rows) {
+        x = center.x + (F64(i % across) - (columns - 1) / 2) * spacing
+        y = center.y + (F64(i / across) - (rows - 1) / 2) * spacing
+        give(edit output, point(x, y))
+      }
+    }
+    (:color, [:number(hue), :number(saturation), :number(lightness)]) =>
+      give(edit output, :color(hsl(hue, saturation.clamp(0, 1), lightness.clamp(0, 1))))
+    (:mix, [:color(a), :color(b), :number(amount)]) =>
+      give(edit output, :color(mix(a, b, amount.clamp(0, 1))))
+    else => panic("a node's inputs have the types that kinds.stet gives them")
+  }
+}
+
+fn shape(node: NodeId, kind: Kind, args: [Value]) -> Shape {
+  match (kind, args) {
+    (:circle, [:point(center), :number(radius), :color(color)]) =>
+      :circle(Circle { node, center, radius: size_of(radius), color })
+    (:square, [:point(center), :number(size), :number(angle), :color(color)]) =>
+      :square(Square { node, center, size: size_of(size), angle, color })
+    (:line, [:point(from), :point(to), :number(width), :color(color)]) =>
+      :line(Line { node, from, to, width: size_of(width), color })
+    else => panic("a node's inputs have the types that kinds.stet gives them")
+  }
+}
+
+fn give(edit output: List<Value>, value: Value) {
+  if output.size == max_list { fail Fault.list_too_long }
+  output.push(value)
+}
+
+fn count_of(count: Number) -> Int {
+  if count < 0 or count != count.floor() { fail Fault.bad_count }
+  count.to_int(0, max_list) else fail Fault.list_too_long
+}
+
+fn size_of(size: Number) -> Number {
+  if size < 0 { fail Fault.negative_size } else { size }
+}
+
+fn finite(x: F64) -> Number { Number.of(x) else fail Fault.overflow }
+
+fn number(x: F64) -> Value { :number(finite(x)) }
+
+fn point(x: F64, y: F64) -> Value { :point(Point { x: finite(x), y: finite(y) }) }
+
+fn radians(degrees: F64) -> F64 { degrees.floor_mod(360).to_radians() }
+
+fn polar(center: Point, distance: F64, degrees: F64) -> Value {
+  angle = radians(degrees)
+  point(center.x + distance * angle.cos(), center.y + distance * angle.sin())
+}
+
+// The conversion that CSS defines, with the hue in degrees and the rest from 0 to 1.
+fn hsl(hue: F64, saturation: F64, lightness: F64) -> Color {
+  reach = saturation * min(lightness, 1 - lightness)
+  [red, green, blue] = arrays.map([0.0, 8.0, 4.0], offset => {
+    k = (offset + hue.floor_mod(360) / 30).floor_mod(12)
+    channel(255 * (lightness - reach * min(k - 3, 9 - k).clamp(-1, 1)))
+  })
+
+  colors.rgb(red, green, blue)
+}
+
+fn mix(a: Color, b: Color, amount: F64) -> Color {
+  colors.rgb(
+    blend(a.red(), b.red(), amount),
+    blend(a.green(), b.green(), amount),
+    blend(a.blue(), b.blue(), amount),
+  ).with_alpha(blend(a.alpha(), b.alpha(), amount))
+}
+
+fn blend(a: u8, b: u8, amount: F64) -> u8 { channel(F64(a) + (F64(b) - F64(a)) * amount) }
+
+fn channel(level: F64) -> u8 { u8(level.round().to_int_clamped(0, 255)) }

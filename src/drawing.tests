@@ -1,0 +1,112 @@
+import ./circuit { Link }
+import ./ids { WireId }
+
+fn Circuit.add(edit self, kind: Kind, numbers: [(Str, F64)] = []) -> NodeId {
+  id = NodeId(@nodes.size + 1)
+  values = Map.of(numbers, ((name, x)) => (Text(name), Value.number(x)))
+  @add_node(id, Node { kind, author: "ann", values })
+  id
+}
+
+fn Circuit.wire(edit self, from: NodeId, to: NodeId, input: Str) {
+  link = Link { from: Terminal { node: from, port: "out" }, to: Terminal { node: to, port: input } }
+  expect @connect(WireId(@links.size + 1), link) is none
+}
+
+// What one run of a node gives, to three places.
+fn run(kind: Kind, args: [Value]) -> Text {
+  var output = List<Value>()
+  compute(kind, args, edit output)
+  output
+    .map(value => match value {
+      :number(x) => "{x.round_to(3) + 0}"
+      :point(p) => "{p.x.round_to(3) + 0},{p.y.round_to(3) + 0}"
+      :color(color) => "{color}"
+    })
+    .join(" ")
+}
+
+test "what each kind of node computes" {
+  expect run(:number, [number(7)]) == "7"
+  expect run(:range, [number(3), number(10), number(-2.5)]) == "10 7.5 5"
+  expect run(:add, [number(2), number(3)]) == "5"
+  expect run(:multiply, [number(2), number(3)]) == "6"
+  expect run(:sine, [number(-330)]) == "0.5"
+  expect run(:distance, [point(1, 1), point(4, 5)]) == "5"
+  expect run(:point, [number(1), number(2)]) == "1,2"
+  expect run(:polar, [point(1, 2), number(10), number(90)]) == "1,12"
+  expect run(:ring, [point(0, 5), number(2), number(4)]) == "2,5 0,7 -2,5 0,3"
+  expect run(:grid, [point(100, 0), number(3), number(2), number(10)])
+    == "90,-5 100,-5 110,-5 90,5 100,5 110,5"
+  expect run(:color, [number(-240), number(1), number(0.5)]) == "#00ff00"
+  expect run(:color, [number(210), number(0.5), number(0.4)]) == "#336699"
+  expect run(:mix, [:color(colors.rgb(200, 0, 40)), :color(colors.rgb(0, 100, 40)), number(0.25)])
+    == "#961928"
+}
+
+test "random numbers depend only on their seed" {
+  expect run(:random, [number(5), number(1)]) == run(:random, [number(5), number(1)])
+  expect run(:random, [number(5), number(1)]) != run(:random, [number(5), number(2)])
+}
+
+test "every kind of node works with its defaults" {
+  var circuit = Circuit()
+  for kind in Kind.all { _ = circuit.add(kind) }
+  expect draw(circuit).faults.is_empty() and draw(circuit).shapes.size == 3
+}
+
+test "a shorter list starts over" {
+  var circuit = Circuit()
+  dots = circuit.add(:circle)
+  circuit.wire(circuit.add(:ring, [("count", 5)]), dots, "center")
+  circuit.wire(circuit.add(:range, [("count", 2), ("start", 3)]), dots, "radius")
+  radii =
+    draw(circuit).shapes.filter_map(shape => if shape is :circle(c) { c.radius } else { none })
+  expect radii == [3, 4, 3, 4, 3]
+}
+
+test "a node with a fault gives nothing, and the rest is still drawn" {
+  (count, step, reason) = each(
+    (2.5, 1.0, Fault.bad_count),
+    (-1.0, 1.0, Fault.bad_count),
+    (1001.0, 1.0, Fault.list_too_long),
+    (3.0, 1e308, Fault.overflow),
+  )
+
+  var circuit = Circuit()
+  sizes = circuit.add(:range, [("count", count), ("step", step)])
+  circuit.wire(sizes, circuit.add(:circle), "radius")
+  _ = circuit.add(:line)
+  expect draw(circuit).faults == [NodeFault { node: sizes, reason }]
+  expect draw(circuit).shapes is [:line(_)]
+}
+
+test "a negative size spoils all of its node's shapes" {
+  var circuit = Circuit()
+  dots = circuit.add(:circle)
+  circuit.wire(circuit.add(:range, [("start", 1), ("step", -1)]), dots, "radius")
+  expect draw(circuit) == Drawing { faults: [NodeFault { node: dots, reason: :negative_size }] }
+}
+
+test "a drawing has at most 10,000 shapes" {
+  var circuit = Circuit()
+  sizes = circuit.add(:range, [("count", 1000)])
+  for _ in 0..11 { circuit.wire(sizes, circuit.add(:circle), "radius") }
+  expect draw(circuit).shapes.size == 10_000
+  expect draw(circuit).faults == [NodeFault { node: 12, reason: :too_many_shapes }]
+}
+
+test "no numbers make a node panic" (kind: Kind, a: Number, b: Number, c: Number) {
+  numbers = [a, b, c]
+  var args = kinds.inputs(kind).map(input => input.default)
+  for at in 0..args.size {
+    if args[at] is :number(_) { args[at] = :number(numbers[at % 3]) }
+    if args[at] is :point(_) { args[at] = point(numbers[at % 3], c) }
+  }
+
+  if kinds.output_type(kind) is some(gives) {
+    var output = List<Value>()
+    compute(kind, args, edit output) catch Fault(_) {}
+    expect output.all(value => value.value_type() == gives)
+  }
+}
