@@ -50,6 +50,13 @@ pub fn Circuit.add_node(edit self, id: NodeId, take node: Node) {
   @nodes[id] = node
 }
 
+pub fn Circuit.set_values(edit self, id: NodeId, values: Map<Text, Value>) {
+  require @nodes.has(id)
+  claim identical(@links, old @links)
+
+  for name, value in values { @nodes[id].values[name] = value }
+}
+
 // The nodes, each after all of those that feed it.
 pub fn Circuit.order(self) -> List<NodeId> { @nodes.keys().sorted_by(id => @ranks[id]) }
 
@@ -62,19 +69,17 @@ pub fn Circuit.connect(edit self, id: WireId, link: Link) -> Problem? {
   claim every other: WireId { other == id or @links.get(other) == (old @links).get(other) }
 
   if @type_problem(link) is some(problem) { return problem }
-  var ranks = copy @ranks
-  if not climbs(ranks, link) {
-    moved = @downstream(link.to.node)
-    if moved.has(link.from.node) { return :makes_loop }
-    ranks = raised(ranks, moved)
-  }
 
+  // A link that already climbs can't close a loop. Any other needs its target raised, along with
+  // all that depends on it.
+  moved = if climbs(@ranks, link) { Set<NodeId>() } else { @downstream(link.to.node) }
+  if moved.has(link.from.node) { return :makes_loop }
   for rival, held in @links {
     if held == link { return :duplicate(Rival { rival }) }
     if held.to == link.to { return :competing(Rival { rival }) }
   }
 
-  @ranks = ranks
+  if not climbs(@ranks, link) { @ranks = raised(@ranks, moved) }
   @links[id] = link
   none
 }

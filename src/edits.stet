@@ -1,0 +1,33 @@
+// The edits that a client may send, and what it's told about them.
+import json { Json }
+import ./circuit { Terminal }
+import ./ids { NodeId, WireId }
+import ./kinds { Kind }
+import ./problems { Problem }
+import ./values { Value }
+
+pub type Edit = add_node(AddNode) | set(SetValues) | connect(Connect)
+pub Edit is Json { tag = :member("op") }
+
+pub data AddNode { kind: Kind, values: Map<Text, Value> = Map() }
+pub data SetValues { node: NodeId, values: Map<Text, Value> }
+pub data Connect { from: End, to: End }
+
+pub type Name = Text where 1 <= it.size <= 64
+
+// One end of a wire.
+pub data End is Json { node: NodeId, port: Name }
+
+pub fn End.terminal(self) -> Terminal { Terminal { node: @node, port: @port } }
+
+// What an edit made. A wire that has a problem was kept, but not placed.
+pub data Receipt is Json { node: NodeId? = none, wire: WireId? = none, problem: Problem? = none }
+
+// Why an edit changed nothing.
+pub table Refusal | status: u16 | message: Literal {
+  no_such_node    | 404         | "the patch has no such node"
+  no_such_input   | 400         | "that kind of node has no such input"
+  wrong_type      | 400         | "a value isn't of its input's type"
+  too_many_nodes  | 409         | "the patch has too many nodes"
+  too_many_wires  | 409         | "the patch has too many wires, counting those that aren't placed"
+}
