@@ -22,3 +22,5 @@
 ## Other rules
 - A tutor adds any member by name, without asking them. A student may leave, and the tutor may not.
 - Deleting an account deletes the patches that it tutored.
+- If two people set the same input's value, the later one stands.
+- An edit's reply has the patch as it is just afterward, which may include others' newer edits.

@@ -1,8 +1,9 @@
 // These tests run the real server on a simulated network, disk and clock.
 import json
+import tasks
 import server/access_test { Customer }
 import server/request_search
-import server/scenarios { TestClient, anonymous, as_user, day, kill, start, wait }
+import server/scenarios { Reply, TestClient, anonymous, as_user, day, kill, start, wait }
 import server/two_worlds
 
 fn with_server(scenario: fn()) { scenarios.run(main, scenario) }
@@ -78,12 +79,112 @@ test "the tutor can't leave a patch, and only they can delete it" with scenarios
   })
 }
 
+fn Workshop.send(self, client: TestClient, change: Str) -> Reply {
+  client.post("{@path}/edits", change)
+}
+
+fn Workshop.add_nodes(self, kinds: [Str]) {
+  for kind in kinds { expect @send(@ann, add_node(kind)).status() == 200 }
+}
+
+fn add_node(kind: Str) -> Text {
+  json.object().put("op", "add_node").put("kind", kind).finish()
+}
+
+fn connect(from: Int, to: Int, input: Str) -> Text {
+  json.object()
+    .put("op", "connect")
+    .object("from", json.object().put("node", from).put("port", "out"))
+    .object("to", json.object().put("node", to).put("port", input))
+    .finish()
+}
+
+test "an edit returns the merged graph and its shapes, and they survive a crash" with scenarios {
+  with_server(() => {
+    shop = open_workshop()
+    shop.add_nodes(["ring", "circle"])
+    _ = shop.send(shop.bo, `{"op":"set","node":1,"values":{"count":{"number":3}}}`)
+    placed = shop.send(shop.bo, connect(1, 2, "center"))
+    expect placed.json_at("result") == `{"wire":1}` and placed.int_at("patch.shapes.size") == 3
+    expect placed.json_at("patch.shapes.0")
+      == `{"shape":"circle","node":2,"center":{"x":100,"y":0},"radius":10,"color":"#000000"}`
+
+    kept = shop.send(shop.ann, connect(1, 2, "radius"))
+    reason = `{"reason":"wrong_type","gives":"point","takes":"number"}`
+    expect kept.json_at("result.problem") == reason
+    expect kept.json_at("patch.unplaced.0.problem") == reason
+
+    kill()
+    start([])
+    expect shop.tess.get(shop.path).body == kept.json_at("patch")
+  })
+}
+
+test "a refused edit says why, and changes nothing" with scenarios {
+  with_server(() => {
+    shop = open_workshop()
+    refused =
+      shop.send(shop.ann, `{"op":"add_node","kind":"ring","values":{"count":{"color":"red"}}}`)
+    expect refused.status() == 400 and refused.text_at("error") == "wrong_type"
+    expect shop.send(shop.ann, add_node("teapot")).status() == 400
+    expect shop.send(sign_up("eve"), add_node("ring")).status() == 404
+    expect shop.ann.get(shop.path).int_at("revision") == 0
+  })
+}
+
+test "wires sent at once never share an input or close a loop" with scenarios {
+  with_server(() => {
+    shop = open_workshop()
+    shop.add_nodes(["add", "add", "add", "number", "number"])
+    wires = [connect(1, 2, "a"), connect(2, 1, "a"), connect(4, 3, "a"), connect(5, 3, "a")]
+    _ = simulate(only: [], () => tasks.map_index(4, i => {
+      shop.send(if i % 2 == 0 { shop.ann } else { shop.bo }, wires[i])
+    }))
+
+    merged = shop.tess.get(shop.path)
+    expect merged.int_at("wires.size") == 2 and merged.int_at("unplaced.size") == 2
+    expect merged.contains("makes_loop") and merged.contains("competing")
+  })
+}
+
+fn Workshop.send_wire_once(self, i: Int) -> Reply {
+  @send(@ann.with_header("idempotency-key", "key-{i}"), connect(1, 2, ["a", "b", "c"][i]))
+}
+
+test "whatever fails, an acknowledged wire is kept and a retry doesn't add it twice"
+    with scenarios {
+  with_server(() => {
+    shop = open_workshop()
+    shop.add_nodes(["number", "add"])
+    replies = simulate(() => tasks.map_index(3, i => shop.send_wire_once(i)))
+
+    saved = shop.ann.get(shop.path)
+    for i, reply in replies {
+      if reply.end is :status(200) { expect saved.contains("\"port\":\"{["a", "b", "c"][i]}\"") }
+    }
+
+    expect tasks.map_index(3, i => shop.send_wire_once(i)).all(reply => reply.status() == 200)
+    merged = shop.ann.get(shop.path)
+    expect merged.int_at("wires.size") == 2 and merged.int_at("unplaced.size") == 1
+  })
+}
+
 fn set_up_workshop(name: Str) -> Customer {
   (tutor, spare) = (sign_up(name), log_in(name))
   (student, leaver) = (sign_up("{name}_student"), sign_up("{name}_leaver"))
   id = tutor.post("/patches", json.object().put("title", name).finish()).text_at("id")
   _ = add_student(tutor, "/patches/{id}", "{name}_student")
   seat = add_student(tutor, "/patches/{id}", "{name}_leaver")
+  for change in [
+    add_node("number"),
+    add_node("add"),
+    connect(1, 2, "a"),
+    connect(1, 2, name),
+    `{"op":"set","node":1,"values":{"value":{"number":3}}}`,
+  ] {
+    expect tutor.post("/patches/{id}/edits", change).status() == 200
+  }
+
   Customer {
     people: [tutor, student],
     leavers: [

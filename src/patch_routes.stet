@@ -1,16 +1,20 @@
 // The routes for patches.
+import error
 import json { Json }
 import server/http { Created, Reply, Request, Response, SignedIn }
 import server/private_rows { Private }
 import server/verbs { Verbs }
 import ./access
-import ./patch { Patch, Role, Title }
+import ./edits { Edit, Receipt, Refusal }
+import ./view { PatchView }
+import ./patch { Editor, Patch, Role, Title }
 import ./state { database, Seat }
 
 pub fn add_routes(edit router: http.Router<Text>) {
   router.write("POST /patches", create)
   router.read("GET /patches", list)
   router.read("GET /patches/:id", show)
+  router.write("POST /patches/:id/edits", apply_edit)
   router.write("DELETE /patches/:id", delete)
 }
 
@@ -44,11 +48,34 @@ fn list(caller: SignedIn<Text>, request: Request, wanted: Page) -> Summaries {
   })
 }
 
-fn show(caller: SignedIn<Text>, request: Request, id: Str) -> Summary {
-  database.read(request, state => {
-    opened = access.open(state, caller.id, id)
-    Summary { id, title: opened.patch.title, role: opened.role }
+fn show(caller: SignedIn<Text>, request: Request, id: Str) -> PatchView {
+  database.read(request, state => view.of(access.open(state, caller.id, id).patch))
+}
+
+data EditReply is Json { result: Receipt, patch: PatchView }
+
+// The shapes are computed after the change, so that other writers don't wait for them. That also
+// leaves only the receipt to store for a repeat, which then gets the patch as it is by then.
+fn apply_edit(caller: SignedIn<Text>, request: Request, id: Str, change: Edit) -> Response {
+  saved = database.write(request, caller, (state, tx) => {
+    opened = access.open(state, tx.user_id, id)
+    var patch = copy opened.patch
+    receipt = patch.apply(
+      Editor { id: tx.user_id, role: opened.role },
+      change,
+    ) catch Refusal(refusal) {
+      fail error.new(refusal.status, "{refusal.message}", code: "{refusal}")
+    }
+
+    state.patches.put(id, Private(opened.tutor, patch))
+    http.json_of(200, receipt)
   })
+
+  if saved.status != 200 { return saved }
+  body = saved.bytes()?.utf8() else panic("a receipt is text")
+  result = json.try_decode<Receipt>(body) else panic("an edit responds with its receipt")
+  merged = view.of(access.open(database.state(), caller.id, id).patch)
+  http.json_of(200, EditReply { result, patch: merged })
 }
 
 fn delete(caller: SignedIn<Text>, request: Request, id: Str) -> Response {
