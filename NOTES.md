@@ -24,3 +24,7 @@
 - Deleting an account deletes the patches that it tutored.
 - If two people set the same input's value, the later one stands.
 - An edit's reply has the patch as it is just afterward, which may include others' newer edits.
+- An unplaced wire keeps the reason that it last failed with. It's only tried again when the tutor
+  chooses it, even if its input has become free. A new wire may take a free input at once.
+- The tutor's own wire competes like any other.
+- A wire that has several things wrong gets the first of: a missing end, its type, a loop, a rival.

@@ -13,6 +13,10 @@ pub data Node { kind: Kind, author: Text, values: Map<Text, Value> = Map() }
 pub data Terminal { node: NodeId, port: Text }
 pub data Link { from: Terminal, to: Terminal }
 
+pub fn Link.touches(self, nodes: Set<NodeId>) -> Bool {
+  nodes.has(@from.node) or nodes.has(@to.node)
+}
+
 pub type Circuit {
   pub readonly nodes: Map<NodeId, Node> = Map(),
   pub readonly links: Map<WireId, Link> = Map(),
@@ -55,6 +59,22 @@ pub fn Circuit.set_values(edit self, id: NodeId, values: Map<Text, Value>) {
   claim identical(@links, old @links)
 
   for name, value in values { @nodes[id].values[name] = value }
+}
+
+// Removes these nodes, and their links.
+pub fn Circuit.remove_nodes(edit self, ids: Set<NodeId>) {
+  claim every id: WireId {
+    @links.get(id)
+      == if (old @links).get(id) is some(link) and not link.touches(ids) {
+        some(link)
+      } else {
+        none
+      }
+  }
+
+  @links.retain((_, link) => not link.touches(ids))
+  @nodes.retain((id, _) => not ids.has(id))
+  @ranks.retain((id, _) => not ids.has(id))
 }
 
 // The nodes, each after all of those that feed it.

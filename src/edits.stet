@@ -6,12 +6,21 @@ import ./kinds { Kind }
 import ./problems { Problem }
 import ./values { Value }
 
-pub type Edit = add_node(AddNode) | set(SetValues) | connect(Connect)
+pub type Edit =
+  | add_node(AddNode)
+  | set(SetValues)
+  | remove_node(OneNode)
+  | connect(Connect)
+  | disconnect(OneWire)
+  | choose(OneWire)
+
 pub Edit is Json { tag = :member("op") }
 
 pub data AddNode { kind: Kind, values: Map<Text, Value> = Map() }
 pub data SetValues { node: NodeId, values: Map<Text, Value> }
 pub data Connect { from: End, to: End }
+pub data OneNode { node: NodeId }
+pub data OneWire { wire: WireId }
 
 pub type Name = Text where 1 <= it.size <= 64
 
@@ -26,6 +35,9 @@ pub data Receipt is Json { node: NodeId? = none, wire: WireId? = none, problem: 
 // Why an edit changed nothing.
 pub table Refusal | status: u16 | message: Literal {
   no_such_node    | 404         | "the patch has no such node"
+  no_such_wire    | 404         | "the patch has no such wire"
+  not_author      | 403         | "only its author or the tutor may remove that"
+  not_tutor       | 403         | "only the tutor may choose between wires"
   no_such_input   | 400         | "that kind of node has no such input"
   wrong_type      | 400         | "a value isn't of its input's type"
   too_many_nodes  | 409         | "the patch has too many nodes"

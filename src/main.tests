@@ -132,6 +132,22 @@ test "a refused edit says why, and changes nothing" with scenarios {
   })
 }
 
+test "the tutor decides between competing wires" with scenarios {
+  with_server(() => {
+    shop = open_workshop()
+    shop.add_nodes(["ring", "grid", "circle"])
+    _ = shop.send(shop.ann, connect(1, 3, "center"))
+    waiting = shop.send(shop.bo, connect(2, 3, "center"))
+    expect waiting.json_at("result.problem") == `{"reason":"competing","rival":1}`
+    expect waiting.int_at("patch.shapes.size") == 12
+
+    expect shop.send(shop.bo, `{"op":"choose","wire":2}`).status() == 403
+    chosen = shop.send(shop.tess, `{"op":"choose","wire":2}`)
+    expect chosen.int_at("patch.shapes.size") == 25
+    expect chosen.json_at("patch.unplaced.0.problem") == `{"reason":"overruled","rival":2}`
+  })
+}
+
 test "wires sent at once never share an input or close a loop" with scenarios {
   with_server(() => {
     shop = open_workshop()
@@ -181,6 +197,10 @@ fn set_up_workshop(name: Str) -> Customer {
     connect(1, 2, "a"),
     connect(1, 2, name),
     `{"op":"set","node":1,"values":{"value":{"number":3}}}`,
+    `{"op":"choose","wire":1}`,
+    `{"op":"disconnect","wire":1}`,
+    add_node("add"),
+    `{"op":"remove_node","node":3}`,
   ] {
     expect tutor.post("/patches/{id}/edits", change).status() == 200
   }

@@ -4,7 +4,7 @@ import ./circuit { Circuit, Link, Node }
 import ./edits { Edit, End, Receipt, Refusal }
 import ./ids { NodeId, WireId }
 import ./kinds { Kind }
-import ./problems { Problem }
+import ./problems { Problem, Rival }
 import ./values { Value }
 
 const max_nodes = 500
@@ -14,6 +14,8 @@ pub type Title = Text where 1 <= it.size <= 200
 
 pub type Role = tutor | student
 pub data Editor { id: Text, role: Role }
+
+fn Editor.may_remove(self, author: Str) -> Bool { @role is :tutor or @id == author }
 
 // A wire that someone sent. It's placed unless it has a problem.
 pub data Wire { author: Text, from: End, to: End, problem: Problem? }
@@ -41,20 +43,50 @@ pub fn Patch.new(title: Title) -> Patch { Patch { title } }
 
 // Merges an edit into the patch as it is now, whichever revision its editor last saw.
 pub fn Patch.apply(edit self, editor: Editor, change: Edit) -> Receipt {
-  receipt = match change {
-    :add_node(new) => Receipt { node: @add_node(editor, new.kind, new.values) }
-    :set(set) => {
-      @set_values(set.node, set.values)
-      Receipt {}
-    }
-    :connect(ends) => {
-      wire = @connect(editor, ends.from, ends.to)
-      Receipt { wire, problem: @wires[wire].problem }
+  // A wire is only lost if its author or the tutor disconnects it.
+  claim every id, wire in old @wires {
+    is_disconnected = change is :disconnect(one)
+      and one.wire == id
+      and (editor.role is :tutor or editor.id == wire.author)
+
+    is_disconnected or (@wires.get(id) is some(now) and is_same_wire(now, wire))
+  }
+
+  // A student can't place a wire that's waiting, or unplace someone else's except by removing a
+  // node of their own that it's attached to.
+  claim if editor.role is :student {
+    every id, wire in old @wires {
+      if @wires.get(id) is some(now) and (now.problem is none) != (wire.problem is none) {
+        now.problem is some(:node_removed) and ends_at_node_of(editor.id, wire, old @circuit)
+      }
     }
   }
 
+  var receipt = Receipt {}
+  match change {
+    :add_node(new) => receipt.node = @add_node(editor, new.kind, new.values)
+    :set(set) => @set_values(set.node, set.values)
+    :remove_node(one) => @remove_nodes(editor, Set.of([one.node]))
+    :connect(ends) => receipt.wire = @connect(editor, ends.from, ends.to)
+    :disconnect(one) => @disconnect(editor, one.wire)
+    :choose(one) => {
+      @choose(editor, one.wire)
+      receipt.wire = one.wire
+    }
+  }
+
+  if receipt.wire is some(id) { receipt.problem = @wires[id].problem }
   @revision += 1
   receipt
+}
+
+spec fn is_same_wire(a: Wire, b: Wire) -> Bool {
+  a.author == b.author and a.from == b.from and a.to == b.to
+}
+
+spec fn ends_at_node_of(author: Str, wire: Wire, circuit: Circuit) -> Bool {
+  circuit.nodes.get(wire.from.node)?.author == author
+    or circuit.nodes.get(wire.to.node)?.author == author
 }
 
 fn Patch.add_node(edit self, editor: Editor, kind: Kind, values: Map<Text, Value>) -> NodeId {
@@ -79,6 +111,21 @@ fn check_values(kind: Kind, values: Map<Text, Value>) {
   }
 }
 
+// The wires that held or were waiting for these nodes are kept, with that as their reason.
+fn Patch.remove_nodes(edit self, editor: Editor, ids: Set<NodeId>) {
+  for id in ids {
+    node = @circuit.nodes.get(id) else fail Refusal.no_such_node
+    if not editor.may_remove(node.author) { fail Refusal.not_author }
+  }
+
+  @circuit.remove_nodes(ids)
+  for _, edit wire in @wires {
+    if wire.problem is none | some(:competing(_)) and wire.link().touches(ids) {
+      wire.problem = :node_removed
+    }
+  }
+}
+
 fn Patch.connect(edit self, editor: Editor, from: End, to: End) -> WireId {
   // A wire is kept whatever is wrong with it, unless the patch is full.
   claim fails == ((old @wires).size >= max_wires)
@@ -93,4 +140,37 @@ fn Patch.connect(edit self, editor: Editor, from: End, to: End) -> WireId {
   @wires[id] = wire
   @last_wire = id
   id
+}
+
+fn Patch.disconnect(edit self, editor: Editor, id: WireId) {
+  wire = @wires.get(id) else fail Refusal.no_such_wire
+  if not editor.may_remove(wire.author) { fail Refusal.not_author }
+  @circuit.disconnect(id)
+  @wires.retain((other, _) => other != id)
+}
+
+// Gives a wire its input, and overrules the wires that held or were waiting for that. If something
+// else is wrong with it by now, only its reason changes.
+fn Patch.choose(edit self, editor: Editor, id: WireId) {
+  if editor.role is not :tutor { fail Refusal.not_tutor }
+  wire = @wires.get(id) else fail Refusal.no_such_wire
+  link = wire.link()
+  overruled = Problem.overruled(Rival { rival: id })
+  if wire.problem is not none {
+    var problem = @circuit.connect(id, link)
+    if problem is some(:competing(holder) | :duplicate(holder)) {
+      @circuit.disconnect(holder.rival)
+      @wires[holder.rival].problem = overruled
+      problem = @circuit.connect(id, link)
+    }
+
+    @wires[id].problem = problem
+    if problem is not none { return }
+  }
+
+  for _, edit other in @wires {
+    if other.problem is some(:competing(_)) and other.link().to == link.to {
+      other.problem = overruled
+    }
+  }
 }

@@ -1,7 +1,8 @@
 import ./drawing
-import ./edits { AddNode, Connect, SetValues }
+import ./edits { AddNode, Connect, OneNode, OneWire, SetValues }
 import ./problems { Mismatch, Rival }
 
+const tess = Editor { id: "tess", role: :tutor }
 const ann = Editor { id: "ann", role: :student }
 const bo = Editor { id: "bo", role: :student }
 
@@ -50,7 +51,7 @@ test "a wire that can't be placed is kept with its reason, and doesn't change th
   _ = patch.wire(bo, at(2), at(3, "color"))
   _ = patch.wire(bo, at(2), at(2, "value"))
   _ = patch.wire(bo, at(9), at(2, "value"))
-  expect patch.wires.map((_, wire) => wire.problem) == [
+  expect patch.problems() == [
     none,
     :competing(Rival { rival: 1 }),
     :wrong_type(Mismatch { gives: :number, takes: :color }),
@@ -66,4 +67,72 @@ test "a patch has at most 500 nodes and 2,000 wires" {
   expect patch.apply(ann, :add_node(AddNode { kind: :add })) fails :too_many_nodes
   for _ in 0..2_000 { _ = patch.wire(ann, at(1), at(2, "a")) }
   expect patch.wire(ann, at(1), at(2, "b")) fails :too_many_wires
+}
+
+fn Patch.problems(self) -> List<Problem?> { @wires.map((_, wire) => wire.problem) }
+
+fn Patch.pick(edit self, editor: Editor, wire: WireId) -> Problem? {
+  @apply(editor, :choose(OneWire { wire })).problem
+}
+
+// Wires 1, 2 and 3 offer a circle those radii. The first is Ann's, and the others are Bo's.
+fn contested() -> Patch {
+  var patch = patch_of([:number, :number, :number, :circle])
+  for n in 1..=3 {
+    patch.set(NodeId(n), "value", F64(n))
+    _ = patch.wire(if n == 1 { ann } else { bo }, at(NodeId(n)), at(4, "radius"))
+  }
+
+  patch
+}
+
+fn overruled(rival: WireId) -> Problem? { :overruled(Rival { rival }) }
+
+test "only the tutor chooses between competing wires, and may choose again" {
+  var patch = contested()
+  expect patch.pick(bo, 2) fails :not_tutor
+  expect patch.pick(tess, 4) fails :no_such_wire
+  expect patch.radii() == [1]
+
+  expect patch.pick(tess, 2) is none
+  expect patch.radii() == [2] and patch.problems() == [overruled(2), none, overruled(2)]
+  expect patch.pick(tess, 1) is none
+  expect patch.radii() == [1] and patch.problems() == [none, overruled(1), overruled(2)]
+}
+
+test "the tutor may choose the wire that's already placed" {
+  var patch = contested()
+  expect patch.pick(tess, 1) is none
+  expect patch.problems() == [none, overruled(1), overruled(1)]
+}
+
+test "a chosen wire that would now make a loop leaves its rival in place" {
+  var patch = patch_of([:number, :add, :add])
+  _ = patch.wire(ann, at(1), at(3, "a"))
+  _ = patch.wire(bo, at(2), at(3, "a"))
+  _ = patch.wire(ann, at(3), at(2, "a"))
+  expect patch.pick(tess, 2) == :makes_loop
+  expect patch.problems() == [none, :makes_loop, none]
+}
+
+test "a student can't win an input by removing someone else's wire or node" {
+  var patch = contested()
+  expect patch.apply(bo, :disconnect(OneWire { wire: 1 })) fails :not_author
+  expect patch.apply(bo, :remove_node(OneNode { node: 1 })) fails :not_author
+  expect patch.radii() == [1]
+}
+
+test "a waiting wire still needs the tutor once its rival has gone" {
+  var patch = contested()
+  _ = patch.apply(each(ann, tess), :disconnect(OneWire { wire: 1 }))
+  expect patch.radii() == [10] and patch.wires.keys() == [2, 3]
+  expect patch.pick(tess, 3) is none and patch.radii() == [3]
+}
+
+test "a removed node's wires are kept, and its id isn't used again" {
+  var patch = contested()
+  _ = patch.apply(each(ann, tess), :remove_node(OneNode { node: 4 }))
+  expect patch.problems() == [:node_removed, :node_removed, :node_removed]
+  expect patch.apply(ann, :add_node(AddNode { kind: :circle })).node == 5
+  expect patch.pick(tess, 1) == :no_such_node
 }

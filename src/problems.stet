@@ -11,6 +11,8 @@ pub type Problem =
   | makes_loop
   | duplicate(Rival)  // Another wire already joined the same output to the same input.
   | competing(Rival)  // Another wire held the input.
+  | overruled(Rival)  // The tutor chose another wire for the input.
+  | node_removed
 
 pub data Mismatch { gives: ValueType, takes: ValueType }
 pub data Rival { rival: WireId }
