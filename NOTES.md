@@ -28,3 +28,6 @@
   chooses it, even if its input has become free. A new wire may take a free input at once.
 - The tutor's own wire competes like any other.
 - A wire that has several things wrong gets the first of: a missing end, its type, a loop, a rival.
+- A new group goes in the innermost place that holds all of its members. If one of them has been put
+  in another group there, all of that group is taken in.
+- A port stays when its wire goes, until its node is removed. Only a placed wire creates ports.

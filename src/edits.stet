@@ -1,7 +1,7 @@
 // The edits that a client may send, and what it's told about them.
 import json { Json }
 import ./circuit { Terminal }
-import ./ids { NodeId, WireId }
+import ./ids { GroupId, NodeId, WireId }
 import ./kinds { Kind }
 import ./problems { Problem }
 import ./values { Value }
@@ -13,14 +13,18 @@ pub type Edit =
   | connect(Connect)
   | disconnect(OneWire)
   | choose(OneWire)
+  | group(NewGroup)
+  | ungroup(OneGroup)
 
 pub Edit is Json { tag = :member("op") }
 
-pub data AddNode { kind: Kind, values: Map<Text, Value> = Map() }
+pub data AddNode { kind: Kind, values: Map<Text, Value> = Map(), group: GroupId? = none }
 pub data SetValues { node: NodeId, values: Map<Text, Value> }
 pub data Connect { from: End, to: End }
+pub data NewGroup { name: Name, nodes: List<NodeId> = [], groups: List<GroupId> = [] }
 pub data OneNode { node: NodeId }
 pub data OneWire { wire: WireId }
+pub data OneGroup { group: GroupId }
 
 pub type Name = Text where 1 <= it.size <= 64
 
@@ -30,16 +34,25 @@ pub data End is Json { node: NodeId, port: Name }
 pub fn End.terminal(self) -> Terminal { Terminal { node: @node, port: @port } }
 
 // What an edit made. A wire that has a problem was kept, but not placed.
-pub data Receipt is Json { node: NodeId? = none, wire: WireId? = none, problem: Problem? = none }
+pub data Receipt is Json {
+  node: NodeId? = none,
+  wire: WireId? = none,
+  group: GroupId? = none,
+  problem: Problem? = none,
+}
 
 // Why an edit changed nothing.
 pub table Refusal | status: u16 | message: Literal {
   no_such_node    | 404         | "the patch has no such node"
   no_such_wire    | 404         | "the patch has no such wire"
+  no_such_group   | 404         | "the patch has no such group"
   not_author      | 403         | "only its author or the tutor may remove that"
   not_tutor       | 403         | "only the tutor may choose between wires"
   no_such_input   | 400         | "that kind of node has no such input"
   wrong_type      | 400         | "a value isn't of its input's type"
+  empty_group     | 400         | "a new group needs a member"
+  too_deep        | 409         | "groups would be nested too deeply"
+  too_many_groups | 409         | "the patch has too many groups"
   too_many_nodes  | 409         | "the patch has too many nodes"
   too_many_wires  | 409         | "the patch has too many wires, counting those that aren't placed"
 }

@@ -3,3 +3,4 @@
 
 pub type NodeId = distinct Int
 pub type WireId = distinct Int
+pub type GroupId = distinct Int

@@ -1,8 +1,10 @@
 // A patch: the graph that a workshop builds together, and how each edit is merged into it.
 import server/store
 import ./circuit { Circuit, Link, Node }
-import ./edits { Edit, End, Receipt, Refusal }
-import ./ids { NodeId, WireId }
+import ./drawing
+import ./edits { AddNode, Edit, End, NewGroup, Receipt, Refusal }
+import ./groups { Groups }
+import ./ids { GroupId, NodeId, WireId }
 import ./kinds { Kind }
 import ./problems { Problem, Rival }
 import ./values { Value }
@@ -27,6 +29,7 @@ pub type Patch {
   pub readonly revision: Int = 0,
   pub readonly circuit: Circuit = Circuit(),
   pub readonly wires: Map<WireId, Wire> = Map(),
+  pub readonly groups: Groups = Groups(),
   last_node: NodeId = 0,
   last_wire: WireId = 0,
 }
@@ -43,6 +46,13 @@ pub fn Patch.new(title: Title) -> Patch { Patch { title } }
 
 // Merges an edit into the patch as it is now, whichever revision its editor last saw.
 pub fn Patch.apply(edit self, editor: Editor, change: Edit) -> Receipt {
+  // Grouping and ungrouping leave every node and wire as it was, and so the drawing too.
+  claim if change is :group(_) | :ungroup(_) {
+    identical(@circuit, old @circuit)
+      and identical(@wires, old @wires)
+      and identical(drawing.draw(@circuit), drawing.draw(old @circuit))
+  }
+
   // A wire is only lost if its author or the tutor disconnects it.
   claim every id, wire in old @wires {
     is_disconnected = change is :disconnect(one)
@@ -64,7 +74,7 @@ pub fn Patch.apply(edit self, editor: Editor, change: Edit) -> Receipt {
 
   var receipt = Receipt {}
   match change {
-    :add_node(new) => receipt.node = @add_node(editor, new.kind, new.values)
+    :add_node(new) => receipt.node = @add_node(editor, new)
     :set(set) => @set_values(set.node, set.values)
     :remove_node(one) => @remove_nodes(editor, Set.of([one.node]))
     :connect(ends) => receipt.wire = @connect(editor, ends.from, ends.to)
@@ -73,9 +83,15 @@ pub fn Patch.apply(edit self, editor: Editor, change: Edit) -> Receipt {
       @choose(editor, one.wire)
       receipt.wire = one.wire
     }
+    :group(new) => receipt.group = @group(new)
+    :ungroup(one) => @groups.unfold(one.group)
   }
 
-  if receipt.wire is some(id) { receipt.problem = @wires[id].problem }
+  if receipt.wire is some(id) {
+    receipt.problem = @wires[id].problem
+    if @circuit.links.get(id) is some(link) { @groups.open_ports(link) }
+  }
+
   @revision += 1
   receipt
 }
@@ -89,12 +105,14 @@ spec fn ends_at_node_of(author: Str, wire: Wire, circuit: Circuit) -> Bool {
     or circuit.nodes.get(wire.to.node)?.author == author
 }
 
-fn Patch.add_node(edit self, editor: Editor, kind: Kind, values: Map<Text, Value>) -> NodeId {
-  check_values(kind, values)
+fn Patch.add_node(edit self, editor: Editor, new: AddNode) -> NodeId {
+  check_values(new.kind, new.values)
   if @circuit.nodes.size >= max_nodes { fail Refusal.too_many_nodes }
-  @last_node += 1
-  @circuit.add_node(@last_node, Node { kind, author: editor.id, values })
-  @last_node
+  id = @last_node + 1
+  if new.group is some(group) { @groups.add_node(id, group) }
+  @circuit.add_node(id, Node { kind: new.kind, author: editor.id, values: new.values })
+  @last_node = id
+  id
 }
 
 // Changes only the inputs that are named, so that edits to different inputs merge.
@@ -118,6 +136,7 @@ fn Patch.remove_nodes(edit self, editor: Editor, ids: Set<NodeId>) {
     if not editor.may_remove(node.author) { fail Refusal.not_author }
   }
 
+  @groups.remove_nodes(ids)
   @circuit.remove_nodes(ids)
   for _, edit wire in @wires {
     if wire.problem is none | some(:competing(_)) and wire.link().touches(ids) {
@@ -173,4 +192,11 @@ fn Patch.choose(edit self, editor: Editor, id: WireId) {
       other.problem = overruled
     }
   }
+}
+
+fn Patch.group(edit self, new: NewGroup) -> GroupId {
+  if new.nodes.any(id => not @circuit.nodes.has(id)) { fail Refusal.no_such_node }
+  id = @groups.fold(new.name, new.nodes, new.groups)
+  for _, link in @circuit.links { @groups.open_ports(link) }
+  id
 }

@@ -1,5 +1,5 @@
 import ./drawing
-import ./edits { AddNode, Connect, OneNode, OneWire, SetValues }
+import ./edits { AddNode, Connect, NewGroup, OneGroup, OneNode, OneWire, SetValues }
 import ./problems { Mismatch, Rival }
 
 const tess = Editor { id: "tess", role: :tutor }
@@ -135,4 +135,74 @@ test "a removed node's wires are kept, and its id isn't used again" {
   expect patch.problems() == [:node_removed, :node_removed, :node_removed]
   expect patch.apply(ann, :add_node(AddNode { kind: :circle })).node == 5
   expect patch.pick(tess, 1) == :no_such_node
+}
+
+fn Patch.fold(edit self, nodes: [NodeId], groups: [GroupId] = []) -> GroupId? {
+  @apply(ann, :group(NewGroup { name: "g", nodes: copy nodes, groups: copy groups })).group
+}
+
+fn Patch.unfold(edit self, group: GroupId) { _ = @apply(ann, :ungroup(OneGroup { group })) }
+
+// The ports that a wire passes through, as in "1.out_2 2.a_1".
+fn Patch.via(self, wire: WireId) -> Text {
+  @groups.route(@circuit.links[wire]).map(((group, port)) => "{group}.{port}").join(" ")
+}
+
+// A number, 1, feeds the sum 2, which feeds the sum 3, which is the radius of the circle 4.
+fn chain() -> Patch {
+  var patch = patch_of([:number, :add, :add, :circle])
+  patch.set(1, "value", 5)
+  _ = patch.wire(ann, at(1), at(2, "a"))
+  _ = patch.wire(ann, at(2), at(3, "a"))
+  _ = patch.wire(ann, at(3), at(4, "radius"))
+  patch
+}
+
+test "a group gets a port for each wire that crosses its boundary" {
+  var patch = chain()
+  expect patch.fold([2, 3]) == 1
+  expect [patch.via(1), patch.via(2), patch.via(3)] == ["1.a_1", "", "1.out_2"]
+  expect patch.radii() == [5]
+  patch.unfold(1)
+  expect [patch.via(1), patch.via(2), patch.via(3)] == ["", "", ""]
+  expect patch.radii() == [5]
+}
+
+test "a late wire passes through each new boundary, if its types agree" {
+  var patch = chain()
+  _ = patch.fold([1])
+  _ = patch.fold([3])
+  _ = patch.fold([4], [2])
+  expect patch.wire(bo, at(1), at(4, "color")) is some(:wrong_type(_))
+  expect patch.wire(bo, at(1), at(3, "b")) is none
+  expect patch.via(5) == "1.out_1 3.b_2 2.b_3" and patch.radii() == [10]
+
+  patch.unfold(2)
+  expect patch.via(5) == "1.out_1 3.b_2" and patch.groups.homes.get(3) == 3
+}
+
+test "a wire may leave a group and come back, but a loop is found through any boundary" {
+  var patch = chain()
+  _ = patch.fold([1, 3])
+  expect [patch.via(1), patch.via(2)] == ["1.out_1", "1.a_2"]
+  expect patch.wire(bo, at(3), at(2, "b")) == :makes_loop
+}
+
+test "a late group that overlaps another takes in all of it" {
+  var patch = chain()
+  _ = patch.fold([1, 2])
+  expect patch.fold([2, 3]) == 2
+  expect patch.groups.all[1].parent == 2
+  expect patch.groups.homes == Map.of_pairs([(1, 1), (2, 1), (3, 2)])
+}
+
+test "a group needs members that exist, and is at most 8 deep" {
+  var patch = chain()
+  expect patch.fold([]) fails :empty_group
+  expect patch.fold([1, 9]) fails :no_such_node
+  expect patch.fold([1], [9]) fails :no_such_group
+  for _ in 0..8 { _ = patch.fold([1]) }
+  expect patch.fold([1]) fails :too_deep
+  expect patch.fold([2], [each(GroupId(1), GroupId(8))]) fails :too_deep
+  expect patch.fold([2]) == 9
 }

@@ -2,40 +2,95 @@
 import json { Json }
 import ./drawing { Drawing, NodeFault, Shape }
 import ./edits { End }
-import ./ids { NodeId, WireId }
+import ./groups { Group }
+import ./circuit { Terminal }
+import ./ids { GroupId, NodeId, WireId }
 import ./kinds { Kind }
 import ./patch { Patch, Wire }
 import ./problems { Problem }
-import ./values { Value }
+import ./values { Value, ValueType }
 
 pub data PatchView is Json {
   title: Text,
   revision: Int,
   nodes: List<NodeView>,
+  groups: List<GroupView>,
   wires: List<WireView>,
   unplaced: List<UnplacedView>,
   shapes: List<Shape>,
   faults: List<NodeFault>,
 }
 
-pub data NodeView { id: NodeId, kind: Kind, author: Text, values: Map<Text, Value> }
-pub data WireView { id: WireId, author: Text, from: End, to: End }
+pub data NodeView {
+  id: NodeId,
+  kind: Kind,
+  author: Text,
+  values: Map<Text, Value>,
+  group: GroupId?,
+}
+
+pub data GroupView {
+  id: GroupId,
+  name: Text,
+  group: GroupId?,
+  inputs: List<PortView>,
+  outputs: List<PortView>,
+}
+
+pub data PortView { name: Text, value_type: ValueType, inner: Terminal }
+pub PortView is Json { value_type as "type" }
+
+// `via` lists the groups' ports that the wire passes through, in order.
+pub data WireView { id: WireId, author: Text, from: End, to: End, via: List<GroupPort> }
+pub data GroupPort { group: GroupId, port: Text }
+
 pub data UnplacedView { id: WireId, author: Text, from: End, to: End, problem: Problem }
 
 pub fn of(patch: Patch) -> PatchView {
   nodes = patch.circuit.nodes.map((id, node) => {
-    NodeView { id, kind: node.kind, author: node.author, values: node.values }
+    group = patch.groups.homes.get(id)
+    NodeView { id, kind: node.kind, author: node.author, values: node.values, group }
   })
+
+  groups = patch.groups.all.map((id, group) => group_view(patch, id, group)).sorted_by(it => it.id)
 
   var wires = List<WireView>(), unplaced = List<UnplacedView>()
   for id, wire in patch.wires {
     Wire { author, from, to, .. } = wire
     match wire.problem {
-      none => wires.push(WireView { id, author, from, to })
+      none => {
+        route = patch.groups.route(patch.circuit.links[id])
+        via = route.map(((group, port)) => GroupPort { group, port })
+        wires.push(WireView { id, author, from, to, via })
+      }
       some(problem) => unplaced.push(UnplacedView { id, author, from, to, problem })
     }
   }
 
   Drawing { shapes, faults } = drawing.draw(patch.circuit)
-  PatchView { title: patch.title, revision: patch.revision, nodes, wires, unplaced, shapes, faults }
+  PatchView {
+    title: patch.title,
+    revision: patch.revision,
+    nodes,
+    groups,
+    wires,
+    unplaced,
+    shapes,
+    faults,
+  }
+}
+
+fn group_view(patch: Patch, id: GroupId, group: Group) -> GroupView {
+  var inputs = List<PortView>(), outputs = List<PortView>()
+  for inner, name in group.ports {
+    kind = patch.circuit.nodes[inner.node].kind
+    if kinds.input_type(kind, inner.port) is some(value_type) {
+      inputs.push(PortView { name, value_type, inner })
+    } else {
+      value_type = kinds.output_type(kind) else panic("a port is made for a placed wire")
+      outputs.push(PortView { name, value_type, inner })
+    }
+  }
+
+  GroupView { id, name: group.name, group: group.parent, inputs, outputs }
 }

@@ -1,0 +1,132 @@
+// How a patch's nodes are folded into groups. This only arranges the circuit and never edits it, so
+// nothing here can change a drawing. A group's port stands for one terminal of a node inside it,
+// however deep that is, so folding and unfolding the groups around it leaves it as it was.
+import server/store
+import ./circuit { Link, Terminal }
+import ./edits { Name, Refusal }
+import ./ids { GroupId, NodeId }
+
+const max_groups = 500
+const max_depth_of_groups = 8
+
+pub data Group {
+  name: Name,
+  parent: GroupId?,
+  // Each port's name, by the terminal that it stands for.
+  ports: Map<Terminal, Text> = Map(),
+  // Names are numbered so that none is used twice, and a late wire can't reach the wrong node.
+  last_port: Int = 0,
+}
+
+pub type Groups {
+  pub readonly all: Map<GroupId, Group> = Map(),
+  // The innermost group of each node that's in one.
+  pub readonly homes: Map<NodeId, GroupId> = Map(),
+  last_group: GroupId = 0,
+}
+
+pub Groups is store.Row
+
+pub fn Groups.new() -> Groups { Groups {} }
+
+// Returns `innermost` and the groups around it, from the outside in.
+fn Groups.path(self, innermost: GroupId?) -> List<GroupId> {
+  var path = List<GroupId>(), next = innermost
+  while next is some(id) {
+    path.push(id)
+    next = @all[id].parent
+  }
+
+  path.reversed()
+}
+
+fn shared_length(a: [GroupId], b: [GroupId]) -> Int {
+  var length = 0
+  while length < min(a.size, b.size) and a[length] == b[length] { length += 1 }
+  length
+}
+
+// The boundaries that a link passes through, in order, each with the terminal that its port there
+// stands for.
+fn Groups.crossings(self, link: Link) -> List<(GroupId, Terminal)> {
+  leaving = @path(@homes.get(link.from.node))
+  entering = @path(@homes.get(link.to.node))
+  shared = shared_length(leaving, entering)
+  leaving[shared..].reversed().map(id => (id, copy link.from))
+    + entering[shared..].map(id => (id, copy link.to))
+}
+
+// The ports that a placed link passes through, in order.
+pub fn Groups.route(self, link: Link) -> List<(GroupId, Text)> {
+  @crossings(link).map(((id, terminal)) => (id, copy @all[id].ports[terminal]))
+}
+
+// Creates any ports that a link needs and doesn't have yet.
+pub fn Groups.open_ports(edit self, link: Link) {
+  for (id, terminal) in @crossings(link) {
+    edit group = @all[id]
+    if group.ports.has(terminal) { continue }
+    group.last_port += 1
+    group.ports[terminal] = "{terminal.port}_{group.last_port}"
+  }
+}
+
+// Puts a new node in a group.
+pub fn Groups.add_node(edit self, node: NodeId, group: GroupId) {
+  if not @all.has(group) { fail Refusal.no_such_group }
+  @homes[node] = group
+}
+
+pub fn Groups.remove_nodes(edit self, ids: Set<NodeId>) {
+  @homes.retain((id, _) => not ids.has(id))
+  for _, edit group in @all {
+    group.ports.retain((terminal, _) => not ids.has(terminal.node))
+  }
+}
+
+// Makes a group in the innermost place that holds all of these members. One that's deeper than that
+// brings the group around it along, so nobody else's group is torn apart. The caller has to open
+// the new group's ports.
+pub fn Groups.fold(edit self, name: Name, nodes: [NodeId], groups: [GroupId]) -> GroupId {
+  if groups.any(id => not @all.has(id)) { fail Refusal.no_such_group }
+  if @all.size >= max_groups { fail Refusal.too_many_groups }
+
+  places = nodes.map(id => @path(@homes.get(id))) + groups.map(id => @path(@all[id].parent))
+  first = places.first() else fail Refusal.empty_group
+  var depth = first.size
+  for place in places { depth = min(depth, shared_length(first, place)) }
+
+  var inner = Set.of(groups.map(id => @path(id)[depth]))
+  inner.extend(places.filter_map(place => place.get(depth)))
+  sinks_too_far = @all.any((id, _) => {
+    path = @path(id)
+    path.size == max_depth_of_groups and path.get(depth) is some(top) and inner.has(top)
+  })
+
+  if depth == max_depth_of_groups or sinks_too_far { fail Refusal.too_deep }
+
+  parent = first[..depth].last()
+  @last_group += 1
+  @all[@last_group] = Group { name, parent }
+  for id in inner { @all[id].parent = @last_group }
+  for id in nodes {
+    if @homes.get(id) == parent { @homes[id] = @last_group }
+  }
+
+  @last_group
+}
+
+// Removes a group's boundary, and leaves its members where it was.
+pub fn Groups.unfold(edit self, id: GroupId) {
+  group = @all.swap_remove(id) else fail Refusal.no_such_group
+  for _, edit other in @all {
+    if other.parent == id { other.parent = group.parent }
+  }
+
+  match group.parent {
+    none => @homes.retain((_, home) => home != id)
+    some(parent) => for _, edit home in @homes {
+      if home == id { home = parent }
+    }
+  }
+}
