@@ -31,3 +31,5 @@
 - A new group goes in the innermost place that holds all of its members. If one of them has been put
   in another group there, all of that group is taken in.
 - A port stays when its wire goes, until its node is removed. Only a placed wire creates ports.
+- Ungrouped groups are remembered for late edits, up to 10,000 groups, nodes and ports in all, and
+  the oldest are forgotten first. An edit that names a forgotten one is told `no_such_group`.

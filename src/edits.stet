@@ -28,10 +28,13 @@ pub data OneGroup { group: GroupId }
 
 pub type Name = Text where 1 <= it.size <= 64
 
-// One end of a wire.
-pub data End is Json { node: NodeId, port: Name }
+// One end of a wire: a port of a node, or of a group.
+pub data End { node: NodeId? = none, group: GroupId? = none, port: Name }
+  where (node is none) != (group is none), "needs either a node or a group"
 
-pub fn End.terminal(self) -> Terminal { Terminal { node: @node, port: @port } }
+pub End is Json
+
+pub fn End.terminal(self) -> Terminal? { Terminal { node: try @node, port: @port } }
 
 // What an edit made. A wire that has a problem was kept, but not placed.
 pub data Receipt is Json {

@@ -3,11 +3,14 @@
 // however deep that is, so folding and unfolding the groups around it leaves it as it was.
 import server/store
 import ./circuit { Link, Terminal }
-import ./edits { Name, Refusal }
+import ./edits { End, Name, Refusal }
 import ./ids { GroupId, NodeId }
 
 const max_groups = 500
 const max_depth_of_groups = 8
+
+// How much is remembered of ungrouped groups, counting one for each group, node and port.
+const max_remembered = 10_000
 
 pub data Group {
   name: Name,
@@ -18,10 +21,17 @@ pub data Group {
   last_port: Int = 0,
 }
 
+// A group as it was when it was ungrouped, with all the nodes that were in it at any depth.
+data Former { group: Group, nodes: List<NodeId> }
+
+fn Former.weight(self) -> Int { 1 + @nodes.size + @group.ports.size }
+
 pub type Groups {
   pub readonly all: Map<GroupId, Group> = Map(),
   // The innermost group of each node that's in one.
   pub readonly homes: Map<NodeId, GroupId> = Map(),
+  // For late edits that still name them. The oldest is first.
+  former: Map<GroupId, Former> = Map(),
   last_group: GroupId = 0,
 }
 
@@ -38,6 +48,37 @@ fn Groups.path(self, innermost: GroupId?) -> List<GroupId> {
   }
 
   path.reversed()
+}
+
+// Returns a group, even if it has been ungrouped.
+pub fn Groups.find(self, id: GroupId) -> read Group? { @all.get(id) else @former.get(id)?.group }
+
+// The nodes in a group at any depth, or those that it had when it was ungrouped.
+fn Groups.nodes_in(self, id: GroupId) -> List<NodeId> {
+  if @former.get(id) is some(former) { return former.nodes }
+  if not @all.has(id) { fail Refusal.no_such_group }
+  @homes.filter_map((node, home) => if @path(home).has(id) { node } else { none })
+}
+
+// Returns this group, or if it has been ungrouped, the place where its members went.
+fn Groups.successor(self, group: GroupId?) -> GroupId? {
+  var place = group
+  while place is some(id) and not @all.has(id) {
+    former = @former.get(id) else fail Refusal.no_such_group
+    place = former.group.parent
+  }
+
+  place
+}
+
+// Follows a group's port to the node behind it. Any other end is returned as it is.
+pub fn Groups.redirect(self, end: End) -> End {
+  group = @find(end.group else return end) else return end
+  for terminal, name in group.ports {
+    if name == end.port { return End { node: terminal.node, port: terminal.port } }
+  }
+
+  end
 }
 
 fn shared_length(a: [GroupId], b: [GroupId]) -> Int {
@@ -73,8 +114,7 @@ pub fn Groups.open_ports(edit self, link: Link) {
 
 // Puts a new node in a group.
 pub fn Groups.add_node(edit self, node: NodeId, group: GroupId) {
-  if not @all.has(group) { fail Refusal.no_such_group }
-  @homes[node] = group
+  if @successor(group) is some(home) { @homes[node] = home }
 }
 
 pub fn Groups.remove_nodes(edit self, ids: Set<NodeId>) {
@@ -82,13 +122,25 @@ pub fn Groups.remove_nodes(edit self, ids: Set<NodeId>) {
   for _, edit group in @all {
     group.ports.retain((terminal, _) => not ids.has(terminal.node))
   }
+
+  for _, edit former in @former { former.nodes.retain(id => not ids.has(id)) }
 }
 
 // Makes a group in the innermost place that holds all of these members. One that's deeper than that
 // brings the group around it along, so nobody else's group is torn apart. The caller has to open
 // the new group's ports.
-pub fn Groups.fold(edit self, name: Name, nodes: [NodeId], groups: [GroupId]) -> GroupId {
-  if groups.any(id => not @all.has(id)) { fail Refusal.no_such_group }
+pub fn Groups.fold(
+  edit self,
+  name: Name,
+  named_nodes: [NodeId],
+  named_groups: [GroupId],
+) -> GroupId {
+  // A group that has been ungrouped stands for its nodes.
+  var nodes = copy named_nodes, groups = List<GroupId>()
+  for id in Set.of(named_groups) {
+    if @all.has(id) { groups.push(id) } else { nodes.append(@nodes_in(id)) }
+  }
+
   if @all.size >= max_groups { fail Refusal.too_many_groups }
 
   places = nodes.map(id => @path(@homes.get(id))) + groups.map(id => @path(@all[id].parent))
@@ -116,8 +168,11 @@ pub fn Groups.fold(edit self, name: Name, nodes: [NodeId], groups: [GroupId]) ->
   @last_group
 }
 
-// Removes a group's boundary, and leaves its members where it was.
+// Removes a group's boundary, and leaves its members where it was. Two people may both ask for
+// that.
 pub fn Groups.unfold(edit self, id: GroupId) {
+  if @former.has(id) { return }
+  nodes = @nodes_in(id)
   group = @all.swap_remove(id) else fail Refusal.no_such_group
   for _, edit other in @all {
     if other.parent == id { other.parent = group.parent }
@@ -129,4 +184,17 @@ pub fn Groups.unfold(edit self, id: GroupId) {
       if home == id { home = parent }
     }
   }
+
+  @remember(id, Former { group, nodes })
+}
+
+// Forgets the oldest to make room.
+fn Groups.remember(edit self, id: GroupId, take newest: Former) {
+  @former[id] = newest
+  var weight = @former.map((_, former) => former.weight()).sum()
+  @former.retain((_, former) => {
+    if weight <= max_remembered { return true }
+    weight -= former.weight()
+    false
+  })
 }

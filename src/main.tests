@@ -127,6 +127,11 @@ test "a refused edit says why, and changes nothing" with scenarios {
       shop.send(shop.ann, `{"op":"add_node","kind":"ring","values":{"count":{"color":"red"}}}`)
     expect refused.status() == 400 and refused.text_at("error") == "wrong_type"
     expect shop.send(shop.ann, add_node("teapot")).status() == 400
+    for end in [`{"port":"out"}`, `{"node":1,"group":1,"port":"out"}`] {
+      expect shop.send(shop.ann, "\{\"op\":\"connect\",\"from\":{end},\"to\":{end}}").status()
+        == 400
+    }
+
     expect shop.send(sign_up("eve"), add_node("ring")).status() == 404
     expect shop.ann.get(shop.path).int_at("revision") == 0
   })
@@ -160,6 +165,37 @@ test "wires sent at once never share an input or close a loop" with scenarios {
     merged = shop.tess.get(shop.path)
     expect merged.int_at("wires.size") == 2 and merged.int_at("unplaced.size") == 2
     expect merged.contains("makes_loop") and merged.contains("competing")
+  })
+}
+
+test "grouping, ungrouping and wiring at once draw the same, in any order" with scenarios {
+  with_server(() => {
+    shop = open_workshop()
+    shop.add_nodes(["ring", "circle", "number"])
+    _ = shop.send(shop.ann, connect(1, 2, "center"))
+    _ = shop.send(shop.ann, `{"op":"group","name":"dots","nodes":[2]}`)
+    _ = shop.send(shop.ann, `{"op":"disconnect","wire":1}`)
+    _ = shop.send(shop.ann, `{"op":"set","node":3,"values":{"value":{"number":7}}}`)
+    changes = [
+      (shop.ann, `{"op":"ungroup","group":1}`),
+      (shop.tess, `{"op":"group","name":"flower","nodes":[1],"groups":[1]}`),
+      (
+        shop.bo,
+        `{"op":"connect","from":{"node":1,"port":"out"},"to":{"group":1,"port":"center_1"}}`,
+      ),
+      (shop.bo, `{"op":"connect","from":{"node":3,"port":"out"},"to":{"node":2,"port":"radius"}}`),
+    ]
+
+    replies =
+      simulate(only: [], () => tasks.map_index(4, i => shop.send(changes[i].0, changes[i].1)))
+    expect replies.all(reply => reply.status() == 200)
+
+    merged = shop.tess.get(shop.path)
+    expect merged.int_at("shapes.size") == 12 and merged.int_at("shapes.0.radius") == 7
+    expect merged.int_at("groups.size") == 1 and merged.int_at("unplaced.size") == 0
+    expect merged.json_at("groups.0.inputs")
+      == `[{"name":"radius_1","type":"number","inner":{"node":2,"port":"radius"}}]`
+    expect merged.contains(`"via":[{"group":2,"port":"radius_1"}]`)
   })
 }
 

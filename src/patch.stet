@@ -19,10 +19,11 @@ pub data Editor { id: Text, role: Role }
 
 fn Editor.may_remove(self, author: Str) -> Bool { @role is :tutor or @id == author }
 
-// A wire that someone sent. It's placed unless it has a problem.
+// A wire that someone sent. It's placed unless it has a problem. An end only names a group if it
+// couldn't be followed to a node.
 pub data Wire { author: Text, from: End, to: End, problem: Problem? }
 
-fn Wire.link(self) -> Link { Link { from: @from.terminal(), to: @to.terminal() } }
+fn Wire.link(self) -> Link? { Link { from: try @from.terminal(), to: try @to.terminal() } }
 
 pub type Patch {
   pub readonly title: Title,
@@ -34,10 +35,8 @@ pub type Patch {
   last_wire: WireId = 0,
 }
   // Every wire is either in the circuit or has a reason, and the circuit has no others.
-  claim every id, wire in @wires {
-    @circuit.links.get(id) == if wire.problem is none { some(wire.link()) } else { none }
-  }
-  claim every id, _ in @circuit.links { @wires.has(id) }
+  claim every id, wire in @wires { @circuit.links.has(id) == (wire.problem is none) }
+  claim every id, link in @circuit.links { @wires.get(id) is some(wire) and wire.link() == link }
   claim every id, _ in @wires { id <= @last_wire }
 
 pub Patch is store.Row
@@ -101,8 +100,8 @@ spec fn is_same_wire(a: Wire, b: Wire) -> Bool {
 }
 
 spec fn ends_at_node_of(author: Str, wire: Wire, circuit: Circuit) -> Bool {
-  circuit.nodes.get(wire.from.node)?.author == author
-    or circuit.nodes.get(wire.to.node)?.author == author
+  (wire.from.node is some(from) and circuit.nodes.get(from)?.author == author)
+    or (wire.to.node is some(to) and circuit.nodes.get(to)?.author == author)
 }
 
 fn Patch.add_node(edit self, editor: Editor, new: AddNode) -> NodeId {
@@ -139,7 +138,9 @@ fn Patch.remove_nodes(edit self, editor: Editor, ids: Set<NodeId>) {
   @groups.remove_nodes(ids)
   @circuit.remove_nodes(ids)
   for _, edit wire in @wires {
-    if wire.problem is none | some(:competing(_)) and wire.link().touches(ids) {
+    if wire.problem is none | some(:competing(_))
+        and wire.link() is some(link)
+        and link.touches(ids) {
       wire.problem = :node_removed
     }
   }
@@ -154,11 +155,26 @@ fn Patch.connect(edit self, editor: Editor, from: End, to: End) -> WireId {
 
   if @wires.size >= max_wires { fail Refusal.too_many_wires }
   id = @last_wire + 1
-  var wire = Wire { author: editor.id, from, to, problem: none }
-  wire.problem = @circuit.connect(id, wire.link())
+  var wire = Wire {
+    author: editor.id,
+    from: @groups.redirect(from),
+    to: @groups.redirect(to),
+    problem: none,
+  }
+
+  wire.problem = match wire.link() {
+    some(link) => @circuit.connect(id, link)
+    none if @has_group_of(from) and @has_group_of(to) => :no_such_port
+    none => :no_such_group
+  }
+
   @wires[id] = wire
   @last_wire = id
   id
+}
+
+fn Patch.has_group_of(self, end: End) -> Bool {
+  @groups.find(end.group else return true) is not none
 }
 
 fn Patch.disconnect(edit self, editor: Editor, id: WireId) {
@@ -173,7 +189,7 @@ fn Patch.disconnect(edit self, editor: Editor, id: WireId) {
 fn Patch.choose(edit self, editor: Editor, id: WireId) {
   if editor.role is not :tutor { fail Refusal.not_tutor }
   wire = @wires.get(id) else fail Refusal.no_such_wire
-  link = wire.link()
+  link = wire.link() else return
   overruled = Problem.overruled(Rival { rival: id })
   if wire.problem is not none {
     var problem = @circuit.connect(id, link)
@@ -188,7 +204,7 @@ fn Patch.choose(edit self, editor: Editor, id: WireId) {
   }
 
   for _, edit other in @wires {
-    if other.problem is some(:competing(_)) and other.link().to == link.to {
+    if other.problem is some(:competing(_)) and other.to.terminal() == link.to {
       other.problem = overruled
     }
   }

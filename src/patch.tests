@@ -206,3 +206,68 @@ test "a group needs members that exist, and is at most 8 deep" {
   expect patch.fold([2], [each(GroupId(1), GroupId(8))]) fails :too_deep
   expect patch.fold([2]) == 9
 }
+
+fn on(group: GroupId, port: edits.Name) -> End { End { group, port } }
+
+test "a wire to a group's port reaches the node behind it, even once that's been ungrouped" {
+  var patch = chain()
+  _ = patch.fold([2])
+  _ = patch.apply(ann, :disconnect(OneWire { wire: 1 }))
+  if each(false, true) { patch.unfold(1) }
+  if each(false, true) { _ = patch.fold([2, 3]) }
+
+  expect patch.wire(bo, at(1), on(1, "a_1")) is none
+  expect patch.wire(bo, on(1, "out_2"), at(3, "b")) is none
+  expect patch.wires[4].to == at(2, "a") and patch.wires[5].from == at(2)
+  expect patch.radii() == [10]
+}
+
+test "a group's port is checked like the node's own" {
+  var patch = chain()
+  _ = patch.fold([2, 3])
+  expect patch.wire(bo, at(1), on(1, "a_1")) == :duplicate(Rival { rival: 1 })
+  expect patch.wire(bo, on(1, "out_2"), on(1, "a_1")) == :makes_loop
+  expect patch.wire(bo, on(1, "a_1"), at(3, "b")) == :no_such_output
+  expect patch.wire(bo, at(1), on(1, "out_2")) == :no_such_input
+  expect patch.wire(bo, at(1), on(1, "a_9")) == :no_such_port
+  expect patch.wire(bo, at(1), on(9, "a_1")) == :no_such_group
+  expect patch.pick(tess, 9) == :no_such_group and patch.wires[9].to == on(9, "a_1")
+}
+
+test "a removed node's port isn't given to another node" {
+  var patch = chain()
+  _ = patch.fold([2, 3])
+  _ = patch.apply(ann, :remove_node(OneNode { node: 2 }))
+  expect patch.wire(ann, at(1), at(3, "a")) is none
+  expect patch.wire(bo, at(1), on(1, "a_1")) == :no_such_port
+}
+
+test "a late node goes where its group's members went" {
+  var patch = chain()
+  _ = patch.fold([1, 2, 3])
+  _ = patch.fold([1, 2])
+  _ = patch.fold([1])
+  patch.unfold(3)
+  patch.unfold(2)
+  patch.unfold(2)  // Someone else did it too.
+  _ = patch.apply(bo, :add_node(AddNode { kind: :add, group: 3 }))
+  expect patch.groups.homes.get(5) == 1
+}
+
+test "a late group takes the nodes that an ungrouped member had" {
+  var patch = chain()
+  _ = patch.fold([1, 2])
+  patch.unfold(1)
+  _ = patch.apply(ann, :remove_node(OneNode { node: 1 }))
+  expect patch.fold([3], [1]) == 2
+  expect patch.groups.homes == Map.of_pairs([(2, 2), (3, 2)])
+}
+
+test "only the oldest ungrouped groups are forgotten" {
+  var patch = patch_of(List.filled(499, Kind.add))
+  for _ in 0..21 {
+    patch.unfold(patch.fold(patch.circuit.nodes.keys()) else panic("it's a group"))
+  }
+
+  expect patch.groups.find(1) is none and patch.groups.find(2) is not none
+}

@@ -5,6 +5,8 @@ import ./values { ValueType }
 
 pub type Problem =
   | no_such_node
+  | no_such_group
+  | no_such_port
   | no_such_output
   | no_such_input
   | wrong_type(Mismatch)
