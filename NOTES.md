@@ -33,3 +33,5 @@
 - A port stays when its wire goes, until its node is removed. Only a placed wire creates ports.
 - Ungrouped groups are remembered for late edits, up to 10,000 groups, nodes and ports in all, and
   the oldest are forgotten first. An edit that names a forgotten one is told `no_such_group`.
+- A late `reuse` of an ungrouped group copies the nodes that it had, without its inner groups. A late
+  `remove_group` is refused.

@@ -15,6 +15,8 @@ pub type Edit =
   | choose(OneWire)
   | group(NewGroup)
   | ungroup(OneGroup)
+  | reuse(OneGroup)
+  | remove_group(OneGroup)
 
 pub Edit is Json { tag = :member("op") }
 
@@ -54,6 +56,7 @@ pub table Refusal | status: u16 | message: Literal {
   no_such_input   | 400         | "that kind of node has no such input"
   wrong_type      | 400         | "a value isn't of its input's type"
   empty_group     | 400         | "a new group needs a member"
+  ungrouped       | 409         | "that group has been ungrouped"
   too_deep        | 409         | "groups would be nested too deeply"
   too_many_groups | 409         | "the patch has too many groups"
   too_many_nodes  | 409         | "the patch has too many nodes"

@@ -54,10 +54,15 @@ fn Groups.path(self, innermost: GroupId?) -> List<GroupId> {
 pub fn Groups.find(self, id: GroupId) -> read Group? { @all.get(id) else @former.get(id)?.group }
 
 // The nodes in a group at any depth, or those that it had when it was ungrouped.
-fn Groups.nodes_in(self, id: GroupId) -> List<NodeId> {
+pub fn Groups.nodes_in(self, id: GroupId) -> List<NodeId> {
   if @former.get(id) is some(former) { return former.nodes }
   if not @all.has(id) { fail Refusal.no_such_group }
   @homes.filter_map((node, home) => if @path(home).has(id) { node } else { none })
+}
+
+// The groups inside a group, at any depth.
+fn Groups.groups_in(self, id: GroupId) -> List<GroupId> {
+  @all.filter_map((inner, group) => if @path(group.parent).has(id) { inner } else { none }).sorted()
 }
 
 // Returns this group, or if it has been ungrouped, the place where its members went.
@@ -197,4 +202,44 @@ fn Groups.remember(edit self, id: GroupId, take newest: Former) {
     weight -= former.weight()
     false
   })
+}
+
+// Adds a copy of a group beside it, with the same ports and inner groups. `new_nodes` has the id
+// that each of its nodes has in the copy. One that has been ungrouped is copied without inner
+// groups.
+pub fn Groups.add_copy(edit self, id: GroupId, new_nodes: Map<NodeId, NodeId>) -> GroupId {
+  original = copy (@find(id) else fail Refusal.no_such_group)
+  parent = @successor(original.parent)
+  inner = @groups_in(id)
+  if @all.size + 1 + inner.size > max_groups { fail Refusal.too_many_groups }
+  if @path(parent).size == max_depth_of_groups { fail Refusal.too_deep }
+
+  var new_groups = Map<GroupId?, GroupId>()
+  for each_id in [id] + inner {
+    @last_group += 1
+    new_groups[each_id] = @last_group
+  }
+
+  top = new_groups[id]
+  @all[top] = original.copied(parent, new_nodes)
+  for each_id in inner {
+    group = @all[each_id]
+    @all[new_groups[each_id]] = group.copied(new_groups[group.parent], new_nodes)
+  }
+
+  for node, new_node in new_nodes { @homes[new_node] = new_groups.get(@homes.get(node)) else top }
+  top
+}
+
+fn Group.copied(self, parent: GroupId?, new_nodes: Map<NodeId, NodeId>) -> Group {
+  ports = Map.of_pairs(@ports.filter_map((terminal, name) => {
+    (Terminal { node: try new_nodes.get(terminal.node), port: terminal.port }, copy name)
+  }))
+
+  Group { name: @name, parent, ports, last_port: @last_port }
+}
+
+// Removes a group whose nodes have been removed, and the groups inside it.
+pub fn Groups.remove(edit self, id: GroupId) {
+  for each_id in [id] + @groups_in(id) { @all.swap_remove(each_id) }
 }

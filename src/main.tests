@@ -237,6 +237,12 @@ fn set_up_workshop(name: Str) -> Customer {
     `{"op":"disconnect","wire":1}`,
     add_node("add"),
     `{"op":"remove_node","node":3}`,
+    `{"op":"group","name":"sum","nodes":[2]}`,
+    `{"op":"add_node","kind":"circle","group":1,"values":{"center":{"point":{"x":1,"y":2}},"color":{"color":"red"}}}`,
+    `{"op":"reuse","group":1}`,
+    `{"op":"remove_group","group":2}`,
+    `{"op":"group","name":"outer","groups":[1]}`,
+    `{"op":"ungroup","group":3}`,
   ] {
     expect tutor.post("/patches/{id}/edits", change).status() == 200
   }

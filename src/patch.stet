@@ -84,6 +84,8 @@ pub fn Patch.apply(edit self, editor: Editor, change: Edit) -> Receipt {
     }
     :group(new) => receipt.group = @group(new)
     :ungroup(one) => @groups.unfold(one.group)
+    :reuse(one) => receipt.group = @reuse(editor, one.group)
+    :remove_group(one) => @remove_group(editor, one.group)
   }
 
   if receipt.wire is some(id) {
@@ -215,4 +217,41 @@ fn Patch.group(edit self, new: NewGroup) -> GroupId {
   id = @groups.fold(new.name, new.nodes, new.groups)
   for _, link in @circuit.links { @groups.open_ports(link) }
   id
+}
+
+// Copies a group's nodes, and the placed wires between them. The copies belong to the editor.
+fn Patch.reuse(edit self, editor: Editor, id: GroupId) -> GroupId {
+  var new_nodes = Map<NodeId, NodeId>()
+  for at, node in @groups.nodes_in(id).sorted() { new_nodes[node] = @last_node + NodeId(at + 1) }
+
+  wires = @circuit.links.filter_map(
+    (_, link) => (
+      End { node: try new_nodes.get(link.from.node), port: link.from.port },
+      End { node: try new_nodes.get(link.to.node), port: link.to.port },
+    )
+  )
+
+  if @circuit.nodes.size + new_nodes.size > max_nodes { fail Refusal.too_many_nodes }
+  if @wires.size + wires.size > max_wires { fail Refusal.too_many_wires }
+  group = @groups.add_copy(id, new_nodes)
+  @last_node += NodeId(new_nodes.size)
+
+  // Adding sources first spares the circuit from reordering its nodes for each wire.
+  for node in @circuit.order() {
+    new_node = new_nodes.get(node) else continue
+    @circuit.add_node(new_node, Node { ..@circuit.nodes[node], author: editor.id })
+  }
+
+  for (from, to) in wires { _ = @connect(editor, from, to) }
+  group
+}
+
+// Removes a group with all that's in it.
+fn Patch.remove_group(edit self, editor: Editor, id: GroupId) {
+  nodes = Set.of(@groups.nodes_in(id))
+
+  // Whoever ungrouped it wanted its nodes, so this edit doesn't follow them out.
+  if not @groups.all.has(id) { fail Refusal.ungrouped }
+  @remove_nodes(editor, nodes)
+  @groups.remove(id)
 }

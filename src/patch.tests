@@ -271,3 +271,55 @@ test "only the oldest ungrouped groups are forgotten" {
 
   expect patch.groups.find(1) is none and patch.groups.find(2) is not none
 }
+
+fn Patch.copy_of(edit self, group: GroupId) -> GroupId? {
+  @apply(bo, :reuse(OneGroup { group })).group
+}
+
+test "a reused group has the same ports, and works on its own inputs" {
+  var patch = chain()
+  patch.set(2, "b", 100)
+  _ = patch.fold([2, 3, 4])
+  _ = patch.fold([3])
+  expect patch.copy_of(1) == 3
+  expect patch.radii() == [105, 100] and patch.groups.all[4].parent == 3
+  expect [patch.via(4), patch.via(5)] == ["4.a_1", "4.out_2"]
+
+  expect patch.wire(bo, at(1), on(3, "a_1")) is none
+  patch.set(5, "b", 200)
+  expect patch.radii() == [105, 205]
+}
+
+test "a late reuse copies the nodes that the group had" {
+  var patch = chain()
+  _ = patch.fold([2, 3, 4])
+  patch.unfold(1)
+  _ = patch.fold([1, 2])
+  expect patch.copy_of(1) == 3
+  expect patch.wire(bo, at(1), on(3, "a_1")) is none and patch.radii() == [5, 5]
+}
+
+test "a reuse that doesn't fit adds nothing" {
+  var patch = patch_of(List.filled(251, Kind.add))
+  _ = patch.fold(patch.circuit.nodes.keys())
+  before = copy patch
+  expect patch.copy_of(1) fails :too_many_nodes
+  expect patch == before
+}
+
+test "removing a group takes its nodes and inner groups, and keeps their wires" {
+  var patch = chain()
+  _ = patch.fold([2, 3])
+  _ = patch.fold([3])
+  expect patch.apply(bo, :remove_group(OneGroup { group: 1 })) fails :not_author
+  _ = patch.apply(ann, :remove_group(OneGroup { group: 1 }))
+  expect patch.groups.all.is_empty() and patch.circuit.nodes.keys() == [1, 4]
+  expect patch.problems() == [:node_removed, :node_removed, :node_removed]
+}
+
+test "a late removal leaves an ungrouped group's nodes alone" {
+  var patch = chain()
+  _ = patch.fold([2, 3])
+  patch.unfold(1)
+  expect patch.apply(ann, :remove_group(OneGroup { group: 1 })) fails :ungrouped
+}

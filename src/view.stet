@@ -47,10 +47,12 @@ pub data GroupPort { group: GroupId, port: Text }
 pub data UnplacedView { id: WireId, author: Text, from: End, to: End, problem: Problem }
 
 pub fn of(patch: Patch) -> PatchView {
-  nodes = patch.circuit.nodes.map((id, node) => {
-    group = patch.groups.homes.get(id)
-    NodeView { id, kind: node.kind, author: node.author, values: node.values, group }
-  })
+  nodes = patch.circuit.nodes
+    .map((id, node) => {
+      group = patch.groups.homes.get(id)
+      NodeView { id, kind: node.kind, author: node.author, values: node.values, group }
+    })
+    .sorted_by(it => it.id)
 
   groups = patch.groups.all.map((id, group) => group_view(patch, id, group)).sorted_by(it => it.id)
 
