@@ -1,6 +1,6 @@
 // A patch: the graph that a workshop builds together, and how each edit is merged into it.
 import server/store
-import ./circuit { Circuit, Link, Node }
+import ./circuit { Circuit, Link, Node, Terminal }
 import ./drawing
 import ./edits { AddNode, Edit, End, NewGroup, Receipt, Refusal }
 import ./groups { Groups }
@@ -52,6 +52,15 @@ pub fn Patch.apply(edit self, editor: Editor, change: Edit) -> Receipt {
       and identical(drawing.draw(@circuit), drawing.draw(old @circuit))
   }
 
+  // A wire that's sent is kept whatever is wrong with it. An end that names a node stays on that
+  // node.
+  claim if succeeds and change is :connect(sent) {
+    result.wire is some(id)
+      and not (old @wires).has(id)
+      and @wires.get(id) is some(wire)
+      and is_as_sent(wire, editor, sent.from, sent.to)
+  }
+
   // A wire is only lost if its author or the tutor disconnects it.
   claim every id, wire in old @wires {
     is_disconnected = change is :disconnect(one)
@@ -101,6 +110,16 @@ spec fn is_same_wire(a: Wire, b: Wire) -> Bool {
   a.author == b.author and a.from == b.from and a.to == b.to
 }
 
+spec fn is_as_sent(wire: Wire, editor: Editor, from: End, to: End) -> Bool {
+  wire.author == editor.id
+    and (from.node is none or wire.from == from)
+    and (to.node is none or wire.to == to)
+}
+
+spec fn keeps_wires(before: Map<WireId, Wire>, after: Map<WireId, Wire>) -> Bool {
+  every id, wire in before { after.get(id) is some(now) and is_same_wire(now, wire) }
+}
+
 spec fn ends_at_node_of(author: Str, wire: Wire, circuit: Circuit) -> Bool {
   (wire.from.node is some(from) and circuit.nodes.get(from)?.author == author)
     or (wire.to.node is some(to) and circuit.nodes.get(to)?.author == author)
@@ -132,9 +151,19 @@ fn check_values(kind: Kind, values: Map<Text, Value>) {
 
 // The wires that held or were waiting for these nodes are kept, with that as their reason.
 fn Patch.remove_nodes(edit self, editor: Editor, ids: Set<NodeId>) {
-  for id in ids {
-    node = @circuit.nodes.get(id) else fail Refusal.no_such_node
-    if not editor.may_remove(node.author) { fail Refusal.not_author }
+  claim keeps_wires(old @wires, @wires)
+  claim every id, wire in old @wires {
+    @wires[id].problem == wire.problem
+      or (@wires[id].problem is some(:node_removed)
+        and (editor.role is :tutor or ends_at_node_of(editor.id, wire, old @circuit)))
+  }
+
+  if ids.any(id => not @circuit.nodes.has(id)) { fail Refusal.no_such_node }
+  if ids.any(id => not editor.may_remove(@circuit.nodes[id].author)) { fail Refusal.not_author }
+  prove every _, wire in @wires {
+    if wire.link() is some(link) and link.touches(ids) {
+      editor.role is :tutor or ends_at_node_of(editor.id, wire, @circuit)
+    }
   }
 
   @groups.remove_nodes(ids)
@@ -152,8 +181,12 @@ fn Patch.connect(edit self, editor: Editor, from: End, to: End) -> WireId {
   // A wire is kept whatever is wrong with it, unless the patch is full.
   claim fails == ((old @wires).size >= max_wires)
   claim if succeeds {
-    not (old @wires).has(result) and @wires.get(result)?.author == editor.id
+    not (old @wires).has(result)
+      and @wires.get(result) is some(wire)
+      and is_as_sent(wire, editor, from, to)
   }
+
+  claim every id, wire in old @wires { @wires.get(id) == wire }
 
   if @wires.size >= max_wires { fail Refusal.too_many_wires }
   id = @last_wire + 1
@@ -189,25 +222,42 @@ fn Patch.disconnect(edit self, editor: Editor, id: WireId) {
 // Gives a wire its input, and overrules the wires that held or were waiting for that. If something
 // else is wrong with it by now, only its reason changes.
 fn Patch.choose(edit self, editor: Editor, id: WireId) {
+  claim keeps_wires(old @wires, @wires)
+  claim if editor.role is :student { fails and identical(self, old self) }
+
   if editor.role is not :tutor { fail Refusal.not_tutor }
   wire = @wires.get(id) else fail Refusal.no_such_wire
   link = wire.link() else return
-  overruled = Problem.overruled(Rival { rival: id })
-  if wire.problem is not none {
-    var problem = @circuit.connect(id, link)
-    if problem is some(:competing(holder) | :duplicate(holder)) {
-      @circuit.disconnect(holder.rival)
-      @wires[holder.rival].problem = overruled
-      problem = @circuit.connect(id, link)
-    }
-
-    @wires[id].problem = problem
-    if problem is not none { return }
+  if wire.problem is not none { @retry(id) }
+  if @wires[id].problem is some(:competing(holder) | :duplicate(holder)) {
+    @unplace(holder.rival, :overruled(Rival { rival: id }))
+    @retry(id)
   }
 
-  for _, edit other in @wires {
-    if other.problem is some(:competing(_)) and other.to.terminal() == link.to {
-      other.problem = overruled
+  if @wires[id].problem is none { @overrule_waiting(link.to, id) }
+}
+
+// Tries again to place a wire that has a problem.
+fn Patch.retry(edit self, id: WireId) {
+  claim keeps_wires(old @wires, @wires)
+
+  link = @wires[id].link() else return
+  @wires[id].problem = @circuit.connect(id, link)
+}
+
+fn Patch.unplace(edit self, id: WireId, problem: Problem) {
+  claim keeps_wires(old @wires, @wires)
+
+  @circuit.disconnect(id)
+  @wires[id].problem = problem
+}
+
+fn Patch.overrule_waiting(edit self, input: Terminal, winner: WireId) {
+  claim keeps_wires(old @wires, @wires)
+
+  for _, edit wire in @wires {
+    if wire.problem is some(:competing(_)) and wire.to.terminal() == input {
+      wire.problem = :overruled(Rival { rival: winner })
     }
   }
 }
@@ -221,6 +271,8 @@ fn Patch.group(edit self, new: NewGroup) -> GroupId {
 
 // Copies a group's nodes, and the placed wires between them. The copies belong to the editor.
 fn Patch.reuse(edit self, editor: Editor, id: GroupId) -> GroupId {
+  claim every wire_id, wire in old @wires { @wires.get(wire_id) == wire }
+
   var new_nodes = Map<NodeId, NodeId>()
   for at, node in @groups.nodes_in(id).sorted() { new_nodes[node] = @last_node + NodeId(at + 1) }
 
