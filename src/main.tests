@@ -117,6 +117,9 @@ test "an edit returns the merged graph and its shapes, and they survive a crash"
     kill()
     start([])
     expect shop.tess.get(shop.path).body == kept.json_at("patch")
+    picture = shop.tess.get("{shop.path}/drawing.svg")
+    expect picture.header("content-type") == "image/svg+xml; charset=utf-8"
+      and picture.body.count("<circle") == 3
   })
 }
 

@@ -5,6 +5,8 @@ import server/http { Created, Reply, Request, Response, SignedIn }
 import server/private_rows { Private }
 import server/verbs { Verbs }
 import ./access
+import ./drawing
+import ./svg
 import ./edits { Edit, Receipt, Refusal }
 import ./view { PatchView }
 import ./patch { Editor, Patch, Role, Title }
@@ -14,6 +16,7 @@ pub fn add_routes(edit router: http.Router<Text>) {
   router.write("POST /patches", create)
   router.read("GET /patches", list)
   router.read("GET /patches/:id", show)
+  router.read("GET /patches/:id/drawing.svg", show_picture)
   router.write("POST /patches/:id/edits", apply_edit)
   router.write("DELETE /patches/:id", delete)
 }
@@ -50,6 +53,14 @@ fn list(caller: SignedIn<Text>, request: Request, wanted: Page) -> Summaries {
 
 fn show(caller: SignedIn<Text>, request: Request, id: Str) -> PatchView {
   database.read(request, state => view.of(access.open(state, caller.id, id).patch))
+}
+
+fn show_picture(caller: SignedIn<Text>, request: Request, id: Str) -> Response {
+  picture = database.read(request, state => {
+    svg.render(drawing.draw(access.open(state, caller.id, id).patch.circuit).shapes)
+  })
+
+  http.bytes(200, "image/svg+xml", picture.into_bytes())
 }
 
 data EditReply is Json { result: Receipt, patch: PatchView }
