@@ -242,6 +242,8 @@ fn set_up_workshop(name: Str) -> Customer {
     `{"op":"remove_node","node":3}`,
     `{"op":"group","name":"sum","nodes":[2]}`,
     `{"op":"add_node","kind":"circle","group":1,"values":{"center":{"point":{"x":1,"y":2}},"color":{"color":"red"}}}`,
+    `{"op":"add_node","kind":"mix","values":{"a":{"color":"red"}}}`,
+    `{"op":"add_node","kind":"distance","values":{"a":{"point":{"x":1,"y":2}}}}`,
     `{"op":"reuse","group":1}`,
     `{"op":"remove_group","group":2}`,
     `{"op":"group","name":"outer","groups":[1]}`,

@@ -51,8 +51,11 @@ fn list(caller: SignedIn<Text>, request: Request, wanted: Page) -> Summaries {
   })
 }
 
-fn show(caller: SignedIn<Text>, request: Request, id: Str) -> PatchView {
-  database.read(request, state => view.of(access.open(state, caller.id, id).patch))
+fn show(caller: SignedIn<Text>, request: Request, id: Str) -> Response {
+  database.read(
+    request,
+    state => http.json_of(200, view.of(access.open(state, caller.id, id).patch)),
+  )
 }
 
 fn show_picture(caller: SignedIn<Text>, request: Request, id: Str) -> Response {
@@ -85,8 +88,9 @@ fn apply_edit(caller: SignedIn<Text>, request: Request, id: Str, change: Edit) -
   if saved.status != 200 { return saved }
   body = saved.bytes()?.utf8() else panic("a receipt is text")
   result = json.try_decode<Receipt>(body) else panic("an edit responds with its receipt")
-  merged = view.of(access.open(database.state(), caller.id, id).patch)
-  http.json_of(200, EditReply { result, patch: merged })
+  database.read(request, state => {
+    http.json_of(200, EditReply { result, patch: view.of(access.open(state, caller.id, id).patch) })
+  })
 }
 
 fn delete(caller: SignedIn<Text>, request: Request, id: Str) -> Response {

@@ -10,6 +10,7 @@ import web
 data Login is Json { name: Text, password: Text }
 data Joined is Json { token: Text }
 data Summary is Json { id: Text }
+data Patch is Json { shapes: List<json.RawJson>, wires: json.RawJson, unplaced: json.RawJson }
 
 // Starts the server, and waits until it says that it's ready.
 fn start() -> exec.Child {
@@ -20,14 +21,73 @@ fn start() -> exec.Child {
   server
 }
 
+type Session { api: web.Client, patch: Url }
+
+fn Session.send(self, change: json.Whole) { _ = @api.post("{@patch}/edits", :json(change)) }
+
+fn Session.add_node(self, kind: Str) {
+  @send(json.object().put("op", "add_node").put("kind", kind).finish())
+}
+
+fn Session.connect(self, from: Int, to: Int, input: Str) {
+  @send(
+    json.object()
+      .put("op", "connect")
+      .object("from", json.object().put("node", from).put("port", "out"))
+      .object("to", json.object().put("node", to).put("port", input))
+      .finish()
+  )
+}
+
+fn Session.group(self, nodes: List<Int>) {
+  @send(json.object().put("op", "group").put("name", "g").put("nodes", nodes).finish())
+}
+
+// Builds a patch that's at its limits on nodes, wires, depth, lists and shapes. Node 1 feeds every
+// input of 489 colors, out through 8 groups and in through 8 more, and 10 lines draw with them.
+fn Session.fill(self) {
+  @send(`{"op":"add_node","kind":"range","values":{"count":{"number":1}}}`)
+  for _ in 2..=490 { @add_node("color") }
+  for _ in 491..=500 { @add_node("line") }
+  for color in 2..=490 {
+    for input in ["hue", "saturation", "lightness"] { @connect(1, color, input) }
+  }
+
+  for line in 491..=500 { @connect(line - 10, line, "color") }
+  for _ in 489 * 3 + 10..2_000 { @connect(1, 2, "x".repeat(64)) }
+  for _ in 0..8 {
+    @group([1])
+    @group(List.filled_by(489, i => i + 2))
+  }
+
+  @send(`{"op":"set","node":1,"values":{"count":{"number":1000}}}`)
+}
+
 fn main() {
   url = settings.url("URL") else panic("URL isn't set")
-  var api = web.Client { site: web.site(url) }
-  server = start()
-  login = Login { name: "ann", password: "a long password" }
+  var api = web.Client { site: web.site(url) }, server = start()
+  login = Login { name: "tess", password: "a long password" }
   token = api.post_json<Joined>("/join", json.encode(login)).token
   api.auth = web.bearer_from_secret(copy token, url)
-  _ = api.post_json<Summary>("/patches", `{"title":"Rings"}`)
+  id = api.post_json<Summary>("/patches", `{"title":"Full"}`).id
+  session = Session { api, patch: "/patches/{id}" }
+  session.fill()
+  before = session.api.get_json<Patch>(session.patch)
+  if before.shapes.size != 10_000 { panic("the drawing isn't whole") }
+
+  // The patch is really on the disk.
+  _ = exec.stop(server, :kill, 0s)
+  server = start()
+  if session.api.get_json<Patch>(session.patch) != before { panic("the patch is lost") }
+
+  began = Clock.monotonic()
+  session.send(`{"op":"ungroup","group":2}`)
+  Console.print("an edit of the largest patch took {Clock.monotonic() - began}")
+  if session.api.get_json<Patch>(session.patch).shapes != before.shapes {
+    panic("the drawing changed")
+  }
+
+  _ = session.api.get("{session.patch}/drawing.svg")
 
   // On Windows, :term is a kill.
   stopped = exec.stop(server, :term, 10s)
