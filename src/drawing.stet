@@ -1,7 +1,6 @@
 // Computes a circuit's shapes. Every wire carries a list. A node runs once for each item of its
 // longest input, and shorter inputs start over, so a ring of points and two colors make a ring of
 // circles in alternating colors.
-import arrays
 import colors { Color }
 import json { Json }
 import random
@@ -162,13 +161,18 @@ fn polar(center: Point, distance: F64, degrees: F64) -> Value {
 
 // The conversion that CSS defines, with the hue in degrees and the rest from 0 to 1.
 fn hsl(hue: F64, saturation: F64, lightness: F64) -> Color {
+  turn = hue.floor_mod(360) / 30
   reach = saturation * min(lightness, 1 - lightness)
-  [red, green, blue] = arrays.map([0.0, 8.0, 4.0], offset => {
-    k = (offset + hue.floor_mod(360) / 30).floor_mod(12)
-    channel(255 * (lightness - reach * min(k - 3, 9 - k).clamp(-1, 1)))
-  })
+  colors.rgb(
+    hsl_channel(turn, reach, lightness),
+    hsl_channel(turn + 8, reach, lightness),
+    hsl_channel(turn + 4, reach, lightness),
+  )
+}
 
-  colors.rgb(red, green, blue)
+fn hsl_channel(turn: F64, reach: F64, lightness: F64) -> u8 {
+  k = turn.floor_mod(12)
+  channel(255 * (lightness - reach * min(k - 3, 9 - k).clamp(-1, 1)))
 }
 
 fn mix(a: Color, b: Color, amount: F64) -> Color {
