@@ -224,17 +224,13 @@ test "whatever fails, an acknowledged wire is kept and a retry doesn't add it tw
   })
 }
 
-fn set_up_workshop(name: Str) -> Customer {
-  (tutor, spare) = (sign_up(name), log_in(name))
-  (student, leaver) = (sign_up("{name}_student"), sign_up("{name}_leaver"))
-  id = tutor.post("/patches", json.object().put("title", name).finish()).text_at("id")
-  _ = add_student(tutor, "/patches/{id}", "{name}_student")
-  seat = add_student(tutor, "/patches/{id}", "{name}_leaver")
-  for change in [
+// A tutor can send these in order to a new patch. `word` is saved in it.
+fn every_edit(word: Str) -> List<Text> {
+  [
     add_node("number"),
     add_node("add"),
     connect(1, 2, "a"),
-    connect(1, 2, name),
+    connect(1, 2, word),
     `{"op":"set","node":1,"values":{"value":{"number":3}}}`,
     `{"op":"choose","wire":1}`,
     `{"op":"disconnect","wire":1}`,
@@ -244,11 +240,49 @@ fn set_up_workshop(name: Str) -> Customer {
     `{"op":"add_node","kind":"circle","group":1,"values":{"center":{"point":{"x":1,"y":2}},"color":{"color":"red"}}}`,
     `{"op":"add_node","kind":"mix","values":{"a":{"color":"red"}}}`,
     `{"op":"add_node","kind":"distance","values":{"a":{"point":{"x":1,"y":2}}}}`,
+    connect(1, 2, "b"),
+    `{"op":"connect","from":{"node":1,"port":"out"},"to":{"group":1,"port":"b_1"}}`,
     `{"op":"reuse","group":1}`,
     `{"op":"remove_group","group":2}`,
     `{"op":"group","name":"outer","groups":[1]}`,
     `{"op":"ungroup","group":3}`,
-  ] {
+  ]
+}
+
+test "an outsider can't make any sort of edit" with scenarios {
+  with_server(() => {
+    (shop, eve) = (open_workshop(), sign_up("eve"))
+    for revision, change in every_edit("word") {
+      expect shop.send(eve, change).status() == 404
+      expect shop.send(shop.tess, change).int_at("patch.revision") == revision + 1
+    }
+  })
+}
+
+test "a student's work outlasts their account, and a tutor's patch goes with theirs"
+    with scenarios {
+  with_server(() => {
+    shop = open_workshop()
+    shop.add_nodes(["circle"])
+    expect shop.ann.delete("/me").status() == 204
+    wait(10m)
+    expect shop.bo.get(shop.path).int_at("shapes.size") == 1
+    expect shop.bo.get("{shop.path}/members").int_at("members.size") == 2
+
+    expect shop.tess.call("DELETE", "/me", `{"password":"tess password"}`).status() == 204
+    wait(10m)
+    expect shop.bo.get(shop.path).status() == 404
+    expect shop.bo.get("/patches").int_at("patches.size") == 0
+  })
+}
+
+fn set_up_workshop(name: Str) -> Customer {
+  (tutor, spare) = (sign_up(name), log_in(name))
+  (student, leaver) = (sign_up("{name}_student"), sign_up("{name}_leaver"))
+  id = tutor.post("/patches", json.object().put("title", name).finish()).text_at("id")
+  _ = add_student(tutor, "/patches/{id}", "{name}_student")
+  seat = add_student(tutor, "/patches/{id}", "{name}_leaver")
+  for change in every_edit(name) {
     expect tutor.post("/patches/{id}/edits", change).status() == 200
   }
 
