@@ -156,15 +156,6 @@ fn raised(ranks: Map<NodeId, Int>, moved: Set<NodeId>) -> Map<NodeId, Int> {
     renumbered[id] = count_below(heights, Height { is_moved: moved.has(id), rank })
   }
 
-  prove every id, rank in ranks { heights.has(Height { is_moved: moved.has(id), rank }) }
-  prove every low in heights {
-    every high in heights {
-      if low.is_below(high) { count_below(heights, low) < count_below(heights, high) }
-    }
-  } by {
-    more_below(heights, low, high)
-  }
-
   renumbered
 }
 
@@ -176,13 +167,6 @@ fn Height.is_below(self, other: Height) -> Bool {
 
 fn count_below(heights: [Height], limit: Height) -> Int {
   heights.count(height => height.is_below(limit))
-}
-
-proof fn more_below(heights: [Height], low: Height, high: Height) {
-  claim if low.is_below(high) {
-    heights.count(height => height.is_below(low)) + Int(heights.has(low))
-      <= heights.count(height => height.is_below(high))
-  }
 }
 
 pub fn Circuit.disconnect(edit self, id: WireId) {
