@@ -14,14 +14,15 @@
 2. An input never has two wires.
 3. Accepted wires never form a loop, and never join different types of value.
 4. My wire is never lost. It's either placed or kept with the reason it failed, until the tutor or I
-   remove it.
+   disconnect it.
 5. My late edit reaches the node that I meant, however it has been grouped or ungrouped since.
 6. Only the tutor decides between competing wires.
 7. Only a patch's tutor and students can see it or change it.
 
 ## Other rules
 - A tutor adds any member by name, without asking them. A student may leave, and the tutor may not.
-- Deleting an account deletes the patches that it tutored.
+- Deleting an account deletes the patches that it tutored. A student's nodes and wires stay when they
+  go, and only the tutor can then remove them.
 - If two people set the same input's value, the later one stands.
 - An edit's reply has the patch as it is just afterward, which may include others' newer edits.
 - An unplaced wire keeps the reason that it last failed with. It's only tried again when the tutor
@@ -35,3 +36,4 @@
   the oldest are forgotten first. An edit that names a forgotten one is told `no_such_group`.
 - A late `reuse` of an ungrouped group copies the nodes that it had, without its inner groups. A late
   `remove_group` is refused.
+- Newer nodes' shapes are drawn on top. A node that would take the drawing past its limit draws none.
