@@ -85,8 +85,8 @@ Proved, for every patch and every edit:
 - Every wire is either accepted or has a reason. One that's sent is kept unless the patch is full,
   an end that names a node stays on that node, and only a `disconnect` by its author or the tutor
   takes it out of the patch.
-- A student's edit never places a waiting wire, and only unplaces a wire by removing a node of their
-  own that it's attached to.
+- A student's edit never places a waiting wire, and never unplaces one that isn't attached to a node
+  of their own.
 - A saved patch is only opened for a member of it, and as tutor only for its tutor.
 
 Checked on every change: only members edit a patch, only its tutor deletes it or changes who else

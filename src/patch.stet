@@ -54,6 +54,7 @@ pub fn Patch.apply(edit self, editor: Editor, change: Edit) -> Receipt {
 
   // A wire that's sent is kept whatever is wrong with it. An end that names a node stays on that
   // node.
+  claim if change is :connect(_) and (old @wires).size < max_wires { succeeds }
   claim if succeeds and change is :connect(sent) {
     result.wire is some(id)
       and not (old @wires).has(id)
