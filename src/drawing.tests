@@ -44,6 +44,48 @@ test "what each kind of node computes" {
     == "#961928"
 }
 
+fn Circuit.wire_point(edit self, to: NodeId, input: Str, x: F64, y: F64) {
+  @wire(@add(:point, [("x", x), ("y", y)]), to, input)
+}
+
+test "each input of a shape goes to the field of the same name" {
+  var circuit = Circuit()
+  circle = circuit.add(:circle, [("radius", 1)])
+  square = circuit.add(:square, [("size", 2), ("angle", 3)])
+  line = circuit.add(:line, [("width", 4)])
+  circuit.wire_point(circle, "center", 5, 6)
+  circuit.wire_point(square, "center", 7, 8)
+  circuit.wire_point(line, "from", 9, 10)
+  circuit.wire_point(line, "to", 11, 12)
+  for (node, hue) in [(circle, 0.0), (square, 120.0), (line, 240.0)] {
+    circuit.wire(circuit.add(:color, [("hue", hue), ("saturation", 1)]), node, "color")
+  }
+
+  expect draw(circuit).shapes.map(shape => Text(json.encode(shape))) == [
+    `{"shape":"circle","node":1,"center":{"x":5,"y":6},"radius":1,"color":"#ff0000"}`,
+    `{"shape":"square","node":2,"center":{"x":7,"y":8},"size":2,"angle":3,"color":"#00ff00"}`,
+    `{"shape":"line","node":3,"from":{"x":9,"y":10},"to":{"x":11,"y":12},"width":4,"color":"#0000ff"}`,
+  ]
+}
+
+// What a node gives when these of its inputs are set by name.
+fn run_named(kind: Kind, values: [(Str, Value)]) -> Text {
+  node = Node { kind, author: "ann", values: Map.of(values, ((name, x)) => (Text(name), x)) }
+  run(kind, gather(1, node, Map(), Map()).map(list => list[0]))
+}
+
+test "each input of a computing node does what its name says" {
+  (two, three, ten) = (number(2), number(3), number(10))
+  expect run_named(:range, [("count", two), ("start", ten), ("step", three)]) == "10 13"
+  expect run_named(:random, [("count", two), ("seed", ten)]) == run(:random, [two, ten])
+  expect run_named(:polar, [("distance", ten), ("angle", number(90))]) == "0,10"
+  expect run_named(:ring, [("radius", ten), ("count", two)]) == "10,0 -10,0"
+  expect run_named(:grid, [("columns", two), ("rows", number(1)), ("spacing", ten)]) == "-5,0 5,0"
+  expect run_named(:color, [("saturation", number(0.5)), ("lightness", number(0.4))]) == "#993333"
+  expect run_named(:mix, [("a", :color(colors.rgb(200, 0, 40))), ("amount", number(0.25))])
+    == "#96001e"
+}
+
 test "random numbers depend only on their seed" {
   expect run(:random, [number(5), number(1)]) == run(:random, [number(5), number(1)])
   expect run(:random, [number(5), number(1)]) != run(:random, [number(5), number(2)])

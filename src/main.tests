@@ -79,6 +79,30 @@ test "the tutor can't leave a patch, and only they can delete it" with scenarios
   })
 }
 
+test "the pages of a member's patches list each of them once, and nobody else's" with scenarios {
+  with_server(() => {
+    Workshop { path, ann, bo, .. } = open_workshop()
+    var expected: List<Text> = [path]
+    for _ in 0..51 {
+      expected.push("/patches/{ann.post("/patches", `{"title":"Mine"}`).text_at("id")}")
+      expect bo.post("/patches", `{"title":"Bo's"}`).status() == 201
+    }
+
+    first = ann.get("/patches")
+    second = ann.get("/patches?from={first.text_at("next").percent_encode()}")
+    expect first.int_at("patches.size") == 50 and second.json_at("next") == "null"
+    expect (paths_in(first) + paths_in(second)).sorted() == expected.sorted()
+
+    // Someone else's cursor doesn't open their list.
+    expect paths_in(sign_up("eve").get("/patches?from={first.text_at("next").percent_encode()}"))
+      .is_empty()
+  })
+}
+
+fn paths_in(page: Reply) -> List<Text> {
+  List.filled_by(page.int_at("patches.size"), at => "/patches/{page.text_at("patches.{at}.id")}")
+}
+
 fn Workshop.send(self, client: TestClient, change: Str) -> Reply {
   client.post("{@path}/edits", change)
 }

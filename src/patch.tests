@@ -307,6 +307,55 @@ test "a reuse that doesn't fit adds nothing" {
   expect patch == before
 }
 
+test "a reuse may add the 500th node" {
+  var patch = patch_of(List.filled(250, Kind.add))
+  _ = patch.fold(patch.circuit.nodes.keys())
+  expect patch.copy_of(1) == 2 and patch.circuit.nodes.size == 500
+}
+
+test "a reuse may add the 2,000th wire, counting unplaced ones, and no more" {
+  var patch = chain()
+  _ = patch.fold([2, 3, 4])  // Two of the three wires are inside it.
+  while patch.wires.size < 1_999 { _ = patch.wire(ann, at(1), at(2, "a")) }
+  before = copy patch
+  expect patch.copy_of(1) fails :too_many_wires
+  expect patch == before
+
+  _ = patch.apply(ann, :disconnect(OneWire { wire: 4 }))
+  expect patch.copy_of(1) == 2 and patch.wires.size == 2_000
+}
+
+test "a late reuse is refused if its place has since sunk to the greatest depth" {
+  var patch = chain()
+  for _ in 0..8 { _ = patch.fold([1]) }
+  patch.unfold(8)  // It was in 7, which now goes one deeper.
+  expect patch.fold([], [1]) == 9
+  before = copy patch
+  expect patch.copy_of(8) fails :too_deep
+  expect patch == before
+
+  expect patch.copy_of(7) == 10  // The copy of a group that's 8 deep goes beside it.
+  patch.unfold(9)
+  expect patch.copy_of(8) == 11 and patch.groups.all[11].parent == 7
+}
+
+test "a patch has at most 500 groups, counting inner ones but not ungrouped ones" {
+  var patch = patch_of(List.filled(250, Kind.add))
+  for node in patch.circuit.nodes.keys() + patch.circuit.nodes.keys() { _ = patch.fold([node]) }
+  expect patch.groups.all.size == 500
+  expect patch.fold([1]) fails :too_many_groups
+
+  // Group 1 holds group 251, so its copy needs room for two.
+  patch.unfold(500)
+  before = copy patch
+  expect patch.copy_of(1) fails :too_many_groups
+  expect patch == before
+
+  patch.unfold(499)
+  expect patch.copy_of(1) == 501 and patch.groups.all.size == 500
+  expect patch.copy_of(500) fails :too_many_groups
+}
+
 test "removing a group takes its nodes and inner groups, and keeps their wires" {
   var patch = chain()
   _ = patch.fold([2, 3])
