@@ -1,5 +1,7 @@
 // The nodes and the accepted wires, which are all that a drawing depends on. A link runs straight
 // from node to node, whatever groups they're in.
+part proofs/circuit
+
 import server/store
 import ./ids { NodeId, WireId }
 import ./kinds { Kind }
@@ -80,6 +82,68 @@ pub fn Circuit.remove_nodes(edit self, ids: Set<NodeId>) {
 // The nodes, each after all of those that feed it.
 pub fn Circuit.order(self) -> List<NodeId> { @nodes.keys().sorted_by(id => @ranks[id]) }
 
+spec data Steps { count: Int }
+
+// Whether `to` is `from`, or depends on it through some chain of links.
+pub spec fn feeds(links: Map<WireId, Link>, from: NodeId, to: NodeId) -> Bool {
+  opaque
+  any steps: Steps { feeds_within(links, from, to, steps.count) }
+}
+
+spec fn feeds_within(links: Map<WireId, Link>, from: NodeId, to: NodeId, steps: Int) -> Bool {
+  decreases max(steps, 0)
+
+  from == to
+    or (steps > 0 and any _, link in links {
+      link.to.node == to and feeds_within(links, from, link.from.node, steps - 1)
+    })
+}
+
+// The type of an output, or none if there's no such output.
+pub spec fn Circuit.gives(self, output: Terminal) -> ValueType? {
+  node = @nodes.get(output.node) else return none
+  if output.port == kinds.output_name { kinds.output_type(node.kind) } else { none }
+}
+
+// The type of an input, or none if there's no such input.
+pub spec fn Circuit.takes(self, input: Terminal) -> ValueType? {
+  node = @nodes.get(input.node) else return none
+  kinds.input_type(node.kind, input.port)
+}
+
+pub spec fn Circuit.is_well_typed(self, link: Link) -> Bool {
+  @gives(link.from) is some(gives) and @takes(link.to) == gives
+}
+
+// Whether a link could be accepted if its input were free.
+pub spec fn Circuit.is_sound(self, link: Link) -> Bool {
+  @is_well_typed(link) and not feeds(@links, link.to.node, link.from.node)
+}
+
+pub spec fn Circuit.is_good(self, link: Link) -> Bool {
+  @is_sound(link) and every _, held in @links { held.to != link.to }
+}
+
+// Whether this is wrong with a link, and nothing that comes before it in NOTES.md's order is.
+pub spec fn Circuit.is_true_reason(self, link: Link, problem: Problem) -> Bool {
+  has_nodes = @nodes.has(link.from.node) and @nodes.has(link.to.node)
+  match problem {
+    :no_such_node => not has_nodes
+    :no_such_output => has_nodes and @gives(link.from) is none
+    :no_such_input => has_nodes and @takes(link.to) is none
+    :wrong_type(types) => @gives(link.from) == types.gives
+      and @takes(link.to) == types.takes
+      and types.gives != types.takes
+    :makes_loop => @is_well_typed(link) and feeds(@links, link.to.node, link.from.node)
+    :duplicate(other) => @is_sound(link) and @links.get(other.rival) == link
+    :competing(other) => @is_sound(link)
+      and @links.get(other.rival) is some(held)
+      and held.to == link.to
+      and held.from != link.from
+    :no_such_group | :no_such_port | :overruled(_) | :node_removed => false
+  }
+}
+
 // Accepts the link, or returns why it can't. A wire only counts as competing if nothing else is
 // wrong with it.
 pub fn Circuit.connect(edit self, id: WireId, link: Link) -> Problem? {
@@ -87,12 +151,20 @@ pub fn Circuit.connect(edit self, id: WireId, link: Link) -> Problem? {
   claim identical(@nodes, old @nodes)
   claim @links.get(id) == if result is none { some(link) } else { none }
   claim every other: WireId { other == id or @links.get(other) == (old @links).get(other) }
+  claim if result is not none { identical(self, old self) }
+  claim (result is none) == (old self).is_good(link)
+  claim if result is some(problem) { (old self).is_true_reason(link, problem) }
 
   if @type_problem(link) is some(problem) { return problem }
 
   // A link that already climbs can't close a loop. Any other needs its target raised, along with
   // all that depends on it.
   moved = if climbs(@ranks, link) { Set<NodeId>() } else { @downstream(link.to.node) }
+  prove moved.has(link.from.node) == feeds(@links, link.to.node, link.from.node) by {
+    feeding_climbs(self, link.to.node, link.from.node)
+    feeding_stays_in(@links, moved, link.to.node, link.from.node)
+  }
+
   if moved.has(link.from.node) { return :makes_loop }
   for rival, held in @links {
     if held == link { return :duplicate(Rival { rival }) }
@@ -106,6 +178,8 @@ pub fn Circuit.connect(edit self, id: WireId, link: Link) -> Problem? {
 
 fn Circuit.type_problem(self, link: Link) -> Problem? {
   claim if result is none { types_agree(@nodes, link) }
+  claim (result is none) == @is_well_typed(link)
+  claim if result is some(problem) { @is_true_reason(link, problem) }
 
   source = @nodes.get(link.from.node) else return :no_such_node
   target = @nodes.get(link.to.node) else return :no_such_node
@@ -119,13 +193,21 @@ fn Circuit.type_problem(self, link: Link) -> Problem? {
 fn Circuit.downstream(self, start: NodeId) -> Set<NodeId> {
   claim result.has(start)
   claim every _, link in @links { not result.has(link.from.node) or result.has(link.to.node) }
+  claim every id in result { feeds(@links, start, id) }
 
   // In the order of their ranks, one pass finds all of them, and a second confirms it.
   hops =
     @links.map((_, link) => (link.from.node, link.to.node)).sorted_by(((from, _)) => @ranks[from])
+  prove every hop in hops { is_hop(@links, hop.0, hop.1) }
   var found = Set.of([start])
+  proof feeds_itself(@links, start)
   while @links.any((_, link) => found.has(link.from.node) and not found.has(link.to.node)) {
+    invariant every id in found { feeds(@links, start, id) }
+
     for (from, to) in hops {
+      invariant every id in found { feeds(@links, start, id) }
+
+      proof feeds_further(@links, start, from, to)
       if found.has(from) { found.add(to) }
     }
   }

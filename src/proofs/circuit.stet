@@ -1,0 +1,91 @@
+// Lemmas about which nodes feed which.
+part of circuit
+
+spec fn is_hop(links: Map<WireId, Link>, from: NodeId, to: NodeId) -> Bool {
+  any _, link in links { link.from.node == from and link.to.node == to }
+}
+
+proof fn feeds_by(links: Map<WireId, Link>, from: NodeId, to: NodeId, steps: Steps) {
+  claim if feeds_within(links, from, to, steps.count) { feeds(links, from, to) }
+}
+
+proof fn feeds_itself(links: Map<WireId, Link>, node: NodeId) {
+  claim feeds(links, node, node)
+
+  feeds_by(links, node, node, Steps { count: 0 })
+}
+
+proof fn feeds_further(links: Map<WireId, Link>, start: NodeId, from: NodeId, to: NodeId) {
+  require is_hop(links, from, to)
+  claim if feeds(links, start, from) { feeds(links, start, to) }
+
+  prove every steps: Steps {
+    if feeds_within(links, start, from, steps.count) { feeds(links, start, to) }
+  } by {
+    feeds_by(links, start, to, Steps { count: max(steps.count, 0) + 1 })
+  }
+}
+
+// A set that no link leaves holds all that its nodes feed.
+proof fn feeding_stays_in(links: Map<WireId, Link>, nodes: Set<NodeId>, from: NodeId, to: NodeId) {
+  require every _, link in links { not nodes.has(link.from.node) or nodes.has(link.to.node) }
+  claim if nodes.has(from) and feeds(links, from, to) { nodes.has(to) }
+
+  prove every steps: Steps {
+    if nodes.has(from) and feeds_within(links, from, to, steps.count) { nodes.has(to) }
+  } by {
+    chain_stays_in(links, nodes, from, to, steps.count)
+  }
+}
+
+proof fn chain_stays_in(
+  links: Map<WireId, Link>,
+  nodes: Set<NodeId>,
+  from: NodeId,
+  to: NodeId,
+  steps: Int,
+) {
+  require every _, link in links { not nodes.has(link.from.node) or nodes.has(link.to.node) }
+  require nodes.has(from)
+  claim if feeds_within(links, from, to, steps) { nodes.has(to) }
+  decreases max(steps, 0)
+
+  if steps > 0 {
+    prove every _, link in links {
+      if feeds_within(links, from, link.from.node, steps - 1) { nodes.has(link.from.node) }
+    } by {
+      chain_stays_in(links, nodes, from, link.from.node, steps - 1)
+    }
+  }
+}
+
+proof fn feeding_climbs(circuit: Circuit, from: NodeId, to: NodeId) {
+  claim if feeds(circuit.links, from, to) { is_at_or_below(circuit.ranks, from, to) }
+
+  prove every steps: Steps {
+    if feeds_within(circuit.links, from, to, steps.count) {
+      is_at_or_below(circuit.ranks, from, to)
+    }
+  } by {
+    chain_climbs(circuit, from, to, steps.count)
+  }
+}
+
+spec fn is_at_or_below(ranks: Map<NodeId, Int>, a: NodeId, b: NodeId) -> Bool {
+  (ranks.get(a) else 0) <= (ranks.get(b) else 0)
+}
+
+proof fn chain_climbs(circuit: Circuit, from: NodeId, to: NodeId, steps: Int) {
+  claim if feeds_within(circuit.links, from, to, steps) { is_at_or_below(circuit.ranks, from, to) }
+  decreases max(steps, 0)
+
+  if steps > 0 {
+    prove every _, link in circuit.links {
+      if feeds_within(circuit.links, from, link.from.node, steps - 1) {
+        is_at_or_below(circuit.ranks, from, link.from.node)
+      }
+    } by {
+      chain_climbs(circuit, from, link.from.node, steps - 1)
+    }
+  }
+}
