@@ -112,6 +112,7 @@ pub spec fn Circuit.takes(self, input: Terminal) -> ValueType? {
 }
 
 pub spec fn Circuit.is_well_typed(self, link: Link) -> Bool {
+  opaque
   @gives(link.from) is some(gives) and @takes(link.to) == gives
 }
 

@@ -62,6 +62,26 @@ pub fn Patch.apply(edit self, editor: Editor, change: Edit) -> Receipt {
       and is_as_sent(wire, editor, sent.from, sent.to)
   }
 
+  // It's placed just if nothing is wrong with it, and otherwise its reason is true. No other wire
+  // is affected.
+  claim if succeeds and change is :connect(_) {
+    result.wire is some(id)
+      and @wires.get(id) is some(wire)
+      and result.problem == wire.problem
+      and is_judged_rightly(wire, old @circuit, old @groups)
+      and keeps_wires_as_they_are(old @wires, @wires)
+  }
+
+  // The tutor may choose any wire, and their choice takes its input and leaves other inputs alone.
+  claim if change is :choose(one) {
+    succeeds == (editor.role is :tutor and (old @wires).has(one.wire))
+  }
+
+  claim if succeeds and change is :choose(one) {
+    is_chosen(one.wire, old @circuit, old @wires, @wires)
+      and result.problem == @wires.get(one.wire)?.problem
+  }
+
   // A wire is only lost if its author or the tutor disconnects it.
   claim every id, wire in old @wires {
     is_disconnected = change is :disconnect(one)
@@ -119,6 +139,55 @@ spec fn is_as_sent(wire: Wire, editor: Editor, from: End, to: End) -> Bool {
 
 spec fn keeps_wires(before: Map<WireId, Wire>, after: Map<WireId, Wire>) -> Bool {
   every id, wire in before { after.get(id) is some(now) and is_same_wire(now, wire) }
+}
+
+spec fn keeps_wires_as_they_are(before: Map<WireId, Wire>, after: Map<WireId, Wire>) -> Bool {
+  every id, wire in before { after.get(id) == wire }
+}
+
+spec fn is_judged_rightly(wire: Wire, circuit: Circuit, groups: Groups) -> Bool {
+  match wire.link() {
+    some(link) => (wire.problem is none) == circuit.is_good(link)
+      and if wire.problem is some(problem) { circuit.is_true_reason(link, problem) }
+    none if names_unknown_group(wire.from, groups) or names_unknown_group(wire.to, groups) =>
+      wire.problem is some(:no_such_group)
+    none => wire.problem is some(:no_such_port)
+  }
+}
+
+spec fn names_unknown_group(end: End, groups: Groups) -> Bool {
+  end.group is some(id) and groups.find(id) is none
+}
+
+// A chosen wire is placed unless something other than a rival is wrong with it, which is then its
+// reason. Its rivals are overruled just if it's placed, and every other wire stays as it was.
+spec fn is_chosen(
+  id: WireId,
+  circuit: Circuit,
+  before: Map<WireId, Wire>,
+  after: Map<WireId, Wire>,
+) -> Bool {
+  chosen = after.get(id) else return false
+  link = chosen.link() else return keeps_wires_as_they_are(before, after)
+  wins = circuit.links.has(id) or circuit.is_sound(link)
+  (chosen.problem is none) == wins
+    and (if chosen.problem is some(problem) { circuit.is_true_reason(link, problem) })
+    and every other, was in before {
+      other == id
+        or after.get(other) is some(now)
+          and if wins and is_claim_on(link.to, was) {
+            now.problem is some(:overruled(by)) and by.rival == id
+          } else {
+            now.problem == was.problem
+          }
+    }
+}
+
+// Whether a wire holds this input, or is waiting for it.
+spec fn is_claim_on(input: Terminal, wire: Wire) -> Bool {
+  wire.to.node == input.node
+    and wire.to.port == input.port
+    and wire.problem is none | some(:competing(_))
 }
 
 spec fn ends_at_node_of(author: Str, wire: Wire, circuit: Circuit) -> Bool {
@@ -185,9 +254,10 @@ fn Patch.connect(edit self, editor: Editor, from: End, to: End) -> WireId {
     not (old @wires).has(result)
       and @wires.get(result) is some(wire)
       and is_as_sent(wire, editor, from, to)
+      and is_judged_rightly(wire, old @circuit, old @groups)
   }
 
-  claim every id, wire in old @wires { @wires.get(id) == wire }
+  claim keeps_wires_as_they_are(old @wires, @wires)
 
   if @wires.size >= max_wires { fail Refusal.too_many_wires }
   id = @last_wire + 1
@@ -224,23 +294,76 @@ fn Patch.disconnect(edit self, editor: Editor, id: WireId) {
 // else is wrong with it by now, only its reason changes.
 fn Patch.choose(edit self, editor: Editor, id: WireId) {
   claim keeps_wires(old @wires, @wires)
-  claim if editor.role is :student { fails and identical(self, old self) }
+  claim succeeds == (editor.role is :tutor and (old @wires).has(id))
+  claim if fails { identical(self, old self) }
+  claim if succeeds { is_chosen(id, old @circuit, old @wires, @wires) }
 
   if editor.role is not :tutor { fail Refusal.not_tutor }
   wire = @wires.get(id) else fail Refusal.no_such_wire
   link = wire.link() else return
+  spec wins = @circuit.links.has(id) or @circuit.is_sound(link)
   if wire.problem is not none { @retry(id) }
+  prove @wires[id].link() == link
+  prove wins == (@wires[id].problem is none | some(:competing(_) | :duplicate(_)))
   if @wires[id].problem is some(:competing(holder) | :duplicate(holder)) {
+    prove identical(@circuit, old @circuit) and @circuit.is_sound(link)
+    prove @circuit.links.get(holder.rival) is some(held) and held.to == link.to
+    prove holder.rival != id and is_claim_on(link.to, (old @wires)[holder.rival])
     @unplace(holder.rival, :overruled(Rival { rival: id }))
+    proof circuit.stays_sound(old @circuit, @circuit, link)
+    prove @circuit.is_good(link)
+    prove @wires[id].link() == link
     @retry(id)
+    prove @wires[id].problem is none
+    prove every other, was in old @wires {
+      other == id or other == holder.rival or @wires.get(other) == was
+    }
+
+    prove @wires[holder.rival].problem is some(:overruled(by)) and by.rival == id
+    prove every other, was in old @wires {
+      if was.problem is none and is_claim_on(link.to, was) { other == holder.rival }
+    } by {
+      prove (old @circuit).links.get(other) is some(held) and held.to == link.to
+    }
+  } else {
+    prove every other, was in old @wires { other == id or @wires.get(other) == was }
+    prove every other, was in old @wires {
+      if wins and was.problem is none and is_claim_on(link.to, was) { other == id }
+    } by {
+      prove (old @circuit).links.get(other) is some(held) and held.to == link.to
+    }
+  }
+
+  prove wins == (@wires[id].problem is none)
+  prove if @wires[id].problem is some(problem) { (old @circuit).is_true_reason(link, problem) }
+  prove keeps_wires(old @wires, @wires)
+  prove every other, was in old @wires {
+    if other != id {
+      if wins and was.problem is none and is_claim_on(link.to, was) {
+        @wires[other].problem is some(:overruled(by)) and by.rival == id
+      } else {
+        @wires[other].problem == was.problem
+      }
+    }
   }
 
   if @wires[id].problem is none { @overrule_waiting(link.to, id) }
+  prove keeps_wires(old @wires, @wires)
+  prove @wires[id].link() == link and wins == (@wires[id].problem is none)
+  prove if @wires[id].problem is some(problem) { (old @circuit).is_true_reason(link, problem) }
 }
 
 // Tries again to place a wire that has a problem.
 fn Patch.retry(edit self, id: WireId) {
   claim keeps_wires(old @wires, @wires)
+  claim every other, wire in old @wires { other == id or @wires.get(other) == wire }
+  claim @wires.get(id) is some(wire)
+    and if wire.link() is some(link) {
+      (wire.problem is none) == (old @circuit).is_good(link)
+        and if wire.problem is some(problem) {
+          (old @circuit).is_true_reason(link, problem) and identical(@circuit, old @circuit)
+        }
+    }
 
   link = @wires[id].link() else return
   @wires[id].problem = @circuit.connect(id, link)
@@ -248,6 +371,12 @@ fn Patch.retry(edit self, id: WireId) {
 
 fn Patch.unplace(edit self, id: WireId, problem: Problem) {
   claim keeps_wires(old @wires, @wires)
+  claim @wires.get(id)?.problem == problem
+  claim every other, wire in old @wires { other == id or @wires.get(other) == wire }
+  claim identical(@circuit.nodes, old @circuit.nodes)
+  claim every other, link in @circuit.links {
+    other != id and (old @circuit).links.get(other) == link
+  }
 
   @circuit.disconnect(id)
   @wires[id].problem = problem
@@ -255,6 +384,14 @@ fn Patch.unplace(edit self, id: WireId, problem: Problem) {
 
 fn Patch.overrule_waiting(edit self, input: Terminal, winner: WireId) {
   claim keeps_wires(old @wires, @wires)
+  claim every id, was in old @wires {
+    @wires[id].problem
+      == if was.problem is not none and is_claim_on(input, was) {
+        some(:overruled(Rival { rival: winner }))
+      } else {
+        was.problem
+      }
+  }
 
   for _, edit wire in @wires {
     if wire.problem is some(:competing(_)) and wire.to.terminal() == input {
@@ -272,7 +409,7 @@ fn Patch.group(edit self, new: NewGroup) -> GroupId {
 
 // Copies a group's nodes, and the placed wires between them. The copies belong to the editor.
 fn Patch.reuse(edit self, editor: Editor, id: GroupId) -> GroupId {
-  claim every wire_id, wire in old @wires { @wires.get(wire_id) == wire }
+  claim keeps_wires_as_they_are(old @wires, @wires)
 
   var new_nodes = Map<NodeId, NodeId>()
   for at, node in @groups.nodes_in(id).sorted() { new_nodes[node] = @last_node + NodeId(at + 1) }

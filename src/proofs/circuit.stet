@@ -89,3 +89,40 @@ proof fn chain_climbs(circuit: Circuit, from: NodeId, to: NodeId, steps: Int) {
     }
   }
 }
+
+// Taking links away can't make a loop.
+pub proof fn stays_sound(before: Circuit, after: Circuit, link: Link) {
+  require identical(after.nodes, before.nodes)
+  require every id, kept in after.links { before.links.get(id) == kept }
+  claim if before.is_sound(link) { after.is_sound(link) }
+
+  (from, to) = (link.to.node, link.from.node)
+  prove every steps: Steps {
+    if feeds_within(after.links, from, to, steps.count) { feeds(before.links, from, to) }
+  } by {
+    chain_was_there(before.links, after.links, from, to, steps.count)
+    feeds_by(before.links, from, to, steps)
+  }
+}
+
+proof fn chain_was_there(
+  before: Map<WireId, Link>,
+  after: Map<WireId, Link>,
+  from: NodeId,
+  to: NodeId,
+  steps: Int,
+) {
+  require every id, kept in after { before.get(id) == kept }
+  claim if feeds_within(after, from, to, steps) { feeds_within(before, from, to, steps) }
+  decreases max(steps, 0)
+
+  if steps > 0 {
+    prove every _, link in after {
+      if feeds_within(after, from, link.from.node, steps - 1) {
+        feeds_within(before, from, link.from.node, steps - 1)
+      }
+    } by {
+      chain_was_there(before, after, from, link.from.node, steps - 1)
+    }
+  }
+}
