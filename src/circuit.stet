@@ -51,6 +51,10 @@ pub fn Circuit.new() -> Circuit { Circuit {} }
 pub fn Circuit.add_node(edit self, id: NodeId, take node: Node) {
   require not @nodes.has(id)
   claim identical(@links, old @links)
+  claim @nodes.get(id)?.kind == (old node).kind
+  claim every other: NodeId {
+    other == id or @nodes.get(other)?.kind == (old @nodes).get(other)?.kind
+  }
 
   @ranks[id] = @nodes.size
   @nodes[id] = node
@@ -59,6 +63,7 @@ pub fn Circuit.add_node(edit self, id: NodeId, take node: Node) {
 pub fn Circuit.set_values(edit self, id: NodeId, values: Map<Text, Value>) {
   require @nodes.has(id)
   claim identical(@links, old @links)
+  claim every other: NodeId { @nodes.get(other)?.kind == (old @nodes).get(other)?.kind }
 
   for name, value in values { @nodes[id].values[name] = value }
 }
@@ -72,6 +77,10 @@ pub fn Circuit.remove_nodes(edit self, ids: Set<NodeId>) {
       } else {
         none
       }
+  }
+
+  claim every id: NodeId {
+    @nodes.get(id)?.kind == if ids.has(id) { none } else { (old @nodes).get(id)?.kind }
   }
 
   @links.retain((_, link) => not link.touches(ids))

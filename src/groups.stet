@@ -34,10 +34,21 @@ pub type Groups {
   former: Map<GroupId, Former> = Map(),
   last_group: GroupId = 0,
 }
+  claim every id, _ in @all { id <= @last_group and not @former.has(id) }
+  claim every id, _ in @former { id <= @last_group }
+  claim every pub method { @follows(old self) }
 
 pub Groups is store.Row
 
 pub fn Groups.new() -> Groups { Groups {} }
+
+// Whether a late edit that was written for `earlier` can't reach another group than it meant. Each
+// group here is one of those, or has an id that hadn't been given out.
+pub spec fn Groups.follows(self, earlier: Groups) -> Bool {
+  earlier.last_group <= @last_group
+    and (every id, _ in @all { earlier.all.has(id) or id > earlier.last_group })
+    and every id, _ in @former { earlier.find(id) is not none or id > earlier.last_group }
+}
 
 // Returns `innermost` and the groups around it, from the outside in.
 fn Groups.path(self, innermost: GroupId?) -> List<GroupId> {
@@ -140,6 +151,8 @@ pub fn Groups.fold(
   named_nodes: [NodeId],
   named_groups: [GroupId],
 ) -> GroupId {
+  claim if succeeds { (old self).find(result) is none and @all.has(result) }
+
   // A group that has been ungrouped stands for its nodes.
   var nodes = copy named_nodes, groups = List<GroupId>()
   for id in Set.of(named_groups) {
@@ -195,6 +208,9 @@ pub fn Groups.unfold(edit self, id: GroupId) {
 
 // Forgets the oldest to make room.
 fn Groups.remember(edit self, id: GroupId, take newest: Former) {
+  proved require id <= @last_group and not @all.has(id)
+  claim every other, _ in @former { other == id or (old @former).has(other) }
+
   @former[id] = newest
   var weight = @former.map((_, former) => former.weight()).sum()
   @former.retain((_, former) => {
@@ -208,6 +224,8 @@ fn Groups.remember(edit self, id: GroupId, take newest: Former) {
 // that each of its nodes has in the copy. One that has been ungrouped is copied without inner
 // groups.
 pub fn Groups.add_copy(edit self, id: GroupId, new_nodes: Map<NodeId, NodeId>) -> GroupId {
+  claim if succeeds { (old self).find(result) is none and @all.has(result) }
+
   original = copy (@find(id) else fail Refusal.no_such_group)
   parent = @successor(original.parent)
   inner = @groups_in(id)
@@ -216,6 +234,9 @@ pub fn Groups.add_copy(edit self, id: GroupId, new_nodes: Map<NodeId, NodeId>) -
 
   var new_groups = Map<GroupId?, GroupId>()
   for each_id in [id] + inner {
+    invariant old @last_group <= @last_group
+    invariant every _, new_id in new_groups { old @last_group < new_id <= @last_group }
+
     @last_group += 1
     new_groups[each_id] = @last_group
   }
@@ -223,6 +244,12 @@ pub fn Groups.add_copy(edit self, id: GroupId, new_nodes: Map<NodeId, NodeId>) -
   top = new_groups[id]
   @all[top] = original.copied(parent, new_nodes)
   for each_id in inner {
+    invariant every some_id, _ in @all {
+      (old @all).has(some_id) or old @last_group < some_id <= @last_group
+    }
+
+    invariant @all.has(top)
+
     group = @all[each_id]
     @all[new_groups[each_id]] = group.copied(new_groups[group.parent], new_nodes)
   }

@@ -38,10 +38,46 @@ pub type Patch {
   claim every id, wire in @wires { @circuit.links.has(id) == (wire.problem is none) }
   claim every id, link in @circuit.links { @wires.get(id) is some(wire) and wire.link() == link }
   claim every id, _ in @wires { id <= @last_wire }
+  claim every id, _ in @circuit.nodes { id <= @last_node }
+  claim every method { @follows(old self) }
 
 pub Patch is store.Row
 
 pub fn Patch.new(title: Title) -> Patch { Patch { title } }
+
+// Whether a late edit that was written for `earlier` can't reach anything other than it meant. Each
+// node, wire and group here is the one that had its id there, or has an id that hadn't been given
+// out.
+pub spec fn Patch.follows(self, earlier: Patch) -> Bool {
+  earlier.last_node <= @last_node
+    and earlier.last_wire <= @last_wire
+    and (every id, node in @circuit.nodes {
+      id > earlier.last_node or earlier.circuit.nodes.get(id)?.kind == node.kind
+    })
+    and (every id, wire in @wires {
+      id > earlier.last_wire or (earlier.wires.get(id) is some(was) and is_same_wire(wire, was))
+    })
+    and @groups.follows(earlier.groups)
+}
+
+// What holds across one edit holds across any number of them.
+pub proof fn follows_any_edits(first: Patch, second: Patch, third: Patch) {
+  require second.follows(first), third.follows(second)
+  claim third.follows(first)
+}
+
+// Once a node, a wire or a group has gone, nothing ever has its id again.
+pub proof fn no_id_returns(first: Patch, second: Patch, third: Patch) {
+  require second.follows(first), third.follows(second)
+  claim every id, _ in first.circuit.nodes {
+    second.circuit.nodes.has(id) or not third.circuit.nodes.has(id)
+  }
+
+  claim every id, _ in first.wires { second.wires.has(id) or not third.wires.has(id) }
+  claim every id, _ in first.groups.all {
+    second.groups.all.has(id) or not third.groups.all.has(id)
+  }
+}
 
 // Merges an edit into the patch as it is now, whichever revision its editor last saw.
 pub fn Patch.apply(edit self, editor: Editor, change: Edit) -> Receipt {
@@ -50,6 +86,15 @@ pub fn Patch.apply(edit self, editor: Editor, change: Edit) -> Receipt {
     identical(@circuit, old @circuit)
       and identical(@wires, old @wires)
       and identical(drawing.draw(@circuit), drawing.draw(old @circuit))
+  }
+
+  // A new node or group doesn't take the place of one that's there.
+  claim if succeeds and result.node is some(id) {
+    @circuit.nodes.has(id) and not (old @circuit).nodes.has(id)
+  }
+
+  claim if succeeds and result.group is some(id) {
+    @groups.all.has(id) and (old @groups).find(id) is none
   }
 
   // A wire that's sent is kept whatever is wrong with it. An end that names a node stays on that
@@ -410,9 +455,19 @@ fn Patch.group(edit self, new: NewGroup) -> GroupId {
 // Copies a group's nodes, and the placed wires between them. The copies belong to the editor.
 fn Patch.reuse(edit self, editor: Editor, id: GroupId) -> GroupId {
   claim keeps_wires_as_they_are(old @wires, @wires)
+  claim if succeeds {
+    @groups.all.has(result) and (old @groups).find(result) is none
+  }
 
+  members = @groups.nodes_in(id).sorted()
   var new_nodes = Map<NodeId, NodeId>()
-  for at, node in @groups.nodes_in(id).sorted() { new_nodes[node] = @last_node + NodeId(at + 1) }
+  for at, node in members {
+    invariant every _, new_node in new_nodes {
+      @last_node < new_node and Int(new_node) <= Int(@last_node) + at
+    }
+
+    new_nodes[node] = @last_node + NodeId(at + 1)
+  }
 
   wires = @circuit.links.filter_map(
     (_, link) => (
@@ -424,15 +479,28 @@ fn Patch.reuse(edit self, editor: Editor, id: GroupId) -> GroupId {
   if @circuit.nodes.size + new_nodes.size > max_nodes { fail Refusal.too_many_nodes }
   if @wires.size + wires.size > max_wires { fail Refusal.too_many_wires }
   group = @groups.add_copy(id, new_nodes)
-  @last_node += NodeId(new_nodes.size)
+  @last_node += NodeId(members.size)
 
   // Adding sources first spares the circuit from reordering its nodes for each wire.
   for node in @circuit.order() {
+    invariant identical(@circuit.links, old @circuit.links)
+    invariant every some_id, some_node in @circuit.nodes {
+      old @last_node < some_id <= @last_node
+        or (old @circuit).nodes.get(some_id)?.kind == some_node.kind
+    }
+
     new_node = new_nodes.get(node) else continue
     @circuit.add_node(new_node, Node { ..@circuit.nodes[node], author: editor.id })
   }
 
-  for (from, to) in wires { _ = @connect(editor, from, to) }
+  for (from, to) in wires {
+    invariant @follows(old self)
+      and keeps_wires_as_they_are(old @wires, @wires)
+      and @groups.all.has(group)
+
+    _ = @connect(editor, from, to)
+  }
+
   group
 }
 
