@@ -21,6 +21,47 @@ pub data Group {
   last_port: Int = 0,
 }
 
+fn port_name(terminal: Terminal, number: Int) -> Text {
+  claim port_number(result) == number
+
+  "{terminal.port}_{number}"
+}
+
+fn port_number(name: Str) -> Int { name.cut_last('_').1?.to_int() else 0 }
+
+// No two ports share a name, and the next name to be made is new.
+spec fn Group.is_well_named(self) -> Bool {
+  names_differ(@ports) and every _, name in @ports { port_number(name) <= @last_port }
+}
+
+// This is tested as a patch is read, so it doesn't compare every pair.
+fn names_differ(ports: Map<Terminal, Text>) -> Bool {
+  claim never panics
+  claim result == every a, first in ports {
+    every b, second in ports { a == b or first != second }
+  }
+
+  var terminals = Map<Text, Terminal>()
+  for terminal, name in ports {
+    invariant every done, done_name in ports { _rest.has(done) or terminals.get(done_name) == done }
+    invariant every done_name, done in terminals {
+      ports.get(done) == done_name and not _rest.has(done)
+    }
+
+    if terminals.has(name) { return false }
+    terminals[name] = terminal
+  }
+
+  true
+}
+
+// Each port here is one that `earlier` had, or has a name that hadn't been given out.
+spec fn Group.follows(self, earlier: Group) -> Bool {
+  earlier.last_port <= @last_port and every terminal, name in @ports {
+    earlier.ports.get(terminal) == name or port_number(name) > earlier.last_port
+  }
+}
+
 // A group as it was when it was ungrouped, with all the nodes that were in it at any depth.
 data Former { group: Group, nodes: List<NodeId> }
 
@@ -36,18 +77,37 @@ pub type Groups {
 }
   claim every id, _ in @all { id <= @last_group and not @former.has(id) }
   claim every id, _ in @former { id <= @last_group }
+  claim every _, group in @all { group.is_well_named() }
+  claim every _, former in @former { former.group.is_well_named() }
   claim every pub method { @follows(old self) }
 
 pub Groups is store.Row
 
 pub fn Groups.new() -> Groups { Groups {} }
 
-// Whether a late edit that was written for `earlier` can't reach another group than it meant. Each
-// group here is one of those, or has an id that hadn't been given out.
+// Whether a late edit that was written for `earlier` can't reach another group or port than it
+// meant. Each group here is one of those, or has an id that hadn't been given out.
 pub spec fn Groups.follows(self, earlier: Groups) -> Bool {
   earlier.last_group <= @last_group
-    and (every id, _ in @all { earlier.all.has(id) or id > earlier.last_group })
-    and every id, _ in @former { earlier.find(id) is not none or id > earlier.last_group }
+    and (every id, group in @all {
+      id > earlier.last_group or (earlier.all.get(id) is some(was) and group.follows(was))
+    })
+    and every id, former in @former {
+      id > earlier.last_group or (earlier.find(id) is some(was) and former.group.follows(was))
+    }
+}
+
+// Whether this end names a group's port that stands for this terminal.
+pub spec fn Groups.is_port_for(self, end: End, terminal: Terminal) -> Bool {
+  end.group is some(id) and @find(id) is some(group) and group.ports.get(terminal) == end.port
+}
+
+// An end that names a group's port goes to that port's terminal, and any other stays as it is.
+pub spec fn Groups.leads_to(self, sent: End, kept: End) -> Bool {
+  (kept == sent or (kept.terminal() is some(terminal) and @is_port_for(sent, terminal)))
+    and every terminal: Terminal {
+      if @is_port_for(sent, terminal) { kept.terminal() == terminal }
+    }
 }
 
 // Returns `innermost` and the groups around it, from the outside in.
@@ -89,6 +149,8 @@ fn Groups.successor(self, group: GroupId?) -> GroupId? {
 
 // Follows a group's port to the node behind it. Any other end is returned as it is.
 pub fn Groups.redirect(self, end: End) -> End {
+  claim @leads_to(end, result)
+
   group = @find(end.group else return end) else return end
   for terminal, name in group.ports {
     if name == end.port { return End { node: terminal.node, port: terminal.port } }
@@ -121,10 +183,15 @@ pub fn Groups.route(self, link: Link) -> List<(GroupId, Text)> {
 // Creates any ports that a link needs and doesn't have yet.
 pub fn Groups.open_ports(edit self, link: Link) {
   for (id, terminal) in @crossings(link) {
+    invariant every _, group in @all { group.is_well_named() }
+    invariant every other, group in @all {
+      (old @all).get(other) is some(was) and group.follows(was)
+    }
+
     edit group = @all[id]
     if group.ports.has(terminal) { continue }
     group.last_port += 1
-    group.ports[terminal] = "{terminal.port}_{group.last_port}"
+    group.ports[terminal] = port_name(terminal, group.last_port)
   }
 }
 
@@ -208,8 +275,10 @@ pub fn Groups.unfold(edit self, id: GroupId) {
 
 // Forgets the oldest to make room.
 fn Groups.remember(edit self, id: GroupId, take newest: Former) {
-  proved require id <= @last_group and not @all.has(id)
-  claim every other, _ in @former { other == id or (old @former).has(other) }
+  proved require id <= @last_group and not @all.has(id) and newest.group.is_well_named()
+  claim every other, former in @former {
+    identical(some(former), if other == id { some(old newest) } else { (old @former).get(other) })
+  }
 
   @former[id] = newest
   var weight = @former.map((_, former) => former.weight()).sum()
@@ -249,6 +318,8 @@ pub fn Groups.add_copy(edit self, id: GroupId, new_nodes: Map<NodeId, NodeId>) -
     }
 
     invariant @all.has(top)
+    invariant every _, group in @all { group.is_well_named() }
+    invariant every some_id, group in old @all { identical(@all.get(some_id), some(group)) }
 
     group = @all[each_id]
     @all[new_groups[each_id]] = group.copied(new_groups[group.parent], new_nodes)
@@ -259,6 +330,8 @@ pub fn Groups.add_copy(edit self, id: GroupId, new_nodes: Map<NodeId, NodeId>) -
 }
 
 fn Group.copied(self, parent: GroupId?, new_nodes: Map<NodeId, NodeId>) -> Group {
+  claim if @is_well_named() { result.is_well_named() }
+
   ports = Map.of_pairs(@ports.filter_map((terminal, name) => {
     (Terminal { node: try new_nodes.get(terminal.node), port: terminal.port }, copy name)
   }))

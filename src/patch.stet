@@ -79,6 +79,21 @@ pub proof fn no_id_returns(first: Patch, second: Patch, third: Patch) {
   }
 }
 
+// A wire to a port that a client saw in an earlier revision reaches the same node and input, or
+// else isn't followed at all.
+pub proof fn no_port_changes_its_meaning(
+  earlier: Patch,
+  now: Patch,
+  sent: End,
+  meant: Terminal,
+  kept: End,
+) {
+  require now.follows(earlier),
+    earlier.groups.is_port_for(sent, meant),
+    now.groups.leads_to(sent, kept)
+  claim kept.terminal() == meant or kept == sent
+}
+
 // Merges an edit into the patch as it is now, whichever revision its editor last saw.
 pub fn Patch.apply(edit self, editor: Editor, change: Edit) -> Receipt {
   // Grouping and ungrouping leave every node and wire as it was, and so the drawing too.
@@ -98,13 +113,13 @@ pub fn Patch.apply(edit self, editor: Editor, change: Edit) -> Receipt {
   }
 
   // A wire that's sent is kept whatever is wrong with it. An end that names a node stays on that
-  // node.
+  // node, and one that names a group's port goes to the node behind it.
   claim if change is :connect(_) and (old @wires).size < max_wires { succeeds }
   claim if succeeds and change is :connect(sent) {
     result.wire is some(id)
       and not (old @wires).has(id)
       and @wires.get(id) is some(wire)
-      and is_as_sent(wire, editor, sent.from, sent.to)
+      and is_as_sent(wire, editor, sent.from, sent.to, old @groups)
   }
 
   // It's placed just if nothing is wrong with it, and otherwise its reason is true. No other wire
@@ -176,10 +191,12 @@ spec fn is_same_wire(a: Wire, b: Wire) -> Bool {
   a.author == b.author and a.from == b.from and a.to == b.to
 }
 
-spec fn is_as_sent(wire: Wire, editor: Editor, from: End, to: End) -> Bool {
+spec fn is_as_sent(wire: Wire, editor: Editor, from: End, to: End, groups: Groups) -> Bool {
   wire.author == editor.id
     and (from.node is none or wire.from == from)
     and (to.node is none or wire.to == to)
+    and groups.leads_to(from, wire.from)
+    and groups.leads_to(to, wire.to)
 }
 
 spec fn keeps_wires(before: Map<WireId, Wire>, after: Map<WireId, Wire>) -> Bool {
@@ -298,7 +315,7 @@ fn Patch.connect(edit self, editor: Editor, from: End, to: End) -> WireId {
   claim if succeeds {
     not (old @wires).has(result)
       and @wires.get(result) is some(wire)
-      and is_as_sent(wire, editor, from, to)
+      and is_as_sent(wire, editor, from, to, old @groups)
       and is_judged_rightly(wire, old @circuit, old @groups)
   }
 
