@@ -97,6 +97,36 @@ pub spec fn Groups.follows(self, earlier: Groups) -> Bool {
     }
 }
 
+// Whether a late edit can still name every group that it could in `earlier`.
+pub spec fn Groups.keeps_groups(self, earlier: Groups) -> Bool {
+  every id: GroupId { earlier.find(id) is none or @find(id) is not none }
+}
+
+// Whether each group that's in both still has all its ports, but for those of nodes that have gone.
+pub spec fn Groups.keeps_ports(self, earlier: Groups, has_gone: fn(NodeId) -> Bool) -> Bool {
+  every id: GroupId {
+    if earlier.find(id) is some(was) and @find(id) is some(group) {
+      every terminal, name in was.ports {
+        group.ports.get(terminal) == name or has_gone(terminal.node)
+      }
+    }
+  }
+}
+
+pub spec fn Groups.keeps_all(self, earlier: Groups) -> Bool {
+  @keeps_groups(earlier) and @keeps_ports(earlier, _ => false)
+}
+
+// Whether this group could be ungrouped within the limit on what's remembered, even if it held
+// every node that's in a group.
+pub spec fn Groups.has_room_to_remember(self, id: GroupId) -> Bool {
+  weight_of(@former) + 1 + @homes.size + (@all.get(id)?.ports.size else 0) <= max_remembered
+}
+
+spec fn weight_of(former: Map<GroupId, Former>) -> Int {
+  former.entry_list().sum(it => 1 + it.value.nodes.size + it.value.group.ports.size)
+}
+
 // Whether this end names a group's port that stands for this terminal.
 pub spec fn Groups.is_port_for(self, end: End, terminal: Terminal) -> Bool {
   end.group is some(id) and @find(id) is some(group) and group.ports.get(terminal) == end.port
@@ -182,7 +212,14 @@ pub fn Groups.route(self, link: Link) -> List<(GroupId, Text)> {
 
 // Creates any ports that a link needs and doesn't have yet.
 pub fn Groups.open_ports(edit self, link: Link) {
+  claim @keeps_all(old self)
+
   for (id, terminal) in @crossings(link) {
+    invariant every other, was in old @all {
+      @all.get(other) is some(group)
+        and every kept, name in was.ports { group.ports.get(kept) == name }
+    }
+
     invariant every _, group in @all { group.is_well_named() }
     invariant every other, group in @all {
       (old @all).get(other) is some(was) and group.follows(was)
@@ -201,6 +238,8 @@ pub fn Groups.add_node(edit self, node: NodeId, group: GroupId) {
 }
 
 pub fn Groups.remove_nodes(edit self, ids: Set<NodeId>) {
+  claim @keeps_groups(old self) and @keeps_ports(old self, node => ids.has(node))
+
   @homes.retain((id, _) => not ids.has(id))
   for _, edit group in @all {
     group.ports.retain((terminal, _) => not ids.has(terminal.node))
@@ -219,6 +258,7 @@ pub fn Groups.fold(
   named_groups: [GroupId],
 ) -> GroupId {
   claim if succeeds { (old self).find(result) is none and @all.has(result) }
+  claim @keeps_all(old self)
 
   // A group that has been ungrouped stands for its nodes.
   var nodes = copy named_nodes, groups = List<GroupId>()
@@ -256,6 +296,10 @@ pub fn Groups.fold(
 // Removes a group's boundary, and leaves its members where it was. Two people may both ask for
 // that.
 pub fn Groups.unfold(edit self, id: GroupId) {
+  claim @keeps_ports(old self, _ => false)
+  claim every other, _ in old @all { other == id or @all.has(other) }
+  claim if (old self).has_room_to_remember(id) { @keeps_groups(old self) }
+
   if @former.has(id) { return }
   nodes = @nodes_in(id)
   group = @all.swap_remove(id) else fail Refusal.no_such_group
@@ -280,8 +324,16 @@ fn Groups.remember(edit self, id: GroupId, take newest: Former) {
     identical(some(former), if other == id { some(old newest) } else { (old @former).get(other) })
   }
 
+  claim if not (old @former).has(id)
+      and weight_of(old @former) + 1 + (old newest).nodes.size + (old newest).group.ports.size
+        <= max_remembered {
+    @former.has(id) and every other, _ in old @former { @former.has(other) }
+  }
+
   @former[id] = newest
   var weight = @former.map((_, former) => former.weight()).sum()
+  prove weight == weight_of(@former)
+  if weight <= max_remembered { return }
   @former.retain((_, former) => {
     if weight <= max_remembered { return true }
     weight -= former.weight()
@@ -294,6 +346,7 @@ fn Groups.remember(edit self, id: GroupId, take newest: Former) {
 // groups.
 pub fn Groups.add_copy(edit self, id: GroupId, new_nodes: Map<NodeId, NodeId>) -> GroupId {
   claim if succeeds { (old self).find(result) is none and @all.has(result) }
+  claim @keeps_all(old self)
 
   original = copy (@find(id) else fail Refusal.no_such_group)
   parent = @successor(original.parent)
@@ -341,5 +394,7 @@ fn Group.copied(self, parent: GroupId?, new_nodes: Map<NodeId, NodeId>) -> Group
 
 // Removes a group whose nodes have been removed, and the groups inside it.
 pub fn Groups.remove(edit self, id: GroupId) {
+  claim @keeps_ports(old self, _ => false)
+
   for each_id in [id] + @groups_in(id) { @all.swap_remove(each_id) }
 }

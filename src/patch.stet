@@ -112,6 +112,17 @@ pub fn Patch.apply(edit self, editor: Editor, change: Edit) -> Receipt {
     @groups.all.has(id) and (old @groups).find(id) is none
   }
 
+  // A late edit can go on naming a group's port until its node is removed, or its group is removed
+  // or forgotten. Only ungrouping forgets any, and then only if too much is remembered.
+  claim @groups.keeps_ports(old @groups, node => not @circuit.nodes.has(node))
+  claim match change {
+    :ungroup(one) => if (old @groups).has_room_to_remember(one.group) {
+      @groups.keeps_groups(old @groups)
+    }
+    :remove_group(_) => true
+    else => @groups.keeps_groups(old @groups)
+  }
+
   // A wire that's sent is kept whatever is wrong with it. An end that names a node stays on that
   // node, and one that names a group's port goes to the node behind it.
   claim if change is :connect(_) and (old @wires).size < max_wires { succeeds }
@@ -290,6 +301,9 @@ fn Patch.remove_nodes(edit self, editor: Editor, ids: Set<NodeId>) {
         and (editor.role is :tutor or ends_at_node_of(editor.id, wire, old @circuit)))
   }
 
+  claim @groups.keeps_groups(old @groups)
+  claim @groups.keeps_ports(old @groups, node => not @circuit.nodes.has(node))
+
   if ids.any(id => not @circuit.nodes.has(id)) { fail Refusal.no_such_node }
   if ids.any(id => not editor.may_remove(@circuit.nodes[id].author)) { fail Refusal.not_author }
   prove every _, wire in @wires {
@@ -463,9 +477,22 @@ fn Patch.overrule_waiting(edit self, input: Terminal, winner: WireId) {
 }
 
 fn Patch.group(edit self, new: NewGroup) -> GroupId {
+  claim if succeeds {
+    @groups.all.has(result) and (old @groups).find(result) is none
+  }
+
+  claim @groups.keeps_all(old @groups)
+
   if new.nodes.any(id => not @circuit.nodes.has(id)) { fail Refusal.no_such_node }
   id = @groups.fold(new.name, new.nodes, new.groups)
-  for _, link in @circuit.links { @groups.open_ports(link) }
+  for _, link in @circuit.links {
+    invariant @groups.follows(old @groups)
+      and @groups.keeps_all(old @groups)
+      and @groups.all.has(id)
+
+    @groups.open_ports(link)
+  }
+
   id
 }
 
@@ -475,6 +502,8 @@ fn Patch.reuse(edit self, editor: Editor, id: GroupId) -> GroupId {
   claim if succeeds {
     @groups.all.has(result) and (old @groups).find(result) is none
   }
+
+  claim @groups.keeps_all(old @groups)
 
   members = @groups.nodes_in(id).sorted()
   var new_nodes = Map<NodeId, NodeId>()
