@@ -1,6 +1,8 @@
 // How a patch's nodes are folded into groups. This only arranges the circuit and never edits it, so
 // nothing here can change a drawing. A group's port stands for one terminal of a node inside it,
 // however deep that is, so folding and unfolding the groups around it leaves it as it was.
+part proofs/groups
+
 import server/store
 import ./circuit { Link, Terminal }
 import ./edits { End, Name, Refusal }
@@ -79,11 +81,79 @@ pub type Groups {
   claim every id, _ in @former { id <= @last_group }
   claim every _, group in @all { group.is_well_named() }
   claim every _, former in @former { former.group.is_well_named() }
+  // The groups form a tree of limited depth, and each node's home is in it.
+  claim is_sound_tree(@all)
+  claim every _, home in @homes { @all.has(home) }
   claim every pub method { @follows(old self) }
 
 pub Groups is store.Row
 
 pub fn Groups.new() -> Groups { Groups {} }
+
+// Going from each group to its parent reaches the top level, within the limit on depth.
+spec fn is_tree(all: Map<GroupId, Group>) -> Bool {
+  opaque
+  every id, _ in all { reaches_top(all, id, max_depth_of_groups) }
+}
+
+spec fn reaches_top(all: Map<GroupId, Group>, place: GroupId?, steps: Int) -> Bool {
+  decreases max(steps, 0)
+
+  id = place else return true
+  steps > 0 and all.get(id) is some(group) and reaches_top(all, group.parent, steps - 1)
+}
+
+// This is tested as a patch is read, which can't run a recursive spec.
+fn is_sound_tree(all: Map<GroupId, Group>) -> Bool {
+  claim never panics
+  claim terminates
+  claim result == is_tree(all)
+
+  all.all((id, _) => is_rooted(all, id))
+}
+
+fn is_rooted(all: Map<GroupId, Group>, id: GroupId) -> Bool {
+  claim never panics
+  claim terminates
+  claim result == reaches_top(all, id, max_depth_of_groups)
+
+  var place: GroupId? = id
+  for step in 0..max_depth_of_groups {
+    invariant reaches_top(all, id, max_depth_of_groups)
+      == reaches_top(all, place, max_depth_of_groups - step)
+
+    place = (all.get(place else return true) else return false).parent
+  }
+
+  place is none
+}
+
+// A place is a group, or the top level.
+spec fn is_place(all: Map<GroupId, Group>, place: GroupId?) -> Bool {
+  if place is some(id) { all.has(id) }
+}
+
+// The groups from the top level down to this place.
+spec fn path_in(all: Map<GroupId, Group>, place: GroupId?) -> [GroupId] {
+  opaque
+  climb(all, place, max_depth_of_groups)
+}
+
+spec fn climb(all: Map<GroupId, Group>, place: GroupId?, steps: Int) -> [GroupId] {
+  decreases max(steps, 0)
+
+  id = place else return []
+  if steps > 0 and all.get(id) is some(group) {
+    climb(all, group.parent, steps - 1) + [id]
+  } else {
+    []
+  }
+}
+
+// Whether a node is inside a group, at any depth.
+pub spec fn Groups.holds(self, group: GroupId, node: NodeId) -> Bool {
+  path_in(@all, @homes.get(node)).has(group)
+}
 
 // Whether a late edit that was written for `earlier` can't reach another group or port than it
 // meant. Each group here is one of those, or has an id that hadn't been given out.
@@ -142,8 +212,20 @@ pub spec fn Groups.leads_to(self, sent: End, kept: End) -> Bool {
 
 // Returns `innermost` and the groups around it, from the outside in.
 fn Groups.path(self, innermost: GroupId?) -> List<GroupId> {
+  proved require is_place(@all, innermost)
+  claim never panics
+  claim terminates
+  claim result == path_in(@all, innermost)
+
+  proof top_has_no_path(@all)
+  proof path_items(@all, innermost)
   var path = List<GroupId>(), next = innermost
   while next is some(id) {
+    invariant is_place(@all, next)
+      and path_in(@all, innermost) == path_in(@all, next) + path.reversed()
+    decreases path_in(@all, next).size
+
+    proof path_step(@all, id)
     path.push(id)
     next = @all[id].parent
   }
@@ -156,6 +238,12 @@ pub fn Groups.find(self, id: GroupId) -> read Group? { @all.get(id) else @former
 
 // The nodes in a group at any depth, or those that it had when it was ungrouped.
 pub fn Groups.nodes_in(self, id: GroupId) -> List<NodeId> {
+  claim succeeds == (@find(id) is not none)
+  claim if succeeds and @all.has(id) {
+    every node: NodeId { result.has(node) == @holds(id, node) }
+  }
+
+  proof top_has_no_path(@all)
   if @former.get(id) is some(former) { return former.nodes }
   if not @all.has(id) { fail Refusal.no_such_group }
   @homes.filter_map((node, home) => if @path(home).has(id) { node } else { none })
@@ -163,11 +251,19 @@ pub fn Groups.nodes_in(self, id: GroupId) -> List<NodeId> {
 
 // The groups inside a group, at any depth.
 fn Groups.groups_in(self, id: GroupId) -> List<GroupId> {
+  claim every inner: GroupId {
+    result.has(inner) == (@all.get(inner) is some(group) and path_in(@all, group.parent).has(id))
+  }
+
+  proof tree_is_graded(@all)
   @all.filter_map((inner, group) => if @path(group.parent).has(id) { inner } else { none }).sorted()
 }
 
 // Returns this group, or if it has been ungrouped, the place where its members went.
 fn Groups.successor(self, group: GroupId?) -> GroupId? {
+  claim if succeeds { is_place(@all, result) }
+  claim if is_place(@all, group) { succeeds and result == group }
+
   var place = group
   while place is some(id) and not @all.has(id) {
     former = @former.get(id) else fail Refusal.no_such_group
@@ -217,6 +313,7 @@ pub fn Groups.open_ports(edit self, link: Link) {
   for (id, terminal) in @crossings(link) {
     invariant every other, was in old @all {
       @all.get(other) is some(group)
+        and group.parent == was.parent
         and every kept, name in was.ports { group.ports.get(kept) == name }
     }
 
@@ -230,6 +327,8 @@ pub fn Groups.open_ports(edit self, link: Link) {
     group.last_port += 1
     group.ports[terminal] = port_name(terminal, group.last_port)
   }
+
+  proof paths_are_kept(old @all, @all)
 }
 
 // Puts a new node in a group.
@@ -239,6 +338,11 @@ pub fn Groups.add_node(edit self, node: NodeId, group: GroupId) {
 
 pub fn Groups.remove_nodes(edit self, ids: Set<NodeId>) {
   claim @keeps_groups(old self) and @keeps_ports(old self, node => ids.has(node))
+  claim every group: GroupId {
+    every node: NodeId {
+      @holds(group, node) == ((old self).holds(group, node) and not ids.has(node))
+    }
+  }
 
   @homes.retain((id, _) => not ids.has(id))
   for _, edit group in @all {
@@ -246,6 +350,8 @@ pub fn Groups.remove_nodes(edit self, ids: Set<NodeId>) {
   }
 
   for _, edit former in @former { former.nodes.retain(id => not ids.has(id)) }
+  proof paths_are_kept(old @all, @all)
+  proof top_has_no_path(@all)
 }
 
 // Makes a group in the innermost place that holds all of these members. One that's deeper than that
@@ -263,18 +369,55 @@ pub fn Groups.fold(
   // A group that has been ungrouped stands for its nodes.
   var nodes = copy named_nodes, groups = List<GroupId>()
   for id in Set.of(named_groups) {
+    invariant every group in groups { @all.has(group) }
+
     if @all.has(id) { groups.push(id) } else { nodes.append(@nodes_in(id)) }
   }
 
   if @all.size >= max_groups { fail Refusal.too_many_groups }
 
+  proof tree_is_graded(@all)
   places = nodes.map(id => @path(@homes.get(id))) + groups.map(id => @path(@all[id].parent))
+  prove every place in places { is_path(@all, place) } by {
+    prove every node in nodes { is_path(@all, path_in(@all, @homes.get(node))) } by {
+      path_items(@all, @homes.get(node))
+    }
+
+    prove every id in groups { is_path(@all, path_in(@all, @all[id].parent)) } by {
+      path_items(@all, @all[id].parent)
+    }
+  }
+
+  prove every id in groups { is_path(@all, path_in(@all, id)) } by { path_items(@all, id) }
   first = places.first() else fail Refusal.empty_group
   var depth = first.size
-  for place in places { depth = min(depth, shared_length(first, place)) }
+  for place in places {
+    invariant 0 <= depth <= first.size
+
+    depth = min(depth, shared_length(first, place))
+  }
 
   var inner = Set.of(groups.map(id => @path(id)[depth]))
   inner.extend(places.filter_map(place => place.get(depth)))
+  @enclose(name, first[..depth], nodes, inner)
+}
+
+// Makes a group at the end of `place`, and moves the `inner` groups into it, with those of the
+// `nodes` that are directly in that place.
+fn Groups.enclose(
+  edit self,
+  name: Name,
+  place: [GroupId],
+  nodes: [NodeId],
+  inner: Set<GroupId>,
+) -> GroupId {
+  proved require is_path(@all, place)
+  proved require every id in inner { @all.has(id) and path_in(@all, id).size == place.size + 1 }
+  claim if succeeds { (old self).find(result) is none and @all.has(result) }
+  claim @follows(old self) and @keeps_all(old self)
+  claim if fails { identical(self, old self) }
+
+  depth = place.size
   sinks_too_far = @all.any((id, _) => {
     path = @path(id)
     path.size == max_depth_of_groups and path.get(depth) is some(top) and inner.has(top)
@@ -282,11 +425,39 @@ pub fn Groups.fold(
 
   if depth == max_depth_of_groups or sinks_too_far { fail Refusal.too_deep }
 
-  parent = first[..depth].last()
+  parent = place.last()
+  proof top_has_no_path(@all)
+  proof tree_is_graded(@all)
+  prove is_place(@all, parent) and path_in(@all, parent).size == depth
+  prove every id, _ in @all {
+    not sinks(@all, id, inner, depth) or path_in(@all, id).size < max_depth_of_groups
+  }
+
   @last_group += 1
   @all[@last_group] = Group { name, parent }
-  for id in inner { @all[id].parent = @last_group }
+  for id in inner {
+    invariant @all.get(@last_group) is some(new) and new.parent == parent and new.ports.is_empty()
+    invariant every other, _ in old @all { @all.has(other) }
+    invariant every other, group in @all {
+      other == @last_group
+        or ((old @all).get(other) is some(was)
+          and identical(group.ports, was.ports)
+          and group.last_port == was.last_port
+          and group.parent
+            == if inner.has(other) and not _rest.has(other) {
+              some(@last_group)
+            } else {
+              was.parent
+            })
+    }
+
+    @all[id].parent = @last_group
+  }
+
+  proof folding_keeps_tree(old @all, @all, @last_group, parent, inner, depth)
   for id in nodes {
+    invariant every _, home in @homes { @all.has(home) }
+
     if @homes.get(id) == parent { @homes[id] = @last_group }
   }
 
@@ -307,6 +478,8 @@ pub fn Groups.unfold(edit self, id: GroupId) {
     if other.parent == id { other.parent = group.parent }
   }
 
+  proof tree_is_graded(old @all)
+  proof unfolding_keeps_tree(old @all, @all, id)
   match group.parent {
     none => @homes.retain((_, home) => home != id)
     some(parent) => for _, edit home in @homes {
@@ -349,41 +522,70 @@ pub fn Groups.add_copy(edit self, id: GroupId, new_nodes: Map<NodeId, NodeId>) -
   claim @keeps_all(old self)
 
   original = copy (@find(id) else fail Refusal.no_such_group)
+  proof tree_is_graded(@all)
   parent = @successor(original.parent)
+  proof path_items(@all, parent)
   inner = @groups_in(id)
   if @all.size + 1 + inner.size > max_groups { fail Refusal.too_many_groups }
   if @path(parent).size == max_depth_of_groups { fail Refusal.too_deep }
 
+  originals = [id] + inner
   var new_groups = Map<GroupId?, GroupId>()
-  for each_id in [id] + inner {
-    invariant old @last_group <= @last_group
-    invariant every _, new_id in new_groups { old @last_group < new_id <= @last_group }
+  for at, each_id in originals {
+    invariant Int(@last_group) == Int(old @last_group) + at
+    invariant every key, new_id in new_groups {
+      old @last_group < new_id <= @last_group
+        and key == originals[Int(new_id) - Int(old @last_group) - 1]
+    }
 
     @last_group += 1
     new_groups[each_id] = @last_group
   }
 
+  prove not inner.has(id) by {
+    if (old @all).has(id) { path_items(old @all, (old @all)[id].parent) }
+  }
+
   top = new_groups[id]
   @all[top] = original.copied(parent, new_nodes)
-  for each_id in inner {
-    invariant every some_id, _ in @all {
-      (old @all).has(some_id) or old @last_group < some_id <= @last_group
-    }
-
-    invariant @all.has(top)
+  for at, each_id in inner {
+    invariant @all.get(top) is some(group) and group.parent == parent
     invariant every _, group in @all { group.is_well_named() }
     invariant every some_id, group in old @all { identical(@all.get(some_id), some(group)) }
+    invariant every done in inner[..at] {
+      new_groups.get(done) is some(new_id) and @all.has(new_id)
+    }
+
+    invariant every some_id, group in @all {
+      (old @all).has(some_id)
+        or some_id == top
+        or (old @last_group < some_id <= @last_group
+          and is_copy_of(
+            originals[Int(some_id) - Int(old @last_group) - 1],
+            group,
+            old @all,
+            new_groups,
+          ))
+    }
 
     group = @all[each_id]
     @all[new_groups[each_id]] = group.copied(new_groups[group.parent], new_nodes)
   }
 
-  for node, new_node in new_nodes { @homes[new_node] = new_groups.get(@homes.get(node)) else top }
+  prove every _, new_id in new_groups { @all.has(new_id) }
+  proof copying_keeps_tree(old @all, @all, old @last_group, originals, new_groups, top, parent)
+  for node, new_node in new_nodes {
+    invariant every _, home in @homes { @all.has(home) }
+
+    @homes[new_node] = new_groups.get(@homes.get(node)) else top
+  }
+
   top
 }
 
 fn Group.copied(self, parent: GroupId?, new_nodes: Map<NodeId, NodeId>) -> Group {
   claim if @is_well_named() { result.is_well_named() }
+  claim result.parent == parent
 
   ports = Map.of_pairs(@ports.filter_map((terminal, name) => {
     (Terminal { node: try new_nodes.get(terminal.node), port: terminal.port }, copy name)
@@ -394,7 +596,17 @@ fn Group.copied(self, parent: GroupId?, new_nodes: Map<NodeId, NodeId>) -> Group
 
 // Removes a group whose nodes have been removed, and the groups inside it.
 pub fn Groups.remove(edit self, id: GroupId) {
+  proved require every node: NodeId { not @holds(id, node) }
   claim @keeps_ports(old self, _ => false)
 
-  for each_id in [id] + @groups_in(id) { @all.swap_remove(each_id) }
+  doomed = [id] + @groups_in(id)
+  for at, each_id in doomed {
+    invariant every other: GroupId {
+      identical(@all.get(other), if doomed[..at].has(other) { none } else { (old @all).get(other) })
+    }
+
+    @all.swap_remove(each_id)
+  }
+
+  proof removing_keeps_tree(old @all, @all, id)
 }

@@ -303,6 +303,13 @@ fn Patch.remove_nodes(edit self, editor: Editor, ids: Set<NodeId>) {
 
   claim @groups.keeps_groups(old @groups)
   claim @groups.keeps_ports(old @groups, node => not @circuit.nodes.has(node))
+  claim if succeeds {
+    every group: GroupId {
+      every node: NodeId {
+        @groups.holds(group, node) == ((old @groups).holds(group, node) and not ids.has(node))
+      }
+    }
+  }
 
   if ids.any(id => not @circuit.nodes.has(id)) { fail Refusal.no_such_node }
   if ids.any(id => not editor.may_remove(@circuit.nodes[id].author)) { fail Refusal.not_author }

@@ -1,0 +1,293 @@
+// Lemmas about the tree of groups, and what each change does to its paths.
+part of groups
+
+proof fn climb_ends(all: Map<GroupId, Group>, place: GroupId?, steps: Int, more: Int) {
+  require reaches_top(all, place, steps), 0 <= steps <= more
+  claim reaches_top(all, place, more) and climb(all, place, more) == climb(all, place, steps)
+  claim climb(all, place, steps).size <= steps
+  decreases steps
+
+  if place is some(id) { climb_ends(all, all[id].parent, steps - 1, more - 1) }
+}
+
+proof fn top_has_no_path(all: Map<GroupId, Group>) { claim path_in(all, none).is_empty() }
+
+// In a tree, a group's path is its parent's and then itself.
+proof fn path_step(all: Map<GroupId, Group>, id: GroupId) {
+  require is_tree(all), all.has(id)
+  claim is_place(all, all[id].parent)
+  claim path_in(all, id) == path_in(all, all[id].parent) + [id]
+  claim 1 <= path_in(all, id).size <= max_depth_of_groups
+
+  prove reaches_top(all, id, max_depth_of_groups)
+
+  climb_ends(all, all[id].parent, max_depth_of_groups - 1, max_depth_of_groups)
+}
+
+// Each group on a path has the path up to there as its own.
+proof fn path_item(all: Map<GroupId, Group>, place: GroupId?, at: Int) {
+  require is_tree(all), is_place(all, place), 0 <= at < path_in(all, place).size
+  claim all.has(path_in(all, place)[at])
+  claim path_in(all, path_in(all, place)[at]) == path_in(all, place)[..at + 1]
+  decreases path_in(all, place).size
+
+  top_has_no_path(all)
+  if place is some(id) {
+    path_step(all, id)
+    if at < path_in(all, id).size - 1 { path_item(all, all[id].parent, at) }
+  }
+}
+
+// Each of these is a group, whose depth is its position.
+spec fn is_path(all: Map<GroupId, Group>, path: [GroupId]) -> Bool {
+  path.size <= max_depth_of_groups
+    and every at, id in path { all.has(id) and path_in(all, id).size == at + 1 }
+}
+
+proof fn path_items(all: Map<GroupId, Group>, place: GroupId?) {
+  require is_tree(all), is_place(all, place)
+  claim is_path(all, path_in(all, place))
+
+  top_has_no_path(all)
+  if place is some(id) { path_step(all, id) }
+  prove every at, id in path_in(all, place) { all.has(id) and path_in(all, id).size == at + 1 } by {
+    path_item(all, place, at)
+  }
+}
+
+// Groups form a tree if each can be given a depth that's greater than its parent's.
+spec fn is_graded(all: Map<GroupId, Group>, depth: fn(GroupId) -> Int) -> Bool {
+  every id, group in all {
+    1 <= depth(id) <= max_depth_of_groups
+      and if group.parent is some(parent) { all.has(parent) and depth(parent) < depth(id) }
+  }
+}
+
+proof fn graded_reaches_top(
+  all: Map<GroupId, Group>,
+  depth: fn(GroupId) -> Int,
+  id: GroupId,
+  steps: Int,
+) {
+  require is_graded(all, depth), all.has(id), depth(id) <= steps
+  claim reaches_top(all, id, steps)
+  decreases max(steps, 0)
+
+  if all[id].parent is some(parent) { graded_reaches_top(all, depth, parent, steps - 1) }
+}
+
+proof fn graded_is_tree(all: Map<GroupId, Group>, depth: fn(GroupId) -> Int) {
+  require is_graded(all, depth)
+  claim is_tree(all)
+
+  prove every id, _ in all { reaches_top(all, id, max_depth_of_groups) } by {
+    graded_reaches_top(all, depth, id, max_depth_of_groups)
+  }
+}
+
+proof fn tree_is_graded(all: Map<GroupId, Group>) {
+  require is_tree(all)
+  claim every id, group in all {
+    1 <= path_in(all, id).size <= max_depth_of_groups
+      and is_place(all, group.parent)
+      and path_in(all, id).size == path_in(all, group.parent).size + 1
+  }
+
+  prove every id, group in all {
+    1 <= path_in(all, id).size <= max_depth_of_groups
+      and is_place(all, group.parent)
+      and path_in(all, id).size == path_in(all, group.parent).size + 1
+  } by {
+    path_step(all, id)
+  }
+}
+
+// Every group of `part` is in `whole`, with the same parent.
+spec fn is_part(some_groups: Map<GroupId, Group>, whole: Map<GroupId, Group>) -> Bool {
+  every id, group in some_groups {
+    whole.get(id) is some(other) and other.parent == group.parent
+  }
+}
+
+proof fn climbs_alike(
+  small: Map<GroupId, Group>,
+  whole: Map<GroupId, Group>,
+  place: GroupId?,
+  steps: Int,
+) {
+  require is_part(small, whole), reaches_top(small, place, steps)
+  claim reaches_top(whole, place, steps)
+    and climb(whole, place, steps) == climb(small, place, steps)
+  decreases max(steps, 0)
+
+  if place is some(id) { climbs_alike(small, whole, small[id].parent, steps - 1) }
+}
+
+// Other groups, and anything about a group but its parent, make no difference to a tree's paths.
+proof fn paths_are_kept(small: Map<GroupId, Group>, whole: Map<GroupId, Group>) {
+  require is_tree(small), is_part(small, whole)
+  claim if every id, _ in whole { small.has(id) } { is_tree(whole) }
+  claim every place: GroupId? {
+    if is_place(small, place) { path_in(whole, place) == path_in(small, place) }
+  }
+
+  prove every place: GroupId? {
+    if is_place(small, place) {
+      reaches_top(whole, place, max_depth_of_groups)
+        and path_in(whole, place) == path_in(small, place)
+    }
+  } by {
+    climbs_alike(small, whole, place, max_depth_of_groups)
+  }
+}
+
+// A new group in `parent` takes in the `inner` ones, which were there.
+proof fn folding_keeps_tree(
+  before: Map<GroupId, Group>,
+  after: Map<GroupId, Group>,
+  new: GroupId,
+  parent: GroupId?,
+  inner: Set<GroupId>,
+  depth: Int,
+) {
+  require is_tree(before), not before.has(new), is_place(before, parent)
+  require path_in(before, parent).size == depth, depth < max_depth_of_groups
+  require every id in inner { before.has(id) and path_in(before, id).size == depth + 1 }
+  require every id, _ in before {
+    not sinks(before, id, inner, depth) or path_in(before, id).size < max_depth_of_groups
+  }
+
+  require after.has(new), every id, _ in before { after.has(id) }
+  require every id, group in after {
+    if id == new {
+      group.parent == parent
+    } else {
+      before.get(id) is some(was)
+        and group.parent == if inner.has(id) { some(new) } else { was.parent }
+    }
+  }
+
+  claim is_tree(after)
+
+  tree_is_graded(before)
+  prove every id, group in before {
+    (if inner.has(id) { sinks(before, id, inner, depth) })
+      and (if sinks(before, group.parent, inner, depth) { sinks(before, id, inner, depth) })
+  } by {
+    path_step(before, id)
+  }
+
+  prove not sinks(before, parent, inner, depth)
+  graded_is_tree(after, id => if id == new {
+    depth + 1
+  } else {
+    path_in(before, id).size + if sinks(before, id, inner, depth) { 1 } else { 0 }
+  })
+}
+
+spec fn sinks(all: Map<GroupId, Group>, place: GroupId?, inner: Set<GroupId>, depth: Int) -> Bool {
+  path_in(all, place).get(depth) is some(top) and inner.has(top)
+}
+
+// The group `gone` is taken out, and its children go to its parent.
+spec fn is_unfolded(
+  before: Map<GroupId, Group>,
+  after: Map<GroupId, Group>,
+  gone: GroupId,
+) -> Bool {
+  before.has(gone)
+    and (every id, _ in before { after.has(id) == (id != gone) })
+    and every id, group in after {
+      before.get(id) is some(was)
+        and group.parent == if was.parent == gone { before[gone].parent } else { was.parent }
+    }
+}
+
+proof fn unfolding_keeps_tree(
+  before: Map<GroupId, Group>,
+  after: Map<GroupId, Group>,
+  gone: GroupId,
+) {
+  require is_tree(before), is_unfolded(before, after, gone)
+  claim is_tree(after) and is_place(after, before[gone].parent)
+
+  tree_is_graded(before)
+  graded_is_tree(after, id => path_in(before, id).size)
+}
+
+// The group `gone` is taken out with all that are inside it.
+proof fn removing_keeps_tree(
+  before: Map<GroupId, Group>,
+  after: Map<GroupId, Group>,
+  gone: GroupId,
+) {
+  require is_tree(before), is_part(after, before)
+  require every id, group in before {
+    after.has(id) == (id != gone and not path_in(before, group.parent).has(gone))
+  }
+
+  claim is_tree(after)
+  claim every id, _ in before { after.has(id) == not path_in(before, id).has(gone) }
+
+  prove every id, _ in before { after.has(id) == not path_in(before, id).has(gone) } by {
+    path_step(before, id)
+  }
+
+  tree_is_graded(before)
+  graded_is_tree(after, id => path_in(before, id).size)
+}
+
+spec fn is_copy_of(
+  original: GroupId,
+  group: Group,
+  all: Map<GroupId, Group>,
+  new_ids: Map<GroupId?, GroupId>,
+) -> Bool {
+  all.get(original) is some(was)
+    and new_ids.get(was.parent) is some(parent)
+    and group.parent == parent
+}
+
+// The `originals` are copied under the ids that follow `last`. The first one's copy, `top`, goes in
+// `parent`.
+proof fn copying_keeps_tree(
+  before: Map<GroupId, Group>,
+  after: Map<GroupId, Group>,
+  last: GroupId,
+  originals: [GroupId],
+  new_ids: Map<GroupId?, GroupId>,
+  top: GroupId,
+  parent: GroupId?,
+) {
+  require is_tree(before), is_part(before, after), every id, _ in before { id <= last }
+  require is_place(before, parent), path_in(before, parent).size < max_depth_of_groups
+  require originals.size > 0, new_ids.get(originals[0]) == top
+  require if before.get(originals[0]) is some(was) { was.parent == parent }
+  require after.get(top) is some(group) and group.parent == parent
+  require every key, id in new_ids {
+    after.has(id) and original_of(id, last, originals) is some(original) and key == original
+  }
+
+  require every id, group in after {
+    before.has(id)
+      or id == top
+      or (original_of(id, last, originals) is some(original)
+        and is_copy_of(original, group, before, new_ids))
+  }
+
+  claim is_tree(after)
+
+  tree_is_graded(before)
+  graded_is_tree(after, id => if before.has(id) {
+    path_in(before, id).size
+  } else if id == top {
+    path_in(before, parent).size + 1
+  } else {
+    path_in(before, original_of(id, last, originals)).size
+  })
+}
+
+spec fn original_of(id: GroupId, last: GroupId, originals: [GroupId]) -> GroupId? {
+  at = Int(id) - Int(last) - 1
+  if 0 <= at < originals.size { originals[at] } else { none }
+}
