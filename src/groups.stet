@@ -155,9 +155,47 @@ pub spec fn Groups.holds(self, group: GroupId, node: NodeId) -> Bool {
   path_in(@all, @homes.get(node)).has(group)
 }
 
+// Whether a link passes through this group's boundary, where it needs a port for this terminal.
+spec fn Groups.crosses(self, link: Link, id: GroupId, terminal: Terminal) -> Bool {
+  @holds(id, link.from.node) != @holds(id, link.to.node)
+    and terminal == if @holds(id, link.from.node) { link.from } else { link.to }
+}
+
+// Whether a link has a port on each boundary that it crosses.
+pub spec fn Groups.is_routed(self, link: Link) -> Bool {
+  opaque
+  every id: GroupId {
+    (if @crosses(link, id, link.from) { @has_port(id, link.from) })
+      and if @crosses(link, id, link.to) { @has_port(id, link.to) }
+  }
+}
+
+spec fn Groups.has_port(self, id: GroupId, terminal: Terminal) -> Bool {
+  @all.get(id) is some(group) and group.ports.has(terminal)
+}
+
+// Whether every node is in the groups that it was in.
+pub spec fn Groups.keeps_members(self, earlier: Groups, except_for: fn(NodeId) -> Bool) -> Bool {
+  every id: GroupId {
+    every node: NodeId {
+      except_for(node) or @holds(id, node) == earlier.holds(id, node)
+    }
+  }
+}
+
+// Whether each link that had its ports still has them, unless it touches one of these nodes.
+pub spec fn Groups.keeps_routes(self, earlier: Groups, has_moved: fn(NodeId) -> Bool) -> Bool {
+  every link: Link {
+    if earlier.is_routed(link) and not has_moved(link.from.node) and not has_moved(link.to.node) {
+      @is_routed(link)
+    }
+  }
+}
+
 // Whether a late edit that was written for `earlier` can't reach another group or port than it
 // meant. Each group here is one of those, or has an id that hadn't been given out.
 pub spec fn Groups.follows(self, earlier: Groups) -> Bool {
+  opaque
   earlier.last_group <= @last_group
     and (every id, group in @all {
       id > earlier.last_group or (earlier.all.get(id) is some(was) and group.follows(was))
@@ -184,6 +222,7 @@ pub spec fn Groups.keeps_ports(self, earlier: Groups, has_gone: fn(NodeId) -> Bo
 }
 
 pub spec fn Groups.keeps_all(self, earlier: Groups) -> Bool {
+  opaque
   @keeps_groups(earlier) and @keeps_ports(earlier, _ => false)
 }
 
@@ -286,6 +325,11 @@ pub fn Groups.redirect(self, end: End) -> End {
 }
 
 fn shared_length(a: [GroupId], b: [GroupId]) -> Int {
+  claim never panics
+  claim terminates
+  claim 0 <= result <= min(a.size, b.size) and a[..result] == b[..result]
+  claim result == min(a.size, b.size) or a[result] != b[result]
+
   var length = 0
   while length < min(a.size, b.size) and a[length] == b[length] { length += 1 }
   length
@@ -294,23 +338,52 @@ fn shared_length(a: [GroupId], b: [GroupId]) -> Int {
 // The boundaries that a link passes through, in order, each with the terminal that its port there
 // stands for.
 fn Groups.crossings(self, link: Link) -> List<(GroupId, Terminal)> {
+  claim never panics
+  claim terminates
+  claim every crossing in result { @crosses(link, crossing.0, crossing.1) }
+  claim every id: GroupId {
+    (if @crosses(link, id, link.from) { result.has((id, link.from)) })
+      and if @crosses(link, id, link.to) { result.has((id, link.to)) }
+  }
+
   leaving = @path(@homes.get(link.from.node))
   entering = @path(@homes.get(link.to.node))
   shared = shared_length(leaving, entering)
+  proof paths_part(@all, @homes.get(link.from.node), @homes.get(link.to.node), shared)
+  proof paths_part(@all, @homes.get(link.to.node), @homes.get(link.from.node), shared)
   leaving[shared..].reversed().map(id => (id, copy link.from))
     + entering[shared..].map(id => (id, copy link.to))
 }
 
+// This is tested as a patch is read.
+pub fn Groups.has_ports_for(self, link: Link) -> Bool {
+  claim never panics
+  claim terminates
+  claim result == @is_routed(link)
+
+  @crossings(link)
+    .all(((id, terminal)) => @all.get(id) is some(group) and group.ports.has(terminal))
+}
+
 // The ports that a placed link passes through, in order.
 pub fn Groups.route(self, link: Link) -> List<(GroupId, Text)> {
+  proved require @is_routed(link)
+  claim never panics
+
   @crossings(link).map(((id, terminal)) => (id, copy @all[id].ports[terminal]))
 }
 
 // Creates any ports that a link needs and doesn't have yet.
 pub fn Groups.open_ports(edit self, link: Link) {
   claim @keeps_all(old self)
+  claim @is_routed(link) and @keeps_routes(old self, _ => false)
 
-  for (id, terminal) in @crossings(link) {
+  crossings = @crossings(link)
+  for at, (id, terminal) in crossings {
+    invariant every done in crossings[..at] {
+      @all.get(done.0) is some(group) and group.ports.has(done.1)
+    }
+
     invariant every other, was in old @all {
       @all.get(other) is some(group)
         and group.parent == was.parent
@@ -329,15 +402,19 @@ pub fn Groups.open_ports(edit self, link: Link) {
   }
 
   proof paths_are_kept(old @all, @all)
+  prove @keeps_members(old self, _ => false)
 }
 
 // Puts a new node in a group.
 pub fn Groups.add_node(edit self, node: NodeId, group: GroupId) {
+  claim @keeps_routes(old self, other => other == node)
+
   if @successor(group) is some(home) { @homes[node] = home }
 }
 
 pub fn Groups.remove_nodes(edit self, ids: Set<NodeId>) {
   claim @keeps_groups(old self) and @keeps_ports(old self, node => ids.has(node))
+  claim @keeps_routes(old self, node => ids.has(node))
   claim every group: GroupId {
     every node: NodeId {
       @holds(group, node) == ((old self).holds(group, node) and not ids.has(node))
@@ -365,6 +442,7 @@ pub fn Groups.fold(
 ) -> GroupId {
   claim if succeeds { (old self).find(result) is none and @all.has(result) }
   claim @keeps_all(old self)
+  claim if fails { identical(self, old self) }
 
   // A group that has been ungrouped stands for its nodes.
   var nodes = copy named_nodes, groups = List<GroupId>()
@@ -470,6 +548,7 @@ pub fn Groups.unfold(edit self, id: GroupId) {
   claim @keeps_ports(old self, _ => false)
   claim every other, _ in old @all { other == id or @all.has(other) }
   claim if (old self).has_room_to_remember(id) { @keeps_groups(old self) }
+  claim @keeps_routes(old self, _ => false)
 
   if @former.has(id) { return }
   nodes = @nodes_in(id)
@@ -487,6 +566,21 @@ pub fn Groups.unfold(edit self, id: GroupId) {
     }
   }
 
+  proof unfolding_keeps_paths(old @all, @all, id)
+  proof top_has_no_path(@all)
+  proof top_has_no_path(old @all)
+  prove every node: NodeId {
+    @homes.get(node)
+      == if (old @homes).get(node) == id { group.parent } else { (old @homes).get(node) }
+  }
+
+  prove every other: GroupId {
+    every node: NodeId {
+      @holds(other, node) == (other != id and (old self).holds(other, node))
+    }
+  }
+
+  prove @keeps_routes(old self, _ => false)
   @remember(id, Former { group, nodes })
 }
 
@@ -520,6 +614,8 @@ fn Groups.remember(edit self, id: GroupId, take newest: Former) {
 pub fn Groups.add_copy(edit self, id: GroupId, new_nodes: Map<NodeId, NodeId>) -> GroupId {
   claim if succeeds { (old self).find(result) is none and @all.has(result) }
   claim @keeps_all(old self)
+  claim @keeps_routes(old self, node => new_nodes.any((_, new_node) => new_node == node))
+  claim if fails { identical(self, old self) }
 
   original = copy (@find(id) else fail Refusal.no_such_group)
   proof tree_is_graded(@all)
@@ -576,9 +672,15 @@ pub fn Groups.add_copy(edit self, id: GroupId, new_nodes: Map<NodeId, NodeId>) -
   proof copying_keeps_tree(old @all, @all, old @last_group, originals, new_groups, top, parent)
   for node, new_node in new_nodes {
     invariant every _, home in @homes { @all.has(home) }
+    invariant every other: NodeId {
+      @homes.get(other) == (old @homes).get(other) or new_nodes.any((_, made) => made == other)
+    }
 
     @homes[new_node] = new_groups.get(@homes.get(node)) else top
   }
+
+  proof paths_are_kept(old @all, @all)
+  prove @keeps_members(old self, node => new_nodes.any((_, new_node) => new_node == node))
 
   top
 }
@@ -598,6 +700,7 @@ fn Group.copied(self, parent: GroupId?, new_nodes: Map<NodeId, NodeId>) -> Group
 pub fn Groups.remove(edit self, id: GroupId) {
   proved require every node: NodeId { not @holds(id, node) }
   claim @keeps_ports(old self, _ => false)
+  claim @keeps_routes(old self, _ => false)
 
   doomed = [id] + @groups_in(id)
   for at, each_id in doomed {
@@ -609,4 +712,14 @@ pub fn Groups.remove(edit self, id: GroupId) {
   }
 
   proof removing_keeps_tree(old @all, @all, id)
+  prove every _, home in @homes { @all.has(home) }
+  proof paths_are_kept(@all, old @all)
+  prove @keeps_members(old self, _ => false)
+  prove every other: GroupId {
+    every node: NodeId {
+      if @holds(other, node) { @all.has(other) }
+    }
+  } by {
+    path_items(@all, @homes.get(node))
+  }
 }

@@ -39,6 +39,8 @@ pub type Patch {
   claim every id, link in @circuit.links { @wires.get(id) is some(wire) and wire.link() == link }
   claim every id, _ in @wires { id <= @last_wire }
   claim every id, _ in @circuit.nodes { id <= @last_node }
+  // A placed wire has a port on each boundary that it crosses.
+  claim every _, link in @circuit.links { @groups.has_ports_for(link) }
   claim every method { @follows(old self) }
 
 pub Patch is store.Row
@@ -64,6 +66,8 @@ pub spec fn Patch.follows(self, earlier: Patch) -> Bool {
 pub proof fn follows_any_edits(first: Patch, second: Patch, third: Patch) {
   require second.follows(first), third.follows(second)
   claim third.follows(first)
+
+  groups.changes_add_up(first.groups, second.groups, third.groups)
 }
 
 // Once a node, a wire or a group has gone, nothing ever has its id again.
@@ -189,11 +193,7 @@ pub fn Patch.apply(edit self, editor: Editor, change: Edit) -> Receipt {
     :remove_group(one) => @remove_group(editor, one.group)
   }
 
-  if receipt.wire is some(id) {
-    receipt.problem = @wires[id].problem
-    if @circuit.links.get(id) is some(link) { @groups.open_ports(link) }
-  }
-
+  if receipt.wire is some(id) { receipt.problem = @wires[id].problem }
   @revision += 1
   receipt
 }
@@ -331,6 +331,10 @@ fn Patch.remove_nodes(edit self, editor: Editor, ids: Set<NodeId>) {
 }
 
 fn Patch.connect(edit self, editor: Editor, from: End, to: End) -> WireId {
+  claim @groups.keeps_all(old @groups)
+  claim every group, _ in old @groups.all { @groups.all.has(group) }
+  claim if fails { identical(self, old self) }
+
   // A wire is kept whatever is wrong with it, unless the patch is full.
   claim fails == ((old @wires).size >= max_wires)
   claim if succeeds {
@@ -357,6 +361,7 @@ fn Patch.connect(edit self, editor: Editor, from: End, to: End) -> WireId {
     none => :no_such_group
   }
 
+  if @circuit.links.get(id) is some(link) { @groups.open_ports(link) }
   @wires[id] = wire
   @last_wire = id
   id
@@ -379,8 +384,10 @@ fn Patch.choose(edit self, editor: Editor, id: WireId) {
   claim keeps_wires(old @wires, @wires)
   claim succeeds == (editor.role is :tutor and (old @wires).has(id))
   claim if fails { identical(self, old self) }
+  claim @groups.keeps_all(old @groups)
   claim if succeeds { is_chosen(id, old @circuit, old @wires, @wires) }
 
+  proof groups.no_change_is_safe(@groups)
   if editor.role is not :tutor { fail Refusal.not_tutor }
   wire = @wires.get(id) else fail Refusal.no_such_wire
   link = wire.link() else return
@@ -389,6 +396,7 @@ fn Patch.choose(edit self, editor: Editor, id: WireId) {
   prove @wires[id].link() == link
   prove wins == (@wires[id].problem is none | some(:competing(_) | :duplicate(_)))
   if @wires[id].problem is some(:competing(holder) | :duplicate(holder)) {
+    prove identical(@groups, old @groups)
     prove identical(@circuit, old @circuit) and @circuit.is_sound(link)
     prove @circuit.links.get(holder.rival) is some(held) and held.to == link.to
     prove holder.rival != id and is_claim_on(link.to, (old @wires)[holder.rival])
@@ -438,18 +446,21 @@ fn Patch.choose(edit self, editor: Editor, id: WireId) {
 
 // Tries again to place a wire that has a problem.
 fn Patch.retry(edit self, id: WireId) {
-  claim keeps_wires(old @wires, @wires)
+  claim keeps_wires(old @wires, @wires) and @groups.keeps_all(old @groups)
   claim every other, wire in old @wires { other == id or @wires.get(other) == wire }
   claim @wires.get(id) is some(wire)
     and if wire.link() is some(link) {
       (wire.problem is none) == (old @circuit).is_good(link)
         and if wire.problem is some(problem) {
-          (old @circuit).is_true_reason(link, problem) and identical(@circuit, old @circuit)
+          (old @circuit).is_true_reason(link, problem)
+            and identical(@circuit, old @circuit)
+            and identical(@groups, old @groups)
         }
     }
 
   link = @wires[id].link() else return
   @wires[id].problem = @circuit.connect(id, link)
+  if @wires[id].problem is none { @groups.open_ports(link) }
 }
 
 fn Patch.unplace(edit self, id: WireId, problem: Problem) {
@@ -493,11 +504,14 @@ fn Patch.group(edit self, new: NewGroup) -> GroupId {
   if new.nodes.any(id => not @circuit.nodes.has(id)) { fail Refusal.no_such_node }
   id = @groups.fold(new.name, new.nodes, new.groups)
   for _, link in @circuit.links {
+    invariant every wire, done in @circuit.links { _rest.has(wire) or @groups.is_routed(done) }
     invariant @groups.follows(old @groups)
       and @groups.keeps_all(old @groups)
       and @groups.all.has(id)
 
+    spec before = @groups
     @groups.open_ports(link)
+    proof groups.changes_add_up(old @groups, before, @groups)
   }
 
   id
@@ -547,11 +561,15 @@ fn Patch.reuse(edit self, editor: Editor, id: GroupId) -> GroupId {
   }
 
   for (from, to) in wires {
+    invariant @groups.keeps_all(old @groups)
     invariant @follows(old self)
       and keeps_wires_as_they_are(old @wires, @wires)
       and @groups.all.has(group)
 
+    spec before = self
     _ = @connect(editor, from, to)
+    proof follows_any_edits(old self, before, self)
+    proof groups.changes_add_up(old @groups, before.groups, @groups)
   }
 
   group

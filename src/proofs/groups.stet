@@ -55,6 +55,31 @@ proof fn path_items(all: Map<GroupId, Group>, place: GroupId?) {
   }
 }
 
+// Once two paths have parted, they never meet again.
+proof fn paths_part(all: Map<GroupId, Group>, one: GroupId?, other: GroupId?, shared: Int) {
+  require is_tree(all), is_place(all, one), is_place(all, other)
+
+  spec a = path_in(all, one)
+  spec b = path_in(all, other)
+
+  require 0 <= shared <= min(a.size, b.size), a[..shared] == b[..shared]
+  require shared == min(a.size, b.size) or a[shared] != b[shared]
+
+  claim every id: GroupId { a[shared..].has(id) == (a.has(id) and not b.has(id)) }
+  claim a.size <= max_depth_of_groups
+
+  path_items(all, one)
+  path_items(all, other)
+  prove every at in shared..min(a.size, b.size) { a[at] != b[at] } by {
+    path_item(all, one, at)
+    path_item(all, other, at)
+    prove a[..at + 1][shared] != b[..at + 1][shared]
+  }
+
+  prove every at in shared..a.size { not b.has(a[at]) }
+  prove every at in 0..shared { b[at] == a[at] }
+}
+
 // Groups form a tree if each can be given a depth that's greater than its parent's.
 spec fn is_graded(all: Map<GroupId, Group>, depth: fn(GroupId) -> Int) -> Bool {
   every id, group in all {
@@ -215,6 +240,50 @@ proof fn unfolding_keeps_tree(
   graded_is_tree(after, id => path_in(before, id).size)
 }
 
+proof fn unfolded_path(
+  before: Map<GroupId, Group>,
+  after: Map<GroupId, Group>,
+  gone: GroupId,
+  place: GroupId?,
+  id: GroupId,
+) {
+  require is_tree(before), is_tree(after), is_unfolded(before, after, gone), is_place(before, place)
+  claim path_in(after, if place == gone { before[gone].parent } else { place }).has(id)
+    == (id != gone and path_in(before, place).has(id))
+  decreases path_in(before, place).size
+
+  top_has_no_path(before)
+  top_has_no_path(after)
+  if place is some(inner) {
+    path_step(before, inner)
+    unfolded_path(before, after, gone, before[inner].parent, id)
+    if inner != gone { path_step(after, inner) }
+  }
+}
+
+proof fn unfolding_keeps_paths(
+  before: Map<GroupId, Group>,
+  after: Map<GroupId, Group>,
+  gone: GroupId,
+) {
+  require is_tree(before), is_tree(after), is_unfolded(before, after, gone)
+  claim every inner, _ in before {
+    every id: GroupId {
+      path_in(after, if inner == gone { before[gone].parent } else { some(inner) }).has(id)
+        == (id != gone and path_in(before, inner).has(id))
+    }
+  }
+
+  prove every inner, _ in before {
+    every id: GroupId {
+      path_in(after, if inner == gone { before[gone].parent } else { some(inner) }).has(id)
+        == (id != gone and path_in(before, inner).has(id))
+    }
+  } by {
+    unfolded_path(before, after, gone, inner, id)
+  }
+}
+
 // The group `gone` is taken out with all that are inside it.
 proof fn removing_keeps_tree(
   before: Map<GroupId, Group>,
@@ -290,4 +359,13 @@ proof fn copying_keeps_tree(
 spec fn original_of(id: GroupId, last: GroupId, originals: [GroupId]) -> GroupId? {
   at = Int(id) - Int(last) - 1
   if 0 <= at < originals.size { originals[at] } else { none }
+}
+
+pub proof fn changes_add_up(first: Groups, second: Groups, third: Groups) {
+  claim if second.follows(first) and third.follows(second) { third.follows(first) }
+  claim if second.keeps_all(first) and third.keeps_all(second) { third.keeps_all(first) }
+}
+
+pub proof fn no_change_is_safe(groups: Groups) {
+  claim groups.follows(groups) and groups.keeps_all(groups)
 }
