@@ -27,6 +27,7 @@ pub type Circuit {
 }
   claim every id, _ in @nodes { @ranks.has(id) }
   claim every _, link in @links { types_agree(@nodes, link) and climbs(@ranks, link) }
+  claim every _, link in @links { link.from.port == kinds.output_name }
   // An input never has two wires.
   // allow(slow-guard): A patch limits its wires, and this only runs as saved rows are read.
   claim every a, first in @links {
@@ -89,7 +90,11 @@ pub fn Circuit.remove_nodes(edit self, ids: Set<NodeId>) {
 }
 
 // The nodes, each after all of those that feed it.
-pub fn Circuit.order(self) -> List<NodeId> { @nodes.keys().sorted_by(id => @ranks[id]) }
+pub fn Circuit.order(self) -> List<NodeId> {
+  claim every id: NodeId { result.has(id) == @nodes.has(id) }
+
+  @nodes.keys().sorted_by(id => @ranks[id])
+}
 
 spec data Steps { count: Int }
 
@@ -123,6 +128,17 @@ pub spec fn Circuit.takes(self, input: Terminal) -> ValueType? {
 pub spec fn Circuit.is_well_typed(self, link: Link) -> Bool {
   opaque
   @gives(link.from) is some(gives) and @takes(link.to) == gives
+}
+
+// Whether this is an input or the output of a node that's here.
+pub spec fn Circuit.has_terminal(self, terminal: Terminal) -> Bool {
+  @nodes.get(terminal.node) is some(node) and is_port_of(node.kind, terminal.port)
+}
+
+pub spec fn is_port_of(kind: Kind, name: Str) -> Bool {
+  opaque
+  kinds.input_type(kind, name) is not none
+    or (name == kinds.output_name and kinds.output_type(kind) is not none)
 }
 
 // Whether a link could be accepted if its input were free.

@@ -4,7 +4,7 @@
 part proofs/groups
 
 import server/store
-import ./circuit { Link, Terminal }
+import ./circuit { Circuit, Link, Terminal }
 import ./edits { End, Name, Refusal }
 import ./ids { GroupId, NodeId }
 
@@ -192,6 +192,52 @@ pub spec fn Groups.keeps_routes(self, earlier: Groups, has_moved: fn(NodeId) -> 
   }
 }
 
+// Whether a node is in a group, or is remembered as having been in one.
+pub spec fn Groups.lists(self, node: NodeId) -> Bool {
+  @homes.has(node) or any _, former in @former { former.nodes.has(node) }
+}
+
+// Whether a terminal has a port that can be shown, or that a late reuse would copy.
+pub spec fn Groups.offers(self, terminal: Terminal) -> Bool {
+  (any _, group in @all { group.ports.has(terminal) }) or any _, former in @former {
+    former.nodes.has(terminal.node) and former.group.ports.has(terminal)
+  }
+}
+
+// Whether the circuit has every node and terminal that's named here.
+pub spec fn Groups.fits(self, circuit: Circuit) -> Bool {
+  (every node: NodeId {
+    if @lists(node) { circuit.nodes.has(node) }
+  })
+    and every terminal: Terminal {
+      if @offers(terminal) { circuit.has_terminal(terminal) }
+    }
+}
+
+// The same as `fits`, in a form that can be tested as a patch is read.
+pub spec fn Groups.is_backed_by(self, circuit: Circuit) -> Bool {
+  opaque
+  (every node, _ in @homes { circuit.nodes.has(node) })
+    and (every _, group in @all {
+      every terminal, _ in group.ports { circuit.has_terminal(terminal) }
+    })
+    and every _, former in @former {
+      (every node in former.nodes { circuit.nodes.has(node) })
+        and every terminal, _ in former.group.ports {
+          circuit.has_terminal(terminal) or not former.nodes.has(terminal.node)
+        }
+    }
+}
+
+pub spec fn Groups.names_nothing_new(self, earlier: Groups) -> Bool {
+  (every node: NodeId {
+    if @lists(node) { earlier.lists(node) }
+  })
+    and every terminal: Terminal {
+      if @offers(terminal) { earlier.offers(terminal) }
+    }
+}
+
 // Whether a late edit that was written for `earlier` can't reach another group or port than it
 // meant. Each group here is one of those, or has an id that hadn't been given out.
 pub spec fn Groups.follows(self, earlier: Groups) -> Bool {
@@ -278,6 +324,16 @@ pub fn Groups.find(self, id: GroupId) -> read Group? { @all.get(id) else @former
 // The nodes in a group at any depth, or those that it had when it was ungrouped.
 pub fn Groups.nodes_in(self, id: GroupId) -> List<NodeId> {
   claim succeeds == (@find(id) is not none)
+  claim if succeeds {
+    every node in result { @lists(node) }
+  }
+
+  claim if succeeds and @find(id) is some(group) {
+    every terminal, _ in group.ports {
+      if result.has(terminal.node) { @offers(terminal) }
+    }
+  }
+
   claim if succeeds and @all.has(id) {
     every node: NodeId { result.has(node) == @holds(id, node) }
   }
@@ -369,6 +425,7 @@ pub fn Groups.has_ports_for(self, link: Link) -> Bool {
 pub fn Groups.route(self, link: Link) -> List<(GroupId, Text)> {
   proved require @is_routed(link)
   claim never panics
+  claim terminates
 
   @crossings(link).map(((id, terminal)) => (id, copy @all[id].ports[terminal]))
 }
@@ -377,9 +434,21 @@ pub fn Groups.route(self, link: Link) -> List<(GroupId, Text)> {
 pub fn Groups.open_ports(edit self, link: Link) {
   claim @keeps_all(old self)
   claim @is_routed(link) and @keeps_routes(old self, _ => false)
+  claim every node: NodeId { @lists(node) == (old self).lists(node) }
+  claim every terminal: Terminal {
+    if @offers(terminal) {
+      (old self).offers(terminal) or terminal == link.from or terminal == link.to
+    }
+  }
 
   crossings = @crossings(link)
   for at, (id, terminal) in crossings {
+    invariant every other, group in @all {
+      (old @all).get(other) is some(was) and every made, _ in group.ports {
+        was.ports.has(made) or made == link.from or made == link.to
+      }
+    }
+
     invariant every done in crossings[..at] {
       @all.get(done.0) is some(group) and group.ports.has(done.1)
     }
@@ -408,6 +477,12 @@ pub fn Groups.open_ports(edit self, link: Link) {
 // Puts a new node in a group.
 pub fn Groups.add_node(edit self, node: NodeId, group: GroupId) {
   claim @keeps_routes(old self, other => other == node)
+  claim every other: NodeId {
+    if @lists(other) { (old self).lists(other) or other == node }
+  }
+
+  claim every terminal: Terminal { @offers(terminal) == (old self).offers(terminal) }
+  claim if fails { identical(self, old self) }
 
   if @successor(group) is some(home) { @homes[node] = home }
 }
@@ -415,6 +490,14 @@ pub fn Groups.add_node(edit self, node: NodeId, group: GroupId) {
 pub fn Groups.remove_nodes(edit self, ids: Set<NodeId>) {
   claim @keeps_groups(old self) and @keeps_ports(old self, node => ids.has(node))
   claim @keeps_routes(old self, node => ids.has(node))
+  claim every node: NodeId {
+    if @lists(node) { (old self).lists(node) and not ids.has(node) }
+  }
+
+  claim every terminal: Terminal {
+    if @offers(terminal) { (old self).offers(terminal) and not ids.has(terminal.node) }
+  }
+
   claim every group: GroupId {
     every node: NodeId {
       @holds(group, node) == ((old self).holds(group, node) and not ids.has(node))
@@ -422,13 +505,45 @@ pub fn Groups.remove_nodes(edit self, ids: Set<NodeId>) {
   }
 
   @homes.retain((id, _) => not ids.has(id))
-  for _, edit group in @all {
-    group.ports.retain((terminal, _) => not ids.has(terminal.node))
-  }
-
-  for _, edit former in @former { former.nodes.retain(id => not ids.has(id)) }
+  close_ports(edit @all, ids)
+  forget_nodes(edit @former, ids)
   proof paths_are_kept(old @all, @all)
   proof top_has_no_path(@all)
+  prove every group: GroupId {
+    every node: NodeId {
+      @holds(group, node) == ((old self).holds(group, node) and not ids.has(node))
+    }
+  }
+}
+
+fn close_ports(edit all: Map<GroupId, Group>, ids: Set<NodeId>) {
+  claim every id, _ in old all { all.has(id) }
+  claim every id, group in all {
+    (old all).get(id) is some(was)
+      and group.parent == was.parent
+      and group.last_port == was.last_port
+      and (every terminal, name in group.ports {
+        was.ports.get(terminal) == name and not ids.has(terminal.node)
+      })
+      and every terminal, name in was.ports {
+        group.ports.get(terminal) == name or ids.has(terminal.node)
+      }
+  }
+
+  for _, edit group in all {
+    group.ports.retain((terminal, _) => not ids.has(terminal.node))
+  }
+}
+
+fn forget_nodes(edit remembered: Map<GroupId, Former>, ids: Set<NodeId>) {
+  claim every id, _ in old remembered { remembered.has(id) }
+  claim every id, former in remembered {
+    (old remembered).get(id) is some(was)
+      and identical(former.group, was.group)
+      and every node in former.nodes { was.nodes.has(node) and not ids.has(node) }
+  }
+
+  for _, edit former in remembered { former.nodes.retain(id => not ids.has(id)) }
 }
 
 // Makes a group in the innermost place that holds all of these members. One that's deeper than that
@@ -443,11 +558,19 @@ pub fn Groups.fold(
   claim if succeeds { (old self).find(result) is none and @all.has(result) }
   claim @keeps_all(old self)
   claim if fails { identical(self, old self) }
+  claim every node: NodeId {
+    if @lists(node) { (old self).lists(node) or named_nodes.has(node) }
+  }
+
+  claim every terminal: Terminal {
+    if @offers(terminal) { (old self).offers(terminal) }
+  }
 
   // A group that has been ungrouped stands for its nodes.
   var nodes = copy named_nodes, groups = List<GroupId>()
   for id in Set.of(named_groups) {
     invariant every group in groups { @all.has(group) }
+    invariant every node in nodes { @lists(node) or named_nodes.has(node) }
 
     if @all.has(id) { groups.push(id) } else { nodes.append(@nodes_in(id)) }
   }
@@ -494,6 +617,13 @@ fn Groups.enclose(
   claim if succeeds { (old self).find(result) is none and @all.has(result) }
   claim @follows(old self) and @keeps_all(old self)
   claim if fails { identical(self, old self) }
+  claim every node: NodeId {
+    if @lists(node) { (old self).lists(node) or nodes.has(node) }
+  }
+
+  claim every terminal: Terminal {
+    if @offers(terminal) { (old self).offers(terminal) }
+  }
 
   depth = place.size
   sinks_too_far = @all.any((id, _) => {
@@ -534,7 +664,9 @@ fn Groups.enclose(
 
   proof folding_keeps_tree(old @all, @all, @last_group, parent, inner, depth)
   for id in nodes {
-    invariant every _, home in @homes { @all.has(home) }
+    invariant every node, home in @homes {
+      @all.has(home) and ((old @homes).has(node) or nodes.has(node))
+    }
 
     if @homes.get(id) == parent { @homes[id] = @last_group }
   }
@@ -549,6 +681,8 @@ pub fn Groups.unfold(edit self, id: GroupId) {
   claim every other, _ in old @all { other == id or @all.has(other) }
   claim if (old self).has_room_to_remember(id) { @keeps_groups(old self) }
   claim @keeps_routes(old self, _ => false)
+
+  claim @names_nothing_new(old self)
 
   if @former.has(id) { return }
   nodes = @nodes_in(id)
@@ -612,10 +746,27 @@ fn Groups.remember(edit self, id: GroupId, take newest: Former) {
 // that each of its nodes has in the copy. One that has been ungrouped is copied without inner
 // groups.
 pub fn Groups.add_copy(edit self, id: GroupId, new_nodes: Map<NodeId, NodeId>) -> GroupId {
+  proved require if @find(id) is some(group) {
+    every terminal, _ in group.ports {
+      if new_nodes.has(terminal.node) { @offers(terminal) }
+    }
+  }
+
   claim if succeeds { (old self).find(result) is none and @all.has(result) }
   claim @keeps_all(old self)
   claim @keeps_routes(old self, node => new_nodes.any((_, new_node) => new_node == node))
   claim if fails { identical(self, old self) }
+  claim every node: NodeId {
+    if @lists(node) {
+      (old self).lists(node) or new_nodes.any((_, made) => made == node)
+    }
+  }
+
+  claim every terminal: Terminal {
+    if @offers(terminal) {
+      (old self).offers(terminal) or (old self).is_copied(terminal, new_nodes)
+    }
+  }
 
   original = copy (@find(id) else fail Refusal.no_such_group)
   proof tree_is_graded(@all)
@@ -645,6 +796,11 @@ pub fn Groups.add_copy(edit self, id: GroupId, new_nodes: Map<NodeId, NodeId>) -
   top = new_groups[id]
   @all[top] = original.copied(parent, new_nodes)
   for at, each_id in inner {
+    invariant every some_id, group in @all {
+      (old @all).has(some_id)
+        or every terminal, _ in group.ports { (old self).is_copied(terminal, new_nodes) }
+    }
+
     invariant @all.get(top) is some(group) and group.parent == parent
     invariant every _, group in @all { group.is_well_named() }
     invariant every some_id, group in old @all { identical(@all.get(some_id), some(group)) }
@@ -685,9 +841,21 @@ pub fn Groups.add_copy(edit self, id: GroupId, new_nodes: Map<NodeId, NodeId>) -
   top
 }
 
+// Whether a terminal is the copy of one that has a port.
+pub spec fn Groups.is_copied(self, terminal: Terminal, new_nodes: Map<NodeId, NodeId>) -> Bool {
+  any node, new_node in new_nodes {
+    new_node == terminal.node and @offers(Terminal { node, port: terminal.port })
+  }
+}
+
 fn Group.copied(self, parent: GroupId?, new_nodes: Map<NodeId, NodeId>) -> Group {
   claim if @is_well_named() { result.is_well_named() }
   claim result.parent == parent
+  claim every made, _ in result.ports {
+    any terminal, _ in @ports {
+      new_nodes.get(terminal.node) == made.node and terminal.port == made.port
+    }
+  }
 
   ports = Map.of_pairs(@ports.filter_map((terminal, name) => {
     (Terminal { node: try new_nodes.get(terminal.node), port: terminal.port }, copy name)
@@ -701,6 +869,7 @@ pub fn Groups.remove(edit self, id: GroupId) {
   proved require every node: NodeId { not @holds(id, node) }
   claim @keeps_ports(old self, _ => false)
   claim @keeps_routes(old self, _ => false)
+  claim @names_nothing_new(old self)
 
   doomed = [id] + @groups_in(id)
   for at, each_id in doomed {

@@ -41,6 +41,8 @@ pub type Patch {
   claim every id, _ in @circuit.nodes { id <= @last_node }
   // A placed wire has a port on each boundary that it crosses.
   claim every _, link in @circuit.links { @groups.has_ports_for(link) }
+  // Every member of a group exists, and so does the input or output behind each port.
+  claim @groups.is_backed_by(@circuit)
   claim every method { @follows(old self) }
 
 pub Patch is store.Row
@@ -361,6 +363,7 @@ fn Patch.connect(edit self, editor: Editor, from: End, to: End) -> WireId {
     none => :no_such_group
   }
 
+  proof circuit.links_have_terminals(@circuit)
   if @circuit.links.get(id) is some(link) { @groups.open_ports(link) }
   @wires[id] = wire
   @last_wire = id
@@ -460,6 +463,7 @@ fn Patch.retry(edit self, id: WireId) {
 
   link = @wires[id].link() else return
   @wires[id].problem = @circuit.connect(id, link)
+  proof circuit.links_have_terminals(@circuit)
   if @wires[id].problem is none { @groups.open_ports(link) }
 }
 
@@ -503,7 +507,9 @@ fn Patch.group(edit self, new: NewGroup) -> GroupId {
 
   if new.nodes.any(id => not @circuit.nodes.has(id)) { fail Refusal.no_such_node }
   id = @groups.fold(new.name, new.nodes, new.groups)
+  proof circuit.links_have_terminals(@circuit)
   for _, link in @circuit.links {
+    invariant @groups.fits(@circuit)
     invariant every wire, done in @circuit.links { _rest.has(wire) or @groups.is_routed(done) }
     invariant @groups.follows(old @groups)
       and @groups.keeps_all(old @groups)
@@ -533,6 +539,8 @@ fn Patch.reuse(edit self, editor: Editor, id: GroupId) -> GroupId {
       @last_node < new_node and Int(new_node) <= Int(@last_node) + at
     }
 
+    invariant every listed, _ in new_nodes { members.has(listed) }
+
     new_nodes[node] = @last_node + NodeId(at + 1)
   }
 
@@ -549,7 +557,15 @@ fn Patch.reuse(edit self, editor: Editor, id: GroupId) -> GroupId {
   @last_node += NodeId(members.size)
 
   // Adding sources first spares the circuit from reordering its nodes for each wire.
-  for node in @circuit.order() {
+  order = @circuit.order()
+  for at, node in order {
+    invariant every kept, was in old @circuit.nodes { @circuit.nodes.get(kept)?.kind == was.kind }
+    invariant every done in order[..at] {
+      if new_nodes.get(done) is some(made) {
+        @circuit.nodes.get(made)?.kind == (old @circuit).nodes.get(done)?.kind
+      }
+    }
+
     invariant identical(@circuit.links, old @circuit.links)
     invariant every some_id, some_node in @circuit.nodes {
       old @last_node < some_id <= @last_node
@@ -560,6 +576,11 @@ fn Patch.reuse(edit self, editor: Editor, id: GroupId) -> GroupId {
     @circuit.add_node(new_node, Node { ..@circuit.nodes[node], author: editor.id })
   }
 
+  prove every node, made in new_nodes {
+    (old @circuit).nodes.get(node) is some(was) and @circuit.nodes.get(made)?.kind == was.kind
+  }
+
+  prove @groups.fits(@circuit)
   for (from, to) in wires {
     invariant @groups.keeps_all(old @groups)
     invariant @follows(old self)

@@ -46,7 +46,13 @@ pub data GroupPort { group: GroupId, port: Text }
 
 pub data UnplacedView { id: WireId, author: Text, from: End, to: End, problem: Problem }
 
-pub fn of(patch: Patch) -> PatchView {
+pub fn of(patch: Patch) -> PatchView { with_drawing(patch, drawing.draw(patch.circuit)) }
+
+fn with_drawing(patch: Patch, take drawn: Drawing) -> PatchView {
+  // The graph of any patch can be shown.
+  claim never panics
+  claim terminates
+
   nodes = patch.circuit.nodes
     .map((id, node) => {
       group = patch.groups.homes.get(id)
@@ -69,7 +75,7 @@ pub fn of(patch: Patch) -> PatchView {
     }
   }
 
-  Drawing { shapes, faults } = drawing.draw(patch.circuit)
+  Drawing { shapes, faults } = take drawn
   PatchView {
     title: patch.title,
     revision: patch.revision,
@@ -83,6 +89,9 @@ pub fn of(patch: Patch) -> PatchView {
 }
 
 fn group_view(patch: Patch, id: GroupId, group: Group) -> GroupView {
+  proved require every terminal, _ in group.ports { patch.circuit.has_terminal(terminal) }
+  claim never panics
+
   var inputs = List<PortView>(), outputs = List<PortView>()
   for inner, name in group.ports {
     kind = patch.circuit.nodes[inner.node].kind

@@ -126,3 +126,9 @@ proof fn chain_was_there(
     }
   }
 }
+
+pub proof fn links_have_terminals(circuit: Circuit) {
+  claim every _, link in circuit.links {
+    circuit.has_terminal(link.from) and circuit.has_terminal(link.to)
+  }
+}

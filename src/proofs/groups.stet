@@ -369,3 +369,23 @@ pub proof fn changes_add_up(first: Groups, second: Groups, third: Groups) {
 pub proof fn no_change_is_safe(groups: Groups) {
   claim groups.follows(groups) and groups.keeps_all(groups)
 }
+
+pub proof fn backed_means_fits(groups: Groups, circuit: Circuit) {
+  about groups.is_backed_by(circuit)
+  claim groups.is_backed_by(circuit) == groups.fits(circuit)
+
+  prove every node, _ in groups.homes { groups.lists(node) }
+  prove every _, group in groups.all {
+    every terminal, _ in group.ports { groups.offers(terminal) }
+  }
+
+  prove every _, former in groups.former {
+    every node in former.nodes { groups.lists(node) }
+  }
+
+  prove every _, former in groups.former {
+    every terminal, _ in former.group.ports {
+      if former.nodes.has(terminal.node) { groups.offers(terminal) }
+    }
+  }
+}
