@@ -65,6 +65,7 @@ pub fn Circuit.set_values(edit self, id: NodeId, values: Map<Text, Value>) {
   require @nodes.has(id)
   claim identical(@links, old @links)
   claim every other: NodeId { @nodes.get(other)?.kind == (old @nodes).get(other)?.kind }
+  claim every name, value in values { identical(@nodes.get(id)?.values.get(name), some(value)) }
 
   for name, value in values { @nodes[id].values[name] = value }
 }

@@ -256,6 +256,17 @@ pub spec fn Groups.keeps_groups(self, earlier: Groups) -> Bool {
   every id: GroupId { earlier.find(id) is none or @find(id) is not none }
 }
 
+// The same, but for this group and those that were inside it.
+pub spec fn Groups.keeps_groups_outside(self, earlier: Groups, gone: GroupId) -> Bool {
+  every id: GroupId {
+    earlier.find(id) is none or @find(id) is not none or earlier.is_within(gone, id)
+  }
+}
+
+pub spec fn Groups.is_within(self, outer: GroupId, id: GroupId) -> Bool {
+  @all.has(id) and path_in(@all, id).has(outer)
+}
+
 // Whether each group that's in both still has all its ports, but for those of nodes that have gone.
 pub spec fn Groups.keeps_ports(self, earlier: Groups, has_gone: fn(NodeId) -> Bool) -> Bool {
   every id: GroupId {
@@ -490,6 +501,10 @@ pub fn Groups.add_node(edit self, node: NodeId, group: GroupId) {
 pub fn Groups.remove_nodes(edit self, ids: Set<NodeId>) {
   claim @keeps_groups(old self) and @keeps_ports(old self, node => ids.has(node))
   claim @keeps_routes(old self, node => ids.has(node))
+  claim every outer: GroupId {
+    every id: GroupId { @is_within(outer, id) == (old self).is_within(outer, id) }
+  }
+
   claim every node: NodeId {
     if @lists(node) { (old self).lists(node) and not ids.has(node) }
   }
@@ -870,6 +885,7 @@ pub fn Groups.remove(edit self, id: GroupId) {
   claim @keeps_ports(old self, _ => false)
   claim @keeps_routes(old self, _ => false)
   claim @names_nothing_new(old self)
+  claim @keeps_groups_outside(old self, id)
 
   doomed = [id] + @groups_in(id)
   for at, each_id in doomed {

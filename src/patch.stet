@@ -125,7 +125,7 @@ pub fn Patch.apply(edit self, editor: Editor, change: Edit) -> Receipt {
     :ungroup(one) => if (old @groups).has_room_to_remember(one.group) {
       @groups.keeps_groups(old @groups)
     }
-    :remove_group(_) => true
+    :remove_group(one) => @groups.keeps_groups_outside(old @groups, one.group)
     else => @groups.keeps_groups(old @groups)
   }
 
@@ -166,6 +166,28 @@ pub fn Patch.apply(edit self, editor: Editor, change: Edit) -> Receipt {
       and (editor.role is :tutor or editor.id == wire.author)
 
     is_disconnected or (@wires.get(id) is some(now) and is_same_wire(now, wire))
+  }
+
+  // Apart from the tutor's choice, a wire's standing only changes when one of its nodes is removed.
+  claim if change is not :choose(_) { keeps_standings(old @wires, @wires, @circuit) }
+
+  // A node only goes if its author or the tutor removes it, or a group that it's in.
+  claim every id, node in old @circuit.nodes {
+    is_meant = match change {
+      :remove_node(one) => one.node == id
+      :remove_group(one) => (old @groups).holds(one.group, id)
+      else => false
+    }
+
+    @circuit.nodes.has(id) == not (succeeds and is_meant)
+      and (@circuit.nodes.has(id) or editor.role is :tutor or editor.id == node.author)
+  }
+
+  // A value reaches the node that's named, wherever it has been grouped.
+  claim if succeeds and change is :set(set) {
+    every name, value in set.values {
+      identical(@circuit.nodes.get(set.node)?.values.get(name), some(value))
+    }
   }
 
   // A student can't place a wire that's waiting, or unplace someone else's except by removing a
@@ -218,6 +240,24 @@ spec fn keeps_wires(before: Map<WireId, Wire>, after: Map<WireId, Wire>) -> Bool
 
 spec fn keeps_wires_as_they_are(before: Map<WireId, Wire>, after: Map<WireId, Wire>) -> Bool {
   every id, wire in before { after.get(id) == wire }
+}
+
+spec fn keeps_standings(
+  before: Map<WireId, Wire>,
+  after: Map<WireId, Wire>,
+  circuit: Circuit,
+) -> Bool {
+  every id, was in before {
+    if after.get(id) is some(now) and now.problem != was.problem {
+      now.problem is some(:node_removed)
+        and now.link() is some(link)
+        and not (circuit.nodes.has(link.from.node) and circuit.nodes.has(link.to.node))
+    }
+  }
+}
+
+spec fn keeps_nodes(before: Circuit, after: Circuit) -> Bool {
+  every id, _ in before.nodes { after.nodes.has(id) }
 }
 
 spec fn is_judged_rightly(wire: Wire, circuit: Circuit, groups: Groups) -> Bool {
@@ -303,8 +343,23 @@ fn Patch.remove_nodes(edit self, editor: Editor, ids: Set<NodeId>) {
         and (editor.role is :tutor or ends_at_node_of(editor.id, wire, old @circuit)))
   }
 
+  claim keeps_standings(old @wires, @wires, @circuit)
+  claim if fails { identical(self, old self) }
+  claim if succeeds {
+    every id, node in old @circuit.nodes {
+      @circuit.nodes.has(id) == not ids.has(id)
+        and (not ids.has(id) or editor.role is :tutor or editor.id == node.author)
+    }
+  }
+
   claim @groups.keeps_groups(old @groups)
   claim @groups.keeps_ports(old @groups, node => not @circuit.nodes.has(node))
+  claim every outer: GroupId {
+    every id: GroupId {
+      @groups.is_within(outer, id) == (old @groups).is_within(outer, id)
+    }
+  }
+
   claim if succeeds {
     every group: GroupId {
       every node: NodeId {
@@ -387,7 +442,7 @@ fn Patch.choose(edit self, editor: Editor, id: WireId) {
   claim keeps_wires(old @wires, @wires)
   claim succeeds == (editor.role is :tutor and (old @wires).has(id))
   claim if fails { identical(self, old self) }
-  claim @groups.keeps_all(old @groups)
+  claim @groups.keeps_all(old @groups) and keeps_nodes(old @circuit, @circuit)
   claim if succeeds { is_chosen(id, old @circuit, old @wires, @wires) }
 
   proof groups.no_change_is_safe(@groups)
@@ -530,7 +585,7 @@ fn Patch.reuse(edit self, editor: Editor, id: GroupId) -> GroupId {
     @groups.all.has(result) and (old @groups).find(result) is none
   }
 
-  claim @groups.keeps_all(old @groups)
+  claim @groups.keeps_all(old @groups) and keeps_nodes(old @circuit, @circuit)
 
   members = @groups.nodes_in(id).sorted()
   var new_nodes = Map<NodeId, NodeId>()
@@ -582,7 +637,7 @@ fn Patch.reuse(edit self, editor: Editor, id: GroupId) -> GroupId {
 
   prove @groups.fits(@circuit)
   for (from, to) in wires {
-    invariant @groups.keeps_all(old @groups)
+    invariant @groups.keeps_all(old @groups) and keeps_nodes(old @circuit, @circuit)
     invariant @follows(old self)
       and keeps_wires_as_they_are(old @wires, @wires)
       and @groups.all.has(group)
