@@ -61,14 +61,17 @@ pub State is saved_state.Stored {
       _ => (was?.owner else now?.owner) == tx.user_id
     })
 
-    tx.guard_rule("members edit a patch, and only its tutor creates or deletes it", only_members)
+    kept_only_members =
+      tx.keeps_rule("members edit a patch, and only its tutor creates or deletes it", only_members)
+    proved require kept_only_members
 
     only_tutor = seats.all_changes(before.seats, ((id, member), _, now) => {
       is_leaving = now is none and member == tx.user_id
       is_leaving or before.is_tutor(id, tx.user_id) or after.is_tutor(id, tx.user_id)
     })
 
-    tx.guard_rule("only the tutor seats or removes someone else", only_tutor)
+    kept_only_tutor = tx.keeps_rule("only the tutor seats or removes someone else", only_tutor)
+    proved require kept_only_tutor
 
     tx.guard_rule(
       "a tutor's patches are within the quota",
