@@ -28,6 +28,7 @@ pub type Circuit {
   claim every id, _ in @nodes { @ranks.has(id) }
   claim every _, link in @links { types_agree(@nodes, link) and climbs(@ranks, link) }
   claim every _, link in @links { link.from.port == kinds.output_name }
+  claim every _, node in @nodes { suits(node.kind, node.values) }
   // An input never has two wires.
   // allow(slow-guard): A patch limits its wires, and this only runs as saved rows are read.
   claim every a, first in @links {
@@ -43,6 +44,11 @@ fn types_agree(nodes: Map<NodeId, Node>, link: Link) -> Bool {
   kinds.input_type(target.kind, link.to.port) == gives
 }
 
+// Whether each value is for one of this kind's inputs, and of its type.
+pub spec fn suits(kind: Kind, values: Map<Text, Value>) -> Bool {
+  every name, value in values { kinds.input_type(kind, name) == value.value_type() }
+}
+
 fn climbs(ranks: Map<NodeId, Int>, link: Link) -> Bool {
   ranks.get(link.from.node) is some(low) and ranks.get(link.to.node) is some(high) and low < high
 }
@@ -51,6 +57,7 @@ pub fn Circuit.new() -> Circuit { Circuit {} }
 
 pub fn Circuit.add_node(edit self, id: NodeId, take node: Node) {
   require not @nodes.has(id)
+  proved require suits(node.kind, node.values)
   claim identical(@links, old @links)
   claim @nodes.get(id)?.kind == (old node).kind
   claim every other: NodeId {
@@ -63,6 +70,7 @@ pub fn Circuit.add_node(edit self, id: NodeId, take node: Node) {
 
 pub fn Circuit.set_values(edit self, id: NodeId, values: Map<Text, Value>) {
   require @nodes.has(id)
+  proved require @nodes.get(id) is some(node) and suits(node.kind, values)
   claim identical(@links, old @links)
   claim every other: NodeId { @nodes.get(other)?.kind == (old @nodes).get(other)?.kind }
   claim every name, value in values { identical(@nodes.get(id)?.values.get(name), some(value)) }
@@ -93,6 +101,14 @@ pub fn Circuit.remove_nodes(edit self, ids: Set<NodeId>) {
 // The nodes, each after all of those that feed it.
 pub fn Circuit.order(self) -> List<NodeId> {
   claim every id: NodeId { result.has(id) == @nodes.has(id) }
+  claim every at, id in result {
+    every _, link in @links {
+      if link.to.node == id { result[..at].has(link.from.node) }
+    }
+  }
+
+  claim never panics
+  claim terminates
 
   @nodes.keys().sorted_by(id => @ranks[id])
 }

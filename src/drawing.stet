@@ -25,16 +25,30 @@ pub data NodeFault is Json { node: NodeId, reason: Fault }
 pub data Drawing is Json { shapes: List<Shape> = [], faults: List<NodeFault> = [] }
 
 pub fn draw(circuit: Circuit) -> Drawing {
+  claim never panics
+  claim terminates
+
   sources = Map.of(circuit.links.values(), link => (link.to, link.from.node))
+  prove every input, source in sources {
+    any _, link in circuit.links { link.to == input and link.from.node == source }
+  }
+
   var outputs = Map<NodeId, List<Value>>(), drawing = Drawing {}
-  for id in circuit.order() {
+  order = circuit.order()
+  for at, id in order {
+    invariant are_typed(circuit, outputs)
+    invariant every done in order[..at] {
+      outputs.has(done) or kinds.output_type(circuit.nodes[done].kind) is none
+    }
+
     node = circuit.nodes[id]
     if kinds.output_type(node.kind) is none { continue }
     var output = List<Value>()
-    each_run(
-      gather(id, node, sources, outputs),
-      args => compute(node.kind, args, edit output),
-    ) catch Fault(reason) {
+    each_run(gather(id, node, sources, outputs), args => {
+      invariant every value in output { value.value_type() == kinds.output_type(node.kind) }
+
+      compute(node.kind, args, edit output)
+    }) catch Fault(reason) {
       drawing.faults.push(NodeFault { node: id, reason })
       output.clear()
     }
@@ -60,6 +74,20 @@ pub fn draw(circuit: Circuit) -> Drawing {
   drawing
 }
 
+spec fn are_typed(circuit: Circuit, outputs: Map<NodeId, List<Value>>) -> Bool {
+  every id, output in outputs {
+    circuit.nodes.get(id) is some(node)
+      and every value in output { value.value_type() == kinds.output_type(node.kind) }
+  }
+}
+
+// Whether these are one value for each of a kind's inputs, in order, and of their types.
+spec fn are_args_of(kind: Kind, args: [Value]) -> Bool {
+  args.size == kinds.inputs(kind).size and every at, arg in args {
+    arg.value_type() == kinds.inputs(kind)[at].default.value_type()
+  }
+}
+
 // Returns the list on each of a node's inputs, in the order that kinds.stet gives them.
 fn gather(
   id: NodeId,
@@ -67,24 +95,59 @@ fn gather(
   sources: Map<Terminal, NodeId>,
   outputs: Map<NodeId, List<Value>>,
 ) -> List<List<Value>> {
+  proved require circuit.suits(node.kind, node.values)
+  proved require every input, source in sources {
+    if input.node == id {
+      outputs.get(source) is some(output) and every value in output {
+        value.value_type() == kinds.input_type(node.kind, input.port)
+      }
+    }
+  }
+
+  claim never panics
+  claim result.size == kinds.inputs(node.kind).size
+  claim every at, list in result {
+    every value in list {
+      value.value_type() == kinds.inputs(node.kind)[at].default.value_type()
+    }
+  }
+
+  prove every input in kinds.inputs(node.kind) {
+    kinds.input_type(node.kind, input.name) == input.default.value_type()
+  }
+
   kinds.inputs(node.kind).map(input => match sources.get(Terminal { node: id, port: input.name }) {
     some(source) => copy outputs[source]
     none => [node.values.get(input.name) else input.default]
   })
 }
 
-fn each_run<E>(lists: [List<Value>], run: fn([Value]) fails E) {
+inline fn each_run<E>(lists: [List<Value>], run: fn([Value]) fails E) {
   if lists.any(list => list.is_empty()) { return }
   longest = lists.map(list => list.size).max() else return
   var args = lists.map(list => list[0])
   for turn in 0..longest {
-    for at, list in lists { args[at] = list[turn % list.size] }
+    pick_args(edit args, lists, turn)
     run(args)
   }
 }
 
+fn pick_args(edit args: [Value], lists: [List<Value>], turn: Size) {
+  proved require args.size == lists.size and every list in lists { list.size > 0 }
+  claim never panics
+  claim every at, list in lists { identical(args[at], list[turn % list.size]) }
+
+  for at, list in lists { args[at] = list[turn % list.size] }
+}
+
 // Adds what one run of a node gives to its output.
 fn compute(kind: Kind, args: [Value], edit output: List<Value>) {
+  proved require are_args_of(kind, args) and kinds.output_type(kind) is not none
+  claim never panics
+  claim if every value in old output { value.value_type() == kinds.output_type(kind) } {
+    every value in output { value.value_type() == kinds.output_type(kind) }
+  }
+
   match (kind, args) {
     (:number, [value]) => give(edit output, value)
     (:range, [:number(count), :number(start), :number(step)]) => for i in 0..count_of(count) {
@@ -121,6 +184,9 @@ fn compute(kind: Kind, args: [Value], edit output: List<Value>) {
 }
 
 fn shape(node: NodeId, kind: Kind, args: [Value]) -> Shape {
+  proved require are_args_of(kind, args) and kinds.output_type(kind) is none
+  claim never panics
+
   match (kind, args) {
     (:circle, [:point(center), :number(radius), :color(color)]) =>
       :circle(Circle { node, center, radius: size_of(radius), color })

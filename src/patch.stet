@@ -328,6 +328,8 @@ fn Patch.set_values(edit self, id: NodeId, values: Map<Text, Value>) {
 }
 
 fn check_values(kind: Kind, values: Map<Text, Value>) {
+  claim succeeds == circuit.suits(kind, values)
+
   for name, value in values {
     takes = kinds.input_type(kind, name) else fail Refusal.no_such_input
     if value.value_type() != takes { fail Refusal.wrong_type }

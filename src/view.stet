@@ -46,10 +46,8 @@ pub data GroupPort { group: GroupId, port: Text }
 
 pub data UnplacedView { id: WireId, author: Text, from: End, to: End, problem: Problem }
 
-pub fn of(patch: Patch) -> PatchView { with_drawing(patch, drawing.draw(patch.circuit)) }
-
-fn with_drawing(patch: Patch, take drawn: Drawing) -> PatchView {
-  // The graph of any patch can be shown.
+pub fn of(patch: Patch) -> PatchView {
+  // Any patch can be shown, with its drawing.
   claim never panics
   claim terminates
 
@@ -75,7 +73,7 @@ fn with_drawing(patch: Patch, take drawn: Drawing) -> PatchView {
     }
   }
 
-  Drawing { shapes, faults } = take drawn
+  Drawing { shapes, faults } = drawing.draw(patch.circuit)
   PatchView {
     title: patch.title,
     revision: patch.revision,
