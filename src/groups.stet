@@ -435,6 +435,13 @@ pub fn Groups.has_ports_for(self, link: Link) -> Bool {
 // The ports that a placed link passes through, in order.
 pub fn Groups.route(self, link: Link) -> List<(GroupId, Text)> {
   proved require @is_routed(link)
+
+  // Each step is the port for one of the link's own ends, on a boundary that it crosses.
+  claim every step in result {
+    @all.get(step.0) is some(group)
+      and any terminal, name in group.ports { name == step.1 and @crosses(link, step.0, terminal) }
+  }
+
   claim never panics
   claim terminates
 
@@ -488,6 +495,7 @@ pub fn Groups.open_ports(edit self, link: Link) {
 // Puts a new node in a group.
 pub fn Groups.add_node(edit self, node: NodeId, group: GroupId) {
   claim @keeps_routes(old self, other => other == node)
+  claim if @all.has(group) { succeeds and @homes.get(node) == group }
   claim every other: NodeId {
     if @lists(other) { (old self).lists(other) or other == node }
   }
@@ -698,6 +706,7 @@ pub fn Groups.unfold(edit self, id: GroupId) {
   claim @keeps_routes(old self, _ => false)
 
   claim @names_nothing_new(old self)
+  claim succeeds == ((old self).find(id) is not none) and not @all.has(id)
 
   if @former.has(id) { return }
   nodes = @nodes_in(id)
@@ -886,6 +895,7 @@ pub fn Groups.remove(edit self, id: GroupId) {
   claim @keeps_routes(old self, _ => false)
   claim @names_nothing_new(old self)
   claim @keeps_groups_outside(old self, id)
+  claim every other, _ in @all { not (old self).is_within(id, other) }
 
   doomed = [id] + @groups_in(id)
   for at, each_id in doomed {

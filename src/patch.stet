@@ -109,6 +109,11 @@ pub fn Patch.apply(edit self, editor: Editor, change: Edit) -> Receipt {
       and identical(drawing.draw(@circuit), drawing.draw(old @circuit))
   }
 
+  // Any group that's there, or that's remembered, can be ungrouped.
+  claim if change is :ungroup(one) {
+    succeeds == ((old @groups).find(one.group) is not none) and not @groups.all.has(one.group)
+  }
+
   // A new node or group doesn't take the place of one that's there.
   claim if succeeds and result.node is some(id) {
     @circuit.nodes.has(id) and not (old @circuit).nodes.has(id)
