@@ -30,10 +30,7 @@ pub type Circuit {
   claim every _, link in @links { link.from.port == kinds.output_name }
   claim every _, node in @nodes { suits(node.kind, node.values) }
   // An input never has two wires.
-  // allow(slow-guard): A patch limits its wires, and this only runs as saved rows are read.
-  claim every a, first in @links {
-    every b, second in @links { a == b or first.to != second.to }
-  }
+  claim inputs_differ(@links)
 
 pub Circuit is store.Row
 
@@ -42,6 +39,25 @@ fn types_agree(nodes: Map<NodeId, Node>, link: Link) -> Bool {
   target = nodes.get(link.to.node) else return false
   gives = kinds.output_type(source.kind) else return false
   kinds.input_type(target.kind, link.to.port) == gives
+}
+
+// The store tests this each time that a patch is saved, so it doesn't compare every pair.
+fn inputs_differ(links: Map<WireId, Link>) -> Bool {
+  claim never panics
+  claim result == every a, first in links {
+    every b, second in links { a == b or first.to != second.to }
+  }
+
+  var holders = Map<Terminal, WireId>()
+  for id, link in links {
+    invariant every done, held in links { _rest.has(done) or holders.get(held.to) == done }
+    invariant every input, done in holders { links.get(done)?.to == input and not _rest.has(done) }
+
+    if holders.has(link.to) { return false }
+    holders[link.to] = id
+  }
+
+  true
 }
 
 // Whether each value is for one of this kind's inputs, and of its type.

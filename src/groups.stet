@@ -36,7 +36,7 @@ spec fn Group.is_well_named(self) -> Bool {
   names_differ(@ports) and every _, name in @ports { port_number(name) <= @last_port }
 }
 
-// This is tested as a patch is read, so it doesn't compare every pair.
+// This is tested each time that a patch is saved or read back, so it doesn't compare every pair.
 fn names_differ(ports: Map<Terminal, Text>) -> Bool {
   claim never panics
   claim result == every a, first in ports {
@@ -103,7 +103,7 @@ spec fn reaches_top(all: Map<GroupId, Group>, place: GroupId?, steps: Int) -> Bo
   steps > 0 and all.get(id) is some(group) and reaches_top(all, group.parent, steps - 1)
 }
 
-// This is tested as a patch is read, which can't run a recursive spec.
+// The store tests this as a patch is saved or read back, and can't run a recursive spec.
 fn is_sound_tree(all: Map<GroupId, Group>) -> Bool {
   claim never panics
   claim terminates
@@ -214,7 +214,7 @@ pub spec fn Groups.fits(self, circuit: Circuit) -> Bool {
     }
 }
 
-// The same as `fits`, in a form that can be tested as a patch is read.
+// The same as `fits`, in a form that the store can test.
 pub spec fn Groups.is_backed_by(self, circuit: Circuit) -> Bool {
   opaque
   (every node, _ in @homes { circuit.nodes.has(node) })
@@ -422,7 +422,7 @@ fn Groups.crossings(self, link: Link) -> List<(GroupId, Terminal)> {
     + entering[shared..].map(id => (id, copy link.to))
 }
 
-// This is tested as a patch is read.
+// The store tests this as a patch is saved or read back.
 pub fn Groups.has_ports_for(self, link: Link) -> Bool {
   claim never panics
   claim terminates
