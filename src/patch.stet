@@ -665,5 +665,9 @@ fn Patch.remove_group(edit self, editor: Editor, id: GroupId) {
   // Whoever ungrouped it wanted its nodes, so this edit doesn't follow them out.
   if not @groups.all.has(id) { fail Refusal.ungrouped }
   @remove_nodes(editor, nodes)
+  spec emptied = @groups
   @groups.remove(id)
+
+  // The two halves of the change are each safe for late edits, and so the whole is.
+  proof groups.changes_add_up(old @groups, emptied, @groups)
 }
