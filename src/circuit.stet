@@ -259,13 +259,11 @@ fn Circuit.downstream(self, start: NodeId) -> Set<NodeId> {
     @links.map((_, link) => (link.from.node, link.to.node)).sorted_by(((from, _)) => @ranks[from])
   prove every hop in hops { is_hop(@links, hop.0, hop.1) }
   var found = Set.of([start])
-  proof feeds_itself(@links, start)
   while @links.any((_, link) => found.has(link.from.node) and not found.has(link.to.node)) {
+    // A node is only added once one that feeds it has been, so a loop that's found is a real one.
     invariant every id in found { feeds(@links, start, id) }
 
     for (from, to) in hops {
-      invariant every id in found { feeds(@links, start, id) }
-
       proof feeds_further(@links, start, from, to)
       if found.has(from) { found.add(to) }
     }

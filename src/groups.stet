@@ -313,8 +313,6 @@ fn Groups.path(self, innermost: GroupId?) -> List<GroupId> {
   claim terminates
   claim result == path_in(@all, innermost)
 
-  proof top_has_no_path(@all)
-  proof path_items(@all, innermost)
   var path = List<GroupId>(), next = innermost
   while next is some(id) {
     invariant is_place(@all, next)

@@ -441,6 +441,9 @@ fn Patch.disconnect(edit self, editor: Editor, id: WireId) {
   if not editor.may_remove(wire.author) { fail Refusal.not_author }
   @circuit.disconnect(id)
   @wires.retain((other, _) => other != id)
+
+  // Without this step, the proof that each link still has its wire takes a long search.
+  prove every other, _ in @circuit.links { @wires.get(other) == (old @wires).get(other) }
 }
 
 // Gives a wire its input, and overrules the wires that held or were waiting for that. If something
@@ -452,10 +455,12 @@ fn Patch.choose(edit self, editor: Editor, id: WireId) {
   claim @groups.keeps_all(old @groups) and keeps_nodes(old @circuit, @circuit)
   claim if succeeds { is_chosen(id, old @circuit, old @wires, @wires) }
 
-  proof groups.no_change_is_safe(@groups)
   if editor.role is not :tutor { fail Refusal.not_tutor }
   wire = @wires.get(id) else fail Refusal.no_such_wire
   link = wire.link() else return
+
+  // The steps below follow this through: the wire ends up placed just if it wins, and the only
+  // other one to change before the waiting ones are overruled is the input's holder.
   spec wins = @circuit.links.has(id) or @circuit.is_sound(link)
   if wire.problem is not none { @retry(id) }
   prove @wires[id].link() == link
@@ -466,6 +471,8 @@ fn Patch.choose(edit self, editor: Editor, id: WireId) {
     prove @circuit.links.get(holder.rival) is some(held) and held.to == link.to
     prove holder.rival != id and is_claim_on(link.to, (old @wires)[holder.rival])
     @unplace(holder.rival, :overruled(Rival { rival: id }))
+
+    // Its only fault was its rival, so the second try can't fail.
     proof circuit.stays_sound(old @circuit, @circuit, link)
     prove @circuit.is_good(link)
     prove @wires[id].link() == link
@@ -485,8 +492,6 @@ fn Patch.choose(edit self, editor: Editor, id: WireId) {
     prove every other, was in old @wires { other == id or @wires.get(other) == was }
     prove every other, was in old @wires {
       if wins and was.problem is none and is_claim_on(link.to, was) { other == id }
-    } by {
-      prove (old @circuit).links.get(other) is some(held) and held.to == link.to
     }
   }
 
@@ -506,7 +511,6 @@ fn Patch.choose(edit self, editor: Editor, id: WireId) {
   if @wires[id].problem is none { @overrule_waiting(link.to, id) }
   prove keeps_wires(old @wires, @wires)
   prove @wires[id].link() == link and wins == (@wires[id].problem is none)
-  prove if @wires[id].problem is some(problem) { (old @circuit).is_true_reason(link, problem) }
 }
 
 // Tries again to place a wire that has a problem.

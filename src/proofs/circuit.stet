@@ -9,12 +9,6 @@ proof fn feeds_by(links: Map<WireId, Link>, from: NodeId, to: NodeId, steps: Ste
   claim if feeds_within(links, from, to, steps.count) { feeds(links, from, to) }
 }
 
-proof fn feeds_itself(links: Map<WireId, Link>, node: NodeId) {
-  claim feeds(links, node, node)
-
-  feeds_by(links, node, node, Steps { count: 0 })
-}
-
 proof fn feeds_further(links: Map<WireId, Link>, start: NodeId, from: NodeId, to: NodeId) {
   require is_hop(links, from, to)
   claim if feeds(links, start, from) { feeds(links, start, to) }
@@ -101,7 +95,6 @@ pub proof fn stays_sound(before: Circuit, after: Circuit, link: Link) {
     if feeds_within(after.links, from, to, steps.count) { feeds(before.links, from, to) }
   } by {
     chain_was_there(before.links, after.links, from, to, steps.count)
-    feeds_by(before.links, from, to, steps)
   }
 }
 

@@ -19,8 +19,6 @@ proof fn path_step(all: Map<GroupId, Group>, id: GroupId) {
   claim path_in(all, id) == path_in(all, all[id].parent) + [id]
   claim 1 <= path_in(all, id).size <= max_depth_of_groups
 
-  prove reaches_top(all, id, max_depth_of_groups)
-
   climb_ends(all, all[id].parent, max_depth_of_groups - 1, max_depth_of_groups)
 }
 
@@ -31,7 +29,6 @@ proof fn path_item(all: Map<GroupId, Group>, place: GroupId?, at: Int) {
   claim path_in(all, path_in(all, place)[at]) == path_in(all, place)[..at + 1]
   decreases path_in(all, place).size
 
-  top_has_no_path(all)
   if place is some(id) {
     path_step(all, id)
     if at < path_in(all, id).size - 1 { path_item(all, all[id].parent, at) }
@@ -48,8 +45,6 @@ proof fn path_items(all: Map<GroupId, Group>, place: GroupId?) {
   require is_tree(all), is_place(all, place)
   claim is_path(all, path_in(all, place))
 
-  top_has_no_path(all)
-  if place is some(id) { path_step(all, id) }
   prove every at, id in path_in(all, place) { all.has(id) and path_in(all, id).size == at + 1 } by {
     path_item(all, place, at)
   }
@@ -69,15 +64,10 @@ proof fn paths_part(all: Map<GroupId, Group>, one: GroupId?, other: GroupId?, sh
   claim a.size <= max_depth_of_groups
 
   path_items(all, one)
-  path_items(all, other)
   prove every at in shared..min(a.size, b.size) { a[at] != b[at] } by {
     path_item(all, one, at)
     path_item(all, other, at)
-    prove a[..at + 1][shared] != b[..at + 1][shared]
   }
-
-  prove every at in shared..a.size { not b.has(a[at]) }
-  prove every at in 0..shared { b[at] == a[at] }
 }
 
 // Groups form a tree if each can be given a depth that's greater than its parent's.
@@ -117,17 +107,9 @@ proof fn tree_is_graded(all: Map<GroupId, Group>) {
       and is_place(all, group.parent)
       and path_in(all, id).size == path_in(all, group.parent).size + 1
   }
-
-  prove every id, group in all {
-    1 <= path_in(all, id).size <= max_depth_of_groups
-      and is_place(all, group.parent)
-      and path_in(all, id).size == path_in(all, group.parent).size + 1
-  } by {
-    path_step(all, id)
-  }
 }
 
-// Every group of `part` is in `whole`, with the same parent.
+// Each of `some_groups` is in `whole`, with the same parent.
 spec fn is_part(some_groups: Map<GroupId, Group>, whole: Map<GroupId, Group>) -> Bool {
   every id, group in some_groups {
     whole.get(id) is some(other) and other.parent == group.parent
@@ -202,7 +184,6 @@ proof fn folding_keeps_tree(
     path_step(before, id)
   }
 
-  prove not sinks(before, parent, inner, depth)
   graded_is_tree(after, id => if id == new {
     depth + 1
   } else {
@@ -252,8 +233,6 @@ proof fn unfolded_path(
     == (id != gone and path_in(before, place).has(id))
   decreases path_in(before, place).size
 
-  top_has_no_path(before)
-  top_has_no_path(after)
   if place is some(inner) {
     path_step(before, inner)
     unfolded_path(before, after, gone, before[inner].parent, id)
@@ -302,7 +281,6 @@ proof fn removing_keeps_tree(
     path_step(before, id)
   }
 
-  tree_is_graded(before)
   graded_is_tree(after, id => path_in(before, id).size)
 }
 
@@ -361,31 +339,13 @@ spec fn original_of(id: GroupId, last: GroupId, originals: [GroupId]) -> GroupId
   if 0 <= at < originals.size { originals[at] } else { none }
 }
 
+// What late edits can rely on after each of two changes, they can rely on after both.
 pub proof fn changes_add_up(first: Groups, second: Groups, third: Groups) {
   claim if second.follows(first) and third.follows(second) { third.follows(first) }
   claim if second.keeps_all(first) and third.keeps_all(second) { third.keeps_all(first) }
 }
 
-pub proof fn no_change_is_safe(groups: Groups) {
-  claim groups.follows(groups) and groups.keeps_all(groups)
-}
-
 pub proof fn backed_means_fits(groups: Groups, circuit: Circuit) {
   about groups.is_backed_by(circuit)
   claim groups.is_backed_by(circuit) == groups.fits(circuit)
-
-  prove every node, _ in groups.homes { groups.lists(node) }
-  prove every _, group in groups.all {
-    every terminal, _ in group.ports { groups.offers(terminal) }
-  }
-
-  prove every _, former in groups.former {
-    every node in former.nodes { groups.lists(node) }
-  }
-
-  prove every _, former in groups.former {
-    every terminal, _ in former.group.ports {
-      if former.nodes.has(terminal.node) { groups.offers(terminal) }
-    }
-  }
 }
