@@ -1,0 +1,260 @@
+// The terms that the claims about groups are written in.
+part of groups
+
+fn port_number(name: Str) -> Int { name.cut_last('_').1?.to_int() else 0 }
+
+// No two ports share a name, and the next name to be made is new.
+spec fn Group.is_well_named(self) -> Bool {
+  names_differ(@ports) and every _, name in @ports { port_number(name) <= @last_port }
+}
+
+// This is tested each time that a patch is saved or read back, so it doesn't compare every pair.
+fn names_differ(ports: Map<Terminal, Text>) -> Bool {
+  claim never panics
+  claim result == every a, first in ports {
+    every b, second in ports { a == b or first != second }
+  }
+
+  var terminals = Map<Text, Terminal>()
+  for terminal, name in ports {
+    invariant every done, done_name in ports { _rest.has(done) or terminals.get(done_name) == done }
+    invariant every done_name, done in terminals {
+      ports.get(done) == done_name and not _rest.has(done)
+    }
+
+    if terminals.has(name) { return false }
+    terminals[name] = terminal
+  }
+
+  true
+}
+
+// Each port here is one that `earlier` had, or has a name that hadn't been given out.
+spec fn Group.follows(self, earlier: Group) -> Bool {
+  earlier.last_port <= @last_port and every terminal, name in @ports {
+    earlier.ports.get(terminal) == name or port_number(name) > earlier.last_port
+  }
+}
+
+// Going from each group to its parent reaches the top level, within the limit on depth.
+spec fn is_tree(all: Map<GroupId, Group>) -> Bool {
+  opaque
+  every id, _ in all { reaches_top(all, id, max_depth_of_groups) }
+}
+
+spec fn reaches_top(all: Map<GroupId, Group>, place: GroupId?, steps: Int) -> Bool {
+  decreases max(steps, 0)
+
+  id = place else return true
+  steps > 0 and all.get(id) is some(group) and reaches_top(all, group.parent, steps - 1)
+}
+
+// The store tests this as a patch is saved or read back, and can't run a recursive spec.
+fn is_sound_tree(all: Map<GroupId, Group>) -> Bool {
+  claim never panics
+  claim terminates
+  claim result == is_tree(all)
+
+  all.all((id, _) => is_rooted(all, id))
+}
+
+fn is_rooted(all: Map<GroupId, Group>, id: GroupId) -> Bool {
+  claim never panics
+  claim terminates
+  claim result == reaches_top(all, id, max_depth_of_groups)
+
+  var place: GroupId? = id
+  for step in 0..max_depth_of_groups {
+    invariant reaches_top(all, id, max_depth_of_groups)
+      == reaches_top(all, place, max_depth_of_groups - step)
+
+    place = (all.get(place else return true) else return false).parent
+  }
+
+  place is none
+}
+
+// A place is a group, or the top level.
+spec fn is_place(all: Map<GroupId, Group>, place: GroupId?) -> Bool {
+  if place is some(id) { all.has(id) }
+}
+
+// The groups from the top level down to this place.
+spec fn path_in(all: Map<GroupId, Group>, place: GroupId?) -> [GroupId] {
+  opaque
+  climb(all, place, max_depth_of_groups)
+}
+
+spec fn climb(all: Map<GroupId, Group>, place: GroupId?, steps: Int) -> [GroupId] {
+  decreases max(steps, 0)
+
+  id = place else return []
+  if steps > 0 and all.get(id) is some(group) {
+    climb(all, group.parent, steps - 1) + [id]
+  } else {
+    []
+  }
+}
+
+// Whether a node is inside a group, at any depth.
+pub spec fn Groups.holds(self, group: GroupId, node: NodeId) -> Bool {
+  path_in(@all, @homes.get(node)).has(group)
+}
+
+// Whether a link passes through this group's boundary, where it needs a port for this terminal.
+spec fn Groups.crosses(self, link: Link, id: GroupId, terminal: Terminal) -> Bool {
+  @holds(id, link.from.node) != @holds(id, link.to.node)
+    and terminal == if @holds(id, link.from.node) { link.from } else { link.to }
+}
+
+// Whether a link has a port on each boundary that it crosses.
+pub spec fn Groups.is_routed(self, link: Link) -> Bool {
+  opaque
+  every id: GroupId {
+    (if @crosses(link, id, link.from) { @has_port(id, link.from) })
+      and if @crosses(link, id, link.to) { @has_port(id, link.to) }
+  }
+}
+
+spec fn Groups.has_port(self, id: GroupId, terminal: Terminal) -> Bool {
+  @all.get(id) is some(group) and group.ports.has(terminal)
+}
+
+// Whether every node is in the groups that it was in.
+pub spec fn Groups.keeps_members(self, earlier: Groups, except_for: fn(NodeId) -> Bool) -> Bool {
+  every id: GroupId {
+    every node: NodeId {
+      except_for(node) or @holds(id, node) == earlier.holds(id, node)
+    }
+  }
+}
+
+// Whether each link that had its ports still has them, unless it touches one of these nodes.
+pub spec fn Groups.keeps_routes(self, earlier: Groups, has_moved: fn(NodeId) -> Bool) -> Bool {
+  every link: Link {
+    if earlier.is_routed(link) and not has_moved(link.from.node) and not has_moved(link.to.node) {
+      @is_routed(link)
+    }
+  }
+}
+
+// Whether a node is in a group, or is remembered as having been in one.
+pub spec fn Groups.lists(self, node: NodeId) -> Bool {
+  @homes.has(node) or any _, former in @former { former.nodes.has(node) }
+}
+
+// Whether a terminal has a port that can be shown, or that a late reuse would copy.
+pub spec fn Groups.offers(self, terminal: Terminal) -> Bool {
+  (any _, group in @all { group.ports.has(terminal) }) or any _, former in @former {
+    former.nodes.has(terminal.node) and former.group.ports.has(terminal)
+  }
+}
+
+// Whether the circuit has every node and terminal that's named here.
+pub spec fn Groups.fits(self, circuit: Circuit) -> Bool {
+  (every node: NodeId {
+    if @lists(node) { circuit.nodes.has(node) }
+  })
+    and every terminal: Terminal {
+      if @offers(terminal) { circuit.has_terminal(terminal) }
+    }
+}
+
+// The same as `fits`, in a form that the store can test.
+pub spec fn Groups.is_backed_by(self, circuit: Circuit) -> Bool {
+  opaque
+  (every node, _ in @homes { circuit.nodes.has(node) })
+    and (every _, group in @all {
+      every terminal, _ in group.ports { circuit.has_terminal(terminal) }
+    })
+    and every _, former in @former {
+      (every node in former.nodes { circuit.nodes.has(node) })
+        and every terminal, _ in former.group.ports {
+          circuit.has_terminal(terminal) or not former.nodes.has(terminal.node)
+        }
+    }
+}
+
+pub spec fn Groups.names_nothing_new(self, earlier: Groups) -> Bool {
+  (every node: NodeId {
+    if @lists(node) { earlier.lists(node) }
+  })
+    and every terminal: Terminal {
+      if @offers(terminal) { earlier.offers(terminal) }
+    }
+}
+
+// Whether a late edit that was written for `earlier` can't reach another group or port than it
+// meant. Each group here is one of those, or has an id that hadn't been given out.
+pub spec fn Groups.follows(self, earlier: Groups) -> Bool {
+  opaque
+  earlier.last_group <= @last_group
+    and (every id, group in @all {
+      id > earlier.last_group or (earlier.all.get(id) is some(was) and group.follows(was))
+    })
+    and every id, former in @former {
+      id > earlier.last_group or (earlier.find(id) is some(was) and former.group.follows(was))
+    }
+}
+
+// Whether a late edit can still name every group that it could in `earlier`.
+pub spec fn Groups.keeps_groups(self, earlier: Groups) -> Bool {
+  every id: GroupId { earlier.find(id) is none or @find(id) is not none }
+}
+
+// The same, but for this group and those that were inside it.
+pub spec fn Groups.keeps_groups_outside(self, earlier: Groups, gone: GroupId) -> Bool {
+  every id: GroupId {
+    earlier.find(id) is none or @find(id) is not none or earlier.is_within(gone, id)
+  }
+}
+
+pub spec fn Groups.is_within(self, outer: GroupId, id: GroupId) -> Bool {
+  @all.has(id) and path_in(@all, id).has(outer)
+}
+
+// Whether each group that's in both still has all its ports, but for those of nodes that have gone.
+pub spec fn Groups.keeps_ports(self, earlier: Groups, has_gone: fn(NodeId) -> Bool) -> Bool {
+  every id: GroupId {
+    if earlier.find(id) is some(was) and @find(id) is some(group) {
+      every terminal, name in was.ports {
+        group.ports.get(terminal) == name or has_gone(terminal.node)
+      }
+    }
+  }
+}
+
+pub spec fn Groups.keeps_all(self, earlier: Groups) -> Bool {
+  opaque
+  @keeps_groups(earlier) and @keeps_ports(earlier, _ => false)
+}
+
+// Whether this group could be ungrouped within the limit on what's remembered, even if it held
+// every node that's in a group.
+pub spec fn Groups.has_room_to_remember(self, id: GroupId) -> Bool {
+  weight_of(@former) + 1 + @homes.size + (@all.get(id)?.ports.size else 0) <= max_remembered
+}
+
+spec fn weight_of(former: Map<GroupId, Former>) -> Int {
+  former.entry_list().sum(it => 1 + it.value.nodes.size + it.value.group.ports.size)
+}
+
+// Whether this end names a group's port that stands for this terminal.
+pub spec fn Groups.is_port_for(self, end: End, terminal: Terminal) -> Bool {
+  end.group is some(id) and @find(id) is some(group) and group.ports.get(terminal) == end.port
+}
+
+// An end that names a group's port goes to that port's terminal, and any other stays as it is.
+pub spec fn Groups.leads_to(self, sent: End, kept: End) -> Bool {
+  (kept == sent or (kept.terminal() is some(terminal) and @is_port_for(sent, terminal)))
+    and every terminal: Terminal {
+      if @is_port_for(sent, terminal) { kept.terminal() == terminal }
+    }
+}
+
+// Whether a terminal is the copy of one that has a port.
+pub spec fn Groups.is_copied(self, terminal: Terminal, new_nodes: Map<NodeId, NodeId>) -> Bool {
+  any node, new_node in new_nodes {
+    new_node == terminal.node and @offers(Terminal { node, port: terminal.port })
+  }
+}
