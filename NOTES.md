@@ -18,6 +18,8 @@
 5. My late edit reaches the node that I meant, however it has been grouped or ungrouped since.
 6. Only the tutor decides between competing wires.
 7. Only a patch's tutor and students can see it or change it.
+8. An id or a port's name that I've seen never comes to mean something else.
+9. No edit leaves a patch that can't be shown.
 
 ## Other rules
 - A tutor adds any member by name, without asking them. A student may leave, and the tutor may not.
@@ -27,6 +29,7 @@
 - An edit's reply has the patch as it is just afterward, which may include others' newer edits.
 - An unplaced wire keeps the reason that it last failed with. It's only tried again when the tutor
   chooses it, even if its input has become free. A new wire may take a free input at once.
+- A wire that named a group or a port that wasn't there is never placed, even if the tutor chooses it.
 - The tutor's own wire competes like any other.
 - A wire that has several things wrong gets the first of: a missing end, its type, a loop, a rival.
 - A new group goes in the innermost place that holds all of its members. If one of them has been put
@@ -36,4 +39,6 @@
   the oldest are forgotten first. An edit that names a forgotten one is told `no_such_group`.
 - A late `reuse` of an ungrouped group copies the nodes that it had, without its inner groups. A late
   `remove_group` is refused.
+- A late `add_node` or `reuse` goes where the ungrouped group's members went. It's told
+  `no_such_group` if that place has been removed, and a `reuse` is told `too_deep` if it's 8 deep.
 - Newer nodes' shapes are drawn on top. A node that would take the drawing past its limit draws none.

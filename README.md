@@ -78,25 +78,59 @@ those limits takes about 0.1 s.
 
 ## What's proved and what's tested
 
-Proved, for every patch and every edit:
-- Grouping and ungrouping leave the nodes, the wires and the computed drawing exactly as they were.
-- No input has two accepted wires, no chain of them forms a loop, and each joins an output to an
-  input of the same type, as the catalog gives them.
-- Every wire is either accepted or has a reason. One that's sent is kept unless the patch is full,
-  an end that names a node stays on that node, and only a `disconnect` by its author or the tutor
-  takes it out of the patch.
-- A student's edit never places a waiting wire, and never unplaces one that isn't attached to a node
-  of their own.
-- A saved patch is only opened for a member of it, and as tutor only for its tutor.
+Proved, for every patch and every edit (`Patch.apply` and `Patch` in src/patch.stet):
+- **The drawing.** Grouping and ungrouping leave the nodes, the wires and the computed drawing exactly
+  as they were.
+- **Accepted wires.** No input has two, no chain of them forms a loop, and each joins an output to an
+  input of the same type.
+- **Sending a wire.** It's kept unless the patch is full, and no other wire changes. It's placed just
+  if its ends exist, its types agree, it closes no loop and its input is free. Otherwise its reason
+  is true at that moment, and is the first that applies in the order that NOTES.md gives.
+- **Keeping a wire.** Every wire is either accepted or has a reason. Only a `disconnect` by its author
+  or the tutor takes it out of the patch. Only the tutor's choice, or the removal of one of its nodes,
+  places it later, unplaces it or changes its reason.
+- **The tutor's choice.** The tutor may choose any wire, and nobody else may. It takes its input
+  unless something other than a rival is wrong with it, and the wires that held or were competing for
+  that input are then overruled. No other wire changes. A student's edit never places a waiting wire,
+  and never unplaces one that isn't attached to a node of their own.
+- **Late edits.** A wire's end that names a node stays on that node. One that names a group's port
+  goes to the input or output behind it, even if the group has been ungrouped. Over any number of
+  edits, a port's name never comes to mean anything else, and no id of a node, a wire or a group is
+  used twice. A `set` that's accepted reaches the node that it names.
+- **How long a port works.** It lasts until its node is removed, or its group is removed or forgotten.
+  Only ungrouping forgets groups. It forgets none if there's room to remember this one with its ports
+  and as many nodes as are in any group at all.
+- **Removing.** A node only goes when its author or the tutor removes it, or a group that it's in.
+  Removing a group takes no group but it and those inside it.
+- **Showing a patch.** Groups form a tree at most 8 deep, every placed wire has a port on each
+  boundary that it crosses, and every port stands for an input or output that exists. Working out a
+  patch's graph and shapes always ends, and never panics.
 
-Checked on every change: only members edit a patch, only its tutor deletes it or changes who else
-is in it, and the quotas on patches and members hold.
+Proved, for every route:
+- A saved patch is opened just for its members, and as tutor only for its tutor. The patch or refusal
+  that `access.open` gives someone doesn't depend on any patch where they have no seat.
+- Only members edit a patch, only its tutor creates or deletes it, and only its tutor changes who
+  else is in it.
+
+Where the proofs stop:
+- They take the catalog in src/kinds.stet and the limits from the code, and take the server library's
+  word for storing rows. They don't cover running out of memory or time.
+- They end at the edit that `Patch.apply` is given, and at the view that's made from its result. That
+  a route passes on the right caller and edit, and saves that result, is only tested.
+- They say nothing of an edit that panics, which saves nothing. Nor do they say when `add_node`,
+  `set`, `disconnect`, `group`, `reuse` or a removal has to be accepted.
+
+Checked at run time: the quotas on patches and members, on every change. The store also tests the
+rules about a single patch's wires, groups and ports each time that it saves one or reads one back.
 
 Only tested:
-- That a good wire is accepted, that a reason is the right one, and what `choose` does. Random mixes
-  of late edits are compared with a model that has no groups.
-- Creating ports, following a group's port to its node, where a late edit's node or group ends up,
-  and what `reuse` copies.
-- What each kind of node computes, and the JSON and SVG that are sent.
-- That the routes pass on the right caller, keep workshops apart, and lose no acknowledged edit to a
-  race, a crash or a failing disk.
+- Which edits are refused, and why. What a new group takes in, where a late edit's node or group ends
+  up, what `reuse` copies, and that the wires in a copy are placed. Random mixes of all ten edits,
+  from the tutor and two students and often late, are compared with a model whose wires and drawing
+  know nothing of groups.
+- The limits on nodes, wires, groups, lists and shapes, and that the oldest ungrouped groups are the
+  ones forgotten.
+- What each kind of node computes, and the JSON and SVG that are sent, including `via` and the pages
+  of `GET /patches`.
+- That no whole reply tells an outsider of a patch, and that no acknowledged edit is lost to a race, a
+  crash or a failing disk.
