@@ -125,7 +125,13 @@ pub fn Patch.apply(edit self, editor: Editor, change: Edit) -> Receipt {
   }
 
   // Apart from the tutor's choice, a wire's standing only changes when one of its nodes is removed.
-  claim if change is not :choose(_) { keeps_standings(old @wires, @wires, @circuit) }
+  claim if change is not :choose(_) {
+    keeps_standings(
+      old @wires,
+      @wires,
+      node => (old @circuit).nodes.has(node) and not @circuit.nodes.has(node),
+    )
+  }
 
   // A node only goes if its author or the tutor removes it, or a group that it's in.
   claim every id, node in old @circuit.nodes {
@@ -213,7 +219,11 @@ fn Patch.remove_nodes(edit self, editor: Editor, ids: Set<NodeId>) {
         and (editor.role is :tutor or ends_at_node_of(editor.id, wire, old @circuit)))
   }
 
-  claim keeps_standings(old @wires, @wires, @circuit)
+  claim keeps_standings(
+    old @wires,
+    @wires,
+    node => (old @circuit).nodes.has(node) and not @circuit.nodes.has(node),
+  )
   claim if fails { identical(self, old self) }
   claim if succeeds {
     every id, node in old @circuit.nodes {

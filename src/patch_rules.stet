@@ -76,13 +76,13 @@ spec fn keeps_wires_as_they_are(before: Map<WireId, Wire>, after: Map<WireId, Wi
 spec fn keeps_standings(
   before: Map<WireId, Wire>,
   after: Map<WireId, Wire>,
-  circuit: Circuit,
+  is_removed: fn(NodeId) -> Bool,
 ) -> Bool {
   every id, was in before {
     if after.get(id) is some(now) and now.problem != was.problem {
       now.problem is some(:node_removed)
         and now.link() is some(link)
-        and not (circuit.nodes.has(link.from.node) and circuit.nodes.has(link.to.node))
+        and (is_removed(link.from.node) or is_removed(link.to.node))
     }
   }
 }
