@@ -248,6 +248,36 @@ test "whatever fails, an acknowledged wire is kept and a retry doesn't add it tw
   })
 }
 
+test "an edit that races with its student's removal is refused only if it isn't saved"
+    with scenarios {
+  with_server(() => {
+    shop = open_workshop()
+    seat = add_student(shop.tess, shop.path, "ann")
+    replies = simulate(only: [], () => tasks.map_index(3, i => {
+      if i < 2 { shop.send(shop.ann, add_node("ring")) } else { shop.tess.delete(seat) }
+    }))
+
+    expect replies[..2].all(reply => reply.status() is 200 | 404) and replies[2].status() == 204
+    expect shop.tess.get(shop.path).int_at("nodes.size")
+      == replies.count(reply => reply.status() == 200)
+  })
+}
+
+test "a student who retries a saved edit after losing the patch gets only its result"
+    with scenarios {
+  is_deleted = each(false, true)
+  with_server(() => {
+    shop = open_workshop()
+    ann = shop.ann.with_header("idempotency-key", "k")
+    expect shop.send(ann, add_node("ring")).int_at("patch.revision") == 1
+
+    seat = add_student(shop.tess, shop.path, "ann")
+    expect shop.tess.delete(if is_deleted { shop.path } else { seat }).status() == 204
+    repeat = shop.send(ann, add_node("ring"))
+    expect repeat.status() == 200 and repeat.body == `{"result":{"node":1}}`
+  })
+}
+
 // A tutor can send these in order to a new patch. `word` is saved in it.
 fn every_edit(word: Str) -> List<Text> {
   [
