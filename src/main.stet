@@ -20,6 +20,12 @@ import ./state { database }
 // A saved patch can only be read through access.open, which looks for the reader's seat.
 claim never uses private_rows.read_as except [access.open]
 
+// Under load, a read may end its whole request with an error. After a write, that would tell
+// someone that it had failed although it's saved.
+claim before saved_state.Database.read inside http.run_route {
+  saved_state.Database.write never called
+}
+
 fn add_routes(edit router: http.Router<Text>) {
   accounts.add_routes(edit router)
   kind_routes.add_routes(edit router)

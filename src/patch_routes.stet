@@ -3,6 +3,7 @@ import error
 import json { Json }
 import server/http { Created, Reply, Request, Response, SignedIn }
 import server/private_rows { Private }
+import server/saved_state
 import server/verbs { Verbs }
 import ./access
 import ./drawing
@@ -71,6 +72,11 @@ data EditReply is Json { result: Receipt, patch: PatchView }
 // The shapes are computed after the change, so that other writers don't wait for them. That also
 // leaves only the receipt to store for a repeat, which then gets the patch as it is by then.
 fn apply_edit(caller: SignedIn<Text>, request: Request, id: Str, change: Edit) -> Response {
+  // An edit that has been saved is never reported as refused.
+  claim every saved_state.Database.write returned saved {
+    succeeds and result.status == saved.status
+  }
+
   saved = database.write(request, caller, (state, tx) => {
     opened = access.open(state, tx.user_id, id)
     var patch = copy opened.patch
