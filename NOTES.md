@@ -20,6 +20,7 @@
 7. Only a patch's tutor and students can see it or change it.
 8. An id or a port's name that I've seen never comes to mean something else.
 9. No edit leaves a patch that can't be shown.
+10. I'm never told that my edit was refused if it was saved.
 
 ## Other rules
 - A tutor adds any member by name, without asking them. A student may leave, and the tutor may not.

@@ -42,7 +42,8 @@ The group gains the port `center_1`, and the wire has `"via":[{"group":1,"port":
 | `DELETE /patches/:id/members/:member` | Removes a student, by id (the tutor, or that student) |
 
 A refusal is `{"error": code, "message": text}`. Send an `idempotency-key` header with a write, so
-that it's safe to retry.
+that it's safe to retry. An edit that's saved gets 200 and its `result`. The `patch` is left out if
+you can no longer open it, or the server is too busy to draw it.
 
 ## Edits
 
@@ -111,6 +112,8 @@ Proved, for every route:
   that `access.open` gives someone doesn't depend on any patch where they have no seat.
 - Only members edit a patch, only its tutor creates or deletes it, and only its tutor changes who
   else is in it.
+
+It's also proved that once the store has accepted an edit, its handler doesn't return a refusal.
 
 Where the proofs stop:
 - They take the catalog in src/kinds.stet and the limits from the code, and take the server library's

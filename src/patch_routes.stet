@@ -67,7 +67,7 @@ fn show_picture(caller: SignedIn<Text>, request: Request, id: Str) -> Response {
   http.bytes(200, "image/svg+xml", picture.into_bytes())
 }
 
-data EditReply is Json { result: Receipt, patch: PatchView }
+data EditReply is Json { result: Receipt, patch: PatchView? = none }
 
 // The shapes are computed after the change, so that other writers don't wait for them. That also
 // leaves only the receipt to store for a repeat, which then gets the patch as it is by then.
@@ -94,9 +94,18 @@ fn apply_edit(caller: SignedIn<Text>, request: Request, id: Str, change: Edit) -
   if saved.status != 200 { return saved }
   body = saved.bytes()?.utf8() else panic("a receipt is text")
   result = json.try_decode<Receipt>(body) else panic("an edit responds with its receipt")
-  database.read(request, state => {
-    http.json_of(200, EditReply { result, patch: view.of(access.open(state, caller.id, id).patch) })
-  })
+
+  // The edit is saved, so its result is sent even if the editor has since lost their seat, or too
+  // many drawings are waiting.
+  latest = database.state()
+  reply = request.compute(() => {
+    patch = view.of(access.open(latest, caller.id, id).patch)
+    json.encode(EditReply { result, patch })
+  }) catch _ {
+    json.encode(EditReply { result })
+  }
+
+  http.json(200, reply)
 }
 
 fn delete(caller: SignedIn<Text>, request: Request, id: Str) -> Response {
