@@ -98,6 +98,9 @@ Proved, for every patch and every edit (`Patch.apply` and `Patch` in src/patch.s
   goes to the input or output behind it, even if the group has been ungrouped. Over any number of
   edits, a port's name never comes to mean anything else, and no id of a node, a wire or a group is
   used twice. A `set` that's accepted reaches the node that it names.
+- **Nodes and values.** A node belongs to whoever added or copied it, and its author and kind never
+  change. `add_node` gives it the kind and values that were sent. After that, an input's value only
+  changes by a `set` that names it.
 - **How long a port works.** It lasts until its node is removed, or its group is removed or forgotten.
   Only ungrouping forgets groups. It forgets none if there's room to remember this one with its ports
   and as many nodes as are in any group at all.

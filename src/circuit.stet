@@ -11,6 +11,18 @@ import ./values { Value, ValueType }
 // An input with no wire uses its entry in `values`, or else its default.
 pub data Node { kind: Kind, author: Text, values: Map<Text, Value> = Map() }
 
+// Whether only its values may have changed.
+pub spec fn Node.is_same_as(self, earlier: Node) -> Bool {
+  @kind == earlier.kind and @author == earlier.author
+}
+
+// Whether each input that isn't in `changed` has the value that it had, or still has none.
+pub spec fn Node.keeps_values(self, earlier: Node, changed: Map<Text, Value>) -> Bool {
+  every name: Text {
+    changed.has(name) or identical(@values.get(name), earlier.values.get(name))
+  }
+}
+
 // One of a node's inputs, or its output.
 pub data Terminal { node: NodeId, port: Text }
 pub data Link { from: Terminal, to: Terminal }
@@ -75,9 +87,9 @@ pub fn Circuit.add_node(edit self, id: NodeId, take node: Node) {
   require not @nodes.has(id)
   proved require suits(node.kind, node.values)
   claim identical(@links, old @links)
-  claim @nodes.get(id)?.kind == (old node).kind
+  claim identical(@nodes.get(id), some(old node))
   claim every other: NodeId {
-    other == id or @nodes.get(other)?.kind == (old @nodes).get(other)?.kind
+    other == id or identical(@nodes.get(other), (old @nodes).get(other))
   }
 
   @ranks[id] = @nodes.size
@@ -88,7 +100,13 @@ pub fn Circuit.set_values(edit self, id: NodeId, values: Map<Text, Value>) {
   require @nodes.has(id)
   proved require @nodes.get(id) is some(node) and suits(node.kind, values)
   claim identical(@links, old @links)
-  claim every other: NodeId { @nodes.get(other)?.kind == (old @nodes).get(other)?.kind }
+  claim every other: NodeId {
+    other == id or identical(@nodes.get(other), (old @nodes).get(other))
+  }
+
+  claim @nodes.get(id) is some(node)
+    and node.is_same_as((old @nodes)[id])
+    and node.keeps_values((old @nodes)[id], values)
   claim every name, value in values { identical(@nodes.get(id)?.values.get(name), some(value)) }
 
   for name, value in values { @nodes[id].values[name] = value }
@@ -106,7 +124,7 @@ pub fn Circuit.remove_nodes(edit self, ids: Set<NodeId>) {
   }
 
   claim every id: NodeId {
-    @nodes.get(id)?.kind == if ids.has(id) { none } else { (old @nodes).get(id)?.kind }
+    identical(@nodes.get(id), if ids.has(id) { none } else { (old @nodes).get(id) })
   }
 
   @links.retain((_, link) => not link.touches(ids))

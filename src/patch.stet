@@ -152,6 +152,30 @@ pub fn Patch.apply(edit self, editor: Editor, change: Edit) -> Receipt {
     }
   }
 
+  // No edit changes any other value, so nobody's work is lost in a merge.
+  claim every id, was in old @circuit.nodes {
+    if @circuit.nodes.get(id) is some(node) {
+      if change is :set(set) and set.node == id {
+        node.keeps_values(was, set.values)
+      } else {
+        identical(node, was)
+      }
+    }
+  }
+
+  // A new node is the one that was asked for. It belongs to its editor, as a copy does.
+  claim if succeeds and change is :add_node(new) {
+    result.node is some(id)
+      and @circuit.nodes.get(id) is some(node)
+      and node.kind == new.kind
+      and identical(node.values, new.values)
+  }
+
+  claim every id, node in @circuit.nodes {
+    (old @circuit).nodes.has(id)
+      or (change is :add_node(_) | :reuse(_) and node.author == editor.id)
+  }
+
   // A student can't place a wire that's waiting, or unplace someone else's except by removing a
   // node of their own that it's attached to.
   claim if editor.role is :student {
@@ -232,6 +256,7 @@ fn Patch.remove_nodes(edit self, editor: Editor, ids: Set<NodeId>) {
     }
   }
 
+  claim every id, node in @circuit.nodes { identical((old @circuit).nodes.get(id), some(node)) }
   claim @groups.keeps_groups(old @groups)
   claim @groups.keeps_ports(old @groups, node => not @circuit.nodes.has(node))
   claim every outer: GroupId {
@@ -270,6 +295,7 @@ fn Patch.remove_nodes(edit self, editor: Editor, ids: Set<NodeId>) {
 fn Patch.connect(edit self, editor: Editor, from: End, to: End) -> WireId {
   claim @groups.keeps_all(old @groups)
   claim every group, _ in old @groups.all { @groups.all.has(group) }
+  claim identical(@circuit.nodes, old @circuit.nodes)
   claim if fails { identical(self, old self) }
 
   // A wire is kept whatever is wrong with it, unless the patch is full.
@@ -325,7 +351,7 @@ fn Patch.choose(edit self, editor: Editor, id: WireId) {
   claim keeps_wires(old @wires, @wires)
   claim succeeds == (editor.role is :tutor and (old @wires).has(id))
   claim if fails { identical(self, old self) }
-  claim @groups.keeps_all(old @groups) and keeps_nodes(old @circuit, @circuit)
+  claim @groups.keeps_all(old @groups) and identical(@circuit.nodes, old @circuit.nodes)
   claim if succeeds { is_chosen(id, old @circuit, old @wires, @wires) }
 
   if editor.role is not :tutor { fail Refusal.not_tutor }
@@ -470,6 +496,9 @@ fn Patch.reuse(edit self, editor: Editor, id: GroupId) -> GroupId {
   }
 
   claim @groups.keeps_all(old @groups) and keeps_nodes(old @circuit, @circuit)
+  claim every made, node in @circuit.nodes {
+    (old @circuit).nodes.has(made) or node.author == editor.id
+  }
 
   members = @groups.nodes_in(id).sorted()
   var new_nodes = Map<NodeId, NodeId>()
@@ -498,7 +527,7 @@ fn Patch.reuse(edit self, editor: Editor, id: GroupId) -> GroupId {
   // Adding sources first spares the circuit from reordering its nodes for each wire.
   order = @circuit.order()
   for at, node in order {
-    invariant every kept, was in old @circuit.nodes { @circuit.nodes.get(kept)?.kind == was.kind }
+    invariant keeps_nodes(old @circuit, @circuit)
     invariant every done in order[..at] {
       if new_nodes.get(done) is some(made) {
         @circuit.nodes.get(made)?.kind == (old @circuit).nodes.get(done)?.kind
@@ -507,8 +536,8 @@ fn Patch.reuse(edit self, editor: Editor, id: GroupId) -> GroupId {
 
     invariant identical(@circuit.links, old @circuit.links)
     invariant every some_id, some_node in @circuit.nodes {
-      old @last_node < some_id <= @last_node
-        or (old @circuit).nodes.get(some_id)?.kind == some_node.kind
+      (old @circuit).nodes.has(some_id)
+        or (old @last_node < some_id <= @last_node and some_node.author == editor.id)
     }
 
     new_node = new_nodes.get(node) else continue
@@ -520,8 +549,9 @@ fn Patch.reuse(edit self, editor: Editor, id: GroupId) -> GroupId {
   }
 
   prove @groups.fits(@circuit)
+  spec with_copies = @circuit.nodes
   for (from, to) in wires {
-    invariant @groups.keeps_all(old @groups) and keeps_nodes(old @circuit, @circuit)
+    invariant @groups.keeps_all(old @groups) and identical(@circuit.nodes, with_copies)
     invariant @follows(old self)
       and keeps_wires_as_they_are(old @wires, @wires)
       and @groups.all.has(group)

@@ -9,7 +9,8 @@ pub spec fn Patch.follows(self, earlier: Patch) -> Bool {
   earlier.last_node <= @last_node
     and earlier.last_wire <= @last_wire
     and (every id, node in @circuit.nodes {
-      id > earlier.last_node or earlier.circuit.nodes.get(id)?.kind == node.kind
+      id > earlier.last_node
+        or (earlier.circuit.nodes.get(id) is some(was) and node.is_same_as(was))
     })
     and (every id, wire in @wires {
       id > earlier.last_wire or (earlier.wires.get(id) is some(was) and is_same_wire(wire, was))
@@ -88,7 +89,7 @@ spec fn keeps_standings(
 }
 
 spec fn keeps_nodes(before: Circuit, after: Circuit) -> Bool {
-  every id, _ in before.nodes { after.nodes.has(id) }
+  every id, node in before.nodes { identical(after.nodes.get(id), some(node)) }
 }
 
 spec fn is_judged_rightly(wire: Wire, circuit: Circuit, groups: Groups) -> Bool {
