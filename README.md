@@ -86,7 +86,8 @@ Proved, for every patch and every edit (`Patch.apply` and `Patch` in src/patch.s
   input of the same type.
 - **Sending a wire.** It's kept unless the patch is full, and no other wire changes. It's placed just
   if its ends exist, its types agree, it closes no loop and its input is free. Otherwise its reason
-  is true at that moment, and is the first that applies in the order that NOTES.md gives.
+  is true at that moment, and is the first that applies in the order that NOTES.md gives. The only
+  other edit that adds wires is `reuse`, and those only join the nodes that it adds.
 - **Keeping a wire.** Every wire is either accepted or has a reason. Only a `disconnect` by its author
   or the tutor takes it out of the patch. Only the tutor's choice, or the removal of one of its nodes,
   places it later, unplaces it or changes its reason.
@@ -107,7 +108,8 @@ Proved, for every patch and every edit (`Patch.apply` and `Patch` in src/patch.s
 - **Removing.** A node only goes when its author or the tutor removes it, or a group that it's in.
   Removing a group takes no group but it and those inside it.
 - **Showing a patch.** Groups form a tree at most 8 deep, every placed wire has a port on each
-  boundary that it crosses, and every port stands for an input or output that exists. Working out a
+  boundary that it crosses, and every port stands for an input or output that exists. The route
+  that's found for a wire has its port on each of those boundaries, and no others. Working out a
   patch's graph and shapes always ends, and never panics.
 
 Proved, for every route:

@@ -189,6 +189,13 @@ pub fn Groups.route(self, link: Link) -> List<(GroupId, Text)> {
       and any terminal, name in group.ports { name == step.1 and @crosses(link, step.0, terminal) }
   }
 
+  // No boundary is left out.
+  claim every id: GroupId {
+    if @holds(id, link.from.node) != @holds(id, link.to.node) {
+      any step in result { step.0 == id }
+    }
+  }
+
   claim never panics
   claim terminates
 

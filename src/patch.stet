@@ -105,6 +105,14 @@ pub fn Patch.apply(edit self, editor: Editor, change: Edit) -> Receipt {
       and keeps_wires_as_they_are(old @wires, @wires)
   }
 
+  // No wire appears but the one that was sent, or one between the nodes of a new copy. So no other
+  // edit takes an input that's there.
+  claim every id, wire in @wires {
+    (old @wires).has(id)
+      or (succeeds and change is :connect(_) and result.wire == id)
+      or (change is :reuse(_) and joins_new_nodes(wire.from, wire.to, old @circuit))
+  }
+
   // The tutor may choose any wire, and their choice takes its input and leaves other inputs alone.
   claim if change is :choose(one) {
     succeeds == (editor.role is :tutor and (old @wires).has(one.wire))
@@ -308,6 +316,7 @@ fn Patch.connect(edit self, editor: Editor, from: End, to: End) -> WireId {
   }
 
   claim keeps_wires_as_they_are(old @wires, @wires)
+  claim every id, _ in @wires { (old @wires).has(id) or (succeeds and id == result) }
 
   if @wires.size >= max_wires { fail Refusal.too_many_wires }
   id = @last_wire + 1
@@ -349,6 +358,7 @@ fn Patch.disconnect(edit self, editor: Editor, id: WireId) {
 // else is wrong with it by now, only its reason changes.
 fn Patch.choose(edit self, editor: Editor, id: WireId) {
   claim keeps_wires(old @wires, @wires)
+  claim every other, _ in @wires { (old @wires).has(other) }
   claim succeeds == (editor.role is :tutor and (old @wires).has(id))
   claim if fails { identical(self, old self) }
   claim @groups.keeps_all(old @groups) and identical(@circuit.nodes, old @circuit.nodes)
@@ -500,6 +510,10 @@ fn Patch.reuse(edit self, editor: Editor, id: GroupId) -> GroupId {
     (old @circuit).nodes.has(made) or node.author == editor.id
   }
 
+  claim every made, wire in @wires {
+    (old @wires).has(made) or joins_new_nodes(wire.from, wire.to, old @circuit)
+  }
+
   members = @groups.nodes_in(id).sorted()
   var new_nodes = Map<NodeId, NodeId>()
   for at, node in members {
@@ -519,6 +533,7 @@ fn Patch.reuse(edit self, editor: Editor, id: GroupId) -> GroupId {
     )
   )
 
+  prove every ends in wires { joins_new_nodes(ends.0, ends.1, @circuit) }
   if @circuit.nodes.size + new_nodes.size > max_nodes { fail Refusal.too_many_nodes }
   if @wires.size + wires.size > max_wires { fail Refusal.too_many_wires }
   group = @groups.add_copy(id, new_nodes)
@@ -556,8 +571,16 @@ fn Patch.reuse(edit self, editor: Editor, id: GroupId) -> GroupId {
       and keeps_wires_as_they_are(old @wires, @wires)
       and @groups.all.has(group)
 
+    invariant every made, wire in @wires {
+      (old @wires).has(made) or joins_new_nodes(wire.from, wire.to, old @circuit)
+    }
+
     spec before = self
     _ = @connect(editor, from, to)
+    prove every made, wire in @wires {
+      before.wires.get(made) == wire or (wire.from == from and wire.to == to)
+    }
+
     proof follows_any_edits(old self, before, self)
     proof groups.changes_add_up(old @groups, before.groups, @groups)
   }

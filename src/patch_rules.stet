@@ -92,6 +92,13 @@ spec fn keeps_nodes(before: Circuit, after: Circuit) -> Bool {
   every id, node in before.nodes { identical(after.nodes.get(id), some(node)) }
 }
 
+spec fn joins_new_nodes(from: End, to: End, before: Circuit) -> Bool {
+  from.node is some(source)
+    and to.node is some(target)
+    and not before.nodes.has(source)
+    and not before.nodes.has(target)
+}
+
 spec fn is_judged_rightly(wire: Wire, circuit: Circuit, groups: Groups) -> Bool {
   match wire.link() {
     some(link) => (wire.problem is none) == circuit.is_good(link)
