@@ -8,6 +8,20 @@
 - **Is it a loop if a wire leaves a group and another comes back into it?** Here it isn't, unless a
   node would depend on its own output. Otherwise some nodes couldn't be grouped.
 - **Who is the tutor?** Here it's whoever created the patch, and any member may create one.
+- **May anyone join?** Here they may, and one account's 100 patches can take 300 MB of memory. Once
+  memory is full, everyone's edits get 507. A tutor also adds people without asking, to any number of
+  patches. The alternative is invitations, or a quota in bytes.
+- **Should unplaced wires count toward the 2,000?** Here they do, and each is disconnected by itself.
+  So copying and removing a group of 20 wires 99 times stops even the tutor from adding a wire. The
+  alternative is a share for each student, or an edit that clears them.
+- **May a new wire take an input that others are waiting for?** Here it may once the holder has gone,
+  and those still name the old holder as their `rival`. The alternative is that it waits too.
+- **May an ungrouped group ever be forgotten?** Here 20 ungroupings of 500 nodes are enough, and a late
+  wire to its port is then kept as `no_such_group`. Remembering them all lets a patch grow forever.
+- **Should arithmetic forgive rounding?** Here 10 × sine(30) is just under 5, and so a `bad_count`, and
+  0 × -1 is a different seed from 0. Changing either would change some saved drawings.
+- **Should mixing with `transparent` darken a color?** Here it does, since each channel is mixed by
+  itself. CSS's `color-mix` would only fade it.
 
 ## Rules that must always hold
 1. Grouping or ungrouping nodes never changes my drawing.
@@ -15,7 +29,8 @@
 3. Accepted wires never form a loop, and never join different types of value.
 4. My wire is never lost. It's either placed or kept with the reason it failed, until the tutor or I
    disconnect it.
-5. My late edit reaches the node that I meant, however it has been grouped or ungrouped since.
+5. My late edit reaches the node that I meant, however it has been grouped or ungrouped since, unless
+   it names a group that has been forgotten.
 6. Only the tutor decides between competing wires.
 7. Only a patch's tutor and students can see it or change it.
 8. An id or a port's name that I've seen never comes to mean something else.
@@ -31,6 +46,8 @@
 - An unplaced wire keeps the reason that it last failed with. It's only tried again when the tutor
   chooses it, even if its input has become free. A new wire may take a free input at once.
 - A wire that named a group or a port that wasn't there is never placed, even if the tutor chooses it.
+  One that named a node's id before it was given out can be chosen once that node exists.
+- A title has 1 to 200 bytes, and a group's or a port's name 1 to 64.
 - The tutor's own wire competes like any other.
 - A wire that has several things wrong gets the first of: a missing end, its type, a loop, a rival.
 - A new group goes in the innermost place that holds all of its members. If one of them has been put

@@ -62,7 +62,8 @@ An edit names things by id and needs no revision, so one made from an old view s
 | `remove_node` | `node` | Removes it, and keeps its wires as unplaced (its author or the tutor) |
 | `remove_group` | `group` | Removes it with all of its nodes, if you may remove each |
 
-A value is `{"number":2.5}`, `{"point":{"x":1,"y":2}}` or `{"color":"#ff8800"}`, with any CSS color.
+A value is `{"number":2.5}`, `{"point":{"x":1,"y":2}}` or `{"color":"#ff8800"}`. A color may be
+any that CSS can write without `calc`, `color-mix` or a page's own values, such as `currentcolor`.
 
 A wire that isn't placed still gets 200, with a `problem` whose `reason` is `wrong_type`,
 `makes_loop`, `competing`, `duplicate`, `no_such_node`, `no_such_input`, `no_such_output`,
@@ -75,7 +76,7 @@ that can't be computed gives nothing, and is listed in `faults` as `bad_count`, 
 
 A tutor may have 100 patches. A patch may have 200 members, 500 nodes, 500 groups nested 8 deep,
 2,000 wires counting unplaced ones, 1,000 items in a list and 10,000 shapes. An edit of a patch at
-those limits takes about 0.1 s.
+those limits takes up to about 0.2 s.
 
 ## What's proved and what's tested
 
