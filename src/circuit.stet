@@ -130,6 +130,9 @@ pub fn Circuit.remove_nodes(edit self, ids: Set<NodeId>) {
   @links.retain((_, link) => not link.touches(ids))
   @nodes.retain((id, _) => not ids.has(id))
   @ranks.retain((id, _) => not ids.has(id))
+
+  // Without this step, the proof that each link still climbs takes a long search.
+  prove every id: NodeId { ids.has(id) or @ranks.get(id) == (old @ranks).get(id) }
 }
 
 // The nodes, each after all of those that feed it.

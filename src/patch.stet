@@ -337,6 +337,13 @@ fn Patch.connect(edit self, editor: Editor, from: End, to: End) -> WireId {
   if @circuit.links.get(id) is some(link) { @groups.open_ports(link) }
   @wires[id] = wire
   @last_wire = id
+
+  // Without this step, the proof that each link still has its wire takes a long search.
+  prove every other, link in @circuit.links {
+    other == id
+      or ((old @circuit).links.get(other) == link and @wires.get(other) == (old @wires).get(other))
+  }
+
   id
 }
 
