@@ -1,23 +1,11 @@
 # Notes
 
 ## Open questions
-- **Should a reused group stay linked to its original?** SPEC.md only says "reusable". Here a reuse
-  is an independent copy with the same ports, so one student's edit never alters another's copy.
-- **What is drawn while wires compete?** Here the first wire to arrive holds the input, and later
-  ones wait for the tutor.
-- **Is it a loop if a wire leaves a group and another comes back into it?** Here it isn't, unless a
-  node would depend on its own output. Otherwise some nodes couldn't be grouped.
-- **Who is the tutor?** Here it's whoever created the patch, and any member may create one.
-- **May anyone join?** Here they may, and one account's 100 patches can take 300 MB of memory. Once
-  memory is full, everyone's edits get 507. A tutor also adds people without asking, to any number of
-  patches. The alternative is invitations, or a quota in bytes.
 - **Should unplaced wires count toward the 2,000?** Here they do, and each is disconnected by itself.
   So copying and removing a group of 20 wires 99 times stops even the tutor from adding a wire. The
   alternative is a share for each student, or an edit that clears them.
 - **May a new wire take an input that others are waiting for?** Here it may once the holder has gone,
   and those still name the old holder as their `rival`. The alternative is that it waits too.
-- **May an ungrouped group ever be forgotten?** Here 20 ungroupings of 500 nodes are enough, and a late
-  wire to its port is then kept as `no_such_group`. Remembering them all lets a patch grow forever.
 - **Should arithmetic forgive rounding?** Here 10 × sine(30) is just under 5, and so a `bad_count`, and
   0 × -1 is a different seed from 0. Changing either would change some saved drawings.
 - **Should mixing with `transparent` darken a color?** Here it does, since each channel is mixed by
@@ -38,6 +26,11 @@
 10. I'm never told that my edit was refused if it was saved.
 
 ## Other rules
+- Anyone may join, and any member may create a patch. A patch's creator is its tutor.
+- A reuse is an independent copy, so editing it or its original never alters the other.
+- The first wire to arrive holds an input until the tutor chooses.
+- A wire that leaves a group, with another that comes back, is no loop in itself. It's only one if a
+  node would depend on its own output.
 - A tutor adds any member by name, without asking them. A student may leave, and the tutor may not.
 - Deleting an account deletes the patches that it tutored. A student's nodes and wires stay when they
   go, and only the tutor can then remove them.

@@ -7,6 +7,9 @@ wires that compete for an input.
 
 ## Running it
 
+The service is for a workshop's own network, since anyone may join and one account can fill its
+memory. Everyone's edits then get 507. A tutor also adds people to a patch without asking them.
+
     stet build && tmp/main
 
 It listens on `HOST` and `PORT` (127.0.0.1:8080), and saves in the folder `DATA` (data/). This draws
@@ -77,6 +80,10 @@ that can't be computed gives nothing, and is listed in `faults` as `bad_count`, 
 A tutor may have 100 patches. A patch may have 200 members, 500 nodes, 500 groups nested 8 deep,
 2,000 wires counting unplaced ones, 1,000 items in a list and 10,000 shapes. An edit of a patch at
 those limits takes up to about 0.2 s.
+
+A patch remembers its ungrouped groups for late edits, up to 10,000 groups, nodes and ports in all.
+Past that it forgets the oldest, so 20 ungroupings of 500 nodes are enough to forget one. An edit
+that names a forgotten group is told `no_such_group`.
 
 ## What's proved and what's tested
 
