@@ -1,3 +1,4 @@
+import json
 import ./drawing
 import ./edits { AddNode, Connect, NewGroup, OneGroup, OneNode, OneWire, SetValues }
 import ./problems { Mismatch, Rival }
@@ -372,3 +373,22 @@ test "a late removal leaves an ungrouped group's nodes alone" {
   patch.unfold(1)
   expect patch.apply(ann, :remove_group(OneGroup { group: 1 })) fails :ungrouped
 }
+
+test "one edit makes room in a patch that removed copies have filled with dead wires" {
+  var patch = patch_of(List.filled(21, Kind.add))
+  for n in 1..=20 { _ = patch.wire(ann, at(NodeId(n)), at(NodeId(n + 1), "a")) }
+  _ = patch.fold(patch.circuit.nodes.keys())
+  for _ in 0..99 {
+    group = patch.copy_of(1) else panic("it's a group")
+    _ = patch.apply(bo, :remove_group(OneGroup { group }))
+  }
+
+  expect patch.wire(tess, at(1), at(2, "b")) fails :too_many_wires
+  receipt = patch.apply(tess, json.decode<Edit>(`{"op":"clear_unplaced"}`))
+  expect json.encode(receipt) == `{"cleared":1980}`
+  expect patch.wires.size == 20 and patch.circuit.links.size == 20
+  expect patch.apply(tess, :connect(Connect { from: at(1), to: at(2, "b") }))
+    == Receipt { wire: 2001 }
+}
+
+expect "{Refusal.too_many_wires.message}".contains("clear_unplaced")
