@@ -12,6 +12,7 @@ pub type Edit =
   | remove_node(OneNode)
   | connect(Connect)
   | disconnect(OneWire)
+  | clear_unplaced
   | choose(OneWire)
   | group(NewGroup)
   | ungroup(OneGroup)
@@ -44,6 +45,7 @@ pub data Receipt is Json {
   wire: WireId? = none,
   group: GroupId? = none,
   problem: Problem? = none,
+  cleared: Int? = none,  // How many wires were deleted.
 }
 
 // Why an edit changed nothing.

@@ -123,13 +123,36 @@ pub fn Patch.apply(edit self, editor: Editor, change: Edit) -> Receipt {
       and result.problem == @wires.get(one.wire)?.problem
   }
 
-  // A wire is only lost if its author or the tutor disconnects it.
+  // A wire is only lost if its author or the tutor disconnects it, or clears it while it's neither
+  // placed nor waiting for the tutor.
   claim every id, wire in old @wires {
-    is_disconnected = change is :disconnect(one)
-      and one.wire == id
-      and (editor.role is :tutor or editor.id == wire.author)
+    is_meant = match change {
+      :disconnect(one) => one.wire == id
+      :clear_unplaced =>
+        not (old @circuit).links.has(id) and wire.problem is not some(:competing(_))
+      else => false
+    }
 
-    is_disconnected or (@wires.get(id) is some(now) and is_same_wire(now, wire))
+    (is_meant and (editor.role is :tutor or editor.id == wire.author))
+      or (@wires.get(id) is some(now) and is_same_wire(now, wire))
+  }
+
+  // Clearing is never refused. It frees the room of every dead wire that the editor may remove, and
+  // says how many there were.
+  claim if change is :clear_unplaced {
+    succeeds
+      and @revision == old @revision + 1
+      and result.cleared == (old @wires).size - @wires.size
+      and every _, wire in @wires {
+        wire.problem is none | some(:competing(_))
+          or (editor.role is :student and editor.id != wire.author)
+      }
+  }
+
+  // It never changes the drawing.
+  claim if change is :clear_unplaced {
+    identical(@circuit, old @circuit)
+      and identical(drawing.draw(@circuit), drawing.draw(old @circuit))
   }
 
   // Apart from the tutor's choice, a wire's standing only changes when one of its nodes is removed.
@@ -201,6 +224,7 @@ pub fn Patch.apply(edit self, editor: Editor, change: Edit) -> Receipt {
     :remove_node(one) => @remove_nodes(editor, Set.of([one.node]))
     :connect(ends) => receipt.wire = @connect(editor, ends.from, ends.to)
     :disconnect(one) => @disconnect(editor, one.wire)
+    :clear_unplaced => {}
     :choose(one) => {
       @choose(editor, one.wire)
       receipt.wire = one.wire

@@ -70,6 +70,14 @@ fn Model.remove_node(edit self, id: NodeId) {
   }
 }
 
+// Returns how many wires it deleted.
+fn Model.clear_unplaced(edit self, caller: Str) -> Int {
+  dead = @wires.filter((_, wire) => wire.reason is not "" | "competing")
+  ids = dead.filter((_, wire) => caller == "tess" or caller == wire.author).keys()
+  for id in ids { @wires.swap_remove(id) }
+  ids.size
+}
+
 // Copies these nodes, and the placed wires between them.
 fn Model.copy_nodes(edit self, author: Str, copies: Map<NodeId, NodeId>, seen: PatchView) {
   for id, new_id in copies { @nodes[new_id] = ModelNode { ..@nodes[id], author } }
@@ -251,8 +259,8 @@ type Workshop { patch: Patch = Patch("Test"), model: Model = Model {}, memory: M
 fn Workshop.any_edit(self) -> Edit {
   (node, other) = (@any_node(), @any_node())
   group = GroupId(1 + Sim.below(@memory.groups.size + 1))
-  wire = WireId(1 + Sim.below(@model.wires.size + 1))
-  match Sim.below(22) {
+  wire = WireId(1 + Sim.below(Int(@model.wires.keys().max() else 0) + 1))
+  match Sim.below(23) {
     0 | 1 => {
       kind = sim.one_of([Kind.add, Kind.add, Kind.point, Kind.circle])
       :add_node(AddNode { kind, group: if Sim.below(3) > 0 { group } else { none } })
@@ -272,6 +280,7 @@ fn Workshop.any_edit(self) -> Edit {
     11 => :group(NewGroup { name: "g", nodes: List.filled(Sim.below(2), node), groups: [group] })
     12 | 13 => :ungroup(OneGroup { group })
     14 if @model.nodes.size < 16 => :reuse(OneGroup { group })
+    15 => :clear_unplaced
     else => :connect(Connect {
       from: @memory.end(Terminal { node: other, port: "out" }),
       to: @memory.end(Terminal { node, port: sim.one_of(input_names) }),
@@ -306,7 +315,7 @@ fn Workshop.check(self, editor: Editor, change: Edit) {
     }
     :remove_node(one) =>
       check_author(editor, @model.nodes.get(one.node)?.author else fail Refusal.no_such_node)
-    :connect(_) => {}
+    :connect(_) | :clear_unplaced => {}
     :disconnect(one) =>
       check_author(editor, @model.wires.get(one.wire)?.author else fail Refusal.no_such_wire)
     :choose(one) => {
@@ -361,6 +370,10 @@ fn Workshop.follow(edit self, author: Str, change: Edit, receipt: Receipt, seen:
       @model.wires[receipt.wire else panic("it's a wire")] = new
     }
     :disconnect(one) => @model.wires.swap_remove(one.wire)
+    :clear_unplaced => {
+      cleared = @model.clear_unplaced(author)
+      expect receipt.cleared == cleared
+    }
     :choose(one) => @model.choose(one.wire)
     :group(new) => {
       inside = seen.nodes_in(receipt.group else panic("it's a group"))
