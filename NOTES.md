@@ -1,9 +1,6 @@
 # Notes
 
 ## Open questions
-- **Should unplaced wires count toward the 2,000?** Here they do, and each is disconnected by itself.
-  So copying and removing a group of 20 wires 99 times stops even the tutor from adding a wire. The
-  alternative is a share for each student, or an edit that clears them.
 - **May a new wire take an input that others are waiting for?** Here it may once the holder has gone,
   and those still name the old holder as their `rival`. The alternative is that it waits too.
 - **Should arithmetic forgive rounding?** Here 10 × sine(30) is just under 5, and so a `bad_count`, and
@@ -16,7 +13,7 @@
 2. An input never has two wires.
 3. Accepted wires never form a loop, and never join different types of value.
 4. My wire is never lost. It's either placed or kept with the reason it failed, until the tutor or I
-   disconnect it.
+   disconnect or clear it.
 5. My late edit reaches the node that I meant, however it has been grouped or ungrouped since, unless
    it names a group that has been forgotten.
 6. Only the tutor decides between competing wires.
@@ -24,6 +21,8 @@
 8. An id or a port's name that I've seen never comes to mean something else.
 9. No edit leaves a patch that can't be shown.
 10. I'm never told that my edit was refused if it was saved.
+11. Clearing never deletes a wire that's placed, that's waiting for the tutor, or that I couldn't
+    disconnect myself, and never changes the drawing.
 
 ## Other rules
 - Anyone may join, and any member may create a patch. A patch's creator is its tutor.

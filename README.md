@@ -62,6 +62,7 @@ An edit names things by id and needs no revision, so one made from an old view s
 | `ungroup` | `group` | Removes its boundary. Late edits may still name it and its ports |
 | `reuse` | `group` | Adds a copy beside it, with the same ports and inner wires |
 | `disconnect` | `wire` | Deletes a wire, placed or not (its author or the tutor) |
+| `clear_unplaced` | | Deletes the unplaced wires that you could disconnect, except `competing` ones. Its result is `{"cleared":N}` |
 | `remove_node` | `node` | Removes it, and keeps its wires as unplaced (its author or the tutor) |
 | `remove_group` | `group` | Removes it with all of its nodes, if you may remove each |
 

@@ -62,5 +62,5 @@ pub table Refusal | status: u16 | message: Literal {
   too_deep        | 409         | "groups would be nested too deeply"
   too_many_groups | 409         | "the patch has too many groups"
   too_many_nodes  | 409         | "the patch has too many nodes"
-  too_many_wires  | 409         | "the patch has too many wires, counting those that aren't placed"
+  too_many_wires  | 409         | "the patch has too many wires, placed or not, so try clear_unplaced"
 }

@@ -180,6 +180,55 @@ test "the tutor decides between competing wires" with scenarios {
   })
 }
 
+const clear_unplaced = `{"op":"clear_unplaced"}`
+
+// Ann's wire 1 holds a circle's radius, and Bo's wire 2 competes for it. Her wire 3 and his wire 4
+// are of the wrong type, and his wire 5 is a duplicate.
+fn cluttered_workshop() -> Workshop {
+  shop = open_workshop()
+  shop.add_nodes(["number", "number", "circle"])
+  _ = shop.send(shop.ann, connect(1, 3, "radius"))
+  _ = shop.send(shop.bo, connect(2, 3, "radius"))
+  _ = shop.send(shop.ann, connect(1, 3, "color"))
+  _ = shop.send(shop.bo, connect(2, 3, "color"))
+  _ = shop.send(shop.bo, connect(1, 3, "radius"))
+  shop
+}
+
+fn ids_at(reply: Reply, list: Str) -> List<Int> {
+  List.filled_by(reply.int_at("{list}.size"), at => reply.int_at("{list}.{at}.id"))
+}
+
+test "a student clears their own dead wires, and the tutor clears everyone's" with scenarios {
+  with_server(() => {
+    shop = cluttered_workshop()
+    first = shop.send(shop.bo, clear_unplaced)
+    expect first.json_at("result") == `{"cleared":2}` and ids_at(first, "patch.unplaced") == [2, 3]
+
+    again = shop.send(shop.bo, clear_unplaced)
+    expect again.json_at("result") == `{"cleared":0}`
+    expect again.int_at("patch.revision") == first.int_at("patch.revision") + 1
+
+    last = shop.send(shop.tess, clear_unplaced)
+    expect last.json_at("result") == `{"cleared":1}`
+    expect ids_at(last, "patch.wires") == [1] and ids_at(last, "patch.unplaced") == [2]
+    expect last.text_at("patch.unplaced.0.problem.reason") == "competing"
+  })
+}
+
+test "when several members clear at once, each dead wire is counted once" with scenarios {
+  with_server(() => {
+    shop = cluttered_workshop()
+    replies = simulate(only: [], () => tasks.map_index(3, i => {
+      shop.send([shop.ann, shop.bo, shop.tess][i], clear_unplaced)
+    }))
+
+    expect replies.sum(reply => reply.int_at("result.cleared")) == 3
+    merged = shop.tess.get(shop.path)
+    expect ids_at(merged, "wires") == [1] and ids_at(merged, "unplaced") == [2]
+  })
+}
+
 test "wires sent at once never share an input or close a loop" with scenarios {
   with_server(() => {
     shop = open_workshop()
@@ -300,6 +349,8 @@ fn every_edit(word: Str) -> List<Text> {
     `{"op":"remove_group","group":2}`,
     `{"op":"group","name":"outer","groups":[1]}`,
     `{"op":"ungroup","group":3}`,
+    clear_unplaced,
+    connect(1, 2, word),
   ]
 }
 

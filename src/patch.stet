@@ -27,6 +27,9 @@ pub data Wire { author: Text, from: End, to: End, problem: Problem? }
 
 fn Wire.link(self) -> Link? { Link { from: try @from.terminal(), to: try @to.terminal() } }
 
+// Whether it's placed, or waiting for the tutor.
+fn Wire.is_live(self) -> Bool { @problem is none | some(:competing(_)) }
+
 pub type Patch {
   pub readonly title: Title,
   pub readonly revision: Int = 0,
@@ -224,7 +227,7 @@ pub fn Patch.apply(edit self, editor: Editor, change: Edit) -> Receipt {
     :remove_node(one) => @remove_nodes(editor, Set.of([one.node]))
     :connect(ends) => receipt.wire = @connect(editor, ends.from, ends.to)
     :disconnect(one) => @disconnect(editor, one.wire)
-    :clear_unplaced => {}
+    :clear_unplaced => receipt.cleared = @clear_unplaced(editor)
     :choose(one) => {
       @choose(editor, one.wire)
       receipt.wire = one.wire
@@ -316,9 +319,7 @@ fn Patch.remove_nodes(edit self, editor: Editor, ids: Set<NodeId>) {
   @groups.remove_nodes(ids)
   @circuit.remove_nodes(ids)
   for _, edit wire in @wires {
-    if wire.problem is none | some(:competing(_))
-        and wire.link() is some(link)
-        and link.touches(ids) {
+    if wire.is_live() and wire.link() is some(link) and link.touches(ids) {
       wire.problem = :node_removed
     }
   }
@@ -383,6 +384,14 @@ fn Patch.disconnect(edit self, editor: Editor, id: WireId) {
 
   // Without this step, the proof that each link still has its wire takes a long search.
   prove every other, _ in @circuit.links { @wires.get(other) == (old @wires).get(other) }
+}
+
+// Deletes the unplaced wires that the editor could disconnect, except those that are waiting for
+// the tutor. Returns how many it deleted.
+fn Patch.clear_unplaced(edit self, editor: Editor) -> Int {
+  size_before = @wires.size
+  @wires.retain((_, wire) => wire.is_live() or not editor.may_remove(wire.author))
+  size_before - @wires.size
 }
 
 // Gives a wire its input, and overrules the wires that held or were waiting for that. If something
