@@ -180,6 +180,33 @@ test "the tutor decides between competing wires" with scenarios {
   })
 }
 
+test "a waiting wire's rival is whichever wire holds its input now" with scenarios {
+  withdrawal = each(`{"op":"disconnect","wire":1}`, `{"op":"remove_node","node":1}`)
+  with_server(() => {
+    shop = open_workshop()
+    shop.add_nodes(["number", "number", "number", "circle"])
+    _ = shop.send(shop.ann, connect(1, 4, "radius"))
+    _ = shop.send(shop.bo, connect(2, 4, "radius"))
+    _ = shop.send(shop.ann, withdrawal)
+    expect shop.problem_of(2) == `{"reason":"competing"}`
+
+    expect shop.send(shop.ann, connect(3, 4, "radius")).json_at("result") == `{"wire":3}`
+    expect shop.problem_of(2) == `{"reason":"competing","rival":3}`
+
+    // An overruled wire's rival records what happened, so it outlasts that wire.
+    expect shop.send(shop.tess, `{"op":"choose","wire":2}`).json_at("result") == `{"wire":2}`
+    expect shop.problem_of(3) == `{"reason":"overruled","rival":2}`
+    expect shop.send(shop.bo, `{"op":"disconnect","wire":2}`).status() == 200
+    expect shop.problem_of(3) == `{"reason":"overruled","rival":2}`
+  })
+}
+
+fn Workshop.problem_of(self, wire: Int) -> Text {
+  shown = @tess.get(@path)
+  at = ids_at(shown, "unplaced").find(wire) else panic("the wire isn't among the unplaced")
+  shown.json_at("unplaced.{at}.problem")
+}
+
 const clear_unplaced = `{"op":"clear_unplaced"}`
 
 // Ann's wire 1 holds a circle's radius, and Bo's wire 2 competes for it. Her wire 3 and his wire 4
