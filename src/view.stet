@@ -51,6 +51,10 @@ pub fn of(patch: Patch) -> PatchView {
   claim never panics
   claim terminates
 
+  // A waiting wire's rival is the wire that holds its input, and it has none if that's free. Any
+  // other problem is shown as it was recorded.
+  claim every shown in result.unplaced { is_shown_rightly(shown, patch) }
+
   nodes = patch.circuit.nodes
     .map((id, node) => {
       group = patch.groups.homes.get(id)
@@ -84,6 +88,22 @@ pub fn of(patch: Patch) -> PatchView {
     shapes,
     faults,
   }
+}
+
+spec fn is_shown_rightly(shown: UnplacedView, patch: Patch) -> Bool {
+  wire = patch.wires.get(shown.id) else return false
+  shown.to == wire.to
+    and if wire.problem is some(:competing(_)) {
+      shown.problem is :competing(holder) and every id: WireId {
+        holds_input = patch.circuit.links.get(id) is some(link)
+          and link.to.node == wire.to.node
+          and link.to.port == wire.to.port
+
+        (holder.rival == id) == holds_input
+      }
+    } else {
+      wire.problem == shown.problem
+    }
 }
 
 fn group_view(patch: Patch, id: GroupId, group: Group) -> GroupView {

@@ -7,7 +7,15 @@ import ./edits {
 import ./patch { Editor }
 
 type ModelNode { kind: Kind, author: Text, values: Map<Text, F64> = Map() }
-type ModelWire { author: Text, from: NodeId, to: NodeId, input: Text, reason: Text = "" }
+
+type ModelWire {
+  author: Text,
+  from: NodeId,
+  to: NodeId,
+  input: Text,
+  reason: Text = "",
+  lost_to: WireId? = none,
+}
 
 type Model { nodes: Map<NodeId, ModelNode> = Map(), wires: Map<WireId, ModelWire> = Map() }
 
@@ -30,6 +38,14 @@ fn Model.holder(self, node: NodeId, input: Str) -> WireId? {
     .filter((_, wire) => wire.reason == "" and wire.to == node and wire.input == input)
     .keys()
     .first()
+}
+
+fn Model.rival(self, wire: ModelWire) -> WireId? {
+  match wire.reason {
+    "competing" => @holder(wire.to, wire.input)
+    "duplicate" | "overruled" => wire.lost_to
+    else => none
+  }
 }
 
 // Returns "" if the wire can be placed.
@@ -55,7 +71,10 @@ fn Model.choose(edit self, id: WireId) {
 
   for _, edit other in @wires {
     is_rival = other.to == wire.to and other.input == wire.input
-    if is_rival and other.reason is "" | "competing" { other.reason = "overruled" }
+    if is_rival and other.reason is "" | "competing" {
+      other.reason = "overruled"
+      other.lost_to = id
+    }
   }
 
   @wires[id].reason = ""
@@ -112,7 +131,9 @@ fn Model.expect_same(self, seen: PatchView) {
 
   var reasons = Map.of(seen.wires, wire => (wire.id, Text("")))
   for wire in seen.unplaced {
-    reasons[wire.id] = json.parse(json.encode(wire.problem)).at("reason").text()
+    problem = json.parse(json.encode(wire.problem))
+    reasons[wire.id] = problem.at("reason").text()
+    expect problem.at("rival").opt_int().map(id => WireId(id)) == @rival(@wires[wire.id])
   }
 
   expect reasons == Map.of_pairs(@wires.map((id, wire) => (id, copy wire.reason)))
@@ -367,6 +388,7 @@ fn Workshop.follow(edit self, author: Str, change: Edit, receipt: Receipt, seen:
       (from, to) = (@memory.terminal(ends.from), @memory.terminal(ends.to))
       var new = ModelWire { author, from: from.node, to: to.node, input: to.port }
       new.reason = @memory.dead_end([ends.from, ends.to]) else @model.reason(new)
+      if new.reason == "duplicate" { new.lost_to = @model.holder(new.to, new.input) }
       @model.wires[receipt.wire else panic("it's a wire")] = new
     }
     :disconnect(one) => @model.wires.swap_remove(one.wire)
