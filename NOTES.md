@@ -1,8 +1,6 @@
 # Notes
 
 ## Open questions
-- **May a new wire take an input that others are waiting for?** Here it may once the holder has gone,
-  and those still name the old holder as their `rival`. The alternative is that it waits too.
 - **Should arithmetic forgive rounding?** Here 10 × sine(30) is just under 5, and so a `bad_count`, and
   0 × -1 is a different seed from 0. Changing either would change some saved drawings.
 - **Should mixing with `transparent` darken a color?** Here it does, since each channel is mixed by
@@ -23,6 +21,7 @@
 10. I'm never told that my edit was refused if it was saved.
 11. Clearing never deletes a wire that's placed, that's waiting for the tutor, or that I couldn't
     disconnect myself, and never changes the drawing.
+12. In any patch that I'm shown, a waiting wire's rival is the wire that holds its input.
 
 ## Other rules
 - Anyone may join, and any member may create a patch. A patch's creator is its tutor.
@@ -35,6 +34,7 @@
   go, and only the tutor can then remove them.
 - If two people set the same input's value, the later one stands.
 - An edit's reply has the patch as it is just afterward, which may include others' newer edits.
+  Its `result` says what happened at the time, even on a retry, so it may name an earlier `rival`.
 - An unplaced wire keeps the reason that it last failed with. It's only tried again when the tutor
   chooses it, even if its input has become free. A new wire may take a free input at once.
 - A wire that named a group or a port that wasn't there is never placed, even if the tutor chooses it.

@@ -73,6 +73,10 @@ A wire that isn't placed still gets 200, with a `problem` whose `reason` is `wro
 `makes_loop`, `competing`, `duplicate`, `no_such_node`, `no_such_input`, `no_such_output`,
 `no_such_group` or `no_such_port`. Later that may become `overruled` or `node_removed`.
 
+A `competing` wire waits for the tutor. Its `rival` is the wire that holds its input now, and is left
+out if none does. The `rival` of a `duplicate` or `overruled` wire records what happened, and may
+name a wire that has gone.
+
 Every wire carries a list. A node runs once for each item of its longest input, and shorter inputs
 start over. Angles are in degrees. Saturation, lightness and a mix's amount are held to 0 to 1. A node
 that can't be computed gives nothing, and is listed in `faults` as `bad_count`, `list_too_long`,

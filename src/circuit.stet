@@ -150,6 +150,16 @@ pub fn Circuit.order(self) -> List<NodeId> {
   @nodes.keys().sorted_by(id => @ranks[id])
 }
 
+// The wire on each input that has one.
+pub fn Circuit.holders(self) -> Map<Terminal, WireId> {
+  claim every id, link in @links { result.get(link.to) == id }
+  claim every input, id in result { @links.get(id)?.to == input }
+
+  var holders = Map<Terminal, WireId>()
+  for id, link in @links { holders[link.to] = id }
+  holders
+}
+
 spec data Steps { count: Int }
 
 // Whether `to` is `from`, or depends on it through some chain of links.

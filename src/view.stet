@@ -7,7 +7,7 @@ import ./circuit { Terminal }
 import ./ids { GroupId, NodeId, WireId }
 import ./kinds { Kind }
 import ./patch { Patch, Wire }
-import ./problems { Problem }
+import ./problems { Mismatch, Problem, Rival }
 import ./values { Value, ValueType }
 
 pub data PatchView is Json {
@@ -44,7 +44,25 @@ pub PortView is Json { value_type as "type" }
 pub data WireView { id: WireId, author: Text, from: End, to: End, via: List<GroupPort> }
 pub data GroupPort { group: GroupId, port: Text }
 
-pub data UnplacedView { id: WireId, author: Text, from: End, to: End, problem: Problem }
+pub data UnplacedView { id: WireId, author: Text, from: End, to: End, problem: ProblemView }
+
+// A problem as it's shown. A saved `competing` names the wire that held the input then. This one
+// names the wire that holds it now, if any does.
+pub type ProblemView =
+  | no_such_node
+  | no_such_group
+  | no_such_port
+  | no_such_output
+  | no_such_input
+  | wrong_type(Mismatch)
+  | makes_loop
+  | duplicate(Rival)
+  | competing(Holder)
+  | overruled(Rival)
+  | node_removed
+
+pub data Holder { rival: WireId? }
+pub ProblemView is Json { tag = :member("reason") }
 
 pub fn of(patch: Patch) -> PatchView {
   // Any patch can be shown, with its drawing.
@@ -52,8 +70,17 @@ pub fn of(patch: Patch) -> PatchView {
   claim terminates
 
   // A waiting wire's rival is the wire that holds its input, and it has none if that's free. Any
-  // other problem is shown as it was recorded.
+  // other rival is shown as it was recorded.
   claim every shown in result.unplaced { is_shown_rightly(shown, patch) }
+
+  // Every wire is listed, so the tutor can look that rival up.
+  claim every id, wire in patch.wires {
+    if wire.problem is none {
+      any shown in result.wires { shown.id == id and shown.to == wire.to }
+    } else {
+      any shown in result.unplaced { shown.id == id }
+    }
+  }
 
   nodes = patch.circuit.nodes
     .map((id, node) => {
@@ -64,6 +91,7 @@ pub fn of(patch: Patch) -> PatchView {
 
   groups = patch.groups.all.map((id, group) => group_view(patch, id, group)).sorted_by(it => it.id)
 
+  holders = patch.circuit.holders()
   var wires = List<WireView>(), unplaced = List<UnplacedView>()
   for id, wire in patch.wires {
     Wire { author, from, to, .. } = wire
@@ -73,7 +101,10 @@ pub fn of(patch: Patch) -> PatchView {
         via = route.map(((group, port)) => GroupPort { group, port })
         wires.push(WireView { id, author, from, to, via })
       }
-      some(problem) => unplaced.push(UnplacedView { id, author, from, to, problem })
+      some(problem) => {
+        holder = if to.terminal() is some(input) { holders.get(input) } else { none }
+        unplaced.push(UnplacedView { id, author, from, to, problem: problem_view(problem, holder) })
+      }
     }
   }
 
@@ -92,18 +123,34 @@ pub fn of(patch: Patch) -> PatchView {
 
 spec fn is_shown_rightly(shown: UnplacedView, patch: Patch) -> Bool {
   wire = patch.wires.get(shown.id) else return false
-  shown.to == wire.to
-    and if wire.problem is some(:competing(_)) {
-      shown.problem is :competing(holder) and every id: WireId {
-        holds_input = patch.circuit.links.get(id) is some(link)
-          and link.to.node == wire.to.node
-          and link.to.port == wire.to.port
+  shown.to == wire.to and match wire.problem {
+    some(:competing(_)) => shown.problem is :competing(holder) and every id: WireId {
+      holds_input = patch.circuit.links.get(id) is some(link)
+        and link.to.node == wire.to.node
+        and link.to.port == wire.to.port
 
-        (holder.rival == id) == holds_input
-      }
-    } else {
-      wire.problem == shown.problem
+      (holder.rival == id) == holds_input
     }
+    some(:duplicate(rival)) => shown.problem == :duplicate(rival)
+    some(:overruled(rival)) => shown.problem == :overruled(rival)
+    else => shown.problem is not :competing(_) | :duplicate(_) | :overruled(_)
+  }
+}
+
+fn problem_view(problem: Problem, holder: WireId?) -> ProblemView {
+  match problem {
+    :no_such_node => :no_such_node
+    :no_such_group => :no_such_group
+    :no_such_port => :no_such_port
+    :no_such_output => :no_such_output
+    :no_such_input => :no_such_input
+    :wrong_type(types) => :wrong_type(types)
+    :makes_loop => :makes_loop
+    :duplicate(rival) => :duplicate(rival)
+    :competing(_) => :competing(Holder { rival: holder })
+    :overruled(rival) => :overruled(rival)
+    :node_removed => :node_removed
+  }
 }
 
 fn group_view(patch: Patch, id: GroupId, group: Group) -> GroupView {
