@@ -86,6 +86,37 @@ test "each input of a computing node does what its name says" {
     == "#96001e"
 }
 
+// Circles on a ring of radius 100, which is node 1.
+fn ring_of_circles(count: F64) -> Circuit {
+  var circuit = Circuit()
+  ring = circuit.add(:ring, [("radius", 100), ("count", count)])
+  circuit.wire(ring, circuit.add(:circle), "center")
+  circuit
+}
+
+test "a ring whose count is 10 × sine(30) has five points" {
+  var circuit = ring_of_circles(0)
+  product = circuit.add(:multiply, [("a", 10)])
+  circuit.wire(circuit.add(:sine, [("angle", 30)]), product, "b")
+  circuit.wire(product, 1, "count")
+  expect draw(circuit).faults == [] and draw(circuit).shapes.size == 5
+}
+
+test "a count is rounded before it's checked, with halves going away from zero" {
+  for (count, whole) in [(3.5, 4), (2.5, 3), (0.49999999999999994, 0), (-0.4, 0), (1000.4, 1000)] {
+    drawn = draw(ring_of_circles(count))
+    expect drawn.faults == [] and drawn.shapes.size == whole
+    expect drawn == draw(ring_of_circles(F64(whole)))
+  }
+
+  expect draw(ring_of_circles(-0.5)).faults == [NodeFault { node: 1, reason: :bad_count }]
+  expect draw(ring_of_circles(1000.5)).faults == [NodeFault { node: 1, reason: :list_too_long }]
+}
+
+test "a grid is centered by its rounded columns and rows" {
+  expect run(:grid, [point(0, 0), number(2.4), number(0.6), number(50)]) == "-25,0 25,0"
+}
+
 test "random numbers depend only on their seed" {
   expect run(:random, [number(5), number(1)]) == run(:random, [number(5), number(1)])
   expect run(:random, [number(5), number(1)]) != run(:random, [number(5), number(2)])
