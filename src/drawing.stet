@@ -140,6 +140,15 @@ fn pick_args(edit args: [Value], lists: [List<Value>], turn: Size) {
   for at, list in lists { args[at] = list[turn % list.size] }
 }
 
+// Whether one of a node's counts is below zero even after rounding.
+spec fn has_negative_count(kind: Kind, args: [Value]) -> Bool {
+  any at, input in kinds.inputs(kind) {
+    input.name is "count" | "columns" | "rows"
+      and args.get(at) is some(:number(count))
+      and count <= -0.5
+  }
+}
+
 // Adds what one run of a node gives to its output.
 fn compute(kind: Kind, args: [Value], edit output: List<Value>) {
   proved require are_args_of(kind, args) and kinds.output_type(kind) is not none
@@ -147,6 +156,9 @@ fn compute(kind: Kind, args: [Value], edit output: List<Value>) {
   claim if every value in old output { value.value_type() == kinds.output_type(kind) } {
     every value in output { value.value_type() == kinds.output_type(kind) }
   }
+
+  // No count is refused for being a fraction.
+  claim if fails Fault.bad_count { has_negative_count(kind, args) }
 
   match (kind, args) {
     (:number, [value]) => give(edit output, value)
@@ -204,6 +216,9 @@ fn give(edit output: List<Value>, value: Value) {
 }
 
 fn count_of(count: Number) -> Int {
+  claim succeeds == (-0.5 < count < 1000.5)
+  claim if succeeds { F64(result) - 0.5 <= count < F64(result) + 0.5 }
+
   if count < 0 or count != count.floor() { fail Fault.bad_count }
   count.to_int(0, max_list) else fail Fault.list_too_long
 }

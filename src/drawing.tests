@@ -13,11 +13,15 @@ fn Circuit.wire(edit self, from: NodeId, to: NodeId, input: Str) {
   expect @connect(WireId(@links.size + 1), link) is none
 }
 
-// What one run of a node gives, to three places.
-fn run(kind: Kind, args: [Value]) -> Text {
+fn output_of(kind: Kind, args: [Value]) -> List<Value> {
   var output = List<Value>()
   compute(kind, args, edit output)
   output
+}
+
+// What one run of a node gives, to three places.
+fn run(kind: Kind, args: [Value]) -> Text {
+  output_of(kind, args)
     .map(value => match value {
       :number(x) => "{x.round_to(3) + 0}"
       :point(p) => "{p.x.round_to(3) + 0},{p.y.round_to(3) + 0}"
@@ -115,6 +119,28 @@ test "a count is rounded before it's checked, with halves going away from zero" 
 
 test "a grid is centered by its rounded columns and rows" {
   expect run(:grid, [point(0, 0), number(2.4), number(0.6), number(50)]) == "-25,0 25,0"
+}
+
+// What a node gives with one input set to a number, and the others at their defaults.
+fn output_with(kind: Kind, name: Str, x: F64) -> List<Value> {
+  args = kinds.inputs(kind).map(input => if input.name == name { number(x) } else { input.default })
+  output_of(kind, args)
+}
+
+// A grid has 5 rows and columns by default, so 200 of either fills a list.
+type WholeCount = Int where 0 <= it <= 200
+type Thousandths = Int where -500 < it < 500
+
+test "any node works exactly as if its count were the nearest whole number" (
+  whole: WholeCount,
+  off: Thousandths,
+) {
+  for kind in Kind.all {
+    for input in kinds.inputs(kind).filter(it => it.name is "count" | "columns" | "rows") {
+      expect output_with(kind, input.name, F64(whole) + F64(off) / 1000)
+        == output_with(kind, input.name, F64(whole))
+    }
+  }
 }
 
 test "random numbers depend only on their seed" {
