@@ -1,8 +1,7 @@
 # Notes
 
 ## Open questions
-- **Should arithmetic forgive rounding?** Here 10 × sine(30) is just under 5, and so a `bad_count`, and
-  0 × -1 is a different seed from 0. Changing either would change some saved drawings.
+- **Should 0 × -1 be the same seed as 0?** Here it isn't.
 - **Should mixing with `transparent` darken a color?** Here it does, since each channel is mixed by
   itself. CSS's `color-mix` would only fade it.
 
@@ -22,6 +21,7 @@
 11. Clearing never deletes a wire that's placed, that's waiting for the tutor, or that I couldn't
     disconnect myself, and never changes the drawing.
 12. In any patch that I'm shown, a waiting wire's rival is the wire that holds its input.
+13. No count is refused for being a fraction.
 
 ## Other rules
 - Anyone may join, and any member may create a patch. A patch's creator is its tutor.

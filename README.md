@@ -82,6 +82,9 @@ start over. Angles are in degrees. Saturation, lightness and a mix's amount are 
 that can't be computed gives nothing, and is listed in `faults` as `bad_count`, `list_too_long`,
 `overflow`, `negative_size` or `too_many_shapes`.
 
+A count (`count`, `columns` or `rows`) is rounded to the nearest whole number, with halves away from
+zero, and is only a `bad_count` if it's then below zero. A node's `values` show what was sent.
+
 A tutor may have 100 patches. A patch may have 200 members, 500 nodes, 500 groups nested 8 deep,
 2,000 wires counting unplaced ones, 1,000 items in a list and 10,000 shapes. An edit of a patch at
 those limits takes up to about 0.2 s.

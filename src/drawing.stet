@@ -176,14 +176,17 @@ fn compute(kind: Kind, args: [Value], edit output: List<Value>) {
     (:point, [:number(x), :number(y)]) => give(edit output, point(x, y))
     (:polar, [:point(center), :number(distance), :number(angle)]) =>
       give(edit output, polar(center, distance, angle))
-    (:ring, [:point(center), :number(radius), :number(count)]) => for i in 0..count_of(count) {
-      give(edit output, polar(center, radius, 360 * F64(i) / count))
+    (:ring, [:point(center), :number(radius), :number(count)]) => {
+      points = count_of(count)
+      for i in 0..points {
+        give(edit output, polar(center, radius, 360 * F64(i) / F64(points)))
+      }
     }
     (:grid, [:point(center), :number(columns), :number(rows), :number(spacing)]) => {
-      across = count_of(columns)
-      for i in 0..across * count_of(rows) {
-        x = center.x + (F64(i % across) - (columns - 1) / 2) * spacing
-        y = center.y + (F64(i / across) - (rows - 1) / 2) * spacing
+      (across, down) = (count_of(columns), count_of(rows))
+      for i in 0..across * down {
+        x = center.x + (F64(i % across) - F64(across - 1) / 2) * spacing
+        y = center.y + (F64(i / across) - F64(down - 1) / 2) * spacing
         give(edit output, point(x, y))
       }
     }
@@ -216,11 +219,12 @@ fn give(edit output: List<Value>, value: Value) {
 }
 
 fn count_of(count: Number) -> Int {
-  claim succeeds == (-0.5 < count < 1000.5)
-  claim if succeeds { F64(result) - 0.5 <= count < F64(result) + 0.5 }
+  claim if -0.5 < count < 1000.5 { succeeds }
+  claim if succeeds { F64(result) == count.round() and 0 <= result <= 1000 }
 
-  if count < 0 or count != count.floor() { fail Fault.bad_count }
-  count.to_int(0, max_list) else fail Fault.list_too_long
+  whole = count.round()
+  if whole < 0 { fail Fault.bad_count }
+  whole.to_int(0, max_list) else fail Fault.list_too_long
 }
 
 fn size_of(size: Number) -> Number {

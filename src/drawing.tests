@@ -117,6 +117,13 @@ test "a count is rounded before it's checked, with halves going away from zero" 
   expect draw(ring_of_circles(1000.5)).faults == [NodeFault { node: 1, reason: :list_too_long }]
 }
 
+test "every half is rounded up, and the number just below it is rounded down" {
+  for whole in 0..1000 {
+    half = F64(whole) + 0.5
+    expect count_of(half) == whole + 1 and count_of(F64.from_bits(half.bits() - 1)) == whole
+  }
+}
+
 test "a grid is centered by its rounded columns and rows" {
   expect run(:grid, [point(0, 0), number(2.4), number(0.6), number(50)]) == "-25,0 25,0"
 }
@@ -166,7 +173,7 @@ test "a shorter list starts over" {
 
 test "a node with a fault gives nothing, and the rest is still drawn" {
   (count, step, reason) = each(
-    (2.5, 1.0, Fault.bad_count),
+    (-2.5, 1.0, Fault.bad_count),
     (-1.0, 1.0, Fault.bad_count),
     (1001.0, 1.0, Fault.list_too_long),
     (3.0, 1e308, Fault.overflow),
