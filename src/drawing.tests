@@ -150,6 +150,18 @@ test "any node works exactly as if its count were the nearest whole number" (
   }
 }
 
+fn mixed(a: Str, b: Str, amount: F64) -> Text {
+  ends = [a, b].map(name => Value.color(colors.parse(name) else panic("it's a color")))
+  run(:mix, [ends[0], ends[1], number(amount)])
+}
+
+test "fading a color doesn't darken it" {
+  expect mixed("red", "transparent", 0.5) == "#ff000080"
+  expect mixed("#ff000080", "blue", 0.5) == "#5500aac0"
+  expect mixed("red", "blue", 0.5) == "#800080"
+  expect mixed("red", "transparent", 1) == "#00000000"
+}
+
 test "random numbers depend only on their seed" {
   expect run(:random, [number(5), number(1)]) == run(:random, [number(5), number(1)])
   expect run(:random, [number(5), number(1)]) != run(:random, [number(5), number(2)])
