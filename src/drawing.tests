@@ -162,6 +162,36 @@ test "fading a color doesn't darken it" {
   expect mixed("red", "transparent", 1) == "#00000000"
 }
 
+fn levels(color: Color) -> List<Int> { [Int(color.red()), Int(color.green()), Int(color.blue())] }
+
+// A mix by shares alone. Saved drawings depend on just how this rounds.
+fn plain_mix(a: Int, b: Int, amount: F64) -> F64 { (F64(a) + F64(b - a) * amount).round() }
+
+test "any mix weighs its colors by opacity, as exact arithmetic does" (
+  first: [u8; 4],
+  second: [u8; 4],
+) {
+  a = colors.rgb(first[0], first[1], first[2]).with_alpha(first[3])
+  b = colors.rgb(second[0], second[1], second[2]).with_alpha(each(second[3], first[3], 0))
+  for percent in 0..=100 {
+    amount = F64(percent) / 100
+    [:color(made)] =
+      output_of(:mix, [:color(a), :color(b), number(amount)]) else panic("it's a color")
+    expect F64(made.alpha()) == plain_mix(a.alpha(), b.alpha(), amount)
+
+    (weight_a, weight_b) = (Int(a.alpha()) * (100 - percent), Int(b.alpha()) * percent)
+    total = weight_a + weight_b
+    for at, level in levels(made) {
+      (from, to) = (levels(a)[at], levels(b)[at])
+      if a.alpha() == b.alpha() or total == 0 {
+        expect F64(level) == plain_mix(from, to, amount)
+      } else {
+        expect level == (2 * (from * weight_a + to * weight_b) + total) / (2 * total)
+      }
+    }
+  }
+}
+
 test "random numbers depend only on their seed" {
   expect run(:random, [number(5), number(1)]) == run(:random, [number(5), number(1)])
   expect run(:random, [number(5), number(1)]) != run(:random, [number(5), number(2)])
