@@ -2,8 +2,6 @@
 
 ## Open questions
 - **Should 0 × -1 be the same seed as 0?** Here it isn't.
-- **Should mixing with `transparent` darken a color?** Here it does, since each channel is mixed by
-  itself. CSS's `color-mix` would only fade it.
 
 ## Rules that must always hold
 1. Grouping or ungrouping nodes never changes my drawing.
@@ -52,3 +50,5 @@
 - A late `add_node` or `reuse` goes where the ungrouped group's members went. It's told
   `no_such_group` if that place has been removed, and a `reuse` is told `too_deep` if it's 8 deep.
 - Newer nodes' shapes are drawn on top. A node that would take the drawing past its limit draws none.
+- A mix by shares alone rounds the float that it gets, so at an amount such as 0.7, which a float can't
+  hold, a half may go down. In a mix that's weighed by opacity, it goes up for the amount as written.

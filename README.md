@@ -85,6 +85,10 @@ that can't be computed gives nothing, and is listed in `faults` as `bad_count`, 
 A count (`count`, `columns` or `rows`) is rounded to the nearest whole number, with halves away from
 zero, and is only a `bad_count` if it's then below zero. A node's `values` show what was sent.
 
+A `mix` weighs each color's red, green and blue by its opacity as well as its share, as CSS does, and
+rounds at the end, with halves going up. So mixing with `transparent` only fades a color. Its opacity
+goes by the shares alone, and so do two colors of equal opacity, or whose weights are both zero.
+
 A tutor may have 100 patches. A patch may have 200 members, 500 nodes, 500 groups nested 8 deep,
 2,000 wires counting unplaced ones, 1,000 items in a list and 10,000 shapes. An edit of a patch at
 those limits takes up to about 0.2 s.

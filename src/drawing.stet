@@ -260,12 +260,33 @@ fn hsl_channel(turn: F64, reach: F64, lightness: F64) -> u8 {
   channel(255 * (lightness - reach * min(k - 3, 9 - k).clamp(-1, 1)))
 }
 
+// As in CSS, each color counts by its opacity as well as by its share, so fading doesn't darken it.
 fn mix(a: Color, b: Color, amount: F64) -> Color {
-  colors.rgb(
-    blend(a.red(), b.red(), amount),
-    blend(a.green(), b.green(), amount),
-    blend(a.blue(), b.blue(), amount),
-  ).with_alpha(blend(a.alpha(), b.alpha(), amount))
+  weights = (F64(a.alpha()) * (1 - amount), F64(b.alpha()) * amount)
+  opaque = if a.alpha() == b.alpha() or weights.0 + weights.1 == 0 {
+    colors.rgb(
+      blend(a.red(), b.red(), amount),
+      blend(a.green(), b.green(), amount),
+      blend(a.blue(), b.blue(), amount),
+    )
+  } else {
+    colors.rgb(
+      weighted_mean(a.red(), b.red(), weights),
+      weighted_mean(a.green(), b.green(), weights),
+      weighted_mean(a.blue(), b.blue(), weights),
+    )
+  }
+
+  opaque.with_alpha(blend(a.alpha(), b.alpha(), amount))
+}
+
+// A float can't hold an amount such as 0.3, so a level that's exactly a half can come out as much
+// as 4e-12 too low. Adding this sends it up. With an amount of up to 8 places, it moves no other
+// level.
+const float_error = 1e-11
+
+fn weighted_mean(a: u8, b: u8, weights: (F64, F64)) -> u8 {
+  channel((F64(a) * weights.0 + F64(b) * weights.1) / (weights.0 + weights.1) + float_error)
 }
 
 fn blend(a: u8, b: u8, amount: F64) -> u8 { channel(F64(a) + (F64(b) - F64(a)) * amount) }

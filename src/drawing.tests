@@ -162,6 +162,16 @@ test "fading a color doesn't darken it" {
   expect mixed("red", "transparent", 1) == "#00000000"
 }
 
+test "a mix's halves go up, even where a float can't hold the amount" {
+  expect mixed("red", "#0000ff77", 0.3) == "#d5002bd6"  // 212.5 red and 42.5 blue
+  expect mixed("red", "#0000ff77", 0.29999999) == "#d5002ad6"
+  expect mixed("red", "#0000ff77", 0.30000001) == "#d4002bd6"
+}
+
+test "the least share of a color outweighs a transparent one" {
+  expect mixed("transparent", "teal", 5e-324) == "#00808000"
+}
+
 fn levels(color: Color) -> List<Int> { [Int(color.red()), Int(color.green()), Int(color.blue())] }
 
 // A mix by shares alone. Saved drawings depend on just how this rounds.
