@@ -13,6 +13,10 @@ fn Circuit.wire(edit self, from: NodeId, to: NodeId, input: Str) {
   expect @connect(WireId(@links.size + 1), link) is none
 }
 
+fn Circuit.radii(self) -> List<F64> {
+  draw(self).shapes.filter_map(shape => if shape is :circle(c) { c.radius } else { none })
+}
+
 fn output_of(kind: Kind, args: [Value]) -> List<Value> {
   var output = List<Value>()
   compute(kind, args, edit output)
@@ -207,6 +211,14 @@ test "random numbers depend only on their seed" {
   expect run(:random, [number(5), number(1)]) != run(:random, [number(5), number(2)])
 }
 
+test "a seed of 0 × -1 gives what 0 always has" {
+  var circuit = Circuit()
+  sizes = circuit.add(:random, [("count", 3)])
+  circuit.wire(circuit.add(:multiply, [("a", 0), ("b", each(1.0, -1.0))]), sizes, "seed")
+  circuit.wire(sizes, circuit.add(:circle), "radius")
+  expect circuit.radii() == [0.6012629994179048, 0.7477740925472398, 0.10301998939503632]
+}
+
 test "every kind of node works with its defaults" {
   var circuit = Circuit()
   for kind in Kind.all { _ = circuit.add(kind) }
@@ -218,9 +230,7 @@ test "a shorter list starts over" {
   dots = circuit.add(:circle)
   circuit.wire(circuit.add(:ring, [("count", 5)]), dots, "center")
   circuit.wire(circuit.add(:range, [("count", 2), ("start", 3)]), dots, "radius")
-  radii =
-    draw(circuit).shapes.filter_map(shape => if shape is :circle(c) { c.radius } else { none })
-  expect radii == [3, 4, 3, 4, 3]
+  expect circuit.radii() == [3, 4, 3, 4, 3]
 }
 
 test "a node with a fault gives nothing, and the rest is still drawn" {
