@@ -219,6 +219,24 @@ test "a seed of 0 × -1 gives what 0 always has" {
   expect circuit.radii() == [0.6012629994179048, 0.7477740925472398, 0.10301998939503632]
 }
 
+// A kind's defaults, with this zero in the numbers and points that are picked.
+fn zeroed_args(kind: Kind, is_picked: [Bool], zero: F64) -> List<Value> {
+  var args = kinds.inputs(kind).map(input => input.default)
+  for at in 0..args.size {
+    if is_picked[at] and args[at] is :number(_) { args[at] = number(zero) }
+    if is_picked[at] and args[at] is :point(_) { args[at] = point(zero, zero) }
+  }
+
+  args
+}
+
+test "no node computes anything different from a negative zero" (is_picked: [Bool; 4]) {
+  for kind in Kind.all.filter(kind => kinds.output_type(kind) is not none) {
+    expect output_of(kind, zeroed_args(kind, is_picked, -0.0))
+      == output_of(kind, zeroed_args(kind, is_picked, 0))
+  }
+}
+
 test "every kind of node works with its defaults" {
   var circuit = Circuit()
   for kind in Kind.all { _ = circuit.add(kind) }
