@@ -1,7 +1,7 @@
 # Notes
 
 ## Open questions
-- **Should 0 × -1 be the same seed as 0?** Here it isn't.
+None.
 
 ## Rules that must always hold
 1. Grouping or ungrouping nodes never changes my drawing.
@@ -52,3 +52,4 @@
 - Newer nodes' shapes are drawn on top. A node that would take the drawing past its limit draws none.
 - A mix by shares alone rounds the float that it gets, so at an amount such as 0.7, which a float can't
   hold, a half may go down. In a mix that's weighed by opacity, it goes up for the amount as written.
+- Equal seeds give the same random numbers, so 0 × -1 is the same seed as 0.

@@ -166,7 +166,8 @@ fn compute(kind: Kind, args: [Value], edit output: List<Value>) {
       give(edit output, number(start + F64(i) * step))
     }
     (:random, [:number(count), :number(seed)]) => {
-      var rng = random.new(seed.bits())
+      // A negative zero has other bits than 0.
+      var rng = random.new(if seed == 0 { 0 } else { seed.bits() })
       for _ in 0..count_of(count) { give(edit output, number(rng.float())) }
     }
     (:add, [:number(a), :number(b)]) => give(edit output, number(a + b))

@@ -208,7 +208,8 @@ test "any mix weighs its colors by opacity, as exact arithmetic does" (
 
 test "random numbers depend only on their seed" {
   expect run(:random, [number(5), number(1)]) == run(:random, [number(5), number(1)])
-  expect run(:random, [number(5), number(1)]) != run(:random, [number(5), number(2)])
+  expect run(:random, [number(5), number(1)])
+    != run(:random, [number(5), number(each(2.0, -1.0, 1.5))])
 }
 
 test "a seed of 0 × -1 gives what 0 always has" {
