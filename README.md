@@ -62,7 +62,7 @@ An edit names things by id and needs no revision, so one made from an old view s
 | `ungroup` | `group` | Removes its boundary. Late edits may still name it and its ports |
 | `reuse` | `group` | Adds a copy beside it, with the same ports and inner wires |
 | `disconnect` | `wire` | Deletes a wire, placed or not (its author or the tutor) |
-| `clear_unplaced` | | Deletes the unplaced wires that you could disconnect, except `competing` ones. Its result is `{"cleared":N}` |
+| `clear_unplaced` | | Deletes the unplaced wires that you could disconnect, except `competing` ones. Its result is `{"cleared":N}`, and it's a revision even if that's 0 |
 | `remove_node` | `node` | Removes it, and keeps its wires as unplaced (its author or the tutor) |
 | `remove_group` | `group` | Removes it with all of its nodes, if you may remove each |
 
@@ -108,9 +108,12 @@ Proved, for every patch and every edit (`Patch.apply` and `Patch` in src/patch.s
   if its ends exist, its types agree, it closes no loop and its input is free. Otherwise its reason
   is true at that moment, and is the first that applies in the order that NOTES.md gives. The only
   other edit that adds wires is `reuse`, and those only join the nodes that it adds.
-- **Keeping a wire.** Every wire is either accepted or has a reason. Only a `disconnect` by its author
-  or the tutor takes it out of the patch. Only the tutor's choice, or the removal of one of its nodes,
-  places it later, unplaces it or changes its reason.
+- **Keeping a wire.** Every wire is either accepted or has a reason. Only a `disconnect` or a
+  `clear_unplaced`, by its author or the tutor, takes it out of the patch. Only the tutor's choice, or
+  the removal of one of its nodes, places it later, unplaces it or changes its reason.
+- **Clearing.** It deletes just the wires that aren't placed, aren't waiting for the tutor and that its
+  caller could disconnect, and says how many. It's always accepted, counts as a revision, and never
+  changes the drawing.
 - **The tutor's choice.** The tutor may choose any wire, and nobody else may. It takes its input
   unless something other than a rival is wrong with it, and the wires that held or were competing for
   that input are then overruled. No other wire changes. A student's edit never places a waiting wire,
@@ -131,6 +134,13 @@ Proved, for every patch and every edit (`Patch.apply` and `Patch` in src/patch.s
   boundary that it crosses, and every port stands for an input or output that exists. The route
   that's found for a wire has its port on each of those boundaries, and no others. Working out a
   patch's graph and shapes always ends, and never panics.
+
+Proved, for every patch that's shown (src/view.stet and src/drawing.stet):
+- **Rivals.** Every wire is listed. A waiting wire is shown as `competing`, and its rival is the wire
+  that holds its input, or none if that's free. Any other rival is shown as it was recorded.
+- **Counts.** No count is refused for being a fraction: computing a node only gives `bad_count` if one
+  of its counts is -0.5 or less, and any count above that and below 1,000.5 is accepted and rounded.
+  Which way a half goes, and that the node then works as if given the whole number, are only tested.
 
 Proved, for every route:
 - A saved patch is opened just for its members, and as tutor only for its tutor. The patch or refusal
@@ -153,12 +163,14 @@ rules about a single patch's wires, groups and ports each time that it saves one
 
 Only tested:
 - Which edits are refused, and why. What a new group takes in, where a late edit's node or group ends
-  up, what `reuse` copies, and that the wires in a copy are placed. Random mixes of all ten edits,
+  up, what `reuse` copies, and that the wires in a copy are placed. Random mixes of all 11 edits,
   from the tutor and two students and often late, are compared with a model whose wires and drawing
   know nothing of groups.
 - The limits on nodes, wires, groups, lists and shapes, and that the oldest ungrouped groups are the
   ones forgotten.
-- What each kind of node computes, and the JSON and SVG that are sent, including `via` and the pages
-  of `GET /patches`.
+- What each kind of node computes. Mixes are compared with exact arithmetic, and every kind that has
+  an output is tried with negative zeros.
+- The JSON and SVG that are sent, including `via`, the reasons that have no rival, and the pages of
+  `GET /patches`.
 - That no whole reply tells an outsider of a patch, and that no acknowledged edit is lost to a race, a
   crash or a failing disk.
