@@ -83,6 +83,10 @@ fn main() {
   began = Clock.monotonic()
   session.send(`{"op":"ungroup","group":2}`)
   Console.print("an edit of the largest patch took {Clock.monotonic() - began}")
+
+  // Clearing its dead wires makes room for another, which competes for a line's color.
+  session.send(`{"op":"clear_unplaced"}`)
+  session.connect(2, 500, "color")
   if session.api.get_json<Patch>(session.patch).shapes != before.shapes {
     panic("the drawing changed")
   }
