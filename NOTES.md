@@ -50,6 +50,7 @@ None.
 - A late `add_node` or `reuse` goes where the ungrouped group's members went. It's told
   `no_such_group` if that place has been removed, and a `reuse` is told `too_deep` if it's 8 deep.
 - Newer nodes' shapes are drawn on top. A node that would take the drawing past its limit draws none.
-- A mix by shares alone rounds the float that it gets, so at an amount such as 0.7, which a float can't
-  hold, a half may go down. In a mix that's weighed by opacity, it goes up for the amount as written.
+- A mix by shares alone rounds the float that it gets, so at an amount such as 0.7, which a float
+  can't hold, a half may go down. In a mix that's weighed by opacity, it goes up for the amount as
+  written.
 - Equal seeds give the same random numbers, so 0 × -1 is the same seed as 0.

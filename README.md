@@ -109,11 +109,11 @@ Proved, for every patch and every edit (`Patch.apply` and `Patch` in src/patch.s
   is true at that moment, and is the first that applies in the order that NOTES.md gives. The only
   other edit that adds wires is `reuse`, and those only join the nodes that it adds.
 - **Keeping a wire.** Every wire is either accepted or has a reason. Only a `disconnect` or a
-  `clear_unplaced`, by its author or the tutor, takes it out of the patch. Only the tutor's choice, or
-  the removal of one of its nodes, places it later, unplaces it or changes its reason.
-- **Clearing.** It deletes just the wires that aren't placed, aren't waiting for the tutor and that its
-  caller could disconnect, and says how many. It's always accepted, counts as a revision, and never
-  changes the drawing.
+  `clear_unplaced`, by its author or the tutor, takes it out of the patch. Only the tutor's choice,
+  or the removal of one of its nodes, places it later, unplaces it or changes its reason.
+- **Clearing.** It deletes just the wires that aren't placed, aren't waiting for the tutor and that
+  its caller could disconnect, and says how many. It's always accepted, counts as a revision, and
+  never changes the drawing.
 - **The tutor's choice.** The tutor may choose any wire, and nobody else may. It takes its input
   unless something other than a rival is wrong with it, and the wires that held or were competing for
   that input are then overruled. No other wire changes. A student's edit never places a waiting wire,
@@ -138,9 +138,10 @@ Proved, for every patch and every edit (`Patch.apply` and `Patch` in src/patch.s
 Proved, for every patch that's shown (src/view.stet and src/drawing.stet):
 - **Rivals.** Every wire is listed. A waiting wire is shown as `competing`, and its rival is the wire
   that holds its input, or none if that's free. Any other rival is shown as it was recorded.
-- **Counts.** No count is refused for being a fraction: computing a node only gives `bad_count` if one
-  of its counts is -0.5 or less, and any count above that and below 1,000.5 is accepted and rounded.
-  Which way a half goes, and that the node then works as if given the whole number, are only tested.
+- **Counts.** No count is refused for being a fraction: computing a node only gives `bad_count` if
+  one of its counts is -0.5 or less, and any count above that and below 1,000.5 is accepted and
+  rounded. Which way a half goes, and that the node then works as if given the whole number, are
+  only tested.
 
 Proved, for every route:
 - A saved patch is opened just for its members, and as tutor only for its tutor. The patch or refusal
