@@ -1,7 +1,9 @@
 # Notes
 
 ## Open questions
-None.
+- When is an ungrouped group "inside" a linked group, or one that "holds" one? For now, a late linked
+  `reuse` gets `nested_link` if the copy would go in a linked group, or if any node that it would
+  copy is in one now.
 
 ## Rules that must always hold
 1. Grouping or ungrouping nodes never changes my drawing.
@@ -18,19 +20,35 @@ None.
 10. I'm never told that my edit was refused if it was saved.
 11. Clearing never deletes a wire that's placed, that's waiting for the tutor, or that I couldn't
     disconnect myself, and never changes the drawing.
-12. In any patch that I'm shown, a waiting wire's rival is the wire that holds its input.
+12. In any patch that I'm shown, a waiting wire's rival is the wire that holds its input. If that's
+    free and the wire is inner, it's the lowest-numbered wire that holds a twin of that input.
 13. No count is refused for being a fraction.
+14. Linked groups always have the same nodes, the same placed inner wires, and the same values apart
+    from their own.
+15. An edit changes all of a family that it should, or none of it.
+16. Unlinking never changes my drawing.
 
 ## Other rules
 - Anyone may join, and any member may create a patch. A patch's creator is its tutor.
-- A reuse is an independent copy, so editing it or its original never alters the other.
+- A plain reuse is an independent copy, so editing it or its original never alters the other.
+- A linked reuse's wires all belong to its editor. Those inside it are numbered before those that
+  enter it, and wires that leave the original aren't copied.
+- When a reuse inside a linked group makes twins, the copy's own nodes and wires are numbered first,
+  and then all of those for each other group in turn.
+- `nested_link` comes before any refusal for a limit. An inner wire that isn't placed needs no room
+  for twins.
+- Whether an inner wire and its twins would close a loop is judged with its rivals still placed, even
+  when the tutor chooses it.
+- Choosing an inner wire that was overruled gives it new twins, and its old ones stay overruled.
+- Removing a group also removes each linked group inside it whole, so their families keep their nodes.
 - The first wire to arrive holds an input until the tutor chooses.
 - A wire that leaves a group, with another that comes back, is no loop in itself. It's only one if a
   node would depend on its own output.
 - A tutor adds any member by name, without asking them. A student may leave, and the tutor may not.
 - Deleting an account deletes the patches that it tutored. A student's nodes and wires stay when they
   go, and only the tutor can then remove them.
-- If two people set the same input's value, the later one stands.
+- If two people set the same input's value, the later one stands, unless it's a twin's `set` and the
+  input is the node's own.
 - An edit's reply has the patch as it is just afterward, which may include others' newer edits.
   Its `result` says what happened at the time, even on a retry, so it may name an earlier `rival`.
 - An unplaced wire keeps the reason that it last failed with. It's only tried again when the tutor
