@@ -16,7 +16,7 @@ pub type Edit =
   | choose(OneWire)
   | group(NewGroup)
   | ungroup(OneGroup)
-  | reuse(OneGroup)
+  | reuse(Reuse)
   | remove_group(OneGroup)
 
 pub Edit is Json { tag = :member("op") }
@@ -25,6 +25,7 @@ pub data AddNode { kind: Kind, values: Map<Text, Value> = Map(), group: GroupId?
 pub data SetValues { node: NodeId, values: Map<Text, Value> }
 pub data Connect { from: End, to: End }
 pub data NewGroup { name: Name, nodes: List<NodeId> = [], groups: List<GroupId> = [] }
+pub data Reuse { group: GroupId, linked: Bool = false }
 pub data OneNode { node: NodeId }
 pub data OneWire { wire: WireId }
 pub data OneGroup { group: GroupId }
@@ -59,6 +60,7 @@ pub table Refusal | status: u16 | message: Literal {
   wrong_type      | 400         | "a value isn't of its input's type"
   empty_group     | 400         | "a new group needs a member"
   ungrouped       | 409         | "that group has been ungrouped"
+  nested_link     | 409         | "a linked group can't be inside another"
   too_deep        | 409         | "groups would be nested too deeply"
   too_many_groups | 409         | "the patch has too many groups"
   too_many_nodes  | 409         | "the patch has too many nodes"

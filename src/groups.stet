@@ -103,7 +103,7 @@ pub fn Groups.nodes_in(self, id: GroupId) -> List<NodeId> {
 }
 
 // The groups inside a group, at any depth.
-fn Groups.groups_in(self, id: GroupId) -> List<GroupId> {
+pub fn Groups.groups_in(self, id: GroupId) -> List<GroupId> {
   claim every inner: GroupId {
     result.has(inner) == (@all.get(inner) is some(group) and path_in(@all, group.parent).has(id))
   }
@@ -124,6 +124,12 @@ fn Groups.successor(self, group: GroupId?) -> GroupId? {
   }
 
   place
+}
+
+// The groups that something new in this place would be in, from the outside in. There are none if
+// the place has gone.
+pub fn Groups.around(self, place: GroupId?) -> List<GroupId> {
+  @path(@successor(place) catch _ { return [] })
 }
 
 // Follows a group's port to the node behind it. Any other end is returned as it is.

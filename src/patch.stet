@@ -5,6 +5,7 @@ import server/store
 import ./circuit { Circuit, Link, Node, Terminal }
 import ./drawing
 import ./edits { AddNode, Edit, End, NewGroup, Receipt, Refusal }
+import ./families { Families }
 import ./groups { Groups }
 import ./ids { GroupId, NodeId, WireId }
 import ./kinds { Kind }
@@ -36,6 +37,7 @@ pub type Patch {
   pub readonly circuit: Circuit = Circuit(),
   pub readonly wires: Map<WireId, Wire> = Map(),
   pub readonly groups: Groups = Groups(),
+  pub readonly families: Families = Families(),
   last_node: NodeId = 0,
   last_wire: WireId = 0,
 }
@@ -234,7 +236,7 @@ pub fn Patch.apply(edit self, editor: Editor, change: Edit) -> Receipt {
     }
     :group(new) => receipt.group = @group(new)
     :ungroup(one) => @groups.unfold(one.group)
-    :reuse(one) => receipt.group = @reuse(editor, one.group)
+    :reuse(one) => receipt.group = @reuse(editor, one.group, one.linked)
     :remove_group(one) => @remove_group(editor, one.group)
   }
 
@@ -538,8 +540,9 @@ fn Patch.group(edit self, new: NewGroup) -> GroupId {
   id
 }
 
-// Copies a group's nodes, and the placed wires between them. The copies belong to the editor.
-fn Patch.reuse(edit self, editor: Editor, id: GroupId) -> GroupId {
+// Copies a group's nodes, and the placed wires between them. A linked copy also gets the wires that
+// enter the group. The copies belong to the editor.
+fn Patch.reuse(edit self, editor: Editor, id: GroupId, is_linked: Bool) -> GroupId {
   claim keeps_wires_as_they_are(old @wires, @wires)
   claim if succeeds {
     @groups.all.has(result) and (old @groups).find(result) is none
@@ -555,6 +558,7 @@ fn Patch.reuse(edit self, editor: Editor, id: GroupId) -> GroupId {
   }
 
   members = @groups.nodes_in(id).sorted()
+  if is_linked and @would_nest(id, members) { fail Refusal.nested_link }
   var new_nodes = Map<NodeId, NodeId>()
   for at, node in members {
     invariant every _, new_node in new_nodes {
@@ -566,14 +570,21 @@ fn Patch.reuse(edit self, editor: Editor, id: GroupId) -> GroupId {
     new_nodes[node] = @last_node + NodeId(at + 1)
   }
 
-  wires = @circuit.links.filter_map(
+  var wires = @circuit.links.filter_map(
     (_, link) => (
       End { node: try new_nodes.get(link.from.node), port: link.from.port },
       End { node: try new_nodes.get(link.to.node), port: link.to.port },
     )
   )
 
-  prove every ends in wires { joins_new_nodes(ends.0, ends.1, @circuit) }
+  if is_linked {
+    wires += @circuit.links.filter_map((_, link) => {
+      if new_nodes.has(link.from.node) { return none }
+      from = End { node: link.from.node, port: link.from.port }
+      (from, End { node: try new_nodes.get(link.to.node), port: link.to.port })
+    })
+  }
+
   if @circuit.nodes.size + new_nodes.size > max_nodes { fail Refusal.too_many_nodes }
   if @wires.size + wires.size > max_wires { fail Refusal.too_many_wires }
   group = @groups.add_copy(id, new_nodes)
@@ -625,7 +636,21 @@ fn Patch.reuse(edit self, editor: Editor, id: GroupId) -> GroupId {
     proof groups.changes_add_up(old @groups, before.groups, @groups)
   }
 
+  if is_linked and @groups.all.has(id) { @families.join(id, group, new_nodes) }
   group
+}
+
+// The linked group that something new in this place would be inside, if any.
+fn Patch.linked_around(self, place: GroupId?) -> GroupId? {
+  @groups.around(place).first_where(id => @families.groups.has(id))
+}
+
+// Whether a group is inside a linked one, or holds one. If it has been ungrouped, it stands for the
+// nodes that it had.
+fn Patch.would_nest(self, id: GroupId, members: [NodeId]) -> Bool {
+  if @linked_around(@groups.find(id)?.parent) is not none { return true }
+  if not @groups.all.has(id) { return members.any(node => @families.nodes.has(node)) }
+  @groups.groups_in(id).any(inner => @families.groups.has(inner))
 }
 
 // Removes a group with all that's in it.

@@ -1,6 +1,6 @@
 import json
 import ./drawing
-import ./edits { AddNode, Connect, NewGroup, OneGroup, OneNode, OneWire, SetValues }
+import ./edits { AddNode, Connect, NewGroup, OneGroup, OneNode, OneWire, Reuse, SetValues }
 import ./problems { Mismatch, Rival }
 
 const tess = Editor { id: "tess", role: :tutor }
@@ -274,7 +274,7 @@ test "only the oldest ungrouped groups are forgotten" {
 }
 
 fn Patch.copy_of(edit self, group: GroupId) -> GroupId? {
-  @apply(bo, :reuse(OneGroup { group })).group
+  @apply(bo, :reuse(Reuse { group })).group
 }
 
 test "a reused group has the same ports, and works on its own inputs" {

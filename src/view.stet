@@ -27,12 +27,14 @@ pub data NodeView {
   author: Text,
   values: Map<Text, Value>,
   group: GroupId?,
+  twin: NodeId?,  // The lowest id among it and its twins, if it has any.
 }
 
 pub data GroupView {
   id: GroupId,
   name: Text,
   group: GroupId?,
+  family: GroupId?,  // The lowest id in its family, if it's linked.
   inputs: List<PortView>,
   outputs: List<PortView>,
 }
@@ -85,7 +87,8 @@ pub fn of(patch: Patch) -> PatchView {
   nodes = patch.circuit.nodes
     .map((id, node) => {
       group = patch.groups.homes.get(id)
-      NodeView { id, kind: node.kind, author: node.author, values: node.values, group }
+      twin = patch.families.twins(id).min().map(lowest => min(lowest, id))
+      NodeView { id, kind: node.kind, author: node.author, values: node.values, group, twin }
     })
     .sorted_by(it => it.id)
 
@@ -168,5 +171,6 @@ fn group_view(patch: Patch, id: GroupId, group: Group) -> GroupView {
     }
   }
 
-  GroupView { id, name: group.name, group: group.parent, inputs, outputs }
+  family = patch.families.relatives(id).min().map(lowest => min(lowest, id))
+  GroupView { id, name: group.name, group: group.parent, family, inputs, outputs }
 }

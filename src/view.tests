@@ -2,7 +2,7 @@
 // has no groups, since they mustn't affect what becomes of a wire or what's drawn.
 import sim
 import ./edits {
-  AddNode, Connect, Edit, NewGroup, OneGroup, OneNode, OneWire, Receipt, Refusal, SetValues,
+  AddNode, Connect, Edit, NewGroup, OneGroup, OneNode, OneWire, Receipt, Refusal, Reuse, SetValues,
 }
 import ./patch { Editor }
 
@@ -300,7 +300,7 @@ fn Workshop.any_edit(self) -> Edit {
     9 | 10 => :group(NewGroup { name: "g", nodes: [node, other] })
     11 => :group(NewGroup { name: "g", nodes: List.filled(Sim.below(2), node), groups: [group] })
     12 | 13 => :ungroup(OneGroup { group })
-    14 if @model.nodes.size < 16 => :reuse(OneGroup { group })
+    14 if @model.nodes.size < 16 => :reuse(Reuse { group })
     15 => :clear_unplaced
     else => :connect(Connect {
       from: @memory.end(Terminal { node: other, port: "out" }),

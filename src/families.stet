@@ -1,0 +1,52 @@
+// Which groups are linked, and which of their nodes are twins. This only records who follows whom,
+// and never edits the circuit, so unlinking can't change a drawing.
+import server/store
+import ./ids { GroupId, NodeId }
+
+// Nobody is shown this. They see a family's lowest group id, which changes as groups leave.
+pub type FamilyId = distinct Int
+
+// What twins have in common. `origin` is the node that had it first, which may have gone since.
+pub data Slot { family: FamilyId, origin: NodeId }
+
+// A node that's in a linked group, at any depth.
+pub data Member { group: GroupId, slot: Slot }
+
+pub type Families {
+  pub readonly groups: Map<GroupId, FamilyId> = Map(),
+  pub readonly nodes: Map<NodeId, Member> = Map(),
+  last_family: FamilyId = 0,
+}
+
+pub Families is store.Row
+
+pub fn Families.new() -> Families { Families {} }
+
+// The other groups of a group's family, in the order of their ids.
+pub fn Families.relatives(self, group: GroupId) -> List<GroupId> {
+  family = @groups.get(group) else return []
+  @groups
+    .filter_map((other, its) => if its == family and other != group { other } else { none })
+    .sorted()
+}
+
+pub fn Families.twins(self, node: NodeId) -> List<NodeId> {
+  slot = @nodes.get(node)?.slot else return []
+  @nodes.filter_map((other, it) => if it.slot == slot and other != node { other } else { none })
+}
+
+// Adds a new copy to its original's family, which is started if there's none. `new_nodes` has the
+// id that each of the original's nodes has in the copy.
+pub fn Families.join(edit self, original: GroupId, new: GroupId, new_nodes: Map<NodeId, NodeId>) {
+  if not @groups.has(original) { @start(original, new_nodes.keys()) }
+  @groups[new] = @groups[original]
+  for node, new_node in new_nodes { @nodes[new_node] = Member { ..@nodes[node], group: new } }
+}
+
+fn Families.start(edit self, group: GroupId, nodes: [NodeId]) {
+  @last_family += 1
+  @groups[group] = @last_family
+  for node in nodes {
+    @nodes[node] = Member { group, slot: Slot { family: @last_family, origin: node } }
+  }
+}

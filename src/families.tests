@@ -1,0 +1,166 @@
+// Linked groups, through the edits that clients send and the view that they get back.
+import json
+import ./drawing { Circle }
+import ./edits { Edit }
+import ./patch { Editor, Patch }
+import ./view { PatchView }
+
+const tess = Editor { id: "tess", role: :tutor }
+const ann = Editor { id: "ann", role: :student }
+const bo = Editor { id: "bo", role: :student }
+
+// Returns the edit's result. An edit is one revision, and one that's refused changes nothing.
+fn Patch.send(edit self, editor: Editor, change: Str) -> Text {
+  before = copy self
+  receipt = @apply(editor, json.decode<Edit>(change)) catch refusal {
+    expect self == before
+    fail refusal
+  }
+
+  expect @revision == before.revision + 1
+  json.encode(receipt)
+}
+
+fn on_group(op: Str, group: Int) -> Text {
+  json.object().put("op", op).put("group", group).finish()
+}
+
+fn linked_reuse(group: Int) -> Text {
+  json.object().put("op", "reuse").put("group", group).put("linked", true).finish()
+}
+
+fn fold(nodes: List<Int>, groups: List<Int> = []) -> Text {
+  json.object()
+    .put("op", "group")
+    .put("name", "g")
+    .put("nodes", nodes)
+    .put("groups", groups)
+    .finish()
+}
+
+fn connect(from: Int, to: Int, input: Str) -> Text {
+  json.object()
+    .put("op", "connect")
+    .object("from", json.object().put("node", from).put("port", "out"))
+    .object("to", json.object().put("node", to).put("port", input))
+    .finish()
+}
+
+fn Patch.shown(self) -> PatchView { view.of(self) }
+
+// Each linked group's id and `family`.
+fn Patch.shown_families(self) -> List<(GroupId, GroupId)> {
+  @shown().groups.filter_map(group => (group.id, try group.family))
+}
+
+// Each linked node's id and `twin`.
+fn Patch.shown_twins(self) -> List<(NodeId, NodeId)> {
+  @shown().nodes.filter_map(node => (node.id, try node.twin))
+}
+
+// Each placed wire, as in "1 ann 2>3.center".
+fn Patch.placed(self) -> List<Text> {
+  @shown().wires.map(wire => {
+    "{wire.id} {wire.author} {wire.from.node else 0}>{wire.to.node else 0}.{wire.to.port}"
+  })
+}
+
+fn Patch.circles(self) -> List<Circle> {
+  @shown().shapes.filter_map(shape => if shape is :circle(circle) { circle } else { none })
+}
+
+// How far each circle is from the origin.
+fn Patch.distances(self) -> List<F64> {
+  @circles().map(it => it.center.x.hypot(it.center.y).round())
+}
+
+// The number 1 is the radius of the ring 2, which places four of the teal circle 3. Ann has made
+// group 1 of the ring and the circle.
+fn flower() -> Patch {
+  var patch = Patch("Flowers")
+  for change in [
+    `{"op":"add_node","kind":"number","values":{"value":{"number":30}}}`,
+    `{"op":"add_node","kind":"ring","values":{"count":{"number":4}}}`,
+    `{"op":"add_node","kind":"circle","values":{"color":{"color":"teal"}}}`,
+    connect(2, 3, "center"),
+    connect(1, 2, "radius"),
+    fold([2, 3]),
+  ] {
+    _ = patch.send(ann, change)
+  }
+
+  patch
+}
+
+// Bo's linked copy is group 2, with the ring 4 and the circle 5.
+fn flowers() -> Patch {
+  var patch = flower()
+  expect patch.send(bo, linked_reuse(1)) == `{"group":2}`
+  patch
+}
+
+test "a linked copy joins its original's family, and gets the wires that enter it" {
+  patch = flowers()
+  expect patch.distances() == List.filled(8, 30.0)
+  expect patch.shown_families() == [(1, 1), (2, 1)]
+  expect patch.shown_twins() == [(2, 2), (3, 3), (4, 2), (5, 3)]
+  expect patch.placed()[2..] == ["3 bo 4>5.center", "4 bo 1>4.radius"]
+}
+
+test "a linked copy gets no wire that leaves its original, or that isn't placed" {
+  var patch = flower()
+  _ = patch.send(ann, `{"op":"add_node","kind":"square"}`)
+  _ = patch.send(ann, connect(2, 4, "center"))
+  _ = patch.send(ann, connect(1, 3, "color"))
+  _ = patch.send(bo, linked_reuse(1))
+  expect patch.placed()[3..] == ["5 bo 5>6.center", "6 bo 1>5.radius"] and patch.wires.size == 6
+}
+
+test "a plain reuse makes no linked group, even of those that it holds" {
+  var patch = flowers()
+  _ = patch.send(bo, each(on_group("reuse", 1), `{"op":"reuse","group":1,"linked":false}`))
+  expect patch.distances()[8..] == List.filled(4, 100.0)
+  _ = patch.send(ann, fold([], [1, 2]))
+  expect patch.send(bo, on_group("reuse", 4)) == `{"group":5}`
+  expect patch.shown_families() == [(1, 1), (2, 1)] and patch.shown_twins().size == 4
+}
+
+test "a node has twins at any depth of a linked group" {
+  var patch = flower()
+  _ = patch.send(ann, fold([3]))
+  expect patch.send(bo, linked_reuse(1)) == `{"group":3}`
+  expect patch.shown_families() == [(1, 1), (3, 1)]
+  expect patch.shown_twins() == [(2, 2), (3, 3), (4, 2), (5, 3)]
+}
+
+test "linked groups don't nest, even by a late reuse" {
+  var patch = flowers()
+  expect patch.send(ann, fold([3])) == `{"group":3}`
+  expect patch.send(ann, fold([], [1])) == `{"group":4}`
+  group = each(3, 4)
+  if each(false, true) { _ = patch.send(ann, on_group("ungroup", group)) }
+  expect patch.send(bo, linked_reuse(group)) fails :nested_link
+}
+
+test "a late linked reuse makes an unlinked copy, with the wires that enter it" {
+  var patch = flower()
+  _ = patch.send(ann, on_group("ungroup", 1))
+  expect patch.send(bo, linked_reuse(1)) == `{"group":2}`
+  expect patch.shown_families() == [] and patch.shown_twins() == []
+  expect patch.distances() == List.filled(8, 30.0)
+  expect patch.send(bo, linked_reuse(3)) fails :no_such_group
+}
+
+// Fills the patch with dead wires, until it has room for this many more.
+fn Patch.leave_room(edit self, wires: Int) {
+  dead = json.decode<Edit>(connect(999, 999, "a"))
+  while @wires.size < 2_000 - wires { _ = @apply(ann, dead) }
+}
+
+test "a linked reuse needs room for the wires that enter it" {
+  var patch = flower()
+  patch.leave_room(1)
+  expect patch.send(bo, linked_reuse(1)) fails :too_many_wires
+  _ = patch.send(ann, `{"op":"disconnect","wire":3}`)
+  expect patch.send(bo, linked_reuse(1)) == `{"group":2}` and patch.wires.size == 2_000
+}
