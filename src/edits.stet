@@ -17,6 +17,7 @@ pub type Edit =
   | group(NewGroup)
   | ungroup(OneGroup)
   | reuse(Reuse)
+  | unlink(OneGroup)
   | remove_group(OneGroup)
 
 pub Edit is Json { tag = :member("op") }

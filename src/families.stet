@@ -50,3 +50,12 @@ fn Families.start(edit self, group: GroupId, nodes: [NodeId]) {
     @nodes[node] = Member { group, slot: Slot { family: @last_family, origin: node } }
   }
 }
+
+// Takes these groups out of their families, along with any group that would be left alone in one.
+pub fn Families.unlink(edit self, leaving: [GroupId]) {
+  if not leaving.any(id => @groups.has(id)) { return }
+  staying = @groups.filter((id, _) => not leaving.has(id))
+  @groups =
+    staying.filter((id, family) => staying.any((other, its) => its == family and other != id))
+  @nodes.retain((_, member) => @groups.has(member.group))
+}

@@ -1,4 +1,5 @@
 // Linked groups, through the edits that clients send and the view that they get back.
+import colors { Color }
 import json
 import ./drawing { Circle }
 import ./edits { Edit }
@@ -8,6 +9,9 @@ import ./view { PatchView }
 const tess = Editor { id: "tess", role: :tutor }
 const ann = Editor { id: "ann", role: :student }
 const bo = Editor { id: "bo", role: :student }
+
+const red = colors.rgb(255, 0, 0)
+const teal = colors.rgb(0, 128, 128)
 
 // Returns the edit's result. An edit is one revision, and one that's refused changes nothing.
 fn Patch.send(edit self, editor: Editor, change: Str) -> Text {
@@ -46,6 +50,11 @@ fn connect(from: Int, to: Int, input: Str) -> Text {
     .finish()
 }
 
+fn paint(node: Int, color: Str) -> Text {
+  values = json.object().object("color", json.object().put("color", color))
+  json.object().put("op", "set").put("node", node).object("values", values).finish()
+}
+
 fn Patch.shown(self) -> PatchView { view.of(self) }
 
 // Each linked group's id and `family`.
@@ -68,6 +77,8 @@ fn Patch.placed(self) -> List<Text> {
 fn Patch.circles(self) -> List<Circle> {
   @shown().shapes.filter_map(shape => if shape is :circle(circle) { circle } else { none })
 }
+
+fn Patch.colors(self) -> List<Color> { @circles().map(it => it.color) }
 
 // How far each circle is from the origin.
 fn Patch.distances(self) -> List<F64> {
@@ -163,4 +174,63 @@ test "a linked reuse needs room for the wires that enter it" {
   expect patch.send(bo, linked_reuse(1)) fails :too_many_wires
   _ = patch.send(ann, `{"op":"disconnect","wire":3}`)
   expect patch.send(bo, linked_reuse(1)) == `{"group":2}` and patch.wires.size == 2_000
+}
+
+test "an unlinked group keeps all that it has, and so does the last of a family" {
+  var patch = flowers()
+  _ = patch.send(bo, linked_reuse(2))
+  before = copy patch
+  expect patch.send(bo, on_group("unlink", 1)) == "\{}"
+  expect patch.shown_families() == [(2, 2), (3, 2)]
+  expect patch.shown_twins() == [(4, 4), (5, 5), (6, 4), (7, 5)]
+
+  _ = patch.send(ann, on_group("unlink", 3))
+  expect patch.shown_families() == [] and patch.shown_twins() == []
+  expect patch.circuit == before.circuit and patch.placed() == before.placed()
+}
+
+test "a group that has left starts a new family, apart from its old one" {
+  var patch = flowers()
+  _ = patch.send(bo, linked_reuse(1))
+  _ = patch.send(bo, on_group("unlink", 1))
+  _ = patch.send(bo, linked_reuse(1))
+  expect patch.shown_families() == [(1, 1), (2, 2), (3, 2), (4, 1)]
+  expect patch.shown_twins() == [(2, 2), (3, 3), (4, 4), (5, 5), (6, 4), (7, 5), (8, 2), (9, 3)]
+}
+
+test "unlinking an unlinked or ungrouped group only changes the revision" {
+  var patch = flowers()
+  _ = patch.send(ann, each(fold([3]), fold([], [1])))
+  if each(false, true) { _ = patch.send(ann, on_group("ungroup", 3)) }
+  before = patch.shown()
+  expect patch.send(bo, on_group("unlink", 3)) == "\{}"
+  expect patch.shown() == PatchView { ..before, revision: before.revision + 1 }
+  expect patch.send(bo, on_group("unlink", 4)) fails :no_such_group
+}
+
+test "ungrouping or removing a linked group takes it out of its family" {
+  var patch = flowers()
+  expect patch.send(bo, linked_reuse(2)) == `{"group":3}`
+  before = patch.circles()
+  _ = patch.send(ann, on_group("ungroup", 1))
+  expect patch.circles() == before and patch.shown_families() == [(2, 2), (3, 2)]
+  expect patch.shown_twins() == [(4, 4), (5, 5), (6, 4), (7, 5)]
+
+  _ = patch.send(ann, paint(3, "red"))
+  expect patch.colors() == List.filled(4, red) + List.filled(8, teal)
+
+  _ = patch.send(bo, on_group("remove_group", 3))
+  expect patch.circuit.nodes.keys() == [1, 2, 3, 4, 5] and patch.shown_families() == []
+  expect patch.placed()[2..] == ["3 bo 4>5.center", "4 bo 1>4.radius"]
+
+  expect patch.send(bo, linked_reuse(1)) == `{"group":4}` and patch.shown_families() == []
+  expect patch.colors()[8..] == List.filled(4, red) and patch.distances() == List.filled(12, 30.0)
+}
+
+test "removing a group that holds a linked one leaves the rest of that family alone" {
+  var patch = flowers()
+  _ = patch.send(bo, linked_reuse(2))
+  _ = patch.send(ann, fold([], [1]))
+  _ = patch.send(ann, on_group("remove_group", 4))
+  expect patch.shown_families() == [(2, 2), (3, 2)] and patch.distances() == List.filled(8, 30.0)
 }

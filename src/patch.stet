@@ -235,8 +235,9 @@ pub fn Patch.apply(edit self, editor: Editor, change: Edit) -> Receipt {
       receipt.wire = one.wire
     }
     :group(new) => receipt.group = @group(new)
-    :ungroup(one) => @groups.unfold(one.group)
+    :ungroup(one) => @ungroup(one.group)
     :reuse(one) => receipt.group = @reuse(editor, one.group, one.linked)
+    :unlink(one) => @unlink(one.group)
     :remove_group(one) => @remove_group(editor, one.group)
   }
 
@@ -540,6 +541,11 @@ fn Patch.group(edit self, new: NewGroup) -> GroupId {
   id
 }
 
+fn Patch.ungroup(edit self, id: GroupId) {
+  @groups.unfold(id)
+  @families.unlink([id])
+}
+
 // Copies a group's nodes, and the placed wires between them. A linked copy also gets the wires that
 // enter the group. The copies belong to the editor.
 fn Patch.reuse(edit self, editor: Editor, id: GroupId, is_linked: Bool) -> GroupId {
@@ -653,13 +659,20 @@ fn Patch.would_nest(self, id: GroupId, members: [NodeId]) -> Bool {
   @groups.groups_in(id).any(inner => @families.groups.has(inner))
 }
 
+fn Patch.unlink(edit self, id: GroupId) {
+  if @groups.find(id) is none { fail Refusal.no_such_group }
+  @families.unlink([id])
+}
+
 // Removes a group with all that's in it.
 fn Patch.remove_group(edit self, editor: Editor, id: GroupId) {
   nodes = Set.of(@groups.nodes_in(id))
 
   // Whoever ungrouped it wanted its nodes, so this edit doesn't follow them out.
   if not @groups.all.has(id) { fail Refusal.ungrouped }
+  doomed = [id] + @groups.groups_in(id)
   @remove_nodes(editor, nodes)
+  @families.unlink(doomed)
   spec emptied = @groups
   @groups.remove(id)
 

@@ -349,7 +349,7 @@ fn Workshop.check(self, editor: Editor, change: Edit) {
         new.groups.all(id => @members(id).is_empty() and @memory.groups[id].fate is :ungrouped)
       if is_empty and new.nodes.is_empty() { fail Refusal.empty_group }
     }
-    :ungroup(one) => _ = @members(one.group)
+    :ungroup(one) | :unlink(one) => _ = @members(one.group)
     :reuse(one) => _ = @memory.place(one.group)
     :remove_group(one) => {
       members = @members(one.group)
@@ -410,6 +410,7 @@ fn Workshop.follow(edit self, author: Str, change: Edit, receipt: Receipt, seen:
       copies = Map.of_pairs(List.filled_by(added.size, i => (members[i], added[i])))
       @model.copy_nodes(author, copies, seen)
     }
+    :unlink(_) => {}
     :remove_group(one) => {
       for id in @members(one.group) { @model.remove_node(id) }
       @memory.remove(one.group)
