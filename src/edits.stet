@@ -23,7 +23,7 @@ pub type Edit =
 pub Edit is Json { tag = :member("op") }
 
 pub data AddNode { kind: Kind, values: Map<Text, Value> = Map(), group: GroupId? = none }
-pub data SetValues { node: NodeId, values: Map<Text, Value> }
+pub data SetValues { node: NodeId, values: Map<Text, Value>, own: Bool = false }
 pub data Connect { from: End, to: End }
 pub data NewGroup { name: Name, nodes: List<NodeId> = [], groups: List<GroupId> = [] }
 pub data Reuse { group: GroupId, linked: Bool = false }

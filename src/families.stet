@@ -9,8 +9,8 @@ pub type FamilyId = distinct Int
 // What twins have in common. `origin` is the node that had it first, which may have gone since.
 pub data Slot { family: FamilyId, origin: NodeId }
 
-// A node that's in a linked group, at any depth.
-pub data Member { group: GroupId, slot: Slot }
+// A node that's in a linked group, at any depth. Its `own` inputs ignore sets of its twins.
+pub data Member { group: GroupId, slot: Slot, own: Set<Text> = Set() }
 
 pub type Families {
   pub readonly groups: Map<GroupId, FamilyId> = Map(),
@@ -33,6 +33,16 @@ pub fn Families.relatives(self, group: GroupId) -> List<GroupId> {
 pub fn Families.twins(self, node: NodeId) -> List<NodeId> {
   slot = @nodes.get(node)?.slot else return []
   @nodes.filter_map((other, it) => if it.slot == slot and other != node { other } else { none })
+}
+
+pub fn Families.owns(self, node: NodeId, input: Str) -> Bool {
+  @nodes.get(node) is some(member) and member.own.has(input)
+}
+
+// Makes these inputs a node's own, or shares them again. A node without twins has none of its own.
+pub fn Families.set_own(edit self, node: NodeId, inputs: Set<Text>, is_own: Bool) {
+  edit member = @nodes.get(node) else return
+  if is_own { member.own.add_all(inputs) } else { member.own.remove_all(inputs) }
 }
 
 // Adds a new copy to its original's family, which is started if there's none. `new_nodes` has the

@@ -11,6 +11,7 @@ const ann = Editor { id: "ann", role: :student }
 const bo = Editor { id: "bo", role: :student }
 
 const red = colors.rgb(255, 0, 0)
+const blue = colors.rgb(0, 0, 255)
 const teal = colors.rgb(0, 128, 128)
 
 // Returns the edit's result. An edit is one revision, and one that's refused changes nothing.
@@ -50,9 +51,9 @@ fn connect(from: Int, to: Int, input: Str) -> Text {
     .finish()
 }
 
-fn paint(node: Int, color: Str) -> Text {
+fn paint(node: Int, color: Str, own: Bool = false) -> Text {
   values = json.object().object("color", json.object().put("color", color))
-  json.object().put("op", "set").put("node", node).object("values", values).finish()
+  json.object().put("op", "set").put("node", node).put("own", own).object("values", values).finish()
 }
 
 fn Patch.shown(self) -> PatchView { view.of(self) }
@@ -233,4 +234,61 @@ test "removing a group that holds a linked one leaves the rest of that family al
   _ = patch.send(ann, fold([], [1]))
   _ = patch.send(ann, on_group("remove_group", 4))
   expect patch.shown_families() == [(2, 2), (3, 2)] and patch.distances() == List.filled(8, 30.0)
+}
+
+test "a set reaches a node's twins, and not a plain copy" {
+  var patch = flowers()
+  _ = patch.send(ann, paint(3, "red"))
+  expect patch.colors() == List.filled(8, red)
+  _ = patch.send(bo, on_group("reuse", 1))
+  _ = patch.send(bo, paint(5, "blue"))
+  expect patch.colors() == List.filled(8, blue) + List.filled(4, red)
+}
+
+// Each node that shows `own`, as in "4 center count".
+fn Patch.shown_own(self) -> List<Text> {
+  @shown().nodes.filter_map(node => "{node.id} {(try node.own).join(" ")}")
+}
+
+fn Patch.centers(self) -> List<(F64, F64)> {
+  @circles().map(it => (it.center.x.round(), it.center.y.round()))
+}
+
+test "an own input ignores its twins' sets, until a plain set of its node names it" {
+  var patch = flowers()
+  _ = patch.send(
+    bo,
+    `{"op":"set","node":4,"values":{"center":{"point":{"x":200,"y":0}}},"own":true}`,
+  )
+  expect patch.shown_own() == ["4 center"]
+  _ = patch.send(
+    ann,
+    `{"op":"set","node":2,"values":{"center":{"point":{"x":-200,"y":0}},"count":{"number":2}}}`,
+  )
+  expect patch.centers() == [(-170, 0), (-230, 0), (230, 0), (170, 0)]
+
+  _ = patch.send(bo, `{"op":"set","node":4,"values":{"count":{"number":2}}}`)
+  expect patch.shown_own() == ["4 center"]
+  _ = patch.send(bo, `{"op":"set","node":4,"values":{"center":{"point":{"x":0,"y":0}}}}`)
+  expect patch.shown_own() == [] and patch.centers() == [(30, 0), (-30, 0), (30, 0), (-30, 0)]
+}
+
+test "own inputs are listed in order, and only a linked copy inherits them" {
+  var patch = flowers()
+  _ = patch.send(bo, `{"op":"set","node":5,"values":{"radius":{"number":2}},"own":true}`)
+  _ = patch.send(bo, paint(5, "red", own: true))
+  _ = patch.send(bo, linked_reuse(2))
+  _ = patch.send(bo, on_group("reuse", 2))
+  expect patch.shown_own() == ["5 color radius", "7 color radius"]
+  _ = patch.send(ann, paint(3, "blue"))
+  expect patch.colors() == List.filled(4, blue) + List.filled(12, red)
+}
+
+test "a node without twins has no own inputs, but keeps the values of those that it had" {
+  var patch = flowers()
+  _ = patch.send(bo, paint(5, "red", own: true))
+  _ = patch.send(bo, on_group(each("unlink", "ungroup"), each(1, 2)))
+  expect patch.shown_own() == [] and patch.colors() == List.filled(4, teal) + List.filled(4, red)
+  _ = patch.send(bo, paint(5, "blue", own: true))
+  expect patch.shown_own() == [] and patch.colors() == List.filled(4, teal) + List.filled(4, blue)
 }

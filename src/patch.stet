@@ -225,7 +225,7 @@ pub fn Patch.apply(edit self, editor: Editor, change: Edit) -> Receipt {
   var receipt = Receipt {}
   match change {
     :add_node(new) => receipt.node = @add_node(editor, new)
-    :set(set) => @set_values(set.node, set.values)
+    :set(set) => @set_values(set.node, set.values, set.own)
     :remove_node(one) => @remove_nodes(editor, Set.of([one.node]))
     :connect(ends) => receipt.wire = @connect(editor, ends.from, ends.to)
     :disconnect(one) => @disconnect(editor, one.wire)
@@ -257,10 +257,16 @@ fn Patch.add_node(edit self, editor: Editor, new: AddNode) -> NodeId {
 }
 
 // Changes only the inputs that are named, so that edits to different inputs merge.
-fn Patch.set_values(edit self, id: NodeId, values: Map<Text, Value>) {
+fn Patch.set_values(edit self, id: NodeId, values: Map<Text, Value>, is_own: Bool) {
   node = @circuit.nodes.get(id) else fail Refusal.no_such_node
   check_values(node.kind, values)
   @circuit.set_values(id, values)
+  @families.set_own(id, Set.of(values.keys()), is_own)
+  if is_own { return }
+  for twin in @families.twins(id) {
+    if @circuit.nodes[twin].kind != node.kind { panic("twins are of one kind") }
+    @circuit.set_values(twin, values.filter((input, _) => not @families.owns(twin, input)))
+  }
 }
 
 fn check_values(kind: Kind, values: Map<Text, Value>) {

@@ -27,7 +27,8 @@ pub data NodeView {
   author: Text,
   values: Map<Text, Value>,
   group: GroupId?,
-  twin: NodeId?,  // The lowest id among it and its twins, if it has any.
+  twin: NodeId?,     // The lowest id among it and its twins, if it has any.
+  own: List<Text>?,  // The inputs that ignore sets of its twins, if any do.
 }
 
 pub data GroupView {
@@ -88,7 +89,8 @@ pub fn of(patch: Patch) -> PatchView {
     .map((id, node) => {
       group = patch.groups.homes.get(id)
       twin = patch.families.twins(id).min().map(lowest => min(lowest, id))
-      NodeView { id, kind: node.kind, author: node.author, values: node.values, group, twin }
+      own = own_inputs(patch, id)
+      NodeView { id, kind: node.kind, author: node.author, values: node.values, group, twin, own }
     })
     .sorted_by(it => it.id)
 
@@ -122,6 +124,11 @@ pub fn of(patch: Patch) -> PatchView {
     shapes,
     faults,
   }
+}
+
+fn own_inputs(patch: Patch, node: NodeId) -> List<Text>? {
+  own = try patch.families.nodes.get(node)?.own
+  if own.is_empty() { none } else { own.keys().sorted() }
 }
 
 spec fn is_shown_rightly(shown: UnplacedView, patch: Patch) -> Bool {
