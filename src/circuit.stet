@@ -160,6 +160,26 @@ pub fn Circuit.holders(self) -> Map<Terminal, WireId> {
   holders
 }
 
+// The links between some nodes, and then any that enter them, as they'd be in a copy. `new_nodes`
+// has the id that each of those nodes has in the copy.
+pub fn Circuit.copied_links(
+  self,
+  new_nodes: Map<NodeId, NodeId>,
+  with_entering: Bool,
+) -> List<Link> {
+  var inside = List<Link>(), entering = List<Link>()
+  for _, link in @links {
+    to = Terminal { node: new_nodes.get(link.to.node) else continue, port: link.to.port }
+    if new_nodes.get(link.from.node) is some(node) {
+      inside.push(Link { from: Terminal { node, port: link.from.port }, to })
+    } else if with_entering {
+      entering.push(Link { from: link.from, to })
+    }
+  }
+
+  inside + entering
+}
+
 spec data Steps { count: Int }
 
 // Whether `to` is `from`, or depends on it through some chain of links.
@@ -234,8 +254,30 @@ pub spec fn Circuit.is_true_reason(self, link: Link, problem: Problem) -> Bool {
   }
 }
 
-// Accepts the link, or returns why it can't. A wire only counts as competing if nothing else is
-// wrong with it.
+// Why a link can't be accepted. It only counts as competing if nothing else is wrong with it.
+pub fn Circuit.problem_with(self, link: Link) -> Problem? {
+  claim (result is none) == @is_good(link)
+  claim if result is some(problem) { @is_true_reason(link, problem) }
+
+  if @type_problem(link) is some(problem) { return problem }
+
+  // A link that already climbs can't close a loop.
+  fed = if climbs(@ranks, link) { Set<NodeId>() } else { @downstream(link.to.node) }
+  prove fed.has(link.from.node) == feeds(@links, link.to.node, link.from.node) by {
+    feeding_climbs(self, link.to.node, link.from.node)
+    feeding_stays_in(@links, fed, link.to.node, link.from.node)
+  }
+
+  if fed.has(link.from.node) { return :makes_loop }
+  for rival, held in @links {
+    if held == link { return :duplicate(Rival { rival }) }
+    if held.to == link.to { return :competing(Rival { rival }) }
+  }
+
+  none
+}
+
+// Accepts the link, or returns why it can't.
 pub fn Circuit.connect(edit self, id: WireId, link: Link) -> Problem? {
   require not @links.has(id)
   claim identical(@nodes, old @nodes)
@@ -245,25 +287,27 @@ pub fn Circuit.connect(edit self, id: WireId, link: Link) -> Problem? {
   claim (result is none) == (old self).is_good(link)
   claim if result is some(problem) { (old self).is_true_reason(link, problem) }
 
-  if @type_problem(link) is some(problem) { return problem }
+  if @problem_with(link) is some(problem) { return problem }
 
-  // A link that already climbs can't close a loop. Any other needs its target raised, along with
-  // all that depends on it.
-  moved = if climbs(@ranks, link) { Set<NodeId>() } else { @downstream(link.to.node) }
-  prove moved.has(link.from.node) == feeds(@links, link.to.node, link.from.node) by {
-    feeding_climbs(self, link.to.node, link.from.node)
-    feeding_stays_in(@links, moved, link.to.node, link.from.node)
-  }
-
-  if moved.has(link.from.node) { return :makes_loop }
-  for rival, held in @links {
-    if held == link { return :duplicate(Rival { rival }) }
-    if held.to == link.to { return :competing(Rival { rival }) }
-  }
-
-  if not climbs(@ranks, link) { @ranks = raised(@ranks, moved) }
+  // A link that doesn't climb needs its target raised, along with all that depends on it.
+  if not climbs(@ranks, link) { @ranks = raised(@ranks, @downstream(link.to.node)) }
   @links[id] = link
   none
+}
+
+// Whether adding all of these links to the accepted ones would close a loop.
+pub fn Circuit.would_loop(self, added: [Link]) -> Bool {
+  var hops = @links.map((_, link) => (link.from.node, link.to.node))
+    + added.map(link => (link.from.node, link.to.node))
+
+  // A hop isn't on a loop if no other leads to it. Dropping those leaves nothing unless there's
+  // one.
+  loop {
+    if hops.is_empty() { return false }
+    fed = Set.of(hops.map(hop => hop.1))
+    if hops.all(hop => fed.has(hop.0)) { return true }
+    hops.retain(hop => fed.has(hop.0))
+  }
 }
 
 fn Circuit.type_problem(self, link: Link) -> Problem? {

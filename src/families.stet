@@ -1,7 +1,8 @@
 // Which groups are linked, and which of their nodes are twins. This only records who follows whom,
 // and never edits the circuit, so unlinking can't change a drawing.
 import server/store
-import ./ids { GroupId, NodeId }
+import ./circuit { Link, Terminal }
+import ./ids { GroupId, NodeId, WireId }
 
 // Nobody is shown this. They see a family's lowest group id, which changes as groups leave.
 pub type FamilyId = distinct Int
@@ -33,6 +34,44 @@ pub fn Families.relatives(self, group: GroupId) -> List<GroupId> {
 pub fn Families.twins(self, node: NodeId) -> List<NodeId> {
   slot = @nodes.get(node)?.slot else return []
   @nodes.filter_map((other, it) => if it.slot == slot and other != node { other } else { none })
+}
+
+// Whether both of a link's ends are in one linked group.
+pub fn Families.is_inner(self, link: Link) -> Bool {
+  @nodes.get(link.from.node) is some(source) and @nodes.get(link.to.node)?.group == source.group
+}
+
+// Whether these are the same port of two twins.
+pub fn Families.are_twins(self, a: Terminal, b: Terminal) -> Bool {
+  a.node != b.node
+    and @nodes.get(a.node) is some(member)
+    and @nodes.get(b.node)?.slot == member.slot
+    and a.port == b.port
+}
+
+pub fn Families.are_twin_links(self, a: Link, b: Link) -> Bool {
+  @is_inner(a) and @is_inner(b) and @are_twins(a.from, b.from) and @are_twins(a.to, b.to)
+}
+
+// What has to be placed in the rest of their families if these links are, in the order of the
+// groups' ids.
+pub fn Families.twin_links(self, links: [Link]) -> List<Link> {
+  links.flat_map(link => @twins_of_link(link)).sorted_by(link => @nodes[link.to.node].group)
+}
+
+fn Families.twins_of_link(self, link: Link) -> List<Link> {
+  if not @is_inner(link) { return [] }
+  sources = Map.of(@twins(link.from.node), node => (@nodes[node].group, node))
+  @twins(link.to.node).map(node => Link {
+    from: Terminal { node: sources[@nodes[node].group], port: link.from.port },
+    to: Terminal { node, port: link.to.port },
+  })
+}
+
+// The lowest-numbered wire that holds a twin of an inner link's input.
+pub fn Families.twin_holder(self, link: Link, holders: Map<Terminal, WireId>) -> WireId? {
+  if not @is_inner(link) { return none }
+  @twins(link.to.node).filter_map(node => holders.get(Terminal { node, port: link.to.port })).min()
 }
 
 pub fn Families.owns(self, node: NodeId, input: Str) -> Bool {

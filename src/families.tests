@@ -30,6 +30,8 @@ fn on_group(op: Str, group: Int) -> Text {
   json.object().put("op", op).put("group", group).finish()
 }
 
+fn on_wire(op: Str, wire: Int) -> Text { json.object().put("op", op).put("wire", wire).finish() }
+
 fn linked_reuse(group: Int) -> Text {
   json.object().put("op", "reuse").put("group", group).put("linked", true).finish()
 }
@@ -73,6 +75,11 @@ fn Patch.placed(self) -> List<Text> {
   @shown().wires.map(wire => {
     "{wire.id} {wire.author} {wire.from.node else 0}>{wire.to.node else 0}.{wire.to.port}"
   })
+}
+
+// Each unplaced wire's id and problem.
+fn Patch.unplaced(self) -> List<Text> {
+  @shown().unplaced.map(wire => "{wire.id} {json.encode(wire.problem)}")
 }
 
 fn Patch.circles(self) -> List<Circle> {
@@ -173,7 +180,7 @@ test "a linked reuse needs room for the wires that enter it" {
   var patch = flower()
   patch.leave_room(1)
   expect patch.send(bo, linked_reuse(1)) fails :too_many_wires
-  _ = patch.send(ann, `{"op":"disconnect","wire":3}`)
+  _ = patch.send(ann, on_wire("disconnect", 3))
   expect patch.send(bo, linked_reuse(1)) == `{"group":2}` and patch.wires.size == 2_000
 }
 
@@ -291,4 +298,71 @@ test "a node without twins has no own inputs, but keeps the values of those that
   expect patch.shown_own() == [] and patch.colors() == List.filled(4, teal) + List.filled(4, red)
   _ = patch.send(bo, paint(5, "blue", own: true))
   expect patch.shown_own() == [] and patch.colors() == List.filled(4, teal) + List.filled(4, blue)
+}
+
+// A family of this many groups, each of two sums. Group 1 has nodes 1 and 2, group 2 has 3 and 4,
+// and so on.
+fn sums(groups: Int) -> Patch {
+  var patch = Patch("Sums")
+  for _ in 0..2 { _ = patch.send(ann, `{"op":"add_node","kind":"add"}`) }
+  _ = patch.send(ann, fold([1, 2]))
+  for _ in 1..groups { _ = patch.send(ann, linked_reuse(1)) }
+  patch
+}
+
+test "an inner wire is placed throughout its family, in the order of the groups, and no other is" {
+  var patch = sums(3)
+  _ = patch.send(ann, fold([6]))
+  expect patch.send(bo, connect(3, 4, "a")) == `{"wire":1}`
+  expect patch.send(bo, connect(2, 3, "b")) == `{"wire":4}`
+  expect patch.placed() == ["1 bo 3>4.a", "2 bo 1>2.a", "3 bo 5>6.a", "4 bo 2>3.b"]
+  expect patch.shown().wires[2].via == [view.GroupPort { group: 4, port: "a_1" }]
+  expect patch.send(bo, connect(1, 2, "a"))
+    == `{"wire":5,"problem":{"reason":"duplicate","rival":2}}`
+  expect patch.send(bo, connect(1, 2, "c")) == `{"wire":6,"problem":{"reason":"no_such_input"}}`
+  expect patch.wires.size == 6
+}
+
+test "an inner wire makes a loop if it does so with its twins, until they're unlinked" {
+  var patch = sums(2)
+  expect patch.send(ann, connect(2, 3, "a")) == `{"wire":1}`
+  expect patch.send(ann, connect(4, 1, "a")) == `{"wire":2}`
+  expect patch.send(ann, connect(1, 2, "a")) == `{"wire":3,"problem":{"reason":"makes_loop"}}`
+  expect patch.unplaced() == [`3 {"reason":"makes_loop"}`]
+
+  _ = patch.send(bo, on_group("unlink", 2))
+  expect patch.send(tess, on_wire("choose", 3)) == `{"wire":3}` and patch.wires.size == 3
+}
+
+test "an inner wire's rival holds its input, or else is the lowest to hold a twin of that" {
+  var patch = sums(3)
+  _ = patch.send(ann, connect(1, 6, "a"))
+  _ = patch.send(ann, connect(1, 4, "a"))
+  expect patch.send(bo, connect(1, 2, "a"))
+    == `{"wire":3,"problem":{"reason":"competing","rival":1}}`
+  expect patch.send(ann, connect(3, 2, "a")) == `{"wire":4}`
+  for (gone, rival) in [(4, 4), (1, 1), (2, 2)] {
+    expect patch.unplaced() == ["3 \{\"reason\":\"competing\",\"rival\":{rival}}"]
+    _ = patch.send(ann, on_wire("disconnect", gone))
+  }
+
+  expect patch.unplaced() == [`3 {"reason":"competing"}`]
+}
+
+test "disconnecting an inner wire deletes its twins, if its editor may delete each" {
+  var patch = flowers()
+  expect patch.send(each(ann, bo), on_wire("disconnect", each(1, 3))) fails :not_author
+  _ = patch.send(tess, on_wire("disconnect", 3))
+  expect patch.placed() == ["2 ann 1>2.radius", "4 bo 1>4.radius"] and patch.unplaced() == []
+  _ = patch.send(ann, on_wire("disconnect", 2))
+  expect patch.placed() == ["4 bo 1>4.radius"]
+}
+
+test "an inner wire needs room for its twins, unless it isn't placed" {
+  var patch = sums(3)
+  patch.leave_room(2)
+  expect patch.send(ann, connect(1, 2, "a")) fails :too_many_wires
+  expect patch.send(ann, connect(1, 1, "a")).contains("makes_loop")
+  for wire in 1..=2 { _ = patch.send(ann, on_wire("disconnect", wire)) }
+  expect patch.send(ann, connect(1, 2, "a")) == `{"wire":2000}` and patch.wires.size == 2_000
 }

@@ -26,7 +26,7 @@ fn Editor.may_remove(self, author: Str) -> Bool { @role is :tutor or @id == auth
 // couldn't be followed to a node.
 pub data Wire { author: Text, from: End, to: End, problem: Problem? }
 
-fn Wire.link(self) -> Link? { Link { from: try @from.terminal(), to: try @to.terminal() } }
+pub fn Wire.link(self) -> Link? { Link { from: try @from.terminal(), to: try @to.terminal() } }
 
 // Whether it's placed, or waiting for the tutor.
 fn Wire.is_live(self) -> Bool { @problem is none | some(:competing(_)) }
@@ -352,8 +352,6 @@ fn Patch.connect(edit self, editor: Editor, from: End, to: End) -> WireId {
   claim keeps_wires_as_they_are(old @wires, @wires)
   claim every id, _ in @wires { (old @wires).has(id) or (succeeds and id == result) }
 
-  if @wires.size >= max_wires { fail Refusal.too_many_wires }
-  id = @last_wire + 1
   var wire = Wire {
     author: editor.id,
     from: @groups.redirect(from),
@@ -362,14 +360,43 @@ fn Patch.connect(edit self, editor: Editor, from: End, to: End) -> WireId {
   }
 
   wire.problem = match wire.link() {
-    some(link) => @circuit.connect(id, link)
+    some(link) => @problem_with(link)
     none if @has_group_of(from) and @has_group_of(to) => :no_such_port
     none => :no_such_group
   }
 
+  twins = if wire.problem is none and wire.link() is some(link) {
+    @families.twin_links([link])
+  } else {
+    []
+  }
+
+  if @wires.size + 1 + twins.size > max_wires { fail Refusal.too_many_wires }
+  id = @add_wire(wire)
+  @add_placed_wires(editor.id, twins)
+  id
+}
+
+// Why a link can't be placed, along with its twins if it's inner.
+fn Patch.problem_with(self, link: Link) -> Problem? {
+  alone = @circuit.problem_with(link)
+  if not @families.is_inner(link) or alone?.is_rivalry() == false { return alone }
+  if @circuit.would_loop([link] + @families.twin_links([link])) { return :makes_loop }
+  alone else :competing(Rival { rival: try @families.twin_holder(link, @circuit.holders()) })
+}
+
+// Gives a wire the next id, and tries to place it unless it already has a problem.
+fn Patch.add_wire(edit self, take wire: Wire) -> WireId {
+  id = @last_wire + 1
+  var added = wire
+  if added.problem is none {
+    link = added.link() else panic("a wire that doesn't reach two nodes has a problem")
+    added.problem = @circuit.connect(id, link)
+  }
+
   proof circuit.links_have_terminals(@circuit)
   if @circuit.links.get(id) is some(link) { @groups.open_ports(link) }
-  @wires[id] = wire
+  @wires[id] = added
   @last_wire = id
 
   // Without this step, the proof that each link still has its wire takes a long search.
@@ -381,15 +408,37 @@ fn Patch.connect(edit self, editor: Editor, from: End, to: End) -> WireId {
   id
 }
 
+// Adds a wire for each of these links, which are known to have no problem.
+fn Patch.add_placed_wires(edit self, author: Str, links: [Link]) {
+  for link in links {
+    from = End { node: link.from.node, port: link.from.port }
+    to = End { node: link.to.node, port: link.to.port }
+    id = @add_wire(Wire { author, from, to, problem: none })
+    if @wires[id].problem is not none { panic("a twin or a copy of a wire can be placed") }
+  }
+}
+
 fn Patch.has_group_of(self, end: End) -> Bool {
   @groups.find(end.group else return true) is not none
 }
 
+// A wire and its twins, which it only has while it's placed.
+fn Patch.with_twin_wires(self, id: WireId) -> Set<WireId> {
+  var ids = Set.of([id])
+  link = @circuit.links.get(id) else return ids
+  for other, its in @circuit.links {
+    if @families.are_twin_links(link, its) { ids.add(other) }
+  }
+
+  ids
+}
+
 fn Patch.disconnect(edit self, editor: Editor, id: WireId) {
-  wire = @wires.get(id) else fail Refusal.no_such_wire
-  if not editor.may_remove(wire.author) { fail Refusal.not_author }
-  @circuit.disconnect(id)
-  @wires.retain((other, _) => other != id)
+  if not @wires.has(id) { fail Refusal.no_such_wire }
+  doomed = @with_twin_wires(id)
+  if doomed.any(it => not editor.may_remove(@wires[it].author)) { fail Refusal.not_author }
+  for each_id in doomed { @circuit.disconnect(each_id) }
+  @wires.retain((other, _) => not doomed.has(other))
 
   // Without this step, the proof that each link still has its wire takes a long search.
   prove every other, _ in @circuit.links { @wires.get(other) == (old @wires).get(other) }
@@ -582,23 +631,9 @@ fn Patch.reuse(edit self, editor: Editor, id: GroupId, is_linked: Bool) -> Group
     new_nodes[node] = @last_node + NodeId(at + 1)
   }
 
-  var wires = @circuit.links.filter_map(
-    (_, link) => (
-      End { node: try new_nodes.get(link.from.node), port: link.from.port },
-      End { node: try new_nodes.get(link.to.node), port: link.to.port },
-    )
-  )
-
-  if is_linked {
-    wires += @circuit.links.filter_map((_, link) => {
-      if new_nodes.has(link.from.node) { return none }
-      from = End { node: link.from.node, port: link.from.port }
-      (from, End { node: try new_nodes.get(link.to.node), port: link.to.port })
-    })
-  }
-
+  links = @circuit.copied_links(new_nodes, with_entering: is_linked)
   if @circuit.nodes.size + new_nodes.size > max_nodes { fail Refusal.too_many_nodes }
-  if @wires.size + wires.size > max_wires { fail Refusal.too_many_wires }
+  if @wires.size + links.size > max_wires { fail Refusal.too_many_wires }
   group = @groups.add_copy(id, new_nodes)
   @last_node += NodeId(members.size)
 
@@ -627,27 +662,7 @@ fn Patch.reuse(edit self, editor: Editor, id: GroupId, is_linked: Bool) -> Group
   }
 
   prove @groups.fits(@circuit)
-  spec with_copies = @circuit.nodes
-  for (from, to) in wires {
-    invariant @groups.keeps_all(old @groups) and identical(@circuit.nodes, with_copies)
-    invariant @follows(old self)
-      and keeps_wires_as_they_are(old @wires, @wires)
-      and @groups.all.has(group)
-
-    invariant every made, wire in @wires {
-      (old @wires).has(made) or joins_new_nodes(wire.from, wire.to, old @circuit)
-    }
-
-    spec before = self
-    _ = @connect(editor, from, to)
-    prove every made, wire in @wires {
-      before.wires.get(made) == wire or (wire.from == from and wire.to == to)
-    }
-
-    proof follows_any_edits(old self, before, self)
-    proof groups.changes_add_up(old @groups, before.groups, @groups)
-  }
-
+  @add_placed_wires(editor.id, links)
   if is_linked and @groups.all.has(id) { @families.join(id, group, new_nodes) }
   group
 }

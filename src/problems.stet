@@ -16,6 +16,9 @@ pub type Problem =
   | overruled(Rival)  // The tutor chose another wire for the input.
   | node_removed
 
+// Whether all that's wrong is that another wire holds an input, which the tutor can overrule.
+pub fn Problem.is_rivalry(self) -> Bool { self is :duplicate(_) | :competing(_) }
+
 pub data Mismatch { gives: ValueType, takes: ValueType }
 pub data Rival { rival: WireId }
 pub Problem is Json { tag = :member("reason") }

@@ -107,7 +107,7 @@ pub fn of(patch: Patch) -> PatchView {
         wires.push(WireView { id, author, from, to, via })
       }
       some(problem) => {
-        holder = if to.terminal() is some(input) { holders.get(input) } else { none }
+        holder = if problem is :competing(_) { rival_of(wire, patch, holders) } else { none }
         unplaced.push(UnplacedView { id, author, from, to, problem: problem_view(problem, holder) })
       }
     }
@@ -129,6 +129,11 @@ pub fn of(patch: Patch) -> PatchView {
 fn own_inputs(patch: Patch, node: NodeId) -> List<Text>? {
   own = try patch.families.nodes.get(node)?.own
   if own.is_empty() { none } else { own.keys().sorted() }
+}
+
+// The wire that holds a waiting wire's input, or else one that holds a twin of it.
+fn rival_of(wire: Wire, patch: Patch, holders: Map<Terminal, WireId>) -> WireId? {
+  holders.get(try wire.to.terminal()) else patch.families.twin_holder(try wire.link(), holders)
 }
 
 spec fn is_shown_rightly(shown: UnplacedView, patch: Patch) -> Bool {
