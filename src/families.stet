@@ -53,6 +53,11 @@ pub fn Families.are_twin_links(self, a: Link, b: Link) -> Bool {
   @is_inner(a) and @is_inner(b) and @are_twins(a.from, b.from) and @are_twins(a.to, b.to)
 }
 
+// Whether two links want the same input. An inner one wants all of its input's twins too.
+pub fn Families.compete(self, a: Link, b: Link) -> Bool {
+  a.to == b.to or ((@is_inner(a) or @is_inner(b)) and @are_twins(a.to, b.to))
+}
+
 // What has to be placed in the rest of their families if these links are, in the order of the
 // groups' ids.
 pub fn Families.twin_links(self, links: [Link]) -> List<Link> {

@@ -366,3 +366,62 @@ test "an inner wire needs room for its twins, unless it isn't placed" {
   for wire in 1..=2 { _ = patch.send(ann, on_wire("disconnect", wire)) }
   expect patch.send(ann, connect(1, 2, "a")) == `{"wire":2000}` and patch.wires.size == 2_000
 }
+
+fn overruled(wire: Int, rival: Int) -> Text {
+  "{wire} {json.object().put("reason", "overruled").put("rival", rival).finish()}"
+}
+
+test "choosing an inner wire overrules the rivals for each twin of its input, and no others" {
+  var patch = sums(3)
+  _ = patch.send(ann, connect(1, 4, "a"))
+  _ = patch.send(ann, connect(5, 4, "a"))
+  _ = patch.send(ann, connect(5, 6, "a"))
+  _ = patch.send(ann, connect(1, 6, "b"))
+  _ = patch.send(bo, connect(1, 2, "a"))
+  expect patch.send(tess, on_wire("choose", 5)) == `{"wire":5}`
+  expect patch.placed() == ["4 ann 1>6.b", "5 bo 1>2.a", "6 bo 3>4.a", "7 bo 5>6.a"]
+  expect patch.unplaced() == [overruled(1, 5), overruled(2, 5), overruled(3, 5)]
+}
+
+test "choosing a placed inner wire spares its twins, and overrules those waiting for them" {
+  var patch = sums(2)
+  _ = patch.send(ann, connect(1, 2, "a"))
+  _ = patch.send(bo, connect(1, 4, "a"))
+  expect patch.send(tess, on_wire("choose", 1)) == `{"wire":1}`
+  expect patch.placed() == ["1 ann 1>2.a", "2 ann 3>4.a"] and patch.unplaced() == [overruled(3, 1)]
+}
+
+test "overruling an inner wire overrules its twins, which then have none" {
+  var patch = sums(2)
+  _ = patch.send(ann, connect(1, 2, "a"))
+  _ = patch.send(bo, connect(1, 4, "a"))
+  _ = patch.send(bo, connect(3, 2, "a"))
+  _ = patch.send(tess, on_wire("choose", 3))
+  expect patch.placed() == ["3 bo 1>4.a"]
+  expect patch.unplaced() == [overruled(1, 3), overruled(2, 3), `4 {"reason":"competing"}`]
+
+  _ = patch.send(tess, on_wire("choose", 2))
+  expect patch.placed() == ["2 ann 3>4.a", "5 ann 1>2.a"]
+  _ = patch.send(ann, on_wire("disconnect", 1))
+  expect patch.placed().size == 2 and patch.unplaced() == [overruled(3, 2), overruled(4, 2)]
+}
+
+test "a chosen inner wire's loop is judged with its rivals in place" {
+  var patch = sums(2)
+  _ = patch.send(ann, connect(2, 4, "a"))
+  _ = patch.send(bo, connect(1, 2, "a"))
+  _ = patch.send(ann, connect(4, 1, "a"))
+  expect patch.send(tess, on_wire("choose", 2)) == `{"wire":2,"problem":{"reason":"makes_loop"}}`
+  expect patch.placed() == ["1 ann 2>4.a", "3 ann 4>1.a"]
+}
+
+test "a choice is refused whole if the wire's twins don't fit" {
+  var patch = sums(3)
+  _ = patch.send(ann, connect(1, 4, "a"))
+  _ = patch.send(bo, connect(1, 2, "a"))
+  patch.leave_room(1)
+  expect patch.send(tess, on_wire("choose", 2)) fails :too_many_wires
+  _ = patch.send(ann, on_wire("disconnect", 3))
+  expect patch.send(tess, on_wire("choose", 2)) == `{"wire":2}` and patch.wires.size == 2_000
+  expect patch.send(tess, on_wire("choose", 2)) == `{"wire":2}`
+}

@@ -466,58 +466,17 @@ fn Patch.choose(edit self, editor: Editor, id: WireId) {
   wire = @wires.get(id) else fail Refusal.no_such_wire
   link = wire.link() else return
 
-  // The steps below follow this through: the wire ends up placed just if it wins, and the only
-  // other one to change before the waiting ones are overruled is the input's holder.
-  spec wins = @circuit.links.has(id) or @circuit.is_sound(link)
-  if wire.problem is not none { @retry(id) }
-  prove @wires[id].link() == link
-  prove wins == (@wires[id].problem is none | some(:competing(_) | :duplicate(_)))
-  if @wires[id].problem is some(:competing(holder) | :duplicate(holder)) {
-    prove identical(@groups, old @groups)
-    prove identical(@circuit, old @circuit) and @circuit.is_sound(link)
-    prove @circuit.links.get(holder.rival) is some(held) and held.to == link.to
-    prove holder.rival != id and is_claim_on(link.to, (old @wires)[holder.rival])
-    @unplace(holder.rival, :overruled(Rival { rival: id }))
-
-    // Its only fault was its rival, so the second try can't fail.
-    proof circuit.stays_sound(old @circuit, @circuit, link)
-    prove @circuit.is_good(link)
-    prove @wires[id].link() == link
-    @retry(id)
-    prove @wires[id].problem is none
-    prove every other, was in old @wires {
-      other == id or other == holder.rival or @wires.get(other) == was
-    }
-
-    prove @wires[holder.rival].problem is some(:overruled(by)) and by.rival == id
-    prove every other, was in old @wires {
-      if was.problem is none and is_claim_on(link.to, was) { other == holder.rival }
-    } by {
-      prove (old @circuit).links.get(other) is some(held) and held.to == link.to
-    }
-  } else {
-    prove every other, was in old @wires { other == id or @wires.get(other) == was }
-    prove every other, was in old @wires {
-      if wins and was.problem is none and is_claim_on(link.to, was) { other == id }
-    }
+  if wire.problem is none { return @overrule_rivals(id, link) }
+  if @problem_with(link) is some(problem) and not problem.is_rivalry() {
+    @wires[id].problem = problem
+    return
   }
 
-  prove wins == (@wires[id].problem is none)
-  prove if @wires[id].problem is some(problem) { (old @circuit).is_true_reason(link, problem) }
-  prove keeps_wires(old @wires, @wires)
-  prove every other, was in old @wires {
-    if other != id {
-      if wins and was.problem is none and is_claim_on(link.to, was) {
-        @wires[other].problem is some(:overruled(by)) and by.rival == id
-      } else {
-        @wires[other].problem == was.problem
-      }
-    }
-  }
-
-  if @wires[id].problem is none { @overrule_waiting(link.to, id) }
-  prove keeps_wires(old @wires, @wires)
-  prove @wires[id].link() == link and wins == (@wires[id].problem is none)
+  twins = @families.twin_links([link])
+  if twins.size > 0 and @wires.size + twins.size > max_wires { fail Refusal.too_many_wires }
+  @overrule_rivals(id, link)
+  @retry(id)
+  @add_placed_wires(wire.author, twins)
 }
 
 // Tries again to place a wire that has a problem.
@@ -540,32 +499,14 @@ fn Patch.retry(edit self, id: WireId) {
   if @wires[id].problem is none { @groups.open_ports(link) }
 }
 
-fn Patch.unplace(edit self, id: WireId, problem: Problem) {
-  claim keeps_wires(old @wires, @wires)
-  claim @wires.get(id)?.problem == problem
-  claim every other, wire in old @wires { other == id or @wires.get(other) == wire }
-  claim identical(@circuit.nodes, old @circuit.nodes)
-  claim every other, link in @circuit.links {
-    other != id and (old @circuit).links.get(other) == link
-  }
-
-  @circuit.disconnect(id)
-  @wires[id].problem = problem
-}
-
-fn Patch.overrule_waiting(edit self, input: Terminal, winner: WireId) {
-  claim keeps_wires(old @wires, @wires)
-  claim every id, was in old @wires {
-    @wires[id].problem
-      == if was.problem is not none and is_claim_on(input, was) {
-        some(:overruled(Rival { rival: winner }))
-      } else {
-        was.problem
-      }
-  }
-
-  for _, edit wire in @wires {
-    if wire.problem is some(:competing(_)) and wire.to.terminal() == input {
+// Overrules each wire that holds or is waiting for an input that the winner wants, except its
+// twins.
+fn Patch.overrule_rivals(edit self, winner: WireId, link: Link) {
+  spared = @with_twin_wires(winner)
+  for id, edit wire in @wires {
+    if spared.has(id) or not wire.is_live() { continue }
+    if wire.link() is some(other) and @families.compete(link, other) {
+      @circuit.disconnect(id)
       wire.problem = :overruled(Rival { rival: winner })
     }
   }
