@@ -96,6 +96,15 @@ pub fn Circuit.add_node(edit self, id: NodeId, take node: Node) {
   @nodes[id] = node
 }
 
+// Adds a copy of each of these nodes, under the id that `new_nodes` has for it.
+pub fn Circuit.add_copies(edit self, new_nodes: Map<NodeId, NodeId>, author: Str) {
+  // Adding sources first spares the circuit from reordering its nodes for each wire between them.
+  for node in @order() {
+    new_node = new_nodes.get(node) else continue
+    @add_node(new_node, Node { ..@nodes[node], author })
+  }
+}
+
 pub fn Circuit.set_values(edit self, id: NodeId, values: Map<Text, Value>) {
   require @nodes.has(id)
   proved require @nodes.get(id) is some(node) and suits(node.kind, values)

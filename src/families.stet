@@ -89,6 +89,12 @@ pub fn Families.set_own(edit self, node: NodeId, inputs: Set<Text>, is_own: Bool
   if is_own { member.own.add_all(inputs) } else { member.own.remove_all(inputs) }
 }
 
+// Records a new node in a linked group. Its `origin` is itself, or the new node that it's a twin
+// of.
+pub fn Families.add_node(edit self, node: NodeId, group: GroupId, origin: NodeId) {
+  @nodes[node] = Member { group, slot: Slot { family: @groups[group], origin } }
+}
+
 // Adds a new copy to its original's family, which is started if there's none. `new_nodes` has the
 // id that each of the original's nodes has in the copy.
 pub fn Families.join(edit self, original: GroupId, new: GroupId, new_nodes: Map<NodeId, NodeId>) {

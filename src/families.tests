@@ -32,6 +32,10 @@ fn on_group(op: Str, group: Int) -> Text {
 
 fn on_wire(op: Str, wire: Int) -> Text { json.object().put("op", op).put("wire", wire).finish() }
 
+fn remove_node(node: Int) -> Text {
+  json.object().put("op", "remove_node").put("node", node).finish()
+}
+
 fn linked_reuse(group: Int) -> Text {
   json.object().put("op", "reuse").put("group", group).put("linked", true).finish()
 }
@@ -424,4 +428,93 @@ test "a choice is refused whole if the wire's twins don't fit" {
   _ = patch.send(ann, on_wire("disconnect", 3))
   expect patch.send(tess, on_wire("choose", 2)) == `{"wire":2}` and patch.wires.size == 2_000
   expect patch.send(tess, on_wire("choose", 2)) == `{"wire":2}`
+}
+
+// Each node from this id on, as in "6 ann in 1".
+fn Patch.nodes_from(self, first: NodeId) -> List<Text> {
+  @shown().nodes.filter(it => it.id >= first).map(it => "{it.id} {it.author} in {it.group else 0}")
+}
+
+const add_green = `{"op":"add_node","kind":"color","group":1,"values":{"hue":{"number":120},"saturation":{"number":1}}}`
+
+test "a node that's added to a linked group has twins, and so does a wire from it" {
+  var patch = flowers()
+  expect patch.send(ann, add_green) == `{"node":6}`
+  expect patch.nodes_from(6) == ["6 ann in 1", "7 ann in 2"]
+  expect patch.send(ann, connect(6, 3, "color")) == `{"wire":5}`
+  expect patch.placed()[4..] == ["5 ann 6>3.color", "6 ann 7>5.color"]
+  expect patch.colors() == List.filled(8, colors.rgb(0, 255, 0))
+
+  _ = patch.send(ann, on_wire("disconnect", 6))
+  expect patch.wires.size == 4 and patch.colors() == List.filled(8, teal)
+}
+
+fn Patch.radii(self) -> List<F64> { @circles().map(it => F64(it.radius)) }
+
+test "the tutor chooses between an inner wire and one that enters a twin of its input" {
+  var patch = flowers()
+  apart = List.filled(4, 10.0) + List.filled(4, 30.0)
+  expect patch.send(bo, connect(1, 5, "radius")) == `{"wire":5}` and patch.radii() == apart
+  _ = patch.send(ann, `{"op":"add_node","kind":"number","group":1,"values":{"value":{"number":5}}}`)
+  waiting = patch.send(ann, connect(6, 3, "radius"))
+  expect waiting == `{"wire":6,"problem":{"reason":"competing","rival":5}}`
+  expect patch.radii() == apart
+
+  _ = patch.send(tess, on_wire("choose", 6))
+  expect patch.placed()[4..] == ["6 ann 6>3.radius", "7 ann 7>5.radius"]
+  expect patch.unplaced() == [overruled(5, 6)] and patch.radii() == List.filled(8, 5.0)
+
+  _ = patch.send(tess, on_wire("choose", 5))
+  expect patch.unplaced() == [overruled(6, 5), overruled(7, 5)] and patch.radii() == apart
+}
+
+test "a reuse inside a linked group has twins directly in each other group, late or not" {
+  var patch = flowers()
+  _ = patch.send(bo, linked_reuse(1))
+  expect patch.send(ann, fold([4, 5])) == `{"group":4}`
+  if each(false, true) { _ = patch.send(ann, on_group("ungroup", 4)) }
+  expect patch.send(tess, on_group("reuse", 4)) == `{"group":5}`
+  expect patch.nodes_from(8) == [
+    "8 tess in 5", "9 tess in 5", "10 tess in 1", "11 tess in 1", "12 tess in 3", "13 tess in 3",
+  ]
+  expect patch.shown_twins()[6..] == [(8, 8), (9, 9), (10, 8), (11, 9), (12, 8), (13, 9)]
+  expect patch.placed()[6..] == ["7 tess 8>9.center", "8 tess 10>11.center", "9 tess 12>13.center"]
+}
+
+test "a late node has twins if it ends up in a linked group" {
+  var patch = flowers()
+  _ = patch.send(ann, fold([3]))
+  _ = patch.send(ann, on_group("ungroup", 3))
+  _ = patch.send(bo, `{"op":"add_node","kind":"add","group":3}`)
+  _ = patch.send(ann, on_group("ungroup", 1))
+  _ = patch.send(bo, `{"op":"add_node","kind":"add","group":3}`)
+  expect patch.nodes_from(6) == ["6 bo in 0", "7 bo in 2", "8 bo in 0"]
+}
+
+test "empty groups can be linked, and don't nest either" {
+  var patch = sums(1)
+  for node in 1..=2 { _ = patch.send(ann, remove_node(node)) }
+  _ = patch.send(ann, linked_reuse(1))
+  _ = patch.send(ann, fold([], [2]))
+  expect patch.send(ann, linked_reuse(3)) fails :nested_link
+  _ = patch.send(ann, add_green)
+  expect patch.shown_twins() == [(3, 3), (4, 3)]
+}
+
+test "a node or a copy is refused whole if its twins don't fit" {
+  var patch = sums(3)
+  _ = patch.send(ann, connect(1, 2, "a"))
+  _ = patch.send(ann, fold([1, 2]))
+  patch.leave_room(2)
+  expect patch.send(ann, on_group("reuse", 4)) fails :too_many_wires
+  _ = patch.send(ann, on_wire("disconnect", 4))
+  expect patch.send(ann, on_group("reuse", 4)) == `{"group":5}` and patch.wires.size == 2_000
+
+  _ = patch.send(ann, `{"op":"clear_unplaced"}`)
+  while patch.circuit.nodes.size < 495 { _ = patch.send(ann, `{"op":"add_node","kind":"add"}`) }
+  expect patch.send(ann, on_group("reuse", 4)) fails :too_many_nodes
+  for _ in 0..2 { _ = patch.send(ann, `{"op":"add_node","kind":"add"}`) }
+  expect patch.send(ann, add_green) == `{"node":498}` and patch.circuit.nodes.size == 500
+  _ = patch.send(ann, remove_node(497))
+  expect patch.send(ann, add_green) fails :too_many_nodes
 }

@@ -376,6 +376,9 @@ fn every_edit(word: Str) -> List<Text> {
     `{"op":"remove_group","group":2}`,
     `{"op":"group","name":"outer","groups":[1]}`,
     `{"op":"ungroup","group":3}`,
+    `{"op":"reuse","group":1,"linked":true}`,
+    `{"op":"reuse","group":1,"linked":true}`,
+    `{"op":"unlink","group":5}`,
     clear_unplaced,
     connect(1, 2, word),
   ]

@@ -248,12 +248,49 @@ pub fn Patch.apply(edit self, editor: Editor, change: Edit) -> Receipt {
 
 fn Patch.add_node(edit self, editor: Editor, new: AddNode) -> NodeId {
   check_values(new.kind, new.values)
-  if @circuit.nodes.size >= max_nodes { fail Refusal.too_many_nodes }
+  around = @linked_around(new.group)
+  if @circuit.nodes.size + @times_added(around) > max_nodes { fail Refusal.too_many_nodes }
   id = @last_node + 1
   if new.group is some(group) { @groups.add_node(id, group) }
   @circuit.add_node(id, Node { kind: new.kind, author: editor.id, values: new.values })
   @last_node = id
+  if around is some(linked) { @add_twins(editor, [id], linked) }
   id
+}
+
+// How many times something is added, counting its twins, if it's inside this linked group.
+fn Patch.times_added(self, linked: GroupId?) -> Int {
+  1 + @families.relatives(linked else return 1).size
+}
+
+// Gives a linked group's new nodes their twins, directly in each other group of its family.
+fn Patch.add_twins(edit self, editor: Editor, nodes: [NodeId], linked: GroupId) {
+  for node in nodes { @families.add_node(node, linked, origin: node) }
+  for group in @families.relatives(linked) {
+    twins = @next_ids(nodes)
+    @circuit.add_copies(twins, editor.id)
+    @last_node += NodeId(nodes.size)
+    for node, twin in twins {
+      @groups.add_node(twin, group)
+      @families.add_node(twin, group, origin: node)
+    }
+  }
+}
+
+// The ids that copies of these nodes would have.
+fn Patch.next_ids(self, nodes: [NodeId]) -> Map<NodeId, NodeId> {
+  var new_nodes = Map<NodeId, NodeId>()
+  for at, node in nodes {
+    invariant every _, new_node in new_nodes {
+      @last_node < new_node and Int(new_node) <= Int(@last_node) + at
+    }
+
+    invariant every listed, _ in new_nodes { nodes.has(listed) }
+
+    new_nodes[node] = @last_node + NodeId(at + 1)
+  }
+
+  new_nodes
 }
 
 // Changes only the inputs that are named, so that edits to different inputs merge.
@@ -561,49 +598,19 @@ fn Patch.reuse(edit self, editor: Editor, id: GroupId, is_linked: Bool) -> Group
 
   members = @groups.nodes_in(id).sorted()
   if is_linked and @would_nest(id, members) { fail Refusal.nested_link }
-  var new_nodes = Map<NodeId, NodeId>()
-  for at, node in members {
-    invariant every _, new_node in new_nodes {
-      @last_node < new_node and Int(new_node) <= Int(@last_node) + at
-    }
-
-    invariant every listed, _ in new_nodes { members.has(listed) }
-
-    new_nodes[node] = @last_node + NodeId(at + 1)
-  }
-
+  new_nodes = @next_ids(members)
   links = @circuit.copied_links(new_nodes, with_entering: is_linked)
-  if @circuit.nodes.size + new_nodes.size > max_nodes { fail Refusal.too_many_nodes }
-  if @wires.size + links.size > max_wires { fail Refusal.too_many_wires }
+  around = @linked_around(@groups.find(id)?.parent)
+  times = @times_added(around)
+  if @circuit.nodes.size + times * members.size > max_nodes { fail Refusal.too_many_nodes }
+  if @wires.size + times * links.size > max_wires { fail Refusal.too_many_wires }
+
   group = @groups.add_copy(id, new_nodes)
+  @circuit.add_copies(new_nodes, editor.id)
   @last_node += NodeId(members.size)
-
-  // Adding sources first spares the circuit from reordering its nodes for each wire.
-  order = @circuit.order()
-  for at, node in order {
-    invariant keeps_nodes(old @circuit, @circuit)
-    invariant every done in order[..at] {
-      if new_nodes.get(done) is some(made) {
-        @circuit.nodes.get(made)?.kind == (old @circuit).nodes.get(done)?.kind
-      }
-    }
-
-    invariant identical(@circuit.links, old @circuit.links)
-    invariant every some_id, some_node in @circuit.nodes {
-      (old @circuit).nodes.has(some_id)
-        or (old @last_node < some_id <= @last_node and some_node.author == editor.id)
-    }
-
-    new_node = new_nodes.get(node) else continue
-    @circuit.add_node(new_node, Node { ..@circuit.nodes[node], author: editor.id })
-  }
-
-  prove every node, made in new_nodes {
-    (old @circuit).nodes.get(node) is some(was) and @circuit.nodes.get(made)?.kind == was.kind
-  }
-
   prove @groups.fits(@circuit)
-  @add_placed_wires(editor.id, links)
+  if around is some(linked) { @add_twins(editor, new_nodes.values(), linked) }
+  @add_placed_wires(editor.id, links + @families.twin_links(links))
   if is_linked and @groups.all.has(id) { @families.join(id, group, new_nodes) }
   group
 }
