@@ -36,6 +36,18 @@ pub fn Families.twins(self, node: NodeId) -> List<NodeId> {
   @nodes.filter_map((other, it) => if it.slot == slot and other != node { other } else { none })
 }
 
+// These nodes, and the twins of each unless it's in one of the linked groups that are listed.
+pub fn Families.with_twins(self, nodes: [NodeId], unless_in: [GroupId] = []) -> Set<NodeId> {
+  var found = Set.of(nodes)
+  for node in nodes {
+    if @nodes.get(node) is some(member) and not unless_in.has(member.group) {
+      found.extend(@twins(node))
+    }
+  }
+
+  found
+}
+
 // Whether both of a link's ends are in one linked group.
 pub fn Families.is_inner(self, link: Link) -> Bool {
   @nodes.get(link.from.node) is some(source) and @nodes.get(link.to.node)?.group == source.group
@@ -93,6 +105,10 @@ pub fn Families.set_own(edit self, node: NodeId, inputs: Set<Text>, is_own: Bool
 // of.
 pub fn Families.add_node(edit self, node: NodeId, group: GroupId, origin: NodeId) {
   @nodes[node] = Member { group, slot: Slot { family: @groups[group], origin } }
+}
+
+pub fn Families.remove_nodes(edit self, ids: Set<NodeId>) {
+  @nodes.retain((id, _) => not ids.has(id))
 }
 
 // Adds a new copy to its original's family, which is started if there's none. `new_nodes` has the

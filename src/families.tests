@@ -518,3 +518,22 @@ test "a node or a copy is refused whole if its twins don't fit" {
   _ = patch.send(ann, remove_node(497))
   expect patch.send(ann, add_green) fails :too_many_nodes
 }
+
+test "removing a node removes its twins, if its editor may remove each" {
+  var patch = flowers()
+  expect patch.send(each(ann, bo), remove_node(3)) fails :not_author
+  _ = patch.send(tess, remove_node(3))
+  expect patch.circuit.nodes.keys() == [1, 2, 4] and patch.shown_twins() == [(2, 2), (4, 2)]
+  expect patch.unplaced() == [`1 {"reason":"node_removed"}`, `3 {"reason":"node_removed"}`]
+}
+
+test "grouping inside a linked group isn't repeated, but removing that group's nodes is" {
+  var patch = flowers()
+  before = patch.shown().groups[1]
+  expect patch.send(ann, fold([3])) == `{"group":3}` and patch.shown().groups[1] == before
+  expect patch.send(ann, on_group("reuse", 3)) == `{"group":4}`
+  expect patch.nodes_from(6) == ["6 ann in 4", "7 ann in 2"]
+  _ = patch.send(ann, on_group("remove_group", 4))
+  expect patch.nodes_from(6) == [] and patch.shown_families() == [(1, 1), (2, 1)]
+  expect patch.send(ann, on_group("remove_group", 3)) fails :not_author
+}

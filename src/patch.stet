@@ -226,7 +226,7 @@ pub fn Patch.apply(edit self, editor: Editor, change: Edit) -> Receipt {
   match change {
     :add_node(new) => receipt.node = @add_node(editor, new)
     :set(set) => @set_values(set.node, set.values, set.own)
-    :remove_node(one) => @remove_nodes(editor, Set.of([one.node]))
+    :remove_node(one) => @remove_nodes(editor, @families.with_twins([one.node]))
     :connect(ends) => receipt.wire = @connect(editor, ends.from, ends.to)
     :disconnect(one) => @disconnect(editor, one.wire)
     :clear_unplaced => receipt.cleared = @clear_unplaced(editor)
@@ -364,6 +364,7 @@ fn Patch.remove_nodes(edit self, editor: Editor, ids: Set<NodeId>) {
 
   @groups.remove_nodes(ids)
   @circuit.remove_nodes(ids)
+  @families.remove_nodes(ids)
   for _, edit wire in @wires {
     if wire.is_live() and wire.link() is some(link) and link.touches(ids) {
       wire.problem = :node_removed
@@ -633,14 +634,14 @@ fn Patch.unlink(edit self, id: GroupId) {
   @families.unlink([id])
 }
 
-// Removes a group with all that's in it.
+// Removes a group with all that's in it. A linked group that goes whole leaves its family alone.
 fn Patch.remove_group(edit self, editor: Editor, id: GroupId) {
-  nodes = Set.of(@groups.nodes_in(id))
+  nodes = @groups.nodes_in(id)
 
   // Whoever ungrouped it wanted its nodes, so this edit doesn't follow them out.
   if not @groups.all.has(id) { fail Refusal.ungrouped }
   doomed = [id] + @groups.groups_in(id)
-  @remove_nodes(editor, nodes)
+  @remove_nodes(editor, @families.with_twins(nodes, unless_in: doomed))
   @families.unlink(doomed)
   spec emptied = @groups
   @groups.remove(id)
