@@ -1,12 +1,12 @@
 // Compares what members see with a slow model that's written from SPEC.md and NOTES.md. The model
-// has no groups, since they mustn't affect what becomes of a wire or what's drawn.
+// only has linked groups, since no other may affect what becomes of a wire or what's drawn.
 import sim
 import ./edits {
   AddNode, Connect, Edit, NewGroup, OneGroup, OneNode, OneWire, Receipt, Refusal, Reuse, SetValues,
 }
 import ./patch { Editor }
 
-type ModelNode { kind: Kind, author: Text, values: Map<Text, F64> = Map() }
+type ModelNode { kind: Kind, author: Text, values: Map<Text, F64> = Map(), own: Set<Text> = Set() }
 
 type ModelWire {
   author: Text,
@@ -17,7 +17,68 @@ type ModelWire {
   lost_to: WireId? = none,
 }
 
-type Model { nodes: Map<NodeId, ModelNode> = Map(), wires: Map<WireId, ModelWire> = Map() }
+// A row of nodes for each group. Twins are at the same position in their rows.
+type Family { rows: Map<GroupId, List<NodeId>> }
+
+type Model {
+  nodes: Map<NodeId, ModelNode> = Map(),
+  wires: Map<WireId, ModelWire> = Map(),
+  families: List<Family> = [],
+}
+
+fn Model.family(self, group: GroupId) -> read Family? {
+  @families.first_where(family => family.rows.has(group))
+}
+
+fn Model.linked_group(self, node: NodeId) -> GroupId? {
+  @families.flat_map(family => family.rows.filter((_, row) => row.has(node)).keys()).first()
+}
+
+// A node and its twins.
+fn Model.column(self, node: NodeId) -> List<NodeId> {
+  group = @linked_group(node) else return [node]
+  rows = @family(group)?.rows else panic("it's linked")
+  at = rows[group].find(node) else panic("it's in the group")
+  rows.map((_, row) => row[at])
+}
+
+fn Model.is_inner(self, wire: ModelWire) -> Bool {
+  @linked_group(wire.from) is some(group) and @linked_group(wire.to) == group
+}
+
+// A wire, and the twins that it would have if it were placed.
+fn Model.repeats(self, wire: ModelWire) -> List<ModelWire> {
+  if not @is_inner(wire) { return [wire] }
+  (sources, targets) = (@column(wire.from), @column(wire.to))
+  List.filled_by(sources.size, i => ModelWire { ..wire, from: sources[i], to: targets[i] })
+}
+
+// A wire's id, and those of its twins.
+fn Model.with_twins(self, id: WireId) -> List<WireId> {
+  if @wires[id].reason != "" { return [id] }
+  @repeats(@wires[id]).map(it => @holder(it.to, it.input) else panic("a twin is missing"))
+}
+
+fn Model.unlink(edit self, group: GroupId) {
+  for edit family in @families { family.rows.swap_remove(group) }
+  @families.retain(family => family.rows.size > 1)
+  for id in @nodes.keys() {
+    if @linked_group(id) is none { @nodes[id].own.clear() }
+  }
+}
+
+fn Model.set(edit self, id: NodeId, input: Str, x: F64, is_own: Bool) {
+  @nodes[id].values[input] = x
+  if is_own and @column(id).size > 1 {
+    @nodes[id].own.add(input)
+    return
+  }
+
+  @nodes[id].own.swap_remove(input)
+  for twin in @column(id) {
+    if not @nodes[twin].own.has(input) { @nodes[twin].values[input] = x }
+  }
+}
 
 // The test only uses sums, points and circles.
 table takes(kind: Kind, input: Str) -> Str? {
@@ -40,9 +101,24 @@ fn Model.holder(self, node: NodeId, input: Str) -> WireId? {
     .first()
 }
 
+// The wires that hold any input that this one competes for.
+fn Model.holders(self, wire: ModelWire) -> List<WireId> {
+  @repeats(wire).filter_map(it => @holder(it.to, it.input))
+}
+
+fn Model.would_loop(self, wire: ModelWire) -> Bool {
+  var trial = copy self
+  for at, added in @repeats(wire) {
+    if trial.feeds(added.to, added.from) { return true }
+    trial.wires[WireId(-at)] = ModelWire { ..added, reason: "" }
+  }
+
+  false
+}
+
 fn Model.rival(self, wire: ModelWire) -> WireId? {
   match wire.reason {
-    "competing" => @holder(wire.to, wire.input)
+    "competing" => @holder(wire.to, wire.input) else @holders(wire).min()
     "duplicate" | "overruled" => wire.lost_to
     else => none
   }
@@ -55,12 +131,25 @@ fn Model.reason(self, wire: ModelWire) -> Text {
   if source.kind is :circle { return "no_such_output" }
   wanted = takes(target.kind, wire.input) else return "no_such_input"
   if (wanted == "point") != (source.kind is :point) { return "wrong_type" }
-  if @feeds(wire.to, wire.from) { return "makes_loop" }
-  holder = @holder(wire.to, wire.input) else return ""
-  if @wires[holder].from == wire.from { "duplicate" } else { "competing" }
+  if @would_loop(wire) { return "makes_loop" }
+  if @holders(wire).is_empty() { return "" }
+  is_there = @holder(wire.to, wire.input) is some(holder) and @wires[holder].from == wire.from
+  if is_there { "duplicate" } else { "competing" }
 }
 
-fn Model.choose(edit self, id: WireId) {
+// Adds a placed wire, under the new id that it's seen to have.
+fn Model.place(edit self, wire: ModelWire, seen: PatchView) {
+  made = seen.wires.first_where(it => it.to.node == wire.to and it.to.port == wire.input)
+  id = made?.id else panic("a wire wasn't copied")
+  expect not @wires.has(id)
+  @wires[id] = ModelWire { ..wire, reason: "" }
+}
+
+fn Model.place_twins(edit self, wire: ModelWire, seen: PatchView) {
+  for twin in @repeats(wire).filter(it => it.to != wire.to) { @place(twin, seen) }
+}
+
+fn Model.choose(edit self, id: WireId, seen: PatchView) {
   wire = @wires[id]
   if wire.reason is "no_such_group" | "no_such_port" { return }
   reason = @reason(wire)
@@ -69,21 +158,28 @@ fn Model.choose(edit self, id: WireId) {
     return
   }
 
-  for _, edit other in @wires {
-    is_rival = other.to == wire.to and other.input == wire.input
-    if is_rival and other.reason is "" | "competing" {
-      other.reason = "overruled"
-      other.lost_to = id
+  (wanted, spared) = (@repeats(wire).map(it => it.to), @with_twins(id))
+  for other_id, other in copy @wires {
+    is_rival = other.input == wire.input and @repeats(other).any(it => wanted.has(it.to))
+    if is_rival and other.reason is "" | "competing" and not spared.has(other_id) {
+      @wires[other_id] = ModelWire { ..other, reason: "overruled", lost_to: id }
     }
   }
 
   @wires[id].reason = ""
+  if wire.reason != "" { @place_twins(wire, seen) }
 }
 
+// Removes a node, and its twins.
 fn Model.remove_node(edit self, id: NodeId) {
-  @nodes.swap_remove(id)
+  gone = @column(id)
+  @nodes.retain((node, _) => not gone.has(node))
+  for edit family in @families {
+    for _, edit row in family.rows { row.retain(node => not gone.has(node)) }
+  }
+
   for _, edit wire in @wires {
-    if (wire.from == id or wire.to == id) and wire.reason is "" | "competing" {
+    if (gone.has(wire.from) or gone.has(wire.to)) and wire.reason is "" | "competing" {
       wire.reason = "node_removed"
     }
   }
@@ -97,20 +193,66 @@ fn Model.clear_unplaced(edit self, caller: Str) -> Int {
   ids.size
 }
 
-// Copies these nodes, and the placed wires between them.
-fn Model.copy_nodes(edit self, author: Str, copies: Map<NodeId, NodeId>, seen: PatchView) {
-  for id, new_id in copies { @nodes[new_id] = ModelNode { ..@nodes[id], author } }
-  inner = @wires.values()
-    .filter(wire => wire.reason == "" and copies.has(wire.from) and copies.has(wire.to))
-  for wire in inner {
-    (from, to) = (copies[wire.from], copies[wire.to])
-    made = seen.wires.first_where(it => it.to.node == to and it.to.port == wire.input)
-    @wires[made?.id else panic("a wire wasn't copied")] = ModelWire {
-      author,
-      from,
-      to,
-      input: wire.input,
-    }
+// Copies these nodes, the placed wires between them, and perhaps those that enter them.
+fn Model.copy_nodes(
+  edit self,
+  author: Str,
+  members: [NodeId],
+  added: [NodeId],
+  seen: PatchView,
+  with_entering: Bool = false,
+) {
+  copies = Map.of_pairs(List.filled_by(added.size, i => (members[i], added[i])))
+  for id, new_id in copies {
+    @nodes[new_id] = ModelNode { ..@nodes[id], author, own: Set() }
+  }
+
+  for wire in @wires.values().filter(wire => wire.reason == "" and copies.has(wire.to)) {
+    if not copies.has(wire.from) and not with_entering { continue }
+    from = copies.get(wire.from) else wire.from
+    @place(ModelWire { author, from, to: copies[wire.to], input: wire.input }, seen)
+  }
+}
+
+// Gives the newest nodes their twins, if they're in a linked group.
+fn Model.add_twins(edit self, author: Str, added: [NodeId], linked: GroupId?, seen: PatchView) {
+  group = linked else return
+  at = @families.find_where(family => family.rows.has(group)) else panic("it's linked")
+  @families[at].rows[group].extend(added)
+  var last = added.max() else return
+  for other in @families[at].rows.keys().sorted().filter(id => id != group) {
+    twins = List.filled_by(added.size, i => last + NodeId(i + 1))
+    last += NodeId(added.size)
+    expect twins.all(twin => seen.around(twin).first() == other)
+    @copy_nodes(author, added, twins, seen)
+    @families[at].rows[other].extend(twins)
+  }
+}
+
+// Links a new group, whose `added` nodes are copies of these members of the original.
+fn Model.link(edit self, original: GroupId, members: [NodeId], new: GroupId, added: [NodeId]) {
+  if @family(original) is none {
+    @families.push(Family { rows: Map.of_pairs([(original, copy members)]) })
+  }
+
+  at = @families.find_where(family => family.rows.has(original)) else panic("it's linked")
+  row = @families[at].rows[original].map(id => added[members.find(id) else panic("it's a member")])
+  @families[at].rows[new] = row
+  for i, id in members { @nodes[added[i]].own = @nodes[id].own }
+}
+
+fn Model.expect_same_families(self, seen: PatchView) {
+  for node in seen.nodes {
+    (expected, column) = (@nodes[node.id], @column(node.id))
+    expect node.values == Map.of_pairs(expected.values.map((name, x) => (name, Value.number(x))))
+    expect node.twin == if column.size > 1 { column.min() } else { none }
+    expect node.own == if expected.own.is_empty() { none } else { expected.own.keys().sorted() }
+  }
+
+  for group in seen.groups {
+    family = @family(group.id)
+    expect group.family == family?.rows.keys().min()
+    if family is some(it) { expect it.rows[group.id].sorted() == seen.nodes_in(group.id) }
   }
 }
 
@@ -245,6 +387,17 @@ fn Memory.place(self, id: GroupId?) -> GroupId? {
   if @groups[group].fate is :is_there { group } else { @place(@groups[group].parent) }
 }
 
+// This group and those around it, where its members are now.
+fn Memory.path(self, id: GroupId?) -> List<GroupId> {
+  group = @place(id) else return []
+  [group] + @path(@groups[group].parent)
+}
+
+// This group, if it's there, and those inside it.
+fn Memory.within(self, id: GroupId) -> List<GroupId> {
+  @groups.filter((other, it) => it.fate is :is_there and @path(other).has(id)).keys()
+}
+
 // Names a terminal by a port that it has ever had, if there is one.
 fn Memory.end(self, terminal: Terminal) -> End {
   ports = @ports.filter((_, inner) => inner == terminal).keys()
@@ -309,6 +462,29 @@ fn Workshop.any_edit(self) -> Edit {
   }
 }
 
+// Returns an edit that's likely to reach a family, or else any edit.
+fn Workshop.any_linked_edit(self) -> Edit {
+  (node, group) = (@any_node(), GroupId(1 + Sim.below(@memory.groups.size + 1)))
+  linked = @model.families.flat_map(family => family.rows.keys())
+  match Sim.below(14) {
+    0 if @model.nodes.size < 16 => :reuse(Reuse { group, linked: true })
+    1 if Sim.below(4) == 0 => :unlink(OneGroup { group })
+    2 => {
+      values = Map.of_pairs([(Text(sim.one_of(["a", "b"])), Value.number(F64(Sim.below(100))))])
+      :set(SetValues { node, values, own: true })
+    }
+    3 | 4 | 5 if not linked.is_empty() => {
+      row = @memory.groups[sim.one_of(linked)].nodes
+      if row.is_empty() { return @any_edit() }
+      :connect(Connect {
+        from: @memory.end(Terminal { node: sim.one_of(row), port: "out" }),
+        to: @memory.end(Terminal { node: sim.one_of(row), port: sim.one_of(["a", "b"]) }),
+      })
+    }
+    else => @any_edit()
+  }
+}
+
 fn Workshop.any_node(self) -> NodeId {
   is_stale = @model.nodes.is_empty() or Sim.below(4) == 0
   sim.one_of(if is_stale { copy @memory.nodes } else { @model.nodes.keys() })
@@ -318,6 +494,18 @@ fn Workshop.any_node(self) -> NodeId {
 fn Workshop.members(self, group: GroupId) -> List<NodeId> {
   if not @memory.knows(group) { fail Refusal.no_such_group }
   @memory.groups[group].nodes.filter(id => @model.nodes.has(id))
+}
+
+// The linked group that something new in this place would be in.
+fn Workshop.linked_around(self, place: GroupId?) -> GroupId? {
+  @memory.path(place).first_where(id => @model.family(id) is not none)
+}
+
+// The model once the linked groups that go whole with this group have left their families.
+fn Workshop.without_links_in(self, group: GroupId) -> Model {
+  var model = copy @model
+  for inner in @memory.within(group) { model.unlink(inner) }
+  model
 }
 
 fn check_author(editor: Editor, author: Str) {
@@ -334,11 +522,14 @@ fn Workshop.check(self, editor: Editor, change: Edit) {
         fail Refusal.no_such_input
       }
     }
-    :remove_node(one) =>
-      check_author(editor, @model.nodes.get(one.node)?.author else fail Refusal.no_such_node)
+    :remove_node(one) => for id in @model.column(one.node) {
+      check_author(editor, @model.nodes.get(id)?.author else fail Refusal.no_such_node)
+    }
     :connect(_) | :clear_unplaced => {}
-    :disconnect(one) =>
-      check_author(editor, @model.wires.get(one.wire)?.author else fail Refusal.no_such_wire)
+    :disconnect(one) => {
+      if not @model.wires.has(one.wire) { fail Refusal.no_such_wire }
+      for id in @model.with_twins(one.wire) { check_author(editor, @model.wires[id].author) }
+    }
     :choose(one) => {
       if editor.id != "tess" { fail Refusal.not_tutor }
       if not @model.wires.has(one.wire) { fail Refusal.no_such_wire }
@@ -350,11 +541,25 @@ fn Workshop.check(self, editor: Editor, change: Edit) {
       if is_empty and new.nodes.is_empty() { fail Refusal.empty_group }
     }
     :ungroup(one) | :unlink(one) => _ = @members(one.group)
-    :reuse(one) => _ = @memory.place(one.group)
+    :reuse(one) => {
+      members = @members(one.group)
+      holds_linked = if @memory.groups[one.group].fate is :ungrouped {
+        members.any(id => @model.linked_group(id) is not none)
+      } else {
+        @memory.within(one.group).any(id => id != one.group and @model.family(id) is not none)
+      }
+
+      if one.linked and holds_linked { fail Refusal.nested_link }
+      around = @linked_around(@memory.groups[one.group].parent)
+      if one.linked and around is not none { fail Refusal.nested_link }
+    }
     :remove_group(one) => {
       members = @members(one.group)
       if @memory.groups[one.group].fate is :ungrouped { fail Refusal.ungrouped }
-      for id in members { check_author(editor, @model.nodes[id].author) }
+      model = @without_links_in(one.group)
+      for id in members.flat_map(id => model.column(id)) {
+        check_author(editor, model.nodes[id].author)
+      }
     }
   }
 }
@@ -379,9 +584,10 @@ fn Workshop.follow(edit self, author: Str, change: Edit, receipt: Receipt, seen:
       id = receipt.node else panic("it's a node")
       expect not @memory.nodes.has(id) and seen.around(id).first() == @memory.place(new.group)
       @model.nodes[id] = ModelNode { kind: new.kind, author }
+      @model.add_twins(author, [id], @linked_around(new.group), seen)
     }
     :set(set) => for input, value in set.values {
-      if value is :number(x) { @model.nodes[set.node].values[input] = x }
+      if value is :number(x) { @model.set(set.node, input, x, set.own) }
     }
     :remove_node(one) => @model.remove_node(one.node)
     :connect(ends) => {
@@ -390,28 +596,36 @@ fn Workshop.follow(edit self, author: Str, change: Edit, receipt: Receipt, seen:
       new.reason = @memory.dead_end([ends.from, ends.to]) else @model.reason(new)
       if new.reason == "duplicate" { new.lost_to = @model.holder(new.to, new.input) }
       @model.wires[receipt.wire else panic("it's a wire")] = new
+      if new.reason == "" { @model.place_twins(new, seen) }
     }
-    :disconnect(one) => @model.wires.swap_remove(one.wire)
+    :disconnect(one) => for id in @model.with_twins(one.wire) { @model.wires.swap_remove(id) }
     :clear_unplaced => {
       cleared = @model.clear_unplaced(author)
       expect receipt.cleared == cleared
     }
-    :choose(one) => @model.choose(one.wire)
+    :choose(one) => @model.choose(one.wire, seen)
     :group(new) => {
       inside = seen.nodes_in(receipt.group else panic("it's a group"))
       expect (new.nodes + new.groups.flat_map(id => @members(id))).all(id => inside.has(id))
     }
-    :ungroup(one) => @memory.groups[one.group].fate = :ungrouped
+    :ungroup(one) => {
+      @memory.groups[one.group].fate = :ungrouped
+      @model.unlink(one.group)
+    }
     :reuse(one) => {
       made = receipt.group else panic("it's a group")
       (members, added) = (@members(one.group), seen.nodes_in(made))
       expect seen.group(made).group == @memory.place(@memory.groups[one.group].parent)
       expect added.size == members.size and not added.any(id => @memory.nodes.has(id))
-      copies = Map.of_pairs(List.filled_by(added.size, i => (members[i], added[i])))
-      @model.copy_nodes(author, copies, seen)
+      @model.copy_nodes(author, members, added, seen, with_entering: one.linked)
+      @model.add_twins(author, added, @linked_around(seen.group(made).group), seen)
+      if one.linked and @memory.groups[one.group].fate is :is_there {
+        @model.link(one.group, members, made, added)
+      }
     }
-    :unlink(_) => {}
+    :unlink(one) => @model.unlink(one.group)
     :remove_group(one) => {
+      @model = @without_links_in(one.group)
       for id in @members(one.group) { @model.remove_node(id) }
       @memory.remove(one.group)
     }
@@ -434,6 +648,7 @@ fn Workshop.send(edit self, editor: Editor, change: Edit) {
   seen = of(@patch)
   @follow(editor.id, change, receipt, seen)
   @model.expect_same(seen)
+  @model.expect_same_families(seen)
   seen.expect_routed()
   seen.expect_groups_kept(seen_before)
   @memory.learn(seen)
@@ -446,4 +661,20 @@ test "any mix of late edits, from the tutor and students, agrees with the model"
   }
 
   for _ in 0..130 { workshop.send(sim.one_of(editors), workshop.any_edit()) }
+}
+
+test "any mix of late edits to linked groups agrees with the model" (_run: u8) {
+  var workshop = Workshop {}
+  for kind in [Kind.add, :add, :add, :circle, :add, :add] {
+    workshop.send(sim.one_of(editors), :add_node(AddNode { kind }))
+  }
+
+  workshop.send(sim.one_of(editors), :group(NewGroup { name: "g", nodes: [1, 2, 3, 4] }))
+  for _ in 0..1 + Sim.below(2) {
+    workshop.send(sim.one_of(editors), :reuse(Reuse { group: 1, linked: true }))
+  }
+
+  for _ in 0..100 {
+    workshop.send(sim.one_of(editors), workshop.any_linked_edit())
+  }
 }
