@@ -302,6 +302,62 @@ test "grouping, ungrouping and wiring at once draw the same, in any order" with 
   })
 }
 
+const linked_reuse = `{"op":"reuse","group":1,"linked":true}`
+
+// Ann has made a family of this many groups, each of two sums.
+fn linked_workshop(groups: Int) -> Workshop {
+  shop = open_workshop()
+  shop.add_nodes(["add", "add"])
+  _ = shop.send(shop.ann, `{"op":"group","name":"sums","nodes":[1,2]}`)
+  for _ in 1..groups { expect shop.send(shop.ann, linked_reuse).status() == 200 }
+  shop
+}
+
+test "only what's linked shows a family, a twin or own inputs, which survive a crash"
+    with scenarios {
+  with_server(() => {
+    shop = linked_workshop(2)
+    shared = shop.send(shop.bo, `{"op":"set","node":3,"values":{"a":{"number":1}},"own":true}`)
+    expect shared.json_at("patch.groups.1")
+      == `{"id":2,"name":"sums","family":1,"inputs":[],"outputs":[]}`
+    expect shared.contains(`"values":{"a":{"number":1}},"group":2,"twin":1,"own":["a"]}`)
+    expect shared.body.count(`"own"`) == 1
+
+    kill()
+    start([])
+    expect shop.tess.get(shop.path).body == shared.json_at("patch")
+    _ = shop.send(shop.ann, `{"op":"group","name":"inner","nodes":[1]}`)
+    nested = shop.send(shop.bo, `{"op":"reuse","group":3,"linked":true}`)
+    expect nested.status() == 409 and nested.text_at("error") == "nested_link"
+
+    apart = shop.send(shop.bo, `{"op":"unlink","group":1}`)
+    expect apart.json_at("result") == "\{}"
+    expect not [`"family"`, `"twin"`, `"own"`].any(field => apart.contains(field))
+  })
+}
+
+test "a family stays in step when it's copied and edited at once, in any order" with scenarios {
+  with_server(() => {
+    shop = linked_workshop(2)
+    changes = [
+      (shop.tess, Text(linked_reuse)),
+      (shop.ann, connect(1, 2, "a")),
+      (shop.bo, connect(4, 3, "a")),
+      (shop.bo, Text(`{"op":"add_node","kind":"circle","group":2}`)),
+      (shop.ann, Text(`{"op":"set","node":4,"values":{"b":{"number":7}}}`)),
+    ]
+
+    replies =
+      simulate(only: [], () => tasks.map_index(5, i => shop.send(changes[i].0, changes[i].1)))
+    expect replies.all(reply => reply.status() == 200)
+
+    merged = shop.tess.get(shop.path)
+    expect merged.int_at("nodes.size") == 9 and merged.int_at("shapes.size") == 3
+    expect merged.int_at("wires.size") == 3 and merged.int_at("unplaced.size") == 1
+    expect merged.contains("makes_loop") and merged.body.count(`"b":{"number":7}`) == 3
+  })
+}
+
 fn Workshop.send_wire_once(self, i: Int) -> Reply {
   @send(@ann.with_header("idempotency-key", "key-{i}"), connect(1, 2, ["a", "b", "c"][i]))
 }

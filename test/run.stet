@@ -21,9 +21,11 @@ fn start() -> exec.Child {
   server
 }
 
-type Session { api: web.Client, patch: Url }
+type Session { api: read web.Client, patch: Url }
 
 fn Session.send(self, change: json.Whole) { _ = @api.post("{@patch}/edits", :json(change)) }
+
+fn Session.shown(self) -> json.Doc { json.parse(@api.get(@patch).body) }
 
 fn Session.add_node(self, kind: Str) {
   @send(json.object().put("op", "add_node").put("kind", kind).finish())
@@ -63,6 +65,30 @@ fn Session.fill(self) {
   @send(`{"op":"set","node":1,"values":{"count":{"number":1000}}}`)
 }
 
+// Makes the largest family of two sums, and wires all of it with one edit.
+fn Session.fill_with_twins(self) {
+  for _ in 0..2 { @add_node("add") }
+  @group([1, 2])
+  for _ in 0..248 { @send(`{"op":"reuse","group":1,"linked":true}`) }
+
+  before = @shown()
+  change = `{"op":"add_node","kind":"add","group":1}`
+  refused = @api.send("{@patch}/edits", web.Request { method: "POST", body: :json(change) })
+  if refused is not :response(reply)
+      or reply.status != 409
+      or not reply.body.contains("too_many_nodes") {
+    panic("a node's twins were let past the limit")
+  }
+
+  @connect(1, 2, "a")
+  after = @shown()
+  if after.at("revision").int() != before.at("revision").int() + 1
+      or after.at("nodes").items().count() != 498
+      or after.at("wires").items().count() != 249 {
+    panic("the family wasn't wired in one revision")
+  }
+}
+
 fn main() {
   url = settings.url("URL") else panic("URL isn't set")
   var api = web.Client { site: web.site(url) }, server = start()
@@ -75,7 +101,11 @@ fn main() {
   before = session.api.get_json<Patch>(session.patch)
   if before.shapes.size != 10_000 { panic("the drawing isn't whole") }
 
-  // The patch is really on the disk.
+  linked_id = api.post_json<Summary>("/patches", `{"title":"Linked"}`).id
+  linked = Session { api, patch: "/patches/{linked_id}" }
+  linked.fill_with_twins()
+
+  // The patches are really on the disk.
   _ = exec.stop(server, :kill, 0s)
   server = start()
   if session.api.get_json<Patch>(session.patch) != before { panic("the patch is lost") }
@@ -92,6 +122,11 @@ fn main() {
   }
 
   _ = session.api.get("{session.patch}/drawing.svg")
+
+  linked.send(`{"op":"set","node":498,"values":{"b":{"number":7}}}`)
+  if linked.shown().at("nodes").json().count(`"b":{"number":7}`) != 249 {
+    panic("a set didn't reach every twin")
+  }
 
   // On Windows, :term is a kill.
   stopped = exec.stop(server, :term, 10s)
