@@ -16,6 +16,10 @@ pub spec fn Node.is_same_as(self, earlier: Node) -> Bool {
   @kind == earlier.kind and @author == earlier.author
 }
 
+pub spec fn Node.is_copy_of(self, original: Node) -> Bool {
+  @kind == original.kind and identical(@values, original.values)
+}
+
 // Whether each input that isn't in `changed` has the value that it had, or still has none.
 pub spec fn Node.keeps_values(self, earlier: Node, changed: Map<Text, Value>) -> Bool {
   every name: Text {
@@ -83,6 +87,21 @@ fn climbs(ranks: Map<NodeId, Int>, link: Link) -> Bool {
 
 pub fn Circuit.new() -> Circuit { Circuit {} }
 
+pub spec fn Circuit.keeps_nodes(self, earlier: Circuit) -> Bool {
+  every id, node in earlier.nodes { identical(@nodes.get(id), some(node)) }
+}
+
+// Whether `new_nodes` has the id of a separate copy of each of some nodes.
+pub spec fn Circuit.has_copies(self, new_nodes: Map<NodeId, NodeId>) -> Bool {
+  opaque
+  every node, made in new_nodes {
+    not new_nodes.has(made)
+      and @nodes.get(node) is some(original)
+      and @nodes.get(made) is some(new)
+      and new.is_copy_of(original)
+  }
+}
+
 pub fn Circuit.add_node(edit self, id: NodeId, take node: Node) {
   require not @nodes.has(id)
   proved require suits(node.kind, node.values)
@@ -98,8 +117,29 @@ pub fn Circuit.add_node(edit self, id: NodeId, take node: Node) {
 
 // Adds a copy of each of these nodes, under the id that `new_nodes` has for it.
 pub fn Circuit.add_copies(edit self, new_nodes: Map<NodeId, NodeId>, author: Str) {
+  claim identical(@links, old @links) and @keeps_nodes(old self)
+  claim every node, made in new_nodes {
+    if (old @nodes).get(node) is some(was) { @nodes.get(made) is some(now) and now.is_copy_of(was) }
+  }
+
+  claim every id, node in @nodes {
+    (old @nodes).has(id) or (node.author == author and any _, made in new_nodes { made == id })
+  }
+
   // Adding sources first spares the circuit from reordering its nodes for each wire between them.
-  for node in @order() {
+  order = @order()
+  for at, node in order {
+    invariant identical(@links, old @links) and @keeps_nodes(old self)
+    invariant every done in order[..at] {
+      if new_nodes.get(done) is some(made) {
+        @nodes.get(made) is some(now) and now.is_copy_of((old @nodes)[done])
+      }
+    }
+
+    invariant every id, added in @nodes {
+      (old @nodes).has(id) or (added.author == author and any _, made in new_nodes { made == id })
+    }
+
     new_node = new_nodes.get(node) else continue
     @add_node(new_node, Node { ..@nodes[node], author })
   }
@@ -176,6 +216,16 @@ pub fn Circuit.copied_links(
   new_nodes: Map<NodeId, NodeId>,
   with_entering: Bool,
 ) -> List<Link> {
+  claim every made in result {
+    any _, link in @links {
+      link.is_copied(new_nodes, with_entering) and made == link.in_copy(new_nodes)
+    }
+  }
+
+  claim every _, link in @links {
+    if link.is_copied(new_nodes, with_entering) { result.has(link.in_copy(new_nodes)) }
+  }
+
   var inside = List<Link>(), entering = List<Link>()
   for _, link in @links {
     to = Terminal { node: new_nodes.get(link.to.node) else continue, port: link.to.port }
@@ -187,6 +237,17 @@ pub fn Circuit.copied_links(
   }
 
   inside + entering
+}
+
+pub spec fn Link.is_copied(self, new_nodes: Map<NodeId, NodeId>, with_entering: Bool) -> Bool {
+  new_nodes.has(@to.node) and (with_entering or new_nodes.has(@from.node))
+}
+
+pub spec fn Link.in_copy(self, new_nodes: Map<NodeId, NodeId>) -> Link {
+  Link {
+    from: Terminal { node: new_nodes.get(@from.node) else @from.node, port: @from.port },
+    to: Terminal { node: new_nodes.get(@to.node) else @to.node, port: @to.port },
+  }
 }
 
 spec data Steps { count: Int }
@@ -299,21 +360,57 @@ pub fn Circuit.connect(edit self, id: WireId, link: Link) -> Problem? {
   if @problem_with(link) is some(problem) { return problem }
 
   // A link that doesn't climb needs its target raised, along with all that depends on it.
-  if not climbs(@ranks, link) { @ranks = raised(@ranks, @downstream(link.to.node)) }
+  if not climbs(@ranks, link) {
+    moved = @downstream(link.to.node)
+    prove not moved.has(link.from.node)
+    @ranks = raised(@ranks, moved)
+  }
+
   @links[id] = link
   none
 }
 
+// Whether these links and the accepted ones have a loop between them.
+pub spec fn Circuit.has_loop_with(self, added: [Link]) -> Bool {
+  opaque
+  any knot: Set<NodeId> { is_knot(knot, @links, added) }
+}
+
+// Whether each of these nodes is fed by one of them, as those on a loop are. Going upstream from
+// any of them never ends, so there's no such set without a loop.
+spec fn is_knot(knot: Set<NodeId>, links: Map<WireId, Link>, added: [Link]) -> Bool {
+  not knot.is_empty() and every node in knot {
+    (any _, link in links { link.to.node == node and knot.has(link.from.node) })
+      or any link in added { link.to.node == node and knot.has(link.from.node) }
+  }
+}
+
 // Whether adding all of these links to the accepted ones would close a loop.
 pub fn Circuit.would_loop(self, added: [Link]) -> Bool {
+  claim result == @has_loop_with(added)
+
   var hops = @links.map((_, link) => (link.from.node, link.to.node))
     + added.map(link => (link.from.node, link.to.node))
 
   // A hop isn't on a loop if no other leads to it. Dropping those leaves nothing unless there's
   // one.
   loop {
+    invariant every hop in hops {
+      is_hop(@links, hop.0, hop.1)
+        or any link in added { link.from.node == hop.0 and link.to.node == hop.1 }
+    }
+
+    invariant every knot: Set<NodeId> {
+      if is_knot(knot, @links, added) {
+        every node in knot {
+          any hop in hops { hop.1 == node and knot.has(hop.0) }
+        }
+      }
+    }
+
     if hops.is_empty() { return false }
     fed = Set.of(hops.map(hop => hop.1))
+    prove if hops.all(hop => fed.has(hop.0)) { is_knot(fed, @links, added) }
     if hops.all(hop => fed.has(hop.0)) { return true }
     hops.retain(hop => fed.has(hop.0))
   }
@@ -397,6 +494,22 @@ pub fn Circuit.disconnect(edit self, id: WireId) {
   claim every other: WireId { other == id or @links.get(other) == (old @links).get(other) }
 
   @links.swap_remove(id)
+}
+
+pub fn Circuit.disconnect_all(edit self, ids: Set<WireId>) {
+  claim identical(@nodes, old @nodes)
+  claim every id: WireId {
+    @links.get(id) == if ids.has(id) { none } else { (old @links).get(id) }
+  }
+
+  for each_id in ids {
+    invariant identical(@nodes, old @nodes)
+    invariant every id: WireId {
+      @links.get(id) == if ids.has(id) and not _rest.has(id) { none } else { (old @links).get(id) }
+    }
+
+    @disconnect(each_id)
+  }
 }
 
 // No chain of accepted wires comes back to the node that it started from.

@@ -1,8 +1,11 @@
 // Which groups are linked, and which of their nodes are twins. This only records who follows whom,
 // and never edits the circuit, so unlinking can't change a drawing.
+part family_rules
+
 import server/store
-import ./circuit { Link, Terminal }
+import ./circuit { Circuit, Link, Terminal }
 import ./ids { GroupId, NodeId, WireId }
+import ./values { Value }
 
 // Nobody is shown this. They see a family's lowest group id, which changes as groups leave.
 pub type FamilyId = distinct Int
@@ -25,21 +28,48 @@ pub fn Families.new() -> Families { Families {} }
 
 // The other groups of a group's family, in the order of their ids.
 pub fn Families.relatives(self, group: GroupId) -> List<GroupId> {
+  claim never panics
+  claim every other: GroupId {
+    result.has(other)
+      == (other != group and @groups.get(group) is some(family) and @groups.get(other) == family)
+  }
+
   family = @groups.get(group) else return []
   @groups
     .filter_map((other, its) => if its == family and other != group { other } else { none })
     .sorted()
 }
 
+pub fn Families.are_twins(self, a: NodeId, b: NodeId) -> Bool {
+  a != b and @nodes.get(a) is some(member) and @nodes.get(b)?.slot == member.slot
+}
+
 pub fn Families.twins(self, node: NodeId) -> List<NodeId> {
+  claim never panics
+  claim every other: NodeId { result.has(other) == @are_twins(node, other) }
+
   slot = @nodes.get(node)?.slot else return []
   @nodes.filter_map((other, it) => if it.slot == slot and other != node { other } else { none })
 }
 
 // These nodes, and the twins of each unless it's in one of the linked groups that are listed.
 pub fn Families.with_twins(self, nodes: [NodeId], unless_in: [GroupId] = []) -> Set<NodeId> {
+  claim every id: NodeId {
+    result.has(id)
+      == (nodes.has(id) or any node, member in @nodes {
+        @are_twins(node, id) and nodes.has(node) and not unless_in.has(member.group)
+      })
+  }
+
   var found = Set.of(nodes)
-  for node in nodes {
+  for at, node in nodes {
+    invariant every id: NodeId {
+      found.has(id)
+        == (nodes.has(id) or any done, member in @nodes {
+          @are_twins(done, id) and nodes[..at].has(done) and not unless_in.has(member.group)
+        })
+    }
+
     if @nodes.get(node) is some(member) and not unless_in.has(member.group) {
       found.extend(@twins(node))
     }
@@ -49,44 +79,74 @@ pub fn Families.with_twins(self, nodes: [NodeId], unless_in: [GroupId] = []) -> 
 }
 
 // Whether both of a link's ends are in one linked group.
-pub fn Families.is_inner(self, link: Link) -> Bool {
-  @nodes.get(link.from.node) is some(source) and @nodes.get(link.to.node)?.group == source.group
+pub fn Families.is_inner(self, link: Link) -> Bool { @share_group(link.from.node, link.to.node) }
+
+fn Families.share_group(self, a: NodeId, b: NodeId) -> Bool {
+  @nodes.get(a) is some(member) and @nodes.get(b)?.group == member.group
 }
 
-// Whether these are the same port of two twins.
-pub fn Families.are_twins(self, a: Terminal, b: Terminal) -> Bool {
-  a.node != b.node
-    and @nodes.get(a.node) is some(member)
-    and @nodes.get(b.node)?.slot == member.slot
-    and a.port == b.port
+pub fn Families.are_twin_ports(self, a: Terminal, b: Terminal) -> Bool {
+  @are_twins(a.node, b.node) and a.port == b.port
 }
 
 pub fn Families.are_twin_links(self, a: Link, b: Link) -> Bool {
-  @is_inner(a) and @is_inner(b) and @are_twins(a.from, b.from) and @are_twins(a.to, b.to)
+  @is_inner(a) and @is_inner(b) and @are_twin_ports(a.from, b.from) and @are_twin_ports(a.to, b.to)
 }
 
 // Whether two links want the same input. An inner one wants all of its input's twins too.
 pub fn Families.compete(self, a: Link, b: Link) -> Bool {
-  a.to == b.to or ((@is_inner(a) or @is_inner(b)) and @are_twins(a.to, b.to))
+  claim result == any input: Terminal { @wants(a, input) and @wants(b, input) }
+
+  prove @wants(a, a.to) and @wants(b, b.to)
+  a.to == b.to or ((@is_inner(a) or @is_inner(b)) and @are_twin_ports(a.to, b.to))
 }
 
 // What has to be placed in the rest of their families if these links are, in the order of the
 // groups' ids.
 pub fn Families.twin_links(self, links: [Link]) -> List<Link> {
+  claim never panics
+  claim terminates
+  claim every twin: Link {
+    result.has(twin) == any link in links { @are_twin_links(link, twin) }
+  }
+
   links.flat_map(link => @twins_of_link(link)).sorted_by(link => @nodes[link.to.node].group)
 }
 
 fn Families.twins_of_link(self, link: Link) -> List<Link> {
+  claim never panics
+  claim terminates
+  claim every twin: Link { result.has(twin) == @are_twin_links(link, twin) }
+
   if not @is_inner(link) { return [] }
-  sources = Map.of(@twins(link.from.node), node => (@nodes[node].group, node))
-  @twins(link.to.node).map(node => Link {
-    from: Terminal { node: sources[@nodes[node].group], port: link.from.port },
-    to: Terminal { node, port: link.to.port },
-  })
+  sources = @twins(link.from.node)
+  var found = List<Link>()
+  targets = @twins(link.to.node)
+  for at, target in targets {
+    invariant every twin: Link {
+      found.has(twin) == (@are_twin_links(link, twin) and targets[..at].has(twin.to.node))
+    }
+
+    found += sources.filter(source => @share_group(source, target)).map(source => Link {
+      from: Terminal { node: source, port: link.from.port },
+      to: Terminal { node: target, port: link.to.port },
+    })
+  }
+
+  found
 }
 
 // The lowest-numbered wire that holds a twin of an inner link's input.
 pub fn Families.twin_holder(self, link: Link, holders: Map<Terminal, WireId>) -> WireId? {
+  claim never panics
+  claim if result is some(id) {
+    any input, holder in holders { holder == id and input != link.to and @wants(link, input) }
+  }
+
+  claim every input, holder in holders {
+    if input != link.to and @wants(link, input) { result is some(id) and id <= holder }
+  }
+
   if not @is_inner(link) { return none }
   @twins(link.to.node).filter_map(node => holders.get(Terminal { node, port: link.to.port })).min()
 }
@@ -95,25 +155,78 @@ pub fn Families.owns(self, node: NodeId, input: Str) -> Bool {
   @nodes.get(node) is some(member) and member.own.has(input)
 }
 
+// What a node takes from a `set` of one of its twins.
+pub fn Families.shared_values(self, node: NodeId, values: Map<Text, Value>) -> Map<Text, Value> {
+  claim every input: Text {
+    identical(result.get(input), if @owns(node, input) { none } else { values.get(input) })
+  }
+
+  var shared = copy values
+  shared.retain((input, _) => not @owns(node, input))
+  shared
+}
+
 // Makes these inputs a node's own, or shares them again. A node without twins has none of its own.
 pub fn Families.set_own(edit self, node: NodeId, inputs: Set<Text>, is_own: Bool) {
+  claim every id: NodeId {
+    @nodes.get(id)?.slot == (old @nodes).get(id)?.slot
+      and @nodes.get(id)?.group == (old @nodes).get(id)?.group
+  }
+
+  claim every id: NodeId {
+    every input: Text {
+      @owns(id, input)
+        == if id == node and inputs.has(input) {
+          is_own and @nodes.has(node)
+        } else {
+          (old self).owns(id, input)
+        }
+    }
+  }
+
   edit member = @nodes.get(node) else return
   if is_own { member.own.add_all(inputs) } else { member.own.remove_all(inputs) }
 }
 
-// Records a new node in a linked group. Its `origin` is itself, or the new node that it's a twin
-// of.
-pub fn Families.add_node(edit self, node: NodeId, group: GroupId, origin: NodeId) {
-  @nodes[node] = Member { group, slot: Slot { family: @groups[group], origin } }
+// Records a linked group's new nodes, each under its origin. That's itself, or the new node that
+// it's a twin of.
+pub fn Families.add_nodes(edit self, group: GroupId, new_nodes: Map<NodeId, NodeId>) {
+  proved require are_distinct(new_nodes)
+  claim every id: NodeId {
+    is_made(new_nodes, id) or identical(@nodes.get(id), (old @nodes).get(id))
+  }
+
+  claim every origin, node in new_nodes {
+    @nodes.get(node) is some(member)
+      and member.group == group
+      and member.slot.origin == origin
+      and @groups.get(group) == member.slot.family
+      and member.own.is_empty()
+  }
+
+  for origin, node in new_nodes {
+    @nodes[node] = Member { group, slot: Slot { family: @groups[group], origin } }
+  }
 }
 
 pub fn Families.remove_nodes(edit self, ids: Set<NodeId>) {
+  claim every id: NodeId {
+    identical(@nodes.get(id), if ids.has(id) { none } else { (old @nodes).get(id) })
+  }
+
   @nodes.retain((id, _) => not ids.has(id))
 }
 
 // Adds a new copy to its original's family, which is started if there's none. `new_nodes` has the
 // id that each of the original's nodes has in the copy.
 pub fn Families.join(edit self, original: GroupId, new: GroupId, new_nodes: Map<NodeId, NodeId>) {
+  proved require are_distinct(new_nodes) and every _, made in new_nodes { not new_nodes.has(made) }
+  claim every id, member in @nodes {
+    ((old @nodes).has(id) or new_nodes.has(id) or is_made(new_nodes, id))
+      and (new_nodes.has(member.slot.origin)
+        or any _, was in old @nodes { was.slot == member.slot })
+  }
+
   if not @groups.has(original) { @start(original, new_nodes.keys()) }
   @groups[new] = @groups[original]
   for node, new_node in new_nodes { @nodes[new_node] = Member { ..@nodes[node], group: new } }

@@ -108,7 +108,17 @@ pub fn Groups.groups_in(self, id: GroupId) -> List<GroupId> {
     result.has(inner) == (@all.get(inner) is some(group) and path_in(@all, group.parent).has(id))
   }
 
+  claim if @all.has(id) {
+    every inner: GroupId { @is_within(id, inner) == (inner == id or result.has(inner)) }
+  }
+
   proof tree_is_graded(@all)
+  prove every inner, group in @all {
+    path_in(@all, inner) == path_in(@all, group.parent) + [inner]
+  } by {
+    path_step(@all, inner)
+  }
+
   @all.filter_map((inner, group) => if @path(group.parent).has(id) { inner } else { none }).sorted()
 }
 
@@ -254,6 +264,7 @@ pub fn Groups.open_ports(edit self, link: Link) {
 
 // Puts a new node in a group.
 pub fn Groups.add_node(edit self, node: NodeId, group: GroupId) {
+  claim identical(@all, old @all) and @keeps_all(old self)
   claim @keeps_routes(old self, other => other == node)
   claim if @all.has(group) { succeeds and @homes.get(node) == group }
   claim every other: NodeId {
@@ -264,6 +275,25 @@ pub fn Groups.add_node(edit self, node: NodeId, group: GroupId) {
   claim if fails { identical(self, old self) }
 
   if @successor(group) is some(home) { @homes[node] = home }
+}
+
+// Puts new nodes directly in a group that's there.
+pub fn Groups.add_nodes(edit self, nodes: [NodeId], group: GroupId) {
+  require @all.has(group)
+  claim identical(@all, old @all) and @keeps_all(old self)
+  claim @keeps_routes(old self, node => nodes.has(node))
+  claim every node: NodeId { @lists(node) == ((old self).lists(node) or nodes.has(node)) }
+  claim every terminal: Terminal { @offers(terminal) == (old self).offers(terminal) }
+
+  for at, node in nodes {
+    invariant every id: NodeId {
+      @homes.get(id) == if nodes[..at].has(id) { some(group) } else { (old @homes).get(id) }
+    }
+
+    @homes[node] = group
+  }
+
+  prove @keeps_members(old self, node => nodes.has(node))
 }
 
 pub fn Groups.remove_nodes(edit self, ids: Set<NodeId>) {
@@ -467,6 +497,7 @@ pub fn Groups.unfold(edit self, id: GroupId) {
 
   claim @names_nothing_new(old self)
   claim succeeds == ((old self).find(id) is not none) and not @all.has(id)
+  claim if fails { identical(self, old self) }
 
   if @former.has(id) { return }
   nodes = @nodes_in(id)

@@ -4,7 +4,7 @@ part patch_rules
 import server/store
 import ./circuit { Circuit, Link, Node, Terminal }
 import ./drawing
-import ./edits { AddNode, Edit, End, NewGroup, Receipt, Refusal }
+import ./edits { AddNode, Edit, End, NewGroup, Receipt, Refusal, SetValues }
 import ./families { Families }
 import ./groups { Groups }
 import ./ids { GroupId, NodeId, WireId }
@@ -50,6 +50,11 @@ pub type Patch {
   claim every _, link in @circuit.links { @groups.has_ports_for(link) }
   // Every member of a group exists, and so does the input or output behind each port.
   claim @groups.is_backed_by(@circuit)
+  // So does every node in a linked group, and a new node can't be taken for one of its twins.
+  claim every id, member in @families.nodes {
+    @circuit.nodes.has(id) and member.slot.origin <= @last_node
+  }
+
   claim every method { @follows(old self) }
 
 pub Patch is store.Row
@@ -58,8 +63,11 @@ pub fn Patch.new(title: Title) -> Patch { Patch { title } }
 
 // Merges an edit into the patch as it is now, whichever revision its editor last saw.
 pub fn Patch.apply(edit self, editor: Editor, change: Edit) -> Receipt {
-  // Grouping and ungrouping leave every node and wire as it was, and so the drawing too.
-  claim if change is :group(_) | :ungroup(_) {
+  // An edit that's refused changes nothing, so it can't leave a family half changed.
+  claim if fails { identical(self, old self) }
+
+  // Grouping, ungrouping and unlinking leave every node and wire as it was, and so the drawing too.
+  claim if change is :group(_) | :ungroup(_) | :unlink(_) {
     identical(@circuit, old @circuit)
       and identical(@wires, old @wires)
       and identical(drawing.draw(@circuit), drawing.draw(old @circuit))
@@ -90,9 +98,12 @@ pub fn Patch.apply(edit self, editor: Editor, change: Edit) -> Receipt {
     else => @groups.keeps_groups(old @groups)
   }
 
-  // A wire that's sent is kept whatever is wrong with it. An end that names a node stays on that
-  // node, and one that names a group's port goes to the node behind it.
-  claim if change is :connect(_) and (old @wires).size < max_wires { succeeds }
+  // A wire that's sent is kept whatever is wrong with it, if there's room. An end that names a node
+  // stays on that node, and one that names a group's port goes to the node behind it.
+  claim if change is :connect(sent) {
+    succeeds == (old self).has_room_to_connect(sent.from, sent.to)
+  }
+
   claim if succeeds and change is :connect(sent) {
     result.wire is some(id)
       and not (old @wires).has(id)
@@ -106,33 +117,41 @@ pub fn Patch.apply(edit self, editor: Editor, change: Edit) -> Receipt {
     result.wire is some(id)
       and @wires.get(id) is some(wire)
       and result.problem == wire.problem
-      and is_judged_rightly(wire, old @circuit, old @groups)
+      and is_judged_rightly(wire, old self)
       and keeps_wires_as_they_are(old @wires, @wires)
   }
 
-  // No wire appears but the one that was sent, or one between the nodes of a new copy. So no other
-  // edit takes an input that's there.
+  // No wire appears but the one that was sent, a twin of the one that was sent or chosen, or one
+  // into a node of a new copy. So no other edit takes an input that's there.
   claim every id, wire in @wires {
     (old @wires).has(id)
       or (succeeds and change is :connect(_) and result.wire == id)
-      or (change is :reuse(_) and joins_new_nodes(wire.from, wire.to, old @circuit))
+      or (succeeds
+        and change is :connect(_) | :choose(_)
+        and result.wire is some(first)
+        and is_twin_of(wire, @wires.get(first), old @families))
+      or (change is :reuse(one) and is_in_new_copy(wire, editor, one.linked, old @circuit))
   }
 
-  // The tutor may choose any wire, and their choice takes its input and leaves other inputs alone.
+  // The tutor may choose any wire whose twins fit. Their choice takes the inputs that it wants, and
+  // only overrules its rivals.
   claim if change is :choose(one) {
-    succeeds == (editor.role is :tutor and (old @wires).has(one.wire))
+    succeeds
+      == (editor.role is :tutor
+        and (old @wires).has(one.wire)
+        and (old self).has_room_to_choose(one.wire))
   }
 
   claim if succeeds and change is :choose(one) {
-    is_chosen(one.wire, old @circuit, old @wires, @wires)
-      and result.problem == @wires.get(one.wire)?.problem
+    is_chosen(one.wire, old self, @wires) and result.problem == @wires.get(one.wire)?.problem
   }
 
-  // A wire is only lost if its author or the tutor disconnects it, or clears it while it's neither
-  // placed nor waiting for the tutor.
+  // A wire is only lost if its author or the tutor disconnects it or a twin, or clears it while
+  // it's neither placed nor waiting for the tutor.
   claim every id, wire in old @wires {
     is_meant = match change {
-      :disconnect(one) => one.wire == id
+      :disconnect(one) =>
+        one.wire == id or (old @families).are_twin_wires(one.wire, id, old @circuit.links)
       :clear_unplaced =>
         not (old @circuit).links.has(id) and wire.problem is not some(:competing(_))
       else => false
@@ -140,6 +159,13 @@ pub fn Patch.apply(edit self, editor: Editor, change: Edit) -> Receipt {
 
     (is_meant and (editor.role is :tutor or editor.id == wire.author))
       or (@wires.get(id) is some(now) and is_same_wire(now, wire))
+  }
+
+  // Disconnecting a wire deletes it and all of its twins.
+  claim if succeeds and change is :disconnect(one) {
+    every id, _ in @wires {
+      id != one.wire and not (old @families).are_twin_wires(one.wire, id, old @circuit.links)
+    }
   }
 
   // Clearing is never refused. It frees the room of every dead wire that the editor may remove, and
@@ -161,19 +187,13 @@ pub fn Patch.apply(edit self, editor: Editor, change: Edit) -> Receipt {
   }
 
   // Apart from the tutor's choice, a wire's standing only changes when one of its nodes is removed.
-  claim if change is not :choose(_) {
-    keeps_standings(
-      old @wires,
-      @wires,
-      node => (old @circuit).nodes.has(node) and not @circuit.nodes.has(node),
-    )
-  }
+  claim if change is not :choose(_) { @keeps_standings(old self) }
 
-  // A node only goes if its author or the tutor removes it, or a group that it's in.
+  // A node only goes if its author or the tutor removes it, a twin or a group that takes it along.
   claim every id, node in old @circuit.nodes {
     is_meant = match change {
-      :remove_node(one) => one.node == id
-      :remove_group(one) => (old @groups).holds(one.group, id)
+      :remove_node(one) => one.node == id or (old @families).are_twins(one.node, id)
+      :remove_group(one) => (old self).goes_with(one.group, id)
       else => false
     }
 
@@ -188,16 +208,18 @@ pub fn Patch.apply(edit self, editor: Editor, change: Edit) -> Receipt {
     }
   }
 
-  // No edit changes any other value, so nobody's work is lost in a merge.
-  claim every id, was in old @circuit.nodes {
-    if @circuit.nodes.get(id) is some(node) {
-      if change is :set(set) and set.node == id {
-        node.keeps_values(was, set.values)
-      } else {
-        identical(node, was)
-      }
+  // Unless it's the node's own, it also reaches each twin that doesn't own that input. No edit
+  // changes any other value, so nobody's work is lost in a merge.
+  claim if succeeds and change is :set(set) {
+    is_set_rightly(set, old self, @circuit)
+  } else {
+    every id, was in old @circuit.nodes {
+      if @circuit.nodes.get(id) is some(node) { identical(node, was) }
     }
   }
+
+  // The inputs that a `set` names become the node's own or cease to be, and no others do.
+  claim if succeeds and change is :set(set) { owns_as_set(set, old @families, @families) }
 
   // A new node is the one that was asked for. It belongs to its editor, as a copy does.
   claim if succeeds and change is :add_node(new) {
@@ -225,7 +247,7 @@ pub fn Patch.apply(edit self, editor: Editor, change: Edit) -> Receipt {
   var receipt = Receipt {}
   match change {
     :add_node(new) => receipt.node = @add_node(editor, new)
-    :set(set) => @set_values(set.node, set.values, set.own)
+    :set(set) => @set_values(set)
     :remove_node(one) => @remove_nodes(editor, @families.with_twins([one.node]))
     :connect(ends) => receipt.wire = @connect(editor, ends.from, ends.to)
     :disconnect(one) => @disconnect(editor, one.wire)
@@ -247,6 +269,19 @@ pub fn Patch.apply(edit self, editor: Editor, change: Edit) -> Receipt {
 }
 
 fn Patch.add_node(edit self, editor: Editor, new: AddNode) -> NodeId {
+  claim if fails { identical(self, old self) }
+  claim @groups.keeps_all(old @groups) and @circuit.keeps_nodes(old @circuit)
+  claim every id, node in @circuit.nodes {
+    (old @circuit).nodes.has(id) or node.author == editor.id
+  }
+
+  claim if succeeds {
+    not (old @circuit).nodes.has(result)
+      and @circuit.nodes.get(result) is some(node)
+      and node.kind == new.kind
+      and identical(node.values, new.values)
+  }
+
   check_values(new.kind, new.values)
   around = @linked_around(new.group)
   if @circuit.nodes.size + @times_added(around) > max_nodes { fail Refusal.too_many_nodes }
@@ -254,7 +289,9 @@ fn Patch.add_node(edit self, editor: Editor, new: AddNode) -> NodeId {
   if new.group is some(group) { @groups.add_node(id, group) }
   @circuit.add_node(id, Node { kind: new.kind, author: editor.id, values: new.values })
   @last_node = id
+  spec added = self
   if around is some(linked) { @add_twins(editor, [id], linked) }
+  proof steps_add_up(old self, added, self)
   id
 }
 
@@ -265,27 +302,71 @@ fn Patch.times_added(self, linked: GroupId?) -> Int {
 
 // Gives a linked group's new nodes their twins, directly in each other group of its family.
 fn Patch.add_twins(edit self, editor: Editor, nodes: [NodeId], linked: GroupId) {
-  for node in nodes { @families.add_node(node, linked, origin: node) }
-  for group in @families.relatives(linked) {
-    twins = @next_ids(nodes)
-    @circuit.add_copies(twins, editor.id)
-    @last_node += NodeId(nodes.size)
-    for node, twin in twins {
-      @groups.add_node(twin, group)
-      @families.add_node(twin, group, origin: node)
+  proved require every node in nodes { @circuit.nodes.has(node) }
+  claim @has_only_added(old self, editor) and identical(@circuit.links, old @circuit.links)
+  claim every id, member in @families.nodes {
+    if nodes.has(id) or not (old @circuit).nodes.has(id) {
+      nodes.has(member.slot.origin)
+    } else {
+      (old @families).nodes.get(id)?.slot == member.slot
     }
   }
+
+  @families.add_nodes(linked, Map.of(nodes, node => (node, node)))
+  for group in @families.relatives(linked) {
+    invariant @follows(old self)
+      and @has_only_added(old self, editor)
+      and identical(@circuit.links, old @circuit.links)
+    invariant every id, member in @families.nodes {
+      if nodes.has(id) or not (old @circuit).nodes.has(id) {
+        nodes.has(member.slot.origin)
+      } else {
+        (old @families).nodes.get(id)?.slot == member.slot
+      }
+    }
+
+    spec before = self
+    @add_twins_in(editor, nodes, group)
+    proof steps_add_up(old self, before, self)
+  }
+}
+
+fn Patch.add_twins_in(edit self, editor: Editor, nodes: [NodeId], group: GroupId) {
+  proved require every node in nodes { @circuit.nodes.has(node) }
+  claim @has_only_added(old self, editor) and identical(@circuit.links, old @circuit.links)
+  claim every id, member in @families.nodes {
+    if (old @circuit).nodes.has(id) {
+      (old @families).nodes.get(id)?.slot == member.slot
+    } else {
+      nodes.has(member.slot.origin)
+    }
+  }
+
+  twins = @next_ids(nodes)
+  @circuit.add_copies(twins, editor.id)
+  @last_node += NodeId(nodes.size)
+  @families.add_nodes(group, twins)
+  prove every made in twins.values() { @circuit.nodes.has(made) }
+  prove @groups.fits(@circuit)
+  @groups.add_nodes(twins.values(), group)
+  prove @groups.fits(@circuit)
 }
 
 // The ids that copies of these nodes would have.
 fn Patch.next_ids(self, nodes: [NodeId]) -> Map<NodeId, NodeId> {
+  claim families.are_distinct(result) and every id: NodeId { result.has(id) == nodes.has(id) }
+  claim every _, made in result {
+    @last_node < made and Int(made) <= Int(@last_node) + nodes.size
+  }
+
   var new_nodes = Map<NodeId, NodeId>()
   for at, node in nodes {
     invariant every _, new_node in new_nodes {
       @last_node < new_node and Int(new_node) <= Int(@last_node) + at
     }
 
-    invariant every listed, _ in new_nodes { nodes.has(listed) }
+    invariant families.are_distinct(new_nodes)
+    invariant every id: NodeId { new_nodes.has(id) == nodes[..at].has(id) }
 
     new_nodes[node] = @last_node + NodeId(at + 1)
   }
@@ -294,16 +375,42 @@ fn Patch.next_ids(self, nodes: [NodeId]) -> Map<NodeId, NodeId> {
 }
 
 // Changes only the inputs that are named, so that edits to different inputs merge.
-fn Patch.set_values(edit self, id: NodeId, values: Map<Text, Value>, is_own: Bool) {
-  node = @circuit.nodes.get(id) else fail Refusal.no_such_node
-  check_values(node.kind, values)
-  @circuit.set_values(id, values)
-  @families.set_own(id, Set.of(values.keys()), is_own)
-  if is_own { return }
-  for twin in @families.twins(id) {
-    if @circuit.nodes[twin].kind != node.kind { panic("twins are of one kind") }
-    @circuit.set_values(twin, values.filter((input, _) => not @families.owns(twin, input)))
+fn Patch.set_values(edit self, set: SetValues) {
+  claim if fails { identical(self, old self) }
+  claim identical(@circuit.links, old @circuit.links)
+  claim every id, _ in @circuit.nodes { (old @circuit).nodes.has(id) }
+  claim if succeeds {
+    is_set_rightly(set, old self, @circuit)
+      and owns_as_set(set, old @families, @families)
+      and every name, value in set.values {
+        identical(@circuit.nodes.get(set.node)?.values.get(name), some(value))
+      }
   }
+
+  kind = @circuit.nodes.get(set.node)?.kind else fail Refusal.no_such_node
+  check_values(kind, set.values)
+  @circuit.set_values(set.node, set.values)
+  twins = if set.own { [] } else { @families.twins(set.node) }
+  spec with_first = @circuit
+  for at, twin in twins {
+    invariant identical(@circuit.links, old @circuit.links)
+    invariant every id, _ in @circuit.nodes { with_first.nodes.has(id) }
+    invariant every id, was in with_first.nodes {
+      @circuit.nodes.get(id) is some(node)
+        and if twins[..at].has(id) {
+          follows_set(node, was, set.values, id, @families)
+        } else {
+          identical(node, was)
+        }
+    }
+
+    if @circuit.nodes[twin].kind != kind { panic("twins are of one kind") }
+    @circuit.set_values(twin, @families.shared_values(twin, set.values))
+  }
+
+  inputs = Set.of(set.values.keys())
+  prove every input: Text { inputs.has(input) == set.values.has(input) }
+  @families.set_own(set.node, inputs, set.own)
 }
 
 fn check_values(kind: Kind, values: Map<Text, Value>) {
@@ -317,27 +424,12 @@ fn check_values(kind: Kind, values: Map<Text, Value>) {
 
 // The wires that held or were waiting for these nodes are kept, with that as their reason.
 fn Patch.remove_nodes(edit self, editor: Editor, ids: Set<NodeId>) {
-  claim keeps_wires(old @wires, @wires)
-  claim every id, wire in old @wires {
-    @wires[id].problem == wire.problem
-      or (@wires[id].problem is some(:node_removed)
-        and (editor.role is :tutor or ends_at_node_of(editor.id, wire, old @circuit)))
-  }
-
-  claim keeps_standings(
-    old @wires,
-    @wires,
-    node => (old @circuit).nodes.has(node) and not @circuit.nodes.has(node),
-  )
   claim if fails { identical(self, old self) }
+  claim @has_only_removed(old self, editor)
   claim if succeeds {
-    every id, node in old @circuit.nodes {
-      @circuit.nodes.has(id) == not ids.has(id)
-        and (not ids.has(id) or editor.role is :tutor or editor.id == node.author)
-    }
+    every id, _ in old @circuit.nodes { @circuit.nodes.has(id) == not ids.has(id) }
   }
 
-  claim every id, node in @circuit.nodes { identical((old @circuit).nodes.get(id), some(node)) }
   claim @groups.keeps_groups(old @groups)
   claim @groups.keeps_ports(old @groups, node => not @circuit.nodes.has(node))
   claim every outer: GroupId {
@@ -362,11 +454,35 @@ fn Patch.remove_nodes(edit self, editor: Editor, ids: Set<NodeId>) {
     }
   }
 
-  @groups.remove_nodes(ids)
   @circuit.remove_nodes(ids)
+  unplace_attached(edit @wires, ids)
+  prove every id, link in @circuit.links {
+    (old @circuit).links.get(id) == link and (old @wires).has(id)
+  }
+
+  prove every id, link in @circuit.links { @wires.get(id) is some(wire) and wire.link() == link }
+  prove every id, wire in @wires { @circuit.links.has(id) == (wire.problem is none) }
+  prove every id in ids { (old @circuit).nodes.has(id) and not @circuit.nodes.has(id) }
   @families.remove_nodes(ids)
-  for _, edit wire in @wires {
-    if wire.is_live() and wire.link() is some(link) and link.touches(ids) {
+  prove every id, member in @families.nodes {
+    @circuit.nodes.has(id) and member.slot.origin <= @last_node
+  }
+
+  @groups.remove_nodes(ids)
+  prove @keeps_standings(old self)
+}
+
+fn unplace_attached(edit wires: Map<WireId, Wire>, nodes: Set<NodeId>) {
+  claim every id, _ in wires { (old wires).has(id) }
+  claim every id, was in old wires {
+    is_attached = was.is_live() and was.link() is some(link) and link.touches(nodes)
+    wires.get(id) is some(now)
+      and is_same_wire(now, was)
+      and now.problem == if is_attached { some(:node_removed) } else { was.problem }
+  }
+
+  for _, edit wire in wires {
+    if wire.is_live() and wire.link() is some(link) and link.touches(nodes) {
       wire.problem = :node_removed
     }
   }
@@ -378,17 +494,19 @@ fn Patch.connect(edit self, editor: Editor, from: End, to: End) -> WireId {
   claim identical(@circuit.nodes, old @circuit.nodes)
   claim if fails { identical(self, old self) }
 
-  // A wire is kept whatever is wrong with it, unless the patch is full.
-  claim fails == ((old @wires).size >= max_wires)
+  claim succeeds == (old self).has_room_to_connect(from, to)
   claim if succeeds {
     not (old @wires).has(result)
       and @wires.get(result) is some(wire)
       and is_as_sent(wire, editor, from, to, old @groups)
-      and is_judged_rightly(wire, old @circuit, old @groups)
+      and is_judged_rightly(wire, old self)
   }
 
   claim keeps_wires_as_they_are(old @wires, @wires)
-  claim every id, _ in @wires { (old @wires).has(id) or (succeeds and id == result) }
+  claim every id, wire in @wires {
+    (old @wires).has(id)
+      or (succeeds and (id == result or is_twin_of(wire, @wires.get(result), @families)))
+  }
 
   var wire = Wire {
     author: editor.id,
@@ -410,13 +528,21 @@ fn Patch.connect(edit self, editor: Editor, from: End, to: End) -> WireId {
   }
 
   if @wires.size + 1 + twins.size > max_wires { fail Refusal.too_many_wires }
+  spec judged = wire
+  prove is_judged_rightly(judged, self)
   id = @add_wire(wire)
+  prove @wires.get(id) == judged
+  spec added = self
   @add_placed_wires(editor.id, twins)
+  proof steps_add_up(old self, added, self)
   id
 }
 
 // Why a link can't be placed, along with its twins if it's inner.
 fn Patch.problem_with(self, link: Link) -> Problem? {
+  claim (result is none) == @is_good(link)
+  claim if result is some(problem) { @is_true_reason(link, problem) }
+
   alone = @circuit.problem_with(link)
   if not @families.is_inner(link) or alone?.is_rivalry() == false { return alone }
   if @circuit.would_loop([link] + @families.twin_links([link])) { return :makes_loop }
@@ -425,16 +551,31 @@ fn Patch.problem_with(self, link: Link) -> Problem? {
 
 // Gives a wire the next id, and tries to place it unless it already has a problem.
 fn Patch.add_wire(edit self, take wire: Wire) -> WireId {
+  proved require wire.problem is not none or wire.link() is not none
+  claim @groups.keeps_all(old @groups)
+    and every group, _ in old @groups.all { @groups.all.has(group) }
+  claim identical(@circuit.nodes, old @circuit.nodes)
+  claim not (old @wires).has(result)
+  claim every other: WireId {
+    other == result or @wires.get(other) == (old @wires).get(other)
+  }
+
+  claim @wires.get(result) is some(added)
+    and is_same_wire(added, old wire)
+    and if (old wire).problem is none and added.link() is some(link) {
+      (added.problem is none) == (old @circuit).is_good(link)
+    } else {
+      added.problem == (old wire).problem
+    }
+
   id = @last_wire + 1
-  var added = wire
-  if added.problem is none {
-    link = added.link() else panic("a wire that doesn't reach two nodes has a problem")
-    added.problem = @circuit.connect(id, link)
+  if wire.problem is none and wire.link() is some(link) {
+    wire.problem = @circuit.connect(id, link)
   }
 
   proof circuit.links_have_terminals(@circuit)
   if @circuit.links.get(id) is some(link) { @groups.open_ports(link) }
-  @wires[id] = added
+  @wires[id] = wire
   @last_wire = id
 
   // Without this step, the proof that each link still has its wire takes a long search.
@@ -448,11 +589,26 @@ fn Patch.add_wire(edit self, take wire: Wire) -> WireId {
 
 // Adds a wire for each of these links, which are known to have no problem.
 fn Patch.add_placed_wires(edit self, author: Str, links: [Link]) {
+  claim @groups.keeps_all(old @groups)
+    and every group, _ in old @groups.all { @groups.all.has(group) }
+  claim identical(@circuit.nodes, old @circuit.nodes)
+    and keeps_wires_as_they_are(old @wires, @wires)
+  claim every id, wire in @wires { (old @wires).has(id) or is_one_of(wire, author, links) }
+
   for link in links {
+    invariant @follows(old self)
+      and @groups.keeps_all(old @groups)
+      and every group, _ in old @groups.all { @groups.all.has(group) }
+    invariant identical(@circuit.nodes, old @circuit.nodes)
+      and keeps_wires_as_they_are(old @wires, @wires)
+    invariant every id, wire in @wires { (old @wires).has(id) or is_one_of(wire, author, links) }
+
+    spec before = self
     from = End { node: link.from.node, port: link.from.port }
     to = End { node: link.to.node, port: link.to.port }
     id = @add_wire(Wire { author, from, to, problem: none })
     if @wires[id].problem is not none { panic("a twin or a copy of a wire can be placed") }
+    proof steps_add_up(old self, before, self)
   }
 }
 
@@ -462,6 +618,10 @@ fn Patch.has_group_of(self, end: End) -> Bool {
 
 // A wire and its twins, which it only has while it's placed.
 fn Patch.with_twin_wires(self, id: WireId) -> Set<WireId> {
+  claim every other: WireId {
+    result.has(other) == (other == id or @families.are_twin_wires(id, other, @circuit.links))
+  }
+
   var ids = Set.of([id])
   link = @circuit.links.get(id) else return ids
   for other, its in @circuit.links {
@@ -472,10 +632,21 @@ fn Patch.with_twin_wires(self, id: WireId) -> Set<WireId> {
 }
 
 fn Patch.disconnect(edit self, editor: Editor, id: WireId) {
+  claim if fails { identical(self, old self) }
+  claim identical(@circuit.nodes, old @circuit.nodes)
+  claim every other, wire in @wires { (old @wires).get(other) == wire }
+  claim if succeeds {
+    every other, wire in old @wires {
+      is_meant = other == id or @families.are_twin_wires(id, other, old @circuit.links)
+      @wires.has(other) == not is_meant
+        and if is_meant { editor.role is :tutor or editor.id == wire.author }
+    }
+  }
+
   if not @wires.has(id) { fail Refusal.no_such_wire }
   doomed = @with_twin_wires(id)
   if doomed.any(it => not editor.may_remove(@wires[it].author)) { fail Refusal.not_author }
-  for each_id in doomed { @circuit.disconnect(each_id) }
+  @circuit.disconnect_all(doomed)
   @wires.retain((other, _) => not doomed.has(other))
 
   // Without this step, the proof that each link still has its wire takes a long search.
@@ -494,11 +665,15 @@ fn Patch.clear_unplaced(edit self, editor: Editor) -> Int {
 // else is wrong with it by now, only its reason changes.
 fn Patch.choose(edit self, editor: Editor, id: WireId) {
   claim keeps_wires(old @wires, @wires)
-  claim every other, _ in @wires { (old @wires).has(other) }
-  claim succeeds == (editor.role is :tutor and (old @wires).has(id))
+  claim every other, wire in @wires {
+    (old @wires).has(other) or is_twin_of(wire, @wires.get(id), @families)
+  }
+
+  claim succeeds
+    == (editor.role is :tutor and (old @wires).has(id) and (old self).has_room_to_choose(id))
   claim if fails { identical(self, old self) }
   claim @groups.keeps_all(old @groups) and identical(@circuit.nodes, old @circuit.nodes)
-  claim if succeeds { is_chosen(id, old @circuit, old @wires, @wires) }
+  claim if succeeds { is_chosen(id, old self, @wires) }
 
   if editor.role is not :tutor { fail Refusal.not_tutor }
   wire = @wires.get(id) else fail Refusal.no_such_wire
@@ -511,16 +686,31 @@ fn Patch.choose(edit self, editor: Editor, id: WireId) {
   }
 
   twins = @families.twin_links([link])
-  if twins.size > 0 and @wires.size + twins.size > max_wires { fail Refusal.too_many_wires }
+  if @families.is_inner(link) and @wires.size + twins.size > max_wires {
+    fail Refusal.too_many_wires
+  }
+
+  prove @is_sound(link)
   @overrule_rivals(id, link)
+
+  // Its only fault was its rivals, so the second try can't fail.
+  spec freed = self
+  proof circuit.stays_sound(old @circuit, @circuit, link)
+  prove @circuit.is_good(link)
+  prove @wires[id].link() == link
   @retry(id)
+  prove @wires[id].problem is none
+  spec placed = self
   @add_placed_wires(wire.author, twins)
+  proof steps_add_up(old self, freed, placed)
+  proof steps_add_up(old self, placed, self)
 }
 
 // Tries again to place a wire that has a problem.
 fn Patch.retry(edit self, id: WireId) {
   claim keeps_wires(old @wires, @wires) and @groups.keeps_all(old @groups)
-  claim every other, wire in old @wires { other == id or @wires.get(other) == wire }
+  claim identical(@circuit.nodes, old @circuit.nodes)
+  claim every other: WireId { other == id or @wires.get(other) == (old @wires).get(other) }
   claim @wires.get(id) is some(wire)
     and if wire.link() is some(link) {
       (wire.problem is none) == (old @circuit).is_good(link)
@@ -540,17 +730,49 @@ fn Patch.retry(edit self, id: WireId) {
 // Overrules each wire that holds or is waiting for an input that the winner wants, except its
 // twins.
 fn Patch.overrule_rivals(edit self, winner: WireId, link: Link) {
+  claim keeps_wires(old @wires, @wires) and every id, _ in @wires { (old @wires).has(id) }
+  claim identical(@circuit.nodes, old @circuit.nodes)
+  claim every id, kept in @circuit.links {
+    (old @circuit).links.get(id) == kept and not (old self).is_rival(id, winner, link)
+  }
+
+  claim every id, was in old @wires {
+    @wires[id].problem
+      == if (old self).is_rival(id, winner, link) {
+        some(:overruled(Rival { rival: winner }))
+      } else {
+        was.problem
+      }
+  }
+
   spared = @with_twin_wires(winner)
-  for id, edit wire in @wires {
+  var rivals = Set<WireId>()
+  for id, wire in @wires {
     if spared.has(id) or not wire.is_live() { continue }
-    if wire.link() is some(other) and @families.compete(link, other) {
-      @circuit.disconnect(id)
-      wire.problem = :overruled(Rival { rival: winner })
+    if wire.link() is some(other) and @families.compete(link, other) { rivals.add(id) }
+  }
+
+  prove every id: WireId { rivals.has(id) == @is_rival(id, winner, link) }
+  @circuit.disconnect_all(rivals)
+  for loser in rivals {
+    invariant every id, _ in @wires { (old @wires).has(id) }
+    invariant every id, was in old @wires {
+      @wires.get(id) is some(now)
+        and is_same_wire(now, was)
+        and now.problem
+          == if rivals.has(id) and not _rest.has(id) {
+            some(:overruled(Rival { rival: winner }))
+          } else {
+            was.problem
+          }
     }
+
+    @wires[loser].problem = :overruled(Rival { rival: winner })
   }
 }
 
 fn Patch.group(edit self, new: NewGroup) -> GroupId {
+  claim if fails { identical(self, old self) }
   claim if succeeds {
     @groups.all.has(result) and (old @groups).find(result) is none
   }
@@ -580,39 +802,101 @@ fn Patch.ungroup(edit self, id: GroupId) {
   @families.unlink([id])
 }
 
-// Copies a group's nodes, and the placed wires between them. A linked copy also gets the wires that
-// enter the group. The copies belong to the editor.
+// A linked copy also gets the wires that enter the group, even if it's too late to join its family.
 fn Patch.reuse(edit self, editor: Editor, id: GroupId, is_linked: Bool) -> GroupId {
-  claim keeps_wires_as_they_are(old @wires, @wires)
+  claim if fails { identical(self, old self) }
   claim if succeeds {
     @groups.all.has(result) and (old @groups).find(result) is none
   }
 
-  claim @groups.keeps_all(old @groups) and keeps_nodes(old @circuit, @circuit)
-  claim every made, node in @circuit.nodes {
-    (old @circuit).nodes.has(made) or node.author == editor.id
-  }
-
-  claim every made, wire in @wires {
-    (old @wires).has(made) or joins_new_nodes(wire.from, wire.to, old @circuit)
-  }
+  claim @has_only_added(old self, editor) and keeps_wires_as_they_are(old @wires, @wires)
+  claim adds_only_copies(old self, @wires, editor, is_linked)
 
   members = @groups.nodes_in(id).sorted()
   if is_linked and @would_nest(id, members) { fail Refusal.nested_link }
   new_nodes = @next_ids(members)
-  links = @circuit.copied_links(new_nodes, with_entering: is_linked)
+  group = @copy_group(editor, id, new_nodes, with_entering: is_linked)
+  if is_linked and @groups.all.has(id) { @link(id, group, new_nodes) }
+  group
+}
+
+fn Patch.link(edit self, original: GroupId, new: GroupId, new_nodes: Map<NodeId, NodeId>) {
+  proved require families.are_distinct(new_nodes) and @circuit.has_copies(new_nodes)
+
+  @families.join(original, new, new_nodes)
+}
+
+// Copies a group's nodes, and the placed wires between them. The copies belong to the editor.
+fn Patch.copy_group(
+  edit self,
+  editor: Editor,
+  id: GroupId,
+  new_nodes: Map<NodeId, NodeId>,
+  with_entering: Bool,
+) -> GroupId {
+  proved require @can_copy(id, new_nodes)
+  claim if fails { identical(self, old self) }
+  claim if succeeds {
+    @groups.all.has(result) and (old @groups).find(result) is none
+  }
+
+  claim if succeeds { @circuit.has_copies(new_nodes) }
+  claim @has_only_added(old self, editor) and keeps_wires_as_they_are(old @wires, @wires)
+  claim adds_only_copies(old self, @wires, editor, with_entering)
+
+  links = @circuit.copied_links(new_nodes, with_entering)
   around = @linked_around(@groups.find(id)?.parent)
   times = @times_added(around)
-  if @circuit.nodes.size + times * members.size > max_nodes { fail Refusal.too_many_nodes }
+  if @circuit.nodes.size + times * new_nodes.size > max_nodes { fail Refusal.too_many_nodes }
   if @wires.size + times * links.size > max_wires { fail Refusal.too_many_wires }
+  prove every link in links { joins_new_nodes(link, with_entering, @circuit) }
+
+  group = @copy_nodes(editor, id, new_nodes, around)
+  spec copied = self
+  twins = @families.twin_links(links)
+  prove every link in twins { joins_new_nodes(link, with_entering, old @circuit) }
+  @add_placed_wires(editor.id, links + twins)
+  proof additions_add_up(old self, copied, self, editor)
+  group
+}
+
+// Adds a copy of a group that has no wires yet, and its nodes' twins if it's inside a linked one.
+fn Patch.copy_nodes(
+  edit self,
+  editor: Editor,
+  id: GroupId,
+  new_nodes: Map<NodeId, NodeId>,
+  around: GroupId?,
+) -> GroupId {
+  proved require @can_copy(id, new_nodes)
+  claim if fails { identical(self, old self) }
+  claim if succeeds {
+    @groups.all.has(result) and (old @groups).find(result) is none
+  }
+
+  claim if succeeds { @circuit.has_copies(new_nodes) }
+  claim @has_only_added(old self, editor) and identical(@circuit.links, old @circuit.links)
+  claim @families.keeps_apart(old @circuit)
 
   group = @groups.add_copy(id, new_nodes)
   @circuit.add_copies(new_nodes, editor.id)
-  @last_node += NodeId(members.size)
+  nodes = new_nodes.values()
+  if nodes.max() is some(last) { @last_node = last }
+  prove every node, made in new_nodes {
+    (old @circuit).nodes.get(node) is some(was) and @circuit.nodes.get(made)?.kind == was.kind
+  }
+
   prove @groups.fits(@circuit)
-  if around is some(linked) { @add_twins(editor, new_nodes.values(), linked) }
-  @add_placed_wires(editor.id, links + @families.twin_links(links))
-  if is_linked and @groups.all.has(id) { @families.join(id, group, new_nodes) }
+  prove @circuit.has_copies(new_nodes)
+  spec copied = self
+  prove copied.follows(old self) and copied.has_only_added(old self, editor)
+  if around is some(linked) { @add_twins(editor, nodes, linked) }
+  proof additions_add_up(old self, copied, self, editor)
+  proof circuit.copies_are_kept(copied.circuit, @circuit, new_nodes)
+  prove every node, member in @families.nodes {
+    (old @circuit).nodes.has(node) == (member.slot.origin <= old @last_node)
+  }
+
   group
 }
 
@@ -636,12 +920,25 @@ fn Patch.unlink(edit self, id: GroupId) {
 
 // Removes a group with all that's in it. A linked group that goes whole leaves its family alone.
 fn Patch.remove_group(edit self, editor: Editor, id: GroupId) {
+  claim if fails { identical(self, old self) }
+  claim @has_only_removed(old self, editor)
+  claim @groups.keeps_groups_outside(old @groups, id)
+  claim @groups.keeps_ports(old @groups, node => not @circuit.nodes.has(node))
+  claim if succeeds {
+    every node, _ in old @circuit.nodes {
+      @circuit.nodes.has(node) == not (old self).goes_with(id, node)
+    }
+  }
+
   nodes = @groups.nodes_in(id)
 
   // Whoever ungrouped it wanted its nodes, so this edit doesn't follow them out.
   if not @groups.all.has(id) { fail Refusal.ungrouped }
   doomed = [id] + @groups.groups_in(id)
-  @remove_nodes(editor, @families.with_twins(nodes, unless_in: doomed))
+  gone = @families.with_twins(nodes, unless_in: doomed)
+  prove every group: GroupId { doomed.has(group) == @groups.is_within(id, group) }
+  prove every node: NodeId { gone.has(node) == @goes_with(id, node) }
+  @remove_nodes(editor, gone)
   @families.unlink(doomed)
   spec emptied = @groups
   @groups.remove(id)

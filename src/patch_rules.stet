@@ -26,6 +26,67 @@ pub proof fn follows_any_edits(first: Patch, second: Patch, third: Patch) {
   groups.changes_add_up(first.groups, second.groups, third.groups)
 }
 
+// Whether all that was in `earlier` is here as it was, and each new node is this editor's.
+spec fn Patch.has_only_added(self, earlier: Patch, editor: Editor) -> Bool {
+  @groups.keeps_all(earlier.groups)
+    and (every id, _ in earlier.groups.all { @groups.all.has(id) })
+    and @circuit.keeps_nodes(earlier.circuit)
+    and every id, node in @circuit.nodes {
+      earlier.circuit.nodes.has(id) or node.author == editor.id
+    }
+}
+
+// Whether all that's changed of the nodes and wires is that some nodes have gone, which this editor
+// may remove, and that their wires have been unplaced.
+spec fn Patch.has_only_removed(self, earlier: Patch, editor: Editor) -> Bool {
+  (every id, node in @circuit.nodes { identical(earlier.circuit.nodes.get(id), some(node)) })
+    and (every id, node in earlier.circuit.nodes {
+      @circuit.nodes.has(id) or editor.role is :tutor or editor.id == node.author
+    })
+    and (every id, _ in @wires { earlier.wires.has(id) })
+    and keeps_wires(earlier.wires, @wires)
+    and @keeps_standings(earlier)
+    and every id, wire in earlier.wires {
+      @wires.get(id)?.problem == wire.problem
+        or editor.role is :tutor
+        or ends_at_node_of(editor.id, wire, earlier.circuit)
+    }
+}
+
+// What late edits can rely on after each step of an edit, they can rely on after both.
+proof fn steps_add_up(first: Patch, second: Patch, third: Patch) {
+  claim if second.follows(first) and third.follows(second) { third.follows(first) }
+  claim if second.groups.keeps_all(first.groups) and third.groups.keeps_all(second.groups) {
+    third.groups.keeps_all(first.groups)
+  }
+
+  groups.changes_add_up(first.groups, second.groups, third.groups)
+}
+
+proof fn additions_add_up(first: Patch, second: Patch, third: Patch, editor: Editor) {
+  claim if second.follows(first) and third.follows(second) { third.follows(first) }
+  claim if second.has_only_added(first, editor) and third.has_only_added(second, editor) {
+    third.has_only_added(first, editor)
+  }
+
+  steps_add_up(first, second, third)
+}
+
+// Whether `new_nodes` has a new id for each of a group's nodes, and for no others.
+spec fn Patch.can_copy(self, id: GroupId, new_nodes: Map<NodeId, NodeId>) -> Bool {
+  opaque
+  families.are_distinct(new_nodes)
+    and (every node, made in new_nodes { @circuit.nodes.has(node) and made > @last_node })
+    and (if @groups.all.has(id) {
+      every node: NodeId { new_nodes.has(node) == @groups.holds(id, node) }
+    })
+    and if @groups.find(id) is some(group) {
+      every terminal, _ in group.ports {
+        if new_nodes.has(terminal.node) { @groups.offers(terminal) }
+      }
+    }
+}
+
 // Once a node, a wire or a group has gone, nothing ever has its id again.
 pub proof fn no_id_returns(first: Patch, second: Patch, third: Patch) {
   require second.follows(first), third.follows(second)
@@ -74,39 +135,115 @@ spec fn keeps_wires_as_they_are(before: Map<WireId, Wire>, after: Map<WireId, Wi
   every id, wire in before { after.get(id) == wire }
 }
 
-spec fn keeps_standings(
-  before: Map<WireId, Wire>,
-  after: Map<WireId, Wire>,
-  is_removed: fn(NodeId) -> Bool,
-) -> Bool {
-  every id, was in before {
-    if after.get(id) is some(now) and now.problem != was.problem {
+spec fn Patch.keeps_standings(self, earlier: Patch) -> Bool {
+  every id, was in earlier.wires {
+    if @wires.get(id) is some(now) and now.problem != was.problem {
       now.problem is some(:node_removed)
         and now.link() is some(link)
-        and (is_removed(link.from.node) or is_removed(link.to.node))
+        and (@has_lost(link.from.node, earlier) or @has_lost(link.to.node, earlier))
     }
   }
 }
 
-spec fn keeps_nodes(before: Circuit, after: Circuit) -> Bool {
-  every id, node in before.nodes { identical(after.nodes.get(id), some(node)) }
+spec fn Patch.has_lost(self, node: NodeId, earlier: Patch) -> Bool {
+  earlier.circuit.nodes.has(node) and not @circuit.nodes.has(node)
 }
 
-spec fn joins_new_nodes(from: End, to: End, before: Circuit) -> Bool {
-  from.node is some(source)
-    and to.node is some(target)
-    and not before.nodes.has(source)
-    and not before.nodes.has(target)
+spec fn is_one_of(wire: Wire, author: Str, links: [Link]) -> Bool {
+  wire.author == author and wire.problem is none and wire.link() is some(link) and links.has(link)
 }
 
-spec fn is_judged_rightly(wire: Wire, circuit: Circuit, groups: Groups) -> Bool {
+// Whether each new wire is the editor's, and is placed in a new copy. Only a linked one has wires
+// from older nodes.
+spec fn adds_only_copies(
+  before: Patch,
+  after: Map<WireId, Wire>,
+  editor: Editor,
+  is_linked: Bool,
+) -> Bool {
+  every id, wire in after {
+    before.wires.has(id) or is_in_new_copy(wire, editor, is_linked, before.circuit)
+  }
+}
+
+spec fn is_in_new_copy(wire: Wire, editor: Editor, is_linked: Bool, before: Circuit) -> Bool {
+  wire.author == editor.id
+    and wire.problem is none
+    and wire.link() is some(link)
+    and joins_new_nodes(link, is_linked, before)
+}
+
+spec fn joins_new_nodes(link: Link, is_linked: Bool, before: Circuit) -> Bool {
+  not before.nodes.has(link.to.node) and (is_linked or not before.nodes.has(link.from.node))
+}
+
+// Whether a new wire is a placed twin of another placed one, with the same author.
+spec fn is_twin_of(wire: Wire, first: Wire?, families: Families) -> Bool {
+  first is some(other)
+    and wire.author == other.author
+    and wire.problem is none
+    and other.problem is none
+    and wire.link() is some(twin)
+    and other.link() is some(link)
+    and families.are_twin_links(link, twin)
+}
+
+// Whether a link could be placed, with any twins, if the inputs that it wants were free.
+spec fn Patch.is_sound(self, link: Link) -> Bool {
+  @circuit.is_sound(link)
+    and not (@families.is_inner(link)
+      and @circuit.has_loop_with([link] + @families.twin_links([link])))
+}
+
+spec fn Patch.is_good(self, link: Link) -> Bool {
+  @is_sound(link) and every _, held in @circuit.links { not @families.wants(link, held.to) }
+}
+
+// Whether this is wrong with a link or its twins, and nothing that comes before it in NOTES.md's
+// order is.
+spec fn Patch.is_true_reason(self, link: Link, problem: Problem) -> Bool {
+  match problem {
+    :makes_loop => @circuit.is_well_typed(link) and not @is_sound(link)
+    :duplicate(_) => @is_sound(link) and @circuit.is_true_reason(link, problem)
+    :competing(other) => @is_sound(link)
+      and if @circuit.is_good(link) {
+        @families.is_twin_holder(other.rival, link, @circuit.links)
+      } else {
+        @circuit.is_true_reason(link, problem)
+      }
+    else => @circuit.is_true_reason(link, problem)
+  }
+}
+
+spec fn is_judged_rightly(wire: Wire, before: Patch) -> Bool {
+  opaque
   match wire.link() {
-    some(link) => (wire.problem is none) == circuit.is_good(link)
-      and if wire.problem is some(problem) { circuit.is_true_reason(link, problem) }
-    none if names_unknown_group(wire.from, groups) or names_unknown_group(wire.to, groups) =>
-      wire.problem is some(:no_such_group)
+    some(link) => (wire.problem is none) == before.is_good(link)
+      and if wire.problem is some(problem) { before.is_true_reason(link, problem) }
+    none
+      if names_unknown_group(wire.from, before.groups)
+        or names_unknown_group(wire.to, before.groups) => wire.problem is some(:no_such_group)
     none => wire.problem is some(:no_such_port)
   }
+}
+
+// Whether there's room for a wire with these ends, and for its twins if it would be placed.
+spec fn Patch.has_room_to_connect(self, from: End, to: End) -> Bool {
+  opaque
+  source = @groups.redirect(from).terminal() else return @wires.size < max_wires
+  target = @groups.redirect(to).terminal() else return @wires.size < max_wires
+  link = Link { from: source, to: target }
+  @wires.size + (if @is_good(link) { @families.twin_links([link]).size } else { 0 }) < max_wires
+}
+
+// Whether there's room for any twins that choosing this wire would add.
+spec fn Patch.has_room_to_choose(self, id: WireId) -> Bool {
+  opaque
+  link = @wires.get(id)?.link() else return true
+  @circuit.links.has(id)
+    or not @families.is_inner(link)
+    or not @is_sound(link)
+    or @wires.size + @families.twin_links([link]).size <= max_wires
 }
 
 spec fn names_unknown_group(end: End, groups: Groups) -> Bool {
@@ -115,21 +252,17 @@ spec fn names_unknown_group(end: End, groups: Groups) -> Bool {
 
 // A chosen wire is placed unless something other than a rival is wrong with it, which is then its
 // reason. Its rivals are overruled just if it's placed, and every other wire stays as it was.
-spec fn is_chosen(
-  id: WireId,
-  circuit: Circuit,
-  before: Map<WireId, Wire>,
-  after: Map<WireId, Wire>,
-) -> Bool {
+spec fn is_chosen(id: WireId, before: Patch, after: Map<WireId, Wire>) -> Bool {
+  opaque
   chosen = after.get(id) else return false
-  link = chosen.link() else return keeps_wires_as_they_are(before, after)
-  wins = circuit.links.has(id) or circuit.is_sound(link)
+  link = chosen.link() else return keeps_wires_as_they_are(before.wires, after)
+  wins = before.circuit.links.has(id) or before.is_sound(link)
   (chosen.problem is none) == wins
-    and (if chosen.problem is some(problem) { circuit.is_true_reason(link, problem) })
-    and every other, was in before {
+    and (if chosen.problem is some(problem) { before.is_true_reason(link, problem) })
+    and every other, was in before.wires {
       other == id
         or after.get(other) is some(now)
-          and if wins and is_claim_on(link.to, was) {
+          and if wins and before.is_rival(other, id, link) {
             now.problem is some(:overruled(by)) and by.rival == id
           } else {
             now.problem == was.problem
@@ -137,11 +270,72 @@ spec fn is_chosen(
     }
 }
 
-// Whether a wire holds this input, or is waiting for it.
-spec fn is_claim_on(input: Terminal, wire: Wire) -> Bool {
-  wire.to.node == input.node
-    and wire.to.port == input.port
+// Whether another wire holds or is waiting for an input that a chosen one wants, and isn't its
+// twin.
+spec fn Patch.is_rival(self, id: WireId, chosen: WireId, link: Link) -> Bool {
+  id != chosen
+    and @wires.get(id) is some(wire)
     and wire.problem is none | some(:competing(_))
+    and wire.link() is some(its)
+    and (any input: Terminal { @families.wants(link, input) and @families.wants(its, input) })
+    and not @families.are_twin_wires(chosen, id, @circuit.links)
+}
+
+// Whether removing a group removes this node. It does if the node is in it, or a twin is whose
+// linked group isn't going whole.
+spec fn Patch.goes_with(self, group: GroupId, id: NodeId) -> Bool {
+  @groups.holds(group, id) or any twin, member in @families.nodes {
+    @families.are_twins(twin, id)
+      and @groups.holds(group, twin)
+      and not @groups.is_within(group, member.group)
+  }
+}
+
+// Whether a node has the values that a `set` of one of its twins should leave it with.
+spec fn follows_set(
+  node: Node,
+  was: Node,
+  values: Map<Text, Value>,
+  id: NodeId,
+  families: Families,
+) -> Bool {
+  node.is_same_as(was) and every input: Text {
+    identical(
+      node.values.get(input),
+      if values.has(input) and not families.owns(id, input) {
+        values.get(input)
+      } else {
+        was.values.get(input)
+      },
+    )
+  }
+}
+
+// Whether a `set` changed what it should of each node, and nothing else.
+spec fn is_set_rightly(set: SetValues, before: Patch, after: Circuit) -> Bool {
+  every id, was in before.circuit.nodes {
+    after.nodes.get(id) is some(node)
+      and if id == set.node {
+        node.keeps_values(was, set.values)
+      } else if not set.own and before.families.are_twins(set.node, id) {
+        follows_set(node, was, set.values, id, before.families)
+      } else {
+        identical(node, was)
+      }
+  }
+}
+
+spec fn owns_as_set(set: SetValues, before: Families, after: Families) -> Bool {
+  every id: NodeId {
+    every input: Text {
+      after.owns(id, input)
+        == if id == set.node and set.values.has(input) {
+          set.own and before.nodes.has(id)
+        } else {
+          before.owns(id, input)
+        }
+    }
+  }
 }
 
 spec fn ends_at_node_of(author: Str, wire: Wire, circuit: Circuit) -> Bool {

@@ -72,8 +72,9 @@ pub fn of(patch: Patch) -> PatchView {
   claim never panics
   claim terminates
 
-  // A waiting wire's rival is the wire that holds its input, and it has none if that's free. Any
-  // other rival is shown as it was recorded.
+  // A waiting wire's rival is the wire that holds its input, or else the lowest to hold another
+  // that it competes for. It has none if those are free. Any other rival is shown as it was
+  // recorded.
   claim every shown in result.unplaced { is_shown_rightly(shown, patch) }
 
   // Every wire is listed, so the tutor can look that rival up.
@@ -133,22 +134,34 @@ fn own_inputs(patch: Patch, node: NodeId) -> List<Text>? {
 
 // The wire that holds a waiting wire's input, or else one that holds a twin of it.
 fn rival_of(wire: Wire, patch: Patch, holders: Map<Terminal, WireId>) -> WireId? {
+  proved require every id, link in patch.circuit.links { holders.get(link.to) == id }
+  proved require every input, id in holders { patch.circuit.links.get(id)?.to == input }
+  claim never panics
+  claim terminates
+  claim is_true_rival(result, wire, patch)
+
   holders.get(try wire.to.terminal()) else patch.families.twin_holder(try wire.link(), holders)
 }
 
 spec fn is_shown_rightly(shown: UnplacedView, patch: Patch) -> Bool {
   wire = patch.wires.get(shown.id) else return false
   shown.to == wire.to and match wire.problem {
-    some(:competing(_)) => shown.problem is :competing(holder) and every id: WireId {
-      holds_input = patch.circuit.links.get(id) is some(link)
-        and link.to.node == wire.to.node
-        and link.to.port == wire.to.port
-
-      (holder.rival == id) == holds_input
-    }
+    some(:competing(_)) =>
+      shown.problem is :competing(holder) and is_true_rival(holder.rival, wire, patch)
     some(:duplicate(rival)) => shown.problem == :duplicate(rival)
     some(:overruled(rival)) => shown.problem == :overruled(rival)
     else => shown.problem is not :competing(_) | :duplicate(_) | :overruled(_)
+  }
+}
+
+spec fn is_true_rival(rival: WireId?, wire: Wire, patch: Patch) -> Bool {
+  links = patch.circuit.links
+  if any _, held in links { wire.to.terminal() == held.to } {
+    rival is some(id) and links.get(id) is some(held) and wire.to.terminal() == held.to
+  } else if wire.link() is some(link) {
+    patch.families.is_twin_holder(rival, link, links)
+  } else {
+    rival is none
   }
 }
 

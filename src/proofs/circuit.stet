@@ -125,3 +125,9 @@ pub proof fn links_have_terminals(circuit: Circuit) {
     circuit.has_terminal(link.from) and circuit.has_terminal(link.to)
   }
 }
+
+pub proof fn copies_are_kept(before: Circuit, after: Circuit, new_nodes: Map<NodeId, NodeId>) {
+  claim if before.has_copies(new_nodes) and after.keeps_nodes(before) {
+    after.has_copies(new_nodes)
+  }
+}
