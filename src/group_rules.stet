@@ -213,6 +213,62 @@ pub spec fn Groups.is_within(self, outer: GroupId, id: GroupId) -> Bool {
   @all.has(id) and path_in(@all, id).has(outer)
 }
 
+// Whether each group that's in both is inside the same of those groups as it was.
+pub spec fn Groups.keeps_nesting(self, earlier: Groups) -> Bool {
+  opaque
+  every outer, _ in @all {
+    every id, _ in @all {
+      if earlier.all.has(outer) and earlier.all.has(id) {
+        @is_within(outer, id) == earlier.is_within(outer, id)
+      }
+    }
+  }
+}
+
+// The same, and each of them holds the nodes that it did.
+pub spec fn Groups.keeps_layout(self, earlier: Groups) -> Bool {
+  opaque
+  @keeps_nesting(earlier) and every id, _ in @all {
+    if earlier.all.has(id) {
+      every node: NodeId { @holds(id, node) == earlier.holds(id, node) }
+    }
+  }
+}
+
+// Whether the groups that there were are as they were, except that those in `around` hold these
+// nodes, and the rest don't.
+pub spec fn Groups.has_put(self, earlier: Groups, nodes: [NodeId], around: [GroupId]) -> Bool {
+  opaque
+  @keeps_nesting(earlier) and every id, _ in earlier.all {
+    @all.has(id) and every node: NodeId {
+      @holds(id, node) == if nodes.has(node) { around.has(id) } else { earlier.holds(id, node) }
+    }
+  }
+}
+
+// Whether a new group holds just these nodes, and of the groups that there were, is inside just
+// those in `around`.
+pub spec fn Groups.has_new_group(
+  self,
+  earlier: Groups,
+  new: GroupId,
+  nodes: [NodeId],
+  around: [GroupId],
+) -> Bool {
+  opaque
+  (every node: NodeId { @holds(new, node) == nodes.has(node) }) and every id, _ in earlier.all {
+    not @is_within(new, id) and @is_within(id, new) == around.has(id)
+  }
+}
+
+// Whether, of any two of these groups, one is inside the other.
+pub spec fn Groups.is_chain(self, ids: [GroupId]) -> Bool {
+  opaque
+  every a in ids {
+    every b in ids { @is_within(a, b) or @is_within(b, a) }
+  }
+}
+
 // Whether each group that's in both still has all its ports, but for those of nodes that have gone.
 pub spec fn Groups.keeps_ports(self, earlier: Groups, has_gone: fn(NodeId) -> Bool) -> Bool {
   every id: GroupId {

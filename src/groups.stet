@@ -139,7 +139,12 @@ fn Groups.successor(self, group: GroupId?) -> GroupId? {
 // The groups that something new in this place would be in, from the outside in. There are none if
 // the place has gone.
 pub fn Groups.around(self, place: GroupId?) -> List<GroupId> {
-  @path(@successor(place) catch _ { return [] })
+  claim @is_chain(result)
+  claim if is_place(@all, place) { result == path_in(@all, place) }
+
+  innermost = @successor(place) catch _ { return [] }
+  proof path_is_chain(self, innermost)
+  @path(innermost)
 }
 
 // Follows a group's port to the node behind it. Any other end is returned as it is.
@@ -220,6 +225,7 @@ pub fn Groups.route(self, link: Link) -> List<(GroupId, Text)> {
 
 // Creates any ports that a link needs and doesn't have yet.
 pub fn Groups.open_ports(edit self, link: Link) {
+  claim @keeps_layout(old self) and every id, _ in old @all { @all.has(id) }
   claim @keeps_all(old self)
   claim @is_routed(link) and @keeps_routes(old self, _ => false)
   claim every node: NodeId { @lists(node) == (old self).lists(node) }
@@ -267,6 +273,10 @@ pub fn Groups.add_node(edit self, node: NodeId, group: GroupId) {
   claim identical(@all, old @all) and @keeps_all(old self)
   claim @keeps_routes(old self, other => other == node)
   claim if @all.has(group) { succeeds and @homes.get(node) == group }
+  claim if succeeds and not (old @homes).has(node) {
+    @has_put(old self, [node], (old self).around(group))
+  }
+
   claim every other: NodeId {
     if @lists(other) { (old self).lists(other) or other == node }
   }
@@ -274,6 +284,7 @@ pub fn Groups.add_node(edit self, node: NodeId, group: GroupId) {
   claim every terminal: Terminal { @offers(terminal) == (old self).offers(terminal) }
   claim if fails { identical(self, old self) }
 
+  proof top_has_no_path(@all)
   if @successor(group) is some(home) { @homes[node] = home }
 }
 
@@ -282,6 +293,7 @@ pub fn Groups.add_nodes(edit self, nodes: [NodeId], group: GroupId) {
   require @all.has(group)
   claim identical(@all, old @all) and @keeps_all(old self)
   claim @keeps_routes(old self, node => nodes.has(node))
+  claim @has_put(old self, nodes, (old self).around(group))
   claim every node: NodeId { @lists(node) == ((old self).lists(node) or nodes.has(node)) }
   claim every terminal: Terminal { @offers(terminal) == (old self).offers(terminal) }
 
@@ -368,6 +380,7 @@ pub fn Groups.fold(
   named_nodes: [NodeId],
   named_groups: [GroupId],
 ) -> GroupId {
+  claim @keeps_layout(old self) and every id, _ in old @all { @all.has(id) }
   claim if succeeds { (old self).find(result) is none and @all.has(result) }
   claim @keeps_all(old self)
   claim if fails { identical(self, old self) }
@@ -405,14 +418,44 @@ pub fn Groups.fold(
   prove every id in groups { is_path(@all, path_in(@all, id)) } by { path_items(@all, id) }
   first = places.first() else fail Refusal.empty_group
   var depth = first.size
-  for place in places {
+  for at, place in places {
     invariant 0 <= depth <= first.size
+    invariant every done in places[..at] { first[..depth].is_prefix_of(done) }
 
     depth = min(depth, shared_length(first, place))
   }
 
+  prove every node in nodes { first[..depth].is_prefix_of(path_in(@all, @homes.get(node))) }
+  prove every id in groups { first[..depth].is_prefix_of(path_in(@all, @all[id].parent)) }
+  prove every id in groups { first[..depth].is_prefix_of(path_in(@all, id)) } by {
+    path_step(@all, id)
+  }
+
   var inner = Set.of(groups.map(id => @path(id)[depth]))
   inner.extend(places.filter_map(place => place.get(depth)))
+  prove every place in places { is_branch(@all, place) } by {
+    prove every node in nodes { is_branch(@all, path_in(@all, @homes.get(node))) } by {
+      path_is_branch(@all, @homes.get(node))
+    }
+
+    prove every id in groups { is_branch(@all, path_in(@all, @all[id].parent)) } by {
+      path_is_branch(@all, @all[id].parent)
+    }
+  }
+
+  prove every id in groups { is_branch(@all, path_in(@all, id)) } by { path_is_branch(@all, id) }
+  prove every place in places {
+    if place.get(depth) is some(id) { @all[id].parent == first[..depth].last() }
+  } by {
+    branches_off(@all, first[..depth], place)
+  }
+
+  prove every id in groups {
+    @all[path_in(@all, id)[depth]].parent == first[..depth].last()
+  } by {
+    branches_off(@all, first[..depth], path_in(@all, id))
+  }
+
   @enclose(name, first[..depth], nodes, inner)
 }
 
@@ -427,8 +470,10 @@ fn Groups.enclose(
 ) -> GroupId {
   proved require is_path(@all, place)
   proved require every id in inner { @all.has(id) and path_in(@all, id).size == place.size + 1 }
+  proved require every id in inner { @all[id].parent == place.last() }
   claim if succeeds { (old self).find(result) is none and @all.has(result) }
   claim @follows(old self) and @keeps_all(old self)
+  claim @keeps_layout(old self) and every id, _ in old @all { @all.has(id) }
   claim if fails { identical(self, old self) }
   claim every node: NodeId {
     if @lists(node) { (old self).lists(node) or nodes.has(node) }
@@ -481,8 +526,15 @@ fn Groups.enclose(
       @all.has(home) and ((old @homes).has(node) or nodes.has(node))
     }
 
+    invariant every node: NodeId {
+      @homes.get(node) == (old @homes).get(node)
+        or (@homes.get(node) == @last_group and (old @homes).get(node) == parent)
+    }
+
     if @homes.get(id) == parent { @homes[id] = @last_group }
   }
+
+  proof folding_keeps_layout(old self, self, @last_group, parent, inner)
 
   @last_group
 }
@@ -492,6 +544,7 @@ fn Groups.enclose(
 pub fn Groups.unfold(edit self, id: GroupId) {
   claim @keeps_ports(old self, _ => false)
   claim every other, _ in old @all { other == id or @all.has(other) }
+  claim @keeps_layout(old self)
   claim if (old self).has_room_to_remember(id) { @keeps_groups(old self) }
   claim @keeps_routes(old self, _ => false)
 
@@ -529,6 +582,7 @@ pub fn Groups.unfold(edit self, id: GroupId) {
     }
   }
 
+  prove @keeps_layout(old self)
   prove @keeps_routes(old self, _ => false)
   @remember(id, Former { group, nodes })
 }
@@ -570,6 +624,12 @@ pub fn Groups.add_copy(edit self, id: GroupId, new_nodes: Map<NodeId, NodeId>) -
   claim if succeeds { (old self).find(result) is none and @all.has(result) }
   claim @keeps_all(old self)
   claim @keeps_routes(old self, node => new_nodes.any((_, new_node) => new_node == node))
+  claim if succeeds {
+    around = (old self).around((old self).find(id)?.parent)
+    @has_put(old self, new_nodes.values(), around)
+      and @has_new_group(old self, result, new_nodes.values(), around)
+  }
+
   claim if fails { identical(self, old self) }
   claim every node: NodeId {
     if @lists(node) {
@@ -641,8 +701,18 @@ pub fn Groups.add_copy(edit self, id: GroupId, new_nodes: Map<NodeId, NodeId>) -
 
   prove every _, new_id in new_groups { @all.has(new_id) }
   proof copying_keeps_tree(old @all, @all, old @last_group, originals, new_groups, top, parent)
+  prove every new_id, group in @all {
+    (old @all).has(new_id)
+      or new_id == top
+      or (group.parent is some(outer) and not (old @all).has(outer))
+  }
+
   for node, new_node in new_nodes {
     invariant every _, home in @homes { @all.has(home) }
+    invariant every done, made in new_nodes {
+      _rest.has(done) or (@homes.get(made) is some(home) and not (old @all).has(home))
+    }
+
     invariant every other: NodeId {
       @homes.get(other) == (old @homes).get(other) or new_nodes.any((_, made) => made == other)
     }
@@ -652,6 +722,7 @@ pub fn Groups.add_copy(edit self, id: GroupId, new_nodes: Map<NodeId, NodeId>) -
 
   proof paths_are_kept(old @all, @all)
   prove @keeps_members(old self, node => new_nodes.any((_, new_node) => new_node == node))
+  proof copying_puts_nodes(old self, self, top, parent, new_nodes)
 
   top
 }
@@ -679,6 +750,11 @@ pub fn Groups.remove(edit self, id: GroupId) {
   claim @keeps_routes(old self, _ => false)
   claim @names_nothing_new(old self)
   claim @keeps_groups_outside(old self, id)
+  claim @keeps_layout(old self)
+  claim every other, _ in old @all {
+    @all.has(other) or other == id or (old self).is_within(id, other)
+  }
+
   claim every other, _ in @all { not (old self).is_within(id, other) }
 
   doomed = [id] + @groups_in(id)

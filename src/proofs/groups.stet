@@ -349,3 +349,227 @@ pub proof fn backed_means_fits(groups: Groups, circuit: Circuit) {
   about groups.is_backed_by(circuit)
   claim groups.is_backed_by(circuit) == groups.fits(circuit)
 }
+
+// Each of these is a group, whose parent is the one before it.
+spec fn is_branch(all: Map<GroupId, Group>, path: [GroupId]) -> Bool {
+  opaque
+  every at, id in path {
+    all.get(id) is some(group) and group.parent == path[..at].last()
+  }
+}
+
+proof fn path_is_branch(all: Map<GroupId, Group>, place: GroupId?) {
+  require is_tree(all), is_place(all, place)
+  claim is_branch(all, path_in(all, place)) and path_in(all, place).last() == place
+  decreases path_in(all, place).size
+
+  if place is some(id) {
+    path_step(all, id)
+    path_is_branch(all, all[id].parent)
+  }
+}
+
+proof fn branches_off(all: Map<GroupId, Group>, trunk: [GroupId], path: [GroupId]) {
+  require is_branch(all, path), trunk.is_prefix_of(path)
+  claim if path.get(trunk.size) is some(id) {
+    all.get(id) is some(group) and group.parent == trunk.last()
+  }
+}
+
+proof fn path_is_chain(groups: Groups, place: GroupId?) {
+  require is_place(groups.all, place)
+  claim groups.is_chain(path_in(groups.all, place))
+
+  spec path = path_in(groups.all, place)
+  prove every i, a in path {
+    every j, b in path {
+      if i <= j { groups.is_within(a, b) }
+    }
+  } by {
+    path_item(groups.all, place, j)
+    prove if i <= j { path[..j + 1][i] == a }
+  }
+}
+
+// Of two groups that hold the same node, one is inside the other.
+pub proof fn holders_nest(groups: Groups, node: NodeId) {
+  claim every a: GroupId {
+    every b: GroupId {
+      if groups.holds(a, node) and groups.holds(b, node) {
+        groups.is_within(a, b) or groups.is_within(b, a)
+      }
+    }
+  }
+
+  path_is_chain(groups, groups.homes.get(node))
+}
+
+// A group is within itself, and those around its place.
+pub proof fn within_by_place(groups: Groups, id: GroupId) {
+  claim if groups.all.get(id) is some(group) {
+    every outer: GroupId {
+      groups.is_within(outer, id) == groups.around(id).has(outer)
+        and groups.is_within(outer, id) == (outer == id or groups.around(group.parent).has(outer))
+        and not groups.around(group.parent).has(id)
+    }
+  }
+
+  if groups.all.get(id) is some(group) {
+    path_step(groups.all, id)
+    path_items(groups.all, group.parent)
+  }
+}
+
+// The group `new` is made in `parent`, and takes in the `inner` ones, which were there.
+spec fn is_folded(
+  before: Map<GroupId, Group>,
+  after: Map<GroupId, Group>,
+  new: GroupId,
+  parent: GroupId?,
+  inner: Set<GroupId>,
+) -> Bool {
+  not before.has(new)
+    and after.get(new) is some(made)
+    and made.parent == parent
+    and every id, was in before {
+      after.get(id) is some(group)
+        and if inner.has(id) {
+          was.parent == parent and group.parent == new
+        } else {
+          group.parent == was.parent
+        }
+    }
+}
+
+proof fn folded_path(
+  before: Map<GroupId, Group>,
+  after: Map<GroupId, Group>,
+  new: GroupId,
+  parent: GroupId?,
+  inner: Set<GroupId>,
+  place: GroupId?,
+  id: GroupId,
+) {
+  require is_tree(before), is_tree(after), is_folded(before, after, new, parent, inner)
+  require is_place(before, place), id != new
+  claim path_in(after, place).has(id) == path_in(before, place).has(id)
+  decreases path_in(before, place).size
+
+  if place is some(group) {
+    path_step(before, group)
+    path_step(after, group)
+    path_step(after, new)
+    folded_path(before, after, new, parent, inner, before[group].parent, id)
+  }
+}
+
+proof fn folding_keeps_layout(
+  before: Groups,
+  after: Groups,
+  new: GroupId,
+  parent: GroupId?,
+  inner: Set<GroupId>,
+) {
+  require is_folded(before.all, after.all, new, parent, inner)
+  require every node: NodeId {
+    after.homes.get(node) == before.homes.get(node)
+      or (after.homes.get(node) == new and before.homes.get(node) == parent)
+  }
+
+  claim after.keeps_layout(before)
+
+  prove every outer, _ in before.all {
+    every id, _ in before.all { after.is_within(outer, id) == before.is_within(outer, id) }
+  } by {
+    folded_path(before.all, after.all, new, parent, inner, id, outer)
+  }
+
+  prove every id, _ in before.all {
+    every node: NodeId { after.holds(id, node) == before.holds(id, node) }
+  } by {
+    path_step(after.all, new)
+    folded_path(before.all, after.all, new, parent, inner, before.homes.get(node), id)
+  }
+}
+
+// The groups that are new are `top`, which is in `parent`, and those inside it.
+spec fn is_grafted(
+  before: Map<GroupId, Group>,
+  after: Map<GroupId, Group>,
+  top: GroupId,
+  parent: GroupId?,
+) -> Bool {
+  is_part(before, after)
+    and is_place(before, parent)
+    and not before.has(top)
+    and after.get(top) is some(made)
+    and made.parent == parent
+    and every id, group in after {
+      before.has(id) or id == top or (group.parent is some(outer) and not before.has(outer))
+    }
+}
+
+proof fn grafted_path(
+  before: Map<GroupId, Group>,
+  after: Map<GroupId, Group>,
+  top: GroupId,
+  parent: GroupId?,
+  new: GroupId,
+) {
+  require is_tree(after),
+    is_grafted(before, after, top, parent),
+    after.has(new),
+    not before.has(new)
+  claim path_in(after, new).has(top)
+  claim every id, _ in before {
+    path_in(after, new).has(id) == path_in(after, parent).has(id)
+  }
+
+  decreases path_in(after, new).size
+
+  path_step(after, new)
+  if new != top and after[new].parent is some(outer) {
+    grafted_path(before, after, top, parent, outer)
+  }
+}
+
+proof fn copying_puts_nodes(
+  before: Groups,
+  after: Groups,
+  top: GroupId,
+  parent: GroupId?,
+  new_nodes: Map<NodeId, NodeId>,
+) {
+  require is_grafted(before.all, after.all, top, parent)
+  require every _, made in new_nodes {
+    after.homes.get(made) is some(home) and not before.all.has(home)
+  }
+
+  require every node: NodeId {
+    after.homes.get(node) == before.homes.get(node) or new_nodes.any((_, made) => made == node)
+  }
+
+  spec nodes = new_nodes.values()
+  spec around = path_in(before.all, parent)
+  claim after.has_put(before, nodes, around) and after.has_new_group(before, top, nodes, around)
+
+  paths_are_kept(before.all, after.all)
+  grafted_path(before.all, after.all, top, parent, top)
+  prove every node in nodes {
+    after.holds(top, node) and every id, _ in before.all { after.holds(id, node) == around.has(id) }
+  } by {
+    if after.homes.get(node) is some(home) {
+      grafted_path(before.all, after.all, top, parent, home)
+    }
+  }
+
+  prove every node: NodeId {
+    nodes.has(node) or after.homes.get(node) == before.homes.get(node)
+  }
+
+  prove every node: NodeId { nodes.has(node) or not after.holds(top, node) } by {
+    path_items(before.all, before.homes.get(node))
+  }
+
+  prove every id, _ in before.all { not after.is_within(top, id) } by { path_items(before.all, id) }
+}
