@@ -102,6 +102,63 @@ pub spec fn Circuit.has_copies(self, new_nodes: Map<NodeId, NodeId>) -> Bool {
   }
 }
 
+// Whether it also has just the wires among those copies that it has among their originals.
+pub spec fn Circuit.has_copied_links(self, new_nodes: Map<NodeId, NodeId>) -> Bool {
+  opaque
+  every _, link in @links {
+    (if link.is_copied(new_nodes, false) { @has_link(link.in_copy(new_nodes)) })
+      and if (any _, made in new_nodes { made == link.from.node })
+          and (any _, made in new_nodes { made == link.to.node }) {
+            any _, original in @links {
+              original.is_copied(new_nodes, false) and original.in_copy(new_nodes) == link
+            }
+          }
+  }
+}
+
+pub spec fn Circuit.has_link(self, link: Link) -> Bool {
+  any _, held in @links { held == link }
+}
+
+pub spec fn Circuit.is_unwired(self, node: NodeId) -> Bool {
+  every _, link in @links { link.from.node != node and link.to.node != node }
+}
+
+// Whether these nodes are new, and all that was there is as it was.
+pub spec fn Circuit.has_added(self, earlier: Circuit, nodes: [NodeId]) -> Bool {
+  opaque
+  @keeps_nodes(earlier)
+    and identical(@links, earlier.links)
+    and every id in nodes { @nodes.has(id) and not earlier.nodes.has(id) }
+}
+
+// Whether the only change is that these nodes have gone, with their links.
+pub spec fn Circuit.has_removed(self, earlier: Circuit, gone: Set<NodeId>) -> Bool {
+  opaque
+  (every id: NodeId {
+    identical(@nodes.get(id), if gone.has(id) { none } else { earlier.nodes.get(id) })
+  })
+    and (every id, link in @links { earlier.links.get(id) == link })
+    and every id, link in earlier.links { @links.has(id) == not link.touches(gone) }
+}
+
+// Whether the only change is that these links have been accepted.
+pub spec fn Circuit.has_gained(self, earlier: Circuit, added: [Link]) -> Bool {
+  opaque
+  identical(@nodes, earlier.nodes)
+    and (every id, link in earlier.links { @links.get(id) == link })
+    and (every link in added { @has_link(link) })
+    and every id, link in @links { earlier.links.has(id) or added.has(link) }
+}
+
+// Whether the only change is that these wires have been disconnected.
+pub spec fn Circuit.has_lost(self, earlier: Circuit, ids: Set<WireId>) -> Bool {
+  opaque
+  identical(@nodes, earlier.nodes) and every id: WireId {
+    @links.get(id) == if ids.has(id) { none } else { earlier.links.get(id) }
+  }
+}
+
 pub fn Circuit.add_node(edit self, id: NodeId, take node: Node) {
   require not @nodes.has(id)
   proved require suits(node.kind, node.values)
@@ -163,6 +220,7 @@ pub fn Circuit.set_values(edit self, id: NodeId, values: Map<Text, Value>) {
 
 // Removes these nodes, and their links.
 pub fn Circuit.remove_nodes(edit self, ids: Set<NodeId>) {
+  claim @has_removed(old self, ids)
   claim every id: WireId {
     @links.get(id)
       == if (old @links).get(id) is some(link) and not link.touches(ids) {
@@ -243,11 +301,16 @@ pub spec fn Link.is_copied(self, new_nodes: Map<NodeId, NodeId>, with_entering: 
   new_nodes.has(@to.node) and (with_entering or new_nodes.has(@from.node))
 }
 
-pub spec fn Link.in_copy(self, new_nodes: Map<NodeId, NodeId>) -> Link {
+// The same ports, of other nodes.
+pub spec fn Link.between(self, from: NodeId, to: NodeId) -> Link {
   Link {
-    from: Terminal { node: new_nodes.get(@from.node) else @from.node, port: @from.port },
-    to: Terminal { node: new_nodes.get(@to.node) else @to.node, port: @to.port },
+    from: Terminal { node: from, port: @from.port },
+    to: Terminal { node: to, port: @to.port },
   }
+}
+
+pub spec fn Link.in_copy(self, new_nodes: Map<NodeId, NodeId>) -> Link {
+  @between(new_nodes.get(@from.node) else @from.node, new_nodes.get(@to.node) else @to.node)
 }
 
 spec data Steps { count: Int }
@@ -354,6 +417,7 @@ pub fn Circuit.connect(edit self, id: WireId, link: Link) -> Problem? {
   claim @links.get(id) == if result is none { some(link) } else { none }
   claim every other: WireId { other == id or @links.get(other) == (old @links).get(other) }
   claim if result is not none { identical(self, old self) }
+  claim if result is none { @has_gained(old self, [link]) }
   claim (result is none) == (old self).is_good(link)
   claim if result is some(problem) { (old self).is_true_reason(link, problem) }
 
@@ -497,6 +561,7 @@ pub fn Circuit.disconnect(edit self, id: WireId) {
 }
 
 pub fn Circuit.disconnect_all(edit self, ids: Set<WireId>) {
+  claim @has_lost(old self, ids)
   claim identical(@nodes, old @nodes)
   claim every id: WireId {
     @links.get(id) == if ids.has(id) { none } else { (old @links).get(id) }

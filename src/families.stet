@@ -1,9 +1,11 @@
 // Which groups are linked, and which of their nodes are twins. This only records who follows whom,
 // and never edits the circuit, so unlinking can't change a drawing.
-part family_rules
+part family_rules, proofs/families
 
 import server/store
-import ./circuit { Circuit, Link, Terminal }
+import ./circuit { Circuit, Link, Node, Terminal, links_have_terminals }
+import ./edits { SetValues }
+import ./groups { Groups, holders_nest, within_by_place }
 import ./ids { GroupId, NodeId, WireId }
 import ./values { Value }
 
@@ -29,6 +31,7 @@ pub fn Families.new() -> Families { Families {} }
 // The other groups of a group's family, in the order of their ids.
 pub fn Families.relatives(self, group: GroupId) -> List<GroupId> {
   claim never panics
+  claim every at, id in result { not result[..at].has(id) }
   claim every other: GroupId {
     result.has(other)
       == (other != group and @groups.get(group) is some(family) and @groups.get(other) == family)
@@ -168,11 +171,7 @@ pub fn Families.shared_values(self, node: NodeId, values: Map<Text, Value>) -> M
 
 // Makes these inputs a node's own, or shares them again. A node without twins has none of its own.
 pub fn Families.set_own(edit self, node: NodeId, inputs: Set<Text>, is_own: Bool) {
-  claim every id: NodeId {
-    @nodes.get(id)?.slot == (old @nodes).get(id)?.slot
-      and @nodes.get(id)?.group == (old @nodes).get(id)?.group
-  }
-
+  claim @has_same_members(old self)
   claim every id: NodeId {
     every input: Text {
       @owns(id, input)
@@ -192,6 +191,7 @@ pub fn Families.set_own(edit self, node: NodeId, inputs: Set<Text>, is_own: Bool
 // it's a twin of.
 pub fn Families.add_nodes(edit self, group: GroupId, new_nodes: Map<NodeId, NodeId>) {
   proved require are_distinct(new_nodes)
+  claim @has_added(old self, group, new_nodes)
   claim every id: NodeId {
     is_made(new_nodes, id) or identical(@nodes.get(id), (old @nodes).get(id))
   }
@@ -210,6 +210,7 @@ pub fn Families.add_nodes(edit self, group: GroupId, new_nodes: Map<NodeId, Node
 }
 
 pub fn Families.remove_nodes(edit self, ids: Set<NodeId>) {
+  claim @has_removed(old self, ids)
   claim every id: NodeId {
     identical(@nodes.get(id), if ids.has(id) { none } else { (old @nodes).get(id) })
   }
@@ -221,6 +222,7 @@ pub fn Families.remove_nodes(edit self, ids: Set<NodeId>) {
 // id that each of the original's nodes has in the copy.
 pub fn Families.join(edit self, original: GroupId, new: GroupId, new_nodes: Map<NodeId, NodeId>) {
   proved require are_distinct(new_nodes) and every _, made in new_nodes { not new_nodes.has(made) }
+  claim @has_joined(old self, original, new, new_nodes)
   claim every id, member in @nodes {
     ((old @nodes).has(id) or new_nodes.has(id) or is_made(new_nodes, id))
       and (new_nodes.has(member.slot.origin)
@@ -229,19 +231,46 @@ pub fn Families.join(edit self, original: GroupId, new: GroupId, new_nodes: Map<
 
   if not @groups.has(original) { @start(original, new_nodes.keys()) }
   @groups[new] = @groups[original]
-  for node, new_node in new_nodes { @nodes[new_node] = Member { ..@nodes[node], group: new } }
+  spec started = @nodes
+  for node, new_node in new_nodes {
+    invariant every id: NodeId {
+      is_made(new_nodes, id) or identical(@nodes.get(id), started.get(id))
+    }
+
+    invariant every done, made in new_nodes {
+      _rest.has(done)
+        or (started.get(done) is some(member)
+          and identical(@nodes.get(made), some(Member { ..member, group: new })))
+    }
+
+    @nodes[new_node] = Member { ..@nodes[node], group: new }
+  }
 }
 
 fn Families.start(edit self, group: GroupId, nodes: [NodeId]) {
   @last_family += 1
   @groups[group] = @last_family
-  for node in nodes {
+  for at, node in nodes {
+    invariant every id: NodeId {
+      if nodes[..at].has(id) {
+        @nodes.get(id) is some(member)
+          and member.group == group
+          and member.slot == Slot { family: @last_family, origin: id }
+      } else {
+        identical(@nodes.get(id), (old @nodes).get(id))
+      }
+    }
+
     @nodes[node] = Member { group, slot: Slot { family: @last_family, origin: node } }
   }
 }
 
 // Takes these groups out of their families, along with any group that would be left alone in one.
 pub fn Families.unlink(edit self, leaving: [GroupId]) {
+  claim @has_unlinked(old self, leaving)
+  claim every id, member in @nodes { identical((old @nodes).get(id), some(member)) }
+  claim if every id in leaving { not (old @groups).has(id) } { identical(self, old self) }
+
   if not leaving.any(id => @groups.has(id)) { return }
   staying = @groups.filter((id, _) => not leaving.has(id))
   @groups =

@@ -235,6 +235,22 @@ pub spec fn Groups.keeps_layout(self, earlier: Groups) -> Bool {
   }
 }
 
+// The same, and no group has gone.
+pub spec fn Groups.keeps_places(self, earlier: Groups) -> Bool {
+  opaque
+  @keeps_layout(earlier) and every id, _ in earlier.all { @all.has(id) }
+}
+
+// Whether each group is where it was, and holds what it did but for these nodes.
+pub spec fn Groups.has_removed(self, earlier: Groups, gone: Set<NodeId>) -> Bool {
+  opaque
+  @keeps_nesting(earlier) and every id, _ in earlier.all {
+    @all.has(id) and every node: NodeId {
+      @holds(id, node) == (earlier.holds(id, node) and not gone.has(node))
+    }
+  }
+}
+
 // Whether the groups that there were are as they were, except that those in `around` hold these
 // nodes, and the rest don't.
 pub spec fn Groups.has_put(self, earlier: Groups, nodes: [NodeId], around: [GroupId]) -> Bool {
@@ -259,6 +275,13 @@ pub spec fn Groups.has_new_group(
   (every node: NodeId { @holds(new, node) == nodes.has(node) }) and every id, _ in earlier.all {
     not @is_within(new, id) and @is_within(id, new) == around.has(id)
   }
+}
+
+pub spec fn Groups.path_to(self, place: GroupId?) -> [GroupId] { path_in(@all, place) }
+
+// Whether these could be the groups around a place. They are if it's still there.
+pub spec fn Groups.are_around(self, place: GroupId?, ids: [GroupId]) -> Bool {
+  @is_chain(ids) and if is_place(@all, place) { ids == @path_to(place) }
 }
 
 // Whether, of any two of these groups, one is inside the other.

@@ -139,11 +139,12 @@ fn Groups.successor(self, group: GroupId?) -> GroupId? {
 // The groups that something new in this place would be in, from the outside in. There are none if
 // the place has gone.
 pub fn Groups.around(self, place: GroupId?) -> List<GroupId> {
-  claim @is_chain(result)
-  claim if is_place(@all, place) { result == path_in(@all, place) }
+  claim @are_around(place, result)
+  claim if place is none { result.is_empty() }
 
   innermost = @successor(place) catch _ { return [] }
   proof path_is_chain(self, innermost)
+  proof top_has_no_path(@all)
   @path(innermost)
 }
 
@@ -225,7 +226,7 @@ pub fn Groups.route(self, link: Link) -> List<(GroupId, Text)> {
 
 // Creates any ports that a link needs and doesn't have yet.
 pub fn Groups.open_ports(edit self, link: Link) {
-  claim @keeps_layout(old self) and every id, _ in old @all { @all.has(id) }
+  claim @keeps_places(old self)
   claim @keeps_all(old self)
   claim @is_routed(link) and @keeps_routes(old self, _ => false)
   claim every node: NodeId { @lists(node) == (old self).lists(node) }
@@ -293,7 +294,7 @@ pub fn Groups.add_nodes(edit self, nodes: [NodeId], group: GroupId) {
   require @all.has(group)
   claim identical(@all, old @all) and @keeps_all(old self)
   claim @keeps_routes(old self, node => nodes.has(node))
-  claim @has_put(old self, nodes, (old self).around(group))
+  claim @has_put(old self, nodes, (old self).path_to(group))
   claim every node: NodeId { @lists(node) == ((old self).lists(node) or nodes.has(node)) }
   claim every terminal: Terminal { @offers(terminal) == (old self).offers(terminal) }
 
@@ -309,6 +310,7 @@ pub fn Groups.add_nodes(edit self, nodes: [NodeId], group: GroupId) {
 }
 
 pub fn Groups.remove_nodes(edit self, ids: Set<NodeId>) {
+  claim @has_removed(old self, ids)
   claim @keeps_groups(old self) and @keeps_ports(old self, node => ids.has(node))
   claim @keeps_routes(old self, node => ids.has(node))
   claim every outer: GroupId {
@@ -380,7 +382,7 @@ pub fn Groups.fold(
   named_nodes: [NodeId],
   named_groups: [GroupId],
 ) -> GroupId {
-  claim @keeps_layout(old self) and every id, _ in old @all { @all.has(id) }
+  claim @keeps_places(old self)
   claim if succeeds { (old self).find(result) is none and @all.has(result) }
   claim @keeps_all(old self)
   claim if fails { identical(self, old self) }
@@ -473,7 +475,7 @@ fn Groups.enclose(
   proved require every id in inner { @all[id].parent == place.last() }
   claim if succeeds { (old self).find(result) is none and @all.has(result) }
   claim @follows(old self) and @keeps_all(old self)
-  claim @keeps_layout(old self) and every id, _ in old @all { @all.has(id) }
+  claim @keeps_places(old self)
   claim if fails { identical(self, old self) }
   claim every node: NodeId {
     if @lists(node) { (old self).lists(node) or nodes.has(node) }

@@ -56,10 +56,18 @@ pub type Patch {
   }
 
   claim every method { @follows(old self) }
+  // The store doesn't test this one, which would be slow. A new patch starts in step.
+  claim every pub method {
+    if (old self).is_in_step() { @is_in_step() }
+  }
 
 pub Patch is store.Row
 
-pub fn Patch.new(title: Title) -> Patch { Patch { title } }
+pub fn Patch.new(title: Title) -> Patch {
+  claim result.is_in_step()
+
+  Patch { title }
+}
 
 // Merges an edit into the patch as it is now, whichever revision its editor last saw.
 pub fn Patch.apply(edit self, editor: Editor, change: Edit) -> Receipt {
@@ -76,6 +84,28 @@ pub fn Patch.apply(edit self, editor: Editor, change: Edit) -> Receipt {
   // Any group that's there, or that's remembered, can be ungrouped.
   claim if change is :ungroup(one) {
     succeeds == ((old @groups).find(one.group) is not none) and not @groups.all.has(one.group)
+  }
+
+  // So can it be unlinked, which does nothing more if it isn't linked.
+  claim if change is :unlink(one) {
+    succeeds == ((old @groups).find(one.group) is not none)
+      and if not (old @families).groups.has(one.group) {
+        identical(self, Patch { ..old self, revision: @revision })
+      }
+  }
+
+  // A group only joins a family by a linked reuse. It only leaves by being unlinked, ungrouped or
+  // removed, or by being the last.
+  claim if succeeds {
+    (before, after) = (old @families.groups, @families.groups)
+    match change {
+      :reuse(one) if one.linked and (old @groups).all.has(one.group) =>
+        result.group is some(new) and families.are_linked(one.group, new, before, after)
+      :unlink(one) | :ungroup(one) => families.have_left([one.group], before, after)
+      :remove_group(one) =>
+        families.have_left([one.group] + (old @groups).groups_in(one.group), before, after)
+      else => identical(after, before)
+    }
   }
 
   // A new node or group doesn't take the place of one that's there.
@@ -211,7 +241,7 @@ pub fn Patch.apply(edit self, editor: Editor, change: Edit) -> Receipt {
   // Unless it's the node's own, it also reaches each twin that doesn't own that input. No edit
   // changes any other value, so nobody's work is lost in a merge.
   claim if succeeds and change is :set(set) {
-    is_set_rightly(set, old self, @circuit)
+    (old @families).is_set_rightly(set, old @circuit, @circuit)
   } else {
     every id, was in old @circuit.nodes {
       if @circuit.nodes.get(id) is some(node) { identical(node, was) }
@@ -219,7 +249,7 @@ pub fn Patch.apply(edit self, editor: Editor, change: Edit) -> Receipt {
   }
 
   // The inputs that a `set` names become the node's own or cease to be, and no others do.
-  claim if succeeds and change is :set(set) { owns_as_set(set, old @families, @families) }
+  claim if succeeds and change is :set(set) { @families.owns_as_set(set, old @families) }
 
   // A new node is the one that was asked for. It belongs to its editor, as a copy does.
   claim if succeeds and change is :add_node(new) {
@@ -248,7 +278,7 @@ pub fn Patch.apply(edit self, editor: Editor, change: Edit) -> Receipt {
   match change {
     :add_node(new) => receipt.node = @add_node(editor, new)
     :set(set) => @set_values(set)
-    :remove_node(one) => @remove_nodes(editor, @families.with_twins([one.node]))
+    :remove_node(one) => @remove_node(editor, one.node)
     :connect(ends) => receipt.wire = @connect(editor, ends.from, ends.to)
     :disconnect(one) => @disconnect(editor, one.wire)
     :clear_unplaced => receipt.cleared = @clear_unplaced(editor)
@@ -269,6 +299,8 @@ pub fn Patch.apply(edit self, editor: Editor, change: Edit) -> Receipt {
 }
 
 fn Patch.add_node(edit self, editor: Editor, new: AddNode) -> NodeId {
+  claim if (old self).is_in_step() { @is_in_step() }
+  claim identical(@families.groups, old @families.groups)
   claim if fails { identical(self, old self) }
   claim @groups.keeps_all(old @groups) and @circuit.keeps_nodes(old @circuit)
   claim every id, node in @circuit.nodes {
@@ -289,6 +321,20 @@ fn Patch.add_node(edit self, editor: Editor, new: AddNode) -> NodeId {
   if new.group is some(group) { @groups.add_node(id, group) }
   @circuit.add_node(id, Node { kind: new.kind, author: editor.id, values: new.values })
   @last_node = id
+  spec chain = (old @groups).around(new.group)
+  prove @circuit.has_added(old @circuit, [id])
+  prove not (old @groups).homes.has(id)
+  prove @groups.has_put(old @groups, [id], chain) by { groups.homeless_is_put(old @groups, id) }
+  proof families.new_nodes_keep_step(
+    @families,
+    old @circuit,
+    @circuit,
+    old @groups,
+    @groups,
+    [id],
+    chain,
+    around,
+  )
   spec added = self
   if around is some(linked) { @add_twins(editor, [id], linked) }
   proof steps_add_up(old self, added, self)
@@ -303,6 +349,8 @@ fn Patch.times_added(self, linked: GroupId?) -> Int {
 // Gives a linked group's new nodes their twins, directly in each other group of its family.
 fn Patch.add_twins(edit self, editor: Editor, nodes: [NodeId], linked: GroupId) {
   proved require every node in nodes { @circuit.nodes.has(node) }
+  claim if (old @families).awaits(nodes, linked, old @circuit, old @groups) { @is_in_step() }
+  claim identical(@families.groups, old @families.groups)
   claim @has_only_added(old self, editor) and identical(@circuit.links, old @circuit.links)
   claim every id, member in @families.nodes {
     if nodes.has(id) or not (old @circuit).nodes.has(id) {
@@ -312,8 +360,18 @@ fn Patch.add_twins(edit self, editor: Editor, nodes: [NodeId], linked: GroupId) 
     }
   }
 
-  @families.add_nodes(linked, Map.of(nodes, node => (node, node)))
-  for group in @families.relatives(linked) {
+  spec was_ready = @families.awaits(nodes, linked, @circuit, @groups)
+  selves = Map.of(nodes, node => (node, node))
+  @families.add_nodes(linked, selves)
+  proof families.adding_begins(old @families, @families, @circuit, @groups, nodes, linked, selves)
+  relatives = @families.relatives(linked)
+  for at, group in relatives {
+    invariant identical(@families.groups, old @families.groups)
+    invariant if was_ready {
+      @families.is_adding(nodes, linked, [linked] + relatives[..at], @circuit)
+        and @families.matches(@groups)
+    }
+
     invariant @follows(old self)
       and @has_only_added(old self, editor)
       and identical(@circuit.links, old @circuit.links)
@@ -326,13 +384,24 @@ fn Patch.add_twins(edit self, editor: Editor, nodes: [NodeId], linked: GroupId) 
     }
 
     spec before = self
+    spec done = [linked] + relatives[..at]
+    spec twins = @next_ids(nodes)
     @add_twins_in(editor, nodes, group)
-    proof steps_add_up(old self, before, self)
+    proof additions_add_up(old self, before, self, editor)
+    proof families.adding_reaches_group(
+      before.families, @families, before.circuit, @circuit, before.groups, @groups, nodes, linked,
+      done, group, twins,
+    )
+    prove done + [group] == [linked] + relatives[..at + 1]
   }
+
+  proof families.adding_ends(@families, nodes, linked, [linked] + relatives, @circuit)
 }
 
 fn Patch.add_twins_in(edit self, editor: Editor, nodes: [NodeId], group: GroupId) {
   proved require every node in nodes { @circuit.nodes.has(node) }
+  claim @has_twins_in(old self, group, (old self).next_ids(nodes))
+  claim identical(@families.groups, old @families.groups)
   claim @has_only_added(old self, editor) and identical(@circuit.links, old @circuit.links)
   claim every id, member in @families.nodes {
     if (old @circuit).nodes.has(id) {
@@ -344,6 +413,8 @@ fn Patch.add_twins_in(edit self, editor: Editor, nodes: [NodeId], group: GroupId
 
   twins = @next_ids(nodes)
   @circuit.add_copies(twins, editor.id)
+  prove @circuit.has_added(old @circuit, twins.values())
+  prove @circuit.has_copies(twins)
   @last_node += NodeId(nodes.size)
   @families.add_nodes(group, twins)
   prove every made in twins.values() { @circuit.nodes.has(made) }
@@ -376,12 +447,14 @@ fn Patch.next_ids(self, nodes: [NodeId]) -> Map<NodeId, NodeId> {
 
 // Changes only the inputs that are named, so that edits to different inputs merge.
 fn Patch.set_values(edit self, set: SetValues) {
+  claim if (old self).is_in_step() { @is_in_step() }
+  claim identical(@families.groups, old @families.groups)
   claim if fails { identical(self, old self) }
   claim identical(@circuit.links, old @circuit.links)
   claim every id, _ in @circuit.nodes { (old @circuit).nodes.has(id) }
   claim if succeeds {
-    is_set_rightly(set, old self, @circuit)
-      and owns_as_set(set, old @families, @families)
+    (old @families).is_set_rightly(set, old @circuit, @circuit)
+      and @families.owns_as_set(set, old @families)
       and every name, value in set.values {
         identical(@circuit.nodes.get(set.node)?.values.get(name), some(value))
       }
@@ -398,7 +471,7 @@ fn Patch.set_values(edit self, set: SetValues) {
     invariant every id, was in with_first.nodes {
       @circuit.nodes.get(id) is some(node)
         and if twins[..at].has(id) {
-          follows_set(node, was, set.values, id, @families)
+          families.has_taken(node, was, set.values, input => @families.owns(id, input))
         } else {
           identical(node, was)
         }
@@ -408,9 +481,11 @@ fn Patch.set_values(edit self, set: SetValues) {
     @circuit.set_values(twin, @families.shared_values(twin, set.values))
   }
 
+  prove @families.is_set_rightly(set, old @circuit, @circuit)
   inputs = Set.of(set.values.keys())
   prove every input: Text { inputs.has(input) == set.values.has(input) }
   @families.set_own(set.node, inputs, set.own)
+  proof families.setting_keeps_step(old @families, @families, set, old @circuit, @circuit, @groups)
 }
 
 fn check_values(kind: Kind, values: Map<Text, Value>) {
@@ -422,9 +497,40 @@ fn check_values(kind: Kind, values: Map<Text, Value>) {
   }
 }
 
+fn Patch.remove_node(edit self, editor: Editor, id: NodeId) {
+  claim if (old self).is_in_step() { @is_in_step() }
+  claim identical(@families.groups, old @families.groups)
+  claim if fails { identical(self, old self) }
+  claim @has_only_removed(old self, editor)
+  claim @groups.keeps_groups(old @groups)
+  claim @groups.keeps_ports(old @groups, node => not @circuit.nodes.has(node))
+  claim if succeeds {
+    every node, _ in old @circuit.nodes {
+      @circuit.nodes.has(node) == not (node == id or (old @families).are_twins(id, node))
+    }
+  }
+
+  gone = @families.with_twins([id])
+  prove every node: NodeId {
+    gone.has(node) == (node == id or @families.are_twins(id, node))
+  }
+
+  prove @families.has_twins_of_nodes(gone, [])
+  @remove_nodes(editor, gone)
+  proof families.removing_nodes_keeps_step(old @families, @families, old @circuit, @circuit, gone)
+  proof families.removing_keeps_match(old @families, @families, old @groups, @groups, gone)
+}
+
 // The wires that held or were waiting for these nodes are kept, with that as their reason.
 fn Patch.remove_nodes(edit self, editor: Editor, ids: Set<NodeId>) {
   claim if fails { identical(self, old self) }
+  claim identical(@families.groups, old @families.groups)
+  claim if succeeds {
+    @circuit.has_removed(old @circuit, ids)
+      and @families.has_removed(old @families, ids)
+      and @groups.has_removed(old @groups, ids)
+  }
+
   claim @has_only_removed(old self, editor)
   claim if succeeds {
     every id, _ in old @circuit.nodes { @circuit.nodes.has(id) == not ids.has(id) }
@@ -489,6 +595,7 @@ fn unplace_attached(edit wires: Map<WireId, Wire>, nodes: Set<NodeId>) {
 }
 
 fn Patch.connect(edit self, editor: Editor, from: End, to: End) -> WireId {
+  claim if (old self).is_in_step() { @is_in_step() }
   claim @groups.keeps_all(old @groups)
   claim every group, _ in old @groups.all { @groups.all.has(group) }
   claim identical(@circuit.nodes, old @circuit.nodes)
@@ -535,6 +642,15 @@ fn Patch.connect(edit self, editor: Editor, from: End, to: End) -> WireId {
   spec added = self
   @add_placed_wires(editor.id, twins)
   proof steps_add_up(old self, added, self)
+  proof families.regrouping_keeps_match(@families, old @groups, @groups)
+  spec placed: [Link] = if judged.problem is none and judged.link() is some(link) {
+    [link]
+  } else {
+    []
+  }
+
+  proof circuit.gains_add_up(old @circuit, added.circuit, @circuit, placed, twins)
+  proof families.placing_keeps_step(@families, old @circuit, @circuit, placed, twins)
   id
 }
 
@@ -555,6 +671,15 @@ fn Patch.add_wire(edit self, take wire: Wire) -> WireId {
   claim @groups.keeps_all(old @groups)
     and every group, _ in old @groups.all { @groups.all.has(group) }
   claim identical(@circuit.nodes, old @circuit.nodes)
+  claim @groups.keeps_places(old @groups)
+  claim if @wires.get(result) is some(added)
+      and added.problem is none
+      and added.link() is some(link) {
+    @circuit.has_gained(old @circuit, [link])
+  } else {
+    identical(@circuit, old @circuit)
+  }
+
   claim not (old @wires).has(result)
   claim every other: WireId {
     other == result or @wires.get(other) == (old @wires).get(other)
@@ -589,13 +714,15 @@ fn Patch.add_wire(edit self, take wire: Wire) -> WireId {
 
 // Adds a wire for each of these links, which are known to have no problem.
 fn Patch.add_placed_wires(edit self, author: Str, links: [Link]) {
+  claim @circuit.has_gained(old @circuit, links) and @groups.keeps_places(old @groups)
   claim @groups.keeps_all(old @groups)
     and every group, _ in old @groups.all { @groups.all.has(group) }
   claim identical(@circuit.nodes, old @circuit.nodes)
     and keeps_wires_as_they_are(old @wires, @wires)
   claim every id, wire in @wires { (old @wires).has(id) or is_one_of(wire, author, links) }
 
-  for link in links {
+  for at, link in links {
+    invariant @circuit.has_gained(old @circuit, links[..at]) and @groups.keeps_places(old @groups)
     invariant @follows(old self)
       and @groups.keeps_all(old @groups)
       and every group, _ in old @groups.all { @groups.all.has(group) }
@@ -608,6 +735,8 @@ fn Patch.add_placed_wires(edit self, author: Str, links: [Link]) {
     to = End { node: link.to.node, port: link.to.port }
     id = @add_wire(Wire { author, from, to, problem: none })
     if @wires[id].problem is not none { panic("a twin or a copy of a wire can be placed") }
+    proof circuit.gains_add_up(old @circuit, before.circuit, @circuit, links[..at], [link])
+    prove links[..at] + [link] == links[..at + 1]
     proof steps_add_up(old self, before, self)
   }
 }
@@ -632,6 +761,7 @@ fn Patch.with_twin_wires(self, id: WireId) -> Set<WireId> {
 }
 
 fn Patch.disconnect(edit self, editor: Editor, id: WireId) {
+  claim if (old self).is_in_step() { @is_in_step() }
   claim if fails { identical(self, old self) }
   claim identical(@circuit.nodes, old @circuit.nodes)
   claim every other, wire in @wires { (old @wires).get(other) == wire }
@@ -646,7 +776,9 @@ fn Patch.disconnect(edit self, editor: Editor, id: WireId) {
   if not @wires.has(id) { fail Refusal.no_such_wire }
   doomed = @with_twin_wires(id)
   if doomed.any(it => not editor.may_remove(@wires[it].author)) { fail Refusal.not_author }
+  proof families.twin_wires_are_whole(@families, @circuit, id, doomed)
   @circuit.disconnect_all(doomed)
+  proof families.unplacing_keeps_step(@families, old @circuit, @circuit, doomed)
   @wires.retain((other, _) => not doomed.has(other))
 
   // Without this step, the proof that each link still has its wire takes a long search.
@@ -664,6 +796,7 @@ fn Patch.clear_unplaced(edit self, editor: Editor) -> Int {
 // Gives a wire its input, and overrules the wires that held or were waiting for that. If something
 // else is wrong with it by now, only its reason changes.
 fn Patch.choose(edit self, editor: Editor, id: WireId) {
+  claim if (old self).is_in_step() { @is_in_step() }
   claim keeps_wires(old @wires, @wires)
   claim every other, wire in @wires {
     (old @wires).has(other) or is_twin_of(wire, @wires.get(id), @families)
@@ -704,10 +837,18 @@ fn Patch.choose(edit self, editor: Editor, id: WireId) {
   @add_placed_wires(wire.author, twins)
   proof steps_add_up(old self, freed, placed)
   proof steps_add_up(old self, placed, self)
+  proof circuit.gains_add_up(freed.circuit, placed.circuit, @circuit, [link], twins)
+  proof families.placing_keeps_step(@families, freed.circuit, @circuit, [link], twins)
+  proof families.regrouping_keeps_match(@families, old @groups, @groups)
 }
 
 // Tries again to place a wire that has a problem.
 fn Patch.retry(edit self, id: WireId) {
+  claim @groups.keeps_places(old @groups)
+  claim if @wires.get(id) is some(wire) and wire.problem is none and wire.link() is some(link) {
+    @circuit.has_gained(old @circuit, [link])
+  }
+
   claim keeps_wires(old @wires, @wires) and @groups.keeps_all(old @groups)
   claim identical(@circuit.nodes, old @circuit.nodes)
   claim every other: WireId { other == id or @wires.get(other) == (old @wires).get(other) }
@@ -730,6 +871,7 @@ fn Patch.retry(edit self, id: WireId) {
 // Overrules each wire that holds or is waiting for an input that the winner wants, except its
 // twins.
 fn Patch.overrule_rivals(edit self, winner: WireId, link: Link) {
+  claim if (old self).is_in_step() { @is_in_step() }
   claim keeps_wires(old @wires, @wires) and every id, _ in @wires { (old @wires).has(id) }
   claim identical(@circuit.nodes, old @circuit.nodes)
   claim every id, kept in @circuit.links {
@@ -753,7 +895,10 @@ fn Patch.overrule_rivals(edit self, winner: WireId, link: Link) {
   }
 
   prove every id: WireId { rivals.has(id) == @is_rival(id, winner, link) }
+  proof families.twin_wires_are_whole(@families, @circuit, winner, spared)
+  proof families.rivals_are_whole(@families, @circuit.links, link, spared, rivals)
   @circuit.disconnect_all(rivals)
+  proof families.unplacing_keeps_step(@families, old @circuit, @circuit, rivals)
   for loser in rivals {
     invariant every id, _ in @wires { (old @wires).has(id) }
     invariant every id, was in old @wires {
@@ -772,6 +917,7 @@ fn Patch.overrule_rivals(edit self, winner: WireId, link: Link) {
 }
 
 fn Patch.group(edit self, new: NewGroup) -> GroupId {
+  claim if (old self).is_in_step() { @is_in_step() }
   claim if fails { identical(self, old self) }
   claim if succeeds {
     @groups.all.has(result) and (old @groups).find(result) is none
@@ -784,6 +930,7 @@ fn Patch.group(edit self, new: NewGroup) -> GroupId {
   proof circuit.links_have_terminals(@circuit)
   for _, link in @circuit.links {
     invariant @groups.fits(@circuit)
+    invariant @groups.keeps_places(old @groups)
     invariant every wire, done in @circuit.links { _rest.has(wire) or @groups.is_routed(done) }
     invariant @groups.follows(old @groups)
       and @groups.keeps_all(old @groups)
@@ -794,16 +941,31 @@ fn Patch.group(edit self, new: NewGroup) -> GroupId {
     proof groups.changes_add_up(old @groups, before, @groups)
   }
 
+  proof families.regrouping_keeps_match(@families, old @groups, @groups)
   id
 }
 
 fn Patch.ungroup(edit self, id: GroupId) {
+  claim if (old self).is_in_step() { @is_in_step() }
+  claim if succeeds {
+    families.have_left([id], old @families.groups, @families.groups)
+  }
+
   @groups.unfold(id)
   @families.unlink([id])
+  proof families.leaving_keeps_step(old @families, @families, @circuit, [id])
+  proof families.leaving_keeps_match(old @families, @families, old @groups, @groups, [id])
 }
 
 // A linked copy also gets the wires that enter the group, even if it's too late to join its family.
 fn Patch.reuse(edit self, editor: Editor, id: GroupId, is_linked: Bool) -> GroupId {
+  claim if (old self).is_in_step() { @is_in_step() }
+  claim if succeeds and is_linked and (old @groups).all.has(id) {
+    families.are_linked(id, result, old @families.groups, @families.groups)
+  } else {
+    identical(@families.groups, old @families.groups)
+  }
+
   claim if fails { identical(self, old self) }
   claim if succeeds {
     @groups.all.has(result) and (old @groups).find(result) is none
@@ -814,16 +976,28 @@ fn Patch.reuse(edit self, editor: Editor, id: GroupId, is_linked: Bool) -> Group
 
   members = @groups.nodes_in(id).sorted()
   if is_linked and @would_nest(id, members) { fail Refusal.nested_link }
+  joins = is_linked and @groups.all.has(id)
   new_nodes = @next_ids(members)
   group = @copy_group(editor, id, new_nodes, with_entering: is_linked)
-  if is_linked and @groups.all.has(id) { @link(id, group, new_nodes) }
+  if joins { @link(id, group, new_nodes) }
   group
 }
 
 fn Patch.link(edit self, original: GroupId, new: GroupId, new_nodes: Map<NodeId, NodeId>) {
   proved require families.are_distinct(new_nodes) and @circuit.has_copies(new_nodes)
+  claim families.are_linked(original, new, old @families.groups, @families.groups)
+  claim if (old self).is_ready_to_link(original, new, new_nodes) { @is_in_step() }
 
   @families.join(original, new, new_nodes)
+  proof families.joining_keeps_step(
+    old @families,
+    @families,
+    @circuit,
+    @groups,
+    original,
+    new,
+    new_nodes,
+  )
 }
 
 // Copies a group's nodes, and the placed wires between them. The copies belong to the editor.
@@ -835,6 +1009,9 @@ fn Patch.copy_group(
   with_entering: Bool,
 ) -> GroupId {
   proved require @can_copy(id, new_nodes)
+  claim if (old self).is_in_step() { @is_in_step() }
+  claim if succeeds and (old self).can_link(id) { @is_ready_to_link(id, result, new_nodes) }
+  claim identical(@families.groups, old @families.groups)
   claim if fails { identical(self, old self) }
   claim if succeeds {
     @groups.all.has(result) and (old @groups).find(result) is none
@@ -845,18 +1022,29 @@ fn Patch.copy_group(
   claim adds_only_copies(old self, @wires, editor, with_entering)
 
   links = @circuit.copied_links(new_nodes, with_entering)
-  around = @linked_around(@groups.find(id)?.parent)
-  times = @times_added(around)
+  times = @times_added(@linked_around(@groups.find(id)?.parent))
   if @circuit.nodes.size + times * new_nodes.size > max_nodes { fail Refusal.too_many_nodes }
   if @wires.size + times * links.size > max_wires { fail Refusal.too_many_wires }
   prove every link in links { joins_new_nodes(link, with_entering, @circuit) }
 
-  group = @copy_nodes(editor, id, new_nodes, around)
+  group = @copy_nodes(editor, id, new_nodes)
   spec copied = self
   twins = @families.twin_links(links)
   prove every link in twins { joins_new_nodes(link, with_entering, old @circuit) }
+  spec own_links = links
+  spec own_twins = twins
   @add_placed_wires(editor.id, links + twins)
   proof additions_add_up(old self, copied, self, editor)
+  proof families.placing_keeps_step(@families, copied.circuit, @circuit, own_links, own_twins)
+  proof families.regrouping_keeps_match(@families, copied.groups, @groups)
+  prove if (old self).can_link(id) { @is_ready_to_link(id, group, new_nodes) } by {
+    prove every link in own_links { not @families.nodes.has(link.to.node) }
+    prove own_twins.first() is none
+    prove own_links + own_twins == own_links
+    circuit.copy_is_wired(old @circuit, copied.circuit, @circuit, new_nodes, with_entering)
+    families.can_still_be_linked(@families, copied.groups, @groups, id, group, new_nodes)
+  }
+
   group
 }
 
@@ -866,9 +1054,16 @@ fn Patch.copy_nodes(
   editor: Editor,
   id: GroupId,
   new_nodes: Map<NodeId, NodeId>,
-  around: GroupId?,
 ) -> GroupId {
   proved require @can_copy(id, new_nodes)
+  claim if (old self).is_in_step() { @is_in_step() }
+  claim if succeeds and (old self).can_link(id) {
+    identical(@families, old @families)
+      and @families.can_link(@groups, id, result, new_nodes)
+      and @circuit.has_added(old @circuit, new_nodes.values())
+  }
+
+  claim identical(@families.groups, old @families.groups)
   claim if fails { identical(self, old self) }
   claim if succeeds {
     @groups.all.has(result) and (old @groups).find(result) is none
@@ -878,6 +1073,9 @@ fn Patch.copy_nodes(
   claim @has_only_added(old self, editor) and identical(@circuit.links, old @circuit.links)
   claim @families.keeps_apart(old @circuit)
 
+  place = @groups.find(id)?.parent
+  around = @linked_around(place)
+  spec chain = @groups.around(place)
   group = @groups.add_copy(id, new_nodes)
   @circuit.add_copies(new_nodes, editor.id)
   nodes = new_nodes.values()
@@ -888,6 +1086,18 @@ fn Patch.copy_nodes(
 
   prove @groups.fits(@circuit)
   prove @circuit.has_copies(new_nodes)
+  prove @circuit.has_added(old @circuit, nodes)
+  proof families.new_nodes_keep_step(
+    @families,
+    old @circuit,
+    @circuit,
+    old @groups,
+    @groups,
+    nodes,
+    chain,
+    around,
+  )
+  proof families.copy_can_be_linked(@families, old @groups, @groups, id, group, new_nodes, chain)
   spec copied = self
   prove copied.follows(old self) and copied.has_only_added(old self, editor)
   if around is some(linked) { @add_twins(editor, nodes, linked) }
@@ -902,24 +1112,41 @@ fn Patch.copy_nodes(
 
 // The linked group that something new in this place would be inside, if any.
 fn Patch.linked_around(self, place: GroupId?) -> GroupId? {
+  claim @families.is_linked_one(result, @groups.around(place))
+
   @groups.around(place).first_where(id => @families.groups.has(id))
 }
 
 // Whether a group is inside a linked one, or holds one. If it has been ungrouped, it stands for the
 // nodes that it had.
 fn Patch.would_nest(self, id: GroupId, members: [NodeId]) -> Bool {
+  claim if @groups.all.has(id) and not result { @families.is_clear_of(@groups, id) }
+
+  proof groups.within_by_place(@groups, id)
   if @linked_around(@groups.find(id)?.parent) is not none { return true }
   if not @groups.all.has(id) { return members.any(node => @families.nodes.has(node)) }
   @groups.groups_in(id).any(inner => @families.groups.has(inner))
 }
 
 fn Patch.unlink(edit self, id: GroupId) {
+  claim if (old self).is_in_step() { @is_in_step() }
+  claim if succeeds {
+    families.have_left([id], old @families.groups, @families.groups)
+  }
+
   if @groups.find(id) is none { fail Refusal.no_such_group }
   @families.unlink([id])
+  proof families.leaving_keeps_step(old @families, @families, @circuit, [id])
+  proof families.leaving_keeps_match(old @families, @families, @groups, @groups, [id])
 }
 
 // Removes a group with all that's in it. A linked group that goes whole leaves its family alone.
 fn Patch.remove_group(edit self, editor: Editor, id: GroupId) {
+  claim if (old self).is_in_step() { @is_in_step() }
+  claim if succeeds {
+    families.have_left([id] + (old @groups).groups_in(id), old @families.groups, @families.groups)
+  }
+
   claim if fails { identical(self, old self) }
   claim @has_only_removed(old self, editor)
   claim @groups.keeps_groups_outside(old @groups, id)
@@ -938,11 +1165,29 @@ fn Patch.remove_group(edit self, editor: Editor, id: GroupId) {
   gone = @families.with_twins(nodes, unless_in: doomed)
   prove every group: GroupId { doomed.has(group) == @groups.is_within(id, group) }
   prove every node: NodeId { gone.has(node) == @goes_with(id, node) }
+  prove @families.has_twins_of_nodes(gone, doomed)
   @remove_nodes(editor, gone)
+  spec emptied = self
   @families.unlink(doomed)
-  spec emptied = @groups
   @groups.remove(id)
+  proof families.removing_keeps_step(
+    old @families,
+    emptied.families,
+    @families,
+    old @circuit,
+    @circuit,
+    gone,
+    doomed,
+  )
+  proof families.removing_keeps_match(
+    old @families,
+    emptied.families,
+    old @groups,
+    emptied.groups,
+    gone,
+  )
+  proof families.leaving_keeps_match(emptied.families, @families, emptied.groups, @groups, doomed)
 
   // The two halves of the change are each safe for late edits, and so the whole is.
-  proof groups.changes_add_up(old @groups, emptied, @groups)
+  proof groups.changes_add_up(old @groups, emptied.groups, @groups)
 }

@@ -2,6 +2,19 @@
 // many edits.
 part of patch
 
+// Whether linked groups have the same nodes, the same placed inner wires, and the same values apart
+// from their own. It's so wherever nothing is linked, as in a patch from before there were
+// families.
+pub spec fn Patch.is_in_step(self) -> Bool {
+  @families.agrees_with(@circuit) and @families.matches(@groups)
+}
+
+pub proof fn unlinked_is_in_step(patch: Patch) {
+  claim if patch.families.groups.is_empty() and patch.families.nodes.is_empty() {
+    patch.is_in_step()
+  }
+}
+
 // Whether a late edit that was written for `earlier` can't reach anything other than it meant. Each
 // node, wire and group here is the one that had its id there, or has an id that hadn't been given
 // out.
@@ -60,6 +73,10 @@ proof fn steps_add_up(first: Patch, second: Patch, third: Patch) {
     third.groups.keeps_all(first.groups)
   }
 
+  claim if second.groups.keeps_places(first.groups) and third.groups.keeps_places(second.groups) {
+    third.groups.keeps_places(first.groups)
+  }
+
   groups.changes_add_up(first.groups, second.groups, third.groups)
 }
 
@@ -70,6 +87,35 @@ proof fn additions_add_up(first: Patch, second: Patch, third: Patch, editor: Edi
   }
 
   steps_add_up(first, second, third)
+}
+
+// Whether a group's nodes have been given these twins, directly in another.
+spec fn Patch.has_twins_in(
+  self,
+  earlier: Patch,
+  group: GroupId,
+  twins: Map<NodeId, NodeId>,
+) -> Bool {
+  @families.has_added(earlier.families, group, twins)
+    and @circuit.has_added(earlier.circuit, twins.values())
+    and @circuit.has_copies(twins)
+    and @groups.has_put(earlier.groups, twins.values(), earlier.groups.path_to(group))
+}
+
+// Whether this is in step, and linking a copy of this group would nest no linked groups.
+spec fn Patch.can_link(self, id: GroupId) -> Bool {
+  @is_in_step() and @families.is_clear_of(@groups, id)
+}
+
+spec fn Patch.is_ready_to_link(
+  self,
+  original: GroupId,
+  new: GroupId,
+  new_nodes: Map<NodeId, NodeId>,
+) -> Bool {
+  @is_in_step()
+    and @families.can_link(@groups, original, new, new_nodes)
+    and @circuit.has_copied_links(new_nodes)
 }
 
 // Whether `new_nodes` has a new id for each of a group's nodes, and for no others.
@@ -288,53 +334,6 @@ spec fn Patch.goes_with(self, group: GroupId, id: NodeId) -> Bool {
     @families.are_twins(twin, id)
       and @groups.holds(group, twin)
       and not @groups.is_within(group, member.group)
-  }
-}
-
-// Whether a node has the values that a `set` of one of its twins should leave it with.
-spec fn follows_set(
-  node: Node,
-  was: Node,
-  values: Map<Text, Value>,
-  id: NodeId,
-  families: Families,
-) -> Bool {
-  node.is_same_as(was) and every input: Text {
-    identical(
-      node.values.get(input),
-      if values.has(input) and not families.owns(id, input) {
-        values.get(input)
-      } else {
-        was.values.get(input)
-      },
-    )
-  }
-}
-
-// Whether a `set` changed what it should of each node, and nothing else.
-spec fn is_set_rightly(set: SetValues, before: Patch, after: Circuit) -> Bool {
-  every id, was in before.circuit.nodes {
-    after.nodes.get(id) is some(node)
-      and if id == set.node {
-        node.keeps_values(was, set.values)
-      } else if not set.own and before.families.are_twins(set.node, id) {
-        follows_set(node, was, set.values, id, before.families)
-      } else {
-        identical(node, was)
-      }
-  }
-}
-
-spec fn owns_as_set(set: SetValues, before: Families, after: Families) -> Bool {
-  every id: NodeId {
-    every input: Text {
-      after.owns(id, input)
-        == if id == set.node and set.values.has(input) {
-          set.own and before.nodes.has(id)
-        } else {
-          before.owns(id, input)
-        }
-    }
   }
 }
 

@@ -131,3 +131,38 @@ pub proof fn copies_are_kept(before: Circuit, after: Circuit, new_nodes: Map<Nod
     after.has_copies(new_nodes)
   }
 }
+
+pub proof fn gains_add_up(
+  first: Circuit,
+  second: Circuit,
+  third: Circuit,
+  some_links: [Link],
+  more: [Link],
+) {
+  claim first.has_gained(first, [])
+  claim if second.has_gained(first, some_links) and third.has_gained(second, more) {
+    third.has_gained(first, some_links + more)
+  }
+}
+
+pub proof fn copy_is_wired(
+  first: Circuit,
+  copied: Circuit,
+  wired: Circuit,
+  new_nodes: Map<NodeId, NodeId>,
+  with_entering: Bool,
+) {
+  require copied.has_added(first, new_nodes.values()), copied.has_copies(new_nodes)
+
+  spec links = first.copied_links(new_nodes, with_entering)
+  claim if wired.has_gained(copied, links) { wired.has_copied_links(new_nodes) }
+
+  if wired.has_gained(copied, links) {
+    prove every _, made in new_nodes { not first.nodes.has(made) and not new_nodes.has(made) }
+    prove every _, made in new_nodes { first.is_unwired(made) }
+    prove every link in links { not new_nodes.has(link.to.node) }
+    prove every _, link in wired.links {
+      if link.is_copied(new_nodes, false) { wired.has_link(link.in_copy(new_nodes)) }
+    }
+  }
+}

@@ -343,6 +343,7 @@ spec fn original_of(id: GroupId, last: GroupId, originals: [GroupId]) -> GroupId
 pub proof fn changes_add_up(first: Groups, second: Groups, third: Groups) {
   claim if second.follows(first) and third.follows(second) { third.follows(first) }
   claim if second.keeps_all(first) and third.keeps_all(second) { third.keeps_all(first) }
+  claim if second.keeps_places(first) and third.keeps_places(second) { third.keeps_places(first) }
 }
 
 pub proof fn backed_means_fits(groups: Groups, circuit: Circuit) {
@@ -407,16 +408,18 @@ pub proof fn holders_nest(groups: Groups, node: NodeId) {
 // A group is within itself, and those around its place.
 pub proof fn within_by_place(groups: Groups, id: GroupId) {
   claim if groups.all.get(id) is some(group) {
-    every outer: GroupId {
-      groups.is_within(outer, id) == groups.around(id).has(outer)
-        and groups.is_within(outer, id) == (outer == id or groups.around(group.parent).has(outer))
-        and not groups.around(group.parent).has(id)
-    }
+    is_place(groups.all, group.parent)
+      and groups.is_chain(groups.path_to(id))
+      and not groups.path_to(group.parent).has(id)
+      and every outer: GroupId {
+        groups.is_within(outer, id) == (outer == id or groups.path_to(group.parent).has(outer))
+      }
   }
 
   if groups.all.get(id) is some(group) {
     path_step(groups.all, id)
     path_items(groups.all, group.parent)
+    path_is_chain(groups, id)
   }
 }
 
@@ -572,4 +575,11 @@ proof fn copying_puts_nodes(
   }
 
   prove every id, _ in before.all { not after.is_within(top, id) } by { path_items(before.all, id) }
+}
+
+// A new node that isn't put in a group is in none.
+pub proof fn homeless_is_put(groups: Groups, node: NodeId) {
+  claim groups.homes.has(node) or groups.has_put(groups, [node], [])
+
+  top_has_no_path(groups.all)
 }
