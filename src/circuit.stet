@@ -567,14 +567,7 @@ pub fn Circuit.disconnect_all(edit self, ids: Set<WireId>) {
     @links.get(id) == if ids.has(id) { none } else { (old @links).get(id) }
   }
 
-  for each_id in ids {
-    invariant identical(@nodes, old @nodes)
-    invariant every id: WireId {
-      @links.get(id) == if ids.has(id) and not _rest.has(id) { none } else { (old @links).get(id) }
-    }
-
-    @disconnect(each_id)
-  }
+  for each_id in ids { @disconnect(each_id) }
 }
 
 // No chain of accepted wires comes back to the node that it started from.

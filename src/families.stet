@@ -100,7 +100,6 @@ pub fn Families.are_twin_links(self, a: Link, b: Link) -> Bool {
 pub fn Families.compete(self, a: Link, b: Link) -> Bool {
   claim result == any input: Terminal { @wants(a, input) and @wants(b, input) }
 
-  prove @wants(a, a.to) and @wants(b, b.to)
   a.to == b.to or ((@is_inner(a) or @is_inner(b)) and @are_twin_ports(a.to, b.to))
 }
 

@@ -144,7 +144,6 @@ pub fn Groups.around(self, place: GroupId?) -> List<GroupId> {
 
   innermost = @successor(place) catch _ { return [] }
   proof path_is_chain(self, innermost)
-  proof top_has_no_path(@all)
   @path(innermost)
 }
 
@@ -335,7 +334,6 @@ pub fn Groups.remove_nodes(edit self, ids: Set<NodeId>) {
   close_ports(edit @all, ids)
   forget_nodes(edit @former, ids)
   proof paths_are_kept(old @all, @all)
-  proof top_has_no_path(@all)
   prove every group: GroupId {
     every node: NodeId {
       @holds(group, node) == ((old self).holds(group, node) and not ids.has(node))

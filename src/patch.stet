@@ -511,9 +511,6 @@ fn Patch.remove_node(edit self, editor: Editor, id: NodeId) {
   }
 
   gone = @families.with_twins([id])
-  prove every node: NodeId {
-    gone.has(node) == (node == id or @families.are_twins(id, node))
-  }
 
   prove @families.has_twins_of_nodes(gone, [])
   @remove_nodes(editor, gone)
@@ -1038,9 +1035,7 @@ fn Patch.copy_group(
   proof families.placing_keeps_step(@families, copied.circuit, @circuit, own_links, own_twins)
   proof families.regrouping_keeps_match(@families, copied.groups, @groups)
   prove if (old self).can_link(id) { @is_ready_to_link(id, group, new_nodes) } by {
-    prove every link in own_links { not @families.nodes.has(link.to.node) }
     prove own_twins.first() is none
-    prove own_links + own_twins == own_links
     circuit.copy_is_wired(old @circuit, copied.circuit, @circuit, new_nodes, with_entering)
     families.can_still_be_linked(@families, copied.groups, @groups, id, group, new_nodes)
   }
@@ -1164,7 +1159,6 @@ fn Patch.remove_group(edit self, editor: Editor, id: GroupId) {
   doomed = [id] + @groups.groups_in(id)
   gone = @families.with_twins(nodes, unless_in: doomed)
   prove every group: GroupId { doomed.has(group) == @groups.is_within(id, group) }
-  prove every node: NodeId { gone.has(node) == @goes_with(id, node) }
   prove @families.has_twins_of_nodes(gone, doomed)
   @remove_nodes(editor, gone)
   spec emptied = self

@@ -443,9 +443,7 @@ pub proof fn new_nodes_keep_step(
   if families.agrees_with(old_circuit) and families.matches(old_groups) {
     prove families.has_same_values(circuit)
     prove families.has_same_links(circuit)
-    prove every node in nodes { not families.nodes.has(node) }
     putting_keeps_match(families, old_groups, groups, nodes, around, linked)
-    prove every node in nodes { circuit.is_unwired(node) } by { links_have_terminals(old_circuit) }
   }
 }
 
@@ -599,9 +597,7 @@ pub proof fn adding_reaches_group(
       not old_circuit.nodes.has(made) and not before.nodes.has(made)
     }
 
-    prove every _, made in twins { circuit.is_unwired(made) } by {
-      links_have_terminals(old_circuit)
-    }
+    prove every _, made in twins { circuit.is_unwired(made) }
 
     adding_goes_on(before, after, old_circuit, circuit, origins, linked, done, group, twins)
     within_by_place(old_groups, group)
@@ -629,8 +625,6 @@ pub proof fn adding_ends(
   }
 
   claim if families.is_adding(origins, linked, done, circuit) { families.agrees_with(circuit) }
-
-  if families.is_adding(origins, linked, done, circuit) { prove families.has_same_nodes() }
 }
 
 // Linking
@@ -692,7 +686,6 @@ pub proof fn copy_can_be_linked(
     within_by_place(before, original)
     prove families.is_linked_one(none, around) and not around.has(original)
     prove families.is_clear_of(after, original)
-    prove families.is_clear_of(after, new)
     prove every node: NodeId { new_nodes.values().has(node) == is_made(new_nodes, node) }
   }
 }
@@ -788,7 +781,6 @@ pub proof fn joining_keeps_step(
       holders_nest(groups, id)
     }
 
-    prove before.has_room_for(original, new_nodes)
     joined_members(before, after, original, new, new_nodes)
     joining_keeps_match(before, after, groups, original, new, new_nodes)
     joining_keeps_nodes(before, after, original, new, new_nodes)

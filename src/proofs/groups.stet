@@ -388,7 +388,6 @@ proof fn path_is_chain(groups: Groups, place: GroupId?) {
     }
   } by {
     path_item(groups.all, place, j)
-    prove if i <= j { path[..j + 1][i] == a }
   }
 }
 
@@ -580,6 +579,4 @@ proof fn copying_puts_nodes(
 // A new node that isn't put in a group is in none.
 pub proof fn homeless_is_put(groups: Groups, node: NodeId) {
   claim groups.homes.has(node) or groups.has_put(groups, [node], [])
-
-  top_has_no_path(groups.all)
 }
