@@ -3,7 +3,7 @@
 part family_rules, proofs/families
 
 import server/store
-import ./circuit { Circuit, Link, Node, Terminal, links_have_terminals }
+import ./circuit { Circuit, Link, Node, Terminal }
 import ./edits { SetValues }
 import ./groups { Groups, holders_nest, within_by_place }
 import ./ids { GroupId, NodeId, WireId }

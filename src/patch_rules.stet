@@ -15,6 +15,66 @@ pub proof fn unlinked_is_in_step(patch: Patch) {
   }
 }
 
+// What being in step means for two groups of a family. This is in terms of what each group holds,
+// and uses none of the code that finds twins.
+pub proof fn linked_groups_are_alike(patch: Patch, one: GroupId, other: GroupId) {
+  spec members = patch.families.nodes
+
+  require patch.is_in_step(), one != other
+  require patch.families.groups.get(one) is some(family)
+    and patch.families.groups.get(other) == family
+
+  // Each node has just one twin in the other group.
+  claim every a: NodeId {
+    if patch.groups.holds(one, a) {
+      any b, _ in members { patch.are_paired(one, a, other, b) }
+    }
+  }
+
+  claim every a, _ in members {
+    every b, _ in members {
+      every c, _ in members {
+        if patch.are_paired(one, a, other, b) and patch.are_paired(one, a, other, c) { b == c }
+      }
+    }
+  }
+
+  // They're of one kind, and only differ in a value if one of them owns it.
+  claim every a, first in members {
+    every b, second in members {
+      if patch.are_paired(one, a, other, b) {
+        (node, twin) = (patch.circuit.nodes[a], patch.circuit.nodes[b])
+        node.kind == twin.kind and every input: Text {
+          first.own.has(input)
+            or second.own.has(input)
+            or identical(node.values.get(input), twin.values.get(input))
+        }
+      }
+    }
+  }
+
+  // If a placed wire joins two nodes, another joins the same ports of their twins.
+  claim every _, link in patch.circuit.links {
+    every from, _ in members {
+      every to, _ in members {
+        if patch.are_paired(one, link.from.node, other, from)
+            and patch.are_paired(one, link.to.node, other, to) {
+          patch.circuit.has_link(link.between(from, to))
+        }
+      }
+    }
+  } by {
+    prove patch.families.are_twin_links(link, link.between(from, to))
+  }
+}
+
+spec fn Patch.are_paired(self, one: GroupId, a: NodeId, other: GroupId, b: NodeId) -> Bool {
+  @groups.holds(one, a)
+    and @groups.holds(other, b)
+    and @families.nodes.get(a) is some(member)
+    and @families.nodes.get(b)?.slot == member.slot
+}
+
 // Whether a late edit that was written for `earlier` can't reach anything other than it meant. Each
 // node, wire and group here is the one that had its id there, or has an id that hadn't been given
 // out.
