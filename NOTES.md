@@ -1,9 +1,9 @@
 # Notes
 
 ## Open questions
-- When is an ungrouped group "inside" a linked group, or one that "holds" one? For now, a late linked
-  `reuse` gets `nested_link` if the copy would go in a linked group, or if any node that it would
-  copy is in one now.
+- When is an ungrouped group "inside" a linked group, or one that "holds" one? For now, a late
+  linked `reuse` gets `nested_link` if the copy would go in a linked group, or if any node that it
+  would copy is in one now.
 
 ## Rules that must always hold
 1. Grouping or ungrouping nodes never changes my drawing.
@@ -11,8 +11,8 @@
 3. Accepted wires never form a loop, and never join different types of value.
 4. My wire is never lost. It's either placed or kept with the reason it failed, until the tutor or I
    disconnect or clear it.
-5. My late edit reaches the node that I meant, however it has been grouped or ungrouped since, unless
-   it names a group that has been forgotten.
+5. My late edit reaches the node that I meant, however it has been grouped or ungrouped since,
+   unless it names a group that has been forgotten.
 6. Only the tutor decides between competing wires.
 7. Only a patch's tutor and students can see it or change it.
 8. An id or a port's name that I've seen never comes to mean something else.
@@ -37,24 +37,25 @@
   and then all of those for each other group in turn.
 - `nested_link` comes before any refusal for a limit. An inner wire that isn't placed needs no room
   for twins.
-- Whether an inner wire and its twins would close a loop is judged with its rivals still placed, even
-  when the tutor chooses it.
+- Whether an inner wire and its twins would close a loop is judged with its rivals still placed,
+  even when the tutor chooses it.
 - Choosing an inner wire that was overruled gives it new twins, and its old ones stay overruled.
-- Removing a group also removes each linked group inside it whole, so their families keep their nodes.
+- Removing a group also removes each linked group inside it whole, so their families keep their
+  nodes.
 - The first wire to arrive holds an input until the tutor chooses.
 - A wire that leaves a group, with another that comes back, is no loop in itself. It's only one if a
   node would depend on its own output.
 - A tutor adds any member by name, without asking them. A student may leave, and the tutor may not.
-- Deleting an account deletes the patches that it tutored. A student's nodes and wires stay when they
-  go, and only the tutor can then remove them.
+- Deleting an account deletes the patches that it tutored. A student's nodes and wires stay when
+  they go, and only the tutor can then remove them.
 - If two people set the same input's value, the later one stands, unless it's a twin's `set` and the
   input is the node's own.
 - An edit's reply has the patch as it is just afterward, which may include others' newer edits.
   Its `result` says what happened at the time, even on a retry, so it may name an earlier `rival`.
 - An unplaced wire keeps the reason that it last failed with. It's only tried again when the tutor
   chooses it, even if its input has become free. A new wire may take a free input at once.
-- A wire that named a group or a port that wasn't there is never placed, even if the tutor chooses it.
-  One that named a node's id before it was given out can be chosen once that node exists.
+- A wire that named a group or a port that wasn't there is never placed, even if the tutor chooses
+  it. One that named a node's id before it was given out can be chosen once that node exists.
 - A title has 1 to 200 bytes, and a group's or a port's name 1 to 64.
 - The tutor's own wire competes like any other.
 - A wire that has several things wrong gets the first of: a missing end, its type, a loop, a rival.
@@ -63,11 +64,12 @@
 - A port stays when its wire goes, until its node is removed. Only a placed wire creates ports.
 - Ungrouped groups are remembered for late edits, up to 10,000 groups, nodes and ports in all, and
   the oldest are forgotten first. An edit that names a forgotten one is told `no_such_group`.
-- A late `reuse` of an ungrouped group copies the nodes that it had, without its inner groups. A late
-  `remove_group` is refused.
+- A late `reuse` of an ungrouped group copies the nodes that it had, without its inner groups. A
+  late `remove_group` is refused.
 - A late `add_node` or `reuse` goes where the ungrouped group's members went. It's told
   `no_such_group` if that place has been removed, and a `reuse` is told `too_deep` if it's 8 deep.
-- Newer nodes' shapes are drawn on top. A node that would take the drawing past its limit draws none.
+- Newer nodes' shapes are drawn on top. A node that would take the drawing past its limit draws
+  none.
 - A mix by shares alone rounds the float that it gets, so at an amount such as 0.7, which a float
   can't hold, a half may go down. In a mix that's weighed by opacity, it goes up for the amount as
   written.

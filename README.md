@@ -55,12 +55,13 @@ An edit names things by id and needs no revision, so one made from an old view s
 | `op` | Fields | What it does |
 |-|-|-|
 | `add_node` | `kind`, and optionally `values` and `group` | Adds a node |
-| `set` | `node`, `values` | Sets the values that these inputs use while they have no wire |
+| `set` | `node`, `values`, and optionally `own` | Sets the values that these inputs use while they have no wire |
 | `connect` | `from`, `to` | Adds a wire. An end is a `port` of a `node` or of a `group`. A node's output is `out` |
 | `choose` | `wire` | Gives a wire its input, and overrules its rivals (tutor) |
 | `group` | `name`, and `nodes` or `groups` or both | Folds them into a new group |
 | `ungroup` | `group` | Removes its boundary. Late edits may still name it and its ports |
-| `reuse` | `group` | Adds a copy beside it, with the same ports and inner wires |
+| `reuse` | `group`, and optionally `linked` | Adds a copy beside it, with the same ports and inner wires |
+| `unlink` | `group` | Takes it out of its family, if it's in one. It keeps its nodes, values and wires |
 | `disconnect` | `wire` | Deletes a wire, placed or not (its author or the tutor) |
 | `clear_unplaced` | | Deletes the unplaced wires that you could disconnect, except `competing` ones. Its result is `{"cleared":N}`, and it's a revision even if that's 0 |
 | `remove_node` | `node` | Removes it, and keeps its wires as unplaced (its author or the tutor) |
@@ -73,21 +74,23 @@ A wire that isn't placed still gets 200, with a `problem` whose `reason` is `wro
 `makes_loop`, `competing`, `duplicate`, `no_such_node`, `no_such_input`, `no_such_output`,
 `no_such_group` or `no_such_port`. Later that may become `overruled` or `node_removed`.
 
-A `competing` wire waits for the tutor. Its `rival` is the wire that holds its input now, and is left
-out if none does. The `rival` of a `duplicate` or `overruled` wire records what happened, and may
-name a wire that has gone.
+A `competing` wire waits for the tutor. Its `rival` is the wire that holds its input now, or else,
+for an inner wire of a linked group, the lowest-numbered one that holds a twin of that input. It's
+left out if there's none. The `rival` of a `duplicate` or `overruled` wire records what happened,
+and may name a wire that has gone.
 
 Every wire carries a list. A node runs once for each item of its longest input, and shorter inputs
-start over. Angles are in degrees. Saturation, lightness and a mix's amount are held to 0 to 1. A node
-that can't be computed gives nothing, and is listed in `faults` as `bad_count`, `list_too_long`,
-`overflow`, `negative_size` or `too_many_shapes`.
+start over. Angles are in degrees. Saturation, lightness and a mix's amount are held to 0 to 1. A
+node that can't be computed gives nothing, and is listed in `faults` as `bad_count`,
+`list_too_long`, `overflow`, `negative_size` or `too_many_shapes`.
 
 A count (`count`, `columns` or `rows`) is rounded to the nearest whole number, with halves away from
 zero, and is only a `bad_count` if it's then below zero. A node's `values` show what was sent.
 
-A `mix` weighs each color's red, green and blue by its opacity as well as its share, as CSS does, and
-rounds at the end, with halves going up. So mixing with `transparent` only fades a color. Its opacity
-goes by the shares alone, and so do two colors of equal opacity, or whose weights are both zero.
+A `mix` weighs each color's red, green and blue by its opacity as well as its share, as CSS does,
+and rounds at the end, with halves going up. So mixing with `transparent` only fades a color. Its
+opacity goes by the shares alone, and so do two colors of equal opacity, or whose weights are both
+zero.
 
 A tutor may have 100 patches. A patch may have 200 members, 500 nodes, 500 groups nested 8 deep,
 2,000 wires counting unplaced ones, 1,000 items in a list and 10,000 shapes. An edit of a patch at
@@ -97,81 +100,134 @@ A patch remembers its ungrouped groups for late edits, up to 10,000 groups, node
 Past that it forgets the oldest, so 20 ungroupings of 500 nodes are enough to forget one. An edit
 that names a forgotten group is told `no_such_group`.
 
+## Linked groups
+
+A `reuse` with `"linked":true` makes a copy that joins its original's *family*, whose groups follow
+one another as equals. The copy also gets a wire, from the same source, for each placed wire that
+enters the original. Matching nodes in a family are *twins*, and so are matching wires between them.
+A linked group shows `family`, the lowest group id in its family. Each node in it, at any depth,
+shows `twin`, the lowest id among itself and its twins.
+
+- **Values.** A `set` also reaches the node's twins. With `"own":true` it reaches that node alone,
+  and those inputs ignore sets of its twins until a plain `set` of that node names them. The node
+  lists them in `own`, which only a linked copy inherits. On a node without twins, every `set` is
+  plain.
+- **Nodes.** Nodes that are added inside a linked group get twins directly in each other group, with
+  the wires between them. Removing a node removes its twins, unless its whole linked group goes.
+  Grouping and ungrouping inside one aren't repeated.
+- **Wires.** A wire is *inner* if both its ends are in one linked group, and no other is repeated.
+  It's placed throughout the family or nowhere, and an unplaced one has no twins. It's `makes_loop`
+  if it would close a loop together with its twins, and it competes for all of its input's twins.
+  The tutor's choice overrules every wire that holds or competes for any input that the chosen one
+  does, except its own twins. Disconnecting it deletes its twins.
+- **Rights and limits.** An edit is still one revision, and its result doesn't list twins. They take
+  the next ids, in the order of their groups' ids. An edit, even a choice, is refused whole if its
+  twins don't fit, or with `not_author` if it would delete a twin that its editor couldn't.
+- **Nesting.** A linked reuse of a group that's inside a linked one, or holds one, gets 409
+  `nested_link`. Otherwise a late one, of a group that has been ungrouped, makes an unlinked copy.
+- **Leaving.** Any member may `unlink` a group, which then loses `family`, `twin` and `own`.
+  Ungrouping a group unlinks it too, and so does being the last of a family.
+
+Patches that were saved before there were linked groups open with nothing linked. A build from
+before then refuses the data that this one saves, so keep a backup if you may go back.
+
 ## What's proved and what's tested
 
 Proved, for every patch and every edit (`Patch.apply` and `Patch` in src/patch.stet):
-- **The drawing.** Grouping and ungrouping leave the nodes, the wires and the computed drawing exactly
-  as they were.
-- **Accepted wires.** No input has two, no chain of them forms a loop, and each joins an output to an
-  input of the same type.
-- **Sending a wire.** It's kept unless the patch is full, and no other wire changes. It's placed just
-  if its ends exist, its types agree, it closes no loop and its input is free. Otherwise its reason
-  is true at that moment, and is the first that applies in the order that NOTES.md gives. The only
-  other edit that adds wires is `reuse`, and those only join the nodes that it adds.
-- **Keeping a wire.** Every wire is either accepted or has a reason. Only a `disconnect` or a
-  `clear_unplaced`, by its author or the tutor, takes it out of the patch. Only the tutor's choice,
-  or the removal of one of its nodes, places it later, unplaces it or changes its reason.
+- **The drawing.** Grouping, ungrouping and unlinking leave the nodes, the wires and the computed
+  drawing exactly as they were.
+- **Refusals.** An edit that's refused changes nothing.
+- **Families stay in step.** Each node in a linked group has just one twin in each other group of
+  its family, of the same kind and with the same values, except for inputs that either owns. If a
+  placed wire joins two of its nodes, another joins their twins. Linked groups never nest. This
+  holds of any patch with nothing linked, and every edit keeps it so.
+- **Joining and leaving.** A linked reuse of a group that's there, if it's accepted, puts the copy
+  in that group's family, and nothing else links a group. A group leaves when it's unlinked,
+  ungrouped or removed, and otherwise only if it's the last. Any group that's there or remembered
+  can be unlinked.
+- **Accepted wires.** No input has two, no chain of them forms a loop, and each joins an output to
+  an input of the same type.
+- **Sending a wire.** It's kept unless there's no room for it and the twins that it would place, and
+  no wire that's there changes. It's placed just if its ends exist, its types agree, it closes no
+  loop together with any twins, and each input that it competes for is free. Otherwise its reason is
+  true at that moment, and is the first that applies in the order that NOTES.md gives. The only
+  other new wires are twins of the one that's sent or chosen, with its author, and those of a
+  `reuse`. Those go into nodes that it adds, and only a linked one's may come from older nodes.
+- **Keeping a wire.** Every wire is either accepted or has a reason. Only a `disconnect` of it or a
+  twin, or a `clear_unplaced`, by its author or the tutor, takes it out of the patch. A `disconnect`
+  leaves no twin behind. Only the tutor's choice, or the removal of one of its nodes, places it
+  later, unplaces it or changes its reason.
 - **Clearing.** It deletes just the wires that aren't placed, aren't waiting for the tutor and that
   its caller could disconnect, and says how many. It's always accepted, counts as a revision, and
   never changes the drawing.
-- **The tutor's choice.** The tutor may choose any wire, and nobody else may. It takes its input
-  unless something other than a rival is wrong with it, and the wires that held or were competing for
-  that input are then overruled. No other wire changes. A student's edit never places a waiting wire,
-  and never unplaces one that isn't attached to a node of their own.
+- **The tutor's choice.** The tutor may choose any wire whose twins would fit, and nobody else may.
+  It takes its input unless something other than a rival is wrong with it. The wires that held or
+  were competing for any input that it competes for are then overruled, except its own twins. No
+  other wire changes. A student's edit never places a waiting wire, and never unplaces one that
+  isn't attached to a node of their own.
 - **Late edits.** A wire's end that names a node stays on that node. One that names a group's port
   goes to the input or output behind it, even if the group has been ungrouped. Over any number of
   edits, a port's name never comes to mean anything else, and no id of a node, a wire or a group is
   used twice. A `set` that's accepted reaches the node that it names.
 - **Nodes and values.** A node belongs to whoever added or copied it, and its author and kind never
   change. `add_node` gives it the kind and values that were sent. After that, an input's value only
-  changes by a `set` that names it.
-- **How long a port works.** It lasts until its node is removed, or its group is removed or forgotten.
-  Only ungrouping forgets groups. It forgets none if there's room to remember this one with its ports
-  and as many nodes as are in any group at all.
-- **Removing.** A node only goes when its author or the tutor removes it, or a group that it's in.
-  Removing a group takes no group but it and those inside it.
+  changes by a `set` that names it, or by a plain `set` of a twin, which reaches it just if it isn't
+  the node's own. A `set` makes just the inputs that it names a linked node's own, or shares them.
+- **How long a port works.** It lasts until its node is removed, or its group is removed or
+  forgotten. Only ungrouping forgets groups. It forgets none if there's room to remember this one
+  with its ports and as many nodes as are in any group at all.
+- **Removing.** A node goes just when its author or the tutor removes it, a twin, a group that it's
+  in, or a group that holds a twin but not that twin's whole linked group. Removing a group takes no
+  group but it and those inside it.
 - **Showing a patch.** Groups form a tree at most 8 deep, every placed wire has a port on each
   boundary that it crosses, and every port stands for an input or output that exists. The route
   that's found for a wire has its port on each of those boundaries, and no others. Working out a
   patch's graph and shapes always ends, and never panics.
 
 Proved, for every patch that's shown (src/view.stet and src/drawing.stet):
-- **Rivals.** Every wire is listed. A waiting wire is shown as `competing`, and its rival is the wire
-  that holds its input, or none if that's free. Any other rival is shown as it was recorded.
+- **Rivals.** Every wire is listed. A waiting wire is shown as `competing`, and its rival is the
+  wire that holds its input. If that's free, an inner wire's is the lowest-numbered holder of a twin
+  input, if any, and another has none. Any other rival is shown as it was recorded.
 - **Counts.** No count is refused for being a fraction: computing a node only gives `bad_count` if
   one of its counts is -0.5 or less, and any count above that and below 1,000.5 is accepted and
   rounded. Which way a half goes, and that the node then works as if given the whole number, are
   only tested.
 
 Proved, for every route:
-- A saved patch is opened just for its members, and as tutor only for its tutor. The patch or refusal
-  that `access.open` gives someone doesn't depend on any patch where they have no seat.
+- A saved patch is opened just for its members, and as tutor only for its tutor. The patch or
+  refusal that `access.open` gives someone doesn't depend on any patch where they have no seat.
 - Only members edit a patch, only its tutor creates or deletes it, and only its tutor changes who
   else is in it.
 
 It's also proved that once the store has accepted an edit, its handler doesn't return a refusal.
 
 Where the proofs stop:
-- They take the catalog in src/kinds.stet and the limits from the code, and take the server library's
-  word for storing rows. They don't cover running out of memory or time.
-- They end at the edit that `Patch.apply` is given, and at the view that's made from its result. That
-  a route passes on the right caller and edit, and saves that result, is only tested.
+- They take the catalog in src/kinds.stet and the limits from the code, and take the server
+  library's word for storing rows. They don't cover running out of memory or time.
+- Apart from those on staying in step, they take from src/families.stet what makes a wire inner, and
+  two nodes or wires twins. The model checks that.
+- They end at the edit that `Patch.apply` is given, and at the view that's made from its result.
+  That a route passes on the right caller and edit, and saves that result, is only tested.
 - They say nothing of an edit that panics, which saves nothing. Nor do they say when `add_node`,
   `set`, `disconnect`, `group`, `reuse` or a removal has to be accepted.
 
 Checked at run time: the quotas on patches and members, on every change. The store also tests the
-rules about a single patch's wires, groups and ports each time that it saves one or reads one back.
+rules about a single patch's wires, groups and ports each time that it saves one or reads one back,
+but not that its families are in step. That each twin or copy of a wire can be placed is checked on
+every call, and an edit would panic and save nothing if one couldn't.
 
 Only tested:
-- Which edits are refused, and why. What a new group takes in, where a late edit's node or group ends
-  up, what `reuse` copies, and that the wires in a copy are placed. Random mixes of all 11 edits,
-  from the tutor and two students and often late, are compared with a model whose wires and drawing
-  know nothing of groups.
+- Which edits are refused, and why. What a new group takes in, where a late edit's node or group
+  ends up, and what `reuse` copies, including the wires that enter a linked copy. Random mixes of
+  all 12 edits, from the tutor and two students and often late, are compared with a model whose
+  wires and drawing know of no groups but linked ones.
+- The ids that twins get, which group a new twin is directly in, that only a linked copy inherits
+  `own`, and the `family`, `twin` and `own` that are shown.
 - The limits on nodes, wires, groups, lists and shapes, and that the oldest ungrouped groups are the
   ones forgotten.
 - What each kind of node computes. Mixes are compared with exact arithmetic, and every kind that has
   an output is tried with negative zeros.
 - The JSON and SVG that are sent, including `via`, the reasons that have no rival, and the pages of
   `GET /patches`.
-- That no whole reply tells an outsider of a patch, and that no acknowledged edit is lost to a race, a
-  crash or a failing disk.
+- That no whole reply tells an outsider of a patch, and that no acknowledged edit is lost to a race,
+  a crash or a failing disk.
