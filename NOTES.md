@@ -1,9 +1,9 @@
 # Notes
 
 ## Open questions
-- When is an ungrouped group "inside" a linked group, or one that "holds" one? For now, a late
-  linked `reuse` gets `nested_link` if the copy would go in a linked group, or if any node that it
-  would copy is in one now.
+- May a port take a name that another port of its group used to have? For now it gets `name_taken`,
+  since rule 8 forbids it: a late wire to that name would reach the wrong node. So two ports can't
+  swap names, and a group keeps every name that it has shown, without a limit.
 
 ## Rules that must always hold
 1. Grouping or ungrouping nodes never changes my drawing.
@@ -27,6 +27,8 @@
     from their own.
 15. An edit changes all of a family that it should, or none of it.
 16. Unlinking never changes my drawing.
+17. Renaming a port never changes my drawing, and never places or unplaces a wire.
+18. No group shows two ports with the same name.
 
 ## Other rules
 - Anyone may join, and any member may create a patch. A patch's creator is its tutor.
@@ -35,6 +37,8 @@
   enter it, and wires that leave the original aren't copied.
 - When a reuse inside a linked group makes twins, the copy's own nodes and wires are numbered first,
   and then all of those for each other group in turn.
+- A late linked `reuse` of an ungrouped group gets `nested_link` if the copy would go in a linked
+  group, or if any node that it would copy is in one now.
 - `nested_link` comes before any refusal for a limit. An inner wire that isn't placed needs no room
   for twins.
 - Whether an inner wire and its twins would close a loop is judged with its rivals still placed,
@@ -62,6 +66,15 @@
 - A new group goes in the innermost place that holds all of its members. If one of them has been put
   in another group there, all of that group is taken in.
 - A port stays when its wire goes, until its node is removed. Only a placed wire creates ports.
+- A port's earlier names still reach it, in a `connect` or a `rename_port`, and it may take one back.
+  If two people rename the same port, the later name stands.
+- A name is taken if another port of that group has it or ever had it, even one whose node has been
+  removed. A copy is a new group, so it has none of its original's earlier names.
+- A new port's number skips any that would give it a name that's taken.
+- A port whose node has been removed can't be renamed, even in an ungrouped group.
+- A group that was saved before ports could be renamed doesn't know the names of the ports that it
+  had lost by then. If it lost port 1, each name that port could have had is taken, such as
+  `radius_1`, `center_1` and `out_1`.
 - Ungrouped groups are remembered for late edits, up to 10,000 groups, nodes and ports in all, and
   the oldest are forgotten first. An edit that names a forgotten one is told `no_such_group`.
 - A late `reuse` of an ungrouped group copies the nodes that it had, without its inner groups. A
