@@ -19,6 +19,7 @@ pub type Edit =
   | reuse(Reuse)
   | unlink(OneGroup)
   | remove_group(OneGroup)
+  | rename_port(RenamePort)
 
 pub Edit is Json { tag = :member("op") }
 
@@ -27,6 +28,7 @@ pub data SetValues { node: NodeId, values: Map<Text, Value>, own: Bool = false }
 pub data Connect { from: End, to: End }
 pub data NewGroup { name: Name, nodes: List<NodeId> = [], groups: List<GroupId> = [] }
 pub data Reuse { group: GroupId, linked: Bool = false }
+pub data RenamePort { group: GroupId, port: Name, name: Name }
 pub data OneNode { node: NodeId }
 pub data OneWire { wire: WireId }
 pub data OneGroup { group: GroupId }
@@ -55,12 +57,14 @@ pub table Refusal | status: u16 | message: Literal {
   no_such_node    | 404         | "the patch has no such node"
   no_such_wire    | 404         | "the patch has no such wire"
   no_such_group   | 404         | "the patch has no such group"
+  no_such_port    | 404         | "the group has no such port"
   not_author      | 403         | "only its author or the tutor may remove that"
   not_tutor       | 403         | "only the tutor may choose between wires"
   no_such_input   | 400         | "that kind of node has no such input"
   wrong_type      | 400         | "a value isn't of its input's type"
   empty_group     | 400         | "a new group needs a member"
   ungrouped       | 409         | "that group has been ungrouped"
+  name_taken      | 409         | "another port of that group has that name, or used to"
   nested_link     | 409         | "a linked group can't be inside another"
   too_deep        | 409         | "groups would be nested too deeply"
   too_many_groups | 409         | "the patch has too many groups"

@@ -3,9 +3,16 @@ part of groups
 
 fn port_number(name: Str) -> Int { name.cut_last('_').1?.to_int() else 0 }
 
-// No two ports share a name, and the next name to be made is new.
+// No two ports share a name, and none has one that's kept for another. A name that isn't kept has a
+// number that won't be used again.
 spec fn Group.is_well_named(self) -> Bool {
-  names_differ(@ports) and every _, name in @ports { port_number(name) <= @last_port }
+  names_differ(@ports) and every terminal, name in @ports {
+    if @kept_names.get(name) is some(meant) {
+      meant == terminal
+    } else {
+      port_number(name) <= @last_port
+    }
+  }
 }
 
 // This is tested each time that a patch is saved or read back, so it doesn't compare every pair.

@@ -21,6 +21,40 @@ pub data Group {
   ports: Map<Terminal, Text> = Map(),
   // Names are numbered so that none is used twice, and a late wire can't reach the wrong node.
   last_port: Int = 0,
+  // Each name that a port has been given by a member or has stopped showing, with its terminal. A
+  // late edit may use any of them, so none is ever dropped or passed to another port.
+  kept_names: Map<Text, Terminal> = Map(),
+}
+
+// The terminal that a name stands for, or once stood for.
+fn Group.meaning(self, name: Str) -> Terminal? {
+  for terminal, shown in @ports {
+    if shown == name { return terminal }
+  }
+
+  @kept_names.get(name)
+}
+
+// The terminal of the port that has this name, or used to.
+pub fn Group.port_named(self, name: Str) -> Terminal? {
+  terminal = try @meaning(name)
+  if @ports.has(terminal) { terminal } else { none }
+}
+
+// Gives a terminal a port, with the next number whose name a member hasn't used.
+fn Group.open_port(edit self, terminal: Terminal) {
+  @last_port += 1
+  while @kept_names.has(port_name(terminal, @last_port)) { @last_port += 1 }
+  @ports[terminal] = port_name(terminal, @last_port)
+}
+
+fn Group.rename_port(edit self, terminal: Terminal, name: Name) {
+  was = @ports[terminal]
+  if name == was { return }
+  if @meaning(name) is some(other) and other != terminal { fail Refusal.name_taken }
+  @kept_names[was] = terminal
+  @kept_names[name] = terminal
+  @ports[terminal] = name
 }
 
 fn port_name(terminal: Terminal, number: Int) -> Text {
@@ -152,11 +186,17 @@ pub fn Groups.redirect(self, end: End) -> End {
   claim @leads_to(end, result)
 
   group = @find(end.group else return end) else return end
-  for terminal, name in group.ports {
-    if name == end.port { return End { node: terminal.node, port: terminal.port } }
-  }
+  terminal = group.port_named(end.port) else return end
+  End { node: terminal.node, port: terminal.port }
+}
 
-  end
+// Renames a terminal's port in one group, which may have been ungrouped.
+pub fn Groups.rename_port(edit self, id: GroupId, terminal: Terminal, name: Name) {
+  if @all.has(id) {
+    @all[id].rename_port(terminal, name)
+  } else {
+    @former[id].group.rename_port(terminal, name)
+  }
 }
 
 fn shared_length(a: [GroupId], b: [GroupId]) -> Int {
@@ -259,9 +299,7 @@ pub fn Groups.open_ports(edit self, link: Link) {
     }
 
     edit group = @all[id]
-    if group.ports.has(terminal) { continue }
-    group.last_port += 1
-    group.ports[terminal] = port_name(terminal, group.last_port)
+    if not group.ports.has(terminal) { group.open_port(terminal) }
   }
 
   proof paths_are_kept(old @all, @all)
@@ -740,7 +778,13 @@ fn Group.copied(self, parent: GroupId?, new_nodes: Map<NodeId, NodeId>) -> Group
     (Terminal { node: try new_nodes.get(terminal.node), port: terminal.port }, copy name)
   }))
 
-  Group { name: @name, parent, ports, last_port: @last_port }
+  // Nobody has seen the copy's ports under any earlier name.
+  var kept_names = Map<Text, Terminal>()
+  for terminal, name in ports {
+    if @kept_names.has(name) { kept_names[name] = terminal }
+  }
+
+  Group { name: @name, parent, ports, last_port: @last_port, kept_names }
 }
 
 // Removes a group whose nodes have been removed, and the groups inside it.

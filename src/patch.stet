@@ -4,7 +4,7 @@ part patch_rules
 import server/store
 import ./circuit { Circuit, Link, Node, Terminal }
 import ./drawing
-import ./edits { AddNode, Edit, End, NewGroup, Receipt, Refusal, SetValues }
+import ./edits { AddNode, Edit, End, NewGroup, Receipt, Refusal, RenamePort, SetValues }
 import ./families { Families }
 import ./groups { Groups }
 import ./ids { GroupId, NodeId, WireId }
@@ -291,6 +291,7 @@ pub fn Patch.apply(edit self, editor: Editor, change: Edit) -> Receipt {
     :reuse(one) => receipt.group = @reuse(editor, one.group, one.linked)
     :unlink(one) => @unlink(one.group)
     :remove_group(one) => @remove_group(editor, one.group)
+    :rename_port(rename) => @rename_port(rename)
   }
 
   if receipt.wire is some(id) { receipt.problem = @wires[id].problem }
@@ -952,6 +953,15 @@ fn Patch.ungroup(edit self, id: GroupId) {
   @families.unlink([id])
   proof families.leaving_keeps_step(old @families, @families, @circuit, [id])
   proof families.leaving_keeps_match(old @families, @families, old @groups, @groups, [id])
+}
+
+fn Patch.rename_port(edit self, rename: RenamePort) {
+  group = @groups.find(rename.group) else fail Refusal.no_such_group
+  terminal = group.port_named(rename.port) else fail Refusal.no_such_port
+
+  // An ungrouped group still lists the ports of nodes that have been removed since.
+  if not @circuit.nodes.has(terminal.node) { fail Refusal.no_such_port }
+  @groups.rename_port(rename.group, terminal, rename.name)
 }
 
 // A linked copy also gets the wires that enter the group, even if it's too late to join its family.

@@ -541,6 +541,7 @@ fn Workshop.check(self, editor: Editor, change: Edit) {
       if is_empty and new.nodes.is_empty() { fail Refusal.empty_group }
     }
     :ungroup(one) | :unlink(one) => _ = @members(one.group)
+    :rename_port(_) => panic("the model has no renaming yet")
     :reuse(one) => {
       members = @members(one.group)
       holds_linked = if @memory.groups[one.group].fate is :ungrouped {
@@ -624,6 +625,7 @@ fn Workshop.follow(edit self, author: Str, change: Edit, receipt: Receipt, seen:
       }
     }
     :unlink(one) => @model.unlink(one.group)
+    :rename_port(_) => {}
     :remove_group(one) => {
       @model = @without_links_in(one.group)
       for id in @members(one.group) { @model.remove_node(id) }

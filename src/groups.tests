@@ -1,0 +1,235 @@
+// Renaming ports, through the edits that clients send and the view that they get back.
+import json
+import ./edits { Edit }
+import ./ids { WireId }
+import ./patch { Editor, Patch }
+import ./view { GroupView, PatchView }
+
+const tess = Editor { id: "tess", role: :tutor }
+const ann = Editor { id: "ann", role: :student }
+const bo = Editor { id: "bo", role: :student }
+
+// Returns the edit's result. An edit is one revision, and one that's refused changes nothing.
+fn Patch.send(edit self, editor: Editor, change: Str) -> Text {
+  before = copy self
+  receipt = @apply(editor, json.decode<Edit>(change)) catch refusal {
+    expect self == before
+    fail refusal
+  }
+
+  expect @revision == before.revision + 1
+  json.encode(receipt)
+}
+
+// Bo renames a port, which changes no wire and no shape.
+fn Patch.rename(edit self, group: Int, port: Str, name: Str) {
+  before = copy self
+  change = json.object().put("op", "rename_port").put("group", group).put("port", port)
+  receipt = @send(bo, change.put("name", name).finish())
+  expect receipt == "\{}"
+  expect @wires == before.wires and @shown().shapes == before.shown().shapes
+}
+
+fn node(id: NodeId, port: Name = "out") -> End { End { node: id, port } }
+
+fn on(group: GroupId, port: Name) -> End { End { group, port } }
+
+fn connect(from: End, to: End) -> Text {
+  json.object().put("op", "connect").put("from", from).put("to", to).finish()
+}
+
+fn add_node(kind: Str) -> Text {
+  json.object().put("op", "add_node").put("kind", kind).finish()
+}
+
+fn Patch.shown(self) -> PatchView { view.of(self) }
+
+fn Patch.shown_group(self, id: GroupId) -> GroupView {
+  @shown().groups.first_where(it => it.id == id) else panic("the group isn't shown")
+}
+
+fn Patch.inputs(self, group: GroupId) -> List<Text> {
+  @shown_group(group).inputs.map(it => copy it.name)
+}
+
+// The ports that a wire passes through, as in "2.size 1.radius_1".
+fn Patch.via(self, id: WireId) -> Text {
+  wire = @shown().wires.first_where(it => it.id == id) else panic("the wire isn't placed")
+  wire.via.map(step => "{step.group}.{step.port}").join(" ")
+}
+
+// Each circle's radius, and how far it is from the origin.
+fn Patch.petals(self) -> List<(F64, F64)> {
+  @shown().shapes.filter_map(shape => {
+    :circle(circle) = shape else return none
+    (F64(circle.radius), circle.center.x.hypot(circle.center.y).round())
+  })
+}
+
+// The number 1 is the radius of the ring 2 and of the circle 3. Those two are in group 1, whose
+// inputs are `radius_1` and `radius_2`.
+fn flower() -> Patch {
+  var patch = Patch("Flower")
+  for change in [
+    `{"op":"add_node","kind":"number","values":{"value":{"number":30}}}`,
+    `{"op":"add_node","kind":"ring","values":{"count":{"number":4}}}`,
+    add_node("circle"),
+    connect(node(2), node(3, "center")),
+    connect(node(1), node(2, "radius")),
+    connect(node(1), node(3, "radius")),
+    `{"op":"group","name":"flower","nodes":[2,3]}`,
+  ] {
+    _ = patch.send(ann, change)
+  }
+
+  patch
+}
+
+test "a renamed port keeps its place, its type, its wire and its node" {
+  var patch = flower()
+  patch.rename(1, "radius_1", "spread")
+  expect patch.revision == 8 and patch.inputs(1) == ["spread", "radius_2"]
+  expect json.encode(patch.shown_group(1).inputs[0])
+    == `{"name":"spread","type":"number","inner":{"node":2,"port":"radius"}}`
+  expect patch.via(2) == "1.spread"
+  expect patch.petals() == List.filled(4, (30.0, 30.0))
+}
+
+test "a wire reaches a renamed port by its new name, or late by an earlier one" {
+  var patch = flower()
+  patch.rename(1, "radius_1", "wide")
+  patch.rename(1, "wide", "spread")
+  _ = patch.send(ann, `{"op":"disconnect","wire":2}`)
+  _ = patch.send(bo, `{"op":"add_node","kind":"number","values":{"value":{"number":80}}}`)
+  port = on(1, each("spread", "wide", "radius_1"))
+  expect patch.send(bo, connect(node(4), port)) == `{"wire":4}`
+  expect patch.via(4) == "1.spread"
+  expect patch.petals() == List.filled(4, (30.0, 80.0))
+
+  _ = patch.send(bo, add_node("color"))
+  expect patch.send(bo, connect(node(5), port)).contains(`"reason":"wrong_type"`)
+}
+
+test "a name is taken only if it's exactly another port's" {
+  var patch = flower()
+  patch.rename(1, "radius_1", "spread")
+  expect patch.rename(1, "radius_2", "spread") fails :name_taken
+  patch.rename(1, "radius_2", "Spread")
+  patch.rename(1, "spread", "spread")
+  expect patch.revision == 10 and patch.inputs(1) == ["spread", "Spread"]
+}
+
+test "renaming a port to the name that it has only changes the revision" {
+  var patch = flower()
+  before = copy patch
+  patch.rename(1, "radius_1", "radius_1")
+  expect patch.groups == before.groups
+}
+
+test "an output can be renamed, but not to an input's name" {
+  var patch = flower()
+  _ = patch.send(ann, add_node("square"))
+  _ = patch.send(ann, connect(node(2), node(4, "center")))
+  expect patch.rename(1, "out_3", "radius_2") fails :name_taken
+  patch.rename(1, "out_3", "petal tips")
+  expect patch.shown_group(1).outputs.map(it => copy it.name) == ["petal tips"]
+
+  _ = patch.send(ann, add_node("line"))
+  expect patch.send(ann, connect(on(1, "petal tips"), node(5, "to"))) == `{"wire":5}`
+  shapes = patch.shown().shapes
+  lines = shapes.filter_map(it => if it is :line(line) { line } else { none })
+  expect lines.size == 4 and lines.all(line => line.from.x == 0 and line.from.y == 0)
+  expect lines.map(line => line.to)
+    == shapes.filter_map(it => if it is :circle(circle) { circle.center } else { none })
+}
+
+test "only later copies have a port's new name" {
+  var patch = flower()
+  _ = patch.send(bo, `{"op":"reuse","group":1,"linked":true}`)
+  patch.rename(1, "radius_1", "spread")
+  _ = patch.send(bo, `{"op":"reuse","group":1}`)
+  _ = patch.send(bo, `{"op":"reuse","group":1,"linked":true}`)
+  expect patch.inputs(2) == ["radius_1", "radius_2"]
+  expect patch.inputs(3) == ["spread", "radius_2"] and patch.inputs(4) == ["spread", "radius_2"]
+}
+
+test "the groups inside and around a group keep their own names" {
+  var patch = flower()
+  _ = patch.send(ann, `{"op":"group","name":"bed","groups":[1]}`)
+  patch.rename(2, "radius_1", "size")
+  expect patch.via(2) == "2.size 1.radius_1"
+  patch.rename(1, "radius_2", "size")
+  expect patch.inputs(1) == ["radius_1", "size"] and patch.inputs(2) == ["size", "radius_2"]
+
+  _ = patch.send(bo, `{"op":"reuse","group":2}`)
+  expect patch.inputs(4) == ["radius_1", "size"] and patch.inputs(3) == ["size", "radius_2"]
+}
+
+test "a port of an ungrouped group can be renamed" {
+  var patch = flower()
+  _ = patch.send(ann, `{"op":"ungroup","group":1}`)
+  patch.rename(1, "radius_2", "petal")
+  expect patch.send(bo, connect(node(1), on(1, each("petal", "radius_2"))))
+    == `{"wire":4,"problem":{"reason":"duplicate","rival":3}}`
+  expect patch.rename(1, "radius_1", each("petal", "radius_2")) fails :name_taken
+
+  _ = patch.send(bo, `{"op":"reuse","group":1}`)
+  expect patch.inputs(2) == ["radius_1", "petal"]
+}
+
+test "a renaming is refused for its group first, and then for its port" {
+  var patch = flower()
+  expect patch.rename(9, "width", "radius_2") fails :no_such_group
+  expect patch.rename(1, "width", "radius_2") fails :no_such_port
+
+  if each(false, true) { _ = patch.send(ann, `{"op":"ungroup","group":1}`) }
+  _ = patch.send(ann, `{"op":"remove_node","node":2}`)
+  expect patch.rename(1, "radius_1", each("spread", "radius_2")) fails :no_such_port
+}
+
+test "a port's earlier name stays its own, and a late renaming reaches it" {
+  var patch = flower()
+  patch.rename(1, "radius_1", "wide")
+  patch.rename(1, "radius_1", "spread")
+  expect patch.inputs(1) == ["spread", "radius_2"]
+
+  earlier = each("radius_1", "wide")
+  expect patch.rename(1, "radius_2", earlier) fails :name_taken
+  patch.rename(1, "spread", earlier)
+  expect patch.inputs(1) == [earlier, "radius_2"]
+}
+
+test "a copy has none of its original's earlier names" {
+  var patch = flower()
+  patch.rename(1, "radius_1", "spread")
+  _ = patch.send(bo, `{"op":"reuse","group":1}`)
+  expect patch.send(bo, connect(node(1), on(2, "radius_1"))).contains("no_such_port")
+  patch.rename(2, "radius_2", "radius_1")
+  expect patch.inputs(2) == ["spread", "radius_1"]
+}
+
+test "a new port skips the names that members have used" {
+  var patch = flower()
+  patch.rename(1, "radius_1", "count_3")
+  patch.rename(1, "count_3", "count_4")
+  patch.rename(1, "radius_2", "count_{Int.max_value()}")
+  _ = patch.send(bo, connect(node(1), node(2, "count")))
+  expect patch.inputs(1) == ["count_4", "count_{Int.max_value()}", "count_5"]
+}
+
+test "a copy's new port skips a name that came from its original" {
+  var patch = flower()
+  patch.rename(1, "radius_1", "count_3")
+  _ = patch.send(bo, `{"op":"reuse","group":1}`)
+  _ = patch.send(bo, connect(node(1), node(4, "count")))
+  expect patch.inputs(2) == ["count_3", "radius_2", "count_4"]
+}
+
+test "a wire that was sent to a name before any port had it is never placed" {
+  var patch = flower()
+  _ = patch.send(ann, `{"op":"disconnect","wire":2}`)
+  unplaced = `{"wire":4,"problem":{"reason":"no_such_port"}}`
+  expect patch.send(bo, connect(node(1), on(1, "spread"))) == unplaced
+  patch.rename(1, "radius_1", "spread")
+  expect patch.send(tess, `{"op":"choose","wire":4}`) == unplaced
+}
