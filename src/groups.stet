@@ -48,6 +48,14 @@ fn Group.open_port(edit self, terminal: Terminal) {
   @ports[terminal] = port_name(terminal, @last_port)
 }
 
+fn Group.close_ports(edit self, nodes: Set<NodeId>) {
+  for terminal, name in @ports {
+    if nodes.has(terminal.node) { @kept_names[name] = terminal }
+  }
+
+  @ports.retain((terminal, _) => not nodes.has(terminal.node))
+}
+
 fn Group.rename_port(edit self, terminal: Terminal, name: Name) {
   was = @ports[terminal]
   if name == was { return }
@@ -393,9 +401,7 @@ fn close_ports(edit all: Map<GroupId, Group>, ids: Set<NodeId>) {
       }
   }
 
-  for _, edit group in all {
-    group.ports.retain((terminal, _) => not ids.has(terminal.node))
-  }
+  for _, edit group in all { group.close_ports(ids) }
 }
 
 fn forget_nodes(edit remembered: Map<GroupId, Former>, ids: Set<NodeId>) {

@@ -233,3 +233,16 @@ test "a wire that was sent to a name before any port had it is never placed" {
   patch.rename(1, "radius_1", "spread")
   expect patch.send(tess, `{"op":"choose","wire":4}`) == unplaced
 }
+
+test "the names of a removed node's port stay taken, and reach nothing" {
+  var patch = flower()
+  name: Name = each("radius_1", "spread")
+  patch.rename(1, "radius_1", name)
+  _ = patch.send(ann, `{"op":"remove_node","node":2}`)
+  expect patch.rename(1, "radius_2", each(name, "radius_1")) fails :name_taken
+  expect patch.rename(1, name, "petal") fails :no_such_port
+  expect patch.send(bo, connect(node(1), on(1, name))).contains("no_such_port")
+
+  // No port has had this one, though it has the same number.
+  patch.rename(1, "radius_2", "center_1")
+}
