@@ -7,6 +7,7 @@ import server/store
 import ./circuit { Circuit, Link, Terminal }
 import ./edits { End, Name, Refusal }
 import ./ids { GroupId, NodeId }
+import ./kinds
 
 const max_groups = 500
 const max_depth_of_groups = 8
@@ -24,6 +25,8 @@ pub data Group {
   // Each name that a port has been given by a member or has stopped showing, with its terminal. A
   // late edit may use any of them, so none is ever dropped or passed to another port.
   kept_names: Map<Text, Terminal> = Map(),
+  // False in a group that was saved before names were kept, which may have lost some.
+  knows_all_names: Bool = false,
 }
 
 // The terminal that a name stands for, or once stood for.
@@ -56,10 +59,22 @@ fn Group.close_ports(edit self, nodes: Set<NodeId>) {
   @ports.retain((terminal, _) => not nodes.has(terminal.node))
 }
 
+// Whether a port may have had this name, and gone before names were kept. If so, its number has
+// been used, and no name that's known here could have been made with that number.
+fn Group.may_have_lost(self, name: Str) -> Bool {
+  number = port_number(name)
+  not @knows_all_names
+    and 1 <= number <= @last_port
+    and could_be_made(name, number)
+    and not @ports.any((_, known) => could_be_made(known, number))
+    and not @kept_names.any((known, _) => could_be_made(known, number))
+}
+
 fn Group.rename_port(edit self, terminal: Terminal, name: Name) {
   was = @ports[terminal]
   if name == was { return }
-  if @meaning(name) is some(other) and other != terminal { fail Refusal.name_taken }
+  is_taken = if @meaning(name) is some(meant) { meant != terminal } else { @may_have_lost(name) }
+  if is_taken { fail Refusal.name_taken }
   @kept_names[was] = terminal
   @kept_names[name] = terminal
   @ports[terminal] = name
@@ -69,6 +84,11 @@ fn port_name(terminal: Terminal, number: Int) -> Text {
   claim port_number(result) == number
 
   "{terminal.port}_{number}"
+}
+
+// Whether `port_name` could make this name with this number.
+fn could_be_made(name: Str, number: Int) -> Bool {
+  name.strip_suffix("_{number}") is some(port) and kinds.is_port_name(port)
 }
 
 // A group as it was when it was ungrouped, with all the nodes that were in it at any depth.
@@ -544,7 +564,7 @@ fn Groups.enclose(
   }
 
   @last_group += 1
-  @all[@last_group] = Group { name, parent }
+  @all[@last_group] = Group { name, parent, knows_all_names: true }
   for id in inner {
     invariant @all.get(@last_group) is some(new) and new.parent == parent and new.ports.is_empty()
     invariant every other, _ in old @all { @all.has(other) }
@@ -790,7 +810,7 @@ fn Group.copied(self, parent: GroupId?, new_nodes: Map<NodeId, NodeId>) -> Group
     if @kept_names.has(name) { kept_names[name] = terminal }
   }
 
-  Group { name: @name, parent, ports, last_port: @last_port, kept_names }
+  Group { name: @name, parent, ports, last_port: @last_port, kept_names, knows_all_names: true }
 }
 
 // Removes a group whose nodes have been removed, and the groups inside it.

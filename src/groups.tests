@@ -246,3 +246,20 @@ test "the names of a removed node's port stay taken, and reach nothing" {
   // No port has had this one, though it has the same number.
   patch.rename(1, "radius_2", "center_1")
 }
+
+test "a group from before names were kept gives out none that a lost port could have had" {
+  ring = Terminal { node: 2, port: "radius" }
+  circle = Terminal { node: 3, port: "radius" }
+  ports = Map.of_pairs([(ring, Text("radius_2")), (circle, Text("radius_3"))])
+  var group = Group { name: "flower", parent: none, ports, last_port: 3 }
+  for name in ["petal_1", "radius_01", "radius_0", "radius_4", "size_2", "size_3", "radius_2"] {
+    group.rename_port(ring, name)
+  }
+
+  group.close_ports(Set.of([circle.node]))
+  group.rename_port(ring, "center_3")
+  expect group.rename_port(
+    ring,
+    each("radius_1", "center_1", "out_1", "radius_3"),
+  ) fails :name_taken
+}

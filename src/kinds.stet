@@ -68,3 +68,8 @@ pub fn inputs(kind: Kind) -> List<Input> {
 pub fn input_type(kind: Kind, name: Str) -> ValueType? {
   (try inputs(kind).first_where(input => input.name == name)).default.value_type()
 }
+
+// Whether any kind of node has an input or an output with this name.
+pub fn is_port_name(name: Str) -> Bool {
+  name == output_name or Kind.all.any(kind => input_type(kind, name) is not none)
+}
