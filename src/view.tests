@@ -2,7 +2,8 @@
 // only has linked groups, since no other may affect what becomes of a wire or what's drawn.
 import sim
 import ./edits {
-  AddNode, Connect, Edit, NewGroup, OneGroup, OneNode, OneWire, Receipt, Refusal, Reuse, SetValues,
+  AddNode, Connect, Edit, NewGroup, OneGroup, OneNode, OneWire, Receipt, Refusal, RenamePort, Reuse,
+  SetValues,
 }
 import ./patch { Editor }
 
@@ -348,13 +349,20 @@ fn PatchView.expect_groups_kept(self, before: PatchView) {
 type Fate = is_there | ungrouped | removed
 
 // A group as it was last seen.
-type SeenGroup { parent: GroupId?, nodes: List<NodeId>, ports: List<Text>, fate: Fate = :is_there }
+type SeenGroup {
+  parent: GroupId?,
+  nodes: List<NodeId>,
+  ports: List<Terminal>,
+  fate: Fate = :is_there,
+}
 
 // What the editors remember from earlier revisions, and may still name.
 type Memory {
   nodes: List<NodeId> = [],
   groups: Map<GroupId, SeenGroup> = Map(),
+  // Every name that a group's port has had, and the latest of each.
   ports: Map<(GroupId, Text), Terminal> = Map(),
+  names: Map<(GroupId, Terminal), Text> = Map(),
 }
 
 fn Memory.learn(edit self, seen: PatchView) {
@@ -364,15 +372,16 @@ fn Memory.learn(edit self, seen: PatchView) {
   for node in seen.nodes { _ = @nodes.push_unique(node.id) }
   for group in seen.groups {
     ports = group.inputs + group.outputs
-    names = ports.map(port => copy port.name)
+    expect Set.of(ports.map(port => copy port.name)).size == ports.size
     @groups[group.id] = SeenGroup {
       parent: group.group,
       nodes: seen.nodes_in(group.id),
-      ports: names,
+      ports: ports.map(port => copy port.inner),
     }
 
     for port in ports {
       expect @ports.get_or_insert((group.id, port.name), port.inner) == port.inner
+      expect @names.get_or_insert((group.id, port.inner), port.name) == port.name
     }
   }
 }
@@ -412,11 +421,17 @@ fn Memory.end(self, terminal: Terminal) -> End {
 // Why a wire's ends can't be followed to nodes, if they can't.
 fn Memory.dead_end(self, ends: [End]) -> Text? {
   if ends.any(end => end.group is some(id) and not @knows(id)) { return "no_such_group" }
-  if ends.any(end => end.group is some(id) and not @groups[id].ports.has(end.port)) {
+  if ends.any(end => end.group is some(id) and @port(id, end.port) is none) {
     return "no_such_port"
   }
 
   none
+}
+
+// What's behind a group's port, by any name that it has had.
+fn Memory.port(self, group: GroupId, name: Text) -> Terminal? {
+  terminal = try @ports.get((group, name))
+  if @groups[group].ports.has(terminal) { terminal } else { none }
 }
 
 const editors = [
@@ -427,6 +442,11 @@ const editors = [
 
 const input_names: List<Text> = ["a", "b", "a", "b", "x", "radius", "center"]
 
+// Most of these are names that a port may be made with.
+const port_names: List<Text> = [
+  "wide", "Wide", "a_1", "a_2", "b_2", "b_3", "out_1", "out_3", "out_4",
+]
+
 type Workshop { patch: Patch = Patch("Test"), model: Model = Model {}, memory: Memory = Memory {} }
 
 // Returns an edit that a late client might send. What it names may be missing from the patch.
@@ -434,7 +454,7 @@ fn Workshop.any_edit(self) -> Edit {
   (node, other) = (@any_node(), @any_node())
   group = GroupId(1 + Sim.below(@memory.groups.size + 1))
   wire = WireId(1 + Sim.below(Int(@model.wires.keys().max() else 0) + 1))
-  match Sim.below(23) {
+  match Sim.below(27) {
     0 | 1 => {
       kind = sim.one_of([Kind.add, Kind.add, Kind.point, Kind.circle])
       :add_node(AddNode { kind, group: if Sim.below(3) > 0 { group } else { none } })
@@ -455,6 +475,11 @@ fn Workshop.any_edit(self) -> Edit {
     12 | 13 => :ungroup(OneGroup { group })
     14 if @model.nodes.size < 16 => :reuse(Reuse { group })
     15 => :clear_unplaced
+    16 | 17 | 18 => {
+      known = @memory.ports.keys().filter(it => it.0 == group).map(it => copy it.1)
+      port = sim.one_of(known + [sim.one_of(port_names)])
+      :rename_port(RenamePort { group, port, name: sim.one_of(known + port_names) })
+    }
     else => :connect(Connect {
       from: @memory.end(Terminal { node: other, port: "out" }),
       to: @memory.end(Terminal { node, port: sim.one_of(input_names) }),
@@ -541,7 +566,14 @@ fn Workshop.check(self, editor: Editor, change: Edit) {
       if is_empty and new.nodes.is_empty() { fail Refusal.empty_group }
     }
     :ungroup(one) | :unlink(one) => _ = @members(one.group)
-    :rename_port(_) => panic("the model has no renaming yet")
+    :rename_port(rename) => {
+      members = @members(rename.group)
+      terminal = @memory.port(rename.group, rename.port) else fail Refusal.no_such_port
+      if not members.has(terminal.node) { fail Refusal.no_such_port }
+      if @memory.ports.get((rename.group, rename.name)) is some(other) and other != terminal {
+        fail Refusal.name_taken
+      }
+    }
     :reuse(one) => {
       members = @members(one.group)
       holds_linked = if @memory.groups[one.group].fate is :ungrouped {
@@ -618,6 +650,13 @@ fn Workshop.follow(edit self, author: Str, change: Edit, receipt: Receipt, seen:
       (members, added) = (@members(one.group), seen.nodes_in(made))
       expect seen.group(made).group == @memory.place(@memory.groups[one.group].parent)
       expect added.size == members.size and not added.any(id => @memory.nodes.has(id))
+      for at, node in members {
+        for port in @memory.groups[one.group].ports.filter(it => it.node == node) {
+          name = copy @memory.names[(one.group, port)]
+          @memory.names[(made, Terminal { ..port, node: added[at] })] = name
+        }
+      }
+
       @model.copy_nodes(author, members, added, seen, with_entering: one.linked)
       @model.add_twins(author, added, @linked_around(seen.group(made).group), seen)
       if one.linked and @memory.groups[one.group].fate is :is_there {
@@ -625,7 +664,11 @@ fn Workshop.follow(edit self, author: Str, change: Edit, receipt: Receipt, seen:
       }
     }
     :unlink(one) => @model.unlink(one.group)
-    :rename_port(_) => {}
+    :rename_port(rename) => {
+      terminal = @memory.ports[(rename.group, rename.port)]
+      @memory.ports[(rename.group, rename.name)] = terminal
+      @memory.names[(rename.group, terminal)] = rename.name
+    }
     :remove_group(one) => {
       @model = @without_links_in(one.group)
       for id in @members(one.group) { @model.remove_node(id) }
