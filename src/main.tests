@@ -358,6 +358,91 @@ test "a family stays in step when it's copied and edited at once, in any order" 
   })
 }
 
+fn rename_port(group: Int, port: Str, name: Str) -> Text {
+  json.object()
+    .put("op", "rename_port")
+    .put("group", group)
+    .put("port", port)
+    .put("name", name)
+    .finish()
+}
+
+// Group 1 holds a ring and a circle, whose radii are its inputs `radius_1` and `radius_2`.
+fn flower_workshop() -> Workshop {
+  shop = open_workshop()
+  for change in [
+    `{"op":"add_node","kind":"number","values":{"value":{"number":30}}}`,
+    `{"op":"add_node","kind":"ring","values":{"count":{"number":4}}}`,
+    add_node("circle"),
+    connect(2, 3, "center"),
+    connect(1, 2, "radius"),
+    connect(1, 3, "radius"),
+    `{"op":"group","name":"flower","nodes":[2,3]}`,
+  ] {
+    expect shop.send(shop.ann, change).status() == 200
+  }
+
+  shop
+}
+
+test "a port's new name and its earlier one survive a crash" with scenarios {
+  with_server(() => {
+    shop = flower_workshop()
+    shapes = shop.tess.get(shop.path).json_at("shapes")
+    renamed = shop.send(shop.bo, rename_port(1, "radius_1", "spread"))
+    expect renamed.json_at("result") == "\{}" and renamed.int_at("patch.revision") == 8
+    expect renamed.text_at("patch.groups.0.inputs.0.name") == "spread"
+    expect renamed.json_at("patch.wires.1.via") == `[{"group":1,"port":"spread"}]`
+    expect renamed.json_at("patch.shapes") == shapes
+
+    kill()
+    start([])
+    expect shop.tess.get(shop.path).body == renamed.json_at("patch")
+    for name in ["spread", "radius_1"] {
+      taken = shop.send(shop.ann, rename_port(1, "radius_2", name))
+      expect taken.status() == 409 and taken.text_at("error") == "name_taken"
+    }
+  })
+}
+
+test "a renaming needs a group, a port and a name of 1 to 64 bytes" with scenarios {
+  with_server(() => {
+    shop = flower_workshop()
+    no_group = shop.send(shop.bo, rename_port(9, "radius_1", "spread"))
+    expect no_group.status() == 404 and no_group.text_at("error") == "no_such_group"
+    no_port = shop.send(shop.bo, rename_port(1, "width", "radius_2"))
+    expect no_port.status() == 404 and no_port.text_at("error") == "no_such_port"
+    for name in ["", "x".repeat(65), "é".repeat(33)] {
+      expect shop.send(shop.bo, rename_port(1, "radius_1", name)).status() == 400
+    }
+
+    expect shop.tess.get(shop.path).int_at("revision") == 7
+    expect shop.send(shop.bo, rename_port(1, "radius_1", "x".repeat(64))).status() == 200
+  })
+}
+
+test "when ports are renamed and wired at once, each name reaches one node" with scenarios {
+  with_server(() => {
+    shop = flower_workshop()
+    _ = shop.send(shop.ann, `{"op":"disconnect","wire":2}`)
+    late_wire = `{"op":"connect","from":{"node":1,"port":"out"},"to":{"group":1,"port":"radius_1"}}`
+    changes = [
+      (shop.ann, rename_port(1, "radius_1", "spread")),
+      (shop.bo, rename_port(1, "radius_2", "spread")),
+      (shop.tess, rename_port(1, "radius_2", "radius_1")),
+      (shop.bo, Text(late_wire)),
+    ]
+
+    replies =
+      simulate(only: [], () => tasks.map_index(4, i => shop.send(changes[i].0, changes[i].1)))
+    expect replies[..2].map(reply => reply.status()).sorted() == [200, 409]
+    expect replies[2].status() == 409 and replies[3].json_at("result") == `{"wire":4}`
+
+    merged = shop.tess.get(shop.path)
+    expect merged.int_at("wires.2.to.node") == 2 and merged.body.count(`"name":"spread"`) == 1
+  })
+}
+
 fn Workshop.send_wire_once(self, i: Int) -> Reply {
   @send(@ann.with_header("idempotency-key", "key-{i}"), connect(1, 2, ["a", "b", "c"][i]))
 }
@@ -429,6 +514,7 @@ fn every_edit(word: Str) -> List<Text> {
     connect(1, 2, "b"),
     `{"op":"connect","from":{"node":1,"port":"out"},"to":{"group":1,"port":"b_1"}}`,
     `{"op":"reuse","group":1}`,
+    rename_port(1, "b_1", word),
     `{"op":"remove_group","group":2}`,
     `{"op":"group","name":"outer","groups":[1]}`,
     `{"op":"ungroup","group":3}`,

@@ -98,7 +98,11 @@ fn main() {
   id = api.post_json<Summary>("/patches", `{"title":"Full"}`).id
   session = Session { api, patch: "/patches/{id}" }
   session.fill()
+
+  // Group 16 has a port for each input of the colors.
+  session.send(`{"op":"rename_port","group":16,"port":"lightness_1467","name":"glow"}`)
   before = session.api.get_json<Patch>(session.patch)
+  if not before.wires.text().contains(`"glow"`) { panic("the port wasn't renamed") }
   if before.shapes.size != 10_000 { panic("the drawing isn't whole") }
 
   linked_id = api.post_json<Summary>("/patches", `{"title":"Linked"}`).id
