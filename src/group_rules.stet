@@ -36,11 +36,57 @@ fn names_differ(ports: Map<Terminal, Text>) -> Bool {
   true
 }
 
-// Each port here is one that `earlier` had, or has a name that hadn't been given out.
+pub spec fn Group.has_distinct_names(self) -> Bool { names_differ(@ports) }
+
+// Whether a terminal's port has this name, or used to.
+pub spec fn Group.has_named(self, terminal: Terminal, name: Text) -> Bool {
+  @ports.get(terminal) == name or @kept_names.get(name) == terminal
+}
+
+// Each name that `earlier` knew still stands for its terminal. A name that has been made since has
+// a number that hadn't been given out.
 spec fn Group.follows(self, earlier: Group) -> Bool {
-  earlier.last_port <= @last_port and every terminal, name in @ports {
-    earlier.ports.get(terminal) == name or port_number(name) > earlier.last_port
-  }
+  earlier.last_port <= @last_port
+    and (every terminal, name in earlier.ports { @has_named(terminal, name) })
+    and (every name, terminal in earlier.kept_names { @kept_names.get(name) == terminal })
+    and every terminal, name in @ports {
+      earlier.ports.get(terminal) == name
+        or @kept_names.has(name)
+        or port_number(name) > earlier.last_port
+    }
+}
+
+// Whether a terminal's port may be given this name. It may if it has had it, or if no port has.
+pub spec fn Group.is_free_for(self, terminal: Terminal, name: Text) -> Bool {
+  @has_named(terminal, name)
+    or (not @may_have_lost(name)
+      and not @kept_names.has(name)
+      and every _, shown in @ports { shown != name })
+}
+
+// Whether one port has been given this name, and the ports are otherwise as they were, in order.
+spec fn Group.has_renamed(self, earlier: Group, terminal: Terminal, name: Text) -> Bool {
+  @name == earlier.name
+    and @parent == earlier.parent
+    and @ports.keys() == earlier.ports.keys()
+    and @ports.get(terminal) == name
+    and every other: Terminal {
+      other == terminal or @ports.get(other) == earlier.ports.get(other)
+    }
+}
+
+// The same, of this group. Every other is just as it was.
+pub spec fn Groups.has_renamed(
+  self,
+  earlier: Groups,
+  id: GroupId,
+  terminal: Terminal,
+  name: Text,
+) -> Bool {
+  @find(id) is some(group)
+    and earlier.find(id) is some(was)
+    and group.has_renamed(was, terminal, name)
+    and every other: GroupId { other == id or identical(@find(other), earlier.find(other)) }
 }
 
 // Going from each group to its parent reaches the top level, within the limit on depth.
@@ -325,9 +371,12 @@ spec fn weight_of(former: Map<GroupId, Former>) -> Int {
   former.entry_list().sum(it => 1 + it.value.nodes.size + it.value.group.ports.size)
 }
 
-// Whether this end names a group's port that stands for this terminal.
+// Whether this end names a group's port that stands for this terminal, by any name that it has had.
 pub spec fn Groups.is_port_for(self, end: End, terminal: Terminal) -> Bool {
-  end.group is some(id) and @find(id) is some(group) and group.ports.get(terminal) == end.port
+  end.group is some(id)
+    and @find(id) is some(group)
+    and group.ports.has(terminal)
+    and group.has_named(terminal, end.port)
 }
 
 // An end that names a group's port goes to that port's terminal, and any other stays as it is.

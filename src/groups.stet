@@ -31,6 +31,13 @@ pub data Group {
 
 // The terminal that a name stands for, or once stood for.
 fn Group.meaning(self, name: Str) -> Terminal? {
+  claim if result is some(terminal) { @has_named(terminal, name) }
+  claim if @is_well_named() {
+    every terminal: Terminal {
+      if @has_named(terminal, name) { result == terminal }
+    }
+  }
+
   for terminal, shown in @ports {
     if shown == name { return terminal }
   }
@@ -46,13 +53,33 @@ pub fn Group.port_named(self, name: Str) -> Terminal? {
 
 // Gives a terminal a port, with the next number whose name a member hasn't used.
 fn Group.open_port(edit self, terminal: Terminal) {
+  proved require @is_well_named() and not @ports.has(terminal)
+  claim @is_well_named() and @follows(old self) and @parent == old @parent
+  claim @ports.has(terminal)
+  claim every other: Terminal {
+    other == terminal or @ports.get(other) == (old @ports).get(other)
+  }
+
   @last_port += 1
   while @kept_names.has(port_name(terminal, @last_port)) { @last_port += 1 }
   @ports[terminal] = port_name(terminal, @last_port)
 }
 
 fn Group.close_ports(edit self, nodes: Set<NodeId>) {
+  claim if (old self).is_well_named() { @is_well_named() and @follows(old self) }
+  claim @parent == old @parent and @last_port == old @last_port
+  claim every terminal: Terminal {
+    @ports.get(terminal) == if nodes.has(terminal.node) { none } else { (old @ports).get(terminal) }
+  }
+
   for terminal, name in @ports {
+    invariant if (old self).is_well_named() { @is_well_named() and @follows(old self) }
+    invariant if (old self).is_well_named() {
+      every done, its_name in @ports {
+        _rest.has(done) or not nodes.has(done.node) or @kept_names.get(its_name) == done
+      }
+    }
+
     if nodes.has(terminal.node) { @kept_names[name] = terminal }
   }
 
@@ -62,6 +89,8 @@ fn Group.close_ports(edit self, nodes: Set<NodeId>) {
 // Whether a port may have had this name, and gone before names were kept. If so, its number has
 // been used, and no name that's known here could have been made with that number.
 fn Group.may_have_lost(self, name: Str) -> Bool {
+  claim if @knows_all_names { not result }
+
   number = port_number(name)
   not @knows_all_names
     and 1 <= number <= @last_port
@@ -71,6 +100,12 @@ fn Group.may_have_lost(self, name: Str) -> Bool {
 }
 
 fn Group.rename_port(edit self, terminal: Terminal, name: Name) {
+  proved require @is_well_named() and @ports.has(terminal)
+  claim succeeds == (old self).is_free_for(terminal, name)
+  claim if succeeds { @has_renamed(old self, terminal, name) }
+  claim if fails or (old @ports).get(terminal) == name { identical(self, old self) }
+  claim @is_well_named() and @follows(old self)
+
   was = @ports[terminal]
   if name == was { return }
   is_taken = if @meaning(name) is some(meant) { meant != terminal } else { @may_have_lost(name) }
@@ -220,11 +255,22 @@ pub fn Groups.redirect(self, end: End) -> End {
 
 // Renames a terminal's port in one group, which may have been ungrouped.
 pub fn Groups.rename_port(edit self, id: GroupId, terminal: Terminal, name: Name) {
+  proved require @find(id) is some(group) and group.ports.has(terminal)
+  claim (old self).find(id) is some(was)
+    and succeeds == was.is_free_for(terminal, name)
+    and if fails or was.ports.get(terminal) == name { identical(self, old self) }
+  claim if succeeds { @has_renamed(old self, id, terminal, name) }
+  claim @keeps_places(old self) and @keeps_groups(old self)
+  claim @keeps_routes(old self, _ => false) and @names_nothing_new(old self)
+
   if @all.has(id) {
     @all[id].rename_port(terminal, name)
   } else {
     @former[id].group.rename_port(terminal, name)
   }
+
+  proof paths_are_kept(old @all, @all)
+  prove @keeps_members(old self, _ => false)
 }
 
 fn shared_length(a: [GroupId], b: [GroupId]) -> Int {
@@ -413,6 +459,7 @@ fn close_ports(edit all: Map<GroupId, Group>, ids: Set<NodeId>) {
     (old all).get(id) is some(was)
       and group.parent == was.parent
       and group.last_port == was.last_port
+      and (if was.is_well_named() { group.is_well_named() and group.follows(was) })
       and (every terminal, name in group.ports {
         was.ports.get(terminal) == name and not ids.has(terminal.node)
       })
@@ -572,6 +619,7 @@ fn Groups.enclose(
       other == @last_group
         or ((old @all).get(other) is some(was)
           and identical(group.ports, was.ports)
+          and identical(group.kept_names, was.kept_names)
           and group.last_port == was.last_port
           and group.parent
             == if inner.has(other) and not _rest.has(other) {
@@ -804,13 +852,28 @@ fn Group.copied(self, parent: GroupId?, new_nodes: Map<NodeId, NodeId>) -> Group
     (Terminal { node: try new_nodes.get(terminal.node), port: terminal.port }, copy name)
   }))
 
-  // Nobody has seen the copy's ports under any earlier name.
-  var kept_names = Map<Text, Terminal>()
-  for terminal, name in ports {
-    if @kept_names.has(name) { kept_names[name] = terminal }
+  prove every made, name in ports {
+    any terminal, its_name in @ports {
+      its_name == name and new_nodes.get(terminal.node) == made.node and terminal.port == made.port
+    }
   }
 
+  // Nobody has seen the copy's ports under any earlier name.
+  kept_names = @names_to_keep(ports)
   Group { name: @name, parent, ports, last_port: @last_port, kept_names, knows_all_names: true }
+}
+
+// Which of a copy's names were chosen by a member, each with its terminal there.
+fn Group.names_to_keep(self, ports: Map<Terminal, Text>) -> Map<Text, Terminal> {
+  claim every name, terminal in result { ports.get(terminal) == name }
+  claim every _, name in ports { result.has(name) == @kept_names.has(name) }
+
+  var names = Map<Text, Terminal>()
+  for terminal, name in ports {
+    if @kept_names.has(name) { names[name] = terminal }
+  }
+
+  names
 }
 
 // Removes a group whose nodes have been removed, and the groups inside it.

@@ -74,8 +74,9 @@ pub fn Patch.apply(edit self, editor: Editor, change: Edit) -> Receipt {
   // An edit that's refused changes nothing, so it can't leave a family half changed.
   claim if fails { identical(self, old self) }
 
-  // Grouping, ungrouping and unlinking leave every node and wire as it was, and so the drawing too.
-  claim if change is :group(_) | :ungroup(_) | :unlink(_) {
+  // Grouping, ungrouping, unlinking and renaming leave every node and wire as it was, and so the
+  // drawing too.
+  claim if change is :group(_) | :ungroup(_) | :unlink(_) | :rename_port(_) {
     identical(@circuit, old @circuit)
       and identical(@wires, old @wires)
       and identical(drawing.draw(@circuit), drawing.draw(old @circuit))
@@ -92,6 +93,11 @@ pub fn Patch.apply(edit self, editor: Editor, change: Edit) -> Receipt {
       and if not (old @families).groups.has(one.group) {
         identical(self, Patch { ..old self, revision: @revision })
       }
+  }
+
+  // A port can be renamed just if its new name is free, and no other port changes.
+  claim if change is :rename_port(rename) {
+    succeeds == (old self).can_rename(rename) and if succeeds { @has_renamed(old self, rename) }
   }
 
   // A group only joins a family by a linked reuse. It only leaves by being unlinked, ungrouped or
@@ -119,7 +125,8 @@ pub fn Patch.apply(edit self, editor: Editor, change: Edit) -> Receipt {
 
   // A late edit can go on naming a group's port until its node is removed, or its group is removed
   // or forgotten. Only ungrouping forgets any, and then only if too much is remembered.
-  claim @groups.keeps_ports(old @groups, node => not @circuit.nodes.has(node))
+  claim change is :rename_port(_)
+    or @groups.keeps_ports(old @groups, node => not @circuit.nodes.has(node))
   claim match change {
     :ungroup(one) => if (old @groups).has_room_to_remember(one.group) {
       @groups.keeps_groups(old @groups)
@@ -956,12 +963,19 @@ fn Patch.ungroup(edit self, id: GroupId) {
 }
 
 fn Patch.rename_port(edit self, rename: RenamePort) {
+  claim if (old self).is_in_step() { @is_in_step() }
+  claim if fails { identical(self, old self) }
+  claim succeeds == (old self).can_rename(rename)
+  claim if succeeds { @has_renamed(old self, rename) }
+  claim @groups.keeps_groups(old @groups)
+
   group = @groups.find(rename.group) else fail Refusal.no_such_group
   terminal = group.port_named(rename.port) else fail Refusal.no_such_port
 
   // An ungrouped group still lists the ports of nodes that have been removed since.
   if not @circuit.nodes.has(terminal.node) { fail Refusal.no_such_port }
   @groups.rename_port(rename.group, terminal, rename.name)
+  proof families.regrouping_keeps_match(@families, old @groups, @groups)
 }
 
 // A linked copy also gets the wires that enter the group, even if it's too late to join its family.

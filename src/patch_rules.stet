@@ -221,6 +221,52 @@ pub proof fn no_port_changes_its_meaning(
   claim kept.terminal() == meant or kept == sent
 }
 
+// While that port is there, the wire does reach it, however often it has been renamed.
+pub proof fn earlier_names_still_work(
+  earlier: Patch,
+  now: Patch,
+  sent: End,
+  meant: Terminal,
+  kept: End,
+) {
+  require now.follows(earlier),
+    earlier.groups.is_port_for(sent, meant),
+    now.groups.leads_to(sent, kept)
+  require sent.group is some(id) and now.groups.find(id) is some(group) and group.ports.has(meant)
+  claim kept.terminal() == meant
+}
+
+// No port is ever shown with a name that another port of its group was shown with.
+pub proof fn no_name_changes_hands(earlier: Patch, now: Patch, id: GroupId) {
+  require now.follows(earlier)
+  claim if earlier.groups.find(id) is some(was) and now.groups.find(id) is some(group) {
+    every first, name in was.ports {
+      every second, its_name in group.ports { first == second or name != its_name }
+    }
+  }
+}
+
+// Whether the port is there, with its node, and its new name is free.
+spec fn Patch.can_rename(self, rename: RenamePort) -> Bool {
+  opaque
+  @groups.find(rename.group) is some(group) and any terminal, _ in group.ports {
+    group.has_named(terminal, rename.port)
+      and @circuit.nodes.has(terminal.node)
+      and group.is_free_for(terminal, rename.name)
+  }
+}
+
+// Whether just the port that was meant has been renamed. If it already had that name, the groups
+// haven't changed at all.
+spec fn Patch.has_renamed(self, earlier: Patch, rename: RenamePort) -> Bool {
+  earlier.groups.find(rename.group) is some(was) and any terminal, name in was.ports {
+    was.has_named(terminal, rename.port)
+      and @groups.has_renamed(earlier.groups, rename.group, terminal, rename.name)
+      and @groups.keeps_places(earlier.groups)
+      and if name == rename.name { identical(@groups, earlier.groups) }
+  }
+}
+
 spec fn is_same_wire(a: Wire, b: Wire) -> Bool {
   a.author == b.author and a.from == b.from and a.to == b.to
 }

@@ -86,6 +86,9 @@ pub fn of(patch: Patch) -> PatchView {
     }
   }
 
+  // No group shows two ports with the same name.
+  claim every group in result.groups { has_distinct_names(group) }
+
   nodes = patch.circuit.nodes
     .map((id, node) => {
       group = patch.groups.homes.get(id)
@@ -181,12 +184,28 @@ fn problem_view(problem: Problem, holder: WireId?) -> ProblemView {
   }
 }
 
+spec fn has_distinct_names(group: GroupView) -> Bool { names_differ(group.inputs + group.outputs) }
+
+spec fn names_differ(ports: [PortView]) -> Bool {
+  every i, first in ports {
+    every j, second in ports { i == j or first.name != second.name }
+  }
+}
+
 fn group_view(patch: Patch, id: GroupId, group: Group) -> GroupView {
   proved require every terminal, _ in group.ports { patch.circuit.has_terminal(terminal) }
+  proved require group.has_distinct_names()
   claim never panics
+  claim has_distinct_names(result)
 
   var inputs = List<PortView>(), outputs = List<PortView>()
   for inner, name in group.ports {
+    invariant every port in inputs + outputs {
+      group.ports.get(port.inner) == port.name and not _rest.has(port.inner)
+    }
+
+    invariant names_differ(inputs + outputs)
+
     kind = patch.circuit.nodes[inner.node].kind
     if kinds.input_type(kind, inner.port) is some(value_type) {
       inputs.push(PortView { name, value_type, inner })
