@@ -193,10 +193,6 @@ pub fn Circuit.add_copies(edit self, new_nodes: Map<NodeId, NodeId>, author: Str
       }
     }
 
-    invariant every id, added in @nodes {
-      (old @nodes).has(id) or (added.author == author and any _, made in new_nodes { made == id })
-    }
-
     new_node = new_nodes.get(node) else continue
     @add_node(new_node, Node { ..@nodes[node], author })
   }

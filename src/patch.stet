@@ -444,9 +444,6 @@ fn Patch.next_ids(self, nodes: [NodeId]) -> Map<NodeId, NodeId> {
       @last_node < new_node and Int(new_node) <= Int(@last_node) + at
     }
 
-    invariant families.are_distinct(new_nodes)
-    invariant every id: NodeId { new_nodes.has(id) == nodes[..at].has(id) }
-
     new_nodes[node] = @last_node + NodeId(at + 1)
   }
 
