@@ -3,7 +3,7 @@
 ## Open questions
 - May a port take a name that another port of its group used to have? For now it gets `name_taken`,
   since rule 8 forbids it: a late wire to that name would reach the wrong node. So two ports can't
-  swap names, and a group keeps every name that it has shown, without a limit.
+  swap names, and a group keeps every name that a member has given, without a limit.
 
 ## Rules that must always hold
 1. Grouping or ungrouping nodes never changes my drawing.
@@ -72,9 +72,9 @@
   removed. A copy is a new group, so it has none of its original's earlier names.
 - A new port's number skips any that would give it a name that's taken.
 - A port whose node has been removed can't be renamed, even in an ungrouped group.
-- A group that was saved before ports could be renamed doesn't know the names of the ports that it
-  had lost by then. If it lost port 1, each name that port could have had is taken, such as
-  `radius_1`, `center_1` and `out_1`.
+- Once a group remembers 100 names, it only remembers a removed port's automatic name by its number.
+  So it does for ports that were removed before there was renaming. If that's port 1, each name that
+  it could have had is taken, such as `radius_1`, `center_1` and `out_1`.
 - Ungrouped groups are remembered for late edits, up to 10,000 groups, nodes and ports in all, and
   the oldest are forgotten first. An edit that names a forgotten one is told `no_such_group`.
 - A late `reuse` of an ungrouped group copies the nodes that it had, without its inner groups. A

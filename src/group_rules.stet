@@ -43,11 +43,30 @@ pub spec fn Group.has_named(self, terminal: Terminal, name: Text) -> Bool {
   @ports.get(terminal) == name or @kept_names.get(name) == terminal
 }
 
-// Each name that `earlier` knew still stands for its terminal. A name that has been made since has
-// a number that hadn't been given out.
+// Whether a name that's shown or kept could have been made with this number.
+spec fn Group.knows_number(self, number: Int) -> Bool {
+  (any _, name in @ports { could_be_made(name) and port_number(name) == number })
+    or any name, _ in @kept_names { could_be_made(name) and port_number(name) == number }
+}
+
+// Whether this group has given out this number, and doesn't know what name it made.
+spec fn Group.has_lost_number(self, number: Int) -> Bool {
+  @last_copied_port < number <= @last_port and not @knows_number(number)
+}
+
+// Whether a port that has gone may have had this name, which no port has and which isn't kept.
+spec fn Group.has_lost(self, name: Text) -> Bool {
+  could_be_made(name) and @has_lost_number(port_number(name))
+}
+
+// Each name that `earlier` knew still stands for its terminal, or else is lost, and a lost name
+// stays so. A name that has been made since has a number that hadn't been given out.
 spec fn Group.follows(self, earlier: Group) -> Bool {
   earlier.last_port <= @last_port
-    and (every terminal, name in earlier.ports { @has_named(terminal, name) })
+    and (every terminal, name in earlier.ports { @has_named(terminal, name) or @has_lost(name) })
+    and (every number: Int {
+      if earlier.has_lost_number(number) { @has_lost_number(number) }
+    })
     and (every name, terminal in earlier.kept_names { @kept_names.get(name) == terminal })
     and every terminal, name in @ports {
       earlier.ports.get(terminal) == name
@@ -59,7 +78,7 @@ spec fn Group.follows(self, earlier: Group) -> Bool {
 // Whether a terminal's port may be given this name. It may if it has had it, or if no port has.
 pub spec fn Group.is_free_for(self, terminal: Terminal, name: Text) -> Bool {
   @has_named(terminal, name)
-    or (not @may_have_lost(name)
+    or (not @has_lost(name)
       and not @kept_names.has(name)
       and every _, shown in @ports { shown != name })
 }
@@ -70,6 +89,7 @@ spec fn Group.has_renamed(self, earlier: Group, terminal: Terminal, name: Text) 
     and @parent == earlier.parent
     and @ports.keys() == earlier.ports.keys()
     and @ports.get(terminal) == name
+    and (every its_terminal, its_name in earlier.ports { @has_named(its_terminal, its_name) })
     and every other: Terminal {
       other == terminal or @ports.get(other) == earlier.ports.get(other)
     }

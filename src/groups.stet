@@ -15,6 +15,10 @@ const max_depth_of_groups = 8
 // How much is remembered of ungrouped groups, counting one for each group, node and port.
 const max_remembered = 10_000
 
+// Past this many kept names, a removed port's is only remembered by its number where that's enough,
+// so that adding and removing nodes can't grow a group forever.
+const max_names_kept_whole = 100
+
 pub data Group {
   name: Name,
   parent: GroupId?,
@@ -22,11 +26,11 @@ pub data Group {
   ports: Map<Terminal, Text> = Map(),
   // Names are numbered so that none is used twice, and a late wire can't reach the wrong node.
   last_port: Int = 0,
-  // Each name that a port has been given by a member or has stopped showing, with its terminal. A
+  // Names that members have chosen, or that ports have stopped showing, each with its terminal. A
   // late edit may use any of them, so none is ever dropped or passed to another port.
   kept_names: Map<Text, Terminal> = Map(),
-  // False in a group that was saved before names were kept, which may have lost some.
-  knows_all_names: Bool = false,
+  // In a copy, the numbers up to this one were given out by its original.
+  last_copied_port: Int = 0,
 }
 
 // The terminal that a name stands for, or once stood for.
@@ -65,38 +69,58 @@ fn Group.open_port(edit self, terminal: Terminal) {
   @ports[terminal] = port_name(terminal, @last_port)
 }
 
+// Removes these nodes' ports, whose names stay taken.
 fn Group.close_ports(edit self, nodes: Set<NodeId>) {
-  claim if (old self).is_well_named() { @is_well_named() and @follows(old self) }
+  proved require @is_well_named()
+  claim @is_well_named() and @follows(old self)
   claim @parent == old @parent and @last_port == old @last_port
   claim every terminal: Terminal {
     @ports.get(terminal) == if nodes.has(terminal.node) { none } else { (old @ports).get(terminal) }
   }
 
-  for terminal, name in @ports {
-    invariant if (old self).is_well_named() { @is_well_named() and @follows(old self) }
-    invariant if (old self).is_well_named() {
-      every done, its_name in @ports {
-        _rest.has(done) or not nodes.has(done.node) or @kept_names.get(its_name) == done
-      }
-    }
-
-    if nodes.has(terminal.node) { @kept_names[name] = terminal }
+  var closed = @ports.filter((terminal, _) => nodes.has(terminal.node))
+  @ports.retain((terminal, _) => not nodes.has(terminal.node))
+  if not closed.is_empty() and @kept_names.size + closed.size > max_names_kept_whole {
+    known = @known_numbers()
+    closed.retain((_, name) => not @may_have_lost(name, known))
   }
 
-  @ports.retain((terminal, _) => not nodes.has(terminal.node))
+  spec emptied = self
+  keep_names(edit @kept_names, closed)
+  proof closing_keeps_names(old self, emptied, self, closed)
 }
 
-// Whether a port may have had this name, and gone before names were kept. If so, its number has
-// been used, and no name that's known here could have been made with that number.
-fn Group.may_have_lost(self, name: Str) -> Bool {
-  claim if @knows_all_names { not result }
+fn keep_names(edit kept_names: Map<Text, Terminal>, ports: Map<Terminal, Text>) {
+  claim every _, name in ports { kept_names.has(name) }
+  claim every name, _ in old kept_names { kept_names.has(name) }
+  claim every name, terminal in kept_names {
+    ports.get(terminal) == name or (old kept_names).get(name) == terminal
+  }
 
+  for terminal, name in ports { kept_names[name] = terminal }
+}
+
+// The numbers of the names here that `port_name` could have made.
+fn Group.known_numbers(self) -> Set<Int> {
+  claim every number: Int { result.has(number) == @knows_number(number) }
+
+  var numbers = Set<Int>()
+  for _, name in @ports {
+    if could_be_made(name) { numbers.add(port_number(name)) }
+  }
+
+  for name, _ in @kept_names {
+    if could_be_made(name) { numbers.add(port_number(name)) }
+  }
+
+  numbers
+}
+
+// Whether a port may have had this name, and gone without its name being kept. Any port in a patch
+// from before there was renaming went that way.
+fn Group.may_have_lost(self, name: Str, known_numbers: Set<Int>) -> Bool {
   number = port_number(name)
-  not @knows_all_names
-    and 1 <= number <= @last_port
-    and could_be_made(name, number)
-    and not @ports.any((_, known) => could_be_made(known, number))
-    and not @kept_names.any((known, _) => could_be_made(known, number))
+  could_be_made(name) and @last_copied_port < number <= @last_port and not known_numbers.has(number)
 }
 
 fn Group.rename_port(edit self, terminal: Terminal, name: Name) {
@@ -108,7 +132,12 @@ fn Group.rename_port(edit self, terminal: Terminal, name: Name) {
 
   was = @ports[terminal]
   if name == was { return }
-  is_taken = if @meaning(name) is some(meant) { meant != terminal } else { @may_have_lost(name) }
+  is_taken = if @meaning(name) is some(meant) {
+    meant != terminal
+  } else {
+    @may_have_lost(name, @known_numbers())
+  }
+
   if is_taken { fail Refusal.name_taken }
   @kept_names[was] = terminal
   @kept_names[name] = terminal
@@ -121,9 +150,9 @@ fn port_name(terminal: Terminal, number: Int) -> Text {
   "{terminal.port}_{number}"
 }
 
-// Whether `port_name` could make this name with this number.
-fn could_be_made(name: Str, number: Int) -> Bool {
-  name.strip_suffix("_{number}") is some(port) and kinds.is_port_name(port)
+// Whether `port_name` could make this name.
+fn could_be_made(name: Str) -> Bool {
+  name.strip_suffix("_{port_number(name)}") is some(port) and kinds.port_names.has(port)
 }
 
 // A group as it was when it was ungrouped, with all the nodes that were in it at any depth.
@@ -454,12 +483,14 @@ pub fn Groups.remove_nodes(edit self, ids: Set<NodeId>) {
 }
 
 fn close_ports(edit all: Map<GroupId, Group>, ids: Set<NodeId>) {
+  proved require every _, group in all { group.is_well_named() }
   claim every id, _ in old all { all.has(id) }
   claim every id, group in all {
     (old all).get(id) is some(was)
       and group.parent == was.parent
       and group.last_port == was.last_port
-      and (if was.is_well_named() { group.is_well_named() and group.follows(was) })
+      and group.is_well_named()
+      and group.follows(was)
       and (every terminal, name in group.ports {
         was.ports.get(terminal) == name and not ids.has(terminal.node)
       })
@@ -611,7 +642,7 @@ fn Groups.enclose(
   }
 
   @last_group += 1
-  @all[@last_group] = Group { name, parent, knows_all_names: true }
+  @all[@last_group] = Group { name, parent }
   for id in inner {
     invariant @all.get(@last_group) is some(new) and new.parent == parent and new.ports.is_empty()
     invariant every other, _ in old @all { @all.has(other) }
@@ -621,6 +652,7 @@ fn Groups.enclose(
           and identical(group.ports, was.ports)
           and identical(group.kept_names, was.kept_names)
           and group.last_port == was.last_port
+          and group.last_copied_port == was.last_copied_port
           and group.parent
             == if inner.has(other) and not _rest.has(other) {
               some(@last_group)
@@ -860,7 +892,14 @@ fn Group.copied(self, parent: GroupId?, new_nodes: Map<NodeId, NodeId>) -> Group
 
   // Nobody has seen the copy's ports under any earlier name.
   kept_names = @names_to_keep(ports)
-  Group { name: @name, parent, ports, last_port: @last_port, kept_names, knows_all_names: true }
+  Group {
+    name: @name,
+    parent,
+    ports,
+    last_port: @last_port,
+    kept_names,
+    last_copied_port: @last_port,
+  }
 }
 
 // Which of a copy's names were chosen by a member, each with its terminal there.

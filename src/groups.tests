@@ -263,3 +263,22 @@ test "a group from before names were kept gives out none that a lost port could 
     each("radius_1", "center_1", "out_1", "radius_3"),
   ) fails :name_taken
 }
+
+test "copying and removing doesn't grow a group forever, and frees no name" {
+  var patch = flower()
+  patch.rename(1, "radius_1", "spread")
+  _ = patch.send(ann, `{"op":"group","name":"petal","nodes":[3]}`)
+  patch.rename(1, "spread", "center_150")
+  var gone = List<Text>()
+  for group in 3..163 {
+    // The copy's wire from the number needs a port on group 1.
+    _ = patch.send(bo, `{"op":"reuse","group":2,"linked":true}`)
+    gone.push(patch.inputs(1)[2])
+    _ = patch.send(bo, json.object().put("op", "remove_group").put("group", group).finish())
+  }
+
+  // The one more is `radius_150`, whose number alone wouldn't show that it's taken.
+  expect patch.groups.all[1].kept_names.size == max_names_kept_whole + 1
+  for name in gone + ["center_160"] { expect patch.rename(1, "radius_2", name) fails :name_taken }
+  patch.rename(1, "radius_2", "center_3")
+}

@@ -69,7 +69,6 @@ pub fn input_type(kind: Kind, name: Str) -> ValueType? {
   (try inputs(kind).first_where(input => input.name == name)).default.value_type()
 }
 
-// Whether any kind of node has an input or an output with this name.
-pub fn is_port_name(name: Str) -> Bool {
-  name == output_name or Kind.all.any(kind => input_type(kind, name) is not none)
-}
+// The names of every kind's inputs, and of the output.
+pub const port_names: Set<Text> =
+  Set.of(Kind.all.flat_map(kind => inputs(kind).map(it => copy it.name)) + [Text(output_name)])

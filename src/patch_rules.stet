@@ -221,19 +221,22 @@ pub proof fn no_port_changes_its_meaning(
   claim kept.terminal() == meant or kept == sent
 }
 
-// While that port is there, the wire does reach it, however often it has been renamed.
+// Each name that reached a port before an edit still does, unless its node or its group has gone.
+// `Patch.apply` claims what this requires.
 pub proof fn earlier_names_still_work(
   earlier: Patch,
   now: Patch,
+  rename: RenamePort,
   sent: End,
   meant: Terminal,
-  kept: End,
 ) {
-  require now.follows(earlier),
-    earlier.groups.is_port_for(sent, meant),
-    now.groups.leads_to(sent, kept)
-  require sent.group is some(id) and now.groups.find(id) is some(group) and group.ports.has(meant)
-  claim kept.terminal() == meant
+  require now.follows(earlier)
+  require now.has_renamed(earlier, rename)
+    or now.groups.keeps_ports(earlier.groups, node => not now.circuit.nodes.has(node))
+  require earlier.groups.is_port_for(sent, meant)
+  require now.circuit.nodes.has(meant.node),
+    sent.group is some(id) and now.groups.find(id) is not none
+  claim now.groups.is_port_for(sent, meant)
 }
 
 // No port is ever shown with a name that another port of its group was shown with.

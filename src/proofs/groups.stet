@@ -580,3 +580,42 @@ proof fn copying_puts_nodes(
 pub proof fn homeless_is_put(groups: Groups, node: NodeId) {
   claim groups.homes.has(node) or groups.has_put(groups, [node], [])
 }
+
+// Some ports are taken out, and then the names of the `kept` ones are kept. The others' are lost.
+proof fn closing_keeps_names(
+  before: Group,
+  emptied: Group,
+  after: Group,
+  kept: Map<Terminal, Text>,
+) {
+  require before.is_well_named()
+  require identical(emptied, Group { ..before, ports: emptied.ports })
+  require identical(after, Group { ..emptied, kept_names: after.kept_names })
+  require every terminal, name in emptied.ports { before.ports.get(terminal) == name }
+  require every terminal, name in kept {
+    before.ports.get(terminal) == name and after.kept_names.has(name)
+  }
+
+  require every terminal, name in before.ports {
+    emptied.ports.has(terminal) or kept.has(terminal) or emptied.has_lost(name)
+  }
+
+  require (every _, name in kept { not emptied.has_lost(name) })
+    or every terminal, _ in before.ports { emptied.ports.has(terminal) or kept.has(terminal) }
+  require every name, _ in before.kept_names { after.kept_names.has(name) }
+  require every name, terminal in after.kept_names {
+    kept.get(terminal) == name or before.kept_names.get(name) == terminal
+  }
+
+  claim after.is_well_named() and after.follows(before)
+
+  prove every name, terminal in before.kept_names { after.kept_names.get(name) == terminal }
+  prove every terminal, name in kept { after.kept_names.get(name) == terminal }
+  prove every number: Int {
+    if after.knows_number(number) { before.knows_number(number) }
+  }
+
+  prove every terminal, name in before.ports {
+    after.has_named(terminal, name) or after.has_lost(name)
+  }
+}
