@@ -66,8 +66,8 @@
 - A new group goes in the innermost place that holds all of its members. If one of them has been put
   in another group there, all of that group is taken in.
 - A port stays when its wire goes, until its node is removed. Only a placed wire creates ports.
-- A port's earlier names still reach it, in a `connect` or a `rename_port`, and it may take one back.
-  If two people rename the same port, the later name stands.
+- A port's earlier names still reach it, in a `connect` or a `rename_port`, and it may take one
+  back. If two people rename the same port, the later name stands.
 - A name is taken if another port of that group has it or ever had it, even one whose node has been
   removed. A copy is a new group, so it has none of its original's earlier names.
 - A new port's number skips any that would give it a name that's taken.

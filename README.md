@@ -62,6 +62,7 @@ An edit names things by id and needs no revision, so one made from an old view s
 | `ungroup` | `group` | Removes its boundary. Late edits may still name it and its ports |
 | `reuse` | `group`, and optionally `linked` | Adds a copy beside it, with the same ports and inner wires |
 | `unlink` | `group` | Takes it out of its family, if it's in one. It keeps its nodes, values and wires |
+| `rename_port` | `group`, `port`, `name` | Gives one of its inputs or outputs a new name |
 | `disconnect` | `wire` | Deletes a wire, placed or not (its author or the tutor) |
 | `clear_unplaced` | | Deletes the unplaced wires that you could disconnect, except `competing` ones. Its result is `{"cleared":N}`, and it's a revision even if that's 0 |
 | `remove_node` | `node` | Removes it, and keeps its wires as unplaced (its author or the tutor) |
@@ -100,6 +101,25 @@ A patch remembers its ungrouped groups for late edits, up to 10,000 groups, node
 Past that it forgets the oldest, so 20 ungroupings of 500 nodes are enough to forget one. An edit
 that names a forgotten group is told `no_such_group`.
 
+## Renaming a port
+
+Any member may send `{"op":"rename_port","group":1,"port":"radius_1","name":"spread"}`, whose result
+is `{}`. The port is then shown as `spread`, in the same place in `inputs` or `outputs` and in each
+`via`, and keeps its type, its wires and its node. A name has 1 to 64 bytes, and is compared
+exactly. Renaming a port to the name that it has only changes the revision.
+
+Only that group's port is renamed, and not those of the groups inside it, around it or in its
+family. A later copy, plain or linked, has the new name. An ungrouped group's port can be renamed
+while the group is remembered.
+
+A port's earlier names still reach it, so a late wire to `radius_1` goes where it was meant to. The
+port may take one of them back, but no other port of that group can ever have it. The refusals are,
+in order, 404 `no_such_group`, 404 `no_such_port`, and 409 `name_taken` if another of the group's
+inputs or outputs has that name or used to. NOTES.md has the rules for removed ports' names.
+
+Patches that were saved before there was renaming open with their ports named as they were. A build
+from before then refuses the data that this one saves, so keep a backup if you may go back.
+
 ## Linked groups
 
 A `reuse` with `"linked":true` makes a copy that joins its original's *family*, whose groups follow
@@ -134,8 +154,8 @@ before then refuses the data that this one saves, so keep a backup if you may go
 ## What's proved and what's tested
 
 Proved, for every patch and every edit (`Patch.apply` and `Patch` in src/patch.stet):
-- **The drawing.** Grouping, ungrouping and unlinking leave the nodes, the wires and the computed
-  drawing exactly as they were.
+- **The drawing.** Grouping, ungrouping, unlinking and renaming a port leave the nodes, the wires
+  and the computed drawing exactly as they were.
 - **Refusals.** An edit that's refused changes nothing.
 - **Families stay in step.** Each node in a linked group has just one twin in each other group of
   its family, of the same kind and with the same values, except for inputs that either owns. If a
@@ -169,6 +189,11 @@ Proved, for every patch and every edit (`Patch.apply` and `Patch` in src/patch.s
   goes to the input or output behind it, even if the group has been ungrouped. Over any number of
   edits, a port's name never comes to mean anything else, and no id of a node, a wire or a group is
   used twice. A `set` that's accepted reaches the node that it names.
+- **Renaming.** It's accepted just if the port and its node are there, and the name is one that the
+  port has had, or that the group doesn't remember as another's. That port then has the name, in the
+  same place, and every other port and group is as it was. No other edit renames a port. Each name
+  that has reached a port goes on reaching it while it lasts, and no other port of its group is ever
+  given that name. That a name which no port has had is free is only tested.
 - **Nodes and values.** A node belongs to whoever added or copied it, and its author and kind never
   change. `add_node` gives it the kind and values that were sent. After that, an input's value only
   changes by a `set` that names it, or by a plain `set` of a twin, which reaches it just if it isn't
@@ -188,6 +213,7 @@ Proved, for every patch that's shown (src/view.stet and src/drawing.stet):
 - **Rivals.** Every wire is listed. A waiting wire is shown as `competing`, and its rival is the
   wire that holds its input. If that's free, an inner wire's is the lowest-numbered holder of a twin
   input, if any, and another has none. Any other rival is shown as it was recorded.
+- **Names.** No group shows two ports with the same name, counting inputs and outputs together.
 - **Counts.** No count is refused for being a fraction: computing a node only gives `bad_count` if
   one of its counts is -0.5 or less, and any count above that and below 1,000.5 is accepted and
   rounded. Which way a half goes, and that the node then works as if given the whole number, are
@@ -219,10 +245,12 @@ every call, and an edit would panic and save nothing if one couldn't.
 Only tested:
 - Which edits are refused, and why. What a new group takes in, where a late edit's node or group
   ends up, and what `reuse` copies, including the wires that enter a linked copy. Random mixes of
-  all 12 edits, from the tutor and two students and often late, are compared with a model whose
+  all 13 edits, from the tutor and two students and often late, are compared with a model whose
   wires and drawing know of no groups but linked ones.
 - The ids that twins get, which group a new twin is directly in, that only a linked copy inherits
   `own`, and the `family`, `twin` and `own` that are shown.
+- The names that a copy's ports and new ports get, and that the names of ports which were removed
+  before there was renaming are taken.
 - The limits on nodes, wires, groups, lists and shapes, and that the oldest ungrouped groups are the
   ones forgotten.
 - What each kind of node computes. Mixes are compared with exact arithmetic, and every kind that has
