@@ -170,9 +170,10 @@ Proved, for every patch and every edit (`Patch.apply` and `Patch` in src/patch.s
 - **Sending a wire.** It's kept unless there's no room for it and the twins that it would place, and
   no wire that's there changes. It's placed just if its ends exist, its types agree, it closes no
   loop together with any twins, and each input that it competes for is free. Otherwise its reason is
-  true at that moment, and is the first that applies in the order that NOTES.md gives. The only
-  other new wires are twins of the one that's sent or chosen, with its author, and those of a
-  `reuse`. Those go into nodes that it adds, and only a linked one's may come from older nodes.
+  true at that moment, and is the first that applies in the order that NOTES.md gives.
+- **No wire appears unasked.** A new wire is the one that was sent, a twin of one that was sent or
+  chosen, or part of a `reuse`. A twin has the same author. A `reuse` only wires into the nodes that
+  it adds, and only a linked one may wire them from older nodes.
 - **Keeping a wire.** Every wire is either accepted or has a reason. Only a `disconnect` of it or a
   twin, or a `clear_unplaced`, by its author or the tutor, takes it out of the patch. A `disconnect`
   leaves no twin behind. Only the tutor's choice, or the removal of one of its nodes, places it
@@ -189,21 +190,25 @@ Proved, for every patch and every edit (`Patch.apply` and `Patch` in src/patch.s
   goes to the input or output behind it, even if the group has been ungrouped. Over any number of
   edits, a port's name never comes to mean anything else, and no id of a node, a wire or a group is
   used twice. A `set` that's accepted reaches the node that it names.
-- **Renaming.** It's accepted just if the port and its node are there, and the name is one that the
-  port has had, or that the group doesn't remember as another's. That port then has the name, in the
-  same place, and every other port and group is as it was. No other edit renames a port. Each name
-  that has reached a port goes on reaching it while it lasts, and no other port of its group is ever
-  given that name. That a name which no port has had is free is only tested.
+- **Renaming.** The port gets its new name and keeps its place, and every other port and group is as
+  it was. No other edit renames a port. A port's earlier names reach it for as long as it lasts, and
+  never pass to another port of its group.
+- **Which names are free.** A renaming is accepted just if the port and its node are there, and the
+  name isn't taken. A port may always take back a name of its own. A name is taken if the group
+  records it as another port's, or if it has the number of a removed port whose name wasn't kept. So
+  `size_1` can be refused though no port ever had it (see NOTES.md). That no other unused name is
+  taken is only tested.
 - **Nodes and values.** A node belongs to whoever added or copied it, and its author and kind never
   change. `add_node` gives it the kind and values that were sent. After that, an input's value only
   changes by a `set` that names it, or by a plain `set` of a twin, which reaches it just if it isn't
-  the node's own. A `set` makes just the inputs that it names a linked node's own, or shares them.
+  the node's own. A `set` only changes `own` for the node and inputs that it names. What other edits
+  do to `own` is only tested.
 - **How long a port works.** It lasts until its node is removed, or its group is removed or
-  forgotten. Only ungrouping forgets groups. It forgets none if there's room to remember this one
-  with its ports and as many nodes as are in any group at all.
-- **Removing.** A node goes just when its author or the tutor removes it, a twin, a group that it's
-  in, or a group that holds a twin but not that twin's whole linked group. Removing a group takes no
-  group but it and those inside it.
+  forgotten. Only ungrouping forgets groups, and only near the limit: it forgets none while there's
+  room for that group, its ports and every grouped node in the patch.
+- **Removing.** Only a node's author or the tutor can make it go. It goes just when they remove it,
+  one of its twins, or a group that holds either. But removing a whole linked group spares the rest
+  of its family. Removing a group takes no other groups than those inside it.
 - **Showing a patch.** Groups form a tree at most 8 deep, every placed wire has a port on each
   boundary that it crosses, and every port stands for an input or output that exists. The route
   that's found for a wire has its port on each of those boundaries, and no others. Working out a
@@ -215,13 +220,13 @@ Proved, for every patch that's shown (src/view.stet and src/drawing.stet):
   input, if any, and another has none. Any other rival is shown as it was recorded.
 - **Names.** No group shows two ports with the same name, counting inputs and outputs together.
 - **Counts.** No count is refused for being a fraction: computing a node only gives `bad_count` if
-  one of its counts is -0.5 or less, and any count above that and below 1,000.5 is accepted and
-  rounded. Which way a half goes, and that the node then works as if given the whole number, are
-  only tested.
+  one of its counts is -0.5 or less. Any count above that and below 1,000.5 is rounded, though the
+  node's list may still be too long. Which way a half goes, and that the node then works as if given
+  the whole number, are only tested.
 
 Proved, for every route:
-- A saved patch is opened just for its members, and as tutor only for its tutor. The patch or
-  refusal that `access.open` gives someone doesn't depend on any patch where they have no seat.
+- A saved patch only opens in the name of one of its members, and as tutor only in its tutor's. What
+  someone gets by opening a patch doesn't depend on any patch that they aren't a member of.
 - Only members edit a patch, only its tutor creates or deletes it, and only its tutor changes who
   else is in it.
 
@@ -232,8 +237,11 @@ Where the proofs stop:
   library's word for storing rows. They don't cover running out of memory or time.
 - Apart from those on staying in step, they take from src/families.stet what makes a wire inner, and
   two nodes or wires twins. The model checks that.
-- They end at the edit that `Patch.apply` is given, and at the view that's made from its result.
-  That a route passes on the right caller and edit, and saves that result, is only tested.
+- They don't cover what a route passes on. That it opens and edits a patch in its own caller's name,
+  applies the edit that was sent and saves the result is only tested. So is hiding a patch's list of
+  members from outsiders.
+- Of what you're shown, they only cover what's listed under "every patch that's shown". That the
+  nodes, groups, ports and shapes in a reply are the patch's own, in order, is only tested.
 - They say nothing of an edit that panics, which saves nothing. Nor do they say when `add_node`,
   `set`, `disconnect`, `group`, `reuse` or a removal has to be accepted.
 
