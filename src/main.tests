@@ -553,6 +553,45 @@ test "a student's work outlasts their account, and a tutor's patch goes with the
   })
 }
 
+fn expect_has_students(reply: Reply) {
+  expect reply.status() == 409 and reply.text_at("error") == "has_students"
+  expect reply.text_at("message").contains("delete those patches or remove their students first")
+}
+
+test "a tutor can't delete their account until their last student has gone" with scenarios {
+  with_server(() => {
+    shop = open_workshop()
+    shop.add_nodes(["circle"])
+    expect_has_students(shop.tess.delete("/me"))
+    expect shop.tess.get(shop.path).status() == 200
+    expect shop.ann.get(shop.path).int_at("shapes.size") == 1
+    kill()
+    start([])
+    expect shop.ann.get(shop.path).int_at("shapes.size") == 1
+
+    expect shop.bo.delete("/me").status() == 204
+    expect_has_students(shop.tess.delete("/me"))
+    expect shop.tess.delete(add_student(shop.tess, shop.path, "ann")).status() == 204
+    expect shop.tess.delete("/me").status() == 204
+    expect shop.tess.get(shop.path).status() == 401
+  })
+}
+
+test "a tutor who's refused keeps even their patches that have no students" with scenarios {
+  with_server(() => {
+    Workshop { path, tess, .. } = open_workshop()
+    expect tess.post("/patches", `{"title":"Alone"}`).status() == 201
+    expect_has_students(tess.delete("/me"))
+
+    // By now she'd need her password, but it wouldn't help.
+    wait(day)
+    expect_has_students(tess.delete("/me"))
+    expect tess.get("/patches").int_at("patches.size") == 2
+    expect tess.delete(path).status() == 204
+    expect log_in("tess").delete("/me").status() == 204
+  })
+}
+
 fn set_up_workshop(name: Str) -> Customer {
   (tutor, spare) = (sign_up(name), log_in(name))
   (student, leaver) = (sign_up("{name}_student"), sign_up("{name}_leaver"))
