@@ -592,6 +592,29 @@ test "a tutor who's refused keeps even their patches that have no students" with
   })
 }
 
+test "whoever comes and goes at once, a tutor's account only goes if no student is left"
+    with scenarios {
+  with_server(() => {
+    Workshop { path, tess, ann, bo } = open_workshop()
+    (eve, seat) = (sign_up("eve"), add_student(tess, path, "bo"))
+    replies = simulate(only: [], () => tasks.map_index(4, i => match i {
+      0 => ann.delete("/me")
+      1 => bo.delete(seat)
+      2 => tess.delete("/me")
+      else => tess.post("{path}/members", `{"name":"eve"}`)
+    }))
+
+    wait(1s)
+    expect replies[0].status() == 204 and replies[1].status() == 204
+    if replies[2].status() == 204 {
+      expect replies[3].status() == 401 and eve.get(path).status() == 404
+    } else {
+      expect_has_students(replies[2])
+      expect replies[3].status() == 200 and eve.get(path).status() == 200
+    }
+  })
+}
+
 fn set_up_workshop(name: Str) -> Customer {
   (tutor, spare) = (sign_up(name), log_in(name))
   (student, leaver) = (sign_up("{name}_student"), sign_up("{name}_leaver"))

@@ -1,4 +1,5 @@
 // The stored data, and the rules that every change to it has to pass.
+import server/members { Members }
 import server/private_rows { Private }
 import server/saved_state { Tx }
 import server/store
@@ -49,6 +50,14 @@ fn State.is_tutor(self, patch_id: Str, member_id: Str) -> Bool {
   @patches.read(patch_id, row => row.owner == member_id) == true
 }
 
+// Whether a patch has a member other than its tutor. A seat outlasts a deleted account for a
+// moment, and doesn't count then.
+fn State.has_students(self, patch_id: Str, accounts: Members) -> Bool {
+  @seats.all().under(patch_id).keys().any(((_, member)) => {
+    not @is_tutor(patch_id, member) and accounts.get(member) is not none
+  })
+}
+
 pub State is saved_state.Stored {
   keeps_members = true
 
@@ -72,6 +81,13 @@ pub State is saved_state.Stored {
 
     kept_only_tutor = tx.keeps_rule("only the tutor seats or removes someone else", only_tutor)
     proved require kept_only_tutor
+
+    has_account = tx.members.get(tx.user_id) is not none
+    spares_students = has_account or patches.all_changes(before.patches, (id, _, now) => {
+      now is not none or not before.has_students(id, tx.members)
+    })
+
+    tx.guard_rule("deleting an account deletes no patch that has another member", spares_students)
 
     tx.guard_rule(
       "a tutor's patches are within the quota",

@@ -66,3 +66,28 @@ test "a removed member's patches and seats are deleted, and nobody else's are" {
   expect state.patches.all().keys() == ["eve"]
   expect state.seats.all().keys() == [("eve", "eve")]
 }
+
+fn add_account(edit tx: Tx, name: Str) -> Text {
+  members.add_account(edit tx, name, members.no_password(), database).id
+}
+
+// Tess, whose account has been deleted, tutors the patch "shared" with Ann in it, and the patch
+// "alone" with a seat that has outlasted its account.
+fn after_tess_has_left(edit tx: Tx) -> State {
+  var state = State {}
+  for (id, student) in [("shared", add_account(edit tx, "ann")), ("alone", Text("gone"))] {
+    put_patch(edit state, id, "tess", "A")
+    for member in [Text("tess"), student] { state.seats.put((id, member), Seat {}) }
+  }
+
+  state
+}
+
+test "a patch only goes with its tutor's account if it has no other member" {
+  var tx = saved_state.fake_tx("tess", Moment.epoch())
+  (before, id) = (after_tess_has_left(edit tx), each("shared", "alone"))
+  var after = copy before
+  after.remove_patch(id)
+  saved_state.run_rules(before, after, edit tx)
+  expect (tx.broken_rule is none) == (id == "alone")
+}
