@@ -29,6 +29,7 @@
 16. Unlinking never changes my drawing.
 17. Renaming a port never changes my drawing, and never places or unplaces a wire.
 18. No group shows two ports with the same name.
+19. Deleting an account never deletes a patch that has another member.
 
 ## Other rules
 - Anyone may join, and any member may create a patch. A patch's creator is its tutor.
@@ -50,8 +51,9 @@
 - A wire that leaves a group, with another that comes back, is no loop in itself. It's only one if a
   node would depend on its own output.
 - A tutor adds any member by name, without asking them. A student may leave, and the tutor may not.
-- Deleting an account deletes the patches that it tutored. A student's nodes and wires stay when
-  they go, and only the tutor can then remove them.
+- A tutor who has students gets `has_students` before any password is checked. A student who has
+  deleted their account no longer counts.
+- A student's nodes and wires stay when they go, and only the tutor can then remove them.
 - If two people set the same input's value, the later one stands, unless it's a twin's `set` and the
   input is the node's own.
 - An edit's reply has the patch as it is just afterward, which may include others' newer edits.

@@ -33,7 +33,7 @@ The group gains the port `center_1`, and the wire has `"via":[{"group":1,"port":
 | Route | What it does |
 |-|-|
 | `POST /join`, `POST /login` | Takes `name` and `password`, and returns a `token` |
-| `POST /logout`, `DELETE /me` | Ends the session, or deletes the account |
+| `POST /logout`, `DELETE /me` | Ends the session, or deletes the account and the patches that it tutors |
 | `GET /kinds` | Lists the kinds of node, with their inputs, defaults and output. It needs no token |
 | `POST /patches` | Creates a patch with a `title`. You're its tutor |
 | `GET /patches` | Lists your patches. For more, pass its `next` as `?from=` |
@@ -47,6 +47,9 @@ The group gains the port `center_1`, and the wire has `"via":[{"group":1,"port":
 A refusal is `{"error": code, "message": text}`. Send an `idempotency-key` header with a write, so
 that it's safe to retry. An edit that's saved gets 200 and its `result`. The `patch` is left out if
 you can no longer open it, or the server is too busy to draw it.
+
+While you tutor a patch that has another member, `DELETE /me` gets 409 `has_students` and changes
+nothing. Delete those patches or remove their students first.
 
 ## Edits
 
@@ -245,10 +248,11 @@ Where the proofs stop:
 - They say nothing of an edit that panics, which saves nothing. Nor do they say when `add_node`,
   `set`, `disconnect`, `group`, `reuse` or a removal has to be accepted.
 
-Checked at run time: the quotas on patches and members, on every change. The store also tests the
-rules about a single patch's wires, groups and ports each time that it saves one or reads one back,
-but not that its families are in step. That each twin or copy of a wire can be placed is checked on
-every call, and an edit would panic and save nothing if one couldn't.
+Checked at run time, on every change: the quotas on patches and members, and that deleting an
+account deletes no patch that has another member. The store also tests the rules about a single
+patch's wires, groups and ports each time that it saves one or reads one back, but not that its
+families are in step. That each twin or copy of a wire can be placed is checked on every call, and
+an edit would panic and save nothing if one couldn't.
 
 Only tested:
 - Which edits are refused, and why. What a new group takes in, where a late edit's node or group
@@ -265,5 +269,6 @@ Only tested:
   an output is tried with negative zeros.
 - The JSON and SVG that are sent, including `via`, the reasons that have no rival, and the pages of
   `GET /patches`.
+- Who counts as a patch's other member, and that their tutor gets `has_students`, even in a race.
 - That no whole reply tells an outsider of a patch, and that no acknowledged edit is lost to a race,
   a crash or a failing disk.

@@ -1,7 +1,8 @@
 // Signing up, logging in and leaving.
+import error
 import server/account
 import server/http { Anyone, NoLimit, Request, Response, SignedIn }
-import server/members
+import server/members { Members }
 import server/verbs { Verbs }
 import ./state { database, State }
 
@@ -34,5 +35,24 @@ fn log_out(caller: SignedIn<Text>, request: Request) -> Response {
 // Ten minutes after logging in, a member has to send their password to do this.
 fn leave(caller: SignedIn<Text>, request: Request) -> Response {
   password = account.password_if_sent(request)
-  members.delete_account(request, caller, password, database, password_grace: 600s)
+
+  // This is tested first so that nobody is asked for their password in vain, and again in the
+  // change, since a student may have been added meanwhile.
+  require_no_students(database.state(), caller.id, database.members())
+  members.confirm_caller(request, caller, password, database, grace: 600s)
+  database.write(request, caller, (state, tx) => {
+    require_no_students(state, tx.user_id, tx.members)
+    members.remove_account(edit tx, tx.user_id, members.as_self(), database)
+    http.empty(204)
+  })
+}
+
+fn require_no_students(state: State, member_id: Str, accounts: Members) {
+  tutored = state.patches.all_with_key(it => it.tutor, member_id).keys()
+  if tutored.any(id => state.has_students(id, accounts)) {
+    fail error.conflict(
+      "you tutor patches that have students, so delete those patches or remove their students first",
+      code: "has_students",
+    )
+  }
 }

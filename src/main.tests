@@ -536,7 +536,7 @@ test "an outsider can't make any sort of edit" with scenarios {
   })
 }
 
-test "a student's work outlasts their account, and a tutor's patch goes with theirs"
+test "a student's work outlasts their account, and the last doesn't hold up their tutor"
     with scenarios {
   with_server(() => {
     shop = open_workshop()
@@ -546,10 +546,10 @@ test "a student's work outlasts their account, and a tutor's patch goes with the
     expect shop.bo.get(shop.path).int_at("shapes.size") == 1
     expect shop.bo.get("{shop.path}/members").int_at("members.size") == 2
 
-    expect shop.tess.call("DELETE", "/me", `{"password":"tess password"}`).status() == 204
-    wait(10m)
-    expect shop.bo.get(shop.path).status() == 404
-    expect shop.bo.get("/patches").int_at("patches.size") == 0
+    expect_has_students(shop.tess.call("DELETE", "/me", `{"password":"tess password"}`))
+    tess = log_in("tess")
+    expect log_in("bo").delete("/me").status() == 204
+    expect tess.delete("/me").status() == 204
   })
 }
 
@@ -665,6 +665,7 @@ test "an old session needs the password to delete the account" with scenarios {
     ann = sign_up("ann")
     wait(day)
     expect ann.delete("/me").status() == 403
+    expect ann.call("DELETE", "/me", `{"password":"not her password"}`).status() == 403
     expect ann.call("DELETE", "/me", `{"password":"ann password"}`).status() == 204
   })
 }

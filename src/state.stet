@@ -38,11 +38,15 @@ pub fn State.remove_patch(edit self, id: Str) {
   _ = @seats.remove_range(:under(id))
 }
 
-// Deletes a removed member's seats, and the patches that they tutored. The library calls it as that
-// member.
+// Deletes a removed member's seats, and the patches that they tutored alone. The library calls it
+// as that member. They only have others if an older build let them go, and stopped before it got
+// here.
 pub fn State.remove_member(edit self, edit tx: Tx, _member_id: Str) {
   State { patches: _, seats: _ } = self  // A new table won't compile until it's listed here.
-  for id in @patches.all_with_key(it => it.tutor, tx.user_id).keys() { @remove_patch(id) }
+  for id in @patches.all_with_key(it => it.tutor, tx.user_id).keys() {
+    if not @has_students(id, tx.members) { @remove_patch(id) }
+  }
+
   for key in @seats.all_with_key(it => it.member, tx.user_id).keys() { @seats.remove(key) }
 }
 
@@ -52,7 +56,7 @@ fn State.is_tutor(self, patch_id: Str, member_id: Str) -> Bool {
 
 // Whether a patch has a member other than its tutor. A seat outlasts a deleted account for a
 // moment, and doesn't count then.
-fn State.has_students(self, patch_id: Str, accounts: Members) -> Bool {
+pub fn State.has_students(self, patch_id: Str, accounts: Members) -> Bool {
   @seats.all().under(patch_id).keys().any(((_, member)) => {
     not @is_tutor(patch_id, member) and accounts.get(member) is not none
   })

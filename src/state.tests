@@ -91,3 +91,11 @@ test "a patch only goes with its tutor's account if it has no other member" {
   saved_state.run_rules(before, after, edit tx)
   expect (tx.broken_rule is none) == (id == "alone")
 }
+
+test "clearing up after a tutor spares a patch that has another member" {
+  var tx = saved_state.fake_tx("tess", Moment.epoch())
+  var state = after_tess_has_left(edit tx)
+  state.remove_member(edit tx, "tess")
+  expect state.patches.all().keys() == ["shared"]
+  expect state.seats.all().keys() is [("shared", student)] and student != "tess"
+}
