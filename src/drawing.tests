@@ -275,6 +275,48 @@ test "a negative size spoils all of its node's shapes" {
   expect draw(circuit) == Drawing { faults: [NodeFault { node: dots, reason: :negative_size }] }
 }
 
+// Each shape's radius, size or width.
+fn Drawing.sizes(self) -> List<F64> {
+  @shapes.map(shape => match shape {
+    :circle(circle) => F64(circle.radius)
+    :square(square) => F64(square.size)
+    :line(line) => F64(line.width)
+  })
+}
+
+// The drawing of a shape, which is node 1, with a range on one of its inputs.
+fn draw_range(kind: Kind, input: Str, count: Int, start: F64, step: F64) -> Drawing {
+  var circuit = Circuit()
+  drawn = circuit.add(kind)
+  sizes = circuit.add(:range, [("count", F64(count)), ("start", start), ("step", step)])
+  circuit.wire(sizes, drawn, input)
+  draw(circuit)
+}
+
+const first_is_negative = Drawing { faults: [NodeFault { node: 1, reason: :negative_size }] }
+
+test "a pattern that shrinks to zero is drawn, and one that goes a step further isn't" {
+  (kind, input, count, start, step) = each(
+    (Kind.circle, "radius", 51, 55.0, -1.1),
+    (Kind.line, "width", 7, 0.6, -0.1),
+    (Kind.square, "size", 25, 2.4, -0.1),
+  )
+
+  drawn = draw_range(kind, input, count, start, step)
+  expect drawn.faults == [] and drawn.shapes.size == count and drawn.sizes().last() == 0
+  expect draw_range(kind, input, count + 1, start, step) == first_is_negative
+}
+
+test "a radius that follows a sine down to zero is drawn" {
+  var circuit = Circuit()
+  (sine, product) = (circuit.add(:sine), circuit.add(:multiply, [("a", -40)]))
+  circuit.wire(circuit.add(:range, [("count", 7), ("start", 180), ("step", 30)]), sine, "angle")
+  circuit.wire(sine, product, "b")
+  circuit.wire(product, circuit.add(:circle), "radius")
+  expect draw(circuit).faults == []
+  expect circuit.radii().map(radius => "{radius.round()}").join(" ") == "0 20 35 40 35 20 0"
+}
+
 test "a drawing has at most 10,000 shapes" {
   var circuit = Circuit()
   sizes = circuit.add(:range, [("count", 1000)])

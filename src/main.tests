@@ -147,6 +147,20 @@ test "an edit returns the merged graph and its shapes, and they survive a crash"
   })
 }
 
+test "a radius just below zero is drawn as 0, and shown as it was sent" with scenarios {
+  with_server(() => {
+    shop = open_workshop()
+    shop.add_nodes(["circle"])
+    drawn = shop.send(shop.ann, `{"op":"set","node":1,"values":{"radius":{"number":-0.0000001}}}`)
+    expect drawn.json_at("patch.faults") == "[]" and drawn.json_at("patch.shapes.0.radius") == "0"
+    expect drawn.json_at("patch.nodes.0.values.radius.number").to_float() == -0.0000001
+    expect shop.bo.get("{shop.path}/drawing.svg").contains(`r="0"`)
+
+    lower = shop.send(shop.ann, `{"op":"set","node":1,"values":{"radius":{"number":-0.00001}}}`)
+    expect lower.json_at("patch.faults") == `[{"node":1,"reason":"negative_size"}]`
+  })
+}
+
 test "a refused edit says why, and changes nothing" with scenarios {
   with_server(() => {
     shop = open_workshop()
