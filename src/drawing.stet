@@ -12,10 +12,12 @@ import ./values { Number, Point, Value }
 const max_list = 1_000
 const max_shapes = 10_000
 
+pub type Length = Number where it >= 0
+
 pub type Shape = circle(Circle) | square(Square) | line(Line)
-pub data Circle { node: NodeId, center: Point, radius: Number, color: Color }
-pub data Square { node: NodeId, center: Point, size: Number, angle: Number, color: Color }
-pub data Line { node: NodeId, from: Point, to: Point, width: Number, color: Color }
+pub data Circle { node: NodeId, center: Point, radius: Length, color: Color }
+pub data Square { node: NodeId, center: Point, size: Length, angle: Number, color: Color }
+pub data Line { node: NodeId, from: Point, to: Point, width: Length, color: Color }
 pub Shape is Json { tag = :member("shape") }
 
 // Why a node gave nothing. The nodes that it feeds give nothing either, and the rest are drawn.
@@ -199,9 +201,28 @@ fn compute(kind: Kind, args: [Value], edit output: List<Value>) {
   }
 }
 
+spec fn Shape.length(self) -> F64 {
+  match self {
+    :circle(circle) => circle.radius
+    :square(square) => square.size
+    :line(line) => line.width
+  }
+}
+
 fn shape(node: NodeId, kind: Kind, args: [Value]) -> Shape {
   proved require are_args_of(kind, args) and kinds.output_type(kind) is none
   claim never panics
+
+  // A shape is refused just if its size is a millionth or more below zero. Otherwise it has that
+  // size, or 0 if that's more.
+  claim any at, input in kinds.inputs(kind) {
+    input.name is "radius" | "size" | "width"
+      and args.get(at) is some(:number(size))
+      and succeeds == (size > -0.000001)
+      and if succeeds {
+        result.length() == if size > 0 { size } else { 0 }
+      }
+  }
 
   match (kind, args) {
     (:circle, [:point(center), :number(radius), :color(color)]) =>
@@ -228,7 +249,7 @@ fn count_of(count: Number) -> Int {
   whole.to_int(0, max_list) else fail Fault.list_too_long
 }
 
-fn size_of(size: Number) -> Number {
+fn size_of(size: Number) -> Length {
   if size < 0 { fail Fault.negative_size } else { size }
 }
 

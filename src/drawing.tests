@@ -307,6 +307,25 @@ test "a pattern that shrinks to zero is drawn, and one that goes a step further 
   expect draw_range(kind, input, count + 1, start, step) == first_is_negative
 }
 
+test "every pattern that steps down to exactly zero is drawn" {
+  for tenths in 1..=50 {
+    for steps in 1..=50 {
+      drawn = draw_range(:circle, "radius", steps + 1, F64(tenths * steps) / 10, F64(-tenths) / 10)
+      expect drawn.shapes.size == steps + 1
+    }
+  }
+}
+
+test "a size is drawn as 0 until it's a millionth below, and never as a negative zero" {
+  (kind, input) = each((Kind.circle, "radius"), (Kind.square, "size"), (Kind.line, "width"))
+  for size in [-0.0, -5e-324, -0.000000999999] {
+    expect draw_range(kind, input, 1, size, -1).sizes().map(it => it.bits()) == [0]
+  }
+
+  expect draw_range(kind, input, 1, -0.000001, 0) == first_is_negative
+  expect draw_range(kind, input, 1, 0.0000001, 0).sizes() == [0.0000001]
+}
+
 test "a radius that follows a sine down to zero is drawn" {
   var circuit = Circuit()
   (sine, product) = (circuit.add(:sine), circuit.add(:multiply, [("a", -40)]))
