@@ -30,6 +30,8 @@
 17. Renaming a port never changes my drawing, and never places or unplaces a wire.
 18. No group shows two ports with the same name.
 19. Deleting an account never deletes a patch that has another member.
+20. No shape is drawn with a negative size, and none is refused for being less than a millionth
+    below zero.
 
 ## Other rules
 - Anyone may join, and any member may create a patch. A patch's creator is its tutor.

@@ -88,6 +88,9 @@ start over. Angles are in degrees. Saturation, lightness and a mix's amount are 
 node that can't be computed gives nothing, and is listed in `faults` as `bad_count`,
 `list_too_long`, `overflow`, `negative_size` or `too_many_shapes`.
 
+A circle's `radius`, a `size` or a `width` that's less than a millionth below zero, typed or
+computed, is drawn as 0. Anything lower is `negative_size`.
+
 A count (`count`, `columns` or `rows`) is rounded to the nearest whole number, with halves away from
 zero, and is only a `bad_count` if it's then below zero. A node's `values` show what was sent.
 
@@ -226,6 +229,8 @@ Proved, for every patch that's shown (src/view.stet and src/drawing.stet):
   one of its counts is -0.5 or less. Any count above that and below 1,000.5 is rounded, though the
   node's list may still be too long. Which way a half goes, and that the node then works as if given
   the whole number, are only tested.
+- **Sizes.** No shape is drawn with a negative size. Making a shape fails just if its radius, size
+  or width is a millionth or more below zero, and otherwise it has that size, or 0 if that's more.
 
 Proved, for every route:
 - A saved patch only opens in the name of one of its members, and as tutor only in its tutor's. What

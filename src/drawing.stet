@@ -12,6 +12,9 @@ import ./values { Number, Point, Value }
 const max_list = 1_000
 const max_shapes = 10_000
 
+// Floats seldom land exactly on a number, so a size that's less than this below zero is drawn as 0.
+const margin = 0.000001
+
 pub type Length = Number where it >= 0
 
 pub type Shape = circle(Circle) | square(Square) | line(Line)
@@ -250,7 +253,8 @@ fn count_of(count: Number) -> Int {
 }
 
 fn size_of(size: Number) -> Length {
-  if size < 0 { fail Fault.negative_size } else { size }
+  if size <= -margin { fail Fault.negative_size }
+  if size > 0 { size } else { 0 }
 }
 
 fn finite(x: F64) -> Number { Number.of(x) else fail Fault.overflow }
