@@ -104,10 +104,35 @@ fn ring_of_circles(count: F64) -> Circuit {
 
 test "a ring whose count is 10 × sine(30) has five points" {
   var circuit = ring_of_circles(0)
-  product = circuit.add(:multiply, [("a", 10)])
-  circuit.wire(circuit.add(:sine, [("angle", 30)]), product, "b")
-  circuit.wire(product, 1, "count")
+  circuit.wire_sine(1, "count", 10, 30)
   expect draw(circuit).faults == [] and draw(circuit).shapes.size == 5
+}
+
+fn Circuit.wire_sine(edit self, to: NodeId, input: Str, times: F64, angle: F64) {
+  product = @add(:multiply, [("a", times)])
+  @wire(@add(:sine, [("angle", angle)]), product, "b")
+  @wire(product, to, input)
+}
+
+test "a computed half works as a typed one does" {
+  (times, half) = each((5.0, 2.5), (1.0, 0.5), (-1.0, -0.5))
+  var circuit = ring_of_circles(0)
+  circuit.wire_sine(1, "count", times, 30)
+  expect draw(circuit) == draw(ring_of_circles(half))
+}
+
+test "a count is only taken for a half if it's very close" {
+  expect draw(ring_of_circles(2.4999999)).shapes.size == 3
+  expect draw(ring_of_circles(2.49999)).shapes.size == 2
+}
+
+test "a grid with a computed half for its columns is centered by the rounded number" {
+  var circuit = Circuit()
+  grid = circuit.add(:grid, [("rows", 1), ("spacing", 50)])
+  circuit.wire(grid, circuit.add(:circle), "center")
+  circuit.wire_sine(grid, "columns", 3, 150)
+  centers = draw(circuit).shapes.filter_map(it => if it is :circle(c) { c.center } else { none })
+  expect centers == [Point { x: -25, y: 0 }, Point { x: 25, y: 0 }]
 }
 
 test "a count is rounded before it's checked, with halves going away from zero" {
