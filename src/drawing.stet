@@ -150,7 +150,7 @@ spec fn has_negative_count(kind: Kind, args: [Value]) -> Bool {
   any at, input in kinds.inputs(kind) {
     input.name is "count" | "columns" | "rows"
       and args.get(at) is some(:number(count))
-      and count <= -0.5
+      and count < -0.499999
   }
 }
 
@@ -244,8 +244,15 @@ fn give(edit output: List<Value>, value: Value) {
 }
 
 fn count_of(count: Number) -> Int {
-  claim if -0.5 < count < 1000.5 { succeeds }
-  claim if succeeds { F64(result) == count.round() and 0 <= result <= 1000 }
+  claim succeeds == (-0.499999 <= count <= 1000.499999)
+  claim (fails Fault.bad_count) == (count < -0.499999)
+
+  // Each whole number takes the counts up to a millionth short of the half above it.
+  claim if succeeds {
+    0 <= result <= 1000
+      and count <= F64(result) + 0.499999
+      and (result == 0 or count > F64(result - 1) + 0.499999)
+  }
 
   whole = count.round()
   if whole < 0 { fail Fault.bad_count }

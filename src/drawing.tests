@@ -136,7 +136,7 @@ test "a grid with a computed half for its columns is centered by the rounded num
 }
 
 test "a count is rounded before it's checked, with halves going away from zero" {
-  for (count, whole) in [(3.5, 4), (2.5, 3), (0.49999999999999994, 0), (-0.4, 0), (1000.4, 1000)] {
+  for (count, whole) in [(3.5, 4), (2.5, 3), (0.49999999999999994, 1), (-0.4, 0), (1000.4, 1000)] {
     drawn = draw(ring_of_circles(count))
     expect drawn.faults == [] and drawn.shapes.size == whole
     expect drawn == draw(ring_of_circles(F64(whole)))
@@ -146,11 +146,16 @@ test "a count is rounded before it's checked, with halves going away from zero" 
   expect draw(ring_of_circles(1000.5)).faults == [NodeFault { node: 1, reason: :list_too_long }]
 }
 
-test "every half is rounded up, and the number just below it is rounded down" {
+test "every half is rounded up, as is any count less than a millionth below it, and no other" {
   for whole in 0..1000 {
-    half = F64(whole) + 0.5
-    expect count_of(half) == whole + 1 and count_of(F64.from_bits(half.bits() - 1)) == whole
+    too_low = "{whole}.499999".to_float() else panic("it's a number")
+    expect count_of(F64(whole) + 0.5) == whole + 1 and count_of(too_low) == whole
+    expect count_of(F64.from_bits(too_low.bits() + 1)) == whole + 1
   }
+
+  expect count_of(-0.499999) == 0 and count_of(1000.499999) == 1000
+  expect count_of(-0.4999991) fails :bad_count
+  expect count_of(1000.4999991) fails :list_too_long
 }
 
 test "a grid is centered by its rounded columns and rows" {
@@ -165,16 +170,17 @@ fn output_with(kind: Kind, name: Str, x: F64) -> List<Value> {
 
 // A grid has 5 rows and columns by default, so 200 of either fills a list.
 type WholeCount = Int where 0 <= it <= 200
-type Thousandths = Int where -500 < it < 500
+type Billionths = Int where -500_001_000 < it <= 499_999_000
 
 test "any node works exactly as if its count were the nearest whole number" (
   whole: WholeCount,
-  off: Thousandths,
+  off: Billionths,
 ) {
+  count = F64(whole * 1_000_000_000 + each(off, -500_000_999, 499_999_000)) / 1e9
+  if count < -0.499999 { return }  // It's a `bad_count`.
   for kind in Kind.all {
     for input in kinds.inputs(kind).filter(it => it.name is "count" | "columns" | "rows") {
-      expect output_with(kind, input.name, F64(whole) + F64(off) / 1000)
-        == output_with(kind, input.name, F64(whole))
+      expect output_with(kind, input.name, count) == output_with(kind, input.name, F64(whole))
     }
   }
 }
