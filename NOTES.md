@@ -91,3 +91,5 @@
   can't hold, a half may go down. In a mix that's weighed by opacity, it goes up for the amount as
   written.
 - Equal seeds give the same random numbers, so 0 × -1 is the same seed as 0.
+- A number that's typed exactly a millionth away is outside the margins. So a count of 2.499999 is
+  2, and a radius of -0.000001 is a `negative_size`.

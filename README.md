@@ -92,7 +92,8 @@ A circle's `radius`, a `size` or a `width` that's less than a millionth below ze
 computed, is drawn as 0. Anything lower is `negative_size`.
 
 A count (`count`, `columns` or `rows`) is rounded to the nearest whole number, with halves away from
-zero, and is only a `bad_count` if it's then below zero. A node's `values` show what was sent.
+zero, and is only a `bad_count` if it's then below zero. One that's less than a millionth from a
+half, typed or computed, works as that half does. A node's `values` always show what was sent.
 
 A `mix` weighs each color's red, green and blue by its opacity as well as its share, as CSS does,
 and rounds at the end, with halves going up. So mixing with `transparent` only fades a color. Its
@@ -226,9 +227,9 @@ Proved, for every patch that's shown (src/view.stet and src/drawing.stet):
   input, if any, and another has none. Any other rival is shown as it was recorded.
 - **Names.** No group shows two ports with the same name, counting inputs and outputs together.
 - **Counts.** No count is refused for being a fraction: computing a node only gives `bad_count` if
-  one of its counts is -0.5 or less. Any count above that and below 1,000.5 is rounded, though the
-  node's list may still be too long. Which way a half goes, and that the node then works as if given
-  the whole number, are only tested.
+  one of its counts is below -0.499999. Any count from that to 1,000.499999 is rounded, and goes up
+  just if its fraction is over .499999, though the node's list may still be too long. That the node
+  then works as if given the whole number is only tested.
 - **Sizes.** No shape is drawn with a negative size. Making a shape fails just if its radius, size
   or width is a millionth or more below zero, and otherwise it has that size, or 0 if that's more.
 

@@ -12,8 +12,10 @@ import ./values { Number, Point, Value }
 const max_list = 1_000
 const max_shapes = 10_000
 
-// Floats seldom land exactly on a number, so a size that's less than this below zero is drawn as 0.
+// Floats seldom land exactly on a number. So a size that's less than this below zero is drawn as 0,
+// and a count that's less than this from a half is taken for that half.
 const margin = 0.000001
+const almost_half = 0.5 - margin
 
 pub type Length = Number where it >= 0
 
@@ -254,9 +256,11 @@ fn count_of(count: Number) -> Int {
       and (result == 0 or count > F64(result - 1) + 0.499999)
   }
 
-  whole = count.round()
-  if whole < 0 { fail Fault.bad_count }
-  whole.to_int(0, max_list) else fail Fault.list_too_long
+  if count < -almost_half { fail Fault.bad_count }
+  below = count.floor().to_int(-1, max_list) else fail Fault.list_too_long
+  whole = if count > F64(below) + almost_half { below + 1 } else { below }
+  if whole > max_list { fail Fault.list_too_long }
+  whole
 }
 
 fn size_of(size: Number) -> Length {
