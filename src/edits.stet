@@ -70,4 +70,5 @@ pub table Refusal | status: u16 | message: Literal {
   too_many_groups | 409         | "the patch has too many groups"
   too_many_nodes  | 409         | "the patch has too many nodes"
   too_many_wires  | 409         | "the patch has too many wires, placed or not, so try clear_unplaced"
+  too_many_names  | 409         | "the patch keeps too many port names, and removing groups makes room"
 }

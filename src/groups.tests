@@ -1,6 +1,6 @@
 // Renaming ports, through the edits that clients send and the view that they get back.
 import json
-import ./edits { Edit }
+import ./edits { Edit, NewGroup, OneGroup, RenamePort, Reuse }
 import ./ids { WireId }
 import ./patch { Editor, Patch }
 import ./view { GroupView, PatchView }
@@ -282,3 +282,66 @@ test "copying and removing doesn't grow a group forever, and frees no name" {
   for name in gone + ["center_160"] { expect patch.rename(1, "radius_2", name) fails :name_taken }
   patch.rename(1, "radius_2", "center_3")
 }
+
+// Like `send`, but quick enough for thousands of edits. Returns any group that it makes.
+fn Patch.make(edit self, change: Edit) -> GroupId? { @apply(ann, change).group }
+
+fn renaming(group: GroupId, port: Name, name: Name) -> Edit {
+  :rename_port(RenamePort { group, port, name })
+}
+
+// Group 2 holds group 1, which holds 200 circles. Each has a port for every input, and those of
+// group 2 have been renamed `p1` to `p600`, which makes 1,200 kept names.
+fn named_circles() -> Patch {
+  var patch = Patch("Circles")
+  for kind in ["point", "number", "color"] + List.filled(200, "circle") {
+    _ = patch.make(json.decode<Edit>(add_node(kind)))
+  }
+
+  circles = List.filled_by(200, i => NodeId(i + 4))
+  for circle in circles {
+    for at, input in ["center", "radius", "color"] {
+      _ = patch.make(json.decode<Edit>(connect(node(NodeId(at + 1)), node(circle, input))))
+    }
+  }
+
+  _ = patch.make(:group(NewGroup { name: "inner", nodes: circles }))
+  _ = patch.make(:group(NewGroup { name: "outer", groups: [1] }))
+  for at, port in patch.inputs(2) { _ = patch.make(renaming(2, port, "p{at + 1}")) }
+  patch
+}
+
+// Reuses a group, and removes the copy's inner group. That leaves the copy with just its names.
+fn Patch.add_hollow_copy(edit self, original: GroupId) -> GroupId {
+  group = @make(:reuse(Reuse { group: original })) else panic("it's a group")
+  _ = @make(:remove_group(OneGroup { group: group + 1 }))
+  group
+}
+
+test "a reuse or a renaming may add the 20,000th kept name, and no more" {
+  var patch = named_circles()
+  for _ in 0..31 { _ = patch.add_hollow_copy(2) }
+  expect patch.send(ann, `{"op":"reuse","group":2}`) fails :too_many_names
+
+  for n in 0..200 { _ = patch.make(renaming(2, "p1", "q{n}")) }
+  expect patch.rename(2, "p1", "one more") fails :too_many_names
+  patch.rename(2, "p1", "q7")
+
+  _ = patch.send(ann, `{"op":"remove_group","group":3}`)
+  expect patch.send(ann, `{"op":"reuse","group":2}`) == `{"group":65}`
+}
+
+test "an ungrouped group's kept names count toward what's remembered" {
+  set_time_limit(2m)
+  var patch = named_circles(), copies = List<GroupId>()
+  for _ in 0..300 {
+    group = patch.add_hollow_copy(2)
+    _ = patch.make(:ungroup(OneGroup { group }))
+    copies.push(group)
+  }
+
+  _ = patch.make(:unlink(OneGroup { group: copies[300 - 16] }))
+  expect patch.make(:unlink(OneGroup { group: copies[300 - 17] })) fails :no_such_group
+}
+
+expect "{Refusal.too_many_names.message}".contains("removing groups makes room")
