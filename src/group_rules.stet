@@ -384,11 +384,28 @@ pub spec fn Groups.keeps_all(self, earlier: Groups) -> Bool {
 // Whether this group could be ungrouped within the limit on what's remembered, even if it held
 // every node that's in a group.
 pub spec fn Groups.has_room_to_remember(self, id: GroupId) -> Bool {
-  weight_of(@former) + 1 + @homes.size + (@all.get(id)?.ports.size else 0) <= max_remembered
+  names_and_ports = if @all.get(id) is some(it) { it.kept_names.size + it.ports.size } else { 0 }
+  weight_of(@former) + 1 + @homes.size + names_and_ports <= max_remembered
 }
 
+// Whether what's remembered of ungrouped groups is within its limit.
+pub spec fn Groups.remembers_little(self) -> Bool { weight_of(@former) <= 10_000 }
+
 spec fn weight_of(former: Map<GroupId, Former>) -> Int {
-  former.entry_list().sum(it => 1 + it.value.nodes.size + it.value.group.ports.size)
+  former.entry_list().sum(it => {
+    1 + it.value.nodes.size + it.value.group.ports.size + it.value.group.kept_names.size
+  })
+}
+
+// How many names are kept in all of the groups, including those that are only remembered.
+pub spec fn Groups.total_names(self) -> Int { names_in(@all) + names_in_former(@former) }
+
+spec fn names_in(all: Map<GroupId, Group>) -> Int {
+  all.entry_list().sum(it => it.value.kept_names.size)
+}
+
+spec fn names_in_former(former: Map<GroupId, Former>) -> Int {
+  former.entry_list().sum(it => it.value.group.kept_names.size)
 }
 
 // Whether this end names a group's port that stands for this terminal, by any name that it has had.

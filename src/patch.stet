@@ -100,6 +100,16 @@ pub fn Patch.apply(edit self, editor: Editor, change: Edit) -> Receipt {
     succeeds == (old self).can_rename(rename) and if succeeds { @has_renamed(old self, rename) }
   }
 
+  // No renaming or reuse takes a patch past its limit on kept names, or further past it.
+  claim if change is :rename_port(_) | :reuse(_) {
+    @groups.total_names() <= max(20_000, (old @groups).total_names())
+  }
+
+  // Nor can names pile up in ungrouped groups, since ungrouping leaves only so much remembered.
+  claim if change is :ungroup(one) and (old @groups).all.has(one.group) {
+    @groups.remembers_little()
+  }
+
   // A group only joins a family by a linked reuse. It only leaves by being unlinked, ungrouped or
   // removed, or by being the last.
   claim if succeeds {
