@@ -1,9 +1,10 @@
 # Notes
 
 ## Open questions
-- May a port take a name that another port of its group used to have? For now it gets `name_taken`,
-  since rule 8 forbids it: a late wire to that name would reach the wrong node. So two ports can't
-  swap names, and a group keeps every name that a member has given, without a limit.
+- Should removals be able to pile up kept names past 20,000? A copy remembers its removed ports'
+  automatic names whole, and no removal is refused for them. So reusing a group whose ports were
+  never renamed, and then emptying the copy, still adds a name for each port, in up to 500 groups.
+  That slows every edit until those copies are removed or ungrouped.
 
 ## Rules that must always hold
 1. Grouping or ungrouping nodes never changes my drawing.
@@ -32,6 +33,7 @@
 19. Deleting an account never deletes a patch that has another member.
 20. No shape is drawn with a negative size, and none is refused for being less than a millionth
     below zero.
+21. No renaming or reuse takes a patch past its limit on kept names.
 
 ## Other rules
 - Anyone may join, and any member may create a patch. A patch's creator is its tutor.
@@ -73,14 +75,18 @@
 - A port's earlier names still reach it, in a `connect` or a `rename_port`, and it may take one
   back. If two people rename the same port, the later name stands.
 - A name is taken if another port of that group has it or ever had it, even one whose node has been
-  removed. A copy is a new group, so it has none of its original's earlier names.
+  removed, so two ports can't swap names. A copy is a new group, so it has none of its original's
+  earlier names.
 - A new port's number skips any that would give it a name that's taken.
 - A port whose node has been removed can't be renamed, even in an ungrouped group.
 - Once a group remembers 100 names, it only remembers a removed port's automatic name by its number.
   So it does for ports that were removed before there was renaming. If that's port 1, each name that
-  it could have had is taken, such as `radius_1`, `center_1` and `out_1`.
-- Ungrouped groups are remembered for late edits, up to 10,000 groups, nodes and ports in all, and
-  the oldest are forgotten first. An edit that names a forgotten one is told `no_such_group`.
+  it could have had is taken, such as `radius_1`, `center_1` and `out_1`. A copy remembers those of
+  the ports that it was made with whole, however many there are.
+- An automatic name that a port has taken back counts as a chosen one. When an ungrouped group's
+  node is removed, its ports still count as ports, and add no kept names.
+- Groups are only forgotten when one that's there is ungrouped. If that one comes to over 10,000 by
+  itself, it's forgotten at once, with all the others.
 - A late `reuse` of an ungrouped group copies the nodes that it had, without its inner groups. A
   late `remove_group` is refused.
 - A late `add_node` or `reuse` goes where the ungrouped group's members went. It's told

@@ -101,12 +101,12 @@ opacity goes by the shares alone, and so do two colors of equal opacity, or whos
 zero.
 
 A tutor may have 100 patches. A patch may have 200 members, 500 nodes, 500 groups nested 8 deep,
-2,000 wires counting unplaced ones, 1,000 items in a list and 10,000 shapes. An edit of a patch at
-those limits takes up to about 0.2 s.
+2,000 wires counting unplaced ones, 20,000 kept names (see below), 1,000 items in a list and 10,000
+shapes. An edit of a patch at those limits takes up to about 0.2 s.
 
-A patch remembers its ungrouped groups for late edits, up to 10,000 groups, nodes and ports in all.
-Past that it forgets the oldest, so 20 ungroupings of 500 nodes are enough to forget one. An edit
-that names a forgotten group is told `no_such_group`.
+A patch remembers its ungrouped groups for late edits, up to 10,000 groups, nodes, ports and kept
+names in all. Past that an ungrouping forgets the oldest, so 20 ungroupings of 500 nodes are enough
+to forget one. An edit that names a forgotten group is told `no_such_group`.
 
 ## Renaming a port
 
@@ -123,6 +123,13 @@ A port's earlier names still reach it, so a late wire to `radius_1` goes where i
 port may take one of them back, but no other port of that group can ever have it. The refusals are,
 in order, 404 `no_such_group`, 404 `no_such_port`, and 409 `name_taken` if another of the group's
 inputs or outputs has that name or used to. NOTES.md has the rules for removed ports' names.
+
+A group's *kept names* are the chosen names that its ports show, in a copy too, and the earlier and
+removed ports' names that it remembers whole. Each counts once, so a port's first renaming adds two.
+A patch may have 20,000, in all of its groups, including ungrouped ones that it remembers. A
+`rename_port` or `reuse` that would add any and leave it over that gets 409 `too_many_names`, after
+its other refusals, and removing groups makes room. No other edit is refused for this, so removals
+can take a patch over the limit. One that's over it still opens.
 
 Patches that were saved before there was renaming open with their ports named as they were. A build
 from before then refuses the data that this one saves, so keep a backup if you may go back.
@@ -200,11 +207,14 @@ Proved, for every patch and every edit (`Patch.apply` and `Patch` in src/patch.s
 - **Renaming.** The port gets its new name and keeps its place, and every other port and group is as
   it was. No other edit renames a port. A port's earlier names reach it for as long as it lasts, and
   never pass to another port of its group.
-- **Which names are free.** A renaming is accepted just if the port and its node are there, and the
-  name isn't taken. A port may always take back a name of its own. A name is taken if the group
-  records it as another port's, or if it has the number of a removed port whose name wasn't kept. So
-  `size_1` can be refused though no port ever had it (see NOTES.md). That no other unused name is
-  taken is only tested.
+- **Which names are free.** A renaming is accepted just if the port and its node are there, the name
+  isn't taken, and there's room for any kept names that it adds. A name of the port's own is never
+  taken. A name is taken if the group records it as another port's, or if it has the number of a
+  removed port whose name wasn't kept. So `size_1` can be refused though no port ever had it (see
+  NOTES.md). That no other unused name is taken is only tested.
+- **Kept names.** No renaming or reuse takes a patch past 20,000, or further past it. Ungrouping a
+  group that's there leaves at most 10,000 groups, nodes, ports and kept names remembered. Which
+  names a group keeps, and that a reuse whose names fit isn't refused for them, are only tested.
 - **Nodes and values.** A node belongs to whoever added or copied it, and its author and kind never
   change. `add_node` gives it the kind and values that were sent. After that, an input's value only
   changes by a `set` that names it, or by a plain `set` of a twin, which reaches it just if it isn't
@@ -212,7 +222,7 @@ Proved, for every patch and every edit (`Patch.apply` and `Patch` in src/patch.s
   do to `own` is only tested.
 - **How long a port works.** It lasts until its node is removed, or its group is removed or
   forgotten. Only ungrouping forgets groups, and only near the limit: it forgets none while there's
-  room for that group, its ports and every grouped node in the patch.
+  room for that group, its ports, its kept names and every grouped node in the patch.
 - **Removing.** Only a node's author or the tutor can make it go. It goes just when they remove it,
   one of its twins, or a group that holds either. But removing a whole linked group spares the rest
   of its family. Removing a group takes no other groups than those inside it.

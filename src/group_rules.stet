@@ -83,6 +83,13 @@ pub spec fn Group.is_free_for(self, terminal: Terminal, name: Text) -> Bool {
       and every _, shown in @ports { shown != name })
 }
 
+// How many more names are kept once a terminal's port has been given this one.
+pub spec fn Group.names_added(self, terminal: Terminal, name: Text) -> Int {
+  was = @ports.get(terminal) else return 0
+  if name == was { return 0 }
+  (if @kept_names.has(was) { 0 } else { 1 }) + (if @kept_names.has(name) { 0 } else { 1 })
+}
+
 // Whether one port has been given this name, and the ports are otherwise as they were, in order.
 spec fn Group.has_renamed(self, earlier: Group, terminal: Terminal, name: Text) -> Bool {
   @name == earlier.name
@@ -398,7 +405,19 @@ spec fn weight_of(former: Map<GroupId, Former>) -> Int {
 }
 
 // How many names are kept in all of the groups, including those that are only remembered.
-pub spec fn Groups.total_names(self) -> Int { names_in(@all) + names_in_former(@former) }
+pub spec fn Groups.total_names(self) -> Int {
+  opaque
+  names_in(@all) + names_in_former(@former)
+}
+
+// Whether this many more names would leave them within their limit, or no further past it.
+pub spec fn Groups.has_room_for_names(self, added: Int) -> Bool {
+  added <= 0 or @total_names() + added <= max_kept_names
+}
+
+pub spec fn Groups.keeps_name_limit(self, earlier: Groups) -> Bool {
+  earlier.has_room_for_names(@total_names() - earlier.total_names())
+}
 
 spec fn names_in(all: Map<GroupId, Group>) -> Int {
   all.entry_list().sum(it => it.value.kept_names.size)

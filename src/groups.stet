@@ -12,8 +12,12 @@ import ./kinds
 const max_groups = 500
 const max_depth_of_groups = 8
 
-// How much is remembered of ungrouped groups, counting one for each group, node and port.
+// How much is remembered of ungrouped groups, counting one for each group, node, port and kept
+// name.
 const max_remembered = 10_000
+
+// How many kept names a renaming or a reuse may leave in a patch.
+const max_kept_names = 20_000
 
 // Past this many kept names, a removed port's is only remembered by its number where that's enough,
 // so that adding and removing nodes can't grow a group forever.
@@ -59,7 +63,7 @@ pub fn Group.port_named(self, name: Str) -> Terminal? {
 fn Group.open_port(edit self, terminal: Terminal) {
   proved require @is_well_named() and not @ports.has(terminal)
   claim @is_well_named() and @follows(old self) and @parent == old @parent
-  claim @ports.has(terminal)
+  claim @ports.has(terminal) and identical(@kept_names, old @kept_names)
   claim every other: Terminal {
     other == terminal or @ports.get(other) == (old @ports).get(other)
   }
@@ -127,6 +131,10 @@ fn Group.rename_port(edit self, terminal: Terminal, name: Name) {
   proved require @is_well_named() and @ports.has(terminal)
   claim succeeds == (old self).is_free_for(terminal, name)
   claim if succeeds { @has_renamed(old self, terminal, name) }
+  claim if succeeds {
+    @kept_names.size == (old @kept_names).size + (old self).names_added(terminal, name)
+  }
+
   claim if fails or (old @ports).get(terminal) == name { identical(self, old self) }
   claim @is_well_named() and @follows(old self)
 
@@ -158,7 +166,7 @@ fn could_be_made(name: Str) -> Bool {
 // A group as it was when it was ungrouped, with all the nodes that were in it at any depth.
 data Former { group: Group, nodes: List<NodeId> }
 
-fn Former.weight(self) -> Int { 1 + @nodes.size + @group.ports.size }
+fn Former.weight(self) -> Int { 1 + @nodes.size + @group.ports.size + @group.kept_names.size }
 
 pub type Groups {
   pub readonly all: Map<GroupId, Group> = Map(),
@@ -282,6 +290,22 @@ pub fn Groups.redirect(self, end: End) -> End {
   End { node: terminal.node, port: terminal.port }
 }
 
+// How many names are kept in all of the groups, including those that are only remembered.
+pub fn Groups.count_names(self) -> Int {
+  claim result == @total_names()
+
+  @all.map((_, group) => group.kept_names.size).sum()
+    + @former.map((_, former) => former.group.kept_names.size).sum()
+}
+
+// Refuses a change that has added kept names and left too many. Other edits aren't put to this
+// test, so `earlier` may be over the limit already.
+pub fn Groups.check_names(self, earlier: Groups) {
+  claim succeeds == @keeps_name_limit(earlier)
+
+  if @count_names() > max(max_kept_names, earlier.count_names()) { fail Refusal.too_many_names }
+}
+
 // Renames a terminal's port in one group, which may have been ungrouped.
 pub fn Groups.rename_port(edit self, id: GroupId, terminal: Terminal, name: Name) {
   proved require @find(id) is some(group) and group.ports.has(terminal)
@@ -289,6 +313,10 @@ pub fn Groups.rename_port(edit self, id: GroupId, terminal: Terminal, name: Name
     and succeeds == was.is_free_for(terminal, name)
     and if fails or was.ports.get(terminal) == name { identical(self, old self) }
   claim if succeeds { @has_renamed(old self, id, terminal, name) }
+  claim if succeeds and (old self).find(id) is some(was) {
+    @total_names() == (old self).total_names() + was.names_added(terminal, name)
+  }
+
   claim @keeps_places(old self) and @keeps_groups(old self)
   claim @keeps_routes(old self, _ => false) and @names_nothing_new(old self)
 
@@ -371,6 +399,7 @@ pub fn Groups.open_ports(edit self, link: Link) {
   claim @keeps_places(old self)
   claim @keeps_all(old self)
   claim @is_routed(link) and @keeps_routes(old self, _ => false)
+  claim @total_names() == (old self).total_names()
   claim every node: NodeId { @lists(node) == (old self).lists(node) }
   claim every terminal: Terminal {
     if @offers(terminal) {
@@ -380,6 +409,7 @@ pub fn Groups.open_ports(edit self, link: Link) {
 
   crossings = @crossings(link)
   for at, (id, terminal) in crossings {
+    invariant names_in(@all) == names_in(old @all)
     invariant every other, group in @all {
       (old @all).get(other) is some(was) and every made, _ in group.ports {
         was.ports.has(made) or made == link.from or made == link.to
@@ -432,6 +462,7 @@ pub fn Groups.add_node(edit self, node: NodeId, group: GroupId) {
 // Puts new nodes directly in a group that's there.
 pub fn Groups.add_nodes(edit self, nodes: [NodeId], group: GroupId) {
   require @all.has(group)
+  claim @total_names() == (old self).total_names()
   claim identical(@all, old @all) and @keeps_all(old self)
   claim @keeps_routes(old self, node => nodes.has(node))
   claim @has_put(old self, nodes, (old self).path_to(group))
@@ -690,6 +721,7 @@ pub fn Groups.unfold(edit self, id: GroupId) {
   claim every other, _ in old @all { other == id or @all.has(other) }
   claim @keeps_layout(old self)
   claim if (old self).has_room_to_remember(id) { @keeps_groups(old self) }
+  claim if (old @all).has(id) { @remembers_little() }
   claim @keeps_routes(old self, _ => false)
 
   claim @names_nothing_new(old self)
@@ -739,20 +771,23 @@ fn Groups.remember(edit self, id: GroupId, take newest: Former) {
   }
 
   claim if not (old @former).has(id)
-      and weight_of(old @former) + 1 + (old newest).nodes.size + (old newest).group.ports.size
-        <= max_remembered {
+      and weight_of(old @former) + (old newest).weight() <= max_remembered {
     @former.has(id) and every other, _ in old @former { @former.has(other) }
   }
+
+  claim @remembers_little()
 
   @former[id] = newest
   var weight = @former.map((_, former) => former.weight()).sum()
   prove weight == weight_of(@former)
   if weight <= max_remembered { return }
-  @former.retain((_, former) => {
-    if weight <= max_remembered { return true }
-    weight -= former.weight()
-    false
-  })
+  remembered = replace(edit @former, Map())
+  for other, former in remembered {
+    invariant weight >= weight_of(@former) + _rest.entry_list().sum(it => it.value.weight())
+    invariant @former.is_empty() or weight <= max_remembered
+
+    if weight > max_remembered { weight -= former.weight() } else { @former[other] = former }
+  }
 }
 
 // Adds a copy of a group beside it, with the same ports and inner groups. `new_nodes` has the id

@@ -345,3 +345,71 @@ test "an ungrouped group's kept names count toward what's remembered" {
 }
 
 expect "{Refusal.too_many_names.message}".contains("removing groups makes room")
+
+// Adds names to a port until the patch has this much room for more.
+fn Patch.leave_room(edit self, group: GroupId, port: Name, room: Int) {
+  while 20_000 - @groups.count_names() > room { _ = @make(renaming(group, port, "r{@revision}")) }
+}
+
+// As `named_circles`, with 31 hollow copies, and room for this many more names.
+fn crowded_circles(room: Int) -> Patch {
+  var patch = named_circles()
+  for _ in 0..31 { _ = patch.add_hollow_copy(2) }
+  patch.leave_room(2, "p1", room)
+  patch
+}
+
+test "a port's first renaming needs room for two names, and its other refusals come first" {
+  var patch = crowded_circles(1)
+  expect patch.rename(1, "center_1", "spread") fails :too_many_names
+  patch.rename(1, "center_1", "center_1")
+  patch.rename(2, "p2", "last")
+  expect patch.rename(2, "p2", "p3") fails :name_taken
+  expect patch.rename(2, "p601", "new") fails :no_such_port
+
+  _ = patch.send(ann, `{"op":"reuse","group":1}`)
+  expect patch.send(ann, `{"op":"reuse","group":2}`) fails :too_many_nodes
+}
+
+test "a reuse needs room for its inner groups' names, and a late one only for those that it copies" {
+  var patch = crowded_circles(0)
+  _ = patch.send(ann, `{"op":"remove_group","group":3}`)
+  _ = patch.send(ann, `{"op":"group","name":"one","nodes":[4]}`)
+  patch.rename(65, "center_1", "spread")
+  _ = patch.send(ann, `{"op":"remove_group","group":5}`)
+  patch.leave_room(2, "p1", 600)
+  expect patch.send(ann, `{"op":"reuse","group":2}`) fails :too_many_names
+
+  // Its names still count once it's ungrouped.
+  _ = patch.send(ann, `{"op":"ungroup","group":2}`)
+  patch.leave_room(2, "p1", 597)
+  expect patch.send(ann, `{"op":"reuse","group":2}`) fails :too_many_names
+  _ = patch.send(ann, `{"op":"remove_node","node":5}`)
+  _ = patch.send(ann, `{"op":"remove_group","group":7}`)
+  patch.leave_room(2, "p1", 597)
+  _ = patch.send(ann, `{"op":"reuse","group":2}`)
+  expect patch.groups.count_names() == 20_000
+}
+
+test "a patch that's past the limit on kept names takes any edit that needn't be refused" {
+  var patch = crowded_circles(0)
+
+  // This copy has no chosen names, but it keeps those of its removed ports.
+  _ = patch.send(ann, `{"op":"reuse","group":1}`)
+  _ = patch.send(ann, `{"op":"remove_node","node":6404}`)
+  expect patch.groups.all[65].kept_names.size == 3
+  _ = patch.send(ann, `{"op":"remove_node","node":4}`)
+  _ = patch.send(ann, `{"op":"group","name":"one","nodes":[5]}`)
+  _ = patch.send(ann, `{"op":"reuse","group":66,"linked":true}`)
+  patch.rename(2, "p4", "center_4")
+  expect patch.rename(2, "p4", "new") fails :too_many_names
+}
+
+test "a group that's too much to remember is forgotten as it's ungrouped" {
+  names = each(9_999, 10_000)
+  kept_names = Map.of(List.filled_by(names, n => n), n => ("{n}", Terminal { node: 1, port: "a" }))
+  all = Map.of_pairs([(GroupId(1), Group { name: "g", parent: none, kept_names })])
+  var groups = Groups { all, last_group: 1 }
+  groups.unfold(1)
+  expect (groups.find(1) is none) == (names == 10_000)
+}

@@ -95,7 +95,7 @@ pub fn Patch.apply(edit self, editor: Editor, change: Edit) -> Receipt {
       }
   }
 
-  // A port can be renamed just if its new name is free, and no other port changes.
+  // A port can be renamed just if its new name is free and fits, and no other port changes.
   claim if change is :rename_port(rename) {
     succeeds == (old self).can_rename(rename) and if succeeds { @has_renamed(old self, rename) }
   }
@@ -368,6 +368,7 @@ fn Patch.times_added(self, linked: GroupId?) -> Int {
 fn Patch.add_twins(edit self, editor: Editor, nodes: [NodeId], linked: GroupId) {
   proved require every node in nodes { @circuit.nodes.has(node) }
   claim if (old @families).awaits(nodes, linked, old @circuit, old @groups) { @is_in_step() }
+  claim @groups.total_names() == (old @groups).total_names()
   claim identical(@families.groups, old @families.groups)
   claim @has_only_added(old self, editor) and identical(@circuit.links, old @circuit.links)
   claim every id, member in @families.nodes {
@@ -385,6 +386,7 @@ fn Patch.add_twins(edit self, editor: Editor, nodes: [NodeId], linked: GroupId) 
   relatives = @families.relatives(linked)
   for at, group in relatives {
     invariant identical(@families.groups, old @families.groups)
+    invariant @groups.total_names() == (old @groups).total_names()
     invariant if was_ready {
       @families.is_adding(nodes, linked, [linked] + relatives[..at], @circuit)
         and @families.matches(@groups)
@@ -419,6 +421,7 @@ fn Patch.add_twins(edit self, editor: Editor, nodes: [NodeId], linked: GroupId) 
 fn Patch.add_twins_in(edit self, editor: Editor, nodes: [NodeId], group: GroupId) {
   proved require every node in nodes { @circuit.nodes.has(node) }
   claim @has_twins_in(old self, group, (old self).next_ids(nodes))
+  claim @groups.total_names() == (old @groups).total_names()
   claim identical(@families.groups, old @families.groups)
   claim @has_only_added(old self, editor) and identical(@circuit.links, old @circuit.links)
   claim every id, member in @families.nodes {
@@ -680,6 +683,7 @@ fn Patch.problem_with(self, link: Link) -> Problem? {
 // Gives a wire the next id, and tries to place it unless it already has a problem.
 fn Patch.add_wire(edit self, take wire: Wire) -> WireId {
   proved require wire.problem is not none or wire.link() is not none
+  claim @groups.total_names() == (old @groups).total_names()
   claim @groups.keeps_all(old @groups)
     and every group, _ in old @groups.all { @groups.all.has(group) }
   claim identical(@circuit.nodes, old @circuit.nodes)
@@ -727,6 +731,7 @@ fn Patch.add_wire(edit self, take wire: Wire) -> WireId {
 // Adds a wire for each of these links, which are known to have no problem.
 fn Patch.add_placed_wires(edit self, author: Str, links: [Link]) {
   claim @circuit.has_gained(old @circuit, links) and @groups.keeps_places(old @groups)
+  claim @groups.total_names() == (old @groups).total_names()
   claim @groups.keeps_all(old @groups)
     and every group, _ in old @groups.all { @groups.all.has(group) }
   claim identical(@circuit.nodes, old @circuit.nodes)
@@ -735,6 +740,7 @@ fn Patch.add_placed_wires(edit self, author: Str, links: [Link]) {
 
   for at, link in links {
     invariant @circuit.has_gained(old @circuit, links[..at]) and @groups.keeps_places(old @groups)
+    invariant @groups.total_names() == (old @groups).total_names()
     invariant @follows(old self)
       and @groups.keeps_all(old @groups)
       and every group, _ in old @groups.all { @groups.all.has(group) }
@@ -975,13 +981,17 @@ fn Patch.rename_port(edit self, rename: RenamePort) {
   claim succeeds == (old self).can_rename(rename)
   claim if succeeds { @has_renamed(old self, rename) }
   claim @groups.keeps_groups(old @groups)
+  claim @groups.keeps_name_limit(old @groups)
 
   group = @groups.find(rename.group) else fail Refusal.no_such_group
   terminal = group.port_named(rename.port) else fail Refusal.no_such_port
 
   // An ungrouped group still lists the ports of nodes that have been removed since.
   if not @circuit.nodes.has(terminal.node) { fail Refusal.no_such_port }
-  @groups.rename_port(rename.group, terminal, rename.name)
+  var renamed = copy @groups
+  renamed.rename_port(rename.group, terminal, rename.name)
+  renamed.check_names(@groups)
+  @groups = renamed
   proof families.regrouping_keeps_match(@families, old @groups, @groups)
 }
 
@@ -1001,6 +1011,7 @@ fn Patch.reuse(edit self, editor: Editor, id: GroupId, is_linked: Bool) -> Group
 
   claim @has_only_added(old self, editor) and keeps_wires_as_they_are(old @wires, @wires)
   claim adds_only_copies(old self, @wires, editor, is_linked)
+  claim @groups.keeps_name_limit(old @groups)
 
   members = @groups.nodes_in(id).sorted()
   if is_linked and @would_nest(id, members) { fail Refusal.nested_link }
@@ -1048,6 +1059,7 @@ fn Patch.copy_group(
   claim if succeeds { @circuit.has_copies(new_nodes) }
   claim @has_only_added(old self, editor) and keeps_wires_as_they_are(old @wires, @wires)
   claim adds_only_copies(old self, @wires, editor, with_entering)
+  claim @groups.keeps_name_limit(old @groups)
 
   links = @circuit.copied_links(new_nodes, with_entering)
   times = @times_added(@linked_around(@groups.find(id)?.parent))
@@ -1098,11 +1110,15 @@ fn Patch.copy_nodes(
   claim if succeeds { @circuit.has_copies(new_nodes) }
   claim @has_only_added(old self, editor) and identical(@circuit.links, old @circuit.links)
   claim @families.keeps_apart(old @circuit)
+  claim @groups.keeps_name_limit(old @groups)
 
   place = @groups.find(id)?.parent
   around = @linked_around(place)
   spec chain = @groups.around(place)
-  group = @groups.add_copy(id, new_nodes)
+  var with_copy = copy @groups
+  group = with_copy.add_copy(id, new_nodes)
+  with_copy.check_names(@groups)
+  @groups = with_copy
   @circuit.add_copies(new_nodes, editor.id)
   nodes = new_nodes.values()
   if nodes.max() is some(last) { @last_node = last }

@@ -249,13 +249,14 @@ pub proof fn no_name_changes_hands(earlier: Patch, now: Patch, id: GroupId) {
   }
 }
 
-// Whether the port is there, with its node, and its new name is free.
+// Whether the port is there, with its node, and its new name is free and fits.
 spec fn Patch.can_rename(self, rename: RenamePort) -> Bool {
   opaque
   @groups.find(rename.group) is some(group) and any terminal, _ in group.ports {
     group.has_named(terminal, rename.port)
       and @circuit.nodes.has(terminal.node)
       and group.is_free_for(terminal, rename.name)
+      and @groups.has_room_for_names(group.names_added(terminal, rename.name))
   }
 }
 

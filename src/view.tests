@@ -363,6 +363,8 @@ type Memory {
   // Every name that a group's port has had, and the latest of each.
   ports: Map<(GroupId, Text), Terminal> = Map(),
   names: Map<(GroupId, Terminal), Text> = Map(),
+  // The names that members have given, in each group that has had one, even as a copy.
+  chosen: Set<(GroupId, Text)> = Set(),
 }
 
 fn Memory.learn(edit self, seen: PatchView) {
@@ -432,6 +434,16 @@ fn Memory.dead_end(self, ends: [End]) -> Text? {
 fn Memory.port(self, group: GroupId, name: Text) -> Terminal? {
   terminal = try @ports.get((group, name))
   if @groups[group].ports.has(terminal) { terminal } else { none }
+}
+
+// The chosen names that ports show, and the earlier and removed ports' names. No group here has
+// enough of those to remember any by number.
+fn Memory.kept_names(self) -> Int {
+  @ports.count((key, terminal) => {
+    (group, name) = key
+    is_shown = @groups[group].ports.has(terminal) and @names[(group, terminal)] == name
+    @knows(group) and (@chosen.has(key) or not is_shown)
+  })
 }
 
 const editors = [
@@ -657,6 +669,20 @@ fn Workshop.follow(edit self, author: Str, change: Edit, receipt: Receipt, seen:
         }
       }
 
+      // The copy's inner groups are numbered in the order of their originals.
+      inner = @memory.within(one.group).filter(id => id != one.group).sorted()
+      for at, original in [one.group] + inner {
+        new = seen.group(made + GroupId(at))
+        for port in new.inputs + new.outputs {
+          is_copied = @memory.ports.get((original, port.name)) is some(its)
+            and @memory.names[(original, its)] == port.name
+            and members.has(its.node)
+          if is_copied and @memory.chosen.has((original, port.name)) {
+            @memory.chosen.add((new.id, port.name))
+          }
+        }
+      }
+
       @model.copy_nodes(author, members, added, seen, with_entering: one.linked)
       @model.add_twins(author, added, @linked_around(seen.group(made).group), seen)
       if one.linked and @memory.groups[one.group].fate is :is_there {
@@ -667,6 +693,10 @@ fn Workshop.follow(edit self, author: Str, change: Edit, receipt: Receipt, seen:
     :rename_port(rename) => {
       terminal = @memory.ports[(rename.group, rename.port)]
       @memory.ports[(rename.group, rename.name)] = terminal
+      if @memory.names[(rename.group, terminal)] != rename.name {
+        @memory.chosen.add((rename.group, rename.name))
+      }
+
       @memory.names[(rename.group, terminal)] = rename.name
     }
     :remove_group(one) => {
@@ -697,6 +727,7 @@ fn Workshop.send(edit self, editor: Editor, change: Edit) {
   seen.expect_routed()
   seen.expect_groups_kept(seen_before)
   @memory.learn(seen)
+  expect @patch.groups.count_names() == @memory.kept_names()
 }
 
 test "any mix of late edits, from the tutor and students, agrees with the model" (_run: u8) {
