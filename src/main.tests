@@ -350,6 +350,30 @@ test "only what's linked shows a family, a twin or own inputs, which survive a c
   })
 }
 
+test "a student who's only stopped by someone else's twin is told to unlink" with scenarios {
+  with_server(() => {
+    shop = open_workshop()
+    shop.add_nodes(["ring", "circle"])
+    _ = shop.send(shop.ann, connect(1, 2, "center"))
+    _ = shop.send(shop.ann, `{"op":"group","name":"dots","nodes":[1,2]}`)
+    _ = shop.send(shop.bo, linked_reuse)
+    removals = [`{"op":"disconnect","wire":1}`, `{"op":"remove_node","node":2}`]
+    for removal in removals {
+      refused = shop.send(shop.ann, removal)
+      expect refused.status() == 403 and refused.text_at("error") == "not_author"
+      expect refused.text_at("message").contains("someone else's twin")
+      expect refused.text_at("message").contains("unlink")
+    }
+
+    his = shop.send(shop.ann, `{"op":"remove_node","node":4}`)
+    expect his.status() == 403 and his.text_at("error") == "not_author"
+    expect his.text_at("message") == "only its author or the tutor may remove that"
+
+    _ = shop.send(shop.ann, `{"op":"unlink","group":1}`)
+    for removal in removals { expect shop.send(shop.ann, removal).status() == 200 }
+  })
+}
+
 test "a family stays in step when it's copied and edited at once, in any order" with scenarios {
   with_server(() => {
     shop = linked_workshop(2)
