@@ -707,6 +707,14 @@ fn Workshop.follow(edit self, author: Str, change: Edit, receipt: Receipt, seen:
   }
 }
 
+// Whether an edit would be accepted if nothing were linked.
+fn Workshop.would_unlinking_help(self, editor: Editor, change: Edit) -> Bool {
+  var patch = copy @patch
+  for group, _ in @patch.families.groups { _ = patch.apply(editor, :unlink(OneGroup { group })) }
+  _ = patch.apply(editor, change) catch Refusal(_) { return false }
+  true
+}
+
 fn Workshop.send(edit self, editor: Editor, change: Edit) {
   var expected: Refusal? = none
   @check(editor, change) catch Refusal(refusal) { expected = refusal }
@@ -716,6 +724,10 @@ fn Workshop.send(edit self, editor: Editor, change: Edit) {
     expect @patch == before
     expect refusal == (expected else :too_deep)
     if refusal is :too_deep { expect seen_before.groups.size >= 8 }
+    if refusal.status == 403 {
+      expect "{refusal.message}".contains("unlink") == @would_unlinking_help(editor, change)
+    }
+
     return
   }
 
