@@ -51,6 +51,8 @@
 - Choosing an inner wire that was overruled gives it new twins, and its old ones stay overruled.
 - Removing a group also removes each linked group inside it whole, so their families keep their
   nodes.
+- Someone else's node in a group that I'm removing gets the plain `not_author` message, even if it's
+  a twin, since unlinking wouldn't help.
 - The first wire to arrive holds an input until the tutor chooses.
 - A wire that leaves a group, with another that comes back, is no loop in itself. It's only one if a
   node would depend on its own output.

@@ -156,7 +156,8 @@ shows `twin`, the lowest id among itself and its twins.
   does, except its own twins. Disconnecting it deletes its twins.
 - **Rights and limits.** An edit is still one revision, and its result doesn't list twins. They take
   the next ids, in the order of their groups' ids. An edit, even a choice, is refused whole if its
-  twins don't fit, or with `not_author` if it would delete a twin that its editor couldn't.
+  twins don't fit, or with `not_author` if it would delete a twin that its editor couldn't. If
+  that's all that stops it, the message says so, and that you can `unlink` your group first.
 - **Nesting.** A linked reuse of a group that's inside a linked one, or holds one, gets 409
   `nested_link`. Otherwise a late one, of a group that has been ungrouped, makes an unlinked copy.
 - **Leaving.** Any member may `unlink` a group, which then loses `family`, `twin` and `own`.

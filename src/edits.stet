@@ -59,6 +59,7 @@ pub table Refusal | status: u16 | message: Literal {
   no_such_group   | 404         | "the patch has no such group"
   no_such_port    | 404         | "the group has no such port"
   not_author      | 403         | "only its author or the tutor may remove that"
+  not_twin_author | 403         | "that would also remove someone else's twin, so unlink your group first"
   not_tutor       | 403         | "only the tutor may choose between wires"
   no_such_input   | 400         | "that kind of node has no such input"
   wrong_type      | 400         | "a value isn't of its input's type"
@@ -71,4 +72,9 @@ pub table Refusal | status: u16 | message: Literal {
   too_many_nodes  | 409         | "the patch has too many nodes"
   too_many_wires  | 409         | "the patch has too many wires, placed or not, so try clear_unplaced"
   too_many_names  | 409         | "the patch keeps too many port names, and removing groups makes room"
+}
+
+// The refusal whose name a client is sent as its `error`.
+pub fn Refusal.code(self) -> Refusal {
+  if self is :not_twin_author { :not_author } else { self }
 }

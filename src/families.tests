@@ -355,7 +355,9 @@ test "an inner wire's rival holds its input, or else is the lowest to hold a twi
 
 test "disconnecting an inner wire deletes its twins, if its editor may delete each" {
   var patch = flowers()
-  expect patch.send(each(ann, bo), on_wire("disconnect", each(1, 3))) fails :not_author
+  (editor, own, others) = each((ann, 1, 3), (bo, 3, 1))
+  expect patch.send(editor, on_wire("disconnect", own)) fails :not_twin_author
+  expect patch.send(editor, on_wire("disconnect", others)) fails :not_author
   _ = patch.send(tess, on_wire("disconnect", 3))
   expect patch.placed() == ["2 ann 1>2.radius", "4 bo 1>4.radius"] and patch.unplaced() == []
   _ = patch.send(ann, on_wire("disconnect", 2))
@@ -521,7 +523,8 @@ test "a node or a copy is refused whole if its twins don't fit" {
 
 test "removing a node removes its twins, if its editor may remove each" {
   var patch = flowers()
-  expect patch.send(each(ann, bo), remove_node(3)) fails :not_author
+  expect patch.send(ann, remove_node(3)) fails :not_twin_author
+  expect patch.send(bo, remove_node(3)) fails :not_author
   _ = patch.send(tess, remove_node(3))
   expect patch.circuit.nodes.keys() == [1, 2, 4] and patch.shown_twins() == [(2, 2), (4, 2)]
   expect patch.unplaced() == [`1 {"reason":"node_removed"}`, `3 {"reason":"node_removed"}`]
@@ -535,5 +538,9 @@ test "grouping inside a linked group isn't repeated, but removing that group's n
   expect patch.nodes_from(6) == ["6 ann in 4", "7 ann in 2"]
   _ = patch.send(ann, on_group("remove_group", 4))
   expect patch.nodes_from(6) == [] and patch.shown_families() == [(1, 1), (2, 1)]
+  expect patch.send(ann, on_group("remove_group", 3)) fails :not_twin_author
+
+  // Unlinking wouldn't help once it holds a node of Bo's.
+  _ = patch.send(bo, `{"op":"add_node","kind":"add","group":3}`)
   expect patch.send(ann, on_group("remove_group", 3)) fails :not_author
 }

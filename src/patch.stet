@@ -531,13 +531,14 @@ fn Patch.remove_node(edit self, editor: Editor, id: NodeId) {
   gone = @families.with_twins([id])
 
   prove @families.has_twins_of_nodes(gone, [])
-  @remove_nodes(editor, gone)
+  @remove_nodes(editor, [id], gone)
   proof families.removing_nodes_keeps_step(old @families, @families, old @circuit, @circuit, gone)
   proof families.removing_keeps_match(old @families, @families, old @groups, @groups, gone)
 }
 
-// The wires that held or were waiting for these nodes are kept, with that as their reason.
-fn Patch.remove_nodes(edit self, editor: Editor, ids: Set<NodeId>) {
+// `ids` has the nodes that the editor `meant` to remove, and the twins that go with them. The wires
+// that held or were waiting for them are kept, with that as their reason.
+fn Patch.remove_nodes(edit self, editor: Editor, meant: [NodeId], ids: Set<NodeId>) {
   claim if fails { identical(self, old self) }
   claim identical(@families.groups, old @families.groups)
   claim if succeeds {
@@ -568,7 +569,11 @@ fn Patch.remove_nodes(edit self, editor: Editor, ids: Set<NodeId>) {
   }
 
   if ids.any(id => not @circuit.nodes.has(id)) { fail Refusal.no_such_node }
-  if ids.any(id => not editor.may_remove(@circuit.nodes[id].author)) { fail Refusal.not_author }
+  if meant.any(id => not editor.may_remove(@circuit.nodes[id].author)) { fail Refusal.not_author }
+  if ids.any(id => not editor.may_remove(@circuit.nodes[id].author)) {
+    fail Refusal.not_twin_author
+  }
+
   prove every _, wire in @wires {
     if wire.link() is some(link) and link.touches(ids) {
       editor.role is :tutor or ends_at_node_of(editor.id, wire, @circuit)
@@ -792,8 +797,9 @@ fn Patch.disconnect(edit self, editor: Editor, id: WireId) {
   }
 
   if not @wires.has(id) { fail Refusal.no_such_wire }
+  if not editor.may_remove(@wires[id].author) { fail Refusal.not_author }
   doomed = @with_twin_wires(id)
-  if doomed.any(it => not editor.may_remove(@wires[it].author)) { fail Refusal.not_author }
+  if doomed.any(it => not editor.may_remove(@wires[it].author)) { fail Refusal.not_twin_author }
   proof families.twin_wires_are_whole(@families, @circuit, id, doomed)
   @circuit.disconnect_all(doomed)
   proof families.unplacing_keeps_step(@families, old @circuit, @circuit, doomed)
@@ -1207,7 +1213,7 @@ fn Patch.remove_group(edit self, editor: Editor, id: GroupId) {
   gone = @families.with_twins(nodes, unless_in: doomed)
   prove every group: GroupId { doomed.has(group) == @groups.is_within(id, group) }
   prove @families.has_twins_of_nodes(gone, doomed)
-  @remove_nodes(editor, gone)
+  @remove_nodes(editor, nodes, gone)
   spec emptied = self
   @families.unlink(doomed)
   @groups.remove(id)

@@ -84,7 +84,7 @@ fn apply_edit(caller: SignedIn<Text>, request: Request, id: Str, change: Edit) -
       Editor { id: tx.user_id, role: opened.role },
       change,
     ) catch Refusal(refusal) {
-      fail error.new(refusal.status, "{refusal.message}", code: "{refusal}")
+      fail error.new(refusal.status, "{refusal.message}", code: "{refusal.code()}")
     }
 
     state.patches.put(id, Private(opened.tutor, patch))

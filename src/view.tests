@@ -545,8 +545,8 @@ fn Workshop.without_links_in(self, group: GroupId) -> Model {
   model
 }
 
-fn check_author(editor: Editor, author: Str) {
-  if editor.id != "tess" and editor.id != author { fail Refusal.not_author }
+fn check_author(editor: Editor, author: Str, refusal: Refusal = :not_author) {
+  if editor.id != "tess" and editor.id != author { fail refusal }
 }
 
 // Fails with the refusal that an edit should get, leaving aside the limits.
@@ -559,13 +559,18 @@ fn Workshop.check(self, editor: Editor, change: Edit) {
         fail Refusal.no_such_input
       }
     }
-    :remove_node(one) => for id in @model.column(one.node) {
-      check_author(editor, @model.nodes.get(id)?.author else fail Refusal.no_such_node)
+    :remove_node(one) => {
+      check_author(editor, @model.nodes.get(one.node)?.author else fail Refusal.no_such_node)
+      for id in @model.column(one.node) {
+        check_author(editor, @model.nodes[id].author, :not_twin_author)
+      }
     }
     :connect(_) | :clear_unplaced => {}
     :disconnect(one) => {
-      if not @model.wires.has(one.wire) { fail Refusal.no_such_wire }
-      for id in @model.with_twins(one.wire) { check_author(editor, @model.wires[id].author) }
+      check_author(editor, @model.wires.get(one.wire)?.author else fail Refusal.no_such_wire)
+      for id in @model.with_twins(one.wire) {
+        check_author(editor, @model.wires[id].author, :not_twin_author)
+      }
     }
     :choose(one) => {
       if editor.id != "tess" { fail Refusal.not_tutor }
@@ -601,9 +606,10 @@ fn Workshop.check(self, editor: Editor, change: Edit) {
     :remove_group(one) => {
       members = @members(one.group)
       if @memory.groups[one.group].fate is :ungrouped { fail Refusal.ungrouped }
+      for id in members { check_author(editor, @model.nodes[id].author) }
       model = @without_links_in(one.group)
       for id in members.flat_map(id => model.column(id)) {
-        check_author(editor, model.nodes[id].author)
+        check_author(editor, model.nodes[id].author, :not_twin_author)
       }
     }
   }
