@@ -25,6 +25,11 @@ type Session { api: read web.Client, patch: Url }
 
 fn Session.send(self, change: json.Whole) { _ = @api.post("{@patch}/edits", :json(change)) }
 
+fn Session.is_refused(self, change: json.Whole, code: Str) -> Bool {
+  sent = @api.send("{@patch}/edits", web.Request { method: "POST", body: :json(change) })
+  sent is :response(reply) and reply.status == 409 and reply.body.contains(code)
+}
+
 fn Session.shown(self) -> json.Doc { json.parse(@api.get(@patch).body) }
 
 fn Session.add_node(self, kind: Str) {
@@ -72,11 +77,7 @@ fn Session.fill_with_twins(self) {
   for _ in 0..248 { @send(`{"op":"reuse","group":1,"linked":true}`) }
 
   before = @shown()
-  change = `{"op":"add_node","kind":"add","group":1}`
-  refused = @api.send("{@patch}/edits", web.Request { method: "POST", body: :json(change) })
-  if refused is not :response(reply)
-      or reply.status != 409
-      or not reply.body.contains("too_many_nodes") {
+  if not @is_refused(`{"op":"add_node","kind":"add","group":1}`, "too_many_nodes") {
     panic("a node's twins were let past the limit")
   }
 
@@ -86,6 +87,23 @@ fn Session.fill_with_twins(self) {
       or after.at("nodes").items().count() != 498
       or after.at("wires").items().count() != 249 {
     panic("the family wasn't wired in one revision")
+  }
+}
+
+// Leaves 20,400 kept names, which is over the limit. They're those of 600 removed ports in each of
+// the groups 3, 5, … 69, which are copies of group 2.
+fn Session.fill_with_names(self) {
+  @add_node("number")
+  for color in 2..=201 {
+    @add_node("color")
+    for input in ["hue", "saturation", "lightness"] { @connect(1, color, input) }
+  }
+
+  @group(List.filled_by(200, i => i + 2))
+  @send(`{"op":"group","name":"outer","groups":[1]}`)
+  for inner in 4..=70 by 2 {
+    @send(`{"op":"reuse","group":2}`)
+    @send(json.object().put("op", "remove_group").put("group", inner).finish())
   }
 }
 
@@ -109,6 +127,10 @@ fn main() {
   linked = Session { api, patch: "/patches/{linked_id}" }
   linked.fill_with_twins()
 
+  named_id = api.post_json<Summary>("/patches", `{"title":"Named"}`).id
+  named = Session { api, patch: "/patches/{named_id}" }
+  named.fill_with_names()
+
   // The patches are really on the disk.
   _ = exec.stop(server, :kill, 0s)
   server = start()
@@ -131,6 +153,11 @@ fn main() {
   if linked.shown().at("nodes").json().count(`"b":{"number":7}`) != 249 {
     panic("a set didn't reach every twin")
   }
+
+  renaming: json.Whole = `{"op":"rename_port","group":2,"port":"hue_1","name":"tint"}`
+  if not named.is_refused(renaming, "too_many_names") { panic("a name was let past the limit") }
+  named.send(`{"op":"remove_group","group":3}`)
+  named.send(renaming)
 
   // On Windows, :term is a kill.
   stopped = exec.stop(server, :term, 10s)
