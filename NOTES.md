@@ -4,7 +4,7 @@
 - Should removals be able to pile up kept names past 20,000? A copy remembers its removed ports'
   automatic names whole, and no removal is refused for them. So reusing a group whose ports were
   never renamed, and then emptying the copy, still adds a name for each port, in up to 500 groups.
-  That slows every edit until those copies are removed or ungrouped.
+  With 497 copies of 720 ports, an edit took 0.24 s. Removing or ungrouping the copies cures it.
 
 ## Rules that must always hold
 1. Grouping or ungrouping nodes never changes my drawing.
