@@ -644,12 +644,28 @@ test "whoever comes and goes at once, a tutor's account only goes if no student 
 
     wait(1s)
     expect replies[0].status() == 204 and replies[1].status() == 204
-    if replies[2].status() == 204 {
-      expect replies[3].status() == 401 and eve.get(path).status() == 404
-    } else {
-      expect_has_students(replies[2])
-      expect replies[3].status() == 200 and eve.get(path).status() == 200
-    }
+    if replies[2].status() != 204 { expect_has_students(replies[2]) }
+    expect [replies[2], replies[3], eve.get(path)].map(it => it.status()) is [204, 401, 404]
+      | [409, 200, 200]
+  })
+}
+
+test "a student who's added as their tutor leaves gets the patch, or isn't added" with scenarios {
+  leaves_at = each(0, 1)
+  with_server(() => {
+    (tess, eve) = (sign_up("tess"), sign_up("eve"))
+    path = "/patches/{tess.post("/patches", `{"title":"Rings"}`).text_at("id")}"
+    replies = simulate(only: [], () => tasks.map_index(2, i => {
+      if i == leaves_at {
+        tess.delete("/me")
+      } else {
+        tess.post("{path}/members", `{"name":"eve"}`)
+      }
+    }))
+
+    wait(1s)
+    statuses = [replies[leaves_at], replies[1 - leaves_at], eve.get(path)].map(it => it.status())
+    expect statuses is [204, 401, 404] | [409, 200, 200]
   })
 }
 
