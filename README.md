@@ -128,8 +128,11 @@ A group's *kept names* are the chosen names that its ports show, in a copy too, 
 removed ports' names that it remembers whole. Each counts once, so a port's first renaming adds two.
 A patch may have 20,000, in all of its groups, including ungrouped ones that it remembers. A
 `rename_port` or `reuse` that would add any and leave it over that gets 409 `too_many_names`, after
-its other refusals, and removing groups makes room. No other edit is refused for this, so removals
-can take a patch over the limit. One that's over it still opens.
+its other refusals, and removing groups makes room.
+
+No other edit is refused for kept names. A copy remembers the names of the ports that it loses, so
+reusing a group and then emptying the copy, again and again, piles them up past the limit. Such a
+patch still opens, but every edit of it is slower. Removing or ungrouping those groups cures it.
 
 Patches that were saved before there was renaming open with their ports named as they were. A build
 from before then refuses the data that this one saves, so keep a backup if you may go back.
