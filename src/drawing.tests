@@ -13,8 +13,13 @@ fn Circuit.wire(edit self, from: NodeId, to: NodeId, input: Str) {
   expect @connect(WireId(@links.size + 1), link) is none
 }
 
-fn Circuit.radii(self) -> List<F64> {
-  draw(self).shapes.filter_map(shape => if shape is :circle(c) { c.radius } else { none })
+// Each shape's radius, size or width.
+fn Drawing.sizes(self) -> List<F64> {
+  @shapes.map(shape => match shape {
+    :circle(circle) => F64(circle.radius)
+    :square(square) => F64(square.size)
+    :line(line) => F64(line.width)
+  })
 }
 
 fn output_of(kind: Kind, args: [Value]) -> List<Value> {
@@ -248,7 +253,7 @@ test "a seed of 0 × -1 gives what 0 always has" {
   sizes = circuit.add(:random, [("count", 3)])
   circuit.wire(circuit.add(:multiply, [("a", 0), ("b", each(1.0, -1.0))]), sizes, "seed")
   circuit.wire(sizes, circuit.add(:circle), "radius")
-  expect circuit.radii() == [0.6012629994179048, 0.7477740925472398, 0.10301998939503632]
+  expect draw(circuit).sizes() == [0.6012629994179048, 0.7477740925472398, 0.10301998939503632]
 }
 
 // A kind's defaults, with this zero in the numbers and points that are picked.
@@ -280,7 +285,7 @@ test "a shorter list starts over" {
   dots = circuit.add(:circle)
   circuit.wire(circuit.add(:ring, [("count", 5)]), dots, "center")
   circuit.wire(circuit.add(:range, [("count", 2), ("start", 3)]), dots, "radius")
-  expect circuit.radii() == [3, 4, 3, 4, 3]
+  expect draw(circuit).sizes() == [3, 4, 3, 4, 3]
 }
 
 test "a node with a fault gives nothing, and the rest is still drawn" {
@@ -304,15 +309,6 @@ test "a negative size spoils all of its node's shapes" {
   dots = circuit.add(:circle)
   circuit.wire(circuit.add(:range, [("start", 1), ("step", -1)]), dots, "radius")
   expect draw(circuit) == Drawing { faults: [NodeFault { node: dots, reason: :negative_size }] }
-}
-
-// Each shape's radius, size or width.
-fn Drawing.sizes(self) -> List<F64> {
-  @shapes.map(shape => match shape {
-    :circle(circle) => F64(circle.radius)
-    :square(square) => F64(square.size)
-    :line(line) => F64(line.width)
-  })
 }
 
 // The drawing of a shape, which is node 1, with a range on one of its inputs.
@@ -364,7 +360,7 @@ test "a radius that follows a sine down to zero is drawn" {
   circuit.wire(sine, product, "b")
   circuit.wire(product, circuit.add(:circle), "radius")
   expect draw(circuit).faults == []
-  expect circuit.radii().map(radius => "{radius.round()}").join(" ") == "0 20 35 40 35 20 0"
+  expect draw(circuit).sizes().map(radius => "{radius.round()}").join(" ") == "0 20 35 40 35 20 0"
 }
 
 test "a drawing has at most 10,000 shapes" {

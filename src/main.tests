@@ -5,6 +5,9 @@ import server/access_test { Customer }
 import server/request_search
 import server/scenarios { Reply, TestClient, anonymous, as_user, day, kill, start, wait }
 import server/two_worlds
+import ./helpers {
+  add_node, at, clear_unplaced, connect, flower_edits, linked_reuse, rename_port, size_petals,
+}
 
 fn with_server(scenario: fn()) { scenarios.run(main, scenario) }
 
@@ -111,29 +114,17 @@ fn Workshop.add_nodes(self, kinds: [Str]) {
   for kind in kinds { expect @send(@ann, add_node(kind)).status() == 200 }
 }
 
-fn add_node(kind: Str) -> Text {
-  json.object().put("op", "add_node").put("kind", kind).finish()
-}
-
-fn connect(from: Int, to: Int, input: Str) -> Text {
-  json.object()
-    .put("op", "connect")
-    .object("from", json.object().put("node", from).put("port", "out"))
-    .object("to", json.object().put("node", to).put("port", input))
-    .finish()
-}
-
 test "an edit returns the merged graph and its shapes, and they survive a crash" with scenarios {
   with_server(() => {
     shop = open_workshop()
     shop.add_nodes(["ring", "circle"])
     _ = shop.send(shop.bo, `{"op":"set","node":1,"values":{"count":{"number":3}}}`)
-    placed = shop.send(shop.bo, connect(1, 2, "center"))
+    placed = shop.send(shop.bo, connect(at(1), at(2, "center")))
     expect placed.json_at("result") == `{"wire":1}` and placed.int_at("patch.shapes.size") == 3
     expect placed.json_at("patch.shapes.0")
       == `{"shape":"circle","node":2,"center":{"x":100,"y":0},"radius":10,"color":"#000000"}`
 
-    kept = shop.send(shop.ann, connect(1, 2, "radius"))
+    kept = shop.send(shop.ann, connect(at(1), at(2, "radius")))
     reason = `{"reason":"wrong_type","gives":"point","takes":"number"}`
     expect kept.json_at("result.problem") == reason
     expect kept.json_at("patch.unplaced.0.problem") == reason
@@ -182,8 +173,8 @@ test "the tutor decides between competing wires" with scenarios {
   with_server(() => {
     shop = open_workshop()
     shop.add_nodes(["ring", "grid", "circle"])
-    _ = shop.send(shop.ann, connect(1, 3, "center"))
-    waiting = shop.send(shop.bo, connect(2, 3, "center"))
+    _ = shop.send(shop.ann, connect(at(1), at(3, "center")))
+    waiting = shop.send(shop.bo, connect(at(2), at(3, "center")))
     expect waiting.json_at("result.problem") == `{"reason":"competing","rival":1}`
     expect waiting.int_at("patch.shapes.size") == 12
 
@@ -199,12 +190,12 @@ test "a waiting wire's rival is whichever wire holds its input now" with scenari
   with_server(() => {
     shop = open_workshop()
     shop.add_nodes(["number", "number", "number", "circle"])
-    _ = shop.send(shop.ann, connect(1, 4, "radius"))
-    _ = shop.send(shop.bo, connect(2, 4, "radius"))
+    _ = shop.send(shop.ann, connect(at(1), at(4, "radius")))
+    _ = shop.send(shop.bo, connect(at(2), at(4, "radius")))
     _ = shop.send(shop.ann, withdrawal)
     expect shop.problem_of(2) == `{"reason":"competing"}`
 
-    expect shop.send(shop.ann, connect(3, 4, "radius")).json_at("result") == `{"wire":3}`
+    expect shop.send(shop.ann, connect(at(3), at(4, "radius"))).json_at("result") == `{"wire":3}`
     expect shop.problem_of(2) == `{"reason":"competing","rival":3}`
 
     // An overruled wire's rival records what happened, so it outlasts that wire.
@@ -221,18 +212,16 @@ fn Workshop.problem_of(self, wire: Int) -> Text {
   shown.json_at("unplaced.{at}.problem")
 }
 
-const clear_unplaced = `{"op":"clear_unplaced"}`
-
 // Ann's wire 1 holds a circle's radius, and Bo's wire 2 competes for it. Her wire 3 and his wire 4
 // are of the wrong type, and his wire 5 is a duplicate.
 fn cluttered_workshop() -> Workshop {
   shop = open_workshop()
   shop.add_nodes(["number", "number", "circle"])
-  _ = shop.send(shop.ann, connect(1, 3, "radius"))
-  _ = shop.send(shop.bo, connect(2, 3, "radius"))
-  _ = shop.send(shop.ann, connect(1, 3, "color"))
-  _ = shop.send(shop.bo, connect(2, 3, "color"))
-  _ = shop.send(shop.bo, connect(1, 3, "radius"))
+  _ = shop.send(shop.ann, connect(at(1), at(3, "radius")))
+  _ = shop.send(shop.bo, connect(at(2), at(3, "radius")))
+  _ = shop.send(shop.ann, connect(at(1), at(3, "color")))
+  _ = shop.send(shop.bo, connect(at(2), at(3, "color")))
+  _ = shop.send(shop.bo, connect(at(1), at(3, "radius")))
   shop
 }
 
@@ -243,14 +232,14 @@ fn ids_at(reply: Reply, list: Str) -> List<Int> {
 test "a student clears their own dead wires, and the tutor clears everyone's" with scenarios {
   with_server(() => {
     shop = cluttered_workshop()
-    first = shop.send(shop.bo, clear_unplaced)
+    first = shop.send(shop.bo, clear_unplaced())
     expect first.json_at("result") == `{"cleared":2}` and ids_at(first, "patch.unplaced") == [2, 3]
 
-    again = shop.send(shop.bo, clear_unplaced)
+    again = shop.send(shop.bo, clear_unplaced())
     expect again.json_at("result") == `{"cleared":0}`
     expect again.int_at("patch.revision") == first.int_at("patch.revision") + 1
 
-    last = shop.send(shop.tess, clear_unplaced)
+    last = shop.send(shop.tess, clear_unplaced())
     expect last.json_at("result") == `{"cleared":1}`
     expect ids_at(last, "patch.wires") == [1] and ids_at(last, "patch.unplaced") == [2]
     expect last.text_at("patch.unplaced.0.problem.reason") == "competing"
@@ -261,7 +250,7 @@ test "when several members clear at once, each dead wire is counted once" with s
   with_server(() => {
     shop = cluttered_workshop()
     replies = simulate(only: [], () => tasks.map_index(3, i => {
-      shop.send([shop.ann, shop.bo, shop.tess][i], clear_unplaced)
+      shop.send([shop.ann, shop.bo, shop.tess][i], clear_unplaced())
     }))
 
     expect replies.sum(reply => reply.int_at("result.cleared")) == 3
@@ -274,7 +263,12 @@ test "wires sent at once never share an input or close a loop" with scenarios {
   with_server(() => {
     shop = open_workshop()
     shop.add_nodes(["add", "add", "add", "number", "number"])
-    wires = [connect(1, 2, "a"), connect(2, 1, "a"), connect(4, 3, "a"), connect(5, 3, "a")]
+    wires = [
+      connect(at(1), at(2, "a")),
+      connect(at(2), at(1, "a")),
+      connect(at(4), at(3, "a")),
+      connect(at(5), at(3, "a")),
+    ]
     _ = simulate(only: [], () => tasks.map_index(4, i => {
       shop.send(if i % 2 == 0 { shop.ann } else { shop.bo }, wires[i])
     }))
@@ -289,7 +283,7 @@ test "grouping, ungrouping and wiring at once draw the same, in any order" with 
   with_server(() => {
     shop = open_workshop()
     shop.add_nodes(["ring", "circle", "number"])
-    _ = shop.send(shop.ann, connect(1, 2, "center"))
+    _ = shop.send(shop.ann, connect(at(1), at(2, "center")))
     _ = shop.send(shop.ann, `{"op":"group","name":"dots","nodes":[2]}`)
     _ = shop.send(shop.ann, `{"op":"disconnect","wire":1}`)
     _ = shop.send(shop.ann, `{"op":"set","node":3,"values":{"value":{"number":7}}}`)
@@ -316,14 +310,12 @@ test "grouping, ungrouping and wiring at once draw the same, in any order" with 
   })
 }
 
-const linked_reuse = `{"op":"reuse","group":1,"linked":true}`
-
 // Ann has made a family of this many groups, each of two sums.
 fn linked_workshop(groups: Int) -> Workshop {
   shop = open_workshop()
   shop.add_nodes(["add", "add"])
   _ = shop.send(shop.ann, `{"op":"group","name":"sums","nodes":[1,2]}`)
-  for _ in 1..groups { expect shop.send(shop.ann, linked_reuse).status() == 200 }
+  for _ in 1..groups { expect shop.send(shop.ann, linked_reuse(1)).status() == 200 }
   shop
 }
 
@@ -354,9 +346,9 @@ test "a student who's only stopped by someone else's twin is told to unlink" wit
   with_server(() => {
     shop = open_workshop()
     shop.add_nodes(["ring", "circle"])
-    _ = shop.send(shop.ann, connect(1, 2, "center"))
+    _ = shop.send(shop.ann, connect(at(1), at(2, "center")))
     _ = shop.send(shop.ann, `{"op":"group","name":"dots","nodes":[1,2]}`)
-    _ = shop.send(shop.bo, linked_reuse)
+    _ = shop.send(shop.bo, linked_reuse(1))
     removals = [`{"op":"disconnect","wire":1}`, `{"op":"remove_node","node":2}`]
     for removal in removals {
       refused = shop.send(shop.ann, removal)
@@ -378,9 +370,9 @@ test "a family stays in step when it's copied and edited at once, in any order" 
   with_server(() => {
     shop = linked_workshop(2)
     changes = [
-      (shop.tess, Text(linked_reuse)),
-      (shop.ann, connect(1, 2, "a")),
-      (shop.bo, connect(4, 3, "a")),
+      (shop.tess, linked_reuse(1)),
+      (shop.ann, connect(at(1), at(2, "a"))),
+      (shop.bo, connect(at(4), at(3, "a"))),
       (shop.bo, Text(`{"op":"add_node","kind":"circle","group":2}`)),
       (shop.ann, Text(`{"op":"set","node":4,"values":{"b":{"number":7}}}`)),
     ]
@@ -396,27 +388,10 @@ test "a family stays in step when it's copied and edited at once, in any order" 
   })
 }
 
-fn rename_port(group: Int, port: Str, name: Str) -> Text {
-  json.object()
-    .put("op", "rename_port")
-    .put("group", group)
-    .put("port", port)
-    .put("name", name)
-    .finish()
-}
-
 // Group 1 holds a ring and a circle, whose radii are its inputs `radius_1` and `radius_2`.
 fn flower_workshop() -> Workshop {
   shop = open_workshop()
-  for change in [
-    `{"op":"add_node","kind":"number","values":{"value":{"number":30}}}`,
-    `{"op":"add_node","kind":"ring","values":{"count":{"number":4}}}`,
-    add_node("circle"),
-    connect(2, 3, "center"),
-    connect(1, 2, "radius"),
-    connect(1, 3, "radius"),
-    `{"op":"group","name":"flower","nodes":[2,3]}`,
-  ] {
+  for change in flower_edits() + [size_petals()] {
     expect shop.send(shop.ann, change).status() == 200
   }
 
@@ -482,7 +457,7 @@ test "when ports are renamed and wired at once, each name reaches one node" with
 }
 
 fn Workshop.send_wire_once(self, i: Int) -> Reply {
-  @send(@ann.with_header("idempotency-key", "key-{i}"), connect(1, 2, ["a", "b", "c"][i]))
+  @send(@ann.with_header("idempotency-key", "key-{i}"), connect(at(1), at(2, ["a", "b", "c"][i])))
 }
 
 test "whatever fails, an acknowledged wire is kept and a retry doesn't add it twice"
@@ -538,8 +513,8 @@ fn every_edit(word: Str) -> List<Text> {
   [
     add_node("number"),
     add_node("add"),
-    connect(1, 2, "a"),
-    connect(1, 2, word),
+    connect(at(1), at(2, "a")),
+    connect(at(1), at(2, word)),
     `{"op":"set","node":1,"values":{"value":{"number":3}}}`,
     `{"op":"choose","wire":1}`,
     `{"op":"disconnect","wire":1}`,
@@ -549,7 +524,7 @@ fn every_edit(word: Str) -> List<Text> {
     `{"op":"add_node","kind":"circle","group":1,"values":{"center":{"point":{"x":1,"y":2}},"color":{"color":"red"}}}`,
     `{"op":"add_node","kind":"mix","values":{"a":{"color":"red"}}}`,
     `{"op":"add_node","kind":"distance","values":{"a":{"point":{"x":1,"y":2}}}}`,
-    connect(1, 2, "b"),
+    connect(at(1), at(2, "b")),
     `{"op":"connect","from":{"node":1,"port":"out"},"to":{"group":1,"port":"b_1"}}`,
     `{"op":"reuse","group":1}`,
     rename_port(1, "b_1", word),
@@ -559,8 +534,8 @@ fn every_edit(word: Str) -> List<Text> {
     `{"op":"reuse","group":1,"linked":true}`,
     `{"op":"reuse","group":1,"linked":true}`,
     `{"op":"unlink","group":5}`,
-    clear_unplaced,
-    connect(1, 2, word),
+    clear_unplaced(),
+    connect(at(1), at(2, word)),
   ]
 }
 

@@ -5,6 +5,7 @@ import ./edits {
   AddNode, Connect, Edit, NewGroup, OneGroup, OneNode, OneWire, Receipt, Refusal, RenamePort, Reuse,
   SetValues,
 }
+import ./helpers { ann, bo, tess }
 import ./patch { Editor }
 
 type ModelNode { kind: Kind, author: Text, values: Map<Text, F64> = Map(), own: Set<Text> = Set() }
@@ -446,11 +447,7 @@ fn Memory.kept_names(self) -> Int {
   })
 }
 
-const editors = [
-  Editor { id: "tess", role: :tutor },
-  Editor { id: "ann", role: :student },
-  Editor { id: "bo", role: :student },
-]
+const editors = [tess, ann, bo]
 
 const input_names: List<Text> = ["a", "b", "a", "b", "x", "radius", "center"]
 
