@@ -195,6 +195,13 @@ fn mixed(a: Str, b: Str, amount: F64) -> Text {
   run(:mix, [ends[0], ends[1], number(amount)])
 }
 
+test "saturation, lightness and a mix's amount are held to 0 to 1" {
+  green = [("hue", number(120)), ("saturation", number(5))]
+  expect run_named(:color, green) == "#00ff00"
+  expect run_named(:color, green + [("lightness", number(2))]) == "#ffffff"
+  expect mixed("red", "blue", -1) == "#ff0000" and mixed("red", "blue", 2) == "#0000ff"
+}
+
 test "fading a color doesn't darken it" {
   expect mixed("red", "transparent", 0.5) == "#ff000080"
   expect mixed("#ff000080", "blue", 0.5) == "#5500aac0"
@@ -288,6 +295,19 @@ test "a shorter list starts over" {
   expect draw(circuit).sizes() == [3, 4, 3, 4, 3]
 }
 
+// Circles on a ring, which is node 1, and whose counts are a range.
+fn draw_rings(rings: F64, first_count: F64) -> Drawing {
+  var circuit = ring_of_circles(0)
+  circuit.wire(circuit.add(:range, [("count", rings), ("start", first_count)]), 1, "count")
+  draw(circuit)
+}
+
+test "a node's runs make one list, which has to fit as a whole" {
+  expect draw_rings(2, 2).shapes.size == 5 and draw_rings(2, 499).shapes.size == 999
+  expect draw_rings(2, 500) == Drawing { faults: [NodeFault { node: 1, reason: :list_too_long }] }
+  expect draw_rings(0, 500) == Drawing {}
+}
+
 test "a node with a fault gives nothing, and the rest is still drawn" {
   (count, step, reason) = each(
     (-2.5, 1.0, Fault.bad_count),
@@ -369,6 +389,20 @@ test "a drawing has at most 10,000 shapes" {
   for _ in 0..11 { circuit.wire(sizes, circuit.add(:circle), "radius") }
   expect draw(circuit).shapes.size == 10_000
   expect draw(circuit).faults == [NodeFault { node: 12, reason: :too_many_shapes }]
+}
+
+test "a node whose shapes don't all fit draws none, and a newer one may still fit" {
+  var circuit = Circuit()
+  (thousand, fewer) =
+    (circuit.add(:range, [("count", 1000)]), circuit.add(:range, [("count", 999)]))
+  for id in 3..=13 {
+    circuit.wire(if id == 3 { fewer } else { thousand }, circuit.add(:circle), "radius")
+  }
+
+  _ = circuit.add(:square)
+  drawn = draw(circuit)
+  expect drawn.shapes.size == 10_000 and drawn.shapes.last() is some(:square(_))
+  expect drawn.faults == [NodeFault { node: 13, reason: :too_many_shapes }]
 }
 
 test "no numbers make a node panic" (kind: Kind, a: Number, b: Number, c: Number) {

@@ -6,7 +6,8 @@ import server/request_search
 import server/scenarios { Reply, TestClient, anonymous, as_user, day, kill, start, wait }
 import server/two_worlds
 import ./helpers {
-  add_node, at, clear_unplaced, connect, flower_edits, linked_reuse, rename_port, size_petals,
+  add_node, at, clear_unplaced, connect, disconnect, flower_edits, linked_reuse, rename_port,
+  size_petals,
 }
 
 fn with_server(scenario: fn()) { scenarios.run(main, scenario) }
@@ -169,6 +170,40 @@ test "a refused edit says why, and changes nothing" with scenarios {
   })
 }
 
+fn add_circle(color: Str) -> Text {
+  values = json.object().object("color", json.object().put("color", color))
+  json.object().put("op", "add_node").put("kind", "circle").object("values", values).finish()
+}
+
+test "a color can't be relative, or have a comment in it or spaces around it" with scenarios {
+  with_server(() => {
+    shop = open_workshop()
+    green = shop.send(shop.ann, add_circle("hsl(120 100% 25%)"))
+    expect green.text_at("patch.shapes.0.color") == "#008000"
+    for color in ["rgb(from red r g b)", "red/**/", " red", "red "] {
+      expect shop.send(shop.ann, add_circle(color)).status() == 400
+    }
+
+    expect shop.ann.get(shop.path).int_at("revision") == 1
+  })
+}
+
+test "a title has 1 to 200 bytes, and a group's name up to 64" with scenarios {
+  with_server(() => {
+    shop = open_workshop()
+    for (title, status) in [("é".repeat(100), 201), ("é".repeat(100) + "x", 400), (Text(""), 400)] {
+      expect shop.tess.post("/patches", json.object().put("title", title).finish()).status()
+        == status
+    }
+
+    shop.add_nodes(["circle"])
+    for (name, status) in [("é".repeat(32), 200), ("é".repeat(32) + "x", 400)] {
+      grouping = json.object().put("op", "group").put("name", name).put("nodes", [1])
+      expect shop.send(shop.ann, grouping.finish()).status() == status
+    }
+  })
+}
+
 test "the tutor decides between competing wires" with scenarios {
   with_server(() => {
     shop = open_workshop()
@@ -203,6 +238,24 @@ test "a waiting wire's rival is whichever wire holds its input now" with scenari
     expect shop.problem_of(3) == `{"reason":"overruled","rival":2}`
     expect shop.send(shop.bo, `{"op":"disconnect","wire":2}`).status() == 200
     expect shop.problem_of(3) == `{"reason":"overruled","rival":2}`
+  })
+}
+
+test "a retry gets the result that it had, with the patch as it is now" with scenarios {
+  with_server(() => {
+    shop = open_workshop()
+    shop.add_nodes(["number", "number", "number", "circle"])
+    _ = shop.send(shop.ann, connect(at(1), at(4, "radius")))
+    (bo, his_wire) = (shop.bo.with_header("idempotency-key", "k"), connect(at(2), at(4, "radius")))
+    result = `{"wire":2,"problem":{"reason":"competing","rival":1}}`
+    expect shop.send(bo, his_wire).json_at("result") == result
+    _ = shop.send(shop.ann, disconnect(1))
+    _ = shop.send(shop.ann, connect(at(3), at(4, "radius")))
+
+    retry = shop.send(bo, his_wire)
+    expect retry.json_at("result") == result and retry.int_at("patch.revision") == 8
+    expect ids_at(retry, "patch.unplaced") == [2]
+    expect retry.json_at("patch.unplaced.0.problem") == `{"reason":"competing","rival":3}`
   })
 }
 

@@ -1,7 +1,7 @@
 import ./helpers {
   add_node, ann, at, bo, choose, clear_unplaced, connect, disconnect, fold, leave_room_for_wires,
   make, node_removed, on, overruled, patch_of, placed, radii, remove_group, remove_node, reuse,
-  send, set_number, tess, ungroup, unplaced, via,
+  send, set_number, tess, ungroup, unlink, unplaced, via,
 }
 
 test "a value has to suit its input, and leaves the node's others alone" {
@@ -99,6 +99,16 @@ test "a waiting wire still needs the tutor once its rival has gone" {
   _ = send(edit patch, each(ann, tess), disconnect(1))
   expect radii(patch) == [10] and patch.wires.keys() == [2, 3]
   expect send(edit patch, tess, choose(3)) == `{"wire":3}` and radii(patch) == [3]
+}
+
+test "a wire from a node that didn't exist yet waits until the tutor chooses it" {
+  var patch = patch_of(["circle"])
+  expect send(edit patch, ann, connect(at(2), at(1, "radius")))
+    == `{"wire":1,"problem":{"reason":"no_such_node"}}`
+  seven = `{"op":"add_node","kind":"number","values":{"value":{"number":7}}}`
+  expect send(edit patch, bo, seven) == `{"node":2}`
+  expect unplaced(patch) == [`1 {"reason":"no_such_node"}`] and radii(patch) == [10]
+  expect send(edit patch, tess, choose(1)) == `{"wire":1}` and radii(patch) == [7]
 }
 
 test "a removed node's wires are kept, and its id isn't used again" {
@@ -220,6 +230,17 @@ test "a late node goes where its group's members went" {
   _ = send(edit patch, ann, ungroup(2))  // Someone else did it too.
   _ = send(edit patch, bo, `{"op":"add_node","kind":"add","group":3}`)
   expect patch.groups.homes.get(5) == 1
+}
+
+test "an ungrouped group whose place has been removed takes no node or copy, but can be unlinked" {
+  var patch = patch_of(["circle"])
+  for change in [fold([1]), fold([], [1]), ungroup(1), remove_group(2)] {
+    _ = send(edit patch, ann, change)
+  }
+
+  expect send(edit patch, bo, `{"op":"add_node","kind":"add","group":1}`) fails :no_such_group
+  expect send(edit patch, bo, reuse(1)) fails :no_such_group
+  expect send(edit patch, bo, unlink(1)) == "\{}"
 }
 
 test "a late group takes the nodes that an ungrouped member had" {
