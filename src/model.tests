@@ -1,12 +1,19 @@
-// Compares what members see with a slow model that's written from SPEC.md and NOTES.md. The model
-// only has linked groups, since no other may affect what becomes of a wire or what's drawn.
+// Compares the whole program, from edits to what members see, with a slow model that's written from
+// SPEC.md, README.md and NOTES.md. The model only has linked groups, since no other may affect what
+// becomes of a wire or what's drawn.
+import json
 import sim
+import ./circuit { Terminal }
 import ./edits {
-  AddNode, Connect, Edit, NewGroup, OneGroup, OneNode, OneWire, Receipt, Refusal, RenamePort, Reuse,
-  SetValues,
+  AddNode, Connect, Edit, End, NewGroup, OneGroup, OneNode, OneWire, Receipt, Refusal, RenamePort,
+  Reuse, SetValues,
 }
 import ./helpers { ann, bo, tess }
-import ./patch { Editor }
+import ./ids { GroupId, NodeId, WireId }
+import ./kinds { Kind }
+import ./patch { Editor, Patch }
+import ./values { Value }
+import ./view { GroupView, PatchView }
 
 type ModelNode { kind: Kind, author: Text, values: Map<Text, F64> = Map(), own: Set<Text> = Set() }
 
@@ -625,6 +632,58 @@ fn Memory.remove(edit self, id: GroupId) {
   }
 }
 
+// A copy goes beside its original, and has a new node for each of that group's `nodes`.
+fn Memory.expect_new_copy(
+  self,
+  original: GroupId,
+  nodes: [NodeId],
+  made: GroupId,
+  seen: PatchView,
+) {
+  added = seen.nodes_in(made)
+  expect seen.group(made).group == @place(@groups[original].parent)
+  expect added.size == nodes.size and not added.any(id => @nodes.has(id))
+}
+
+// Records the names that a copy's ports should have, and which of those were chosen.
+fn Memory.copy_names(
+  edit self,
+  original: GroupId,
+  nodes: [NodeId],
+  made: GroupId,
+  seen: PatchView,
+) {
+  added = seen.nodes_in(made)
+  for i, node in nodes {
+    for port in @groups[original].ports.filter(it => it.node == node) {
+      name = copy @names[(original, port)]
+      @names[(made, Terminal { ..port, node: added[i] })] = name
+    }
+  }
+
+  // The copy's inner groups are numbered in the order of their originals.
+  inner = @within(original).filter(id => id != original).sorted()
+  for i, source in [original] + inner {
+    new = seen.group(made + GroupId(i))
+    for port in new.inputs + new.outputs {
+      is_copied = @ports.get((source, port.name)) is some(its)
+        and @names[(source, its)] == port.name
+        and nodes.has(its.node)
+      if is_copied and @chosen.has((source, port.name)) { @chosen.add((new.id, port.name)) }
+    }
+  }
+}
+
+// Gives the model a copy's nodes and wires, their twins, and its place in any family.
+fn Workshop.copy_in_model(edit self, author: Str, reuse: Reuse, made: GroupId, seen: PatchView) {
+  (members, added) = (@members(reuse.group), seen.nodes_in(made))
+  @model.copy_nodes(author, members, added, seen, with_entering: reuse.linked)
+  @model.add_twins(author, added, @linked_around(seen.group(made).group), seen)
+  if reuse.linked and @memory.groups[reuse.group].fate is :is_there {
+    @model.link(reuse.group, members, made, added)
+  }
+}
+
 // Makes an edit in the model, once the patch has accepted it.
 fn Workshop.follow(edit self, author: Str, change: Edit, receipt: Receipt, seen: PatchView) {
   match change {
@@ -662,35 +721,10 @@ fn Workshop.follow(edit self, author: Str, change: Edit, receipt: Receipt, seen:
     }
     :reuse(one) => {
       made = receipt.group else panic("it's a group")
-      (members, added) = (@members(one.group), seen.nodes_in(made))
-      expect seen.group(made).group == @memory.place(@memory.groups[one.group].parent)
-      expect added.size == members.size and not added.any(id => @memory.nodes.has(id))
-      for at, node in members {
-        for port in @memory.groups[one.group].ports.filter(it => it.node == node) {
-          name = copy @memory.names[(one.group, port)]
-          @memory.names[(made, Terminal { ..port, node: added[at] })] = name
-        }
-      }
-
-      // The copy's inner groups are numbered in the order of their originals.
-      inner = @memory.within(one.group).filter(id => id != one.group).sorted()
-      for at, original in [one.group] + inner {
-        new = seen.group(made + GroupId(at))
-        for port in new.inputs + new.outputs {
-          is_copied = @memory.ports.get((original, port.name)) is some(its)
-            and @memory.names[(original, its)] == port.name
-            and members.has(its.node)
-          if is_copied and @memory.chosen.has((original, port.name)) {
-            @memory.chosen.add((new.id, port.name))
-          }
-        }
-      }
-
-      @model.copy_nodes(author, members, added, seen, with_entering: one.linked)
-      @model.add_twins(author, added, @linked_around(seen.group(made).group), seen)
-      if one.linked and @memory.groups[one.group].fate is :is_there {
-        @model.link(one.group, members, made, added)
-      }
+      members = @members(one.group)
+      @memory.expect_new_copy(one.group, members, made, seen)
+      @memory.copy_names(one.group, members, made, seen)
+      @copy_in_model(author, one, made, seen)
     }
     :unlink(one) => @model.unlink(one.group)
     :rename_port(rename) => {
@@ -722,7 +756,7 @@ fn Workshop.send(edit self, editor: Editor, change: Edit) {
   var expected: Refusal? = none
   @check(editor, change) catch Refusal(refusal) { expected = refusal }
 
-  (before, seen_before) = (copy @patch, of(@patch))
+  (before, seen_before) = (copy @patch, view.of(@patch))
   receipt = @patch.apply(editor, change) catch Refusal(refusal) {
     expect @patch == before
     expect refusal == (expected else :too_deep)
@@ -735,7 +769,7 @@ fn Workshop.send(edit self, editor: Editor, change: Edit) {
   }
 
   expect expected is none
-  seen = of(@patch)
+  seen = view.of(@patch)
   @follow(editor.id, change, receipt, seen)
   @model.expect_same(seen)
   @model.expect_same_families(seen)
