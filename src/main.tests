@@ -716,6 +716,12 @@ fn set_up_workshop(name: Str) -> Customer {
   }
 }
 
+// This reports that one of the cases of `edits` never worked, and no set-up can cure that. The
+// set-up sends all 13. But the test also makes up an edit of each case from its required fields
+// alone, and only those count. Four are rightly refused: a `connect` whose ends name no node, a
+// `group` of nothing, and a `set` or a `rename_port` with a made-up name for its input or port.
+// The test does copy the set-up's edits of those four, and "an outsider can't make any sort of
+// edit" tries every case.
 test "each route keeps workshops apart" with scenarios {
   set_time_limit(5m)
 
