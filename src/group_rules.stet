@@ -1,8 +1,6 @@
 // The terms that the claims about groups are written in.
 part of groups
 
-fn port_number(name: Str) -> Int { name.cut_last('_').1?.to_int() else 0 }
-
 // No two ports share a name, and none has one that's kept for another. A name that isn't kept has a
 // number that won't be used again.
 spec fn Group.is_well_named(self) -> Bool {
@@ -13,27 +11,6 @@ spec fn Group.is_well_named(self) -> Bool {
       port_number(name) <= @last_port
     }
   }
-}
-
-// This is tested each time that a patch is saved or read back, so it doesn't compare every pair.
-fn names_differ(ports: Map<Terminal, Text>) -> Bool {
-  claim never panics
-  claim result == every a, first in ports {
-    every b, second in ports { a == b or first != second }
-  }
-
-  var terminals = Map<Text, Terminal>()
-  for terminal, name in ports {
-    invariant every done, done_name in ports { _rest.has(done) or terminals.get(done_name) == done }
-    invariant every done_name, done in terminals {
-      ports.get(done) == done_name and not _rest.has(done)
-    }
-
-    if terminals.has(name) { return false }
-    terminals[name] = terminal
-  }
-
-  true
 }
 
 pub spec fn Group.has_distinct_names(self) -> Bool { names_differ(@ports) }
@@ -127,31 +104,6 @@ spec fn reaches_top(all: Map<GroupId, Group>, place: GroupId?, steps: Int) -> Bo
 
   id = place else return true
   steps > 0 and all.get(id) is some(group) and reaches_top(all, group.parent, steps - 1)
-}
-
-// The store tests this as a patch is saved or read back, and can't run a recursive spec.
-fn is_sound_tree(all: Map<GroupId, Group>) -> Bool {
-  claim never panics
-  claim terminates
-  claim result == is_tree(all)
-
-  all.all((id, _) => is_rooted(all, id))
-}
-
-fn is_rooted(all: Map<GroupId, Group>, id: GroupId) -> Bool {
-  claim never panics
-  claim terminates
-  claim result == reaches_top(all, id, max_depth_of_groups)
-
-  var place: GroupId? = id
-  for step in 0..max_depth_of_groups {
-    invariant reaches_top(all, id, max_depth_of_groups)
-      == reaches_top(all, place, max_depth_of_groups - step)
-
-    place = (all.get(place else return true) else return false).parent
-  }
-
-  place is none
 }
 
 // A place is a group, or the top level.

@@ -1,7 +1,8 @@
 // How a patch's nodes are folded into groups. This only arranges the circuit and never edits it, so
 // nothing here can change a drawing. A group's port stands for one terminal of a node inside it,
 // however deep that is, so folding and unfolding the groups around it leaves it as it was.
-part group_rules, proofs/groups
+// What ports are called is in port_names.stet.
+part port_names, group_rules, proofs/groups
 
 import server/store
 import ./circuit { Circuit, Link, Terminal }
@@ -16,13 +17,6 @@ const max_depth_of_groups = 8
 // name.
 const max_remembered = 10_000
 
-// How many kept names a renaming or a reuse may leave in a patch.
-const max_kept_names = 20_000
-
-// Past this many kept names, a removed port's is only remembered by its number where that's enough,
-// so that adding and removing nodes can't grow a group forever.
-const max_names_kept_whole = 100
-
 pub data Group {
   name: Name,
   parent: GroupId?,
@@ -35,132 +29,6 @@ pub data Group {
   kept_names: Map<Text, Terminal> = Map(),
   // In a copy, the numbers up to this one were given out by its original.
   last_copied_port: Int = 0,
-}
-
-// The terminal that a name stands for, or once stood for.
-fn Group.meaning(self, name: Str) -> Terminal? {
-  claim if result is some(terminal) { @has_named(terminal, name) }
-  claim if @is_well_named() {
-    every terminal: Terminal {
-      if @has_named(terminal, name) { result == terminal }
-    }
-  }
-
-  for terminal, shown in @ports {
-    if shown == name { return terminal }
-  }
-
-  @kept_names.get(name)
-}
-
-// The terminal of the port that has this name, or used to.
-pub fn Group.port_named(self, name: Str) -> Terminal? {
-  terminal = try @meaning(name)
-  if @ports.has(terminal) { terminal } else { none }
-}
-
-// Gives a terminal a port, with the next number whose name a member hasn't used.
-fn Group.open_port(edit self, terminal: Terminal) {
-  proved require @is_well_named() and not @ports.has(terminal)
-  claim @is_well_named() and @follows(old self) and @parent == old @parent
-  claim @ports.has(terminal) and identical(@kept_names, old @kept_names)
-  claim every other: Terminal {
-    other == terminal or @ports.get(other) == (old @ports).get(other)
-  }
-
-  @last_port += 1
-  while @kept_names.has(port_name(terminal, @last_port)) { @last_port += 1 }
-  @ports[terminal] = port_name(terminal, @last_port)
-}
-
-// Removes these nodes' ports, whose names stay taken.
-fn Group.close_ports(edit self, nodes: Set<NodeId>) {
-  proved require @is_well_named()
-  claim @is_well_named() and @follows(old self)
-  claim @parent == old @parent and @last_port == old @last_port
-  claim every terminal: Terminal {
-    @ports.get(terminal) == if nodes.has(terminal.node) { none } else { (old @ports).get(terminal) }
-  }
-
-  var closed = @ports.filter((terminal, _) => nodes.has(terminal.node))
-  @ports.retain((terminal, _) => not nodes.has(terminal.node))
-  if not closed.is_empty() and @kept_names.size + closed.size > max_names_kept_whole {
-    known = @known_numbers()
-    closed.retain((_, name) => not @may_have_lost(name, known))
-  }
-
-  spec emptied = self
-  keep_names(edit @kept_names, closed)
-  proof closing_keeps_names(old self, emptied, self, closed)
-}
-
-fn keep_names(edit kept_names: Map<Text, Terminal>, ports: Map<Terminal, Text>) {
-  claim every _, name in ports { kept_names.has(name) }
-  claim every name, _ in old kept_names { kept_names.has(name) }
-  claim every name, terminal in kept_names {
-    ports.get(terminal) == name or (old kept_names).get(name) == terminal
-  }
-
-  for terminal, name in ports { kept_names[name] = terminal }
-}
-
-// The numbers of the names here that `port_name` could have made.
-fn Group.known_numbers(self) -> Set<Int> {
-  claim every number: Int { result.has(number) == @knows_number(number) }
-
-  var numbers = Set<Int>()
-  for _, name in @ports {
-    if could_be_made(name) { numbers.add(port_number(name)) }
-  }
-
-  for name, _ in @kept_names {
-    if could_be_made(name) { numbers.add(port_number(name)) }
-  }
-
-  numbers
-}
-
-// Whether a port may have had this name, and gone without its name being kept. Any port in a patch
-// from before there was renaming went that way.
-fn Group.may_have_lost(self, name: Str, known_numbers: Set<Int>) -> Bool {
-  number = port_number(name)
-  could_be_made(name) and @last_copied_port < number <= @last_port and not known_numbers.has(number)
-}
-
-fn Group.rename_port(edit self, terminal: Terminal, name: Name) {
-  proved require @is_well_named() and @ports.has(terminal)
-  claim succeeds == (old self).is_free_for(terminal, name)
-  claim if succeeds { @has_renamed(old self, terminal, name) }
-  claim if succeeds {
-    @kept_names.size == (old @kept_names).size + (old self).names_added(terminal, name)
-  }
-
-  claim if fails or (old @ports).get(terminal) == name { identical(self, old self) }
-  claim @is_well_named() and @follows(old self)
-
-  was = @ports[terminal]
-  if name == was { return }
-  is_taken = if @meaning(name) is some(meant) {
-    meant != terminal
-  } else {
-    @may_have_lost(name, @known_numbers())
-  }
-
-  if is_taken { fail Refusal.name_taken }
-  @kept_names[was] = terminal
-  @kept_names[name] = terminal
-  @ports[terminal] = name
-}
-
-fn port_name(terminal: Terminal, number: Int) -> Text {
-  claim port_number(result) == number
-
-  "{terminal.port}_{number}"
-}
-
-// Whether `port_name` could make this name.
-fn could_be_made(name: Str) -> Bool {
-  name.strip_suffix("_{port_number(name)}") is some(port) and kinds.port_names.has(port)
 }
 
 // A group as it was when it was ungrouped, with all the nodes that were in it at any depth.
@@ -188,6 +56,31 @@ pub type Groups {
 pub Groups is store.Row
 
 pub fn Groups.new() -> Groups { Groups {} }
+
+// The store tests this as a patch is saved or read back, and can't run a recursive spec.
+fn is_sound_tree(all: Map<GroupId, Group>) -> Bool {
+  claim never panics
+  claim terminates
+  claim result == is_tree(all)
+
+  all.all((id, _) => is_rooted(all, id))
+}
+
+fn is_rooted(all: Map<GroupId, Group>, id: GroupId) -> Bool {
+  claim never panics
+  claim terminates
+  claim result == reaches_top(all, id, max_depth_of_groups)
+
+  var place: GroupId? = id
+  for step in 0..max_depth_of_groups {
+    invariant reaches_top(all, id, max_depth_of_groups)
+      == reaches_top(all, place, max_depth_of_groups - step)
+
+    place = (all.get(place else return true) else return false).parent
+  }
+
+  place is none
+}
 
 // Returns `innermost` and the groups around it, from the outside in.
 fn Groups.path(self, innermost: GroupId?) -> List<GroupId> {
@@ -288,46 +181,6 @@ pub fn Groups.redirect(self, end: End) -> End {
   group = @find(end.group else return end) else return end
   terminal = group.port_named(end.port) else return end
   End { node: terminal.node, port: terminal.port }
-}
-
-// How many names are kept in all of the groups, including those that are only remembered.
-pub fn Groups.count_names(self) -> Int {
-  claim result == @total_names()
-
-  @all.map((_, group) => group.kept_names.size).sum()
-    + @former.map((_, former) => former.group.kept_names.size).sum()
-}
-
-// Refuses a change that has added kept names and left too many. Other edits aren't put to this
-// test, so `earlier` may be over the limit already.
-pub fn Groups.check_names(self, earlier: Groups) {
-  claim succeeds == @keeps_name_limit(earlier)
-
-  if @count_names() > max(max_kept_names, earlier.count_names()) { fail Refusal.too_many_names }
-}
-
-// Renames a terminal's port in one group, which may have been ungrouped.
-pub fn Groups.rename_port(edit self, id: GroupId, terminal: Terminal, name: Name) {
-  proved require @find(id) is some(group) and group.ports.has(terminal)
-  claim (old self).find(id) is some(was)
-    and succeeds == was.is_free_for(terminal, name)
-    and if fails or was.ports.get(terminal) == name { identical(self, old self) }
-  claim if succeeds { @has_renamed(old self, id, terminal, name) }
-  claim if succeeds and (old self).find(id) is some(was) {
-    @total_names() == (old self).total_names() + was.names_added(terminal, name)
-  }
-
-  claim @keeps_places(old self) and @keeps_groups(old self)
-  claim @keeps_routes(old self, _ => false) and @names_nothing_new(old self)
-
-  if @all.has(id) {
-    @all[id].rename_port(terminal, name)
-  } else {
-    @former[id].group.rename_port(terminal, name)
-  }
-
-  proof paths_are_kept(old @all, @all)
-  prove @keeps_members(old self, _ => false)
 }
 
 fn shared_length(a: [GroupId], b: [GroupId]) -> Int {
@@ -904,50 +757,6 @@ pub fn Groups.add_copy(edit self, id: GroupId, new_nodes: Map<NodeId, NodeId>) -
   proof copying_puts_nodes(old self, self, top, parent, new_nodes)
 
   top
-}
-
-fn Group.copied(self, parent: GroupId?, new_nodes: Map<NodeId, NodeId>) -> Group {
-  claim if @is_well_named() { result.is_well_named() }
-  claim result.parent == parent
-  claim every made, _ in result.ports {
-    any terminal, _ in @ports {
-      new_nodes.get(terminal.node) == made.node and terminal.port == made.port
-    }
-  }
-
-  ports = Map.of_pairs(@ports.filter_map((terminal, name) => {
-    (Terminal { node: try new_nodes.get(terminal.node), port: terminal.port }, copy name)
-  }))
-
-  prove every made, name in ports {
-    any terminal, its_name in @ports {
-      its_name == name and new_nodes.get(terminal.node) == made.node and terminal.port == made.port
-    }
-  }
-
-  // Nobody has seen the copy's ports under any earlier name.
-  kept_names = @names_to_keep(ports)
-  Group {
-    name: @name,
-    parent,
-    ports,
-    last_port: @last_port,
-    kept_names,
-    last_copied_port: @last_port,
-  }
-}
-
-// Which of a copy's names were chosen by a member, each with its terminal there.
-fn Group.names_to_keep(self, ports: Map<Terminal, Text>) -> Map<Text, Terminal> {
-  claim every name, terminal in result { ports.get(terminal) == name }
-  claim every _, name in ports { result.has(name) == @kept_names.has(name) }
-
-  var names = Map<Text, Terminal>()
-  for terminal, name in ports {
-    if @kept_names.has(name) { names[name] = terminal }
-  }
-
-  names
 }
 
 // Removes a group whose nodes have been removed, and the groups inside it.

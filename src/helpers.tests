@@ -158,3 +158,13 @@ pub fn flower() -> Patch {
   for change in flower_edits() { _ = send(edit patch, ann, change) }
   patch
 }
+
+// A number, 1, feeds the sum 2, which feeds the sum 3, which is the radius of the circle 4.
+pub fn chain() -> Patch {
+  var patch = patch_of(["number", "add", "add", "circle"])
+  _ = send(edit patch, bo, set_number(1, "value", 5))
+  _ = send(edit patch, ann, connect(at(1), at(2, "a")))
+  _ = send(edit patch, ann, connect(at(2), at(3, "a")))
+  _ = send(edit patch, ann, connect(at(3), at(4, "radius")))
+  patch
+}
