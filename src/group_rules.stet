@@ -26,23 +26,25 @@ spec fn Group.knows_number(self, number: Int) -> Bool {
     or any name, _ in @kept_names { could_be_made(name) and port_number(name) == number }
 }
 
-// Whether this group has given out this number, and doesn't know what name it made.
-spec fn Group.has_lost_number(self, number: Int) -> Bool {
+// Whether this group has given out this number, and no longer knows what name it made.
+spec fn Group.has_retired_number(self, number: Int) -> Bool {
   @last_copied_port < number <= @last_port and not @knows_number(number)
 }
 
 // Whether a port that has gone may have had this name, which no port has and which isn't kept.
-spec fn Group.has_lost(self, name: Text) -> Bool {
-  could_be_made(name) and @has_lost_number(port_number(name))
+spec fn Group.has_retired_name(self, name: Text) -> Bool {
+  could_be_made(name) and @has_retired_number(port_number(name))
 }
 
-// Each name that `earlier` knew still stands for its terminal, or else is lost, and a lost name
-// stays so. A name that has been made since has a number that hadn't been given out.
+// Each name that `earlier` knew still stands for its terminal, or else is retired, and a retired
+// number stays so. A name that has been made since has a number that hadn't been given out.
 spec fn Group.follows(self, earlier: Group) -> Bool {
   earlier.last_port <= @last_port
-    and (every terminal, name in earlier.ports { @has_named(terminal, name) or @has_lost(name) })
+    and (every terminal, name in earlier.ports {
+      @has_named(terminal, name) or @has_retired_name(name)
+    })
     and (every number: Int {
-      if earlier.has_lost_number(number) { @has_lost_number(number) }
+      if earlier.has_retired_number(number) { @has_retired_number(number) }
     })
     and (every name, terminal in earlier.kept_names { @kept_names.get(name) == terminal })
     and every terminal, name in @ports {
@@ -55,7 +57,7 @@ spec fn Group.follows(self, earlier: Group) -> Bool {
 // Whether a terminal's port may be given this name. It may if it has had it, or if no port has.
 pub spec fn Group.is_free_for(self, terminal: Terminal, name: Text) -> Bool {
   @has_named(terminal, name)
-    or (not @has_lost(name)
+    or (not @has_retired_name(name)
       and not @kept_names.has(name)
       and every _, shown in @ports { shown != name })
 }

@@ -27,7 +27,8 @@ pub data Group {
   // Names that members have chosen, or that ports have stopped showing, each with its terminal. A
   // late edit may use any of them, so none is ever dropped or passed to another port.
   kept_names: Map<Text, Terminal> = Map(),
-  // In a copy, the numbers up to this one were given out by its original.
+  // In a copy, the numbers up to this one were given out by its original. "Removed ports" in
+  // port_names.stet says why that matters.
   last_copied_port: Int = 0,
 }
 
@@ -292,8 +293,8 @@ pub fn Groups.open_ports(edit self, link: Link) {
   prove @keeps_members(old self, _ => false)
 }
 
-// Puts a new node in a group.
-pub fn Groups.add_node(edit self, node: NodeId, group: GroupId) {
+// Puts a new node in a group, or if that has been ungrouped, where its contents went.
+pub fn Groups.put_in_successor(edit self, node: NodeId, group: GroupId) {
   claim identical(@all, old @all) and @keeps_all(old self)
   claim @keeps_routes(old self, other => other == node)
   claim if @all.has(group) { succeeds and @homes.get(node) == group }
@@ -313,7 +314,7 @@ pub fn Groups.add_node(edit self, node: NodeId, group: GroupId) {
 }
 
 // Puts new nodes directly in a group that's there.
-pub fn Groups.add_nodes(edit self, nodes: [NodeId], group: GroupId) {
+pub fn Groups.put_directly_in(edit self, nodes: [NodeId], group: GroupId) {
   require @all.has(group)
   claim @total_names() == (old self).total_names()
   claim identical(@all, old @all) and @keeps_all(old self)

@@ -336,7 +336,7 @@ fn Patch.add_node(edit self, editor: Editor, new: AddNode) -> NodeId {
   around = @linked_around(new.group)
   if @circuit.nodes.size + @times_added(around) > max_nodes { fail Refusal.too_many_nodes }
   id = @last_node + 1
-  if new.group is some(group) { @groups.add_node(id, group) }
+  if new.group is some(group) { @groups.put_in_successor(id, group) }
   @circuit.add_node(id, Node { kind: new.kind, author: editor.id, values: new.values })
   @last_node = id
   spec chain = (old @groups).around(new.group)
@@ -440,7 +440,7 @@ fn Patch.add_twins_in(edit self, editor: Editor, nodes: [NodeId], group: GroupId
   @families.add_nodes(group, twins)
   prove every made in twins.values() { @circuit.nodes.has(made) }
   prove @groups.fits(@circuit)
-  @groups.add_nodes(twins.values(), group)
+  @groups.put_directly_in(twins.values(), group)
   prove @groups.fits(@circuit)
 }
 

@@ -4,12 +4,14 @@ part of groups
 // How many kept names a renaming or a reuse may leave in a patch.
 const max_kept_names = 20_000
 
+// A port's automatic name, such as `radius_1`.
 fn port_name(terminal: Terminal, number: Int) -> Text {
   claim port_number(result) == number
 
   "{terminal.port}_{number}"
 }
 
+// The number that a name ends in, or 0 if it has none.
 fn port_number(name: Str) -> Int { name.cut_last('_').1?.to_int() else 0 }
 
 // Whether `port_name` could make this name.
@@ -90,7 +92,7 @@ fn Group.rename_port(edit self, terminal: Terminal, name: Name) {
   is_taken = if @meaning(name) is some(meant) {
     meant != terminal
   } else {
-    @may_have_lost(name, @known_numbers())
+    @is_retired(name, @known_numbers())
   }
 
   if is_taken { fail Refusal.name_taken }
@@ -183,8 +185,22 @@ fn Group.names_to_keep(self, ports: Map<Terminal, Text>) -> Map<Text, Terminal> 
   names
 }
 
-// Past this many kept names, a removed port's is only remembered by its number where that's enough,
-// so that adding and removing nodes can't grow a group forever.
+// Removed ports
+//
+// A removed port's name has to stay taken, or a late wire could reach the wrong node. A group puts
+// such names in `kept_names`, but if it kept them all, adding and removing nodes would grow it
+// forever. So past `max_names_kept_whole`, it drops an automatic name and *retires* its number.
+//
+// Nothing is stored for that. A number is retired if this group gave it out, and no name that's
+// shown or kept has it (`known_numbers`). The group can't tell which name it made with that number,
+// so all that `port_name` could make with it are taken (`is_retired`). That also covers the ports
+// that were removed before there was renaming, whose names were never kept.
+//
+// A name is still kept whole where dropping it wouldn't retire its number:
+// - Another name has the same number, as a chosen `center_150` has that of `radius_150`.
+// - The group is a copy, and the number is one of its original's, up to `last_copied_port`. A gap
+//   in those is a port that only the original ever had, so it isn't taken in the copy.
+
 const max_names_kept_whole = 100
 
 // Removes these nodes' ports, whose names stay taken.
@@ -200,7 +216,7 @@ fn Group.close_ports(edit self, nodes: Set<NodeId>) {
   @ports.retain((terminal, _) => not nodes.has(terminal.node))
   if not closed.is_empty() and @kept_names.size + closed.size > max_names_kept_whole {
     known = @known_numbers()
-    closed.retain((_, name) => not @may_have_lost(name, known))
+    closed.retain((_, name) => not @is_retired(name, known))
   }
 
   spec emptied = self
@@ -234,9 +250,8 @@ fn Group.known_numbers(self) -> Set<Int> {
   numbers
 }
 
-// Whether a port may have had this name, and gone without its name being kept. Any port in a patch
-// from before there was renaming went that way.
-fn Group.may_have_lost(self, name: Str, known_numbers: Set<Int>) -> Bool {
+// Whether this name has a retired number, so that a removed port may have had it.
+fn Group.is_retired(self, name: Str, known_numbers: Set<Int>) -> Bool {
   number = port_number(name)
   could_be_made(name) and @last_copied_port < number <= @last_port and not known_numbers.has(number)
 }

@@ -581,7 +581,8 @@ pub proof fn homeless_is_put(groups: Groups, node: NodeId) {
   claim groups.homes.has(node) or groups.has_put(groups, [node], [])
 }
 
-// Some ports are taken out, and then the names of the `kept` ones are kept. The others' are lost.
+// Some ports are taken out, and then the names of the `kept` ones are kept. The others' are
+// retired.
 proof fn closing_keeps_names(
   before: Group,
   emptied: Group,
@@ -597,10 +598,10 @@ proof fn closing_keeps_names(
   }
 
   require every terminal, name in before.ports {
-    emptied.ports.has(terminal) or kept.has(terminal) or emptied.has_lost(name)
+    emptied.ports.has(terminal) or kept.has(terminal) or emptied.has_retired_name(name)
   }
 
-  require (every _, name in kept { not emptied.has_lost(name) })
+  require (every _, name in kept { not emptied.has_retired_name(name) })
     or every terminal, _ in before.ports { emptied.ports.has(terminal) or kept.has(terminal) }
   require every name, _ in before.kept_names { after.kept_names.has(name) }
   require every name, terminal in after.kept_names {
@@ -616,6 +617,6 @@ proof fn closing_keeps_names(
   }
 
   prove every terminal, name in before.ports {
-    after.has_named(terminal, name) or after.has_lost(name)
+    after.has_named(terminal, name) or after.has_retired_name(name)
   }
 }
