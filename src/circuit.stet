@@ -29,6 +29,8 @@ pub spec fn Node.keeps_values(self, earlier: Node, changed: Map<Text, Value>) ->
 
 // One of a node's inputs, or its output.
 pub data Terminal { node: NodeId, port: Text }
+
+// A wire's two ends, once they've been followed to nodes. It has nothing to do with linked groups.
 pub data Link { from: Terminal, to: Terminal }
 
 pub fn Link.touches(self, nodes: Set<NodeId>) -> Bool {
@@ -152,7 +154,7 @@ pub spec fn Circuit.has_gained(self, earlier: Circuit, added: [Link]) -> Bool {
 }
 
 // Whether the only change is that these wires have been disconnected.
-pub spec fn Circuit.has_lost(self, earlier: Circuit, ids: Set<WireId>) -> Bool {
+pub spec fn Circuit.has_disconnected(self, earlier: Circuit, ids: Set<WireId>) -> Bool {
   opaque
   identical(@nodes, earlier.nodes) and every id: WireId {
     @links.get(id) == if ids.has(id) { none } else { earlier.links.get(id) }
@@ -557,7 +559,7 @@ pub fn Circuit.disconnect(edit self, id: WireId) {
 }
 
 pub fn Circuit.disconnect_all(edit self, ids: Set<WireId>) {
-  claim @has_lost(old self, ids)
+  claim @has_disconnected(old self, ids)
   claim identical(@nodes, old @nodes)
   claim every id: WireId {
     @links.get(id) == if ids.has(id) { none } else { (old @links).get(id) }

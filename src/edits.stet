@@ -74,7 +74,8 @@ pub table Refusal | status: u16 | message: Literal {
   too_many_names  | 409         | "the patch keeps too many port names, and removing groups makes room"
 }
 
-// The refusal whose name a client is sent as its `error`.
+// The refusal whose name a client is sent as its `error`. To a client, being stopped by someone
+// else's twin is `not_author` too. It only has a case of its own so that its message can differ.
 pub fn Refusal.code(self) -> Refusal {
   if self is :not_twin_author { :not_author } else { self }
 }

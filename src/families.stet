@@ -16,11 +16,11 @@ pub type FamilyId = distinct Int
 pub data Slot { family: FamilyId, origin: NodeId }
 
 // A node that's in a linked group, at any depth. Its `own` inputs ignore sets of its twins.
-pub data Member { group: GroupId, slot: Slot, own: Set<Text> = Set() }
+pub data LinkedNode { group: GroupId, slot: Slot, own: Set<Text> = Set() }
 
 pub type Families {
   pub readonly groups: Map<GroupId, FamilyId> = Map(),
-  pub readonly nodes: Map<NodeId, Member> = Map(),
+  pub readonly nodes: Map<NodeId, LinkedNode> = Map(),
   last_family: FamilyId = 0,
 }
 
@@ -44,7 +44,7 @@ pub fn Families.relatives(self, group: GroupId) -> List<GroupId> {
 }
 
 pub fn Families.are_twins(self, a: NodeId, b: NodeId) -> Bool {
-  a != b and @nodes.get(a) is some(member) and @nodes.get(b)?.slot == member.slot
+  a != b and @nodes.get(a) is some(entry) and @nodes.get(b)?.slot == entry.slot
 }
 
 pub fn Families.twins(self, node: NodeId) -> List<NodeId> {
@@ -59,8 +59,8 @@ pub fn Families.twins(self, node: NodeId) -> List<NodeId> {
 pub fn Families.with_twins(self, nodes: [NodeId], unless_in: [GroupId] = []) -> Set<NodeId> {
   claim every id: NodeId {
     result.has(id)
-      == (nodes.has(id) or any node, member in @nodes {
-        @are_twins(node, id) and nodes.has(node) and not unless_in.has(member.group)
+      == (nodes.has(id) or any node, entry in @nodes {
+        @are_twins(node, id) and nodes.has(node) and not unless_in.has(entry.group)
       })
   }
 
@@ -68,12 +68,12 @@ pub fn Families.with_twins(self, nodes: [NodeId], unless_in: [GroupId] = []) -> 
   for at, node in nodes {
     invariant every id: NodeId {
       found.has(id)
-        == (nodes.has(id) or any done, member in @nodes {
-          @are_twins(done, id) and nodes[..at].has(done) and not unless_in.has(member.group)
+        == (nodes.has(id) or any done, entry in @nodes {
+          @are_twins(done, id) and nodes[..at].has(done) and not unless_in.has(entry.group)
         })
     }
 
-    if @nodes.get(node) is some(member) and not unless_in.has(member.group) {
+    if @nodes.get(node) is some(entry) and not unless_in.has(entry.group) {
       found.extend(@twins(node))
     }
   }
@@ -85,7 +85,7 @@ pub fn Families.with_twins(self, nodes: [NodeId], unless_in: [GroupId] = []) -> 
 pub fn Families.is_inner(self, link: Link) -> Bool { @share_group(link.from.node, link.to.node) }
 
 fn Families.share_group(self, a: NodeId, b: NodeId) -> Bool {
-  @nodes.get(a) is some(member) and @nodes.get(b)?.group == member.group
+  @nodes.get(a) is some(entry) and @nodes.get(b)?.group == entry.group
 }
 
 pub fn Families.are_twin_ports(self, a: Terminal, b: Terminal) -> Bool {
@@ -154,7 +154,7 @@ pub fn Families.twin_holder(self, link: Link, holders: Map<Terminal, WireId>) ->
 }
 
 pub fn Families.owns(self, node: NodeId, input: Str) -> Bool {
-  @nodes.get(node) is some(member) and member.own.has(input)
+  @nodes.get(node) is some(entry) and entry.own.has(input)
 }
 
 // What a node takes from a `set` of one of its twins.
@@ -170,7 +170,7 @@ pub fn Families.shared_values(self, node: NodeId, values: Map<Text, Value>) -> M
 
 // Makes these inputs a node's own, or shares them again. A node without twins has none of its own.
 pub fn Families.set_own(edit self, node: NodeId, inputs: Set<Text>, is_own: Bool) {
-  claim @has_same_members(old self)
+  claim @has_same_slots(old self)
   claim every id: NodeId {
     every input: Text {
       @owns(id, input)
@@ -182,8 +182,8 @@ pub fn Families.set_own(edit self, node: NodeId, inputs: Set<Text>, is_own: Bool
     }
   }
 
-  edit member = @nodes.get(node) else return
-  if is_own { member.own.add_all(inputs) } else { member.own.remove_all(inputs) }
+  edit entry = @nodes.get(node) else return
+  if is_own { entry.own.add_all(inputs) } else { entry.own.remove_all(inputs) }
 }
 
 // Records a linked group's new nodes, each under its origin. That's itself, or the new node that
@@ -196,15 +196,15 @@ pub fn Families.add_nodes(edit self, group: GroupId, new_nodes: Map<NodeId, Node
   }
 
   claim every origin, node in new_nodes {
-    @nodes.get(node) is some(member)
-      and member.group == group
-      and member.slot.origin == origin
-      and @groups.get(group) == member.slot.family
-      and member.own.is_empty()
+    @nodes.get(node) is some(entry)
+      and entry.group == group
+      and entry.slot.origin == origin
+      and @groups.get(group) == entry.slot.family
+      and entry.own.is_empty()
   }
 
   for origin, node in new_nodes {
-    @nodes[node] = Member { group, slot: Slot { family: @groups[group], origin } }
+    @nodes[node] = LinkedNode { group, slot: Slot { family: @groups[group], origin } }
   }
 }
 
@@ -222,10 +222,9 @@ pub fn Families.remove_nodes(edit self, ids: Set<NodeId>) {
 pub fn Families.join(edit self, original: GroupId, new: GroupId, new_nodes: Map<NodeId, NodeId>) {
   proved require are_distinct(new_nodes) and every _, made in new_nodes { not new_nodes.has(made) }
   claim @has_joined(old self, original, new, new_nodes)
-  claim every id, member in @nodes {
+  claim every id, entry in @nodes {
     ((old @nodes).has(id) or new_nodes.has(id) or is_made(new_nodes, id))
-      and (new_nodes.has(member.slot.origin)
-        or any _, was in old @nodes { was.slot == member.slot })
+      and (new_nodes.has(entry.slot.origin) or any _, was in old @nodes { was.slot == entry.slot })
   }
 
   if not @groups.has(original) { @start(original, new_nodes.keys()) }
@@ -238,11 +237,11 @@ pub fn Families.join(edit self, original: GroupId, new: GroupId, new_nodes: Map<
 
     invariant every done, made in new_nodes {
       _rest.has(done)
-        or (started.get(done) is some(member)
-          and identical(@nodes.get(made), some(Member { ..member, group: new })))
+        or (started.get(done) is some(entry)
+          and identical(@nodes.get(made), some(LinkedNode { ..entry, group: new })))
     }
 
-    @nodes[new_node] = Member { ..@nodes[node], group: new }
+    @nodes[new_node] = LinkedNode { ..@nodes[node], group: new }
   }
 }
 
@@ -252,27 +251,27 @@ fn Families.start(edit self, group: GroupId, nodes: [NodeId]) {
   for at, node in nodes {
     invariant every id: NodeId {
       if nodes[..at].has(id) {
-        @nodes.get(id) is some(member)
-          and member.group == group
-          and member.slot == Slot { family: @last_family, origin: id }
+        @nodes.get(id) is some(entry)
+          and entry.group == group
+          and entry.slot == Slot { family: @last_family, origin: id }
       } else {
         identical(@nodes.get(id), (old @nodes).get(id))
       }
     }
 
-    @nodes[node] = Member { group, slot: Slot { family: @last_family, origin: node } }
+    @nodes[node] = LinkedNode { group, slot: Slot { family: @last_family, origin: node } }
   }
 }
 
 // Takes these groups out of their families, along with any group that would be left alone in one.
 pub fn Families.unlink(edit self, leaving: [GroupId]) {
   claim @has_unlinked(old self, leaving)
-  claim every id, member in @nodes { identical((old @nodes).get(id), some(member)) }
+  claim every id, entry in @nodes { identical((old @nodes).get(id), some(entry)) }
   claim if every id in leaving { not (old @groups).has(id) } { identical(self, old self) }
 
   if not leaving.any(id => @groups.has(id)) { return }
   staying = @groups.filter((id, _) => not leaving.has(id))
   @groups =
     staying.filter((id, family) => staying.any((other, its) => its == family and other != id))
-  @nodes.retain((_, member) => @groups.has(member.group))
+  @nodes.retain((_, entry) => @groups.has(entry.group))
 }

@@ -24,7 +24,7 @@ pub spec fn Families.is_well_formed(self) -> Bool {
   opaque
   has_no_lone_group(@groups)
     and (every _, family in @groups { family <= @last_family })
-    and (every _, member in @nodes { @groups.get(member.group) == member.slot.family })
+    and (every _, entry in @nodes { @groups.get(entry.group) == entry.slot.family })
     and every a, first in @nodes {
       every b, second in @nodes {
         a == b or first.slot != second.slot or first.group != second.group
@@ -41,7 +41,7 @@ spec fn has_no_lone_group(groups: Map<GroupId, FamilyId>) -> Bool {
 
 spec fn Families.has_same_nodes(self) -> Bool {
   opaque
-  every _, member in @nodes { @is_filled(member.slot) }
+  every _, entry in @nodes { @is_filled(entry.slot) }
 }
 
 spec fn Families.is_filled(self, slot: Slot) -> Bool {
@@ -51,7 +51,7 @@ spec fn Families.is_filled(self, slot: Slot) -> Bool {
 }
 
 spec fn Families.has_node(self, group: GroupId, slot: Slot) -> Bool {
-  any _, member in @nodes { member.group == group and member.slot == slot }
+  any _, entry in @nodes { entry.group == group and entry.slot == slot }
 }
 
 spec fn Families.has_same_links(self, circuit: Circuit) -> Bool {

@@ -155,7 +155,7 @@ spec fn Groups.has_port(self, id: GroupId, terminal: Terminal) -> Bool {
 }
 
 // Whether every node is in the groups that it was in.
-pub spec fn Groups.keeps_members(self, earlier: Groups, except_for: fn(NodeId) -> Bool) -> Bool {
+pub spec fn Groups.keeps_contents(self, earlier: Groups, except_for: fn(NodeId) -> Bool) -> Bool {
   every id: GroupId {
     every node: NodeId {
       except_for(node) or @holds(id, node) == earlier.holds(id, node)

@@ -150,7 +150,7 @@ pub fn Groups.groups_in(self, id: GroupId) -> List<GroupId> {
   @all.filter_map((inner, group) => if @path(group.parent).has(id) { inner } else { none }).sorted()
 }
 
-// Returns this group, or if it has been ungrouped, the place where its members went.
+// Returns this group, or if it has been ungrouped, the place where its contents went.
 fn Groups.successor(self, group: GroupId?) -> GroupId? {
   claim if succeeds { is_place(@all, result) }
   claim if is_place(@all, group) { succeeds and result == group }
@@ -290,7 +290,7 @@ pub fn Groups.open_ports(edit self, link: Link) {
   }
 
   proof paths_are_kept(old @all, @all)
-  prove @keeps_members(old self, _ => false)
+  prove @keeps_contents(old self, _ => false)
 }
 
 // Puts a new node in a group, or if that has been ungrouped, where its contents went.
@@ -331,7 +331,7 @@ pub fn Groups.put_directly_in(edit self, nodes: [NodeId], group: GroupId) {
     @homes[node] = group
   }
 
-  prove @keeps_members(old self, node => nodes.has(node))
+  prove @keeps_contents(old self, node => nodes.has(node))
 }
 
 pub fn Groups.remove_nodes(edit self, ids: Set<NodeId>) {
@@ -398,9 +398,9 @@ fn forget_nodes(edit remembered: Map<GroupId, Former>, ids: Set<NodeId>) {
   for _, edit former in remembered { former.nodes.retain(id => not ids.has(id)) }
 }
 
-// Makes a group in the innermost place that holds all of these members. One that's deeper than that
-// brings the group around it along, so nobody else's group is torn apart. The caller has to open
-// the new group's ports.
+// Makes a group in the innermost place that holds all of these nodes and groups. One that's deeper
+// than that brings the group around it along, so nobody else's group is torn apart. The caller has
+// to open the new group's ports.
 pub fn Groups.fold(
   edit self,
   name: Name,
@@ -568,7 +568,7 @@ fn Groups.enclose(
   @last_group
 }
 
-// Removes a group's boundary, and leaves its members where it was. Two people may both ask for
+// Removes a group's boundary, and leaves its contents where it was. Two people may both ask for
 // that.
 pub fn Groups.unfold(edit self, id: GroupId) {
   claim @keeps_ports(old self, _ => false)
@@ -754,7 +754,7 @@ pub fn Groups.add_copy(edit self, id: GroupId, new_nodes: Map<NodeId, NodeId>) -
   }
 
   proof paths_are_kept(old @all, @all)
-  prove @keeps_members(old self, node => new_nodes.any((_, new_node) => new_node == node))
+  prove @keeps_contents(old self, node => new_nodes.any((_, new_node) => new_node == node))
   proof copying_puts_nodes(old self, self, top, parent, new_nodes)
 
   top
@@ -786,7 +786,7 @@ pub fn Groups.remove(edit self, id: GroupId) {
   proof removing_keeps_tree(old @all, @all, id)
   prove every _, home in @homes { @all.has(home) }
   proof paths_are_kept(@all, old @all)
-  prove @keeps_members(old self, _ => false)
+  prove @keeps_contents(old self, _ => false)
   prove every other: GroupId {
     every node: NodeId {
       if @holds(other, node) { @all.has(other) }

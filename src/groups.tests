@@ -43,7 +43,7 @@ test "a late group that overlaps another takes in all of it" {
   expect patch.groups.homes == Map.of_pairs([(1, 1), (2, 1), (3, 2)])
 }
 
-test "a group needs members that exist, and is at most 8 deep" {
+test "a group needs contents that exist, and is at most 8 deep" {
   var patch = chain()
   expect send(edit patch, ann, fold([])) fails :empty_group
   expect send(edit patch, ann, fold([1, 9])) fails :no_such_node
@@ -95,7 +95,7 @@ test "a removed node's port isn't given to another node" {
     == `{"wire":5,"problem":{"reason":"no_such_port"}}`
 }
 
-test "a late node goes where its group's members went" {
+test "a late node goes where its group's contents went" {
   var patch = chain()
   _ = send(edit patch, ann, fold([1, 2, 3]))
   _ = send(edit patch, ann, fold([1, 2]))
@@ -118,7 +118,7 @@ test "an ungrouped group whose place has been removed takes no node or copy, but
   expect send(edit patch, bo, unlink(1)) == "\{}"
 }
 
-test "a late group takes the nodes that an ungrouped member had" {
+test "a late group takes the nodes that an ungrouped one had" {
   var patch = chain()
   _ = send(edit patch, ann, fold([1, 2]))
   _ = send(edit patch, ann, ungroup(1))

@@ -206,12 +206,12 @@ fn Model.clear_unplaced(edit self, caller: Str) -> Int {
 fn Model.copy_nodes(
   edit self,
   author: Str,
-  members: [NodeId],
+  held: [NodeId],
   added: [NodeId],
   seen: PatchView,
   with_entering: Bool = false,
 ) {
-  copies = Map.of_pairs(List.filled_by(added.size, i => (members[i], added[i])))
+  copies = Map.of_pairs(List.filled_by(added.size, i => (held[i], added[i])))
   for id, new_id in copies {
     @nodes[new_id] = ModelNode { ..@nodes[id], author, own: Set() }
   }
@@ -238,16 +238,16 @@ fn Model.add_twins(edit self, author: Str, added: [NodeId], linked: GroupId?, se
   }
 }
 
-// Links a new group, whose `added` nodes are copies of these members of the original.
-fn Model.link(edit self, original: GroupId, members: [NodeId], new: GroupId, added: [NodeId]) {
+// Links a new group, whose `added` nodes are copies of the `held` nodes of the original.
+fn Model.join_family(edit self, original: GroupId, held: [NodeId], new: GroupId, added: [NodeId]) {
   if @family(original) is none {
-    @families.push(Family { rows: Map.of_pairs([(original, copy members)]) })
+    @families.push(Family { rows: Map.of_pairs([(original, copy held)]) })
   }
 
   at = @families.find_where(family => family.rows.has(original)) else panic("it's linked")
-  row = @families[at].rows[original].map(id => added[members.find(id) else panic("it's a member")])
+  row = @families[at].rows[original].map(id => added[held.find(id) else panic("it's in the group")])
   @families[at].rows[new] = row
-  for i, id in members { @nodes[added[i]].own = @nodes[id].own }
+  for i, id in held { @nodes[added[i]].own = @nodes[id].own }
 }
 
 fn Model.expect_same_families(self, seen: PatchView) {
@@ -399,14 +399,14 @@ fn Memory.learn(edit self, seen: PatchView) {
 // Whether an edit may still name this group.
 fn Memory.knows(self, id: GroupId) -> Bool { @groups.get(id)?.fate is some(:is_there | :ungrouped) }
 
-// Where this group's members are now.
+// Where this group's contents are now.
 fn Memory.place(self, id: GroupId?) -> GroupId? {
   group = try id
   if not @knows(group) { fail Refusal.no_such_group }
   if @groups[group].fate is :is_there { group } else { @place(@groups[group].parent) }
 }
 
-// This group and those around it, where its members are now.
+// This group and those around it, where its contents are now.
 fn Memory.path(self, id: GroupId?) -> List<GroupId> {
   group = @place(id) else return []
   [group] + @path(@groups[group].parent)
@@ -532,7 +532,7 @@ fn Workshop.any_node(self) -> NodeId {
 }
 
 // The nodes that a group had when it was last seen, and that are still there.
-fn Workshop.members(self, group: GroupId) -> List<NodeId> {
+fn Workshop.remaining_nodes(self, group: GroupId) -> List<NodeId> {
   if not @memory.knows(group) { fail Refusal.no_such_group }
   @memory.groups[group].nodes.filter(id => @model.nodes.has(id))
 }
@@ -543,7 +543,7 @@ fn Workshop.linked_around(self, place: GroupId?) -> GroupId? {
 }
 
 // The model once the linked groups that go whole with this group have left their families.
-fn Workshop.without_links_in(self, group: GroupId) -> Model {
+fn Workshop.without_families_in(self, group: GroupId) -> Model {
   var model = copy @model
   for inner in @memory.within(group) { model.unlink(inner) }
   model
@@ -582,23 +582,24 @@ fn Workshop.check(self, editor: Editor, change: Edit) {
     }
     :group(new) => {
       if new.nodes.any(id => not @model.nodes.has(id)) { fail Refusal.no_such_node }
-      is_empty =
-        new.groups.all(id => @members(id).is_empty() and @memory.groups[id].fate is :ungrouped)
+      is_empty = new.groups.all(
+        id => @remaining_nodes(id).is_empty() and @memory.groups[id].fate is :ungrouped
+      )
       if is_empty and new.nodes.is_empty() { fail Refusal.empty_group }
     }
-    :ungroup(one) | :unlink(one) => _ = @members(one.group)
+    :ungroup(one) | :unlink(one) => _ = @remaining_nodes(one.group)
     :rename_port(rename) => {
-      members = @members(rename.group)
+      held = @remaining_nodes(rename.group)
       terminal = @memory.port(rename.group, rename.port) else fail Refusal.no_such_port
-      if not members.has(terminal.node) { fail Refusal.no_such_port }
+      if not held.has(terminal.node) { fail Refusal.no_such_port }
       if @memory.ports.get((rename.group, rename.name)) is some(other) and other != terminal {
         fail Refusal.name_taken
       }
     }
     :reuse(one) => {
-      members = @members(one.group)
+      held = @remaining_nodes(one.group)
       holds_linked = if @memory.groups[one.group].fate is :ungrouped {
-        members.any(id => @model.linked_group(id) is not none)
+        held.any(id => @model.linked_group(id) is not none)
       } else {
         @memory.within(one.group).any(id => id != one.group and @model.family(id) is not none)
       }
@@ -608,11 +609,11 @@ fn Workshop.check(self, editor: Editor, change: Edit) {
       if one.linked and around is not none { fail Refusal.nested_link }
     }
     :remove_group(one) => {
-      members = @members(one.group)
+      held = @remaining_nodes(one.group)
       if @memory.groups[one.group].fate is :ungrouped { fail Refusal.ungrouped }
-      for id in members { check_author(editor, @model.nodes[id].author) }
-      model = @without_links_in(one.group)
-      for id in members.flat_map(id => model.column(id)) {
+      for id in held { check_author(editor, @model.nodes[id].author) }
+      model = @without_families_in(one.group)
+      for id in held.flat_map(id => model.column(id)) {
         check_author(editor, model.nodes[id].author, :not_twin_author)
       }
     }
@@ -676,11 +677,11 @@ fn Memory.copy_names(
 
 // Gives the model a copy's nodes and wires, their twins, and its place in any family.
 fn Workshop.copy_in_model(edit self, author: Str, reuse: Reuse, made: GroupId, seen: PatchView) {
-  (members, added) = (@members(reuse.group), seen.nodes_in(made))
-  @model.copy_nodes(author, members, added, seen, with_entering: reuse.linked)
+  (held, added) = (@remaining_nodes(reuse.group), seen.nodes_in(made))
+  @model.copy_nodes(author, held, added, seen, with_entering: reuse.linked)
   @model.add_twins(author, added, @linked_around(seen.group(made).group), seen)
   if reuse.linked and @memory.groups[reuse.group].fate is :is_there {
-    @model.link(reuse.group, members, made, added)
+    @model.join_family(reuse.group, held, made, added)
   }
 }
 
@@ -713,7 +714,7 @@ fn Workshop.follow(edit self, author: Str, change: Edit, receipt: Receipt, seen:
     :choose(one) => @model.choose(one.wire, seen)
     :group(new) => {
       inside = seen.nodes_in(receipt.group else panic("it's a group"))
-      expect (new.nodes + new.groups.flat_map(id => @members(id))).all(id => inside.has(id))
+      expect (new.nodes + new.groups.flat_map(id => @remaining_nodes(id))).all(id => inside.has(id))
     }
     :ungroup(one) => {
       @memory.groups[one.group].fate = :ungrouped
@@ -721,9 +722,9 @@ fn Workshop.follow(edit self, author: Str, change: Edit, receipt: Receipt, seen:
     }
     :reuse(one) => {
       made = receipt.group else panic("it's a group")
-      members = @members(one.group)
-      @memory.expect_new_copy(one.group, members, made, seen)
-      @memory.copy_names(one.group, members, made, seen)
+      held = @remaining_nodes(one.group)
+      @memory.expect_new_copy(one.group, held, made, seen)
+      @memory.copy_names(one.group, held, made, seen)
       @copy_in_model(author, one, made, seen)
     }
     :unlink(one) => @model.unlink(one.group)
@@ -737,8 +738,8 @@ fn Workshop.follow(edit self, author: Str, change: Edit, receipt: Receipt, seen:
       @memory.names[(rename.group, terminal)] = rename.name
     }
     :remove_group(one) => {
-      @model = @without_links_in(one.group)
-      for id in @members(one.group) { @model.remove_node(id) }
+      @model = @without_families_in(one.group)
+      for id in @remaining_nodes(one.group) { @model.remove_node(id) }
       @memory.remove(one.group)
     }
   }

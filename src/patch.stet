@@ -48,11 +48,11 @@ pub type Patch {
   claim every id, _ in @circuit.nodes { id <= @last_node }
   // A placed wire has a port on each boundary that it crosses.
   claim every _, link in @circuit.links { @groups.has_ports_for(link) }
-  // Every member of a group exists, and so does the input or output behind each port.
+  // Every node in a group exists, and so does the input or output behind each port.
   claim @groups.is_backed_by(@circuit)
   // So does every node in a linked group, and a new node can't be taken for one of its twins.
-  claim every id, member in @families.nodes {
-    @circuit.nodes.has(id) and member.slot.origin <= @last_node
+  claim every id, entry in @families.nodes {
+    @circuit.nodes.has(id) and entry.slot.origin <= @last_node
   }
 
   claim every method { @follows(old self) }
@@ -371,11 +371,11 @@ fn Patch.add_twins(edit self, editor: Editor, nodes: [NodeId], linked: GroupId) 
   claim @groups.total_names() == (old @groups).total_names()
   claim identical(@families.groups, old @families.groups)
   claim @has_only_added(old self, editor) and identical(@circuit.links, old @circuit.links)
-  claim every id, member in @families.nodes {
+  claim every id, entry in @families.nodes {
     if nodes.has(id) or not (old @circuit).nodes.has(id) {
-      nodes.has(member.slot.origin)
+      nodes.has(entry.slot.origin)
     } else {
-      (old @families).nodes.get(id)?.slot == member.slot
+      (old @families).nodes.get(id)?.slot == entry.slot
     }
   }
 
@@ -395,11 +395,11 @@ fn Patch.add_twins(edit self, editor: Editor, nodes: [NodeId], linked: GroupId) 
     invariant @follows(old self)
       and @has_only_added(old self, editor)
       and identical(@circuit.links, old @circuit.links)
-    invariant every id, member in @families.nodes {
+    invariant every id, entry in @families.nodes {
       if nodes.has(id) or not (old @circuit).nodes.has(id) {
-        nodes.has(member.slot.origin)
+        nodes.has(entry.slot.origin)
       } else {
-        (old @families).nodes.get(id)?.slot == member.slot
+        (old @families).nodes.get(id)?.slot == entry.slot
       }
     }
 
@@ -424,11 +424,11 @@ fn Patch.add_twins_in(edit self, editor: Editor, nodes: [NodeId], group: GroupId
   claim @groups.total_names() == (old @groups).total_names()
   claim identical(@families.groups, old @families.groups)
   claim @has_only_added(old self, editor) and identical(@circuit.links, old @circuit.links)
-  claim every id, member in @families.nodes {
+  claim every id, entry in @families.nodes {
     if (old @circuit).nodes.has(id) {
-      (old @families).nodes.get(id)?.slot == member.slot
+      (old @families).nodes.get(id)?.slot == entry.slot
     } else {
-      nodes.has(member.slot.origin)
+      nodes.has(entry.slot.origin)
     }
   }
 
@@ -590,8 +590,8 @@ fn Patch.remove_nodes(edit self, editor: Editor, meant: [NodeId], ids: Set<NodeI
   prove every id, wire in @wires { @circuit.links.has(id) == (wire.problem is none) }
   prove every id in ids { (old @circuit).nodes.has(id) and not @circuit.nodes.has(id) }
   @families.remove_nodes(ids)
-  prove every id, member in @families.nodes {
-    @circuit.nodes.has(id) and member.slot.origin <= @last_node
+  prove every id, entry in @families.nodes {
+    @circuit.nodes.has(id) and entry.slot.origin <= @last_node
   }
 
   @groups.remove_nodes(ids)
@@ -1019,19 +1019,19 @@ fn Patch.reuse(edit self, editor: Editor, id: GroupId, is_linked: Bool) -> Group
   claim adds_only_copies(old self, @wires, editor, is_linked)
   claim @groups.keeps_name_limit(old @groups)
 
-  members = @groups.nodes_in(id).sorted()
-  if is_linked and @would_nest(id, members) { fail Refusal.nested_link }
+  nodes = @groups.nodes_in(id).sorted()
+  if is_linked and @would_nest(id, nodes) { fail Refusal.nested_link }
   joins = is_linked and @groups.all.has(id)
-  new_nodes = @next_ids(members)
+  new_nodes = @next_ids(nodes)
   group = @copy_group(editor, id, new_nodes, with_entering: is_linked)
-  if joins { @link(id, group, new_nodes) }
+  if joins { @join_family(id, group, new_nodes) }
   group
 }
 
-fn Patch.link(edit self, original: GroupId, new: GroupId, new_nodes: Map<NodeId, NodeId>) {
+fn Patch.join_family(edit self, original: GroupId, new: GroupId, new_nodes: Map<NodeId, NodeId>) {
   proved require families.are_distinct(new_nodes) and @circuit.has_copies(new_nodes)
   claim families.are_linked(original, new, old @families.groups, @families.groups)
-  claim if (old self).is_ready_to_link(original, new, new_nodes) { @is_in_step() }
+  claim if (old self).is_ready_to_join(original, new, new_nodes) { @is_in_step() }
 
   @families.join(original, new, new_nodes)
   proof families.joining_keeps_step(
@@ -1055,7 +1055,10 @@ fn Patch.copy_group(
 ) -> GroupId {
   proved require @can_copy(id, new_nodes)
   claim if (old self).is_in_step() { @is_in_step() }
-  claim if succeeds and (old self).can_link(id) { @is_ready_to_link(id, result, new_nodes) }
+  claim if succeeds and (old self).can_have_linked_copy(id) {
+    @is_ready_to_join(id, result, new_nodes)
+  }
+
   claim identical(@families.groups, old @families.groups)
   claim if fails { identical(self, old self) }
   claim if succeeds {
@@ -1083,10 +1086,10 @@ fn Patch.copy_group(
   proof additions_add_up(old self, copied, self, editor)
   proof families.placing_keeps_step(@families, copied.circuit, @circuit, own_links, own_twins)
   proof families.regrouping_keeps_match(@families, copied.groups, @groups)
-  prove if (old self).can_link(id) { @is_ready_to_link(id, group, new_nodes) } by {
+  prove if (old self).can_have_linked_copy(id) { @is_ready_to_join(id, group, new_nodes) } by {
     prove own_twins.first() is none
     circuit.copy_is_wired(old @circuit, copied.circuit, @circuit, new_nodes, with_entering)
-    families.can_still_be_linked(@families, copied.groups, @groups, id, group, new_nodes)
+    families.copy_can_still_join(@families, copied.groups, @groups, id, group, new_nodes)
   }
 
   group
@@ -1101,9 +1104,9 @@ fn Patch.copy_nodes(
 ) -> GroupId {
   proved require @can_copy(id, new_nodes)
   claim if (old self).is_in_step() { @is_in_step() }
-  claim if succeeds and (old self).can_link(id) {
+  claim if succeeds and (old self).can_have_linked_copy(id) {
     identical(@families, old @families)
-      and @families.can_link(@groups, id, result, new_nodes)
+      and @families.can_join(@groups, id, result, new_nodes)
       and @circuit.has_added(old @circuit, new_nodes.values())
   }
 
@@ -1145,14 +1148,14 @@ fn Patch.copy_nodes(
     chain,
     around,
   )
-  proof families.copy_can_be_linked(@families, old @groups, @groups, id, group, new_nodes, chain)
+  proof families.copy_can_join(@families, old @groups, @groups, id, group, new_nodes, chain)
   spec copied = self
   prove copied.follows(old self) and copied.has_only_added(old self, editor)
   if around is some(linked) { @add_twins(editor, nodes, linked) }
   proof additions_add_up(old self, copied, self, editor)
   proof circuit.copies_are_kept(copied.circuit, @circuit, new_nodes)
-  prove every node, member in @families.nodes {
-    (old @circuit).nodes.has(node) == (member.slot.origin <= old @last_node)
+  prove every node, entry in @families.nodes {
+    (old @circuit).nodes.has(node) == (entry.slot.origin <= old @last_node)
   }
 
   group
@@ -1167,12 +1170,12 @@ fn Patch.linked_around(self, place: GroupId?) -> GroupId? {
 
 // Whether a group is inside a linked one, or holds one. If it has been ungrouped, it stands for the
 // nodes that it had.
-fn Patch.would_nest(self, id: GroupId, members: [NodeId]) -> Bool {
+fn Patch.would_nest(self, id: GroupId, nodes: [NodeId]) -> Bool {
   claim if @groups.all.has(id) and not result { @families.is_clear_of(@groups, id) }
 
   proof groups.within_by_place(@groups, id)
   if @linked_around(@groups.find(id)?.parent) is not none { return true }
-  if not @groups.all.has(id) { return members.any(node => @families.nodes.has(node)) }
+  if not @groups.all.has(id) { return nodes.any(node => @families.nodes.has(node)) }
   @groups.groups_in(id).any(inner => @families.groups.has(inner))
 }
 

@@ -18,7 +18,7 @@ pub proof fn unlinked_is_in_step(patch: Patch) {
 // What being in step means for two groups of a family. This is in terms of what each group holds,
 // and uses none of the code that finds twins.
 pub proof fn linked_groups_are_alike(patch: Patch, one: GroupId, other: GroupId) {
-  spec members = patch.families.nodes
+  spec entries = patch.families.nodes
 
   require patch.is_in_step(), one != other
   require patch.families.groups.get(one) is some(family)
@@ -27,21 +27,21 @@ pub proof fn linked_groups_are_alike(patch: Patch, one: GroupId, other: GroupId)
   // Each node has just one twin in the other group.
   claim every a: NodeId {
     if patch.groups.holds(one, a) {
-      any b, _ in members { patch.are_paired(one, a, other, b) }
+      any b, _ in entries { patch.are_paired(one, a, other, b) }
     }
   }
 
-  claim every a, _ in members {
-    every b, _ in members {
-      every c, _ in members {
+  claim every a, _ in entries {
+    every b, _ in entries {
+      every c, _ in entries {
         if patch.are_paired(one, a, other, b) and patch.are_paired(one, a, other, c) { b == c }
       }
     }
   }
 
   // They're of one kind, and only differ in a value if one of them owns it.
-  claim every a, first in members {
-    every b, second in members {
+  claim every a, first in entries {
+    every b, second in entries {
       if patch.are_paired(one, a, other, b) {
         (node, twin) = (patch.circuit.nodes[a], patch.circuit.nodes[b])
         node.kind == twin.kind and every input: Text {
@@ -55,8 +55,8 @@ pub proof fn linked_groups_are_alike(patch: Patch, one: GroupId, other: GroupId)
 
   // If a placed wire joins two nodes, another joins the same ports of their twins.
   claim every _, link in patch.circuit.links {
-    every from, _ in members {
-      every to, _ in members {
+    every from, _ in entries {
+      every to, _ in entries {
         if patch.are_paired(one, link.from.node, other, from)
             and patch.are_paired(one, link.to.node, other, to) {
           patch.circuit.has_link(link.between(from, to))
@@ -71,8 +71,8 @@ pub proof fn linked_groups_are_alike(patch: Patch, one: GroupId, other: GroupId)
 spec fn Patch.are_paired(self, one: GroupId, a: NodeId, other: GroupId, b: NodeId) -> Bool {
   @groups.holds(one, a)
     and @groups.holds(other, b)
-    and @families.nodes.get(a) is some(member)
-    and @families.nodes.get(b)?.slot == member.slot
+    and @families.nodes.get(a) is some(entry)
+    and @families.nodes.get(b)?.slot == entry.slot
 }
 
 // Whether a late edit that was written for `earlier` can't reach anything other than it meant. Each
@@ -163,18 +163,18 @@ spec fn Patch.has_twins_in(
 }
 
 // Whether this is in step, and linking a copy of this group would nest no linked groups.
-spec fn Patch.can_link(self, id: GroupId) -> Bool {
+spec fn Patch.can_have_linked_copy(self, id: GroupId) -> Bool {
   @is_in_step() and @families.is_clear_of(@groups, id)
 }
 
-spec fn Patch.is_ready_to_link(
+spec fn Patch.is_ready_to_join(
   self,
   original: GroupId,
   new: GroupId,
   new_nodes: Map<NodeId, NodeId>,
 ) -> Bool {
   @is_in_step()
-    and @families.can_link(@groups, original, new, new_nodes)
+    and @families.can_join(@groups, original, new, new_nodes)
     and @circuit.has_copied_links(new_nodes)
 }
 
@@ -296,12 +296,12 @@ spec fn Patch.keeps_standings(self, earlier: Patch) -> Bool {
     if @wires.get(id) is some(now) and now.problem != was.problem {
       now.problem is some(:node_removed)
         and now.link() is some(link)
-        and (@has_lost(link.from.node, earlier) or @has_lost(link.to.node, earlier))
+        and (@has_removed_node(link.from.node, earlier) or @has_removed_node(link.to.node, earlier))
     }
   }
 }
 
-spec fn Patch.has_lost(self, node: NodeId, earlier: Patch) -> Bool {
+spec fn Patch.has_removed_node(self, node: NodeId, earlier: Patch) -> Bool {
   earlier.circuit.nodes.has(node) and not @circuit.nodes.has(node)
 }
 
@@ -440,10 +440,10 @@ spec fn Patch.is_rival(self, id: WireId, chosen: WireId, link: Link) -> Bool {
 // Whether removing a group removes this node. It does if the node is in it, or a twin is whose
 // linked group isn't going whole.
 spec fn Patch.goes_with(self, group: GroupId, id: NodeId) -> Bool {
-  @groups.holds(group, id) or any twin, member in @families.nodes {
+  @groups.holds(group, id) or any twin, entry in @families.nodes {
     @families.are_twins(twin, id)
       and @groups.holds(group, twin)
-      and not @groups.is_within(group, member.group)
+      and not @groups.is_within(group, entry.group)
   }
 }
 

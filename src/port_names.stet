@@ -122,7 +122,7 @@ pub fn Groups.rename_port(edit self, id: GroupId, terminal: Terminal, name: Name
   }
 
   proof paths_are_kept(old @all, @all)
-  prove @keeps_members(old self, _ => false)
+  prove @keeps_contents(old self, _ => false)
 }
 
 // How many names are kept in all of the groups, including those that are only remembered.

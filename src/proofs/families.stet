@@ -9,7 +9,7 @@ pub proof fn regrouping_keeps_match(families: Families, before: Groups, after: G
 
 // Values
 
-pub spec fn Families.has_same_members(self, earlier: Families) -> Bool {
+pub spec fn Families.has_same_slots(self, earlier: Families) -> Bool {
   opaque
   identical(@groups, earlier.groups)
     and @last_family == earlier.last_family
@@ -27,7 +27,7 @@ pub proof fn setting_keeps_step(
   circuit: Circuit,
   groups: Groups,
 ) {
-  require after.has_same_members(before), after.owns_as_set(set, before)
+  require after.has_same_slots(before), after.owns_as_set(set, before)
   require before.is_set_rightly(set, old_circuit, circuit),
     identical(circuit.links, old_circuit.links)
   claim if before.matches(groups) { after.matches(groups) }
@@ -160,7 +160,7 @@ pub proof fn unplacing_keeps_step(
   after: Circuit,
   ids: Set<WireId>,
 ) {
-  require after.has_lost(before, ids)
+  require after.has_disconnected(before, ids)
   claim if families.agrees_with(before) and families.has_twins_of(ids, before.links) {
     families.agrees_with(after)
   }
@@ -188,8 +188,8 @@ pub spec fn Families.has_unlinked(self, earlier: Families, leaving: [GroupId]) -
       has_no_lone_group(@groups) and every id: NodeId {
         identical(
           @nodes.get(id),
-          if earlier.nodes.get(id) is some(member) and @groups.has(member.group) {
-            some(member)
+          if earlier.nodes.get(id) is some(entry) and @groups.has(entry.group) {
+            some(entry)
           } else {
             none
           },
@@ -230,15 +230,15 @@ pub proof fn removing_keeps_step(
       before.groups.get(id) == family and not leaving.has(id)
     }
 
-    prove every id, member in after.nodes {
-      identical(before.nodes.get(id), some(member))
-        and after.groups.has(member.group)
+    prove every id, entry in after.nodes {
+      identical(before.nodes.get(id), some(entry))
+        and after.groups.has(entry.group)
         and not gone.has(id)
     }
 
-    prove every id, member in before.nodes {
-      if after.groups.has(member.group) and not gone.has(id) {
-        identical(after.nodes.get(id), some(member))
+    prove every id, entry in before.nodes {
+      if after.groups.has(entry.group) and not gone.has(id) {
+        identical(after.nodes.get(id), some(entry))
       }
     }
 
@@ -261,15 +261,15 @@ pub proof fn removing_keeps_step(
 
     prove after.has_same_links(circuit)
     if before.has_twins_of_nodes(gone, leaving) {
-      prove every id, member in after.nodes {
+      prove every id, entry in after.nodes {
         every group, family in after.groups {
-          if family == member.slot.family { after.has_node(group, member.slot) }
+          if family == entry.slot.family { after.has_node(group, entry.slot) }
         }
       } by {
-        prove before.nodes.get(id)?.slot == member.slot and before.groups.get(group) == family
-        prove before.has_node(group, member.slot)
+        prove before.nodes.get(id)?.slot == entry.slot and before.groups.get(group) == family
+        prove before.has_node(group, entry.slot)
         prove every twin, other in before.nodes {
-          if other.group == group and other.slot == member.slot {
+          if other.group == group and other.slot == entry.slot {
             not gone.has(twin) and identical(after.nodes.get(twin), some(other))
           }
         }
@@ -345,11 +345,11 @@ pub spec fn Families.has_added(
       is_made(new_nodes, id) or identical(@nodes.get(id), earlier.nodes.get(id))
     })
     and every origin, node in new_nodes {
-      @nodes.get(node) is some(member)
-        and member.group == group
-        and member.slot.origin == origin
-        and @groups.get(group) == member.slot.family
-        and member.own.is_empty()
+      @nodes.get(node) is some(entry)
+        and entry.group == group
+        and entry.slot.origin == origin
+        and @groups.get(group) == entry.slot.family
+        and entry.own.is_empty()
     }
 }
 
@@ -417,7 +417,7 @@ pub spec fn Families.awaits(
   @agrees_with(circuit)
     and @matches_but_for(groups, nodes, linked)
     and (every node in nodes { circuit.nodes.has(node) and circuit.is_unwired(node) })
-    and every _, member in @nodes { not nodes.has(member.slot.origin) }
+    and every _, entry in @nodes { not nodes.has(entry.slot.origin) }
 }
 
 pub proof fn new_nodes_keep_step(
@@ -432,7 +432,7 @@ pub proof fn new_nodes_keep_step(
 ) {
   require circuit.has_added(old_circuit, nodes), groups.has_put(old_groups, nodes, around)
   require old_groups.is_chain(around), families.is_linked_one(linked, around)
-  require every _, member in families.nodes { not nodes.has(member.slot.origin) }
+  require every _, entry in families.nodes { not nodes.has(entry.slot.origin) }
   claim if families.agrees_with(old_circuit) and families.matches(old_groups) {
     match linked {
       some(id) => families.awaits(nodes, id, circuit, groups)
@@ -461,16 +461,16 @@ pub spec fn Families.is_adding(
   @is_well_formed()
     and @has_same_values(circuit)
     and @has_same_links(circuit)
-    and (every id, member in @nodes {
-      if origins.has(member.slot.origin) {
-        member.slot.family == family
-          and done.has(member.group)
+    and (every id, entry in @nodes {
+      if origins.has(entry.slot.origin) {
+        entry.slot.family == family
+          and done.has(entry.group)
           and circuit.is_unwired(id)
           and circuit.nodes.get(id) is some(node)
-          and circuit.nodes.get(member.slot.origin) is some(first)
+          and circuit.nodes.get(entry.slot.origin) is some(first)
           and node.is_copy_of(first)
       } else {
-        @is_filled(member.slot)
+        @is_filled(entry.slot)
       }
     })
     and every group in done {
@@ -504,20 +504,20 @@ proof fn adding_goes_on(
 
   claim after.is_adding(origins, linked, done + [group], circuit)
 
-  prove every id, member in before.nodes { identical(after.nodes.get(id), some(member)) }
-  prove every id, member in after.nodes {
-    identical(before.nodes.get(id), some(member))
-      or (new_nodes.get(member.slot.origin) == id
-        and member.group == group
-        and before.groups.get(linked) == member.slot.family)
+  prove every id, entry in before.nodes { identical(after.nodes.get(id), some(entry)) }
+  prove every id, entry in after.nodes {
+    identical(before.nodes.get(id), some(entry))
+      or (new_nodes.get(entry.slot.origin) == id
+        and entry.group == group
+        and before.groups.get(linked) == entry.slot.family)
   }
 
   prove after.is_well_formed()
-  prove every id, member in after.nodes {
-    if origins.has(member.slot.origin) {
+  prove every id, entry in after.nodes {
+    if origins.has(entry.slot.origin) {
       circuit.is_unwired(id)
         and circuit.nodes.get(id) is some(node)
-        and circuit.nodes.get(member.slot.origin) is some(first)
+        and circuit.nodes.get(entry.slot.origin) is some(first)
         and node.is_copy_of(first)
     }
   }
@@ -536,8 +536,8 @@ proof fn adding_goes_on(
     }
   }
 
-  prove every _, member in after.nodes {
-    origins.has(member.slot.origin) or after.is_filled(member.slot)
+  prove every _, entry in after.nodes {
+    origins.has(entry.slot.origin) or after.is_filled(entry.slot)
   }
 
   prove every origin in origins {
@@ -638,7 +638,7 @@ pub spec fn Families.is_clear_of(self, groups: Groups, id: GroupId) -> Bool {
 }
 
 // Whether linking `new`, which is a copy of `original`, would nest no linked groups.
-pub spec fn Families.can_link(
+pub spec fn Families.can_join(
   self,
   groups: Groups,
   original: GroupId,
@@ -658,7 +658,7 @@ pub spec fn Families.can_link(
     }
 }
 
-pub proof fn copy_can_be_linked(
+pub proof fn copy_can_join(
   families: Families,
   before: Groups,
   after: Groups,
@@ -679,7 +679,7 @@ pub proof fn copy_can_be_linked(
   }
 
   claim if families.matches(before) and families.is_clear_of(before, original) {
-    families.is_linked_one(none, around) and families.can_link(after, original, new, new_nodes)
+    families.is_linked_one(none, around) and families.can_join(after, original, new, new_nodes)
   }
 
   if families.matches(before) and families.is_clear_of(before, original) {
@@ -690,7 +690,7 @@ pub proof fn copy_can_be_linked(
   }
 }
 
-pub proof fn can_still_be_linked(
+pub proof fn copy_can_still_join(
   families: Families,
   before: Groups,
   after: Groups,
@@ -699,9 +699,9 @@ pub proof fn can_still_be_linked(
   new_nodes: Map<NodeId, NodeId>,
 ) {
   claim if families.matches(before)
-      and families.can_link(before, original, new, new_nodes)
+      and families.can_join(before, original, new, new_nodes)
       and after.keeps_places(before) {
-    families.can_link(after, original, new, new_nodes)
+    families.can_join(after, original, new, new_nodes)
   }
 }
 
@@ -727,22 +727,22 @@ pub spec fn Families.has_joined(
         or identical(@nodes.get(id), earlier.nodes.get(id))
     })
     and every node, made in new_nodes {
-      @nodes.get(node) is some(member)
+      @nodes.get(node) is some(entry)
         and (if is_first {
-          member.group == original and member.slot == Slot { family, origin: node }
+          entry.group == original and entry.slot == Slot { family, origin: node }
         })
         and @nodes.get(made) is some(twin)
         and twin.group == new
-        and twin.slot == member.slot
-        and identical(twin.own, member.own)
+        and twin.slot == entry.slot
+        and identical(twin.own, entry.own)
     }
 }
 
-// Whether the original's nodes are just its members, or are nobody's if it isn't linked yet, and
-// the copy's nodes are nobody's.
+// Whether just the original's nodes are recorded as in it, if it's linked already, and none of them
+// or of the copy's is recorded as in another group.
 spec fn Families.has_room_for(self, original: GroupId, new_nodes: Map<NodeId, NodeId>) -> Bool {
-  (every id, member in @nodes {
-    not is_made(new_nodes, id) and new_nodes.has(id) == (member.group == original)
+  (every id, entry in @nodes {
+    not is_made(new_nodes, id) and new_nodes.has(id) == (entry.group == original)
   })
     and if @groups.has(original) {
       every id, _ in new_nodes { @nodes.has(id) }
@@ -764,24 +764,24 @@ pub proof fn joining_keeps_step(
 
   spec is_ready = before.agrees_with(circuit)
     and before.matches(groups)
-    and before.can_link(groups, original, new, new_nodes)
+    and before.can_join(groups, original, new, new_nodes)
     and circuit.has_copied_links(new_nodes)
 
   claim if is_ready { after.agrees_with(circuit) and after.matches(groups) }
 
   if is_ready {
     prove before.is_well_formed()
-    prove every id, member in before.nodes {
-      groups.holds(member.group, id) and before.groups.has(member.group)
+    prove every id, entry in before.nodes {
+      groups.holds(entry.group, id) and before.groups.has(entry.group)
     }
 
-    prove every id, member in before.nodes {
-      not is_made(new_nodes, id) and new_nodes.has(id) == (member.group == original)
+    prove every id, entry in before.nodes {
+      not is_made(new_nodes, id) and new_nodes.has(id) == (entry.group == original)
     } by {
       holders_nest(groups, id)
     }
 
-    joined_members(before, after, original, new, new_nodes)
+    joining_records_nodes(before, after, original, new, new_nodes)
     joining_keeps_match(before, after, groups, original, new, new_nodes)
     joining_keeps_nodes(before, after, original, new, new_nodes)
     joining_keeps_values(before, after, circuit, original, new, new_nodes)
@@ -798,29 +798,29 @@ spec fn Families.is_joined(
   new_nodes: Map<NodeId, NodeId>,
 ) -> Bool {
   opaque
-  (every id, member in earlier.nodes {
-    member.group != new and identical(@nodes.get(id), some(member))
+  (every id, entry in earlier.nodes {
+    entry.group != new and identical(@nodes.get(id), some(entry))
   })
     and (every node, made in new_nodes {
-      @nodes.get(node) is some(member)
-        and member.group == original
+      @nodes.get(node) is some(entry)
+        and entry.group == original
         and @nodes.get(made) is some(twin)
         and twin.group == new
-        and twin.slot == member.slot
-        and identical(twin.own, member.own)
+        and twin.slot == entry.slot
+        and identical(twin.own, entry.own)
     })
-    and (every id, member in @nodes {
-      (member.group == new) == is_made(new_nodes, id)
-        and (member.group == original) == new_nodes.has(id)
+    and (every id, entry in @nodes {
+      (entry.group == new) == is_made(new_nodes, id)
+        and (entry.group == original) == new_nodes.has(id)
         and (earlier.nodes.has(id)
-          or member.group == new
-          or (member.group == original and not earlier.groups.has(original)))
+          or entry.group == new
+          or (entry.group == original and not earlier.groups.has(original)))
     })
     and (earlier.groups.has(original)
       or every _, family in earlier.groups { @groups.get(original) != family })
 }
 
-proof fn joined_members(
+proof fn joining_records_nodes(
   before: Families,
   after: Families,
   original: GroupId,
@@ -834,7 +834,7 @@ proof fn joined_members(
 
   prove after.is_joined(before, original, new, new_nodes)
   prove has_no_lone_group(after.groups)
-  prove every _, member in after.nodes { after.groups.get(member.group) == member.slot.family }
+  prove every _, entry in after.nodes { after.groups.get(entry.group) == entry.slot.family }
   prove every a, first in after.nodes {
     every b, second in after.nodes {
       if first.slot == second.slot and first.group == second.group and first.group != new { a == b }
@@ -852,7 +852,7 @@ proof fn joining_keeps_match(
 ) {
   require after.is_joined(before, original, new, new_nodes),
     are_linked(original, new, before.groups, after.groups)
-  require before.matches(groups), before.can_link(groups, original, new, new_nodes)
+  require before.matches(groups), before.can_join(groups, original, new, new_nodes)
   claim after.matches(groups)
 }
 
@@ -881,7 +881,7 @@ proof fn joining_keeps_nodes(
     if after.has_node(original, slot) { after.has_node(new, slot) }
   }
 
-  prove every _, member in before.nodes { after.is_filled(member.slot) }
+  prove every _, entry in before.nodes { after.is_filled(entry.slot) }
   prove every node, _ in new_nodes { after.is_filled(after.nodes[node].slot) }
 }
 
