@@ -1,6 +1,6 @@
 // The nodes and the accepted wires, which are all that a drawing depends on. A link runs straight
 // from node to node, whatever groups they're in.
-part proofs/circuit
+part circuit_rules, proofs/circuit, theorems/circuit
 
 import server/store
 import ./ids { NodeId, WireId }
@@ -10,22 +10,6 @@ import ./values { Value, ValueType }
 
 // An input with no wire uses its entry in `values`, or else its default.
 pub data Node { kind: Kind, author: Text, values: Map<Text, Value> = Map() }
-
-// Whether only its values may have changed.
-pub spec fn Node.is_same_as(self, earlier: Node) -> Bool {
-  @kind == earlier.kind and @author == earlier.author
-}
-
-pub spec fn Node.is_copy_of(self, original: Node) -> Bool {
-  @kind == original.kind and identical(@values, original.values)
-}
-
-// Whether each input that isn't in `changed` has the value that it had, or still has none.
-pub spec fn Node.keeps_values(self, earlier: Node, changed: Map<Text, Value>) -> Bool {
-  every name: Text {
-    changed.has(name) or identical(@values.get(name), earlier.values.get(name))
-  }
-}
 
 // One of a node's inputs, or its output.
 pub data Terminal { node: NodeId, port: Text }
@@ -78,88 +62,11 @@ fn inputs_differ(links: Map<WireId, Link>) -> Bool {
   true
 }
 
-// Whether each value is for one of this kind's inputs, and of its type.
-pub spec fn suits(kind: Kind, values: Map<Text, Value>) -> Bool {
-  every name, value in values { kinds.input_type(kind, name) == value.value_type() }
-}
-
 fn climbs(ranks: Map<NodeId, Int>, link: Link) -> Bool {
   ranks.get(link.from.node) is some(low) and ranks.get(link.to.node) is some(high) and low < high
 }
 
 pub fn Circuit.new() -> Circuit { Circuit {} }
-
-pub spec fn Circuit.keeps_nodes(self, earlier: Circuit) -> Bool {
-  every id, node in earlier.nodes { identical(@nodes.get(id), some(node)) }
-}
-
-// Whether `new_nodes` has the id of a separate copy of each of some nodes.
-pub spec fn Circuit.has_copies(self, new_nodes: Map<NodeId, NodeId>) -> Bool {
-  opaque
-  every node, made in new_nodes {
-    not new_nodes.has(made)
-      and @nodes.get(node) is some(original)
-      and @nodes.get(made) is some(new)
-      and new.is_copy_of(original)
-  }
-}
-
-// Whether it also has just the wires among those copies that it has among their originals.
-pub spec fn Circuit.has_copied_links(self, new_nodes: Map<NodeId, NodeId>) -> Bool {
-  opaque
-  every _, link in @links {
-    (if link.is_copied(new_nodes, false) { @has_link(link.in_copy(new_nodes)) })
-      and if (any _, made in new_nodes { made == link.from.node })
-          and (any _, made in new_nodes { made == link.to.node }) {
-            any _, original in @links {
-              original.is_copied(new_nodes, false) and original.in_copy(new_nodes) == link
-            }
-          }
-  }
-}
-
-pub spec fn Circuit.has_link(self, link: Link) -> Bool {
-  any _, held in @links { held == link }
-}
-
-pub spec fn Circuit.is_unwired(self, node: NodeId) -> Bool {
-  every _, link in @links { link.from.node != node and link.to.node != node }
-}
-
-// Whether these nodes are new, and all that was there is as it was.
-pub spec fn Circuit.has_added(self, earlier: Circuit, nodes: [NodeId]) -> Bool {
-  opaque
-  @keeps_nodes(earlier)
-    and identical(@links, earlier.links)
-    and every id in nodes { @nodes.has(id) and not earlier.nodes.has(id) }
-}
-
-// Whether the only change is that these nodes have gone, with their links.
-pub spec fn Circuit.has_removed(self, earlier: Circuit, gone: Set<NodeId>) -> Bool {
-  opaque
-  (every id: NodeId {
-    identical(@nodes.get(id), if gone.has(id) { none } else { earlier.nodes.get(id) })
-  })
-    and (every id, link in @links { earlier.links.get(id) == link })
-    and every id, link in earlier.links { @links.has(id) == not link.touches(gone) }
-}
-
-// Whether the only change is that these links have been accepted.
-pub spec fn Circuit.has_gained(self, earlier: Circuit, added: [Link]) -> Bool {
-  opaque
-  identical(@nodes, earlier.nodes)
-    and (every id, link in earlier.links { @links.get(id) == link })
-    and (every link in added { @has_link(link) })
-    and every id, link in @links { earlier.links.has(id) or added.has(link) }
-}
-
-// Whether the only change is that these wires have been disconnected.
-pub spec fn Circuit.has_disconnected(self, earlier: Circuit, ids: Set<WireId>) -> Bool {
-  opaque
-  identical(@nodes, earlier.nodes) and every id: WireId {
-    @links.get(id) == if ids.has(id) { none } else { earlier.links.get(id) }
-  }
-}
 
 pub fn Circuit.add_node(edit self, id: NodeId, take node: Node) {
   require not @nodes.has(id)
@@ -295,96 +202,6 @@ pub fn Circuit.copied_links(
   inside + entering
 }
 
-pub spec fn Link.is_copied(self, new_nodes: Map<NodeId, NodeId>, with_entering: Bool) -> Bool {
-  new_nodes.has(@to.node) and (with_entering or new_nodes.has(@from.node))
-}
-
-// The same ports, of other nodes.
-pub spec fn Link.between(self, from: NodeId, to: NodeId) -> Link {
-  Link {
-    from: Terminal { node: from, port: @from.port },
-    to: Terminal { node: to, port: @to.port },
-  }
-}
-
-pub spec fn Link.in_copy(self, new_nodes: Map<NodeId, NodeId>) -> Link {
-  @between(new_nodes.get(@from.node) else @from.node, new_nodes.get(@to.node) else @to.node)
-}
-
-spec data Steps { count: Int }
-
-// Whether `to` is `from`, or depends on it through some chain of links.
-pub spec fn feeds(links: Map<WireId, Link>, from: NodeId, to: NodeId) -> Bool {
-  opaque
-  any steps: Steps { feeds_within(links, from, to, steps.count) }
-}
-
-spec fn feeds_within(links: Map<WireId, Link>, from: NodeId, to: NodeId, steps: Int) -> Bool {
-  decreases max(steps, 0)
-
-  from == to
-    or (steps > 0 and any _, link in links {
-      link.to.node == to and feeds_within(links, from, link.from.node, steps - 1)
-    })
-}
-
-// The type of an output, or none if there's no such output.
-pub spec fn Circuit.gives(self, output: Terminal) -> ValueType? {
-  node = @nodes.get(output.node) else return none
-  if output.port == kinds.output_name { kinds.output_type(node.kind) } else { none }
-}
-
-// The type of an input, or none if there's no such input.
-pub spec fn Circuit.takes(self, input: Terminal) -> ValueType? {
-  node = @nodes.get(input.node) else return none
-  kinds.input_type(node.kind, input.port)
-}
-
-pub spec fn Circuit.is_well_typed(self, link: Link) -> Bool {
-  opaque
-  @gives(link.from) is some(gives) and @takes(link.to) == gives
-}
-
-// Whether this is an input or the output of a node that's here.
-pub spec fn Circuit.has_terminal(self, terminal: Terminal) -> Bool {
-  @nodes.get(terminal.node) is some(node) and is_port_of(node.kind, terminal.port)
-}
-
-pub spec fn is_port_of(kind: Kind, name: Str) -> Bool {
-  opaque
-  kinds.input_type(kind, name) is not none
-    or (name == kinds.output_name and kinds.output_type(kind) is not none)
-}
-
-// Whether a link could be accepted if its input were free.
-pub spec fn Circuit.is_sound(self, link: Link) -> Bool {
-  @is_well_typed(link) and not feeds(@links, link.to.node, link.from.node)
-}
-
-pub spec fn Circuit.is_good(self, link: Link) -> Bool {
-  @is_sound(link) and every _, held in @links { held.to != link.to }
-}
-
-// Whether this is wrong with a link, and nothing that comes before it in NOTES.md's order is.
-pub spec fn Circuit.is_true_reason(self, link: Link, problem: Problem) -> Bool {
-  has_nodes = @nodes.has(link.from.node) and @nodes.has(link.to.node)
-  match problem {
-    :no_such_node => not has_nodes
-    :no_such_output => has_nodes and @gives(link.from) is none
-    :no_such_input => has_nodes and @takes(link.to) is none
-    :wrong_type(types) => @gives(link.from) == types.gives
-      and @takes(link.to) == types.takes
-      and types.gives != types.takes
-    :makes_loop => @is_well_typed(link) and feeds(@links, link.to.node, link.from.node)
-    :duplicate(other) => @is_sound(link) and @links.get(other.rival) == link
-    :competing(other) => @is_sound(link)
-      and @links.get(other.rival) is some(held)
-      and held.to == link.to
-      and held.from != link.from
-    :no_such_group | :no_such_port | :overruled(_) | :node_removed => false
-  }
-}
-
 // Why a link can't be accepted. It only counts as competing if nothing else is wrong with it.
 pub fn Circuit.problem_with(self, link: Link) -> Problem? {
   claim (result is none) == @is_good(link)
@@ -430,21 +247,6 @@ pub fn Circuit.connect(edit self, id: WireId, link: Link) -> Problem? {
 
   @links[id] = link
   none
-}
-
-// Whether these links and the accepted ones have a loop between them.
-pub spec fn Circuit.has_loop_with(self, added: [Link]) -> Bool {
-  opaque
-  any knot: Set<NodeId> { is_knot(knot, @links, added) }
-}
-
-// Whether each of these nodes is fed by one of them, as those on a loop are. Going upstream from
-// any of them never ends, so there's no such set without a loop.
-spec fn is_knot(knot: Set<NodeId>, links: Map<WireId, Link>, added: [Link]) -> Bool {
-  not knot.is_empty() and every node in knot {
-    (any _, link in links { link.to.node == node and knot.has(link.from.node) })
-      or any link in added { link.to.node == node and knot.has(link.from.node) }
-  }
 }
 
 // Whether adding all of these links to the accepted ones would close a loop.
@@ -566,19 +368,4 @@ pub fn Circuit.disconnect_all(edit self, ids: Set<WireId>) {
   }
 
   for each_id in ids { @disconnect(each_id) }
-}
-
-// No chain of accepted wires comes back to the node that it started from.
-pub proof fn has_no_loop(circuit: Circuit, chain: [WireId]) {
-  require chain.size > 0, every id in chain { circuit.links.has(id) }
-  require every i in 1..chain.size {
-    circuit.links[chain[i - 1]].to.node == circuit.links[chain[i]].from.node
-  }
-
-  spec start = circuit.links[chain[0]].from.node
-  spec end = circuit.links[chain[chain.size - 1]].to.node
-  claim start != end
-  claim circuit.ranks[start] < circuit.ranks[end]
-
-  if chain.size > 1 { has_no_loop(circuit, chain[..chain.size - 1]) }
 }

@@ -1,5 +1,5 @@
 // A patch: the graph that a workshop builds together, and how each edit is merged into it.
-part patch_rules
+part patch_rules, proofs/patch, theorems/patch
 
 import server/store
 import ./circuit { Circuit, Link, Node, Terminal }

@@ -1,5 +1,4 @@
-// The terms that the claims about a patch are written in, and what follows from those claims over
-// many edits.
+// The terms that the claims about a patch are written in.
 part of patch
 
 // Whether linked groups have the same nodes, the same placed inner wires, and the same values apart
@@ -7,65 +6,6 @@ part of patch
 // families.
 pub spec fn Patch.is_in_step(self) -> Bool {
   @families.agrees_with(@circuit) and @families.matches(@groups)
-}
-
-pub proof fn unlinked_is_in_step(patch: Patch) {
-  claim if patch.families.groups.is_empty() and patch.families.nodes.is_empty() {
-    patch.is_in_step()
-  }
-}
-
-// What being in step means for two groups of a family. This is in terms of what each group holds,
-// and uses none of the code that finds twins.
-pub proof fn linked_groups_are_alike(patch: Patch, one: GroupId, other: GroupId) {
-  spec entries = patch.families.nodes
-
-  require patch.is_in_step(), one != other
-  require patch.families.groups.get(one) is some(family)
-    and patch.families.groups.get(other) == family
-
-  // Each node has just one twin in the other group.
-  claim every a: NodeId {
-    if patch.groups.holds(one, a) {
-      any b, _ in entries { patch.are_paired(one, a, other, b) }
-    }
-  }
-
-  claim every a, _ in entries {
-    every b, _ in entries {
-      every c, _ in entries {
-        if patch.are_paired(one, a, other, b) and patch.are_paired(one, a, other, c) { b == c }
-      }
-    }
-  }
-
-  // They're of one kind, and only differ in a value if one of them owns it.
-  claim every a, first in entries {
-    every b, second in entries {
-      if patch.are_paired(one, a, other, b) {
-        (node, twin) = (patch.circuit.nodes[a], patch.circuit.nodes[b])
-        node.kind == twin.kind and every input: Text {
-          first.own.has(input)
-            or second.own.has(input)
-            or identical(node.values.get(input), twin.values.get(input))
-        }
-      }
-    }
-  }
-
-  // If a placed wire joins two nodes, another joins the same ports of their twins.
-  claim every _, link in patch.circuit.links {
-    every from, _ in entries {
-      every to, _ in entries {
-        if patch.are_paired(one, link.from.node, other, from)
-            and patch.are_paired(one, link.to.node, other, to) {
-          patch.circuit.has_link(link.between(from, to))
-        }
-      }
-    }
-  } by {
-    prove patch.families.are_twin_links(link, link.between(from, to))
-  }
 }
 
 spec fn Patch.are_paired(self, one: GroupId, a: NodeId, other: GroupId, b: NodeId) -> Bool {
@@ -91,13 +31,7 @@ pub spec fn Patch.follows(self, earlier: Patch) -> Bool {
     and @groups.follows(earlier.groups)
 }
 
-// What holds across one edit holds across any number of them.
-pub proof fn follows_any_edits(first: Patch, second: Patch, third: Patch) {
-  require second.follows(first), third.follows(second)
-  claim third.follows(first)
-
-  groups.changes_add_up(first.groups, second.groups, third.groups)
-}
+// Nodes
 
 // Whether all that was in `earlier` is here as it was, and each new node is this editor's.
 spec fn Patch.has_only_added(self, earlier: Patch, editor: Editor) -> Bool {
@@ -107,6 +41,19 @@ spec fn Patch.has_only_added(self, earlier: Patch, editor: Editor) -> Bool {
     and every id, node in @circuit.nodes {
       earlier.circuit.nodes.has(id) or node.author == editor.id
     }
+}
+
+// Whether a group's nodes have been given these twins, directly in another.
+spec fn Patch.has_twins_in(
+  self,
+  earlier: Patch,
+  group: GroupId,
+  twins: Map<NodeId, NodeId>,
+) -> Bool {
+  @families.has_added(earlier.families, group, twins)
+    and @circuit.has_added(earlier.circuit, twins.values())
+    and @circuit.has_copies(twins)
+    and @groups.has_put(earlier.groups, twins.values(), earlier.groups.path_to(group))
 }
 
 // Whether all that's changed of the nodes and wires is that some nodes have gone, which this editor
@@ -126,161 +73,29 @@ spec fn Patch.has_only_removed(self, earlier: Patch, editor: Editor) -> Bool {
     }
 }
 
-// What late edits can rely on after each step of an edit, they can rely on after both.
-proof fn steps_add_up(first: Patch, second: Patch, third: Patch) {
-  claim if second.follows(first) and third.follows(second) { third.follows(first) }
-  claim if second.groups.keeps_all(first.groups) and third.groups.keeps_all(second.groups) {
-    third.groups.keeps_all(first.groups)
-  }
-
-  claim if second.groups.keeps_places(first.groups) and third.groups.keeps_places(second.groups) {
-    third.groups.keeps_places(first.groups)
-  }
-
-  groups.changes_add_up(first.groups, second.groups, third.groups)
+spec fn Patch.has_removed_node(self, node: NodeId, earlier: Patch) -> Bool {
+  earlier.circuit.nodes.has(node) and not @circuit.nodes.has(node)
 }
 
-proof fn additions_add_up(first: Patch, second: Patch, third: Patch, editor: Editor) {
-  claim if second.follows(first) and third.follows(second) { third.follows(first) }
-  claim if second.has_only_added(first, editor) and third.has_only_added(second, editor) {
-    third.has_only_added(first, editor)
-  }
-
-  steps_add_up(first, second, third)
-}
-
-// Whether a group's nodes have been given these twins, directly in another.
-spec fn Patch.has_twins_in(
-  self,
-  earlier: Patch,
-  group: GroupId,
-  twins: Map<NodeId, NodeId>,
-) -> Bool {
-  @families.has_added(earlier.families, group, twins)
-    and @circuit.has_added(earlier.circuit, twins.values())
-    and @circuit.has_copies(twins)
-    and @groups.has_put(earlier.groups, twins.values(), earlier.groups.path_to(group))
-}
-
-// Whether this is in step, and linking a copy of this group would nest no linked groups.
-spec fn Patch.can_have_linked_copy(self, id: GroupId) -> Bool {
-  @is_in_step() and @families.is_clear_of(@groups, id)
-}
-
-spec fn Patch.is_ready_to_join(
-  self,
-  original: GroupId,
-  new: GroupId,
-  new_nodes: Map<NodeId, NodeId>,
-) -> Bool {
-  @is_in_step()
-    and @families.can_join(@groups, original, new, new_nodes)
-    and @circuit.has_copied_links(new_nodes)
-}
-
-// Whether `new_nodes` has a new id for each of a group's nodes, and for no others.
-spec fn Patch.can_copy(self, id: GroupId, new_nodes: Map<NodeId, NodeId>) -> Bool {
-  opaque
-  families.are_distinct(new_nodes)
-    and (every node, made in new_nodes { @circuit.nodes.has(node) and made > @last_node })
-    and (if @groups.all.has(id) {
-      every node: NodeId { new_nodes.has(node) == @groups.holds(id, node) }
-    })
-    and if @groups.find(id) is some(group) {
-      every terminal, _ in group.ports {
-        if new_nodes.has(terminal.node) { @groups.offers(terminal) }
-      }
-    }
-}
-
-// Once a node, a wire or a group has gone, nothing ever has its id again.
-pub proof fn no_id_returns(first: Patch, second: Patch, third: Patch) {
-  require second.follows(first), third.follows(second)
-  claim every id, _ in first.circuit.nodes {
-    second.circuit.nodes.has(id) or not third.circuit.nodes.has(id)
-  }
-
-  claim every id, _ in first.wires { second.wires.has(id) or not third.wires.has(id) }
-  claim every id, _ in first.groups.all {
-    second.groups.all.has(id) or not third.groups.all.has(id)
+// Whether removing a group removes this node. It does if the node is in it, or a twin is whose
+// linked group isn't going whole.
+spec fn Patch.goes_with(self, group: GroupId, id: NodeId) -> Bool {
+  @groups.holds(group, id) or any twin, entry in @families.nodes {
+    @families.are_twins(twin, id)
+      and @groups.holds(group, twin)
+      and not @groups.is_within(group, entry.group)
   }
 }
 
-// A wire to a port that a client saw in an earlier revision reaches the same node and input, or
-// else isn't followed at all.
-pub proof fn no_port_changes_its_meaning(
-  earlier: Patch,
-  now: Patch,
-  sent: End,
-  meant: Terminal,
-  kept: End,
-) {
-  require now.follows(earlier),
-    earlier.groups.is_port_for(sent, meant),
-    now.groups.leads_to(sent, kept)
-  claim kept.terminal() == meant or kept == sent
+spec fn ends_at_node_of(author: Str, wire: Wire, circuit: Circuit) -> Bool {
+  (wire.from.node is some(from) and circuit.nodes.get(from)?.author == author)
+    or (wire.to.node is some(to) and circuit.nodes.get(to)?.author == author)
 }
 
-// Each name that reached a port before an edit still does, unless its node or its group has gone.
-// `Patch.apply` claims what this requires.
-pub proof fn earlier_names_still_work(
-  earlier: Patch,
-  now: Patch,
-  rename: RenamePort,
-  sent: End,
-  meant: Terminal,
-) {
-  require now.follows(earlier)
-  require now.has_renamed(earlier, rename)
-    or now.groups.keeps_ports(earlier.groups, node => not now.circuit.nodes.has(node))
-  require earlier.groups.is_port_for(sent, meant)
-  require now.circuit.nodes.has(meant.node),
-    sent.group is some(id) and now.groups.find(id) is not none
-  claim now.groups.is_port_for(sent, meant)
-}
-
-// No port is ever shown with a name that another port of its group was shown with.
-pub proof fn no_name_changes_hands(earlier: Patch, now: Patch, id: GroupId) {
-  require now.follows(earlier)
-  claim if earlier.groups.find(id) is some(was) and now.groups.find(id) is some(group) {
-    every first, name in was.ports {
-      every second, its_name in group.ports { first == second or name != its_name }
-    }
-  }
-}
-
-// Whether the port is there, with its node, and its new name is free and fits.
-spec fn Patch.can_rename(self, rename: RenamePort) -> Bool {
-  opaque
-  @groups.find(rename.group) is some(group) and any terminal, _ in group.ports {
-    group.has_named(terminal, rename.port)
-      and @circuit.nodes.has(terminal.node)
-      and group.is_free_for(terminal, rename.name)
-      and @groups.has_room_for_names(group.names_added(terminal, rename.name))
-  }
-}
-
-// Whether just the port that was meant has been renamed. If it already had that name, the groups
-// haven't changed at all.
-spec fn Patch.has_renamed(self, earlier: Patch, rename: RenamePort) -> Bool {
-  earlier.groups.find(rename.group) is some(was) and any terminal, name in was.ports {
-    was.has_named(terminal, rename.port)
-      and @groups.has_renamed(earlier.groups, rename.group, terminal, rename.name)
-      and @groups.keeps_places(earlier.groups)
-      and if name == rename.name { identical(@groups, earlier.groups) }
-  }
-}
+// Keeping wires
 
 spec fn is_same_wire(a: Wire, b: Wire) -> Bool {
   a.author == b.author and a.from == b.from and a.to == b.to
-}
-
-spec fn is_as_sent(wire: Wire, editor: Editor, from: End, to: End, groups: Groups) -> Bool {
-  wire.author == editor.id
-    and (from.node is none or wire.from == from)
-    and (to.node is none or wire.to == to)
-    and groups.leads_to(from, wire.from)
-    and groups.leads_to(to, wire.to)
 }
 
 spec fn keeps_wires(before: Map<WireId, Wire>, after: Map<WireId, Wire>) -> Bool {
@@ -301,36 +116,8 @@ spec fn Patch.keeps_standings(self, earlier: Patch) -> Bool {
   }
 }
 
-spec fn Patch.has_removed_node(self, node: NodeId, earlier: Patch) -> Bool {
-  earlier.circuit.nodes.has(node) and not @circuit.nodes.has(node)
-}
-
 spec fn is_one_of(wire: Wire, author: Str, links: [Link]) -> Bool {
   wire.author == author and wire.problem is none and wire.link() is some(link) and links.has(link)
-}
-
-// Whether each new wire is the editor's, and is placed in a new copy. Only a linked one has wires
-// from older nodes.
-spec fn adds_only_copies(
-  before: Patch,
-  after: Map<WireId, Wire>,
-  editor: Editor,
-  is_linked: Bool,
-) -> Bool {
-  every id, wire in after {
-    before.wires.has(id) or is_in_new_copy(wire, editor, is_linked, before.circuit)
-  }
-}
-
-spec fn is_in_new_copy(wire: Wire, editor: Editor, is_linked: Bool, before: Circuit) -> Bool {
-  wire.author == editor.id
-    and wire.problem is none
-    and wire.link() is some(link)
-    and joins_new_nodes(link, is_linked, before)
-}
-
-spec fn joins_new_nodes(link: Link, is_linked: Bool, before: Circuit) -> Bool {
-  not before.nodes.has(link.to.node) and (is_linked or not before.nodes.has(link.from.node))
 }
 
 // Whether a new wire is a placed twin of another placed one, with the same author.
@@ -342,6 +129,16 @@ spec fn is_twin_of(wire: Wire, first: Wire?, families: Families) -> Bool {
     and wire.link() is some(twin)
     and other.link() is some(link)
     and families.are_twin_links(link, twin)
+}
+
+// Sending a wire
+
+spec fn is_as_sent(wire: Wire, editor: Editor, from: End, to: End, groups: Groups) -> Bool {
+  wire.author == editor.id
+    and (from.node is none or wire.from == from)
+    and (to.node is none or wire.to == to)
+    and groups.leads_to(from, wire.from)
+    and groups.leads_to(to, wire.to)
 }
 
 // Whether a link could be placed, with any twins, if the inputs that it wants were free.
@@ -383,6 +180,10 @@ spec fn is_judged_rightly(wire: Wire, before: Patch) -> Bool {
   }
 }
 
+spec fn names_unknown_group(end: End, groups: Groups) -> Bool {
+  end.group is some(id) and groups.find(id) is none
+}
+
 // Whether there's room for a wire with these ends, and for its twins if it would be placed.
 spec fn Patch.has_room_to_connect(self, from: End, to: End) -> Bool {
   opaque
@@ -392,6 +193,8 @@ spec fn Patch.has_room_to_connect(self, from: End, to: End) -> Bool {
   @wires.size + (if @is_good(link) { @families.twin_links([link]).size } else { 0 }) < max_wires
 }
 
+// Choosing
+
 // Whether there's room for any twins that choosing this wire would add.
 spec fn Patch.has_room_to_choose(self, id: WireId) -> Bool {
   opaque
@@ -400,10 +203,6 @@ spec fn Patch.has_room_to_choose(self, id: WireId) -> Bool {
     or not @families.is_inner(link)
     or not @is_sound(link)
     or @wires.size + @families.twin_links([link]).size <= max_wires
-}
-
-spec fn names_unknown_group(end: End, groups: Groups) -> Bool {
-  end.group is some(id) and groups.find(id) is none
 }
 
 // A chosen wire is placed unless something other than a rival is wrong with it, which is then its
@@ -437,17 +236,83 @@ spec fn Patch.is_rival(self, id: WireId, chosen: WireId, link: Link) -> Bool {
     and not @families.are_twin_wires(chosen, id, @circuit.links)
 }
 
-// Whether removing a group removes this node. It does if the node is in it, or a twin is whose
-// linked group isn't going whole.
-spec fn Patch.goes_with(self, group: GroupId, id: NodeId) -> Bool {
-  @groups.holds(group, id) or any twin, entry in @families.nodes {
-    @families.are_twins(twin, id)
-      and @groups.holds(group, twin)
-      and not @groups.is_within(group, entry.group)
+// Renaming a port
+
+// Whether the port is there, with its node, and its new name is free and fits.
+spec fn Patch.can_rename(self, rename: RenamePort) -> Bool {
+  opaque
+  @groups.find(rename.group) is some(group) and any terminal, _ in group.ports {
+    group.has_named(terminal, rename.port)
+      and @circuit.nodes.has(terminal.node)
+      and group.is_free_for(terminal, rename.name)
+      and @groups.has_room_for_names(group.names_added(terminal, rename.name))
   }
 }
 
-spec fn ends_at_node_of(author: Str, wire: Wire, circuit: Circuit) -> Bool {
-  (wire.from.node is some(from) and circuit.nodes.get(from)?.author == author)
-    or (wire.to.node is some(to) and circuit.nodes.get(to)?.author == author)
+// Whether just the port that was meant has been renamed. If it already had that name, the groups
+// haven't changed at all.
+spec fn Patch.has_renamed(self, earlier: Patch, rename: RenamePort) -> Bool {
+  earlier.groups.find(rename.group) is some(was) and any terminal, name in was.ports {
+    was.has_named(terminal, rename.port)
+      and @groups.has_renamed(earlier.groups, rename.group, terminal, rename.name)
+      and @groups.keeps_places(earlier.groups)
+      and if name == rename.name { identical(@groups, earlier.groups) }
+  }
+}
+
+// Copying
+
+// Whether `new_nodes` has a new id for each of a group's nodes, and for no others.
+spec fn Patch.can_copy(self, id: GroupId, new_nodes: Map<NodeId, NodeId>) -> Bool {
+  opaque
+  families.are_distinct(new_nodes)
+    and (every node, made in new_nodes { @circuit.nodes.has(node) and made > @last_node })
+    and (if @groups.all.has(id) {
+      every node: NodeId { new_nodes.has(node) == @groups.holds(id, node) }
+    })
+    and if @groups.find(id) is some(group) {
+      every terminal, _ in group.ports {
+        if new_nodes.has(terminal.node) { @groups.offers(terminal) }
+      }
+    }
+}
+
+// Whether each new wire is the editor's, and is placed in a new copy. Only a linked one has wires
+// from older nodes.
+spec fn adds_only_copies(
+  before: Patch,
+  after: Map<WireId, Wire>,
+  editor: Editor,
+  is_linked: Bool,
+) -> Bool {
+  every id, wire in after {
+    before.wires.has(id) or is_in_new_copy(wire, editor, is_linked, before.circuit)
+  }
+}
+
+spec fn is_in_new_copy(wire: Wire, editor: Editor, is_linked: Bool, before: Circuit) -> Bool {
+  wire.author == editor.id
+    and wire.problem is none
+    and wire.link() is some(link)
+    and joins_new_nodes(link, is_linked, before)
+}
+
+spec fn joins_new_nodes(link: Link, is_linked: Bool, before: Circuit) -> Bool {
+  not before.nodes.has(link.to.node) and (is_linked or not before.nodes.has(link.from.node))
+}
+
+// Whether this is in step, and linking a copy of this group would nest no linked groups.
+spec fn Patch.can_have_linked_copy(self, id: GroupId) -> Bool {
+  @is_in_step() and @families.is_clear_of(@groups, id)
+}
+
+spec fn Patch.is_ready_to_join(
+  self,
+  original: GroupId,
+  new: GroupId,
+  new_nodes: Map<NodeId, NodeId>,
+) -> Bool {
+  @is_in_step()
+    and @families.can_join(@groups, original, new, new_nodes)
+    and @circuit.has_copied_links(new_nodes)
 }

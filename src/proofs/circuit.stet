@@ -1,10 +1,6 @@
 // Lemmas about which nodes feed which.
 part of circuit
 
-spec fn is_hop(links: Map<WireId, Link>, from: NodeId, to: NodeId) -> Bool {
-  any _, link in links { link.from.node == from and link.to.node == to }
-}
-
 proof fn feeds_by(links: Map<WireId, Link>, from: NodeId, to: NodeId, steps: Steps) {
   claim if feeds_within(links, from, to, steps.count) { feeds(links, from, to) }
 }
@@ -63,10 +59,6 @@ proof fn feeding_climbs(circuit: Circuit, from: NodeId, to: NodeId) {
   } by {
     chain_climbs(circuit, from, to, steps.count)
   }
-}
-
-spec fn is_at_or_below(ranks: Map<NodeId, Int>, a: NodeId, b: NodeId) -> Bool {
-  (ranks.get(a) else 0) <= (ranks.get(b) else 0)
 }
 
 proof fn chain_climbs(circuit: Circuit, from: NodeId, to: NodeId, steps: Int) {
