@@ -1,6 +1,8 @@
 // The terms that the claims about groups are written in.
 part of groups
 
+// Ports' names
+
 // No two ports share a name, and none has one that's kept for another. A name that isn't kept has a
 // number that won't be used again.
 spec fn Group.is_well_named(self) -> Bool {
@@ -95,6 +97,8 @@ pub spec fn Groups.has_renamed(
     and every other: GroupId { other == id or identical(@find(other), earlier.find(other)) }
 }
 
+// The tree
+
 // Going from each group to its parent reaches the top level, within the limit on depth.
 spec fn is_tree(all: Map<GroupId, Group>) -> Bool {
   opaque
@@ -134,6 +138,8 @@ spec fn climb(all: Map<GroupId, Group>, place: GroupId?, steps: Int) -> [GroupId
 pub spec fn Groups.holds(self, group: GroupId, node: NodeId) -> Bool {
   path_in(@all, @homes.get(node)).has(group)
 }
+
+// Routes, and the nodes and terminals that groups name
 
 // Whether a link passes through this group's boundary, where it needs a port for this terminal.
 spec fn Groups.crosses(self, link: Link, id: GroupId, terminal: Terminal) -> Bool {
@@ -217,6 +223,8 @@ pub spec fn Groups.names_nothing_new(self, earlier: Groups) -> Bool {
       if @offers(terminal) { earlier.offers(terminal) }
     }
 }
+
+// What a change keeps
 
 // Whether a late edit that was written for `earlier` can't reach another group or port than it
 // meant. Each group here is one of those, or has an id that hadn't been given out.
@@ -342,6 +350,8 @@ pub spec fn Groups.keeps_all(self, earlier: Groups) -> Bool {
   @keeps_groups(earlier) and @keeps_ports(earlier, _ => false)
 }
 
+// Limits
+
 // Whether this group could be ungrouped within the limit on what's remembered, even if it held
 // every node that's in a group.
 pub spec fn Groups.has_room_to_remember(self, id: GroupId) -> Bool {
@@ -381,6 +391,8 @@ spec fn names_in_former(former: Map<GroupId, Former>) -> Int {
   former.entry_list().sum(it => it.value.group.kept_names.size)
 }
 
+// What a port stands for
+
 // Whether this end names a group's port that stands for this terminal, by any name that it has had.
 pub spec fn Groups.is_port_for(self, end: End, terminal: Terminal) -> Bool {
   end.group is some(id)
@@ -402,4 +414,107 @@ pub spec fn Groups.is_copied(self, terminal: Terminal, new_nodes: Map<NodeId, No
   any node, new_node in new_nodes {
     new_node == terminal.node and @offers(Terminal { node, port: terminal.port })
   }
+}
+
+// The shapes of paths, and what each change does to the tree
+
+// Each of these is a group, whose depth is its position.
+spec fn is_path(all: Map<GroupId, Group>, path: [GroupId]) -> Bool {
+  path.size <= max_depth_of_groups
+    and every at, id in path { all.has(id) and path_in(all, id).size == at + 1 }
+}
+
+// Each of these is a group, whose parent is the one before it.
+spec fn is_branch(all: Map<GroupId, Group>, path: [GroupId]) -> Bool {
+  opaque
+  every at, id in path {
+    all.get(id) is some(group) and group.parent == path[..at].last()
+  }
+}
+
+// Groups form a tree if each can be given a depth that's greater than its parent's.
+spec fn is_graded(all: Map<GroupId, Group>, depth: fn(GroupId) -> Int) -> Bool {
+  every id, group in all {
+    1 <= depth(id) <= max_depth_of_groups
+      and if group.parent is some(parent) { all.has(parent) and depth(parent) < depth(id) }
+  }
+}
+
+// Each of `some_groups` is in `whole`, with the same parent.
+spec fn is_part(some_groups: Map<GroupId, Group>, whole: Map<GroupId, Group>) -> Bool {
+  every id, group in some_groups {
+    whole.get(id) is some(other) and other.parent == group.parent
+  }
+}
+
+// The group `new` is made in `parent`, and takes in the `inner` ones, which were there.
+spec fn is_folded(
+  before: Map<GroupId, Group>,
+  after: Map<GroupId, Group>,
+  new: GroupId,
+  parent: GroupId?,
+  inner: Set<GroupId>,
+) -> Bool {
+  not before.has(new)
+    and after.get(new) is some(made)
+    and made.parent == parent
+    and every id, was in before {
+      after.get(id) is some(group)
+        and if inner.has(id) {
+          was.parent == parent and group.parent == new
+        } else {
+          group.parent == was.parent
+        }
+    }
+}
+
+spec fn sinks(all: Map<GroupId, Group>, place: GroupId?, inner: Set<GroupId>, depth: Int) -> Bool {
+  path_in(all, place).get(depth) is some(top) and inner.has(top)
+}
+
+// The group `gone` is taken out, and its children go to its parent.
+spec fn is_unfolded(
+  before: Map<GroupId, Group>,
+  after: Map<GroupId, Group>,
+  gone: GroupId,
+) -> Bool {
+  before.has(gone)
+    and (every id, _ in before { after.has(id) == (id != gone) })
+    and every id, group in after {
+      before.get(id) is some(was)
+        and group.parent == if was.parent == gone { before[gone].parent } else { was.parent }
+    }
+}
+
+spec fn is_copy_of(
+  original: GroupId,
+  group: Group,
+  all: Map<GroupId, Group>,
+  new_ids: Map<GroupId?, GroupId>,
+) -> Bool {
+  all.get(original) is some(was)
+    and new_ids.get(was.parent) is some(parent)
+    and group.parent == parent
+}
+
+spec fn original_of(id: GroupId, last: GroupId, originals: [GroupId]) -> GroupId? {
+  at = Int(id) - Int(last) - 1
+  if 0 <= at < originals.size { originals[at] } else { none }
+}
+
+// The groups that are new are `top`, which is in `parent`, and those inside it.
+spec fn is_grafted(
+  before: Map<GroupId, Group>,
+  after: Map<GroupId, Group>,
+  top: GroupId,
+  parent: GroupId?,
+) -> Bool {
+  is_part(before, after)
+    and is_place(before, parent)
+    and not before.has(top)
+    and after.get(top) is some(made)
+    and made.parent == parent
+    and every id, group in after {
+      before.has(id) or id == top or (group.parent is some(outer) and not before.has(outer))
+    }
 }

@@ -35,12 +35,6 @@ proof fn path_item(all: Map<GroupId, Group>, place: GroupId?, at: Int) {
   }
 }
 
-// Each of these is a group, whose depth is its position.
-spec fn is_path(all: Map<GroupId, Group>, path: [GroupId]) -> Bool {
-  path.size <= max_depth_of_groups
-    and every at, id in path { all.has(id) and path_in(all, id).size == at + 1 }
-}
-
 proof fn path_items(all: Map<GroupId, Group>, place: GroupId?) {
   require is_tree(all), is_place(all, place)
   claim is_path(all, path_in(all, place))
@@ -67,14 +61,6 @@ proof fn paths_part(all: Map<GroupId, Group>, one: GroupId?, other: GroupId?, sh
   prove every at in shared..min(a.size, b.size) { a[at] != b[at] } by {
     path_item(all, one, at)
     path_item(all, other, at)
-  }
-}
-
-// Groups form a tree if each can be given a depth that's greater than its parent's.
-spec fn is_graded(all: Map<GroupId, Group>, depth: fn(GroupId) -> Int) -> Bool {
-  every id, group in all {
-    1 <= depth(id) <= max_depth_of_groups
-      and if group.parent is some(parent) { all.has(parent) and depth(parent) < depth(id) }
   }
 }
 
@@ -106,13 +92,6 @@ proof fn tree_is_graded(all: Map<GroupId, Group>) {
     1 <= path_in(all, id).size <= max_depth_of_groups
       and is_place(all, group.parent)
       and path_in(all, id).size == path_in(all, group.parent).size + 1
-  }
-}
-
-// Each of `some_groups` is in `whole`, with the same parent.
-spec fn is_part(some_groups: Map<GroupId, Group>, whole: Map<GroupId, Group>) -> Bool {
-  every id, group in some_groups {
-    whole.get(id) is some(other) and other.parent == group.parent
   }
 }
 
@@ -191,24 +170,6 @@ proof fn folding_keeps_tree(
   })
 }
 
-spec fn sinks(all: Map<GroupId, Group>, place: GroupId?, inner: Set<GroupId>, depth: Int) -> Bool {
-  path_in(all, place).get(depth) is some(top) and inner.has(top)
-}
-
-// The group `gone` is taken out, and its children go to its parent.
-spec fn is_unfolded(
-  before: Map<GroupId, Group>,
-  after: Map<GroupId, Group>,
-  gone: GroupId,
-) -> Bool {
-  before.has(gone)
-    and (every id, _ in before { after.has(id) == (id != gone) })
-    and every id, group in after {
-      before.get(id) is some(was)
-        and group.parent == if was.parent == gone { before[gone].parent } else { was.parent }
-    }
-}
-
 proof fn unfolding_keeps_tree(
   before: Map<GroupId, Group>,
   after: Map<GroupId, Group>,
@@ -284,17 +245,6 @@ proof fn removing_keeps_tree(
   graded_is_tree(after, id => path_in(before, id).size)
 }
 
-spec fn is_copy_of(
-  original: GroupId,
-  group: Group,
-  all: Map<GroupId, Group>,
-  new_ids: Map<GroupId?, GroupId>,
-) -> Bool {
-  all.get(original) is some(was)
-    and new_ids.get(was.parent) is some(parent)
-    and group.parent == parent
-}
-
 // The `originals` are copied under the ids that follow `last`. The first one's copy, `top`, goes in
 // `parent`.
 proof fn copying_keeps_tree(
@@ -334,11 +284,6 @@ proof fn copying_keeps_tree(
   })
 }
 
-spec fn original_of(id: GroupId, last: GroupId, originals: [GroupId]) -> GroupId? {
-  at = Int(id) - Int(last) - 1
-  if 0 <= at < originals.size { originals[at] } else { none }
-}
-
 // What late edits can rely on after each of two changes, they can rely on after both.
 pub proof fn changes_add_up(first: Groups, second: Groups, third: Groups) {
   claim if second.follows(first) and third.follows(second) { third.follows(first) }
@@ -349,14 +294,6 @@ pub proof fn changes_add_up(first: Groups, second: Groups, third: Groups) {
 pub proof fn backed_means_fits(groups: Groups, circuit: Circuit) {
   about groups.is_backed_by(circuit)
   claim groups.is_backed_by(circuit) == groups.fits(circuit)
-}
-
-// Each of these is a group, whose parent is the one before it.
-spec fn is_branch(all: Map<GroupId, Group>, path: [GroupId]) -> Bool {
-  opaque
-  every at, id in path {
-    all.get(id) is some(group) and group.parent == path[..at].last()
-  }
 }
 
 proof fn path_is_branch(all: Map<GroupId, Group>, place: GroupId?) {
@@ -422,27 +359,6 @@ pub proof fn within_by_place(groups: Groups, id: GroupId) {
   }
 }
 
-// The group `new` is made in `parent`, and takes in the `inner` ones, which were there.
-spec fn is_folded(
-  before: Map<GroupId, Group>,
-  after: Map<GroupId, Group>,
-  new: GroupId,
-  parent: GroupId?,
-  inner: Set<GroupId>,
-) -> Bool {
-  not before.has(new)
-    and after.get(new) is some(made)
-    and made.parent == parent
-    and every id, was in before {
-      after.get(id) is some(group)
-        and if inner.has(id) {
-          was.parent == parent and group.parent == new
-        } else {
-          group.parent == was.parent
-        }
-    }
-}
-
 proof fn folded_path(
   before: Map<GroupId, Group>,
   after: Map<GroupId, Group>,
@@ -492,23 +408,6 @@ proof fn folding_keeps_layout(
     path_step(after.all, new)
     folded_path(before.all, after.all, new, parent, inner, before.homes.get(node), id)
   }
-}
-
-// The groups that are new are `top`, which is in `parent`, and those inside it.
-spec fn is_grafted(
-  before: Map<GroupId, Group>,
-  after: Map<GroupId, Group>,
-  top: GroupId,
-  parent: GroupId?,
-) -> Bool {
-  is_part(before, after)
-    and is_place(before, parent)
-    and not before.has(top)
-    and after.get(top) is some(made)
-    and made.parent == parent
-    and every id, group in after {
-      before.has(id) or id == top or (group.parent is some(outer) and not before.has(outer))
-    }
 }
 
 proof fn grafted_path(
