@@ -1,3 +1,5 @@
+// Nodes, wires, the tutor's choices and plain copies. Grouping is tested in groups.tests, renaming
+// in port_names.tests and linked groups in families.tests.
 import ./helpers {
   add_node, ann, at, bo, chain, choose, clear_unplaced, connect, disconnect, fold,
   leave_room_for_wires, make, node_removed, on, overruled, patch_of, placed, radii, remove_group,
