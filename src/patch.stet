@@ -71,8 +71,12 @@ pub fn Patch.new(title: Title) -> Patch {
   Patch { title }
 }
 
-// Merges an edit into the patch as it is now, whichever revision its editor last saw.
+// Merges an edit into the patch as it is now, whichever revision its editor last saw. The claims
+// are by subject. Those on `Patch` above cover every edit too: that no id or name changes its
+// meaning, and that families stay in step.
 pub fn Patch.apply(edit self, editor: Editor, change: Edit) -> Receipt {
+  // --- Refusals and the drawing ---
+
   // An edit that's refused changes nothing, so it can't leave a family half changed.
   claim if fails { identical(self, old self) }
 
@@ -84,68 +88,67 @@ pub fn Patch.apply(edit self, editor: Editor, change: Edit) -> Receipt {
       and identical(drawing.draw(@circuit), drawing.draw(old @circuit))
   }
 
-  // Any group that's there, or that's remembered, can be ungrouped.
-  claim if change is :ungroup(one) {
-    succeeds == ((old @groups).find(one.group) is not none) and not @groups.all.has(one.group)
+  // Clearing never changes the drawing either.
+  claim if change is :clear_unplaced {
+    identical(@circuit, old @circuit)
+      and identical(drawing.draw(@circuit), drawing.draw(old @circuit))
   }
 
-  // So can it be unlinked, which does nothing more if it isn't linked.
-  claim if change is :unlink(one) {
-    succeeds == ((old @groups).find(one.group) is not none)
-      and if not (old @families).groups.has(one.group) {
-        identical(self, Patch { ..old self, revision: @revision })
-      }
-  }
+  // --- Nodes ---
 
-  // A port can be renamed just if its new name is free and fits, and no other port changes.
-  claim if change is :rename_port(rename) {
-    succeeds == (old self).can_rename(rename) and if succeeds { @has_renamed(old self, rename) }
-  }
-
-  // No renaming or reuse takes a patch past its limit on kept names, or further past it.
-  claim if change is :rename_port(_) | :reuse(_) {
-    @groups.total_names() <= max(20_000, (old @groups).total_names())
-  }
-
-  // Nor can names pile up in ungrouped groups, since ungrouping leaves only so much remembered.
-  claim if change is :ungroup(one) and (old @groups).all.has(one.group) {
-    @groups.remembers_little()
-  }
-
-  // A group only joins a family by a linked reuse. It only leaves by being unlinked, ungrouped or
-  // removed, or by being the last.
-  claim if succeeds {
-    (before, after) = (old @families.groups, @families.groups)
-    match change {
-      :reuse(one) if one.linked and (old @groups).all.has(one.group) =>
-        result.group is some(new) and families.are_linked(one.group, new, before, after)
-      :unlink(one) | :ungroup(one) => families.have_left([one.group], before, after)
-      :remove_group(one) =>
-        families.have_left([one.group] + (old @groups).groups_in(one.group), before, after)
-      else => identical(after, before)
-    }
-  }
-
-  // A new node or group doesn't take the place of one that's there.
+  // A new node doesn't take the place of one that's there.
   claim if succeeds and result.node is some(id) {
     @circuit.nodes.has(id) and not (old @circuit).nodes.has(id)
   }
 
-  claim if succeeds and result.group is some(id) {
-    @groups.all.has(id) and (old @groups).find(id) is none
+  // It's the one that was asked for. It belongs to its editor, as a copy does.
+  claim if succeeds and change is :add_node(new) {
+    result.node is some(id)
+      and @circuit.nodes.get(id) is some(node)
+      and node.kind == new.kind
+      and identical(node.values, new.values)
   }
 
-  // A late edit can go on naming a group's port until its node is removed, or its group is removed
-  // or forgotten. Only ungrouping forgets any, and then only if too much is remembered.
-  claim change is :rename_port(_)
-    or @groups.keeps_ports(old @groups, node => not @circuit.nodes.has(node))
-  claim match change {
-    :ungroup(one) => if (old @groups).has_room_to_remember(one.group) {
-      @groups.keeps_groups(old @groups)
-    }
-    :remove_group(one) => @groups.keeps_groups_outside(old @groups, one.group)
-    else => @groups.keeps_groups(old @groups)
+  claim every id, node in @circuit.nodes {
+    (old @circuit).nodes.has(id)
+      or (change is :add_node(_) | :reuse(_) and node.author == editor.id)
   }
+
+  // A node only goes if its author or the tutor removes it, a twin or a group that takes it along.
+  claim every id, node in old @circuit.nodes {
+    is_meant = match change {
+      :remove_node(one) => one.node == id or (old @families).are_twins(one.node, id)
+      :remove_group(one) => (old self).goes_with(one.group, id)
+      else => false
+    }
+
+    @circuit.nodes.has(id) == not (succeeds and is_meant)
+      and (@circuit.nodes.has(id) or editor.role is :tutor or editor.id == node.author)
+  }
+
+  // --- Values ---
+
+  // A value reaches the node that's named, wherever it has been grouped.
+  claim if succeeds and change is :set(set) {
+    every name, value in set.values {
+      identical(@circuit.nodes.get(set.node)?.values.get(name), some(value))
+    }
+  }
+
+  // Unless it's the node's own, it also reaches each twin that doesn't own that input. No edit
+  // changes any other value, so nobody's work is lost in a merge.
+  claim if succeeds and change is :set(set) {
+    (old @families).is_set_rightly(set, old @circuit, @circuit)
+  } else {
+    every id, was in old @circuit.nodes {
+      if @circuit.nodes.get(id) is some(node) { identical(node, was) }
+    }
+  }
+
+  // The inputs that a `set` names become the node's own or cease to be, and no others do.
+  claim if succeeds and change is :set(set) { @families.owns_as_set(set, old @families) }
+
+  // --- Sending a wire ---
 
   // A wire that's sent is kept whatever is wrong with it, if there's room. An end that names a node
   // stays on that node, and one that names a group's port goes to the node behind it.
@@ -182,6 +185,8 @@ pub fn Patch.apply(edit self, editor: Editor, change: Edit) -> Receipt {
       or (change is :reuse(one) and is_in_new_copy(wire, editor, one.linked, old @circuit))
   }
 
+  // --- Choosing, and what else changes a wire's standing ---
+
   // The tutor may choose any wire whose twins fit. Their choice takes the inputs that it wants, and
   // only overrules its rivals.
   claim if change is :choose(one) {
@@ -194,6 +199,21 @@ pub fn Patch.apply(edit self, editor: Editor, change: Edit) -> Receipt {
   claim if succeeds and change is :choose(one) {
     is_chosen(one.wire, old self, @wires) and result.problem == @wires.get(one.wire)?.problem
   }
+
+  // Apart from the tutor's choice, a wire's standing only changes when one of its nodes is removed.
+  claim if change is not :choose(_) { @keeps_standings(old self) }
+
+  // A student can't place a wire that's waiting, or unplace someone else's except by removing a
+  // node of their own that it's attached to.
+  claim if editor.role is :student {
+    every id, wire in old @wires {
+      if @wires.get(id) is some(now) and (now.problem is none) != (wire.problem is none) {
+        now.problem is some(:node_removed) and ends_at_node_of(editor.id, wire, old @circuit)
+      }
+    }
+  }
+
+  // --- Deleting wires ---
 
   // A wire is only lost if its author or the tutor disconnects it or a twin, or clears it while
   // it's neither placed nor waiting for the tutor.
@@ -229,68 +249,70 @@ pub fn Patch.apply(edit self, editor: Editor, change: Edit) -> Receipt {
       }
   }
 
-  // It never changes the drawing.
-  claim if change is :clear_unplaced {
-    identical(@circuit, old @circuit)
-      and identical(drawing.draw(@circuit), drawing.draw(old @circuit))
+  // --- Groups ---
+
+  // A new group doesn't take the place of one that's there, or that's remembered.
+  claim if succeeds and result.group is some(id) {
+    @groups.all.has(id) and (old @groups).find(id) is none
   }
 
-  // Apart from the tutor's choice, a wire's standing only changes when one of its nodes is removed.
-  claim if change is not :choose(_) { @keeps_standings(old self) }
+  // Any group that's there, or that's remembered, can be ungrouped.
+  claim if change is :ungroup(one) {
+    succeeds == ((old @groups).find(one.group) is not none) and not @groups.all.has(one.group)
+  }
 
-  // A node only goes if its author or the tutor removes it, a twin or a group that takes it along.
-  claim every id, node in old @circuit.nodes {
-    is_meant = match change {
-      :remove_node(one) => one.node == id or (old @families).are_twins(one.node, id)
-      :remove_group(one) => (old self).goes_with(one.group, id)
-      else => false
+  // A late edit can go on naming a group's port until its node is removed, or its group is removed
+  // or forgotten. Only ungrouping forgets any, and then only if too much is remembered.
+  claim change is :rename_port(_)
+    or @groups.keeps_ports(old @groups, node => not @circuit.nodes.has(node))
+  claim match change {
+    :ungroup(one) => if (old @groups).has_room_to_remember(one.group) {
+      @groups.keeps_groups(old @groups)
     }
-
-    @circuit.nodes.has(id) == not (succeeds and is_meant)
-      and (@circuit.nodes.has(id) or editor.role is :tutor or editor.id == node.author)
+    :remove_group(one) => @groups.keeps_groups_outside(old @groups, one.group)
+    else => @groups.keeps_groups(old @groups)
   }
 
-  // A value reaches the node that's named, wherever it has been grouped.
-  claim if succeeds and change is :set(set) {
-    every name, value in set.values {
-      identical(@circuit.nodes.get(set.node)?.values.get(name), some(value))
+  // --- Ports' names ---
+
+  // A port can be renamed just if its new name is free and fits, and no other port changes.
+  claim if change is :rename_port(rename) {
+    succeeds == (old self).can_rename(rename) and if succeeds { @has_renamed(old self, rename) }
+  }
+
+  // No renaming or reuse takes a patch past its limit on kept names, or further past it.
+  claim if change is :rename_port(_) | :reuse(_) {
+    @groups.total_names() <= max(20_000, (old @groups).total_names())
+  }
+
+  // Nor can names pile up in ungrouped groups, since ungrouping leaves only so much remembered.
+  claim if change is :ungroup(one) and (old @groups).all.has(one.group) {
+    @groups.remembers_little()
+  }
+
+  // --- Families ---
+
+  // A group only joins a family by a linked reuse. It only leaves by being unlinked, ungrouped or
+  // removed, or by being the last.
+  claim if succeeds {
+    (before, after) = (old @families.groups, @families.groups)
+    match change {
+      :reuse(one) if one.linked and (old @groups).all.has(one.group) =>
+        result.group is some(new) and families.are_linked(one.group, new, before, after)
+      :unlink(one) | :ungroup(one) => families.have_left([one.group], before, after)
+      :remove_group(one) =>
+        families.have_left([one.group] + (old @groups).groups_in(one.group), before, after)
+      else => identical(after, before)
     }
   }
 
-  // Unless it's the node's own, it also reaches each twin that doesn't own that input. No edit
-  // changes any other value, so nobody's work is lost in a merge.
-  claim if succeeds and change is :set(set) {
-    (old @families).is_set_rightly(set, old @circuit, @circuit)
-  } else {
-    every id, was in old @circuit.nodes {
-      if @circuit.nodes.get(id) is some(node) { identical(node, was) }
-    }
-  }
-
-  // The inputs that a `set` names become the node's own or cease to be, and no others do.
-  claim if succeeds and change is :set(set) { @families.owns_as_set(set, old @families) }
-
-  // A new node is the one that was asked for. It belongs to its editor, as a copy does.
-  claim if succeeds and change is :add_node(new) {
-    result.node is some(id)
-      and @circuit.nodes.get(id) is some(node)
-      and node.kind == new.kind
-      and identical(node.values, new.values)
-  }
-
-  claim every id, node in @circuit.nodes {
-    (old @circuit).nodes.has(id)
-      or (change is :add_node(_) | :reuse(_) and node.author == editor.id)
-  }
-
-  // A student can't place a wire that's waiting, or unplace someone else's except by removing a
-  // node of their own that it's attached to.
-  claim if editor.role is :student {
-    every id, wire in old @wires {
-      if @wires.get(id) is some(now) and (now.problem is none) != (wire.problem is none) {
-        now.problem is some(:node_removed) and ends_at_node_of(editor.id, wire, old @circuit)
+  // Any group that's there, or that's remembered, can be unlinked. That does nothing more if it
+  // isn't linked.
+  claim if change is :unlink(one) {
+    succeeds == ((old @groups).find(one.group) is not none)
+      and if not (old @families).groups.has(one.group) {
+        identical(self, Patch { ..old self, revision: @revision })
       }
-    }
   }
 
   var receipt = Receipt {}
