@@ -71,9 +71,7 @@ fn Patch.retry(edit self, id: WireId) {
     }
 
   link = @wires[id].link() else return
-  @wires[id].problem = @circuit.connect(id, link)
-  proof circuit.links_have_terminals(@circuit)
-  if @wires[id].problem is none { @groups.open_ports(link) }
+  @wires[id].problem = place_wire(edit @circuit, edit @groups, id, link)
 }
 
 // Overrules each wire that holds or is waiting for an input that the winner wants, except its

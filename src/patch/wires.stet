@@ -107,11 +107,9 @@ fn Patch.add_wire(edit self, take wire: Wire) -> WireId {
 
   id = @last_wire + 1
   if wire.problem is none and wire.link() is some(link) {
-    wire.problem = @circuit.connect(id, link)
+    wire.problem = place_wire(edit @circuit, edit @groups, id, link)
   }
 
-  proof circuit.links_have_terminals(@circuit)
-  if @circuit.links.get(id) is some(link) { @groups.open_ports(link) }
   @wires[id] = wire
   @last_wire = id
 
@@ -122,6 +120,15 @@ fn Patch.add_wire(edit self, take wire: Wire) -> WireId {
   }
 
   id
+}
+
+// Places a wire and opens its ports, or returns why it can't. This takes a patch's fields because
+// the patch isn't whole again until the caller has recorded the answer on the wire.
+inline fn place_wire(edit graph: Circuit, edit layout: Groups, id: WireId, link: Link) -> Problem? {
+  problem = graph.connect(id, link)
+  proof circuit.links_have_terminals(graph)
+  if problem is none { layout.open_ports(link) }
+  problem
 }
 
 // Adds a wire for each of these links, which are known to have no problem.
