@@ -133,9 +133,23 @@ pub fn Groups.count_names(self) -> Int {
     + @former.map((_, former) => former.group.kept_names.size).sum()
 }
 
+// Makes a change that may add kept names, unless it would leave too many. That's only known once
+// it's made, and a refused edit has to change nothing, so it's tried on a copy. This also lets the
+// change's own refusals come first.
+pub inline fn within_name_limit<R, E>(
+  edit groups: Groups,
+  change: fn(edit Groups) -> R fails E,
+) -> R {
+  var trial = copy groups
+  made = change(edit trial)
+  trial.check_names(groups)
+  groups = trial
+  made
+}
+
 // Refuses a change that has added kept names and left too many. Other edits aren't put to this
 // test, so `earlier` may be over the limit already.
-pub fn Groups.check_names(self, earlier: Groups) {
+fn Groups.check_names(self, earlier: Groups) {
   claim succeeds == @keeps_name_limit(earlier)
 
   if @count_names() > max(max_kept_names, earlier.count_names()) { fail Refusal.too_many_names }

@@ -107,10 +107,7 @@ fn Patch.copy_nodes(
   place = @groups.find(id)?.parent
   around = @linked_around(place)
   spec chain = @groups.around(place)
-  var with_copy = copy @groups
-  group = with_copy.add_copy(id, new_nodes)
-  with_copy.check_names(@groups)
-  @groups = with_copy
+  group = groups.within_name_limit(edit @groups, it => it.add_copy(id, new_nodes))
   @circuit.add_copies(new_nodes, editor.id)
   nodes = new_nodes.values()
   if nodes.max() is some(last) { @last_node = last }

@@ -106,9 +106,6 @@ fn Patch.rename_port(edit self, rename: RenamePort) {
 
   // An ungrouped group still lists the ports of nodes that have been removed since.
   if not @circuit.nodes.has(terminal.node) { fail Refusal.no_such_port }
-  var renamed = copy @groups
-  renamed.rename_port(rename.group, terminal, rename.name)
-  renamed.check_names(@groups)
-  @groups = renamed
+  groups.within_name_limit(edit @groups, it => it.rename_port(rename.group, terminal, rename.name))
   proof families.regrouping_keeps_match(@families, old @groups, @groups)
 }
