@@ -133,26 +133,16 @@ pub fn Groups.count_names(self) -> Int {
     + @former.map((_, former) => former.group.kept_names.size).sum()
 }
 
-// Makes a change that may add kept names, unless it would leave too many. That's only known once
-// it's made, and a refused edit has to change nothing, so it's tried on a copy. This also lets the
-// change's own refusals come first.
-pub inline fn within_name_limit<R, E>(
-  edit groups: Groups,
-  change: fn(edit Groups) -> R fails E,
-) -> R {
-  var trial = copy groups
-  made = change(edit trial)
-  trial.check_names(groups)
+// Keeps a change that was tried on a copy of the groups, unless it has added kept names and left
+// too many. It needs a copy because that's only known once the change has been made, and passed its
+// own refusals, while an edit that's refused has to change nothing. Other edits aren't put to this
+// test, so `groups` may be over the limit already.
+pub fn keep_if_names_fit(edit groups: Groups, take trial: Groups) {
+  claim succeeds == (old trial).keeps_name_limit(old groups)
+  claim identical(groups, if succeeds { old trial } else { old groups })
+
+  if trial.count_names() > max(max_kept_names, groups.count_names()) { fail Refusal.too_many_names }
   groups = trial
-  made
-}
-
-// Refuses a change that has added kept names and left too many. Other edits aren't put to this
-// test, so `earlier` may be over the limit already.
-fn Groups.check_names(self, earlier: Groups) {
-  claim succeeds == @keeps_name_limit(earlier)
-
-  if @count_names() > max(max_kept_names, earlier.count_names()) { fail Refusal.too_many_names }
 }
 
 fn Group.copied(self, parent: GroupId?, new_nodes: Map<NodeId, NodeId>) -> Group {

@@ -107,7 +107,9 @@ fn Patch.copy_nodes(
   place = @groups.find(id)?.parent
   around = @linked_around(place)
   spec chain = @groups.around(place)
-  group = groups.within_name_limit(edit @groups, it => it.add_copy(id, new_nodes))
+  var trial = copy @groups
+  group = trial.add_copy(id, new_nodes)
+  groups.keep_if_names_fit(edit @groups, trial)
   @circuit.add_copies(new_nodes, editor.id)
   nodes = new_nodes.values()
   if nodes.max() is some(last) { @last_node = last }

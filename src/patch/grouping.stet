@@ -106,6 +106,8 @@ fn Patch.rename_port(edit self, rename: RenamePort) {
 
   // An ungrouped group still lists the ports of nodes that have been removed since.
   if not @circuit.nodes.has(terminal.node) { fail Refusal.no_such_port }
-  groups.within_name_limit(edit @groups, it => it.rename_port(rename.group, terminal, rename.name))
+  var trial = copy @groups
+  trial.rename_port(rename.group, terminal, rename.name)
+  groups.keep_if_names_fit(edit @groups, trial)
   proof families.regrouping_keeps_match(@families, old @groups, @groups)
 }
