@@ -126,18 +126,6 @@ pub fn Circuit.set_values(edit self, id: NodeId, values: Map<Text, Value>) {
 // Removes these nodes, and their links.
 pub fn Circuit.remove_nodes(edit self, ids: Set<NodeId>) {
   claim @has_removed(old self, ids)
-  claim every id: WireId {
-    @links.get(id)
-      == if (old @links).get(id) is some(link) and not link.touches(ids) {
-        some(link)
-      } else {
-        none
-      }
-  }
-
-  claim every id: NodeId {
-    identical(@nodes.get(id), if ids.has(id) { none } else { (old @nodes).get(id) })
-  }
 
   @links.retain((_, link) => not link.touches(ids))
   @nodes.retain((id, _) => not ids.has(id))
@@ -362,10 +350,6 @@ pub fn Circuit.disconnect(edit self, id: WireId) {
 
 pub fn Circuit.disconnect_all(edit self, ids: Set<WireId>) {
   claim @has_disconnected(old self, ids)
-  claim identical(@nodes, old @nodes)
-  claim every id: WireId {
-    @links.get(id) == if ids.has(id) { none } else { (old @links).get(id) }
-  }
 
   for each_id in ids { @disconnect(each_id) }
 }

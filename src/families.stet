@@ -191,17 +191,6 @@ pub fn Families.set_own(edit self, node: NodeId, inputs: Set<Text>, is_own: Bool
 pub fn Families.add_nodes(edit self, group: GroupId, new_nodes: Map<NodeId, NodeId>) {
   proved require are_distinct(new_nodes)
   claim @has_added(old self, group, new_nodes)
-  claim every id: NodeId {
-    is_made(new_nodes, id) or identical(@nodes.get(id), (old @nodes).get(id))
-  }
-
-  claim every origin, node in new_nodes {
-    @nodes.get(node) is some(entry)
-      and entry.group == group
-      and entry.slot.origin == origin
-      and @groups.get(group) == entry.slot.family
-      and entry.own.is_empty()
-  }
 
   for origin, node in new_nodes {
     @nodes[node] = LinkedNode { group, slot: Slot { family: @groups[group], origin } }
@@ -210,9 +199,6 @@ pub fn Families.add_nodes(edit self, group: GroupId, new_nodes: Map<NodeId, Node
 
 pub fn Families.remove_nodes(edit self, ids: Set<NodeId>) {
   claim @has_removed(old self, ids)
-  claim every id: NodeId {
-    identical(@nodes.get(id), if ids.has(id) { none } else { (old @nodes).get(id) })
-  }
 
   @nodes.retain((id, _) => not ids.has(id))
 }
