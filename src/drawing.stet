@@ -13,7 +13,8 @@ const max_list = 1_000
 const max_shapes = 10_000
 
 // Floats seldom land exactly on a number. So a size that's less than this below zero is drawn as 0,
-// and a count that's less than this from a half is taken for that half.
+// and a count that's less than this from a half is taken for that half. The claims below
+// write these margins and `max_list` out on purpose, so that a slip in a constant fails a proof.
 const margin = 0.000001
 const almost_half = 0.5 - margin
 

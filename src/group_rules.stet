@@ -359,7 +359,8 @@ pub spec fn Groups.has_room_to_remember(self, id: GroupId) -> Bool {
   weight_of(@former) + 1 + @homes.size + names_and_ports <= max_remembered
 }
 
-// Whether what's remembered of ungrouped groups is within its limit.
+// Whether what's remembered of ungrouped groups is within its limit. The number is README.md's, and
+// is written out on purpose, so that a slip that raised `max_remembered` would fail a proof.
 pub spec fn Groups.remembers_little(self) -> Bool { weight_of(@former) <= 10_000 }
 
 spec fn weight_of(former: Map<GroupId, Former>) -> Int {

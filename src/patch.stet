@@ -280,7 +280,8 @@ pub fn Patch.apply(edit self, editor: Editor, change: Edit) -> Receipt {
     succeeds == (old self).can_rename(rename) and if succeeds { @has_renamed(old self, rename) }
   }
 
-  // No renaming or reuse takes a patch past its limit on kept names, or further past it.
+  // No renaming or reuse takes a patch past its limit on kept names, or further past it. The number
+  // is README.md's, and is written out on purpose, so that a slip in `max_kept_names` fails here.
   claim if change is :rename_port(_) | :reuse(_) {
     @groups.total_names() <= max(20_000, (old @groups).total_names())
   }
@@ -334,6 +335,9 @@ pub fn Patch.apply(edit self, editor: Editor, change: Edit) -> Receipt {
     :remove_group(one) => @remove_group(editor, one.group)
     :rename_port(rename) => @rename_port(rename)
   }
+
+  // Without this step, the proof that ports last takes a long search.
+  prove if @groups.keeps_all(old @groups) { @groups.keeps_ports(old @groups, _ => false) }
 
   if receipt.wire is some(id) { receipt.problem = @wires[id].problem }
   @revision += 1
