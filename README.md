@@ -1,19 +1,22 @@
 # Workshop Patch Graph
 
-An HTTP service where students jointly wire a graph of pattern-making nodes, called a *patch*. It
-merges their edits, follows late ones into and out of groups, and returns the graph with the shapes
-that it draws. A wire that can't be placed is kept with its reason, and the tutor decides between
-wires that compete for an input.
+This is an HTTP service for a creative coding workshop. Its students make a drawing together, by
+wiring up nodes that produce numbers, points, colors and shapes. The graph that they share is called
+a *patch*, and the member who creates it is its *tutor*.
+
+Everyone may edit a patch at once. The service merges each edit, and returns the graph with the
+shapes that it draws. A wire that can't be placed is kept with its reason, and the tutor decides
+between wires that compete for an input.
 
 ## Running it
 
-The service is for a workshop's own network, since anyone may join and one account can fill its
-memory. Everyone's edits then get 507. A tutor also adds people to a patch without asking them.
+Build the server and start it:
 
     stet build && tmp/main
 
-It listens on `HOST` and `PORT` (127.0.0.1:8080), and saves in the folder `DATA` (data/). This draws
-a ring of circles, with a wire that's sent after its target has been folded into a group:
+It listens on `HOST` and `PORT` (127.0.0.1:8080), and saves its data in the folder `DATA` (data/).
+Then paste this into another terminal. It needs curl 7.82 or later. It signs up, creates a patch and
+draws a ring of circles, with a wire that's sent after its target has been folded into a group.
 
     url=127.0.0.1:8080
     token=$(curl -s $url/join --json '{"name":"tess","password":"a long password"}' | sed 's/.*"token":"\([^"]*\)".*/\1/')
@@ -26,7 +29,30 @@ a ring of circles, with a wire that's sent after its target has been folded into
     call $patch/edits --json '{"op":"connect","from":{"node":1,"port":"out"},"to":{"node":2,"port":"center"}}'
     call $patch/drawing.svg
 
-The group gains the port `center_1`, and the wire has `"via":[{"group":1,"port":"center_1"}]`.
+Each edit prints its result and the whole patch. After the last, the group has gained the port
+`center_1`, and the wire has `"via":[{"group":1,"port":"center_1"}]`. The final line prints an SVG
+picture of six teal circles. The name `tess` is taken after that, so use another to run it again.
+
+Run the service only on a workshop's own network. Anyone may join, and one account can fill its
+memory, after which everyone's edits get 507. A tutor also adds people to a patch without asking.
+
+This build opens the data that earlier ones saved. A build from before there were linked groups or
+renamed ports refuses the data that this one saves, so keep a backup if you may go back.
+
+To check the program, run `stet prove --thorough` and then `stet test --thorough --scripts`.
+
+## The words used here
+
+- A *wire* joins one node's output to another's input. It's *placed* if it's part of the drawing,
+  and then it *holds* that input. Otherwise it's *unplaced*.
+- A *group* folds some nodes and groups together, so that they can be reused. It gets a *port*
+  wherever a placed wire crosses its boundary.
+- A *late* edit is one that was made from an old view of the patch. It may name a node that has
+  since been grouped, or a group that has since been ungrouped, and it still applies.
+- A group's copy may be *linked* to it, so that each follows the other's edits. Groups that are
+  linked together are a *family*.
+- Matching nodes in the groups of a family are *twins*. So are their inputs, and the matching wires
+  between them. A wire is *inner* if both of its ends are in one linked group.
 
 ## Routes
 
@@ -53,7 +79,7 @@ nothing. Delete those patches or remove their students first.
 
 ## Edits
 
-An edit names things by id and needs no revision, so one made from an old view still applies.
+An edit is a JSON object whose `op` says what it does. It names things by id, and needs no revision.
 
 | `op` | Fields | What it does |
 |-|-|-|
@@ -71,8 +97,10 @@ An edit names things by id and needs no revision, so one made from an old view s
 | `remove_node` | `node` | Removes it, and keeps its wires as unplaced (its author or the tutor) |
 | `remove_group` | `group` | Removes it with all of its nodes, if you may remove each |
 
-A value is `{"number":2.5}`, `{"point":{"x":1,"y":2}}` or `{"color":"#ff8800"}`. A color may be
-any that CSS can write without `calc`, `color-mix` or a page's own values, such as `currentcolor`.
+A value is `{"number":2.5}`, `{"point":{"x":1,"y":2}}` or `{"color":"#ff8800"}`. A color is written
+as in CSS, such as `teal` or `hsl(120 100% 25%)`. It gets 400 if it uses `calc`, `color-mix` or a
+page's own values, such as `currentcolor`. So does a relative color, such as `rgb(from red r g b)`,
+or one with a comment in it or spaces around it.
 
 A wire that isn't placed still gets 200, with a `problem` whose `reason` is `wrong_type`,
 `makes_loop`, `competing`, `duplicate`, `no_such_node`, `no_such_input`, `no_such_output`,
@@ -83,9 +111,34 @@ for an inner wire of a linked group, the lowest-numbered one that holds a twin o
 left out if there's none. The `rival` of a `duplicate` or `overruled` wire records what happened,
 and may name a wire that has gone.
 
+## Nodes and the drawing
+
+There are 16 kinds of node. An input that has no wire uses the value that it was set to, or else the
+default that's in brackets here. An input is a number unless it's marked as a point, which defaults
+to (0, 0), or as a color, which defaults to black. The last three kinds draw, and have no output.
+
+| `kind` | Inputs | What it gives |
+|-|-|-|
+| `number` | `value` (0) | That number |
+| `range` | `count` (10), `start` (0), `step` (1) | Numbers that begin at `start` and go up by `step` |
+| `random` | `count` (10), `seed` (0) | Numbers from 0 to 1, which depend only on the seed |
+| `add` | `a` (0), `b` (0) | Their sum |
+| `multiply` | `a` (1), `b` (1) | Their product |
+| `sine` | `angle` (0) | Its sine |
+| `distance` | `a` (point), `b` (point) | The distance between them |
+| `point` | `x` (0), `y` (0) | That point |
+| `polar` | `center` (point), `distance` (100), `angle` (0) | The point at that distance and angle from the center |
+| `ring` | `center` (point), `radius` (100), `count` (12) | Points that are evenly spaced around a circle |
+| `grid` | `center` (point), `columns` (5), `rows` (5), `spacing` (50) | The points of a grid, row by row |
+| `color` | `hue` (0), `saturation` (0.7), `lightness` (0.5) | That color |
+| `mix` | `a` (color), `b` (color), `amount` (0.5) | The color that's this far from `a` to `b` |
+| `circle` | `center` (point), `radius` (10), `color` (color) | A filled circle |
+| `square` | `center` (point), `size` (20), `angle` (0), `color` (color) | A filled square, turned by the angle |
+| `line` | `from` (point), `to` (point), `width` (1), `color` (color) | A line |
+
 Every wire carries a list. A node runs once for each item of its longest input, and shorter inputs
-start over. Angles are in degrees. Saturation, lightness and a mix's amount are held to 0 to 1. A
-node that can't be computed gives nothing, and is listed in `faults` as `bad_count`,
+start over. Angles and hues are in degrees. Saturation, lightness and a mix's amount are held to 0
+to 1. A node that can't be computed gives nothing, and is listed in `faults` as `bad_count`,
 `list_too_long`, `overflow`, `negative_size` or `too_many_shapes`.
 
 A circle's `radius`, a `size` or a `width` that's less than a millionth below zero, typed or
@@ -100,9 +153,14 @@ and rounds at the end, with halves going up. So mixing with `transparent` only f
 opacity goes by the shares alone, and so do two colors of equal opacity, or whose weights are both
 zero.
 
+## Limits
+
 A tutor may have 100 patches. A patch may have 200 members, 500 nodes, 500 groups nested 8 deep,
-2,000 wires counting unplaced ones, 20,000 kept names (see below), 1,000 items in a list and 10,000
-shapes. An edit of a patch at those limits takes up to about 0.2 s.
+2,000 wires counting unplaced ones, 20,000 kept names (see "Renaming a port"), 1,000 items in a list
+and 10,000 shapes.
+
+An edit of a patch at those limits usually takes up to about 0.2 s, but it can take longer. Its
+reply includes the drawing, and drawing 499,000 hues near 1e308 takes 0.4 to 0.5 s.
 
 A patch remembers its ungrouped groups for late edits, up to 10,000 groups, nodes, ports and kept
 names in all. Past that an ungrouping forgets the oldest, so 20 ungroupings of 500 nodes are enough
@@ -134,29 +192,25 @@ No other edit is refused for kept names. A copy remembers the names of the ports
 reusing a group and then emptying the copy, again and again, piles them up past the limit. Such a
 patch still opens, but every edit of it is slower. Removing or ungrouping those groups cures it.
 
-Patches that were saved before there was renaming open with their ports named as they were. A build
-from before then refuses the data that this one saves, so keep a backup if you may go back.
-
 ## Linked groups
 
-A `reuse` with `"linked":true` makes a copy that joins its original's *family*, whose groups follow
+A `reuse` with `"linked":true` makes a copy that joins its original's family, whose groups follow
 one another as equals. The copy also gets a wire, from the same source, for each placed wire that
-enters the original. Matching nodes in a family are *twins*, and so are matching wires between them.
-A linked group shows `family`, the lowest group id in its family. Each node in it, at any depth,
-shows `twin`, the lowest id among itself and its twins.
+enters the original. A linked group shows `family`, the lowest group id in its family. Each node in
+it, at any depth, shows `twin`, the lowest id among itself and its twins.
 
 - **Values.** A `set` also reaches the node's twins. With `"own":true` it reaches that node alone,
   and those inputs ignore sets of its twins until a plain `set` of that node names them. The node
   lists them in `own`, which only a linked copy inherits. On a node without twins, every `set` is
   plain.
 - **Nodes.** Nodes that are added inside a linked group get twins directly in each other group, with
-  the wires between them. Removing a node removes its twins, unless its whole linked group goes.
-  Grouping and ungrouping inside one aren't repeated.
-- **Wires.** A wire is *inner* if both its ends are in one linked group, and no other is repeated.
-  It's placed throughout the family or nowhere, and an unplaced one has no twins. It's `makes_loop`
-  if it would close a loop together with its twins, and it competes for all of its input's twins.
-  The tutor's choice overrules every wire that holds or competes for any input that the chosen one
-  does, except its own twins. Disconnecting it deletes its twins.
+  the wires between them. Removing a node removes its twins, unless its whole linked group goes, by
+  itself or with a group around it. Grouping and ungrouping inside one aren't repeated.
+- **Wires.** Only an inner wire is repeated in the family's other groups. It's placed throughout the
+  family or nowhere, and an unplaced one has no twins. It's `makes_loop` if it would close a loop
+  together with its twins, and it competes for all of its input's twins. The tutor's choice
+  overrules every wire that holds or competes for any input that the chosen one does, except its own
+  twins. Disconnecting it deletes its twins.
 - **Rights and limits.** An edit is still one revision, and its result doesn't list twins. They take
   the next ids, in the order of their groups' ids. An edit, even a choice, is refused whole if its
   twins don't fit, or with `not_author` if it would delete a twin that its editor couldn't. If
@@ -166,12 +220,12 @@ shows `twin`, the lowest id among itself and its twins.
 - **Leaving.** Any member may `unlink` a group, which then loses `family`, `twin` and `own`.
   Ungrouping a group unlinks it too, and so does being the last of a family.
 
-Patches that were saved before there were linked groups open with nothing linked. A build from
-before then refuses the data that this one saves, so keep a backup if you may go back.
-
 ## What's proved and what's tested
 
-Proved, for every patch and every edit (`Patch.apply` and `Patch` in src/patch.stet):
+The compiler proves some rules for every possible input. Others are checked as the program runs, or
+are only tested on examples and on random edits.
+
+These are proved for every patch and every edit, in src/patch.stet and src/theorems/:
 - **The drawing.** Grouping, ungrouping, unlinking and renaming a port leave the nodes, the wires
   and the computed drawing exactly as they were.
 - **Refusals.** An edit that's refused changes nothing.
@@ -235,7 +289,7 @@ Proved, for every patch and every edit (`Patch.apply` and `Patch` in src/patch.s
   that's found for a wire has its port on each of those boundaries, and no others. Working out a
   patch's graph and shapes always ends, and never panics.
 
-Proved, for every patch that's shown (src/view.stet and src/drawing.stet):
+These are proved for every patch that's shown, in src/view.stet and src/drawing.stet:
 - **Rivals.** Every wire is listed. A waiting wire is shown as `competing`, and its rival is the
   wire that holds its input. If that's free, an inner wire's is the lowest-numbered holder of a twin
   input, if any, and another has none. Any other rival is shown as it was recorded.
@@ -247,7 +301,7 @@ Proved, for every patch that's shown (src/view.stet and src/drawing.stet):
 - **Sizes.** No shape is drawn with a negative size. Making a shape fails just if its radius, size
   or width is a millionth or more below zero, and otherwise it has that size, or 0 if that's more.
 
-Proved, for every route:
+These are proved for every route:
 - A saved patch only opens in the name of one of its members, and as tutor only in its tutor's. What
   someone gets by opening a patch doesn't depend on any patch that they aren't a member of.
 - Only members edit a patch, only its tutor creates or deletes it, and only its tutor changes who
@@ -255,7 +309,7 @@ Proved, for every route:
 
 It's also proved that once the store has accepted an edit, its handler doesn't return a refusal.
 
-Where the proofs stop:
+The proofs have these limits:
 - They take the catalog in src/kinds.stet and the limits from the code, and take the server
   library's word for storing rows. They don't cover running out of memory or time.
 - Apart from those on staying in step, they take from src/families.stet what makes a wire inner, and
@@ -268,13 +322,13 @@ Where the proofs stop:
 - They say nothing of an edit that panics, which saves nothing. Nor do they say when `add_node`,
   `set`, `disconnect`, `group`, `reuse` or a removal has to be accepted.
 
-Checked at run time, on every change: the quotas on patches and members, and that deleting an
-account deletes no patch that has another member. The store also tests the rules about a single
-patch's wires, groups and ports each time that it saves one or reads one back, but not that its
-families are in step. That each twin or copy of a wire can be placed is checked on every call, and
-an edit would panic and save nothing if one couldn't.
+On every change, the program checks the quotas on patches and members, and that deleting an account
+deletes no patch that has another member. The store also tests the rules about a single patch's
+wires, groups and ports each time that it saves one or reads one back, but not that its families are
+in step. That each twin or copy of a wire can be placed is checked on every call, and an edit would
+panic and save nothing if one couldn't.
 
-Only tested:
+The following are only tested:
 - Which edits are refused, and why. What a new group takes in, where a late edit's node or group
   ends up, and what `reuse` copies, including the wires that enter a linked copy. Random mixes of
   all 13 edits, from the tutor and two students and often late, are compared with a model whose
