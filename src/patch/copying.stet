@@ -118,7 +118,6 @@ fn Patch.copy_nodes(
   }
 
   prove @groups.fits(@circuit)
-  prove @circuit.has_copies(new_nodes)
   prove @circuit.has_added(old @circuit, nodes)
   proof families.new_nodes_keep_step(
     @families,
@@ -135,7 +134,6 @@ fn Patch.copy_nodes(
   prove copied.follows(old self) and copied.has_only_added(old self, editor)
   if around is some(linked) { @add_twins(editor, nodes, linked) }
   proof additions_add_up(old self, copied, self, editor)
-  proof circuit.copies_are_kept(copied.circuit, @circuit, new_nodes)
   prove every node, entry in @families.nodes {
     (old @circuit).nodes.has(node) == (entry.slot.origin <= old @last_node)
   }

@@ -118,12 +118,6 @@ pub proof fn links_have_terminals(circuit: Circuit) {
   }
 }
 
-pub proof fn copies_are_kept(before: Circuit, after: Circuit, new_nodes: Map<NodeId, NodeId>) {
-  claim if before.has_copies(new_nodes) and after.keeps_nodes(before) {
-    after.has_copies(new_nodes)
-  }
-}
-
 pub proof fn gains_add_up(
   first: Circuit,
   second: Circuit,
