@@ -336,8 +336,13 @@ pub fn Patch.apply(edit self, editor: Editor, change: Edit) -> Receipt {
     :rename_port(rename) => @rename_port(rename)
   }
 
-  // Without this step, the proof that ports last takes a long search.
-  prove if @groups.keeps_all(old @groups) { @groups.keeps_ports(old @groups, _ => false) }
+  // Without these two steps, the proof that ports last takes a long search.
+  prove if change is :add_node(_) | :connect(_) | :choose(_) | :group(_) | :reuse(_) {
+    @groups.keeps_all(old @groups)
+  }
+
+  prove change is :remove_node(_) | :remove_group(_) | :rename_port(_)
+    or @groups.keeps_ports(old @groups, _ => false)
 
   if receipt.wire is some(id) { receipt.problem = @wires[id].problem }
   @revision += 1
